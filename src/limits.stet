@@ -1,0 +1,18 @@
+// The sizes and times that the operator chooses.
+import settings
+
+// A petabyte is more than any one disk or tape holds, and leaves room to add sizes up.
+const max_bytes = 1 << 50
+
+pub type Bytes = Int where 0 <= it <= max_bytes
+
+pub data Limits { disk_bytes: Bytes = 64 << 30 }
+
+pub fn from_settings() -> Limits {
+  usual = Limits {}
+  Limits {
+    disk_bytes: settings.size("DISK_BYTES", :decimal, 1, max_bytes, unit: 1) else usual.disk_bytes,
+  }
+}
+
+pub fn Limits.largest_file(self) -> Bytes { @disk_bytes }

@@ -1,0 +1,63 @@
+// An archive for weather model output. NOTES.md lists what must always hold, and `State.rules` in
+// state.stet enforces it.
+
+import cores
+import settings
+import system
+import server/attachments
+import server/auth
+import server/config
+import server/http
+import server/members
+import server/rules
+import server/saved_state
+import ./accounts
+import ./file_routes
+import ./limits
+import ./state { database }
+
+fn add_routes(edit router: http.Router<Text>) {
+  accounts.add_routes(edit router)
+  file_routes.add_routes(edit router, database.state().limits)
+  router.health("/healthz", () => true)
+}
+
+fn sign_in(request: http.SignInRequest) -> auth.SignIn<Text> {
+  members.identify_caller(request, database.members())
+}
+
+// The state limits the bytes on the fast disk, so the library needn't.
+const store_options = saved_state.Options {
+  files: attachments.Options {
+    max_bytes_per_owner: system.no_limit,
+    max_files_per_owner: 1_000_000,
+  },
+}
+
+fn main() {
+  system.private_file_modes()  // so that this machine's other users can't read what it saves
+  host = settings.host("HOST") else "127.0.0.1"
+  port = settings.port("PORT") else 8080
+  chosen_limits = limits.from_settings()
+  http_config = http.Config { max_body: 65_536 }
+
+  // Check the settings first, since opening the data may upgrade it, and that can't be undone.
+  http_config.validate(host)
+  with saved_state.Store = database.open(store_options) {
+    if database.state().limits != chosen_limits {
+      database.change(rules.no_caller(), (state, _) => state.limits = chosen_limits)
+    }
+
+    cores.each(config.core_count(port), _ => {
+      http.serve(
+        host,
+        port,
+        http_config,
+        sign_in,
+        http.coded_errors,
+        add_routes,
+        store: database.upkeep(),
+      )
+    })
+  }
+}
