@@ -1,11 +1,13 @@
 // The routes for uploading, listing and downloading files.
 import error
 import json { Json }
+import logging
 import server/attachments
 import server/http { Created, Reply, Request, SignedIn }
 import server/rules
 import server/verbs { Verbs }
 import ./limits { Bytes, Limits }
+import ./paging { Page, Wanted }
 import ./state { database, FileKey, ModelFile, Name, State }
 
 pub fn add_routes(edit router: http.Router<Text>, limits: Limits) {
@@ -19,6 +21,13 @@ pub fn add_routes(edit router: http.Router<Text>, limits: Limits) {
     uploads,
     group => group.write_stream("PUT /experiments/:experiment/files/:name", upload),
   )
+
+  router.read("GET /experiments", list_experiments)
+  router.read("GET /experiments/:experiment/files", list_files)
+  router.read("GET /experiments/:experiment/files/:name", show_file)
+
+  // A download saves the time that its file was used.
+  router.write_stream("GET /experiments/:experiment/files/:name/content", download)
 }
 
 data FileView is Json { name: Text, size: Int, sha256: Text }
@@ -83,4 +92,70 @@ pub fn add_file(
   state.files.insert(key, file)
   state.disk_used += size
   file
+}
+
+data ExperimentView is Json { name: Text, files: Int }
+
+// Experiments have no rows of their own, so this jumps from each one's first file to the next's.
+fn list_experiments(_: SignedIn<Text>, request: Request, wanted: Wanted) -> Page<ExperimentView> {
+  database.read(request, state => {
+    var items = List<ExperimentView>()
+    var next = first_experiment(state.files.all().from(wanted.from).limit(1).keys())
+    while next is some(name) and items.size < wanted.limit {
+      items.push(ExperimentView { name, files: state.files.count_under(name) })
+      next = first_experiment(state.files.all().after(name).limit(1).keys())
+    }
+
+    Page { items, next }
+  })
+}
+
+fn first_experiment(keys: [FileKey]) -> Text? { keys.first().map(key => key.0) }
+
+fn list_files(
+  _: SignedIn<Text>,
+  request: Request,
+  experiment: Name,
+  wanted: Wanted,
+) -> Page<FileView> {
+  database.read(request, state => {
+    if state.files.count_under(experiment) == 0 { fail error.not_found() }
+    rows = state.files.all().under(experiment)
+    page = rows.page(wanted.from, wanted.limit, ((_, name), file) => view_of(name, file))
+    Page { items: page.items, next: page.next }
+  })
+}
+
+fn show_file(_: SignedIn<Text>, experiment: Name, name: Name) -> FileView {
+  view_of(name, error.found(database.state().files.get((experiment, name))))
+}
+
+fn download(
+  caller: SignedIn<Text>,
+  edit out: http.Stream,
+  experiment: Name,
+  name: Name,
+  request: Request,
+) {
+  key: FileKey = (experiment, name)
+
+  // A file can still be downloaded when nothing can be saved. It may just be migrated sooner.
+  database.change(rules.caller(caller), (state, tx) => mark_used(edit state, key, tx.now)) catch e {
+    logging.warn("couldn't save that a file was used", [("reason", "{e}")])
+  }
+
+  file = error.found(database.state().files.get(key))
+  :disk(contents) = file.location
+  attachments.send(
+    request,
+    database.upload_folder(),
+    contents,
+    "application/octet-stream",
+    name,
+    edit out,
+  )
+}
+
+fn mark_used(edit state: State, key: FileKey, now: Moment) {
+  _ = state.files.update(key, file => file.last_used = now)
 }

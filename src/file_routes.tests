@@ -1,8 +1,8 @@
 import codec
 import sha256
 import tasks
-import server/scenarios { anonymous, kill, start }
-import ./scenes { put_file, sign_up, with_server }
+import server/scenarios { anonymous, kill, set_disk_fault, start }
+import ./scenes { get_file, put_file, sign_up, with_server }
 
 with scenarios
 
@@ -39,5 +39,39 @@ test "uploads at the same time can't overfill the fast disk" {
     })
 
     expect statuses.sorted() == [201, 201, 507]
+  })
+}
+
+test "any member can download a file, even while the disk is full" {
+  with_server(() => {
+    (ann, bo) = (sign_up("ann"), sign_up("bo"))
+    _ = put_file(ann, "storm", "a", "wind")
+    expect get_file(bo, "storm", "a").body == "wind"
+    expect get_file(bo, "storm", "b").status() == 404
+    expect get_file(anonymous(), "storm", "a").status() == 401
+
+    set_disk_fault(:full)
+    expect get_file(bo, "storm", "a").body == "wind"
+  })
+}
+
+test "experiments and their files are listed in pages" {
+  with_server(() => {
+    ann = sign_up("ann")
+    for (experiment, name) in [("storm", "b"), ("storm", "a"), ("storm2", "a"), ("calm", "a")] {
+      _ = put_file(ann, experiment, name, "wind")
+    }
+
+    expect ann.get("/experiments?limit=2").body
+      == `{"items":[{"name":"calm","files":1},{"name":"storm","files":2}],"next":"storm2"}`
+    expect ann.get("/experiments?from=storm2").body
+      == `{"items":[{"name":"storm2","files":1}],"next":null}`
+    expect ann.get("/experiments?from={"z".repeat(20_000)}").status() == 400
+
+    first = ann.get("/experiments/storm/files?limit=1")
+    second = ann.get("/experiments/storm/files?limit=1&from={first.text_at("next")}")
+    expect first.text_at("items.0.name") == "a" and second.text_at("items.0.name") == "b"
+    expect second.json_at("next") == "null"
+    expect ann.get("/experiments/stor/files").status() == 404
   })
 }

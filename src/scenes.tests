@@ -20,3 +20,7 @@ pub fn file_path(experiment: Str, name: Str) -> Text { "/experiments/{experiment
 pub fn put_file(client: TestClient, experiment: Str, name: Str, contents: Str) -> Reply {
   client.call_with_bytes("PUT", file_path(experiment, name), contents)
 }
+
+pub fn get_file(client: TestClient, experiment: Str, name: Str) -> Reply {
+  client.get("{file_path(experiment, name)}/content")
+}
