@@ -30,10 +30,32 @@ pub fn add_routes(edit router: http.Router<Text>, limits: Limits) {
   router.write_stream("GET /experiments/:experiment/files/:name/content", download)
 }
 
-data FileView is Json { name: Text, size: Int, sha256: Text }
+type Whereabouts = disk | tape
+
+data FileView is Json {
+  name: Text,
+  size: Int,
+  sha256: Text,
+  location: Whereabouts,
+  tape: Int?,
+  position: Int?,
+}
 
 fn view_of(name: Str, file: ModelFile) -> FileView {
-  FileView { name, size: file.size, sha256: file.sha256 }
+  location: Whereabouts = match file.location {
+    :disk(_) | :outbound(_, _) => :disk
+    :tape(_) => :tape
+  }
+
+  spot = file.tape_copy()?.spot
+  FileView {
+    name,
+    size: file.size,
+    sha256: file.sha256,
+    location,
+    tape: spot?.tape,
+    position: spot?.position,
+  }
 }
 
 fn upload(
@@ -145,7 +167,8 @@ fn download(
   }
 
   file = error.found(database.state().files.get(key))
-  :disk(contents) = file.location
+  contents = file.contents()
+    else fail error.conflict("the file is on tape, so recall it first", code: "on_tape")
   attachments.send(
     request,
     database.upload_folder(),
@@ -157,5 +180,7 @@ fn download(
 }
 
 fn mark_used(edit state: State, key: FileKey, now: Moment) {
-  _ = state.files.update(key, file => file.last_used = now)
+  if state.files.get(key) is some(file) and file.is_on_disk() {
+    state.files.put(key, ModelFile { ..file, last_used: now })
+  }
 }

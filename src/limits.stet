@@ -6,13 +6,20 @@ const max_bytes = 1 << 50
 
 pub type Bytes = Int where 0 <= it <= max_bytes
 
-pub data Limits { disk_bytes: Bytes = 64 << 30 }
+pub data Limits {
+  disk_bytes: Bytes = 64 << 30,
+  tape_bytes: Bytes = 16 << 30,
+  idle_after: Duration = 168h,
+}
 
 pub fn from_settings() -> Limits {
   usual = Limits {}
   Limits {
     disk_bytes: settings.size("DISK_BYTES", :decimal, 1, max_bytes, unit: 1) else usual.disk_bytes,
+    tape_bytes: settings.size("TAPE_BYTES", :decimal, 1, max_bytes, unit: 1) else usual.tape_bytes,
+    idle_after: settings.duration("IDLE_AFTER") else usual.idle_after,
   }
 }
 
-pub fn Limits.largest_file(self) -> Bytes { @disk_bytes }
+// A file is never split, so it has to fit in each place that it goes.
+pub fn Limits.largest_file(self) -> Bytes { min(@disk_bytes, @tape_bytes) }

@@ -14,11 +14,14 @@ import server/saved_state
 import ./accounts
 import ./file_routes
 import ./limits
+import ./migration
 import ./state { database }
+import ./tapes { Shelf }
 
 fn add_routes(edit router: http.Router<Text>) {
   accounts.add_routes(edit router)
   file_routes.add_routes(edit router, database.state().limits)
+  router.background(() => migration.run())
   router.health("/healthz", () => true)
 }
 
@@ -39,11 +42,12 @@ fn main() {
   host = settings.host("HOST") else "127.0.0.1"
   port = settings.port("PORT") else 8080
   chosen_limits = limits.from_settings()
+  shelf = Shelf { folder: settings.path("TAPES") else "tapes" }
   http_config = http.Config { max_body: 65_536 }
 
   // Check the settings first, since opening the data may upgrade it, and that can't be undone.
   http_config.validate(host)
-  with saved_state.Store = database.open(store_options) {
+  with saved_state.Store = database.open(store_options), settings.Given = settings.give(shelf) {
     if database.state().limits != chosen_limits {
       database.change(rules.no_caller(), (state, _) => state.limits = chosen_limits)
     }

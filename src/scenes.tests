@@ -1,8 +1,8 @@
 // Helpers for the tests that run the real server on a simulated network, disk and clock.
-import server/scenarios { Reply, TestClient, anonymous, as_user }
+import server/scenarios { Reply, TestClient, anonymous, as_user, wait }
 import ./main
 
-const small_limits: List<Text> = ["DISK_BYTES=1000"]
+const small_limits: List<Text> = ["DISK_BYTES=1000", "TAPE_BYTES=20", "IDLE_AFTER=10s"]
 
 pub fn with_server(settings: [Text] = [], scene: fn()) {
   scenarios.run(main.main, settings: small_limits + settings, scene)
@@ -23,4 +23,18 @@ pub fn put_file(client: TestClient, experiment: Str, name: Str, contents: Str) -
 
 pub fn get_file(client: TestClient, experiment: Str, name: Str) -> Reply {
   client.get("{file_path(experiment, name)}/content")
+}
+
+// Long enough for a file to become idle and be migrated.
+pub fn wait_for_migration() { wait(15s) }
+
+pub fn location_of(client: TestClient, experiment: Str, name: Str) -> Text {
+  client.get(file_path(experiment, name)).text_at("location")
+}
+
+// Where the tape copy of a migrated file is.
+pub fn tape_path(client: TestClient, experiment: Str, name: Str) -> Text {
+  file = client.get(file_path(experiment, name))
+  (tape, position) = (file.int_at("tape").zero_pad(6), file.int_at("position").zero_pad(8))
+  "tapes/T{tape}/{position}-{file.text_at("sha256")}"
 }

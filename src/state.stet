@@ -3,6 +3,7 @@ import server/attachments
 import server/saved_state { Tx }
 import server/store
 import ./limits { Bytes, Limits }
+import ./tapes { Fingerprint, Spot, VerifiedCopy }
 
 // The name of an experiment or a file. It's only ever a key, and never part of a path on disk.
 pub type Name = Text
@@ -14,17 +15,67 @@ pub type Name = Text
 // An experiment, and a file's name in it.
 pub type FileKey = (Text, Text)
 
-pub type Location = disk(attachments.File)
+pub type Location =
+  | disk(attachments.File)
+  | outbound(attachments.File, Spot)  // It's still on the fast disk, with a spot reserved on tape.
+  | tape(VerifiedCopy)
 
 pub data ModelFile { size: Bytes, sha256: Text, last_used: Moment, location: Location }
 
-pub fn ModelFile.bytes_on_disk(self) -> Bytes { @size }
+pub fn ModelFile.fingerprint(self) -> Fingerprint { Fingerprint { size: @size, sha256: @sha256 } }
+pub fn ModelFile.is_on_disk(self) -> Bool { @location is :disk(_) | :outbound(_, _) }
+
+pub fn ModelFile.bytes_on_disk(self) -> Bytes {
+  if @is_on_disk() { @size } else { 0 }
+}
+
+// The copy that can be downloaded now.
+pub fn ModelFile.contents(self) -> attachments.File? {
+  match @location {
+    :disk(contents) | :outbound(contents, _) => contents
+    :tape(_) => none
+  }
+}
+
+pub fn ModelFile.tape_copy(self) -> VerifiedCopy? {
+  match @location {
+    :disk(_) | :outbound(_, _) => none
+    :tape(verified) => verified
+  }
+}
+
+pub fn ModelFile.spot(self) -> Spot? {
+  if @location is :outbound(_, spot) { spot } else { @tape_copy()?.spot }
+}
+
+pub data FileIndexes {
+  last_used: store.Index<Moment>,  // Only the files that may be migrated.
+  unplaced: store.Index<Text>,  // By experiment, the files with no spot yet, and their total size.
+  placed: store.Index<(Text, Int)>,  // By experiment and tape.
+  spot: store.Index<(Int, Int)>,
+}
+
+pub FileIndexes is store.Indexes<FileKey, ModelFile> {
+  fn add_keys(edit self, key: FileKey, file: ModelFile) {
+    if file.is_on_disk() { @last_used.add(file.last_used) }
+    if file.spot() is some(spot) {
+      @placed.add((key.0, spot.tape))
+      @spot.add_unique((spot.tape, spot.position))
+    } else {
+      @unplaced.add_amount(key.0, file.size)
+    }
+  }
+}
+
+// `used` and `files` count the spots that are reserved as well as those that are written.
+pub data Tape { capacity: Bytes, used: Bytes = 0, files: Int = 0 } where used <= capacity
 
 pub type State {
   // These are the settings of the latest start. They're saved so that the rules can read them.
   pub limits: Limits = Limits {},
-  pub files: store.Table<FileKey, ModelFile> = store.Table(),
+  pub files: store.Table<FileKey, ModelFile, store.InMemory, FileIndexes> = store.Table(),
   pub disk_used: Int = 0,
+  pub tapes: store.Table<Int, Tape> = store.Table(),
 }
 
 pub State is store.Tables
@@ -37,7 +88,7 @@ pub State is saved_state.Stored {
 
   fn rules(before: State, after: State, edit tx: Tx) {
     // A new table won't compile until it's listed here.
-    State { limits, files, disk_used } = after
+    State { limits, files, disk_used, tapes: _ } = after
 
     files_are_kept = files.all_changes(before.files, (_, earlier, later) => {
       was = earlier else return true
@@ -45,6 +96,13 @@ pub State is saved_state.Stored {
     })
 
     tx.guard_rule("a file is never removed or replaced", files_are_kept)
+
+    verified_first = files.all_changes(before.files, (_, _, later) => {
+      file = later else return true
+      file.is_on_disk() or file.tape_copy()?.fingerprint == file.fingerprint()
+    })
+
+    tx.guard_rule("a file leaves the disk only with a verified tape copy", verified_first)
 
     disk_adds_up = files.total_change(before.files, file => file.bytes_on_disk())
       == i128(disk_used) - i128(before.disk_used)

@@ -1,0 +1,114 @@
+// Moves idle files from the fast disk to tape, in three steps: reserve a spot, write and verify the
+// copy there, and drop the disk copy. A spot is saved before it's written and is never given to
+// another file, so after a crash the second step is just done again.
+import logging
+import settings
+import tasks
+import server/blobs
+import server/rules
+import ./placement { Candidate }
+import ./state { database, FileKey, ModelFile, State, Tape }
+import ./tapes { Shelf, Spot, VerifiedCopy, WrongContents }
+
+const check_interval = 1s
+const retry_interval = 5m
+const max_files_per_change = 1000
+
+pub fn run() {
+  var pause = check_interval
+  while tasks.sleep(pause) is :woke {
+    pause = if migrate_idle_files() { check_interval } else { retry_interval }
+  }
+}
+
+// Returns false if any couldn't be migrated. Those stay on disk, and don't hold up the others.
+fn migrate_idle_files() -> Bool {
+  var failures = 0
+  for key in idle_files(database.state(), Clock.now()) {
+    migrate(key) catch e {
+      if tasks.is_canceled() { return false }
+      if failures == 0 { logging.warn("couldn't migrate a file", [("reason", "{e}")]) }
+      failures += 1
+    }
+  }
+
+  failures == 0
+}
+
+pub fn idle_files(state: State, now: Moment) -> List<FileKey> {
+  state.files.all_by(it => it.last_used).through(now - state.limits.idle_after).keys()
+}
+
+fn is_idle(state: State, file: ModelFile, now: Moment) -> Bool {
+  now - file.last_used >= state.limits.idle_after
+}
+
+fn migrate(key: FileKey) {
+  // The whole experiment gets its spots, even the files that aren't idle yet, so that another
+  // experiment can't take their room on the tape in the meantime.
+  while database.state().files.count_by(it => it.unplaced, key.0) > 0 {
+    database.change(rules.no_caller(), (state, tx) => {
+      tx.allow_when_full()  // Migration is what makes room.
+      reserve_spots(edit state, key.0)
+    })
+  }
+
+  file = database.state().files.get(key) else panic("files are never removed")
+  :outbound(contents, spot) = file.location else return
+  shelf = settings.Given<Shelf>.get()
+  shelf.write(spot, file.fingerprint(), add => {
+    blobs.read(database.upload_folder(), contents.blob, 0, file.size, chunk => add(chunk))
+  })
+
+  verified = shelf.verify(spot, file.fingerprint())
+  database.change(
+    rules.no_caller(),
+    (state, tx) => drop_disk_copy(edit state, key, verified, tx.now),
+  )
+}
+
+// Gives spots on one tape to as many of an experiment's unplaced files as fit, in order of name.
+pub fn reserve_spots(edit state: State, experiment: Str) {
+  unplaced =
+    state.files.all_with_key(it => it.unplaced, experiment).limit(max_files_per_change).keys()
+  first_key = unplaced.first() else return
+  first = state.files.get(first_key) else panic("an indexed file is there")
+  (number, chosen) = tape_for(state, experiment, first.size)
+  var tape = chosen
+  for key in unplaced {
+    file = state.files.get(key) else panic("an indexed file is there")
+    :disk(contents) = file.location else panic("an unplaced file is on disk")
+    if file.size > tape.capacity - tape.used { break }
+    tape = Tape { ..tape, used: tape.used + file.size, files: tape.files + 1 }
+    spot = Spot { tape: number, position: tape.files }
+    state.files.put(key, ModelFile { ..file, location: :outbound(contents, spot) })
+  }
+
+  if tape == chosen { panic("every file fits on a blank tape") }
+  state.tapes.put(number, tape)
+}
+
+fn tape_for(state: State, experiment: Str, next_file: Int) -> (Int, Tape) {
+  candidates = state.tapes.all().to_list().map(((number, tape)) => Candidate {
+    tape: number,
+    free: tape.capacity - tape.used,
+    has_experiment: state.files.count_by(it => it.placed, (experiment, number)) > 0,
+  })
+
+  rest = state.files.sum_by(it => it.unplaced, experiment)
+  chosen = placement.choose_tape(candidates, next_file, rest)
+    else return (state.tapes.size() + 1, Tape { capacity: state.limits.tape_bytes })
+  (chosen.tape, state.tapes.get(chosen.tape) else panic("a candidate is a tape"))
+}
+
+// A file that was used while it was being written stays on disk, and keeps its spot for next time.
+pub fn drop_disk_copy(edit state: State, key: FileKey, verified: VerifiedCopy, now: Moment) {
+  file = state.files.get(key) else panic("files are never removed")
+  if verified.spot != file.spot() or verified.fingerprint != file.fingerprint() {
+    panic("the copy that was verified is this file's")
+  }
+
+  if not file.is_on_disk() or not is_idle(state, file, now) { return }
+  state.files.put(key, ModelFile { ..file, location: :tape(verified) })
+  state.disk_used -= file.size
+}

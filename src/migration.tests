@@ -1,0 +1,115 @@
+import server/scenarios {
+  TestClient, becomes_true, checkpoint, count_files_containing, power_loss, read_file, remove_file,
+  set_disk_fault, start, wait, write_file,
+}
+import ./scenes {
+  file_path, get_file, location_of, put_file, sign_up, tape_path, wait_for_migration, with_server,
+}
+
+with scenarios
+
+fn tape_of(client: TestClient, experiment: Str, name: Str) -> Int {
+  client.get(file_path(experiment, name)).int_at("tape")
+}
+
+test "an idle file moves to tape, which frees the fast disk" {
+  with_server(["DISK_BYTES=10"], () => {
+    ann = sign_up("ann")
+    _ = put_file(ann, "storm", "a", "north wind")
+    expect put_file(ann, "storm", "b", "rain").status() == 507
+
+    wait_for_migration()
+    expect location_of(ann, "storm", "a") == "tape"
+    expect read_file(tape_path(ann, "storm", "a")) == "north wind"
+    expect count_files_containing("north wind") == 1
+    expect get_file(ann, "storm", "a").text_at("error") == "on_tape"
+    expect put_file(ann, "storm", "b", "rain").status() == 201
+  })
+}
+
+test "a file that's in use stays on disk, and keeps its room on its experiment's tape" {
+  with_server(() => {
+    ann = sign_up("ann")
+    for name in ["idle", "busy"] { _ = put_file(ann, "storm", name, "8 bytes.") }
+    wait(2s)
+    _ = put_file(ann, "calm", "a", "8 bytes.")
+    for _ in 0..4 {
+      wait(5s)
+      expect get_file(ann, "storm", "busy").status() == 200
+    }
+
+    expect tape_of(ann, "storm", "idle") == 1 and tape_of(ann, "calm", "a") == 2
+    wait_for_migration()
+    expect tape_of(ann, "storm", "busy") == 1
+  })
+}
+
+test "small experiments share a tape, and one that's larger than a tape fills several" {
+  with_server(() => {
+    ann = sign_up("ann")
+    for (experiment, files) in [("a", 1), ("b", 3), ("c", 2), ("d", 4)] {
+      for i in 0..files { _ = put_file(ann, experiment, "f{i}", "sleet.") }
+      wait_for_migration()
+    }
+
+    expect tape_of(ann, "a", "f0") == 1
+    expect ["f0", "f1", "f2"].map(name => tape_of(ann, "b", name)) == [2, 2, 2]
+    expect ["f0", "f1"].map(name => tape_of(ann, "c", name)) == [1, 1]
+    expect ["f0", "f1", "f2", "f3"].map(name => tape_of(ann, "d", name)) == [3, 3, 3, 4]
+  })
+}
+
+test "a file whose tape can't be written stays on disk until it can, and others go on" {
+  with_server(() => {
+    ann = sign_up("ann")
+    write_file("tapes/T000001", "a file in the way of the tape's folder")
+    since = checkpoint()
+    for experiment in ["calm", "storm"] { _ = put_file(ann, experiment, "a", "fifteen letters") }
+    wait(6m)
+    expect since.was_logged("couldn't migrate")
+    expect get_file(ann, "calm", "a").body == "fifteen letters"
+    expect location_of(ann, "storm", "a") == "tape"
+
+    remove_file("tapes/T000001")
+    wait(6m)
+    expect location_of(ann, "calm", "a") == "tape"
+  })
+}
+
+test "whatever fails during a migration, the file is whole on disk or on tape" {
+  set_time_limit(5m)
+  with_server(["IDLE_AFTER=2s"], () => {
+    ann = sign_up("ann")
+    _ = put_file(ann, "storm", "a", "north wind")
+    simulate(() => wait(4s))
+    power_loss()
+    start(["IDLE_AFTER=1000h"])
+    if location_of(ann, "storm", "a") == "tape" {
+      expect read_file(tape_path(ann, "storm", "a")) == "north wind"
+    } else {
+      expect get_file(ann, "storm", "a").body == "north wind"
+    }
+  })
+}
+
+test "a disk copy isn't dropped if the tape copy reads back wrong" {
+  with_server(() => {
+    ann = sign_up("ann")
+    checksum = put_file(ann, "storm", "a", "north wind").text_at("sha256")
+
+    // Slow syncs leave time to damage the copy between its write and its verification.
+    since = checkpoint()
+    set_disk_fault(:slow(2s))
+    path = "tapes/T000001/00000001-{checksum}"
+    expect becomes_true(1m, () => read_file(path) is not none)
+    write_file(path, "south wind")
+    set_disk_fault(:ok)
+
+    wait_for_migration()
+    expect since.was_logged("wrong contents")
+    expect get_file(ann, "storm", "a").body == "north wind"
+
+    wait(6m)
+    expect location_of(ann, "storm", "a") == "tape" and read_file(path) == "north wind"
+  })
+}
