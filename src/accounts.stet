@@ -14,9 +14,6 @@ pub fn add_routes(edit router: http.Router<Text>) {
     group.write("POST /login", log_in)
     group.write("DELETE /me", leave)
   })
-
-  // The files that a member uploaded belong to the archive, and stay.
-  members.on_removed(edit router, database, (_, _, _) => {})
 }
 
 // server/members limits these two itself.

@@ -15,12 +15,14 @@ import ./accounts
 import ./file_routes
 import ./limits
 import ./migration
-import ./state { database }
+import ./recall_routes
+import ./state { database, operator_role }
 import ./tapes { Shelf }
 
 fn add_routes(edit router: http.Router<Text>) {
   accounts.add_routes(edit router)
   file_routes.add_routes(edit router, database.state().limits)
+  recall_routes.add_routes(edit router)
   router.background(() => migration.run())
   router.health("/healthz", () => true)
 }
@@ -43,7 +45,7 @@ fn main() {
   port = settings.port("PORT") else 8080
   chosen_limits = limits.from_settings()
   shelf = Shelf { folder: settings.path("TAPES") else "tapes" }
-  http_config = http.Config { max_body: 65_536 }
+  http_config = http.Config { max_body: 65_536, staff_role: operator_role }
 
   // Check the settings first, since opening the data may upgrade it, and that can't be undone.
   http_config.validate(host)
@@ -52,6 +54,7 @@ fn main() {
       database.change(rules.no_caller(), (state, _) => state.limits = chosen_limits)
     }
 
+    members.add_admin_from_env("OPERATOR_NAME", "OPERATOR_PASSWORD", database, operator_role)
     cores.each(config.core_count(port), _ => {
       http.serve(
         host,

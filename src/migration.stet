@@ -40,7 +40,7 @@ pub fn idle_files(state: State, now: Moment) -> List<FileKey> {
 }
 
 fn is_idle(state: State, file: ModelFile, now: Moment) -> Bool {
-  now - file.last_used >= state.limits.idle_after
+  file.wanted_by == 0 and now - file.last_used >= state.limits.idle_after
 }
 
 fn migrate(key: FileKey) {

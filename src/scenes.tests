@@ -1,8 +1,16 @@
 // Helpers for the tests that run the real server on a simulated network, disk and clock.
+import json
 import server/scenarios { Reply, TestClient, anonymous, as_user, wait }
 import ./main
 
-const small_limits: List<Text> = ["DISK_BYTES=1000", "TAPE_BYTES=20", "IDLE_AFTER=10s"]
+const small_limits: List<Text> = [
+  "DISK_BYTES=1000",
+  "TAPE_BYTES=20",
+  "IDLE_AFTER=10s",
+  "HOLD_FOR=5m",
+  "OPERATOR_NAME=olga",
+  "OPERATOR_PASSWORD=olga password",
+]
 
 pub fn with_server(settings: [Text] = [], scene: fn()) {
   scenarios.run(main.main, settings: small_limits + settings, scene)
@@ -37,4 +45,19 @@ pub fn tape_path(client: TestClient, experiment: Str, name: Str) -> Text {
   file = client.get(file_path(experiment, name))
   (tape, position) = (file.int_at("tape").zero_pad(6), file.int_at("position").zero_pad(8))
   "tapes/T{tape}/{position}-{file.text_at("sha256")}"
+}
+
+pub fn operator() -> TestClient { log_in("olga") }
+
+// Returns the new recall's path. With no names, it's for the whole experiment.
+pub fn recall(client: TestClient, experiment: Str, names: [Text] = []) -> Text {
+  asked = json.object().put("experiment", experiment)
+  body = if names.is_empty() { asked.finish() } else { asked.put("files", names).finish() }
+  "/recalls/{client.post("/recalls", body).text_at("id")}"
+}
+
+// The status of each of a recall's files, in order of name.
+pub fn statuses(client: TestClient, recall_path: Str) -> List<Text> {
+  files = client.get("{recall_path}/files")
+  List.filled_by(files.int_at("items.size"), i => files.text_at("items.{i}.status"))
 }

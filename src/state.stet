@@ -20,7 +20,13 @@ pub type Location =
   | outbound(attachments.File, Spot)  // It's still on the fast disk, with a spot reserved on tape.
   | tape(VerifiedCopy)
 
-pub data ModelFile { size: Bytes, sha256: Text, last_used: Moment, location: Location }
+pub data ModelFile {
+  size: Bytes,
+  sha256: Text,
+  last_used: Moment,
+  location: Location,
+  wanted_by: Int = 0,  // The recalls that are waiting for it or holding it.
+}
 
 pub fn ModelFile.fingerprint(self) -> Fingerprint { Fingerprint { size: @size, sha256: @sha256 } }
 pub fn ModelFile.is_on_disk(self) -> Bool { @location is :disk(_) | :outbound(_, _) }
@@ -57,7 +63,7 @@ pub data FileIndexes {
 
 pub FileIndexes is store.Indexes<FileKey, ModelFile> {
   fn add_keys(edit self, key: FileKey, file: ModelFile) {
-    if file.is_on_disk() { @last_used.add(file.last_used) }
+    if file.is_on_disk() and file.wanted_by == 0 { @last_used.add(file.last_used) }
     if file.spot() is some(spot) {
       @placed.add((key.0, spot.tape))
       @spot.add_unique((spot.tape, spot.position))
@@ -70,12 +76,40 @@ pub FileIndexes is store.Indexes<FileKey, ModelFile> {
 // `used` and `files` count the spots that are reserved as well as those that are written.
 pub data Tape { capacity: Bytes, used: Bytes = 0, files: Int = 0 } where used <= capacity
 
+pub data Recall { owner: Text, experiment: Text, created: Moment }
+pub data RecallIndexes { owner: store.Index<Text> }
+
+pub RecallIndexes is store.Indexes<Text, Recall> {
+  fn add_keys(edit self, _id: Text, recall: Recall) { @owner.add(recall.owner) }
+}
+
+pub type Progress = waiting | ready | released | expired
+
+// One file of a recall. Its key is the recall's id and the file's name.
+pub data Want { file: FileKey, progress: Progress, held_until: Moment? = none }
+pub type WantKey = (Text, Text)
+
+pub fn Want.is_active(self) -> Bool { @progress is :waiting | :ready }
+
+pub data WantIndexes { progress: store.Index<(Text, Text)>, expires: store.Due }
+
+pub WantIndexes is store.Indexes<WantKey, Want> {
+  fn add_keys(edit self, key: WantKey, want: Want) {
+    @progress.add((key.0, want.progress.name))
+    @expires.add(want.held_until)
+  }
+}
+
+pub const operator_role = 1
+
 pub type State {
   // These are the settings of the latest start. They're saved so that the rules can read them.
   pub limits: Limits = Limits {},
   pub files: store.Table<FileKey, ModelFile, store.InMemory, FileIndexes> = store.Table(),
   pub disk_used: Int = 0,
   pub tapes: store.Table<Int, Tape> = store.Table(),
+  pub recalls: store.Table<Text, Recall, store.InMemory, RecallIndexes> = store.Table(),
+  pub wants: store.Table<WantKey, Want, store.InMemory, WantIndexes> = store.Table(),
 }
 
 pub State is store.Tables
@@ -88,7 +122,7 @@ pub State is saved_state.Stored {
 
   fn rules(before: State, after: State, edit tx: Tx) {
     // A new table won't compile until it's listed here.
-    State { limits, files, disk_used, tapes: _ } = after
+    State { limits, files, disk_used, tapes: _, recalls, wants } = after
 
     files_are_kept = files.all_changes(before.files, (_, earlier, later) => {
       was = earlier else return true
@@ -111,5 +145,28 @@ pub State is saved_state.Stored {
     // The operator may lower the limit below what's in use, and then nothing can be added.
     disk_has_room = disk_used <= limits.disk_bytes or disk_used <= before.disk_used
     tx.guard_rule("an upload fits on the fast disk", disk_has_room)
+
+    wanted_files_stay = files.all_changes(before.files, (_, earlier, later) => {
+      (some(was), some(now)) = (earlier, later) else return true
+      now.wanted_by == 0 or was.contents() is none or now.contents() is not none
+    })
+
+    tx.guard_rule("a file that's ready stays ready while anyone wants it", wanted_files_stay)
+
+    wants_add_up = wants.totals_match(
+      before.wants,
+      key: want => want.file,
+      amount: want => if want.is_active() { 1 } else { 0 },
+      totals: files,
+      totals_before: before.files,
+      total: file => file.wanted_by,
+    )
+    tx.guard_rule("each file counts the recalls that want it", wants_add_up)
+
+    only_own_recalls = recalls.all_old_rows(before.recalls, recall => recall.owner == tx.user_id)
+    tx.guard_rule(
+      "only its owner or an operator ends a recall",
+      only_own_recalls or tx.role >= operator_role,
+    )
   }
 }

@@ -1,0 +1,146 @@
+// The routes for a developer's recalls.
+import error
+import json { Json }
+import server/http { Created, Reply, Request, Response, SignedIn }
+import server/jobs
+import server/members { Members }
+import server/verbs { Verbs }
+import ./paging { Page, Wanted }
+import ./recalls
+import ./state { database, Name, operator_role, Progress, Recall, State, Want }
+
+pub fn add_routes(edit router: http.Router<Text>) {
+  router.with(http.Options { max_body: 2 << 20 }, group => group.write("POST /recalls", create))
+  router.read("GET /recalls", list)
+  router.read("GET /recalls/:id", show)
+  router.write("DELETE /recalls/:id", delete)
+  router.read("GET /recalls/:id/files", list_files)
+  router.write("DELETE /recalls/:id/files/:name", release)
+
+  router.background(
+    () => jobs.when_due(database, state => state.wants.times(it => it.expires), recalls.expire)
+  )
+
+  // The files that a member uploaded belong to the archive, and stay when they leave.
+  database.background(edit router, operator => {
+    members.clean_up_removed(
+      operator,
+      database,
+      (state, _, member) => recalls.close_one_of(edit state, member),
+    )
+  })
+}
+
+// Someone else's recall gets 404, as if it didn't exist.
+fn find_recall(state: State, id: Str, member: Str, role: Int) -> Recall {
+  claim if succeeds { result.owner == member or role >= operator_role }
+
+  recall = error.found(state.recalls.get(id))
+  if recall.owner != member and role < operator_role { fail error.not_found() }
+  recall
+}
+
+data RecallView is Json {
+  id: Text,
+  owner: Text?,  // Their name, unless they've just left.
+  experiment: Text,
+  created: Moment,
+  files: Map<Text, Int>,  // How many there are at each stage.
+}
+
+fn view_of(state: State, people: Members, id: Str, recall: Recall) -> RecallView {
+  files = Map.of(
+    Progress.all,
+    stage => (Text(stage.name), state.wants.count_by(it => it.progress, (id, stage.name))),
+  )
+  RecallView {
+    id,
+    owner: people.get(recall.owner)?.name,
+    experiment: recall.experiment,
+    created: recall.created,
+    files,
+  }
+}
+
+type Names = List<Name> where not it.is_empty(), "can't be empty"
+
+// Without `files`, it's for the whole experiment.
+data NewRecall is Json { experiment: Name, files: Names? }
+
+fn create(caller: SignedIn<Text>, request: Request, new: NewRecall) -> Response {
+  database.write(request, caller, (state, tx) => {
+    if state.files.count_under(new.experiment) == 0 {
+      fail error.not_found("there's no such experiment")
+    }
+
+    names: List<Text> = if new.files is some(named) {
+      named.map(name => Text(name))
+    } else {
+      state.files.all().under(new.experiment).limit(recalls.max_files + 1).keys().map(key => key.1)
+    }
+
+    id = tx.new_id()
+    recall = Recall { owner: tx.user_id, experiment: new.experiment, created: tx.now }
+    recalls.open(edit state, id, recall, names)
+    Created(view_of(state, tx.members, id, recall)).respond()
+  })
+}
+
+// Operators see everyone's, so that they can find out who is holding staging space.
+fn list(caller: SignedIn<Text>, request: Request, wanted: Wanted) -> Page<RecallView> {
+  people = database.members()
+  database.read(request, state => {
+    page = if caller.role >= operator_role {
+      state.recalls.all()
+        .page(wanted.from, wanted.limit, (id, recall) => view_of(state, people, id, recall))
+    } else {
+      own = state.recalls.all_with_key(it => it.owner, caller.id)
+      own.page(wanted.from, wanted.limit, (id, recall) => view_of(state, people, id, recall))
+    }
+
+    Page { items: page.items, next: page.next }
+  })
+}
+
+fn show(caller: SignedIn<Text>, request: Request, id: Name) -> RecallView {
+  people = database.members()
+  database.read(
+    request,
+    state => view_of(state, people, id, find_recall(state, id, caller.id, caller.role)),
+  )
+}
+
+fn delete(caller: SignedIn<Text>, request: Request, id: Name) -> Response {
+  database.write(request, caller, (state, tx) => {
+    _ = find_recall(state, id, tx.user_id, tx.role)
+    recalls.close(edit state, id)
+    http.empty(204)
+  })
+}
+
+data WantView is Json { name: Text, status: Progress, held_until: Moment? }
+
+fn list_files(
+  caller: SignedIn<Text>,
+  request: Request,
+  id: Name,
+  wanted: Wanted,
+) -> Page<WantView> {
+  database.read(request, state => {
+    _ = find_recall(state, id, caller.id, caller.role)
+    page = state.wants.all().under(id).page(wanted.from, wanted.limit, ((_, name), want) => {
+      WantView { name, status: want.progress, held_until: want.held_until }
+    })
+
+    Page { items: page.items, next: page.next }
+  })
+}
+
+// A download doesn't do this by itself, since only the client knows that it has all arrived.
+fn release(caller: SignedIn<Text>, request: Request, id: Name, name: Name) -> Response {
+  database.write(request, caller, (state, tx) => {
+    _ = find_recall(state, id, tx.user_id, tx.role)
+    recalls.end_want(edit state, (id, name), :released)
+    http.empty(204)
+  })
+}

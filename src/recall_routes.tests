@@ -1,0 +1,71 @@
+import server/scenarios { stored_rows, wait }
+import ./scenes {
+  location_of, operator, put_file, recall, sign_up, statuses, wait_for_migration, with_server,
+}
+
+with scenarios
+
+test "a file on tape waits, and one on disk is ready and stays there until its hold ends" {
+  with_server(() => {
+    ann = sign_up("ann")
+    _ = put_file(ann, "storm", "old", "wind")
+    wait_for_migration()
+    for name in ["new", "newer"] { _ = put_file(ann, "storm", name, "rain") }
+
+    path = recall(ann, "storm")
+    expect statuses(ann, path) == ["ready", "ready", "waiting"]
+    expect ann.get(path).int_at("files.ready") == 2
+    expect ann.get("{path}/files").is_time_near("items.0.held_until", 5m)
+
+    expect ann.delete("{path}/files/newer").status() == 204
+    wait(4m)
+    expect location_of(ann, "storm", "new") == "disk"
+      and location_of(ann, "storm", "newer") == "tape"
+    wait(2m)
+    expect statuses(ann, path) == ["expired", "released", "waiting"]
+    expect location_of(ann, "storm", "new") == "tape"
+  })
+}
+
+test "a recall has to name files that exist" {
+  with_server(() => {
+    ann = sign_up("ann")
+    _ = put_file(ann, "storm", "a", "wind")
+    expect ann.post("/recalls", `{"experiment":"calm"}`).status() == 404
+    expect ann.post("/recalls", `{"experiment":"storm","files":[]}`).status() == 400
+    expect ann.post("/recalls", `{"experiment":"storm","files":["a","b"]}`).text_at("field")
+      == "files[1]"
+    expect ann.get("/recalls").int_at("items.size") == 0
+  })
+}
+
+test "only its owner and the operators can see or end a recall" {
+  with_server(() => {
+    (ann, bo, olga) = (sign_up("ann"), sign_up("bo"), operator())
+    _ = put_file(ann, "storm", "a", "wind")
+    path = recall(ann, "storm")
+    expect bo.get("/recalls").int_at("items.size") == 0
+    for reply in [
+      bo.get(path),
+      bo.get("{path}/files"),
+      bo.delete("{path}/files/a"),
+      bo.delete(path),
+    ] {
+      expect reply.status() == 404
+    }
+
+    expect olga.get("/recalls").text_at("items.0.owner") == "ann"
+    expect olga.delete(path).status() == 204 and ann.get(path).status() == 404
+  })
+}
+
+test "a member who leaves takes their recalls along, but not their files" {
+  with_server(() => {
+    (ann, bo) = (sign_up("ann"), sign_up("bo"))
+    _ = put_file(ann, "storm", "a", "wind")
+    _ = recall(ann, "storm")
+    expect ann.delete("/me").status() == 204
+    wait_for_migration()
+    expect stored_rows("wants").is_empty() and location_of(bo, "storm", "a") == "tape"
+  })
+}

@@ -1,0 +1,74 @@
+// What a recall does to the state. Each of its files waits, is ready for a while, and then ends.
+import error
+import server/saved_state { Tx }
+import ./state { FileKey, ModelFile, Progress, Recall, State, Want, WantKey }
+
+// A recall begins and ends in one change, which other writers wait for.
+pub const max_files = 5000
+const max_recalls_per_member = 100
+
+// Begins a recall of some of an experiment's files.
+pub fn open(edit state: State, id: Str, recall: Recall, names: [Text]) {
+  if names.size > max_files {
+    fail error.bad_request("a recall has at most 5,000 files, so name some", code: "too_many_files")
+  }
+
+  if state.recalls.count_by(it => it.owner, recall.owner) >= max_recalls_per_member {
+    fail error.conflict("you have 100 recalls, so delete one first", code: "too_many_recalls")
+  }
+
+  if names.find_where(name => not state.files.has((recall.experiment, name))) is some(at) {
+    fail error.with_field(error.not_found("the experiment has no such file"), "files[{at}]")
+  }
+
+  state.recalls.insert(id, recall)
+  for name in names {
+    add_want(edit state, (id, name), (recall.experiment, name), recall.created)
+  }
+}
+
+fn add_want(edit state: State, key: WantKey, file_key: FileKey, now: Moment) {
+  if state.wants.has(key) { return }  // It was named twice.
+
+  file = state.files.get(file_key) else panic("the caller has found it")
+  state.files.put(file_key, ModelFile { ..file, wanted_by: file.wanted_by + 1, last_used: now })
+  want = if file.contents() is none {
+    Want { file: file_key, progress: :waiting }
+  } else {
+    Want { file: file_key, progress: :ready, held_until: now + state.limits.hold_for }
+  }
+
+  state.wants.insert(key, want)
+}
+
+// Ends one recall's wait for a file, or its hold on it. It does nothing if that has already ended.
+pub fn end_want(edit state: State, key: WantKey, outcome: Progress) {
+  require outcome is not :waiting and outcome is not :ready
+
+  want = error.found(state.wants.get(key))
+  if not want.is_active() { return }
+  state.wants.put(key, Want { file: want.file, progress: outcome })
+
+  file = state.files.get(want.file) else panic("files are never removed")
+  state.files.put(want.file, ModelFile { ..file, wanted_by: file.wanted_by - 1 })
+}
+
+pub fn expire(edit state: State, edit _tx: Tx, key: WantKey) { end_want(edit state, key, :expired) }
+
+// Lets go of all of a recall's files, and forgets it.
+pub fn close(edit state: State, id: Str) {
+  for key in state.wants.all().under(id).keys() {
+    end_want(edit state, key, :released)
+    state.wants.remove(key)
+  }
+
+  state.recalls.remove(id)
+}
+
+// Closes one recall of a member who has left, and returns false if there are none.
+pub fn close_one_of(edit state: State, member: Str) -> Bool {
+  (id, _) =
+    state.recalls.all_with_key(it => it.owner, member).limit(1).to_list().first() else return false
+  close(edit state, id)
+  true
+}
