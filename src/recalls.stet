@@ -1,6 +1,7 @@
 // What a recall does to the state. Each of its files waits, is ready for a while, and then ends.
 import error
 import server/saved_state { Tx }
+import ./schedule
 import ./state { FileKey, ModelFile, Progress, Recall, State, Want, WantKey }
 
 // A recall begins and ends in one change, which other writers wait for.
@@ -39,6 +40,7 @@ fn add_want(edit state: State, key: WantKey, file_key: FileKey, now: Moment) {
   }
 
   state.wants.insert(key, want)
+  if file.location is :tape(verified) { schedule.line_up(edit state, verified.spot.tape) }
 }
 
 // Ends one recall's wait for a file, or its hold on it. It does nothing if that has already ended.
@@ -51,6 +53,7 @@ pub fn end_want(edit state: State, key: WantKey, outcome: Progress) {
 
   file = state.files.get(want.file) else panic("files are never removed")
   state.files.put(want.file, ModelFile { ..file, wanted_by: file.wanted_by - 1 })
+  if file.location is :tape(verified) { schedule.line_up(edit state, verified.spot.tape) }
 }
 
 pub fn expire(edit state: State, edit _tx: Tx, key: WantKey) { end_want(edit state, key, :expired) }

@@ -6,6 +6,7 @@ import ./main
 const small_limits: List<Text> = [
   "DISK_BYTES=1000",
   "TAPE_BYTES=20",
+  "STAGING_BYTES=20",
   "IDLE_AFTER=10s",
   "HOLD_FOR=5m",
   "OPERATOR_NAME=olga",

@@ -3,6 +3,7 @@ import server/attachments
 import server/saved_state { Tx }
 import server/store
 import ./limits { Bytes, Limits }
+import ./line { Line }
 import ./tapes { Fingerprint, Spot, VerifiedCopy }
 
 // The name of an experiment or a file. It's only ever a key, and never part of a path on disk.
@@ -30,6 +31,8 @@ pub data ModelFile {
 
 pub fn ModelFile.fingerprint(self) -> Fingerprint { Fingerprint { size: @size, sha256: @sha256 } }
 pub fn ModelFile.is_on_disk(self) -> Bool { @location is :disk(_) | :outbound(_, _) }
+
+pub fn ModelFile.is_queued(self) -> Bool { @location is :tape(_) and @wanted_by > 0 }
 
 pub fn ModelFile.bytes_on_disk(self) -> Bytes {
   if @is_on_disk() { @size } else { 0 }
@@ -59,6 +62,7 @@ pub data FileIndexes {
   unplaced: store.Index<Text>,  // By experiment, the files with no spot yet, and their total size.
   placed: store.Index<(Text, Int)>,  // By experiment and tape.
   spot: store.Index<(Int, Int)>,
+  queue: store.Index<(Int, Int)>,  // By tape and position, the files that have to be read.
 }
 
 pub FileIndexes is store.Indexes<FileKey, ModelFile> {
@@ -67,6 +71,7 @@ pub FileIndexes is store.Indexes<FileKey, ModelFile> {
     if file.spot() is some(spot) {
       @placed.add((key.0, spot.tape))
       @spot.add_unique((spot.tape, spot.position))
+      if file.is_queued() { @queue.add((spot.tape, spot.position)) }
     } else {
       @unplaced.add_amount(key.0, file.size)
     }
@@ -100,6 +105,9 @@ pub WantIndexes is store.Indexes<WantKey, Want> {
   }
 }
 
+// A drive that has a tape in it. `head` is the last position that it read, or 0 at the start.
+pub data Drive { tape: Int, head: Int = 0 }
+
 pub const operator_role = 1
 
 pub type State {
@@ -110,6 +118,18 @@ pub type State {
   pub tapes: store.Table<Int, Tape> = store.Table(),
   pub recalls: store.Table<Text, Recall, store.InMemory, RecallIndexes> = store.Table(),
   pub wants: store.Table<WantKey, Want, store.InMemory, WantIndexes> = store.Table(),
+  pub drives: List<Drive> = [],  // The rest of `limits.drives` are empty.
+  pub waiting: Line = Line(),    // The tapes that are waiting for a drive.
+  // The tapes that are in a drive, with files to read ahead of its head.
+  pub reading: Line = Line(),
+  pub tape_changes: Int = 0,
+}
+
+pub fn State.queued_on(self, tape: Int) -> Int { @files.all_by(it => it.queue).under(tape).count() }
+pub fn State.is_in_line(self, tape: Int) -> Bool { @waiting.has(tape) or @reading.has(tape) }
+
+fn State.tapes_in_line(self) -> Set<Int> {
+  Set.of((@waiting.entries + @reading.entries).map(entry => entry.tape))
 }
 
 pub State is store.Tables
@@ -122,7 +142,18 @@ pub State is saved_state.Stored {
 
   fn rules(before: State, after: State, edit tx: Tx) {
     // A new table won't compile until it's listed here.
-    State { limits, files, disk_used, tapes: _, recalls, wants } = after
+    State {
+      limits,
+      files,
+      disk_used,
+      tapes: _,
+      recalls,
+      wants,
+      drives: _,
+      waiting,
+      reading,
+      tape_changes: _,
+    } = after
 
     files_are_kept = files.all_changes(before.files, (_, earlier, later) => {
       was = earlier else return true
@@ -162,6 +193,17 @@ pub State is saved_state.Stored {
       total: file => file.wanted_by,
     )
     tx.guard_rule("each file counts the recalls that want it", wants_add_up)
+
+    queued_are_in_line = files.all_changes(before.files, (_, _, later) => {
+      verified = later?.tape_copy() else return true
+      later?.is_queued() == false or after.is_in_line(verified.spot.tape)
+    })
+
+    none_dropped_out = (waiting == before.waiting and reading == before.reading)
+      or before.tapes_in_line()
+        .difference(after.tapes_in_line())
+        .all(tape => after.queued_on(tape) == 0)
+    tx.guard_rule("a tape with files to read is in line", queued_are_in_line and none_dropped_out)
 
     only_own_recalls = recalls.all_old_rows(before.recalls, recall => recall.owner == tx.user_id)
     tx.guard_rule(

@@ -1,0 +1,71 @@
+// Which tape goes in a drive next, and which file is read next.
+//
+// A tape with files to read waits in `state.waiting`. Once it's in a drive it gets one *sweep*,
+// from its start toward its end, and is in `state.reading` for that time. Files that are asked for
+// ahead of the head join the sweep. Those behind it wait for the tape's next turn, so a stream of
+// requests for one tape can't keep a drive for ever.
+import ./state { Drive, FileKey, ModelFile, State }
+
+// Puts a tape in the line where it belongs, or in neither. Call it when its queued files change.
+pub fn line_up(edit state: State, tape: Int) {
+  if state.reading.has(tape) {
+    if next_on(state, tape) is not none { return }
+    state.reading.leave(tape)
+  }
+
+  if state.queued_on(tape) > 0 {
+    state.waiting.join(tape, state.limits.max_passes)
+  } else {
+    state.waiting.leave(tape)
+  }
+}
+
+pub fn drive_of(state: State, tape: Int) -> Int? {
+  state.drives.find_where(drive => drive.tape == tape)
+}
+
+// The first file to read ahead of the head, on a tape that's in a drive.
+fn next_on(state: State, tape: Int) -> (FileKey, ModelFile)? {
+  drive = drive_of(state, tape) else panic("a tape that's being read is in a drive")
+  ahead = state.files.all_by(it => it.queue).under(tape).after((tape, state.drives[drive].head))
+  ahead.limit(1).to_list().first()
+}
+
+// `drive` is a place in `state.drives`. If the tape was already in it, it's only rewound.
+pub data Mount { drive: Int, tape: Int, is_change: Bool }
+
+pub fn can_mount(state: State) -> Bool {
+  not state.waiting.entries.is_empty() and state.reading.entries.size < state.limits.drives
+}
+
+// Begins a sweep of the best waiting tape, if there is one and a drive is free.
+pub fn mount_next(edit state: State) -> Mount? {
+  if not can_mount(state) { return none }
+
+  // The best is one that needs no tape change, and then the one with the most files to read.
+  place = state.waiting.contenders()
+      .find_min_by(entry => (drive_of(state, entry.tape) is none, -state.queued_on(entry.tape)))
+    else panic("a line that isn't empty has a contender")
+  tape = state.waiting.entries[place].tape
+  loaded_in = drive_of(state, tape)
+  drive = loaded_in else free_drive(state)
+
+  if drive == state.drives.size {
+    state.drives.push(Drive { tape })
+  } else {
+    state.drives[drive] = Drive { tape }
+  }
+
+  if loaded_in is none { state.tape_changes += 1 }
+  state.waiting.serve(place)
+  state.reading.join(tape, state.limits.max_passes)
+  Mount { drive, tape, is_change: loaded_in is none }
+}
+
+// Prefers an empty drive, and then one whose tape isn't wanted again.
+fn free_drive(state: State) -> Int {
+  if state.drives.size < state.limits.drives { return state.drives.size }
+  state.drives.find_where(drive => not state.is_in_line(drive.tape))
+    else state.drives.find_where(drive => not state.reading.has(drive.tape))
+    else panic("fewer tapes are being read than there are drives")
+}
