@@ -30,7 +30,7 @@ pub fn add_routes(edit router: http.Router<Text>, limits: Limits) {
   router.write_stream("GET /experiments/:experiment/files/:name/content", download)
 }
 
-type Whereabouts = disk | tape
+type Whereabouts = disk | tape | staged
 
 data FileView is Json {
   name: Text,
@@ -45,6 +45,7 @@ fn view_of(name: Str, file: ModelFile) -> FileView {
   location: Whereabouts = match file.location {
     :disk(_) | :outbound(_, _) => :disk
     :tape(_) => :tape
+    :staged(_, _) => :staged
   }
 
   spot = file.tape_copy()?.spot

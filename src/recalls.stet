@@ -36,11 +36,15 @@ fn add_want(edit state: State, key: WantKey, file_key: FileKey, now: Moment) {
   want = if file.contents() is none {
     Want { file: file_key, progress: :waiting }
   } else {
-    Want { file: file_key, progress: :ready, held_until: now + state.limits.hold_for }
+    ready_want(state, file_key, now)
   }
 
   state.wants.insert(key, want)
   if file.location is :tape(verified) { schedule.line_up(edit state, verified.spot.tape) }
+}
+
+pub fn ready_want(state: State, file: FileKey, now: Moment) -> Want {
+  Want { file, progress: :ready, held_until: now + state.limits.hold_for }
 }
 
 // Ends one recall's wait for a file, or its hold on it. It does nothing if that has already ended.
@@ -51,8 +55,14 @@ pub fn end_want(edit state: State, key: WantKey, outcome: Progress) {
   if not want.is_active() { return }
   state.wants.put(key, Want { file: want.file, progress: outcome })
 
-  file = state.files.get(want.file) else panic("files are never removed")
-  state.files.put(want.file, ModelFile { ..file, wanted_by: file.wanted_by - 1 })
+  var file = state.files.get(want.file) else panic("files are never removed")
+  file.wanted_by -= 1
+  if file.wanted_by == 0 and file.location is :staged(_, verified) {
+    file.location = :tape(verified)
+    state.staging_used -= file.size
+  }
+
+  state.files.put(want.file, file)
   if file.location is :tape(verified) { schedule.line_up(edit state, verified.spot.tape) }
 }
 

@@ -5,6 +5,7 @@
 // ahead of the head join the sweep. Those behind it wait for the tape's next turn, so a stream of
 // requests for one tape can't keep a drive for ever.
 import ./state { Drive, FileKey, ModelFile, State }
+import ./tapes { Spot }
 
 // Puts a tape in the line where it belongs, or in neither. Call it when its queued files change.
 pub fn line_up(edit state: State, tape: Int) {
@@ -68,4 +69,30 @@ fn free_drive(state: State) -> Int {
   state.drives.find_where(drive => not state.is_in_line(drive.tape))
     else state.drives.find_where(drive => not state.reading.has(drive.tape))
     else panic("fewer tapes are being read than there are drives")
+}
+
+// The tapes in drives take turns to read. One whose next file doesn't fit in staging space lets
+// the others go on, but only as often as it may be passed over. Then they all wait until it fits,
+// or a stream of small files could keep a large one out for ever.
+pub fn next_read(state: State) -> (FileKey, ModelFile)? {
+  for entry in state.reading.contenders() {
+    (key, file) =
+      next_on(state, entry.tape) else panic("a tape is being read only while it has a file ahead")
+    if state.has_staging_room(file.size) { return (key, file) }
+  }
+
+  none
+}
+
+// Moves the head past a file that has left the queue, and sends its tape to the back of the line.
+pub fn finish_read(edit state: State, spot: Spot) {
+  // The sweep may have ended during the read, if its recalls were canceled.
+  if state.reading.find(spot.tape) is some(place) {
+    drive = drive_of(state, spot.tape) else panic("a tape that's being read is in a drive")
+    state.drives[drive].head = spot.position
+    state.reading.serve(place)
+    state.reading.join(spot.tape, state.limits.max_passes)
+  }
+
+  line_up(edit state, spot.tape)
 }

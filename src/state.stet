@@ -20,6 +20,7 @@ pub type Location =
   | disk(attachments.File)
   | outbound(attachments.File, Spot)  // It's still on the fast disk, with a spot reserved on tape.
   | tape(VerifiedCopy)
+  | staged(attachments.File, VerifiedCopy)  // It's on tape, and has been read into staging space.
 
 pub data ModelFile {
   size: Bytes,
@@ -38,10 +39,14 @@ pub fn ModelFile.bytes_on_disk(self) -> Bytes {
   if @is_on_disk() { @size } else { 0 }
 }
 
+pub fn ModelFile.bytes_staged(self) -> Bytes {
+  if @location is :staged(_, _) { @size } else { 0 }
+}
+
 // The copy that can be downloaded now.
 pub fn ModelFile.contents(self) -> attachments.File? {
   match @location {
-    :disk(contents) | :outbound(contents, _) => contents
+    :disk(contents) | :outbound(contents, _) | :staged(contents, _) => contents
     :tape(_) => none
   }
 }
@@ -49,7 +54,7 @@ pub fn ModelFile.contents(self) -> attachments.File? {
 pub fn ModelFile.tape_copy(self) -> VerifiedCopy? {
   match @location {
     :disk(_) | :outbound(_, _) => none
-    :tape(verified) => verified
+    :tape(verified) | :staged(_, verified) => verified
   }
 }
 
@@ -88,7 +93,7 @@ pub RecallIndexes is store.Indexes<Text, Recall> {
   fn add_keys(edit self, _id: Text, recall: Recall) { @owner.add(recall.owner) }
 }
 
-pub type Progress = waiting | ready | released | expired
+pub type Progress = waiting | ready | released | expired | unreadable
 
 // One file of a recall. Its key is the recall's id and the file's name.
 pub data Want { file: FileKey, progress: Progress, held_until: Moment? = none }
@@ -96,11 +101,16 @@ pub type WantKey = (Text, Text)
 
 pub fn Want.is_active(self) -> Bool { @progress is :waiting | :ready }
 
-pub data WantIndexes { progress: store.Index<(Text, Text)>, expires: store.Due }
+pub data WantIndexes {
+  progress: store.Index<(Text, Text)>,
+  waiting_for: store.Index<FileKey>,
+  expires: store.Due,
+}
 
 pub WantIndexes is store.Indexes<WantKey, Want> {
   fn add_keys(edit self, key: WantKey, want: Want) {
     @progress.add((key.0, want.progress.name))
+    if want.progress is :waiting { @waiting_for.add(want.file) }
     @expires.add(want.held_until)
   }
 }
@@ -115,6 +125,7 @@ pub type State {
   pub limits: Limits = Limits {},
   pub files: store.Table<FileKey, ModelFile, store.InMemory, FileIndexes> = store.Table(),
   pub disk_used: Int = 0,
+  pub staging_used: Int = 0,
   pub tapes: store.Table<Int, Tape> = store.Table(),
   pub recalls: store.Table<Text, Recall, store.InMemory, RecallIndexes> = store.Table(),
   pub wants: store.Table<WantKey, Want, store.InMemory, WantIndexes> = store.Table(),
@@ -123,6 +134,10 @@ pub type State {
   // The tapes that are in a drive, with files to read ahead of its head.
   pub reading: Line = Line(),
   pub tape_changes: Int = 0,
+}
+
+pub fn State.has_staging_room(self, size: Bytes) -> Bool {
+  @staging_used <= @limits.staging_bytes - size
 }
 
 pub fn State.queued_on(self, tape: Int) -> Int { @files.all_by(it => it.queue).under(tape).count() }
@@ -146,6 +161,7 @@ pub State is saved_state.Stored {
       limits,
       files,
       disk_used,
+      staging_used,
       tapes: _,
       recalls,
       wants,
@@ -176,6 +192,23 @@ pub State is saved_state.Stored {
     // The operator may lower the limit below what's in use, and then nothing can be added.
     disk_has_room = disk_used <= limits.disk_bytes or disk_used <= before.disk_used
     tx.guard_rule("an upload fits on the fast disk", disk_has_room)
+
+    staging_adds_up = files.total_change(before.files, file => file.bytes_staged())
+      == i128(staging_used) - i128(before.staging_used)
+    tx.guard_rule("the staging space in use adds up", staging_adds_up)
+
+    // A new State isn't overfilled, so by this rule no later one is.
+    staging_has_room =
+      staging_used <= limits.staging_bytes or before.staging_used > before.limits.staging_bytes
+    tx.guard_rule("staging space is never overfilled", staging_has_room)
+
+    contents_are_right = files.all_changes(before.files, (_, earlier, later) => {
+      file = later else return true
+      contents = file.contents() else return true
+      contents.sha256 == file.sha256 or earlier?.contents()?.sha256 == contents.sha256
+    })
+
+    tx.guard_rule("a copy that can be downloaded has the upload's checksum", contents_are_right)
 
     wanted_files_stay = files.all_changes(before.files, (_, earlier, later) => {
       (some(was), some(now)) = (earlier, later) else return true

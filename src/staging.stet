@@ -1,0 +1,38 @@
+// What a read from tape does to the state.
+import server/attachments
+import ./recalls
+import ./schedule
+import ./state { FileKey, ModelFile, State }
+
+// `not_needed` means that everyone stopped waiting for the file while it was being read.
+pub type Outcome = staged | unreadable | not_needed
+
+// Saves what a drive read, which is none if the tape copy couldn't be read. One read serves
+// everyone who is waiting for the file. If it's bad they're all told, and the drive moves on.
+pub fn record_read(
+  edit state: State,
+  key: FileKey,
+  found: attachments.File?,
+  now: Moment,
+) -> Outcome {
+  file = state.files.get(key) else panic("files are never removed")
+  :tape(verified) = file.location else return :not_needed
+  if file.wanted_by == 0 { return :not_needed }
+
+  waiters = state.wants.all_with_key(it => it.waiting_for, key).keys()
+  if found is some(contents) and contents.sha256 == file.sha256 {
+    if not state.has_staging_room(file.size) {
+      panic("there was room, and only one read runs at once")
+    }
+
+    state.files.put(key, ModelFile { ..file, location: :staged(contents, verified) })
+    state.staging_used += file.size
+    for waiter in waiters { state.wants.put(waiter, recalls.ready_want(state, key, now)) }
+    schedule.finish_read(edit state, verified.spot)
+    return :staged
+  }
+
+  schedule.finish_read(edit state, verified.spot)
+  for waiter in waiters { recalls.end_want(edit state, waiter, :unreadable) }
+  :unreadable
+}
