@@ -2,6 +2,7 @@
 // state.stet enforces it.
 
 import cores
+import semaphore
 import settings
 import system
 import server/attachments
@@ -12,6 +13,7 @@ import server/members
 import server/rules
 import server/saved_state
 import ./accounts
+import ./drive_routes { Steps }
 import ./file_routes
 import ./limits
 import ./migration
@@ -23,6 +25,7 @@ fn add_routes(edit router: http.Router<Text>) {
   accounts.add_routes(edit router)
   file_routes.add_routes(edit router, database.state().limits)
   recall_routes.add_routes(edit router)
+  drive_routes.add_routes(edit router)
   router.background(() => migration.run())
   router.health("/healthz", () => true)
 }
@@ -49,7 +52,9 @@ fn main() {
 
   // Check the settings first, since opening the data may upgrade it, and that can't be undone.
   http_config.validate(host)
-  with saved_state.Store = database.open(store_options), settings.Given = settings.give(shelf) {
+  with saved_state.Store = database.open(store_options),
+      settings.Given = settings.give(shelf),
+      Steps = semaphore.Semaphore(1) {
     if database.state().limits != chosen_limits {
       database.change(rules.no_caller(), (state, _) => state.limits = chosen_limits)
     }

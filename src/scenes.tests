@@ -62,3 +62,7 @@ pub fn statuses(client: TestClient, recall_path: Str) -> List<Text> {
   files = client.get("{recall_path}/files")
   List.filled_by(files.int_at("items.size"), i => files.text_at("items.{i}.status"))
 }
+
+pub fn advance_drives(client: TestClient, steps: Int = 100) -> Reply {
+  client.post("/drives/advance", json.object().put("steps", steps).finish())
+}

@@ -1,0 +1,109 @@
+import server/scenarios {
+  Reply, TestClient, checkpoint, count_files_containing, power_loss, read_file, remove_file, start,
+  wait, write_file,
+}
+import ./scenes {
+  advance_drives, get_file, location_of, operator, put_file, recall, sign_up, statuses, tape_path,
+  wait_for_migration, with_server,
+}
+
+with scenarios
+
+// Returns Ann, whose files "a" and "b" of the experiment "storm" are on tape 1.
+fn with_archive() -> TestClient {
+  ann = sign_up("ann")
+  _ = put_file(ann, "storm", "a", "north wind")
+  _ = put_file(ann, "storm", "b", "heavy rain")
+  wait_for_migration()
+  ann
+}
+
+test "a recalled file comes back when an operator advances the drives" {
+  with_server(() => {
+    ann = with_archive()
+    path = recall(ann, "storm", ["b"])
+    expect advance_drives(ann).status() == 403
+    expect advance_drives(operator()).body
+      == [
+        `{"events":[{"action":"mount","drive":1,"tape":1,"is_tape_change":true},`,
+        `{"action":"read","tape":1,"position":2,"experiment":"storm","name":"b","outcome":"staged"}],`,
+        `"stopped":"nothing_to_do"}`,
+      ].join("")
+    expect statuses(ann, path) == ["ready"] and get_file(ann, "storm", "b").body == "heavy rain"
+
+    _ = ann.delete(path)
+    wait(5s)
+    expect location_of(ann, "storm", "b") == "tape" and count_files_containing("heavy rain") == 1
+  })
+}
+
+test "a recall that's larger than staging space goes on as its files are released or expire" {
+  with_server(["STAGING_BYTES=19"], () => {
+    (ann, olga) = (with_archive(), operator())
+    path = recall(ann, "storm")
+    expect advance_drives(olga).text_at("stopped") == "staging_full"
+    expect statuses(ann, path) == ["ready", "waiting"]
+
+    if each(true, false) { _ = ann.delete("{path}/files/a") } else { wait(6m) }
+    expect advance_drives(olga, steps: 1).text_at("stopped") == "steps_done"
+    expect get_file(ann, "storm", "a").status() == 409
+      and get_file(ann, "storm", "b").body == "heavy rain"
+  })
+}
+
+test "a damaged tape copy is never served, and can be recalled again once it's mended" {
+  with_server(() => {
+    (ann, olga) = (with_archive(), operator())
+    on_tape = tape_path(ann, "storm", "a")
+    damage: Text? = each(none, "north", "south wind", "north winds")
+    if damage is some(text) { write_file(on_tape, text) } else { remove_file(on_tape) }
+
+    path = recall(ann, "storm")
+    expect advance_drives(olga).text_at("events.1.outcome") == "unreadable"
+    expect statuses(ann, path) == ["unreadable", "ready"]
+      and get_file(ann, "storm", "a").status() == 409
+
+    write_file(on_tape, "north wind")
+    _ = recall(ann, "storm", ["a"])
+    _ = advance_drives(olga)
+    expect get_file(ann, "storm", "a").body == "north wind"
+  })
+}
+
+fn reads_in(reply: Reply) -> Int { reply.body.count(`"action":"read"`) }
+
+test "when people recall and operators advance at the same time, each file is read once" {
+  with_server(() => {
+    (ann, bo, olga) = (with_archive(), sign_up("bo"), operator())
+    reads = simulate(only: [], () => tasks.map([ann, bo, ann], client => {
+      _ = recall(client, "storm")
+      reads_in(advance_drives(olga))
+    }))
+
+    expect reads.sum() + reads_in(advance_drives(olga)) == 2
+    expect statuses(bo, "/recalls/{bo.get("/recalls").text_at("items.0.id")}") == ["ready", "ready"]
+  })
+}
+
+test "whatever fails during a read, the recall finishes, unless the tape fails three times" {
+  set_time_limit(5m)
+  with_server(["HOLD_FOR=1000h"], () => {
+    (ann, olga) = (with_archive(), operator())
+    path = recall(ann, "storm", ["a"])
+    since = checkpoint()
+    _ = simulate(() => advance_drives(olga))
+    power_loss()
+    start([])
+    _ = advance_drives(olga)
+
+    if since.log_lines().count(line => line.contains("couldn't read a tape copy")) < 3 {
+      expect statuses(ann, path) == ["ready"]
+    } else {
+      expect statuses(ann, path) == ["unreadable"]
+      _ = recall(ann, "storm", ["a"])
+      _ = advance_drives(olga)
+    }
+
+    expect get_file(ann, "storm", "a").body == "north wind"
+  })
+}
