@@ -16,6 +16,7 @@ import ./accounts
 import ./drive_routes { Steps }
 import ./file_routes
 import ./limits
+import ./line_views
 import ./migration
 import ./recall_routes
 import ./state { database, operator_role }
@@ -26,6 +27,7 @@ fn add_routes(edit router: http.Router<Text>) {
   file_routes.add_routes(edit router, database.state().limits)
   recall_routes.add_routes(edit router)
   drive_routes.add_routes(edit router)
+  line_views.add_routes(edit router)
   router.background(() => migration.run())
   router.health("/healthz", () => true)
 }

@@ -5,6 +5,7 @@ import server/http { Created, Reply, Request, Response, SignedIn }
 import server/jobs
 import server/members { Members }
 import server/verbs { Verbs }
+import ./line_views { WaitView }
 import ./paging { Page, Wanted }
 import ./recalls
 import ./state { database, Name, operator_role, Progress, Recall, State, Want }
@@ -118,7 +119,32 @@ fn delete(caller: SignedIn<Text>, request: Request, id: Name) -> Response {
   })
 }
 
-data WantView is Json { name: Text, status: Progress, held_until: Moment? }
+data WantView is Json {
+  name: Text,
+  size: Int,
+  sha256: Text,
+  status: Progress,
+  held_until: Moment?,
+  wait: WaitView?,
+}
+
+fn want_view(state: State, name: Str, want: Want) -> WantView {
+  file = state.files.get(want.file) else panic("files are never removed")
+  wait = if want.progress is :waiting {
+    some(line_views.wait_view(state, file.spot() else panic("a file that's waited for is on tape")))
+  } else {
+    none
+  }
+
+  WantView {
+    name,
+    size: file.size,
+    sha256: file.sha256,
+    status: want.progress,
+    held_until: want.held_until,
+    wait,
+  }
+}
 
 fn list_files(
   caller: SignedIn<Text>,
@@ -128,9 +154,9 @@ fn list_files(
 ) -> Page<WantView> {
   database.read(request, state => {
     _ = find_recall(state, id, caller.id, caller.role)
-    page = state.wants.all().under(id).page(wanted.from, wanted.limit, ((_, name), want) => {
-      WantView { name, status: want.progress, held_until: want.held_until }
-    })
+    page = state.wants.all()
+      .under(id)
+      .page(wanted.from, wanted.limit, ((_, name), want) => { want_view(state, name, want) })
 
     Page { items: page.items, next: page.next }
   })
