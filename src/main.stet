@@ -10,7 +10,6 @@ import server/auth
 import server/config
 import server/http
 import server/members
-import server/rules
 import server/saved_state
 import ./accounts
 import ./drive_routes { Steps }
@@ -19,6 +18,7 @@ import ./limits
 import ./line_views
 import ./migration
 import ./recall_routes
+import ./startup
 import ./state { database, operator_role }
 import ./tapes { Shelf }
 
@@ -57,10 +57,7 @@ fn main() {
   with saved_state.Store = database.open(store_options),
       settings.Given = settings.give(shelf),
       Steps = semaphore.Semaphore(1) {
-    if database.state().limits != chosen_limits {
-      database.change(rules.no_caller(), (state, _) => state.limits = chosen_limits)
-    }
-
+    startup.adopt(chosen_limits)
     members.add_admin_from_env("OPERATOR_NAME", "OPERATOR_PASSWORD", database, operator_role)
     cores.each(config.core_count(port), _ => {
       http.serve(

@@ -1,0 +1,51 @@
+// Brings the saved state into line with the settings, which may have changed since the last start.
+import settings
+import server/rules
+import ./limits { Limits }
+import ./schedule
+import ./state { database, State }
+
+// Call this before anything else can change the state.
+pub fn adopt(limits: Limits) {
+  if database.state().limits == limits { return }
+
+  check_files_fit(database.state(), limits)
+  database.change(rules.no_caller(), (state, tx) => {
+    tx.allow_when_full()
+    set_limits(edit state, limits)
+  })
+}
+
+// Refuses limits under which a file could never be migrated or recalled.
+fn check_files_fit(state: State, limits: Limits) {
+  for row in state.files.all() {
+    file = row.value()
+    if file.size > limits.staging_bytes {
+      fail settings.invalid(
+        "STAGING_BYTES",
+        "a stored file has {file.size} bytes, and wouldn't fit",
+      )
+    }
+
+    if file.spot() is none and file.size > limits.tape_bytes {
+      fail settings.invalid("TAPE_BYTES", "a stored file has {file.size} bytes, and wouldn't fit")
+    }
+  }
+}
+
+pub fn set_limits(edit state: State, limits: Limits) {
+  if state.staging_used > limits.staging_bytes {
+    fail settings.invalid(
+      "STAGING_BYTES",
+      "{state.staging_used} bytes are staged, and wouldn't fit",
+    )
+  }
+
+  state.limits = limits
+
+  // A tape whose drive has been taken away waits for another.
+  while state.drives.size > limits.drives and state.drives.pop() is some(drive) {
+    state.reading.leave(drive.tape)
+    schedule.line_up(edit state, drive.tape)
+  }
+}
