@@ -1,0 +1,69 @@
+// These tests break each rule in `State.rules` on purpose. The routes never do, so nothing else
+// would notice if a rule were weakened or removed.
+import ./fixtures { archive, ask, contents_of }
+import ./file_routes
+import ./recalls
+import ./staging
+
+const staged_file: FileKey = ("t1", "1")
+const queued_file: FileKey = ("t1", "2")
+const disk_file: FileKey = ("new", "1")
+
+// Returns the name of the rule that refuses this edit by `member`, or "".
+fn refusal_of(member: Str = "ann", make_edit: fn(edit State)) -> Text {
+  var before = archive(Limits { staging_bytes: 5 }, [[3, 4]])
+  _ = file_routes.add_file(edit before, disk_file, contents_of(2), Moment.epoch())
+  ask(edit before, "r", 1, [1, 2])
+  _ = staging.record_read(edit before, staged_file, contents_of(3), Moment.epoch())
+
+  var after = copy before, tx = saved_state.fake_tx(member, Moment.epoch())
+  make_edit(edit after)
+  saved_state.run_rules(before, after, edit tx)
+  tx.broken_rule.map(broken => "{broken}") else ""
+}
+
+// Moves a file, and keeps the totals right, so that only the rule under test is broken.
+fn State.move(edit self, key: FileKey, location: Location) {
+  was = @files.get(key) else panic("it's in the fixture")
+  now = ModelFile { ..was, location }
+  @files.put(key, now)
+  @disk_used += now.bytes_on_disk() - was.bytes_on_disk()
+  @staging_used += now.bytes_staged() - was.bytes_staged()
+}
+
+fn copy_of(size: Int, position: Int) -> VerifiedCopy {
+  tapes.fake_copy(
+    Spot { tape: 1, position },
+    Fingerprint { size, sha256: contents_of(size).sha256 },
+  )
+}
+
+test "a disk copy goes only for a verified copy of the same file" {
+  expect refusal_of(state => state.move(disk_file, :tape(copy_of(2, 3)))) == ""
+  expect refusal_of(state => state.move(disk_file, :tape(copy_of(1, 3)))).contains("verified")
+  expect refusal_of(state => state.files.remove(disk_file)).contains("never removed")
+  expect refusal_of(state => state.move(disk_file, :disk(contents_of(1)))).contains("checksum")
+}
+
+test "space is counted, and never overfilled" {
+  expect refusal_of(state => state.move(queued_file, :staged(contents_of(4), copy_of(4, 2))))
+    .contains("overfilled")
+  expect refusal_of(state => state.limits.staging_bytes = 2).contains("overfilled")
+  expect refusal_of(state => state.staging_used = 0).contains("staging space in use")
+  expect refusal_of(state => state.disk_used = 0).contains("disk space in use")
+  expect refusal_of(state => {
+    _ = file_routes.add_file(edit state, ("new", "2"), contents_of(2), Moment.epoch())
+    state.limits.disk_bytes = 3
+  }).contains("fits on the fast disk")
+}
+
+test "what people want isn't dropped or forgotten" {
+  expect refusal_of(state => state.move(staged_file, :tape(copy_of(3, 1)))).contains("stays ready")
+  expect refusal_of(state => state.wants.remove(("r", "1"))).contains("counts the recalls")
+  expect refusal_of(state => state.waiting.leave(1)).contains("is in line")
+}
+
+test "a member ends only their own recalls" {
+  expect refusal_of("ann", state => recalls.close(edit state, "r")) == ""
+  expect refusal_of("bo", state => recalls.close(edit state, "r")).contains("only its owner")
+}
