@@ -27,7 +27,7 @@ pub data ModelFile {
   sha256: Text,
   last_used: Moment,
   location: Location,
-  wanted_by: Int = 0,  // The recalls that are waiting for it or holding it.
+  wanted_by: Size = 0,  // The recalls that are waiting for it or holding it.
 }
 
 pub fn ModelFile.fingerprint(self) -> Fingerprint { Fingerprint { size: @size, sha256: @sha256 } }
@@ -171,51 +171,71 @@ pub State is saved_state.Stored {
       tape_changes: _,
     } = after
 
-    files_are_kept = files.all_changes(before.files, (_, earlier, later) => {
+    // Each rule is checked on every change. Those with a `proved require` are proved as well.
+    unchanged = files.all_changes(before.files, (_, earlier, later) => {
       was = earlier else return true
       later is some(now) and now.sha256 == was.sha256 and now.size == was.size
     })
 
-    tx.guard_rule("a file is never removed or replaced", files_are_kept)
+    files_are_kept = tx.keeps_rule("a file is never removed or replaced", unchanged)
+    proved require files_are_kept
 
-    verified_first = files.all_changes(before.files, (_, _, later) => {
-      file = later else return true
-      file.is_on_disk() or file.tape_copy()?.fingerprint == file.fingerprint()
-    })
+    verified_first = tx.keeps_rule(
+      "a file leaves the disk only with a verified tape copy",
+      every_file_keeps(
+        before,
+        after,
+        file => file.is_on_disk() or file.tape_copy()?.fingerprint == file.fingerprint(),
+      ),
+    )
+    proved require verified_first
 
-    tx.guard_rule("a file leaves the disk only with a verified tape copy", verified_first)
+    contents_are_right = tx.keeps_rule(
+      "a copy that can be downloaded has the upload's checksum",
+      every_file_keeps(
+        before,
+        after,
+        file => file.contents() is none or file.contents()?.sha256 == file.sha256,
+      ),
+    )
+    proved require contents_are_right
 
-    disk_adds_up = files.total_change(before.files, file => file.bytes_on_disk())
-      == i128(disk_used) - i128(before.disk_used)
-    tx.guard_rule("the disk space in use adds up", disk_adds_up)
+    disk_change = files.total_change(before.files, file => file.bytes_on_disk())
+    disk_adds_up = tx.keeps_rule(
+      "the disk space in use adds up",
+      disk_change == i128(disk_used) - i128(before.disk_used),
+    )
+    proved require disk_adds_up
 
     // The operator may lower the limit below what's in use, and then nothing can be added.
-    disk_has_room = disk_used <= limits.disk_bytes or disk_used <= before.disk_used
-    tx.guard_rule("an upload fits on the fast disk", disk_has_room)
+    disk_has_room = tx.keeps_rule(
+      "an upload fits on the fast disk",
+      disk_used <= limits.disk_bytes or disk_used <= before.disk_used,
+    )
+    proved require disk_has_room
 
-    staging_adds_up = files.total_change(before.files, file => file.bytes_staged())
-      == i128(staging_used) - i128(before.staging_used)
-    tx.guard_rule("the staging space in use adds up", staging_adds_up)
+    staging_change = files.total_change(before.files, file => file.bytes_staged())
+    staging_adds_up = tx.keeps_rule(
+      "the staging space in use adds up",
+      staging_change == i128(staging_used) - i128(before.staging_used),
+    )
+    proved require staging_adds_up
 
     // A new State isn't overfilled, so by this rule no later one is.
-    staging_has_room =
-      staging_used <= limits.staging_bytes or before.staging_used > before.limits.staging_bytes
-    tx.guard_rule("staging space is never overfilled", staging_has_room)
+    staging_has_room = tx.keeps_rule(
+      "staging space is never overfilled",
+      staging_used <= limits.staging_bytes or before.staging_used > before.limits.staging_bytes,
+    )
+    proved require staging_has_room
 
-    contents_are_right = files.all_changes(before.files, (_, earlier, later) => {
-      file = later else return true
-      contents = file.contents() else return true
-      contents.sha256 == file.sha256 or earlier?.contents()?.sha256 == contents.sha256
-    })
-
-    tx.guard_rule("a copy that can be downloaded has the upload's checksum", contents_are_right)
-
-    wanted_files_stay = files.all_changes(before.files, (_, earlier, later) => {
+    still_ready = files.all_changes(before.files, (_, earlier, later) => {
       (some(was), some(now)) = (earlier, later) else return true
       now.wanted_by == 0 or was.contents() is none or now.contents() is not none
     })
 
-    tx.guard_rule("a file that's ready stays ready while anyone wants it", wanted_files_stay)
+    wanted_files_stay =
+      tx.keeps_rule("a file that's ready stays ready while anyone wants it", still_ready)
+    proved require wanted_files_stay
 
     wants_add_up = wants.totals_match(
       before.wants,
@@ -244,4 +264,13 @@ pub State is saved_state.Stored {
       only_own_recalls or tx.role >= operator_role,
     )
   }
+}
+
+// Whether a change leaves `holds` true of each file that's new, or that it was true of. Since there
+// are no files at first, it's then always true of them all.
+fn every_file_keeps(before: State, after: State, holds: fn(ModelFile) -> Bool) -> Bool {
+  after.files.all_changes(before.files, (_, earlier, later) => {
+    now = later else return true
+    holds(now) or (earlier is some(was) and not holds(was))
+  })
 }
