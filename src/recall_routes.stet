@@ -27,7 +27,7 @@ pub fn add_routes(edit router: http.Router<Text>) {
     members.clean_up_removed(
       operator,
       database,
-      (state, _, member) => recalls.close_one_of(edit state, member),
+      (state, tx, _) => recalls.close_one_of(edit state, tx.user_id),
     )
   })
 }

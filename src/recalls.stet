@@ -43,8 +43,15 @@ fn add_want(edit state: State, key: WantKey, file_key: FileKey, now: Moment) {
   if file.location is :tape(verified) { schedule.line_up(edit state, verified.spot.tape) }
 }
 
-pub fn ready_want(state: State, file: FileKey, now: Moment) -> Want {
+fn ready_want(state: State, file: FileKey, now: Moment) -> Want {
   Want { file, progress: :ready, held_until: now + state.limits.hold_for }
+}
+
+// Begins the hold of a recall whose file has just been staged.
+pub fn make_ready(edit state: State, key: WantKey, now: Moment) {
+  want = state.wants.get(key) else panic("an indexed want is there")
+  if want.progress is not :waiting { panic("only a want that's waiting becomes ready") }
+  state.wants.put(key, ready_want(state, want.file, now))
 }
 
 // Ends one recall's wait for a file, or its hold on it. It does nothing if that has already ended.

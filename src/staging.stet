@@ -27,7 +27,7 @@ pub fn record_read(
 
     state.files.put(key, ModelFile { ..file, location: :staged(contents, verified) })
     state.staging_used += file.size
-    for waiter in waiters { state.wants.put(waiter, recalls.ready_want(state, key, now)) }
+    for waiter in waiters { recalls.make_ready(edit state, waiter, now) }
     schedule.finish_read(edit state, verified.spot)
     return :staged
   }

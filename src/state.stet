@@ -237,7 +237,7 @@ pub State is saved_state.Stored {
       tx.keeps_rule("a file that's ready stays ready while anyone wants it", still_ready)
     proved require wanted_files_stay
 
-    wants_add_up = wants.totals_match(
+    counts_match = wants.totals_match(
       before.wants,
       key: want => want.file,
       amount: want => if want.is_active() { 1 } else { 0 },
@@ -245,7 +245,8 @@ pub State is saved_state.Stored {
       totals_before: before.files,
       total: file => file.wanted_by,
     )
-    tx.guard_rule("each file counts the recalls that want it", wants_add_up)
+    wants_add_up = tx.keeps_rule("each file counts the recalls that want it", counts_match)
+    proved require wants_add_up
 
     queued_are_in_line = files.all_changes(before.files, (_, _, later) => {
       verified = later?.tape_copy() else return true
@@ -259,10 +260,11 @@ pub State is saved_state.Stored {
     tx.guard_rule("a tape with files to read is in line", queued_are_in_line and none_dropped_out)
 
     only_own_recalls = recalls.all_old_rows(before.recalls, recall => recall.owner == tx.user_id)
-    tx.guard_rule(
+    owner_ends_it = tx.keeps_rule(
       "only its owner or an operator ends a recall",
       only_own_recalls or tx.role >= operator_role,
     )
+    proved require owner_ends_it
   }
 }
 
