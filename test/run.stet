@@ -1,32 +1,92 @@
-// Tries the built server, with real sockets and files.
+// Takes the largest recall through the built server, with real sockets and files: 5,000 files with
+// the longest names are uploaded, migrated, recalled across a kill, and downloaded.
 import exec
 import json { Json }
 import settings
+import tasks
 import web
 
+const file_count = 5000
+
 data Login is Json { name: Text, password: Text }
-data Joined is Json { token: Text }
+data Session is Json { token: Text }
+data NewRecall is Json { experiment: Text, files: List<Text> }
+data Recall is Json { id: Text, files: Map<Text, Int> }
+data Event is Json { action: Text }
+data Advanced is Json { events: List<Event>, stopped: Text }
+data Space is Json { used: Int }
+data Status is Json { disk: Space, staging: Space, tapes: Int, tape_changes: Int }
 
 // Starts the server, and waits until it says that it's ready.
 fn start() -> exec.Child {
   program = settings.program("PROGRAM") else panic("PROGRAM isn't set")
-  options = exec.Start { output: :pipe, error: :inherit, overrides: exec.any_environment() }
+  options = exec.Start {
+    output: :pipe,
+    overrides: exec.any_environment(),
+    settings: [
+      exec.EnvVar { name: "IDLE_AFTER", value: "1s" },
+      exec.EnvVar { name: "TAPE_BYTES", value: "500KB" },
+      exec.EnvVar { name: "OPERATOR_NAME", value: "olga" },
+      exec.EnvVar { name: "OPERATOR_PASSWORD", value: "a long password" },
+    ],
+  }
+
   :started(server) = exec.start(program, options) else panic("the server didn't start")
   if Exec.stream(server, :output)?.next() is none { panic("the server didn't start") }
   server
 }
 
+fn sign_in(url: Url, route: Url, name: Str) -> web.Client {
+  var api = web.Client { site: web.site(url), timeout: 5m }
+  token =
+    api.post_json<Session>(route, json.encode(Login { name, password: "a long password" })).token
+  api.auth = web.bearer_from_secret(copy token, url)
+  api
+}
+
 fn main() {
   url = settings.url("URL") else panic("URL isn't set")
-  var api = web.Client { site: web.site(url) }
-  server = start()
-  login = Login { name: "ann", password: "a long password" }
-  token = api.post_json<Joined>("/join", json.encode(login)).token
-  api.auth = web.bearer_from_secret(copy token, url)
-  _ = api.request("/experiments/storm/files/a", web.Request {
-    method: "PUT",
-    body: :bytes("application/octet-stream", "wind"),
+  var server = start()
+  (ann, olga) = (sign_in(url, "/join", "ann"), sign_in(url, "/login", "olga"))
+
+  // Each file holds its own name, so 1,960 fit on a tape.
+  experiment = "e".repeat(255)
+  names = List.filled_by(file_count, i => i.zero_pad(255))
+  _ = tasks.map(names, max_tasks: 4, name => {
+    upload = web.Request { method: "PUT", body: :bytes("application/octet-stream", name) }
+    _ = ann.request("/experiments/{experiment}/files/{name}", upload)
   })
 
+  deadline = Clock.monotonic() + 5m
+  while ann.get_json<Status>("/status").disk.used > 0 {
+    if Clock.monotonic() > deadline { panic("the files weren't migrated") }
+    _ = tasks.sleep(200ms)
+  }
+
+  id = ann.post_json<Recall>("/recalls", json.encode(NewRecall { experiment, files: names })).id
+  _ = exec.stop(server, :kill, 0s)
+  server = start()
+
+  var reads = 0
+  loop {
+    advanced = olga.post_json<Advanced>("/drives/advance", `{"steps":1000}`)
+    reads += advanced.events.count(event => event.action == "read")
+    if advanced.stopped != "steps_done" { break }
+  }
+
+  status = ann.get_json<Status>("/status")
+  if reads != file_count { panic("a file wasn't read exactly once") }
+  if status.tapes != 3 or status.tape_changes != 3 { panic("there were needless tapes or changes") }
+  if ann.get_json<Recall>("/recalls/{id}").files.get("ready") != file_count {
+    panic("some aren't ready")
+  }
+
+  for name in names {
+    contents = ann.get("/experiments/{experiment}/files/{name}/content").body
+    if contents != name.bytes { panic("a file came back wrong") }
+  }
+
+  _ = ann.request("/recalls/{id}", web.Request { method: "DELETE" })
+  if ann.get_json<Status>("/status").staging.used != 0 { panic("staging space wasn't freed") }
   if exec.stop(server, :term, 10s) is not :exited(0) { panic("the server didn't stop cleanly") }
 }

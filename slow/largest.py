@@ -1,0 +1,83 @@
+#!/usr/bin/env python3
+"""Takes the largest file that the default limits allow, and then a recall from 2,000 tapes,
+through the built server. It needs about 13 GiB of disk. Run it as `slow/largest.py PROGRAM`."""
+import contextlib, hashlib, http.client, json, os, subprocess, sys, tempfile, time
+
+PROGRAM = os.path.abspath(sys.argv[1])
+PORT = os.environ.get("PORT", "8097")
+LOGIN = {"name": "olga", "password": "a long password"}
+
+
+class Client:
+    def __init__(self):
+        self.headers = {"content-type": "application/json"}
+        self.headers["authorization"] = "Bearer " + self.call("POST", "/login", LOGIN)["token"]
+
+    def send(self, method, path, body=None):
+        connection = http.client.HTTPConnection("127.0.0.1", int(PORT), timeout=600)
+        connection.request(method, path, body, self.headers)
+        reply = connection.getresponse()
+        assert reply.status < 300, (method, path, reply.status, reply.read())
+        return reply
+
+    def call(self, method, path, body=None):
+        text = self.send(method, path, body and json.dumps(body)).read()
+        return json.loads(text) if text else None
+
+    def wait_for_migration(self):
+        deadline = time.time() + 600
+        while self.call("GET", "/status")["disk"]["used"] > 0:
+            assert time.time() < deadline, "the files weren't migrated"
+            time.sleep(0.2)
+
+
+@contextlib.contextmanager
+def server(**settings):
+    env = dict(os.environ, PORT=PORT, IDLE_AFTER="1s", **settings)
+    env.update(OPERATOR_NAME=LOGIN["name"], OPERATOR_PASSWORD=LOGIN["password"])
+    with tempfile.TemporaryDirectory() as folder:
+        process = subprocess.Popen(
+            [PROGRAM], cwd=folder, env=env, stdout=subprocess.PIPE, stderr=subprocess.DEVNULL)
+        try:
+            process.stdout.readline()
+            yield Client()
+        finally:
+            process.terminate()
+            process.wait()
+
+
+@contextlib.contextmanager
+def timed(what):
+    began = time.time()
+    yield
+    print(f"{time.time() - began:7.2f} s  {what}", flush=True)
+
+
+with server() as api:
+    path, block = "/experiments/storm/files/huge", os.urandom(1 << 20)
+    with timed("upload 4 GiB"):
+        stored = json.load(api.send("PUT", path, (block for _ in range(4096))))
+    with timed("migrate it"):
+        api.wait_for_migration()
+    api.call("POST", "/recalls", {"experiment": "storm"})
+    with timed("stage it"):
+        assert api.call("POST", "/drives/advance", {"steps": 2})["events"][1]["outcome"] == "staged"
+    with timed("download it"):
+        reply = api.send("GET", path + "/content")
+        assert hashlib.file_digest(reply, "sha256").hexdigest() == stored["sha256"]
+
+with server(TAPE_BYTES="2") as api:
+    with timed("upload and migrate 4,000 files to 2,000 tapes"):
+        for number in range(4000):
+            api.send("PUT", f"/experiments/storm/files/{number}", b"x").read()
+        api.wait_for_migration()
+    with timed("recall them twice"):
+        first, second = (api.call("POST", "/recalls", {"experiment": "storm"}) for _ in range(2))
+    with timed("list 1,000 places in line"):
+        api.call("GET", f"/recalls/{first['id']}/files?limit=1000")
+    with timed("take 1,000 steps"):
+        assert len(api.call("POST", "/drives/advance", {"steps": 1000})["events"]) == 1000
+    with timed("cancel both"):
+        for recall in (first, second):
+            api.call("DELETE", f"/recalls/{recall['id']}")
+    assert api.call("GET", "/status")["waiting"] == []
