@@ -166,6 +166,7 @@ fn list_files(
 fn release(caller: SignedIn<Text>, request: Request, id: Name, name: Name) -> Response {
   database.write(request, caller, (state, tx) => {
     _ = find_recall(state, id, tx.user_id, tx.role)
+    tx.allow_when_full()  // Ending a hold is what makes room.
     recalls.end_want(edit state, (id, name), :released)
     http.empty(204)
   })

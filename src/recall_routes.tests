@@ -1,4 +1,4 @@
-import server/scenarios { stored_rows, wait }
+import server/scenarios { becomes_true, main_host, stored_rows, wait }
 import ./scenes {
   location_of, operator, put_file, recall, sign_up, statuses, wait_for_migration, with_server,
 }
@@ -67,5 +67,34 @@ test "a member who leaves takes their recalls along, but not their files" {
     expect ann.delete("/me").status() == 204
     wait_for_migration()
     expect stored_rows("wants").is_empty() and location_of(bo, "storm", "a") == "tape"
+  })
+}
+
+test "a hold can be released, or expire, while the disk is full" {
+  with_server(() => {
+    ann = sign_up("ann")
+    for name in ["a", "b"] { _ = put_file(ann, "storm", name, "wind") }
+    path = recall(ann, "storm")
+
+    // The journal has some room of its own, which these recalls use up.
+    main_host().edit_disk(disk => { disk.free_bytes = 0 })
+    expect becomes_true(1m, () => {
+      reply = ann.post("/recalls", `{"experiment":"storm","files":["b"]}`)
+      if reply.status() == 201 { _ = ann.delete("/recalls/{reply.text_at("id")}") }
+      reply.status() == 507
+    })
+
+    expect ann.delete("{path}/files/a").status() == 204
+    wait(6m)
+    expect statuses(ann, path) == ["released", "expired"]
+  })
+}
+
+test "a recall of too many files is refused" {
+  with_server(() => {
+    ann = sign_up("ann")
+    _ = put_file(ann, "storm", "a", "wind")
+    body = json.object().put("experiment", "storm").put("files", List.filled_by(5001, i => "{i}"))
+    expect ann.post("/recalls", body.finish()).text_at("error") == "too_many_files"
   })
 }

@@ -73,7 +73,10 @@ pub fn end_want(edit state: State, key: WantKey, outcome: Progress) {
   if file.location is :tape(verified) { schedule.line_up(edit state, verified.spot.tape) }
 }
 
-pub fn expire(edit state: State, edit _tx: Tx, key: WantKey) { end_want(edit state, key, :expired) }
+pub fn expire(edit state: State, edit tx: Tx, key: WantKey) {
+  tx.allow_when_full()  // Ending a hold is what makes room.
+  end_want(edit state, key, :expired)
+}
 
 // Lets go of all of a recall's files, and forgets it.
 pub fn close(edit state: State, id: Str) {

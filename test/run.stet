@@ -52,7 +52,7 @@ fn main() {
   // Each file holds its own name, so 1,960 fit on a tape.
   experiment = "e".repeat(255)
   names = List.filled_by(file_count, i => i.zero_pad(255))
-  _ = tasks.map(names, max_tasks: 4, name => {
+  _ = tasks.map(names, max_tasks: 16, name => {
     upload = web.Request { method: "PUT", body: :bytes("application/octet-stream", name) }
     _ = ann.request("/experiments/{experiment}/files/{name}", upload)
   })
@@ -81,10 +81,10 @@ fn main() {
     panic("some aren't ready")
   }
 
-  for name in names {
+  _ = tasks.map(names, max_tasks: 16, name => {
     contents = ann.get("/experiments/{experiment}/files/{name}/content").body
     if contents != name.bytes { panic("a file came back wrong") }
-  }
+  })
 
   _ = ann.request("/recalls/{id}", web.Request { method: "DELETE" })
   if ann.get_json<Status>("/status").staging.used != 0 { panic("staging space wasn't freed") }
