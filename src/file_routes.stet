@@ -2,13 +2,16 @@
 import error
 import json { Json }
 import logging
+import tasks
 import server/attachments
 import server/http { Created, Reply, Request, SignedIn }
 import server/rules
 import server/verbs { Verbs }
+import ./fast_disk
 import ./limits { Bytes, Limits }
 import ./paging { Page, Wanted }
 import ./state { database, FileKey, ModelFile, Name, State }
+import ./tapes { Fingerprint }
 
 pub fn add_routes(edit router: http.Router<Text>, limits: Limits) {
   uploads = http.Options {
@@ -74,23 +77,32 @@ fn upload(
 
   key: FileKey = (experiment, name)
   declared_size = request.header("content-length")?.to_int() else 0
-  attachments.receive(
-    request,
-    rules.caller(caller),
-    database.upload_folder(),
-    database.state().limits.largest_file(),
-    edit out,
-    database,
-    // This runs before the body is read, so that a doomed upload needn't be sent in full.
-    (state, tx) => {
-      check_upload(state, key, declared_size)
-      tx.user_id
-    },
-    (state, tx, contents) => {
-      file = add_file(edit state, key, contents, tx.now)
-      Created(view_of(name, file)).respond()
-    },
-  )
+  id = database.change(caller, (state, tx) => {
+    // It's checked before the body is read too, so that a doomed upload needn't be sent in full.
+    check_upload(state, key, declared_size)
+    new_id = tx.new_id()
+    state.loose_copies.insert(new_id, :uploading)
+    new_id
+  })
+
+  file = {
+    fingerprint = fast_disk.write(id, add => out.each_chunk(request, chunk => add(chunk)))
+    database.change(caller, (state, tx) => add_file(edit state, key, id, fingerprint, tx.now))
+  } catch e {
+    abandon(id)
+    fail e
+  }
+
+  out.send(Created(view_of(name, file)).respond())
+}
+
+fn abandon(id: Str) {
+  tasks.uncanceled(5s, () => database.change(rules.no_caller(), (state, tx) => {
+    tx.allow_when_full()
+    fast_disk.abandon_upload(edit state, id)
+  })) catch e {
+    logging.warn("a failed upload stays on disk until the next start", [("reason", "{e}")])
+  }
 }
 
 fn check_upload(state: State, key: FileKey, size: Int) {
@@ -106,13 +118,15 @@ fn check_upload(state: State, key: FileKey, size: Int) {
 pub fn add_file(
   edit state: State,
   key: FileKey,
-  contents: attachments.File,
+  id: Str,
+  fingerprint: Fingerprint,
   now: Moment,
 ) -> ModelFile {
-  size = Bytes.of(contents.blob.size) else panic("an upload is no larger than the largest file")
+  size = Bytes.of(fingerprint.size) else panic("an upload is no larger than the largest file")
   check_upload(state, key, size)
-  file = ModelFile { size, sha256: contents.sha256, last_used: now, location: :disk(contents) }
+  file = ModelFile { size, sha256: fingerprint.sha256, last_used: now, location: :disk(id) }
   state.files.insert(key, file)
+  state.loose_copies.remove(id)
   state.disk_used += size
   file
 }
@@ -167,17 +181,19 @@ fn download(
     logging.warn("couldn't save that a file was used", [("reason", "{e}")])
   }
 
-  file = error.found(database.state().files.get(key))
-  contents = file.contents()
-    else fail error.conflict("the file is on tape, so recall it first", code: "on_tape")
-  attachments.send(
-    request,
-    database.upload_folder(),
-    contents,
-    "application/octet-stream",
-    name,
-    edit out,
-  )
+  match error.found(database.state().files.get(key)).location {
+    :disk(id) | :outbound(id, _) =>
+      out.send_file(request, fast_disk.open(id), http.download(name, []))
+    :staged(contents, _) => attachments.send(
+      request,
+      database.upload_folder(),
+      contents,
+      "application/octet-stream",
+      name,
+      edit out,
+    )
+    :tape(_) => fail error.conflict("the file is on tape, so recall it first", code: "on_tape")
+  }
 }
 
 fn mark_used(edit state: State, key: FileKey, now: Moment) {

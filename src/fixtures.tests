@@ -4,10 +4,15 @@ import ./file_routes
 import ./limits { Limits }
 import ./migration
 import ./recalls
-import ./state { Recall, State }
+import ./state { FileKey, Recall, State }
 import ./tapes
 
 pub fn contents_of(size: Int) -> attachments.File { fake_file("x".repeat(size)) }
+
+pub fn add_file(edit state: State, key: FileKey, size: Int) {
+  fingerprint = tapes.Fingerprint { size, sha256: contents_of(size).sha256 }
+  _ = file_routes.add_file(edit state, key, "{key.0} {key.1}", fingerprint, Moment.epoch())
+}
 
 // Each list is the sizes of the files on one tape. Tape 1 has the experiment "t1", whose files are
 // named "1", "2" and so on by their positions.
@@ -16,14 +21,7 @@ pub fn archive(limits: Limits, layout: [List<Int>]) -> State {
   for index, sizes in layout {
     experiment = "t{index + 1}"
     state.limits.tape_bytes = sizes.sum()
-    for at, size in sizes {
-      _ = file_routes.add_file(
-        edit state,
-        (experiment, "{at + 1}"),
-        contents_of(size),
-        Moment.epoch(),
-      )
-    }
+    for at, size in sizes { add_file(edit state, (experiment, "{at + 1}"), size) }
 
     migration.reserve_spots(edit state, experiment)
   }

@@ -2,6 +2,7 @@
 // state.stet enforces it.
 
 import cores
+import io
 import semaphore
 import settings
 import system
@@ -13,6 +14,7 @@ import server/members
 import server/saved_state
 import ./accounts
 import ./drive_routes { Steps }
+import ./fast_disk { FastDisk }
 import ./file_routes
 import ./limits
 import ./line_views
@@ -29,6 +31,7 @@ fn add_routes(edit router: http.Router<Text>) {
   drive_routes.add_routes(edit router)
   line_views.add_routes(edit router)
   router.background(() => migration.run())
+  router.background(() => fast_disk.delete_discarded_copies() catch io.Error(e) { fail e.error() })
   router.health("/healthz", () => true)
 }
 
@@ -36,7 +39,7 @@ fn sign_in(request: http.SignInRequest) -> auth.SignIn<Text> {
   members.identify_caller(request, database.members())
 }
 
-// The state limits the bytes on the fast disk, so the library needn't.
+// The library stores the staged copies. The state limits their size, so it needn't.
 const store_options = saved_state.Options {
   files: attachments.Options {
     max_bytes_per_owner: system.no_limit,
@@ -49,15 +52,18 @@ fn main() {
   host = settings.host("HOST") else "127.0.0.1"
   port = settings.port("PORT") else 8080
   chosen_limits = limits.from_settings()
+  disk = FastDisk { folder: settings.path("DISK") else "disk" }
   shelf = Shelf { folder: settings.path("TAPES") else "tapes" }
   http_config = http.Config { max_body: 65_536, staff_role: operator_role }
 
   // Check the settings first, since opening the data may upgrade it, and that can't be undone.
   http_config.validate(host)
   with saved_state.Store = database.open(store_options),
-      settings.Given = settings.give(shelf),
+      settings.Given<FastDisk> = settings.give(disk),
+      settings.Given<Shelf> = settings.give(shelf),
       Steps = semaphore.Semaphore(1) {
     startup.adopt(chosen_limits)
+    fast_disk.prepare()
     members.add_admin_from_env("OPERATOR_NAME", "OPERATOR_PASSWORD", database, operator_role)
     cores.each(config.core_count(port), _ => {
       http.serve(

@@ -4,8 +4,8 @@
 import logging
 import settings
 import tasks
-import server/blobs
 import server/rules
+import ./fast_disk
 import ./placement { Candidate }
 import ./state { database, FileKey, ModelFile, State, Tape }
 import ./tapes { Shelf, Spot, VerifiedCopy, WrongContents }
@@ -54,12 +54,9 @@ fn migrate(key: FileKey) {
   }
 
   file = database.state().files.get(key) else panic("files are never removed")
-  :outbound(contents, spot) = file.location else return
+  :outbound(id, spot) = file.location else return
   shelf = settings.Given<Shelf>.get()
-  shelf.write(spot, file.fingerprint(), add => {
-    blobs.read(database.upload_folder(), contents.blob, 0, file.size, chunk => add(chunk))
-  })
-
+  shelf.write(spot, file.fingerprint(), add => fast_disk.open(id).read_with(chunk => add(chunk)))
   verified = shelf.verify(spot, file.fingerprint())
   database.change(
     rules.no_caller(),
@@ -77,11 +74,11 @@ pub fn reserve_spots(edit state: State, experiment: Str) {
   var tape = chosen
   for key in unplaced {
     file = state.files.get(key) else panic("an indexed file is there")
-    :disk(contents) = file.location else panic("an unplaced file is on disk")
+    :disk(id) = file.location else panic("an unplaced file is on disk")
     if file.size > tape.capacity - tape.used { break }
     tape = Tape { ..tape, used: tape.used + file.size, files: tape.files + 1 }
     spot = Spot { tape: number, position: tape.files }
-    state.files.put(key, ModelFile { ..file, location: :outbound(contents, spot) })
+    state.files.put(key, ModelFile { ..file, location: :outbound(id, spot) })
   }
 
   if tape == chosen { panic("every file fits on a blank tape") }
@@ -108,7 +105,9 @@ pub fn drop_disk_copy(edit state: State, key: FileKey, verified: VerifiedCopy, n
     panic("the copy that was verified is this file's")
   }
 
-  if not file.is_on_disk() or not is_idle(state, file, now) { return }
+  :outbound(id, _) = file.location else return
+  if not is_idle(state, file, now) { return }
   state.files.put(key, ModelFile { ..file, location: :tape(verified) })
+  state.loose_copies.insert(id, :discarded)
   state.disk_used -= file.size
 }

@@ -33,10 +33,10 @@ fn add_want(edit state: State, key: WantKey, file_key: FileKey, now: Moment) {
 
   file = state.files.get(file_key) else panic("the caller has found it")
   state.files.put(file_key, ModelFile { ..file, wanted_by: file.wanted_by + 1, last_used: now })
-  want = if file.contents() is none {
-    Want { file: file_key, progress: :waiting }
-  } else {
+  want = if file.is_ready() {
     ready_want(state, file_key, now)
+  } else {
+    Want { file: file_key, progress: :waiting }
   }
 
   state.wants.insert(key, want)

@@ -1,12 +1,9 @@
-import server/attachments { fake_file }
-import ./file_routes
+import ./fixtures { add_file }
 import ./migration
 
 fn state_with(names: [Text]) -> State {
   var state = State {}
-  for name in names {
-    _ = file_routes.add_file(edit state, ("storm", name), fake_file(name), Moment.epoch())
-  }
+  for name in names { add_file(edit state, ("storm", name), 1) }
 
   state
 }

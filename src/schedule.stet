@@ -90,6 +90,8 @@ pub fn finish_read(edit state: State, spot: Spot) {
   if state.reading.find(spot.tape) is some(place) {
     drive = drive_of(state, spot.tape) else panic("a tape that's being read is in a drive")
     state.drives[drive].head = spot.position
+
+    // allow(slow-guard): this line has at most one tape for each drive.
     state.reading.serve(place)
     state.reading.join(spot.tape, state.limits.max_passes)
   }

@@ -16,9 +16,10 @@ pub type Name = Text
 // An experiment, and a file's name in it.
 pub type FileKey = (Text, Text)
 
+// A copy on the fast disk is known by its id there.
 pub type Location =
-  | disk(attachments.File)
-  | outbound(attachments.File, Spot)  // It's still on the fast disk, with a spot reserved on tape.
+  | disk(Text)
+  | outbound(Text, Spot)  // It's still on the fast disk, with a spot reserved on tape.
   | tape(VerifiedCopy)
   | staged(attachments.File, VerifiedCopy)  // It's on tape, and has been read into staging space.
 
@@ -43,13 +44,8 @@ pub fn ModelFile.bytes_staged(self) -> Bytes {
   if @location is :staged(_, _) { @size } else { 0 }
 }
 
-// The copy that can be downloaded now.
-pub fn ModelFile.contents(self) -> attachments.File? {
-  match @location {
-    :disk(contents) | :outbound(contents, _) | :staged(contents, _) => contents
-    :tape(_) => none
-  }
-}
+// Whether it can be downloaded now.
+pub fn ModelFile.is_ready(self) -> Bool { @location is not :tape(_) }
 
 pub fn ModelFile.tape_copy(self) -> VerifiedCopy? {
   match @location {
@@ -67,12 +63,14 @@ pub data FileIndexes {
   unplaced: store.Index<Text>,  // By experiment, the files with no spot yet, and their total size.
   placed: store.Index<(Text, Int)>,  // By experiment and tape.
   spot: store.Index<(Int, Int)>,
+  disk_copy: store.Index<Text>,
   queue: store.Index<(Int, Int)>,  // By tape and position, the files that have to be read.
 }
 
 pub FileIndexes is store.Indexes<FileKey, ModelFile> {
   fn add_keys(edit self, key: FileKey, file: ModelFile) {
     if file.is_on_disk() and file.wanted_by == 0 { @last_used.add(file.last_used) }
+    if file.location is :disk(id) | :outbound(id, _) { @disk_copy.add_unique(id) }
     if file.spot() is some(spot) {
       @placed.add((key.0, spot.tape))
       @spot.add_unique((spot.tape, spot.position))
@@ -82,6 +80,9 @@ pub FileIndexes is store.Indexes<FileKey, ModelFile> {
     }
   }
 }
+
+// A copy on the fast disk that belongs to no file.
+pub type LooseCopy = uploading | discarded
 
 // `used` and `files` count the spots that are reserved as well as those that are written.
 pub data Tape { capacity: Bytes, used: Bytes = 0, files: Int = 0 } where used <= capacity
@@ -124,6 +125,7 @@ pub type State {
   // These are the settings of the latest start. They're saved so that the rules can read them.
   pub limits: Limits = Limits {},
   pub files: store.Table<FileKey, ModelFile, store.InMemory, FileIndexes> = store.Table(),
+  pub loose_copies: store.Table<Text, LooseCopy> = store.Table(),
   pub disk_used: Int = 0,
   pub staging_used: Int = 0,
   pub tapes: store.Table<Int, Tape> = store.Table(),
@@ -160,6 +162,7 @@ pub State is saved_state.Stored {
     State {
       limits,
       files,
+      loose_copies,
       disk_used,
       staging_used,
       tapes: _,
@@ -190,12 +193,18 @@ pub State is saved_state.Stored {
     )
     proved require verified_first
 
+    only_spare_copies = loose_copies.all_changes(before.loose_copies, (id, _, later) => {
+      later is none or files.count_by(it => it.disk_copy, id) == 0
+    })
+
+    tx.guard_rule("a disk copy isn't discarded while its file needs it", only_spare_copies)
+
     contents_are_right = tx.keeps_rule(
-      "a copy that can be downloaded has the upload's checksum",
+      "a staged copy has the upload's checksum",
       every_file_keeps(
         before,
         after,
-        file => file.contents() is none or file.contents()?.sha256 == file.sha256,
+        file => file.location is not :staged(contents, _) or contents.sha256 == file.sha256,
       ),
     )
     proved require contents_are_right
@@ -230,7 +239,7 @@ pub State is saved_state.Stored {
 
     still_ready = files.all_changes(before.files, (_, earlier, later) => {
       (some(was), some(now)) = (earlier, later) else return true
-      now.wanted_by == 0 or was.contents() is none or now.contents() is not none
+      now.wanted_by == 0 or not was.is_ready() or now.is_ready()
     })
 
     wanted_files_stay =

@@ -1,7 +1,6 @@
 // These tests break each rule in `State.rules` on purpose. The routes never do, so nothing else
 // would notice if a rule were weakened or removed.
-import ./fixtures { archive, ask, contents_of }
-import ./file_routes
+import ./fixtures { add_file, archive, ask, contents_of }
 import ./recalls
 import ./staging
 
@@ -12,7 +11,7 @@ const disk_file: FileKey = ("new", "1")
 // Returns the name of the rule that refuses this edit by `member`, or "".
 fn refusal_of(member: Str = "ann", make_edit: fn(edit State)) -> Text {
   var before = archive(Limits { staging_bytes: 5 }, [[3, 4]])
-  _ = file_routes.add_file(edit before, disk_file, contents_of(2), Moment.epoch())
+  add_file(edit before, disk_file, 2)
   ask(edit before, "r", 1, [1, 2])
   _ = staging.record_read(edit before, staged_file, contents_of(3), Moment.epoch())
 
@@ -42,7 +41,9 @@ test "a disk copy goes only for a verified copy of the same file" {
   expect refusal_of(state => state.move(disk_file, :tape(copy_of(2, 3)))) == ""
   expect refusal_of(state => state.move(disk_file, :tape(copy_of(1, 3)))).contains("verified")
   expect refusal_of(state => state.files.remove(disk_file)).contains("never removed")
-  expect refusal_of(state => state.move(disk_file, :disk(contents_of(1)))).contains("checksum")
+  expect refusal_of(state => state.move(staged_file, :staged(contents_of(1), copy_of(3, 1))))
+    .contains("checksum")
+  expect refusal_of(state => state.loose_copies.put("new 1", :discarded)).contains("discarded")
 }
 
 test "space is counted, and never overfilled" {
@@ -52,7 +53,7 @@ test "space is counted, and never overfilled" {
   expect refusal_of(state => state.staging_used = 0).contains("staging space in use")
   expect refusal_of(state => state.disk_used = 0).contains("disk space in use")
   expect refusal_of(state => {
-    _ = file_routes.add_file(edit state, ("new", "2"), contents_of(2), Moment.epoch())
+    add_file(edit state, ("new", "2"), 2)
     state.limits.disk_bytes = 3
   }).contains("fits on the fast disk")
 }

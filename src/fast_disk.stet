@@ -1,0 +1,74 @@
+// The folder that holds the disk copies, each under a random id.
+//
+// A copy that belongs to no file is listed in `state.loose_copies`: from before its upload begins
+// until that's saved, and again once it's migrated. Only a copy that's listed as discarded is ever
+// deleted, so a crash leaves nothing behind, and a lost or old catalog can't cost a file.
+import codec
+import io
+import settings
+import sha256 { Sha256 }
+import tasks
+import server/rules
+import ./state { database, State }
+import ./tapes { Fingerprint }
+
+const cleanup_interval = 1s
+const max_copies_per_change = 1000
+
+pub data FastDisk { folder: Path }
+
+fn path_of(id: Str) -> Path { "{settings.Given<FastDisk>.get().folder}/{id}" }
+
+pub fn open(id: Str) -> io.File { io.open(path_of(id)) }
+
+// Durably writes the bytes that `fill` adds.
+pub fn write<E>(id: Str, fill: fn(fn([u8]) fails io.Error) fails E | io.Error) -> Fingerprint {
+  file = io.create_new(path_of(id), replacing: none)
+  var hash = Sha256.new()
+  fill(chunk => {
+    file.add(chunk)
+    hash.add(chunk)
+  })
+
+  file.sync()
+  io.sync_parent(path_of(id))
+  Fingerprint { size: hash.size(), sha256: codec.hex(hash.digest()) }
+}
+
+// It does nothing if the upload was saved after all.
+pub fn abandon_upload(edit state: State, id: Str) {
+  if state.loose_copies.has(id) { state.loose_copies.put(id, :discarded) }
+}
+
+// Call this before any upload can begin. Those that a crash cut short are abandoned.
+pub fn prepare() {
+  io.make_folders(settings.Given<FastDisk>.get().folder)
+  if database.state().loose_copies.size() == 0 { return }
+
+  database.change(rules.no_caller(), (state, tx) => {
+    tx.allow_when_full()
+    for id in state.loose_copies.all().keys() { abandon_upload(edit state, id) }
+  })
+}
+
+pub fn delete_discarded_copies() {
+  while tasks.sleep(cleanup_interval) is :woke {
+    ids = discarded(database.state())
+    if ids.is_empty() { continue }
+
+    for id in ids { io.remove(path_of(id), durable: false) }
+    io.sync(settings.Given<FastDisk>.get().folder)
+    database.change(
+      rules.no_caller(),
+      (state, _) => for id in ids { state.loose_copies.remove(id) },
+    )
+  }
+}
+
+fn discarded(state: State) -> List<Text> {
+  loose = state.loose_copies.all().to_list()
+  loose
+    .filter(((_, kind)) => kind is :discarded)
+    .first_items(max_copies_per_change)
+    .map(((id, _)) => id)
+}

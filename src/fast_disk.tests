@@ -1,0 +1,40 @@
+import server/scenarios { count_files_containing, main_host, power_loss, start, stored_rows, wait }
+import ./scenes { get_file, put_file, sign_up, with_server }
+
+with scenarios
+
+fn copies_on_disk() -> Int {
+  main_host().edit_disk(disk => disk.files.keys()).count(path => path.starts_with("disk/"))
+}
+
+test "an upload that loses a race for its name leaves nothing behind" {
+  with_server(() => {
+    ann = sign_up("ann")
+    texts: List<Text> = ["north wind", "south wind"]
+    statuses =
+      simulate(only: [], () => tasks.map(texts, text => put_file(ann, "storm", "a", text).status()))
+    wait(2s)
+    expect statuses.sorted() == [201, 409] and copies_on_disk() == 1
+    expect get_file(ann, "storm", "a").body == if statuses[0] == 201 { texts[0] } else { texts[1] }
+  })
+}
+
+test "whatever fails, an acknowledged upload is kept, and no stray copy is" {
+  set_time_limit(5m)
+  with_server(["IDLE_AFTER=1000h"], () => {
+    ann = sign_up("ann")
+    reply = simulate(() => put_file(ann, "storm", "a", "north wind"))
+    power_loss()
+    start([])
+    wait(2s)
+
+    download = get_file(ann, "storm", "a")
+    if reply.end is :status(201) or download.status() != 404 {
+      expect download.body == "north wind" and copies_on_disk() == 1
+    } else {
+      expect copies_on_disk() == 0
+    }
+
+    expect stored_rows("loose_copies").is_empty()
+  })
+}
