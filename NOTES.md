@@ -19,3 +19,28 @@
 5. The tape that I wait for is never passed over more than the allowed number of times.
 6. An experiment stays together on one tape where it fits.
 7. Only I and the operators can see or end my recall, and only operators advance the drives.
+
+## Other rules
+- A name is 1 to 255 visible ASCII characters with no slash, and isn't `.` or `..`. Case matters.
+- An upload counts toward the fast disk once it has all arrived, so leave room for unfinished ones.
+  It ignores idempotency keys: a retry of one that was saved gets 409, and the checksum tells why.
+- A recall is for one experiment and at most 5,000 files, and a member has at most 100 recalls. A
+  finished recall counts until it's deleted.
+- Downloading doesn't release a file, since only the client knows that it all arrived.
+- A file on the fast disk is ready at once, takes no staging space, and isn't migrated while held.
+- A staged copy is freed when its last hold ends, and a disk copy when it's migrated. Each is deleted
+  a moment later.
+- Each recall's hold runs from when the file became ready for it. New recalls can thus keep a file
+  staged for as long as they come, and operators can delete them if that holds up others.
+- Mounted tapes take turns to read. One whose next file doesn't fit in staging is passed over up to
+  `MAX_PASSES` times for that file, and then all reading waits until it fits.
+- A tape keeps the `MAX_PASSES` that it joined the line with, and its capacity from when it was new.
+- When an experiment's first file goes idle, all its files on disk get their places on tape. Later
+  uploads join them if there's still room. Blank tapes never run out.
+- A file that can't be migrated stays on disk, and is tried again after five minutes.
+- A tape copy with the wrong checksum, or that fails three times to read, is `unreadable` for all who
+  wait. A new recall tries it again.
+- An advance that fails partway keeps the steps that it took. It ignores idempotency keys.
+- The server won't start if staging is too small for what's staged or for a stored file, or if a new
+  tape is too small for a file that has no place yet.
+- A member who leaves loses their recalls. Their files stay.
