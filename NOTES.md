@@ -26,6 +26,8 @@
   It ignores idempotency keys: a retry of one that was saved gets 409, and the checksum tells why.
 - A recall is for one experiment and at most 5,000 files, and a member has at most 100 recalls. A
   finished recall counts until it's deleted.
+- A download of a damaged or missing disk copy gets 503, or breaks off if it had already begun. The
+  whole copy is checked each time, so a range takes about as long as the file. It isn't migrated.
 - Downloading doesn't release a file, since only the client knows that it all arrived.
 - A file on the fast disk is ready at once, takes no staging space, and isn't migrated while held.
 - A staged copy is freed when its last hold ends, and a disk copy when it's migrated. Each is deleted

@@ -13,9 +13,9 @@ class Client:
         self.headers = {"content-type": "application/json"}
         self.headers["authorization"] = "Bearer " + self.call("POST", "/login", LOGIN)["token"]
 
-    def send(self, method, path, body=None):
+    def send(self, method, path, body=None, **headers):
         connection = http.client.HTTPConnection("127.0.0.1", int(PORT), timeout=600)
-        connection.request(method, path, body, self.headers)
+        connection.request(method, path, body, self.headers | headers)
         reply = connection.getresponse()
         assert reply.status < 300, (method, path, reply.status, reply.read())
         return reply
@@ -33,7 +33,7 @@ class Client:
 
 @contextlib.contextmanager
 def server(**settings):
-    env = dict(os.environ, PORT=PORT, IDLE_AFTER="1s", **settings)
+    env = dict(os.environ, PORT=PORT, IDLE_AFTER="1s") | settings
     env.update(OPERATOR_NAME=LOGIN["name"], OPERATOR_PASSWORD=LOGIN["password"])
     with tempfile.TemporaryDirectory() as folder:
         process = subprocess.Popen(
@@ -53,10 +53,25 @@ def timed(what):
     print(f"{time.time() - began:7.2f} s  {what}", flush=True)
 
 
-with server() as api:
-    path, block = "/experiments/storm/files/huge", os.urandom(1 << 20)
+path, block = "/experiments/storm/files/huge", os.urandom(1 << 20)
+
+
+def upload(api):
     with timed("upload 4 GiB"):
-        stored = json.load(api.send("PUT", path, (block for _ in range(4096))))
+        return json.load(api.send("PUT", path, (block for _ in range(4096))))
+
+
+with server(IDLE_AFTER="1h") as api:
+    stored = upload(api)
+    with timed("download it from the fast disk"):
+        reply = api.send("GET", path + "/content")
+        assert hashlib.file_digest(reply, "sha256").hexdigest() == stored["sha256"]
+    with timed("download its first bytes, and then its last"):
+        assert api.send("GET", path + "/content", range="bytes=0-9").read() == block[:10]
+        assert api.send("GET", path + "/content", range="bytes=-10").read() == block[-10:]
+
+with server() as api:
+    stored = upload(api)
     with timed("migrate it"):
         api.wait_for_migration()
     api.call("POST", "/recalls", {"experiment": "storm"})

@@ -19,7 +19,27 @@ pub data FastDisk { folder: Path }
 
 fn path_of(id: Str) -> Path { "{settings.Given<FastDisk>.get().folder}/{id}" }
 
-pub fn open(id: Str) -> io.File { io.open(path_of(id)) }
+// A copy that's gone, or isn't what was uploaded.
+pub data Damaged { id: Text }
+
+Damaged is Shown {
+  fn text(self) -> LogLine { "the disk copy {@id} is missing or has the wrong contents" }
+}
+
+// Passes a whole copy to `add`, and fails unless it was what's expected. That's only known at the
+// end, so the caller mustn't save or finish anything with the bytes until this returns.
+pub fn read<E>(id: Str, expected: Fingerprint, add: fn([u8]) fails E) {
+  file = io.open(path_of(id)) catch io.Error { reason: :missing, .. } { fail Damaged { id } }
+  if file.size() != expected.size { fail Damaged { id } }
+
+  var hash = Sha256.new()
+  file.read_with(max_bytes: expected.size, chunk => {
+    hash.add(chunk)
+    add(chunk)
+  })
+
+  if codec.hex(hash.digest()) != expected.sha256 { fail Damaged { id } }
+}
 
 // Durably writes the bytes that `fill` adds.
 pub fn write<E>(id: Str, fill: fn(fn([u8]) fails io.Error) fails E | io.Error) -> Fingerprint {

@@ -1,11 +1,9 @@
-import server/scenarios { count_files_containing, main_host, power_loss, start, stored_rows, wait }
-import ./scenes { get_file, put_file, sign_up, with_server }
+import server/scenarios { count_files_containing, power_loss, start, stored_rows, wait }
+import ./scenes { disk_paths, get_file, put_file, sign_up, with_server }
 
 with scenarios
 
-fn copies_on_disk() -> Int {
-  main_host().edit_disk(disk => disk.files.keys()).count(path => path.starts_with("disk/"))
-}
+fn copies_on_disk() -> Int { disk_paths().size }
 
 test "an upload that loses a race for its name leaves nothing behind" {
   with_server(() => {

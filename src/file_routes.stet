@@ -7,7 +7,7 @@ import server/attachments
 import server/http { Created, Reply, Request, SignedIn }
 import server/rules
 import server/verbs { Verbs }
-import ./fast_disk
+import ./fast_disk { Damaged }
 import ./limits { Bytes, Limits }
 import ./paging { Page, Wanted }
 import ./state { database, FileKey, ModelFile, Name, State }
@@ -29,8 +29,12 @@ pub fn add_routes(edit router: http.Router<Text>, limits: Limits) {
   router.read("GET /experiments/:experiment/files", list_files)
   router.read("GET /experiments/:experiment/files/:name", show_file)
 
-  // A download saves the time that its file was used.
-  router.write_stream("GET /experiments/:experiment/files/:name/content", download)
+  // A download saves the time that its file was used. One of a range may spend seconds on the
+  // checksum of bytes that it doesn't send.
+  router.with(
+    http.Options { cpu: 60s },
+    group => group.write_stream("GET /experiments/:experiment/files/:name/content", download),
+  )
 }
 
 type Whereabouts = disk | tape | staged
@@ -181,9 +185,9 @@ fn download(
     logging.warn("couldn't save that a file was used", [("reason", "{e}")])
   }
 
-  match error.found(database.state().files.get(key)).location {
-    :disk(id) | :outbound(id, _) =>
-      out.send_file(request, fast_disk.open(id), http.download(name, []))
+  file = error.found(database.state().files.get(key))
+  match file.location {
+    :disk(id) | :outbound(id, _) => send_disk_copy(edit out, request, name, id, file.fingerprint())
     :staged(contents, _) => attachments.send(
       request,
       database.upload_folder(),
@@ -194,6 +198,41 @@ fn download(
     )
     :tape(_) => fail error.conflict("the file is on tape, so recall it first", code: "on_tape")
   }
+}
+
+// Only a whole copy has a checksum, so all of it is read even for a range. Once a length is set,
+// the library holds back the last byte until the closure returns, so a damaged copy gets an error
+// or a reply that breaks off, and never a complete one.
+fn send_disk_copy(
+  edit out: http.Stream,
+  request: Request,
+  name: Str,
+  id: Str,
+  expected: Fingerprint,
+) {
+  version = http.Version { tag: expected.sha256, size: expected.size }
+  answer = request.check_preconditions(version)
+  (first, upto) = match answer {
+    :full => (0, expected.size)
+    :partial(from, to) => (from, to)
+    :not_modified => return out.send(answer.empty_response(version))
+    :precondition_failed => fail error.new(412, "the version doesn't match", code: "bad_condition")
+    :unsatisfiable => fail http.range_error(expected.size)
+  }
+
+  head = http.download(name, []).header("etag", version.etag()).header("accept-ranges", "bytes")
+  out.send_with(head, to => {
+    if answer is :full { to.set_length(upto) } else { to.set_range(first, upto, expected.size) }
+
+    var at = 0
+    fast_disk.read(id, expected, chunk => {
+      to.add(chunk[(first - at).clamp(0, chunk.size)..(upto - at).clamp(0, chunk.size)])
+      at += chunk.size
+    }) catch Damaged(damaged) {
+      logging.warn("refused to send a file", [("reason", "{damaged}")])
+      fail error.unavailable("a disk copy is damaged")
+    }
+  })
 }
 
 fn mark_used(edit state: State, key: FileKey, now: Moment) {

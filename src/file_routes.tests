@@ -1,8 +1,8 @@
 import codec
 import sha256
 import tasks
-import server/scenarios { anonymous, kill, set_disk_fault, start }
-import ./scenes { get_file, put_file, sign_up, with_server }
+import server/scenarios { anonymous, kill, remove_file, set_disk_fault, start, write_file }
+import ./scenes { disk_paths, get_file, put_file, sign_up, with_server }
 
 with scenarios
 
@@ -52,6 +52,73 @@ test "any member can download a file, even while the disk is full" {
 
     set_disk_fault(:full)
     expect get_file(bo, "storm", "a").body == "wind"
+  })
+}
+
+test "a damaged disk copy is never served, and is again once it's mended" {
+  with_server(() => {
+    ann = sign_up("ann")
+    _ = put_file(ann, "storm", "a", "hello")
+    [path] = disk_paths() else panic("there's one copy")
+    damage: Text? = each("jello", "he", "", "hello!", none)
+    if damage is some(text) { write_file(path, text) } else { remove_file(path) }
+
+    for client in [ann, ann.with_header("range", "bytes=0-1")] {
+      expect get_file(client, "storm", "a").status() == 503
+    }
+
+    write_file(path, "hello")
+    expect get_file(ann, "storm", "a").body == "hello"
+  })
+}
+
+// Several chunks long, and no part of it is like another.
+fn long_contents() -> Text { List.filled_by(40_000, i => i.zero_pad(8)).join("") }
+
+const roomy: List<Text> = ["DISK_BYTES=1MB", "TAPE_BYTES=1MB", "STAGING_BYTES=1MB"]
+
+test "a download breaks off if the damage is found after it has begun" {
+  with_server(roomy, () => {
+    (ann, contents) = (sign_up("ann"), long_contents())
+    _ = put_file(ann, "storm", "a", contents)
+    var damaged = copy contents.bytes
+    damaged[each(0, contents.size - 1)] = 'x'
+    write_file(disk_paths()[0], damaged)
+
+    for client in [ann, ann.with_header("range", "bytes=0-199999")] {
+      expect get_file(client, "storm", "a").end is :truncated
+    }
+  })
+}
+
+test "a range of a disk copy is just those bytes" {
+  with_server(roomy, () => {
+    (ann, contents) = (sign_up("ann"), long_contents())
+    _ = put_file(ann, "storm", "a", contents)
+    expect get_file(ann, "storm", "a").body == contents
+    for (first, last) in [(0, 0), (3, 65_536), (65_535, 262_144), (300_000, 319_999)] {
+      reply = get_file(ann.with_header("range", "bytes={first}-{last}"), "storm", "a")
+      expect reply.status() == 206 and reply.body == contents[first..last + 1]
+      expect reply.header("content-range") == "bytes {first}-{last}/320000"
+    }
+  })
+}
+
+test "a download can be resumed or made conditional, and can be empty" {
+  with_server(() => {
+    ann = sign_up("ann")
+    _ = put_file(ann, "storm", "a", "hello")
+    tag = get_file(ann, "storm", "a").header("etag")
+    rest = ann.with_header("range", "bytes=3-")
+    expect get_file(rest.with_header("if-range", tag), "storm", "a").body == "lo"
+    expect get_file(rest.with_header("if-range", `"other"`), "storm", "a").body == "hello"
+    expect get_file(ann.with_header("if-none-match", tag), "storm", "a").status() == 304
+    expect get_file(ann.with_header("if-match", `"other"`), "storm", "a").status() == 412
+    expect get_file(ann.with_header("range", "bytes=5-"), "storm", "a").status() == 416
+
+    _ = put_file(ann, "storm", "empty", "")
+    empty = get_file(ann, "storm", "empty")
+    expect empty.status() == 200 and empty.body == ""
   })
 }
 

@@ -56,7 +56,11 @@ fn migrate(key: FileKey) {
   file = database.state().files.get(key) else panic("files are never removed")
   :outbound(id, spot) = file.location else return
   shelf = settings.Given<Shelf>.get()
-  shelf.write(spot, file.fingerprint(), add => fast_disk.open(id).read_with(chunk => add(chunk)))
+  shelf.write(
+    spot,
+    file.fingerprint(),
+    add => fast_disk.read(id, file.fingerprint(), chunk => add(chunk)),
+  )
   verified = shelf.verify(spot, file.fingerprint())
   database.change(
     rules.no_caller(),

@@ -3,7 +3,8 @@ import server/scenarios {
   set_disk_fault, start, wait, write_file,
 }
 import ./scenes {
-  file_path, get_file, location_of, put_file, sign_up, tape_path, wait_for_migration, with_server,
+  disk_paths, file_path, get_file, location_of, put_file, sign_up, tape_path, wait_for_migration,
+  with_server,
 }
 
 with scenarios
@@ -111,5 +112,19 @@ test "a disk copy isn't dropped if the tape copy reads back wrong" {
 
     wait(6m)
     expect location_of(ann, "storm", "a") == "tape" and read_file(path) == "north wind"
+  })
+}
+
+test "a damaged disk copy stays on disk, and never replaces a good tape copy" {
+  with_server(() => {
+    ann = sign_up("ann")
+    checksum = put_file(ann, "storm", "a", "north wind").text_at("sha256")
+
+    // As if an earlier migration had been cut short after its write.
+    path = "tapes/T000001/00000001-{checksum}"
+    write_file(path, "north wind")
+    write_file(disk_paths()[0], "south wind")
+    wait_for_migration()
+    expect location_of(ann, "storm", "a") == "disk" and read_file(path) == "north wind"
   })
 }

@@ -1,6 +1,6 @@
 // Helpers for the tests that run the real server on a simulated network, disk and clock.
 import json
-import server/scenarios { Reply, TestClient, anonymous, as_user, wait }
+import server/scenarios { Reply, TestClient, anonymous, as_user, main_host, wait }
 import ./main
 
 const small_limits: List<Text> = [
@@ -39,6 +39,11 @@ pub fn wait_for_migration() { wait(15s) }
 
 pub fn location_of(client: TestClient, experiment: Str, name: Str) -> Text {
   client.get(file_path(experiment, name)).text_at("location")
+}
+
+// Where each copy on the fast disk is.
+pub fn disk_paths() -> List<Text> {
+  main_host().edit_disk(disk => disk.files.keys()).filter(path => path.starts_with("disk/"))
 }
 
 // Where the tape copy of a migrated file is.
