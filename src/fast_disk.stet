@@ -15,7 +15,10 @@ import ./tapes { Fingerprint }
 const cleanup_interval = 1s
 const max_copies_per_change = 1000
 
-pub data FastDisk { folder: Path }
+// The folder is private, so that no other module can name a copy to read or delete it.
+pub type FastDisk { folder: Path }
+
+pub fn FastDisk.new(folder: Path) -> FastDisk { FastDisk { folder } }
 
 fn path_of(id: Str) -> Path { "{settings.Given<FastDisk>.get().folder}/{id}" }
 
@@ -55,6 +58,20 @@ pub fn write<E>(id: Str, fill: fn(fn([u8]) fails io.Error) fails E | io.Error) -
   Fingerprint { size: hash.size(), sha256: codec.hex(hash.digest()) }
 }
 
+pub fn begin_upload(edit state: State, id: Str) {
+  if state.files_using(id) > 0 { panic("an id is never given out twice") }
+  state.loose_copies.insert(id, :uploading)
+}
+
+// Call this in the change that gives the copy to its file.
+pub fn finish_upload(edit state: State, id: Str) {
+  if state.loose_copies.get(id) != :uploading {
+    panic("an upload is abandoned only once it's over")
+  }
+
+  state.loose_copies.remove(id)
+}
+
 // It does nothing if the upload was saved after all.
 pub fn abandon_upload(edit state: State, id: Str) {
   if state.loose_copies.has(id) { state.loose_copies.put(id, :discarded) }
@@ -72,11 +89,13 @@ pub fn prepare() {
 }
 
 pub fn delete_discarded_copies() {
+  claim before delete(id) { last discarded returned ids and ids.has(id) }
+
   while tasks.sleep(cleanup_interval) is :woke {
     ids = discarded(database.state())
     if ids.is_empty() { continue }
 
-    for id in ids { io.remove(path_of(id), durable: false) }
+    for id in ids { delete(id) }
     io.sync(settings.Given<FastDisk>.get().folder)
     database.change(
       rules.no_caller(),
@@ -85,7 +104,11 @@ pub fn delete_discarded_copies() {
   }
 }
 
+fn delete(id: Str) { io.remove(path_of(id), durable: false) }
+
 fn discarded(state: State) -> List<Text> {
+  claim every id in result { state.loose_copies.row(id) == :discarded }
+
   loose = state.loose_copies.all().to_list()
   loose
     .filter(((_, kind)) => kind is :discarded)

@@ -85,7 +85,7 @@ fn upload(
     // It's checked before the body is read too, so that a doomed upload needn't be sent in full.
     check_upload(state, key, declared_size)
     new_id = tx.new_id()
-    state.loose_copies.insert(new_id, :uploading)
+    fast_disk.begin_upload(edit state, new_id)
     new_id
   })
 
@@ -130,7 +130,7 @@ pub fn add_file(
   check_upload(state, key, size)
   file = ModelFile { size, sha256: fingerprint.sha256, last_used: now, location: :disk(id) }
   state.files.insert(key, file)
-  state.loose_copies.remove(id)
+  fast_disk.finish_upload(edit state, id)
   state.disk_used += size
   file
 }

@@ -24,6 +24,9 @@ import ./startup
 import ./state { database, operator_role }
 import ./tapes { Shelf }
 
+// Only the job that deletes discarded copies deletes any.
+claim never uses fast_disk.delete except [fast_disk.delete_discarded_copies]
+
 fn add_routes(edit router: http.Router<Text>) {
   accounts.add_routes(edit router)
   file_routes.add_routes(edit router, database.state().limits)
@@ -52,7 +55,7 @@ fn main() {
   host = settings.host("HOST") else "127.0.0.1"
   port = settings.port("PORT") else 8080
   chosen_limits = limits.from_settings()
-  disk = FastDisk { folder: settings.path("DISK") else "disk" }
+  disk = FastDisk(settings.path("DISK") else "disk")
   shelf = Shelf { folder: settings.path("TAPES") else "tapes" }
   http_config = http.Config { max_body: 65_536, staff_role: operator_role }
 

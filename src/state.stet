@@ -34,6 +34,10 @@ pub data ModelFile {
 pub fn ModelFile.fingerprint(self) -> Fingerprint { Fingerprint { size: @size, sha256: @sha256 } }
 pub fn ModelFile.is_on_disk(self) -> Bool { @location is :disk(_) | :outbound(_, _) }
 
+pub fn ModelFile.disk_copy(self) -> Text? {
+  if @location is :disk(id) | :outbound(id, _) { id } else { none }
+}
+
 pub fn ModelFile.is_queued(self) -> Bool { @location is :tape(_) and @wanted_by > 0 }
 
 pub fn ModelFile.bytes_on_disk(self) -> Bytes {
@@ -142,12 +146,29 @@ pub fn State.has_staging_room(self, size: Bytes) -> Bool {
   @staging_used <= @limits.staging_bytes - size
 }
 
+pub fn State.files_using(self, disk_copy: Str) -> Int {
+  @files.count_by(it => it.disk_copy, disk_copy)
+}
+
 pub fn State.queued_on(self, tape: Int) -> Int { @files.all_by(it => it.queue).under(tape).count() }
 pub fn State.is_in_line(self, tape: Int) -> Bool { @waiting.has(tape) or @reading.has(tape) }
 
 fn State.tapes_in_line(self) -> Set<Int> {
   Set.of((@waiting.entries + @reading.entries).map(entry => entry.tape))
 }
+
+// A disk copy belongs to at most one file, and to none if it's listed as loose. Only those that are
+// listed are ever deleted.
+spec fn State.copies_are_apart(self) -> Bool {
+  every key: FileKey {
+    if @files.row(key)?.disk_copy() is some(id) {
+      @loose_copies.row(id) is none
+        and every other: FileKey { other == key or @files.row(other)?.disk_copy() != id }
+    }
+  }
+}
+
+pub proof fn new_state_is_valid() { claim State {}.copies_are_apart() }
 
 pub State is store.Tables
 
@@ -194,10 +215,27 @@ pub State is saved_state.Stored {
     proved require verified_first
 
     only_spare_copies = loose_copies.all_changes(before.loose_copies, (id, _, later) => {
-      later is none or files.count_by(it => it.disk_copy, id) == 0
+      later is none or after.files_using(id) == 0
     })
 
     tx.guard_rule("a disk copy isn't discarded while its file needs it", only_spare_copies)
+
+    // So a file can't be given a copy that's about to be deleted, or that already has been.
+    has_own_copy = files.all_changes(before.files, (_, earlier, later) => {
+      id = later?.disk_copy() else return true
+      if earlier is some(was) { return was.disk_copy() == id }
+      before.loose_copies.get(id) == :uploading and not loose_copies.has(id)
+    })
+
+    none_revived = loose_copies.all_changes(before.loose_copies, (_, earlier, later) => {
+      earlier != :discarded or later != :uploading
+    })
+
+    copy_is_its_own = tx.keeps_rule(
+      "a file's disk copy is the one that was uploaded",
+      has_own_copy and none_revived,
+    )
+    proved require copy_is_its_own
 
     contents_are_right = tx.keeps_rule(
       "a staged copy has the upload's checksum",
@@ -274,6 +312,11 @@ pub State is saved_state.Stored {
       only_own_recalls or tx.role >= operator_role,
     )
     proved require owner_ends_it
+
+    // Each of these is true of a new State, and so of every later one. They never run.
+    if not tx.skips_proof {
+      proved require if before.copies_are_apart() { after.copies_are_apart() }
+    }
   }
 }
 

@@ -1,5 +1,6 @@
 // These tests break each rule in `State.rules` on purpose. The routes never do, so nothing else
 // would notice if a rule were weakened or removed.
+import ./file_routes
 import ./fixtures { add_file, archive, ask, contents_of }
 import ./recalls
 import ./staging
@@ -12,6 +13,7 @@ const disk_file: FileKey = ("new", "1")
 fn refusal_of(member: Str = "ann", make_edit: fn(edit State)) -> Text {
   var before = archive(Limits { staging_bytes: 5 }, [[3, 4]])
   add_file(edit before, disk_file, 2)
+  before.loose_copies.insert("spare", :uploading)
   ask(edit before, "r", 1, [1, 2])
   _ = staging.record_read(edit before, staged_file, contents_of(3), Moment.epoch())
 
@@ -46,6 +48,21 @@ test "a disk copy goes only for a verified copy of the same file" {
   expect refusal_of(state => state.loose_copies.put("new 1", :discarded)).contains("discarded")
 }
 
+test "a file's disk copy is the one that was uploaded for it" {
+  expect refusal_of(state => state.move(disk_file, :disk("other"))).contains("was uploaded")
+  expect refusal_of(state => state.loose_copies.put("t1 1", :uploading)).contains("was uploaded")
+
+  // "spare" is being uploaded, and "t1 1" has been discarded.
+  (id, is_fair) = each(("spare", true), ("t1 1", false), ("unknown", false))
+  refusal = refusal_of(state => {
+    file = ModelFile { size: 0, sha256: "", last_used: Moment.epoch(), location: :disk(id) }
+    state.files.insert(("new", "2"), file)
+    state.loose_copies.remove(id)
+  })
+
+  expect if is_fair { refusal == "" } else { refusal.contains("was uploaded") }
+}
+
 test "space is counted, and never overfilled" {
   expect refusal_of(state => state.move(queued_file, :staged(contents_of(4), copy_of(4, 2))))
     .contains("overfilled")
@@ -53,7 +70,8 @@ test "space is counted, and never overfilled" {
   expect refusal_of(state => state.staging_used = 0).contains("staging space in use")
   expect refusal_of(state => state.disk_used = 0).contains("disk space in use")
   expect refusal_of(state => {
-    add_file(edit state, ("new", "2"), 2)
+    fingerprint = Fingerprint { size: 2, sha256: "" }
+    _ = file_routes.add_file(edit state, ("new", "2"), "spare", fingerprint, Moment.epoch())
     state.limits.disk_bytes = 3
   }).contains("fits on the fast disk")
 }
