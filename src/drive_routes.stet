@@ -60,6 +60,13 @@ fn advance(operator: Staff<Text>, asked: Advance) -> Advanced {
 
 // A step is one mount if a drive is free and a tape is waiting, and otherwise one read.
 fn take_step(operator: Staff<Text>) -> Step {
+  // It reads only the file that it has just found to be waited for, and not again once that works.
+  claim before read_into_staging(_, key, _, _) {
+    last schedule.next_read returned some((planned, _))
+      and planned == key
+      and not read_into_staging returned _
+  }
+
   if schedule.can_mount(database.state())
       and database.change(operator, (state, _) => schedule.mount_next(edit state)) is some(mount) {
     return :did(:mount(Mounted {

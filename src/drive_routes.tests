@@ -1,6 +1,6 @@
 import server/scenarios {
-  Reply, TestClient, checkpoint, count_files_containing, power_loss, read_file, remove_file, start,
-  wait, write_file,
+  Reply, TestClient, checkpoint, count_files_containing, power_loss, read_file, remove_file,
+  set_disk_fault, start, wait, write_file,
 }
 import ./scenes {
   advance_drives, get_file, location_of, operator, put_file, recall, sign_up, statuses, tape_path,
@@ -72,16 +72,76 @@ test "a damaged tape copy is never served, and can be recalled again once it's m
 
 fn reads_in(reply: Reply) -> Int { reply.body.count(`"action":"read"`) }
 
+// A race's scene is kept short, so that it's run in many orders. Each order is tried with several
+// lags between the callers, and the disk is slow, so that they arrive at each point of a step.
+fn with_race(settings: [Text], names: [Text], scene: fn(TestClient, Duration)) {
+  lag = 3ms * each(0..8)
+  with_server(settings + ["IDLE_AFTER=1s"], () => {
+    olga = operator()
+    for name in names { _ = put_file(olga, "storm", name, "fifteen letters") }
+    wait(2500ms)
+    set_disk_fault(:slow(2ms))
+    scene(olga, lag)
+  })
+}
+
+fn later<T: Owned>(lag: Duration, call: fn() -> T) -> T {
+  wait(lag)
+  call()
+}
+
 test "when people recall and operators advance at the same time, each file is read once" {
-  with_server(() => {
-    (ann, bo, olga) = (with_archive(), sign_up("bo"), operator())
-    reads = simulate(only: [], () => tasks.map([ann, bo, ann], client => {
-      _ = recall(client, "storm")
+  set_time_limit(5m)
+  with_race(["TAPE_BYTES=30", "STAGING_BYTES=30"], ["a", "b"], (olga, lag) => {
+    (ann, bo) = (sign_up("ann"), sign_up("bo"))
+    reads = simulate(only: [], () => tasks.map_index(3, i => {
+      _ = later(lag * i, () => recall(if i == 1 { bo } else { ann }, "storm"))
       reads_in(advance_drives(olga))
     }))
 
     expect reads.sum() + reads_in(advance_drives(olga)) == 2
     expect statuses(bo, "/recalls/{bo.get("/recalls").text_at("items.0.id")}") == ["ready", "ready"]
+  })
+}
+
+test "operators who advance at the same time read a file once for all who wait" {
+  set_time_limit(5m)
+  with_race([], ["a"], (olga, lag) => {
+    paths = [recall(olga, "storm"), recall(olga, "storm")]
+    replies =
+      simulate(only: [], () => tasks.map_index(3, i => later(lag * i, () => advance_drives(olga))))
+    expect replies.sum(reads_in) == 1 and paths.all(path => statuses(olga, path) == ["ready"])
+  })
+}
+
+test "operators who advance at the same time can't count on the same staging space" {
+  set_time_limit(5m)
+  with_race([], ["a", "b"], (olga, lag) => {
+    path = recall(olga, "storm")
+    replies =
+      simulate(only: [], () => tasks.map_index(2, i => later(lag * i, () => advance_drives(olga))))
+    expect replies.all(reply => reply.text_at("stopped") == "staging_full")
+    expect replies.sum(reads_in) == 1 and statuses(olga, path).sorted() == ["ready", "waiting"]
+  })
+}
+
+test "a recall that comes as another ends during a read is served" {
+  set_time_limit(5m)
+  with_race([], ["a"], (olga, lag) => {
+    first = recall(olga, "storm")
+    (advanced, deleted, second) = simulate(
+      only: [],
+      () => tasks.all(
+        () => advance_drives(olga),
+        () => later(lag, () => olga.delete(first)),
+        () => later(lag, () => recall(olga, "storm")),
+      ),
+    )
+
+    expect advanced.status() == 200 and deleted.status() == 204
+    _ = advance_drives(olga)
+    expect statuses(olga, second) == ["ready"] and olga.get("/status").int_at("staging.used") == 15
+    expect get_file(olga, "storm", "a").body == "fifteen letters"
   })
 }
 

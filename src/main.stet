@@ -27,6 +27,10 @@ import ./tapes { Shelf }
 // Only the job that deletes discarded copies deletes any.
 claim never uses fast_disk.delete except [fast_disk.delete_discarded_copies]
 
+// A tape is read into staging only by a step, and a step is taken only with the one permit.
+claim never uses drive_routes.read_into_staging except [drive_routes.take_step]
+claim before drive_routes.take_step(_) inside semaphore.with_permit { true }
+
 fn add_routes(edit router: http.Router<Text>) {
   accounts.add_routes(edit router)
   file_routes.add_routes(edit router, database.state().limits)

@@ -47,11 +47,30 @@ fn ready_want(state: State, file: FileKey, now: Moment) -> Want {
   Want { file, progress: :ready, held_until: now + state.limits.hold_for }
 }
 
-// Begins the hold of a recall whose file has just been staged.
-pub fn make_ready(edit state: State, key: WantKey, now: Moment) {
-  want = state.wants.get(key) else panic("an indexed want is there")
-  if want.progress is not :waiting { panic("only a want that's waiting becomes ready") }
-  state.wants.put(key, ready_want(state, want.file, now))
+pub fn waiters(state: State, file: FileKey) -> List<WantKey> {
+  state.wants.all_with_key(it => it.waiting_for, file).keys()
+}
+
+// Begins the hold of every recall that's waiting for a file that has just been staged.
+pub fn serve_waiters(edit state: State, file: FileKey, now: Moment) {
+  claim every key: WantKey {
+    if state.wants.row(key) is some(want) and want.progress is :waiting {
+      want.file != file and (old state).wants.row(key) == want
+    }
+  }
+
+  keys = waiters(state, file)
+  for done, key in keys {
+    invariant every other: WantKey {
+      if state.wants.row(other) is some(want) and want.progress is :waiting {
+        (old state).wants.row(other) == want and (want.file != file or keys[done..].has(other))
+      }
+    }
+
+    want = state.wants.get(key) else panic("an indexed want is there")
+    if want.progress is not :waiting { panic("only a want that's waiting becomes ready") }
+    state.wants.put(key, ready_want(state, want.file, now))
+  }
 }
 
 // Ends one recall's wait for a file, or its hold on it. It does nothing if that has already ended.
@@ -80,7 +99,19 @@ pub fn expire(edit state: State, edit tx: Tx, key: WantKey) {
 
 // Lets go of all of a recall's files, and forgets it.
 pub fn close(edit state: State, id: Str) {
-  for key in state.wants.all().under(id).keys() {
+  claim if succeeds {
+    every key: WantKey {
+      state.wants.row(key) == if key.0 == id { none } else { (old state).wants.row(key) }
+    }
+  }
+
+  keys = state.wants.all().under(id).keys()
+  for done, key in keys {
+    invariant every other: WantKey {
+      state.wants.row(other)
+        == if keys[..done].has(other) { none } else { (old state).wants.row(other) }
+    }
+
     end_want(edit state, key, :released)
     state.wants.remove(key)
   }

@@ -75,6 +75,10 @@ fn free_drive(state: State) -> Int {
 // the others go on, but only as often as it may be passed over. Then they all wait until it fits,
 // or a stream of small files could keep a large one out for ever.
 pub fn next_read(state: State) -> (FileKey, ModelFile)? {
+  claim if result is some((key, file)) {
+    state.files.row(key) == file and file.is_queued() and state.has_staging_room(file.size)
+  }
+
   for entry in state.reading.contenders() {
     (key, file) =
       next_on(state, entry.tape) else panic("a tape is being read only while it has a file ahead")

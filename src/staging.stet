@@ -19,7 +19,6 @@ pub fn record_read(
   :tape(verified) = file.location else return :not_needed
   if file.wanted_by == 0 { return :not_needed }
 
-  waiters = state.wants.all_with_key(it => it.waiting_for, key).keys()
   if found is some(contents) and contents.sha256 == file.sha256 {
     if not state.has_staging_room(file.size) {
       panic("there was room, and only one read runs at once")
@@ -27,12 +26,12 @@ pub fn record_read(
 
     state.files.put(key, ModelFile { ..file, location: :staged(contents, verified) })
     state.staging_used += file.size
-    for waiter in waiters { recalls.make_ready(edit state, waiter, now) }
+    recalls.serve_waiters(edit state, key, now)
     schedule.finish_read(edit state, verified.spot)
     return :staged
   }
 
   schedule.finish_read(edit state, verified.spot)
-  for waiter in waiters { recalls.end_want(edit state, waiter, :unreadable) }
+  for waiter in recalls.waiters(state, key) { recalls.end_want(edit state, waiter, :unreadable) }
   :unreadable
 }

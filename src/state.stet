@@ -168,7 +168,19 @@ spec fn State.copies_are_apart(self) -> Bool {
   }
 }
 
-pub proof fn new_state_is_valid() { claim State {}.copies_are_apart() }
+// Nobody waits for a file that's ready, so the read that makes it ready serves everyone.
+spec fn State.waits_only_for_tape(self) -> Bool {
+  every key: WantKey {
+    if @wants.row(key) is some(want) and want.progress is :waiting {
+      @files.row(want.file)?.is_ready() == false
+    }
+  }
+}
+
+pub proof fn new_state_is_valid() {
+  claim State {}.copies_are_apart()
+  claim State {}.waits_only_for_tape()
+}
 
 pub State is store.Tables
 
@@ -284,6 +296,38 @@ pub State is saved_state.Stored {
       tx.keeps_rule("a file that's ready stays ready while anyone wants it", still_ready)
     proved require wanted_files_stay
 
+    // With the rule above, this leaves no way to stage a file again while anyone still wants it.
+    staged_once = files.all_changes(before.files, (_, earlier, later) => {
+      (some(was), some(now)) = (earlier, later) else return true
+      now.location is not :staged(_, _) or was.is_queued() or now.location == was.location
+    })
+
+    only_when_needed =
+      tx.keeps_rule("a file is staged only if it's on tape and wanted", staged_once)
+    proved require only_when_needed
+
+    progress_is_true = wants.all_changes(before.wants, (_, earlier, later) => {
+      want = later else return true
+      is_ready = files.get(want.file)?.is_ready()
+      match want.progress {
+        :waiting => is_ready == false
+        :ready => is_ready == true
+        // A read can't end someone's wait in place of serving them.
+        else => earlier?.progress != :waiting
+          or is_ready != true
+          or before.files.get(want.file)?.is_ready() == true
+      }
+    })
+
+    told_the_truth = tx.keeps_rule("a recall gets a file exactly when it's ready", progress_is_true)
+    proved require told_the_truth
+
+    none_left_waiting = files.all_changes(before.files, (key, _, later) => {
+      later?.is_ready() != true or wants.count_by(it => it.waiting_for, key) == 0
+    })
+
+    tx.guard_rule("one read serves everyone who waits", none_left_waiting)
+
     counts_match = wants.totals_match(
       before.wants,
       key: want => want.file,
@@ -316,6 +360,7 @@ pub State is saved_state.Stored {
     // Each of these is true of a new State, and so of every later one. They never run.
     if not tx.skips_proof {
       proved require if before.copies_are_apart() { after.copies_are_apart() }
+      proved require if before.waits_only_for_tape() { after.waits_only_for_tape() }
     }
   }
 }

@@ -82,6 +82,33 @@ test "what people want isn't dropped or forgotten" {
   expect refusal_of(state => state.waiting.leave(1)).contains("is in line")
 }
 
+test "one read serves everyone who waits" {
+  stage = Location.staged(contents_of(4), copy_of(4, 2))
+  (progress, refusal) =
+    each((Progress.ready, ""), (:waiting, "serves everyone"), (:unreadable, "exactly when"))
+  found = refusal_of("olga", state => {
+    state.limits.staging_bytes = 7
+    state.move(queued_file, stage)
+    state.wants.put(("r", "2"), Want { file: queued_file, progress })
+  })
+
+  expect found.contains(refusal) and found.is_empty() == refusal.is_empty()
+}
+
+test "a file isn't staged twice, and a recall is told only what's so" {
+  expect refusal_of(state => state.move(staged_file, :staged(contents_of(3), copy_of(3, 9))))
+    .contains("staged only if")
+  expect refusal_of(state => state.wants.put(("r", "1"), Want {
+    file: staged_file,
+    progress: :waiting,
+  })).contains("exactly when")
+
+  expect refusal_of(state => state.wants.put(("r", "2"), Want {
+    file: queued_file,
+    progress: :ready,
+  })).contains("exactly when")
+}
+
 test "a member ends only their own recalls" {
   expect refusal_of("ann", state => recalls.close(edit state, "r")) == ""
   expect refusal_of("bo", state => recalls.close(edit state, "r")).contains("only its owner")
