@@ -6,7 +6,7 @@ import ./limits { Limits }
 import ./recalls
 import ./schedule
 import ./staging
-import ./state { State }
+import ./state { operator_role, State }
 
 const layout: List<List<Int>> = [[1, 4, 2], [3, 1, 1], [1, 1, 1], [2, 0, 4], [4, 4, 1]]
 
@@ -117,7 +117,7 @@ fn act(edit state: State, edit model: Model, id: Str, action: Action) {
 
 fn check_promises(before: State, state: State, edit model: Model) {
   model.settle()
-  var tx = saved_state.fake_tx("ann", Moment.epoch())
+  var tx = saved_state.fake_tx("ann", Moment.epoch(), operator_role)
   saved_state.run_rules(before, state, edit tx)
   expect tx.broken_rule is none
 

@@ -1,9 +1,12 @@
 // The routes for a developer's recalls.
+part recall_privacy
+
 import error
 import json { Json }
 import server/http { Created, Reply, Request, Response, SignedIn }
 import server/jobs
 import server/members { Members }
+import server/saved_state { Tx }
 import server/verbs { Verbs }
 import ./line_views { WaitView }
 import ./paging { Page, Wanted }
@@ -35,6 +38,8 @@ pub fn add_routes(edit router: http.Router<Text>) {
 // Someone else's recall gets 404, as if it didn't exist.
 fn find_recall(state: State, id: Str, member: Str, role: Int) -> Recall {
   claim if succeeds { result.owner == member or role >= operator_role }
+  claim succeeds
+    == (state.recalls.row(id) is some(found) and (found.owner == member or role >= operator_role))
 
   recall = error.found(state.recalls.get(id))
   if recall.owner != member and role < operator_role { fail error.not_found() }
@@ -90,33 +95,46 @@ fn create(caller: SignedIn<Text>, request: Request, new: NewRecall) -> Response 
 // Operators see everyone's, so that they can find out who is holding staging space.
 fn list(caller: SignedIn<Text>, request: Request, wanted: Wanted) -> Page<RecallView> {
   people = database.members()
-  database.read(request, state => {
-    page = if caller.role >= operator_role {
-      state.recalls.all()
-        .page(wanted.from, wanted.limit, (id, recall) => view_of(state, people, id, recall))
-    } else {
-      own = state.recalls.all_with_key(it => it.owner, caller.id)
-      own.page(wanted.from, wanted.limit, (id, recall) => view_of(state, people, id, recall))
-    }
+  database.read(request, state => list_reply(state, people, caller, wanted))
+}
 
-    Page { items: page.items, next: page.next }
-  })
+fn list_reply(
+  state: State,
+  people: Members,
+  caller: SignedIn<Text>,
+  wanted: Wanted,
+) -> Page<RecallView> {
+  claim if succeeds and caller.role < operator_role {
+    every item in result.items { state.recalls.row(item.id)?.owner == caller.id }
+  }
+
+  page = if caller.role >= operator_role {
+    state.recalls.all().page(wanted.from, wanted.limit, (id, _) => Text(id))
+  } else {
+    own = state.recalls.all_with_key(it => it.owner, caller.id)
+    own.page(wanted.from, wanted.limit, (id, _) => Text(id))
+  }
+
+  Page { items: page.items.map(id => show_reply(state, people, caller, id)), next: page.next }
 }
 
 fn show(caller: SignedIn<Text>, request: Request, id: Name) -> RecallView {
   people = database.members()
-  database.read(
-    request,
-    state => view_of(state, people, id, find_recall(state, id, caller.id, caller.role)),
-  )
+  database.read(request, state => show_reply(state, people, caller, id))
+}
+
+fn show_reply(state: State, people: Members, caller: SignedIn<Text>, id: Str) -> RecallView {
+  view_of(state, people, id, find_recall(state, id, caller.id, caller.role))
 }
 
 fn delete(caller: SignedIn<Text>, request: Request, id: Name) -> Response {
-  database.write(request, caller, (state, tx) => {
-    _ = find_recall(state, id, tx.user_id, tx.role)
-    recalls.close(edit state, id)
-    http.empty(204)
-  })
+  database.write(request, caller, (state, tx) => delete_reply(edit state, tx, id))
+}
+
+fn delete_reply(edit state: State, tx: Tx, id: Str) -> Response {
+  _ = find_recall(state, id, tx.user_id, tx.role)
+  recalls.close(edit state, id)
+  http.empty(204)
 }
 
 data WantView is Json {
@@ -152,22 +170,28 @@ fn list_files(
   id: Name,
   wanted: Wanted,
 ) -> Page<WantView> {
-  database.read(request, state => {
-    _ = find_recall(state, id, caller.id, caller.role)
-    page = state.wants.all()
-      .under(id)
-      .page(wanted.from, wanted.limit, ((_, name), want) => { want_view(state, name, want) })
+  database.read(request, state => files_reply(state, caller, id, wanted))
+}
 
-    Page { items: page.items, next: page.next }
-  })
+fn files_reply(state: State, caller: SignedIn<Text>, id: Str, wanted: Wanted) -> Page<WantView> {
+  _ = find_recall(state, id, caller.id, caller.role)
+  page = state.wants.all()
+    .under(id)
+    .page(wanted.from, wanted.limit, ((_, name), want) => want_view(state, name, want))
+
+  Page { items: page.items, next: page.next }
 }
 
 // A download doesn't do this by itself, since only the client knows that it has all arrived.
 fn release(caller: SignedIn<Text>, request: Request, id: Name, name: Name) -> Response {
   database.write(request, caller, (state, tx) => {
-    _ = find_recall(state, id, tx.user_id, tx.role)
     tx.allow_when_full()  // Ending a hold is what makes room.
-    recalls.end_want(edit state, (id, name), :released)
-    http.empty(204)
+    release_reply(edit state, tx, id, name)
   })
+}
+
+fn release_reply(edit state: State, tx: Tx, id: Str, name: Str) -> Response {
+  _ = find_recall(state, id, tx.user_id, tx.role)
+  recalls.end_want(edit state, (id, name), :released)
+  http.empty(204)
 }

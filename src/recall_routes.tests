@@ -1,4 +1,5 @@
-import server/scenarios { becomes_true, main_host, stored_rows, wait }
+import server/scenarios { anonymous, becomes_true, main_host, stored_rows, wait }
+import server/two_worlds
 import ./scenes {
   location_of, operator, put_file, recall, sign_up, statuses, wait_for_migration, with_server,
 }
@@ -57,6 +58,27 @@ test "only its owner and the operators can see or end a recall" {
     expect olga.get("/recalls").text_at("items.0.owner") == "ann"
     expect olga.delete(path).status() == 204 and ann.get(path).status() == 404
   })
+}
+
+// The drives and the line are shared, so the file here is one that's on disk. A 5xx's id
+// counts everyone's requests, so in the other world Ann sends one too, which is refused.
+test "a member can't tell that another has a recall" {
+  set_time_limit(5m)
+  two_worlds.run(
+    scene => with_server(["IDLE_AFTER=1000h"], scene),
+    worlds => {
+      (ann, bo) = (sign_up("ann"), sign_up("bo"))
+      _ = put_file(ann, "storm", "a", "wind")
+      _ = recall(bo, "storm")
+      _ = worlds.secretly_either(
+        owner: ann,
+        outsiders: [bo, anonymous()],
+        () => ann.post("/recalls", `{"experiment":"storm"}`),
+        () => ann.post("/recalls", `{"experiment":"calm"}`),
+      )
+      worlds.also_get(["/recalls?limit=1"])
+    },
+  )
 }
 
 test "a member who leaves takes their recalls along, but not their files" {

@@ -93,6 +93,10 @@ pub fn end_want(edit state: State, key: WantKey, outcome: Progress) {
 }
 
 pub fn expire(edit state: State, edit tx: Tx, key: WantKey) {
+  // The clock may have been set back since the job found it. It's then tried again.
+  end = state.wants.get(key)?.held_until else return
+  if tx.now < end { return }
+
   tx.allow_when_full()  // Ending a hold is what makes room.
   end_want(edit state, key, :expired)
 }

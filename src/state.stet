@@ -201,7 +201,7 @@ pub State is saved_state.Stored {
       tapes: _,
       recalls,
       wants,
-      drives: _,
+      drives,
       waiting,
       reading,
       tape_changes: _,
@@ -356,6 +356,36 @@ pub State is saved_state.Stored {
       only_own_recalls or tx.role >= operator_role,
     )
     proved require owner_ends_it
+
+    in_own_name = tx.keeps_rule(
+      "a recall is made in its caller's name",
+      recalls.all_new_values(before.recalls, recall => recall.owner, owner => owner == tx.user_id),
+    )
+    proved require in_own_name
+
+    only_own_wants = wants.all_changes(before.wants, ((id, _), earlier, later) => {
+      has_run_out =
+        earlier?.held_until is some(end) and end <= tx.now and later?.progress == :expired
+      has_run_out or (before.recalls.get(id) else recalls.get(id))?.owner == tx.user_id
+    })
+
+    owner_releases_it = tx.keeps_rule(
+      "only its owner or an operator changes a recall's files, until their holds run out",
+      only_own_wants or tx.role >= operator_role,
+    )
+    proved require owner_releases_it
+
+    // A restart may take drives away.
+    drives_stand_still = before.drives.starts_with(drives)
+      and files.all_changes(before.files, (_, earlier, later) => {
+        earlier?.is_ready() != false or later?.is_ready() == false
+      })
+
+    operator_drives = tx.keeps_rule(
+      "only an operator advances the drives",
+      drives_stand_still or tx.role >= operator_role,
+    )
+    proved require operator_drives
 
     // Each of these is true of a new State, and so of every later one. They never run.
     if not tx.skips_proof {

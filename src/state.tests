@@ -3,21 +3,27 @@
 import ./file_routes
 import ./fixtures { add_file, archive, ask, contents_of }
 import ./recalls
+import ./schedule
 import ./staging
 
 const staged_file: FileKey = ("t1", "1")
 const queued_file: FileKey = ("t1", "2")
 const disk_file: FileKey = ("new", "1")
 
-// Returns the name of the rule that refuses this edit by `member`, or "".
-fn refusal_of(member: Str = "ann", make_edit: fn(edit State)) -> Text {
+// Returns the name of the rule that refuses this edit by `member`, or "". Olga is an operator.
+fn refusal_of(
+  member: Str = "olga",
+  now: Moment = Moment.epoch(),
+  make_edit: fn(edit State),
+) -> Text {
   var before = archive(Limits { staging_bytes: 5 }, [[3, 4]])
   add_file(edit before, disk_file, 2)
   before.loose_copies.insert("spare", :uploading)
   ask(edit before, "r", 1, [1, 2])
   _ = staging.record_read(edit before, staged_file, contents_of(3), Moment.epoch())
 
-  var after = copy before, tx = saved_state.fake_tx(member, Moment.epoch())
+  role = if member == "olga" { operator_role } else { 0 }
+  var after = copy before, tx = saved_state.fake_tx(member, now, role)
   make_edit(edit after)
   saved_state.run_rules(before, after, edit tx)
   tx.broken_rule.map(broken => "{broken}") else ""
@@ -86,7 +92,7 @@ test "one read serves everyone who waits" {
   stage = Location.staged(contents_of(4), copy_of(4, 2))
   (progress, refusal) =
     each((Progress.ready, ""), (:waiting, "serves everyone"), (:unreadable, "exactly when"))
-  found = refusal_of("olga", state => {
+  found = refusal_of(state => {
     state.limits.staging_bytes = 7
     state.move(queued_file, stage)
     state.wants.put(("r", "2"), Want { file: queued_file, progress })
@@ -112,4 +118,34 @@ test "a file isn't staged twice, and a recall is told only what's so" {
 test "a member ends only their own recalls" {
   expect refusal_of("ann", state => recalls.close(edit state, "r")) == ""
   expect refusal_of("bo", state => recalls.close(edit state, "r")).contains("only its owner")
+}
+
+test "a recall can't be made in someone else's name" {
+  expect refusal_of("ann", state => ask(edit state, "s", 1, [1])) == ""
+  expect refusal_of("bo", state => ask(edit state, "s", 1, [1])).contains("caller's name")
+}
+
+test "nobody else releases a member's file, and a hold ends only when it has run out" {
+  end = Moment.epoch() + Limits {}.hold_for
+  (member, now, outcome, is_fair) = each(
+    ("ann", Moment.epoch(), Progress.released, true),
+    ("olga", Moment.epoch(), Progress.released, true),
+    ("bo", Moment.epoch(), Progress.released, false),
+    ("bo", end, Progress.released, false),
+    ("", end - 1ms, Progress.expired, false),
+    ("", end, Progress.expired, true),
+  )
+
+  refusal = refusal_of(member, now, state => recalls.end_want(edit state, ("r", "1"), outcome))
+  expect if is_fair { refusal == "" } else { refusal.contains("changes a recall's files") }
+}
+
+test "only an operator advances the drives" {
+  expect refusal_of("olga", state => _ = schedule.mount_next(edit state)) == ""
+  expect refusal_of("ann", state => _ = schedule.mount_next(edit state))
+    .contains("only an operator")
+  expect refusal_of("ann", state => {
+    state.limits.staging_bytes = 7
+    _ = staging.record_read(edit state, queued_file, contents_of(4), Moment.epoch())
+  }).contains("only an operator")
 }
