@@ -28,6 +28,11 @@ pub fn Line.leave(edit self, tape: Int) {
   @entries.retain(entry => entry.tape != tape)
 }
 
+// The same, for all the tapes that aren't wanted.
+pub fn Line.keep_only(edit self, is_wanted: fn(Int) -> Bool) {
+  @entries.retain(entry => is_wanted(entry.tape))
+}
+
 pub fn Line.may_serve(self, at: Int) -> Bool {
   0 <= at < @entries.size and @entries[..at].all(entry => entry.passes < entry.allowed)
 }

@@ -23,13 +23,19 @@ pub fn open(edit state: State, id: Str, recall: Recall, names: [Text]) {
   }
 
   state.recalls.insert(id, recall)
+  var tapes = List<Int>()
   for name in names {
-    add_want(edit state, (id, name), (recall.experiment, name), recall.created)
+    if add_want(edit state, (id, name), (recall.experiment, name), recall.created) is some(tape) {
+      tapes.push(tape)
+    }
   }
+
+  schedule.line_up(edit state, tapes)
 }
 
-fn add_want(edit state: State, key: WantKey, file_key: FileKey, now: Moment) {
-  if state.wants.has(key) { return }  // It was named twice.
+// Returns the tape that the file has to be read from, if any.
+fn add_want(edit state: State, key: WantKey, file_key: FileKey, now: Moment) -> Int? {
+  if state.wants.has(key) { return none }  // It was named twice.
 
   file = state.files.get(file_key) else panic("the caller has found it")
   state.files.put(file_key, ModelFile { ..file, wanted_by: file.wanted_by + 1, last_used: now })
@@ -40,7 +46,7 @@ fn add_want(edit state: State, key: WantKey, file_key: FileKey, now: Moment) {
   }
 
   state.wants.insert(key, want)
-  if file.location is :tape(verified) { schedule.line_up(edit state, verified.spot.tape) }
+  if file.location is :tape(verified) { verified.spot.tape } else { none }
 }
 
 fn ready_want(state: State, file: FileKey, now: Moment) -> Want {
@@ -75,13 +81,28 @@ pub fn serve_waiters(edit state: State, file: FileKey, now: Moment) {
 
 // Ends one recall's wait for a file, or its hold on it. It does nothing if that has already ended.
 pub fn end_want(edit state: State, key: WantKey, outcome: Progress) {
+  if let_go(edit state, key, outcome) is some(tape) { schedule.line_up(edit state, [tape]) }
+}
+
+pub fn end_wants(edit state: State, keys: [WantKey], outcome: Progress) {
+  var tapes = List<Int>()
+  for key in keys {
+    if let_go(edit state, key, outcome) is some(tape) { tapes.push(tape) }
+  }
+
+  schedule.line_up(edit state, tapes)
+}
+
+// Returns the tape that the file was queued on, if any, which the caller has to line up.
+fn let_go(edit state: State, key: WantKey, outcome: Progress) -> Int? {
   require outcome is not :waiting and outcome is not :ready
 
   want = error.found(state.wants.get(key))
-  if not want.is_active() { return }
+  if not want.is_active() { return none }
   state.wants.put(key, Want { file: want.file, progress: outcome })
 
   var file = state.files.get(want.file) else panic("files are never removed")
+  queued_on: Int? = if file.location is :tape(verified) { verified.spot.tape } else { none }
   file.wanted_by -= 1
   if file.wanted_by == 0 and file.location is :staged(_, verified) {
     file.location = :tape(verified)
@@ -89,7 +110,7 @@ pub fn end_want(edit state: State, key: WantKey, outcome: Progress) {
   }
 
   state.files.put(want.file, file)
-  if file.location is :tape(verified) { schedule.line_up(edit state, verified.spot.tape) }
+  queued_on
 }
 
 pub fn expire(edit state: State, edit tx: Tx, key: WantKey) {
@@ -110,17 +131,19 @@ pub fn close(edit state: State, id: Str) {
   }
 
   keys = state.wants.all().under(id).keys()
+  var tapes = List<Int>()
   for done, key in keys {
     invariant every other: WantKey {
       state.wants.row(other)
         == if keys[..done].has(other) { none } else { (old state).wants.row(other) }
     }
 
-    end_want(edit state, key, :released)
+    if let_go(edit state, key, :released) is some(tape) { tapes.push(tape) }
     state.wants.remove(key)
   }
 
   state.recalls.remove(id)
+  schedule.line_up(edit state, tapes)
 }
 
 // Closes one recall of a member who has left, and returns false if there are none.

@@ -7,18 +7,23 @@
 import ./state { Drive, FileKey, ModelFile, State }
 import ./tapes { Spot }
 
-// Puts a tape in the line where it belongs, or in neither. Call it when its queued files change.
-pub fn line_up(edit state: State, tape: Int) {
-  if state.reading.has(tape) {
-    if next_on(state, tape) is not none { return }
-    state.reading.leave(tape)
+// Puts each of these tapes in the line where it belongs, or in neither. Call it once in a change,
+// after the last edit to their queued files, so that none can leave and come back with a new count.
+pub fn line_up(edit state: State, tapes: [Int]) {
+  if tapes.is_empty() { return }
+
+  var waiting = copy state.waiting
+  waiting.keep_only(tape => state.queued_on(tape) > 0)
+  for tape in tapes {
+    if state.reading.has(tape) {
+      if next_on(state, tape) is not none { continue }
+      state.reading.leave(tape)
+    }
+
+    if state.queued_on(tape) > 0 { waiting.join(tape, state.limits.max_passes) }
   }
 
-  if state.queued_on(tape) > 0 {
-    state.waiting.join(tape, state.limits.max_passes)
-  } else {
-    state.waiting.leave(tape)
-  }
+  state.waiting = waiting
 }
 
 pub fn drive_of(state: State, tape: Int) -> Int? {
@@ -88,7 +93,8 @@ pub fn next_read(state: State) -> (FileKey, ModelFile)? {
   none
 }
 
-// Moves the head past a file that has left the queue, and sends its tape to the back of the line.
+// Moves the head past a file that has been read, and sends its tape to the back of those that are
+// being read. Call `line_up` afterward.
 pub fn finish_read(edit state: State, spot: Spot) {
   // The sweep may have ended during the read, if its recalls were canceled.
   if state.reading.find(spot.tape) is some(place) {
@@ -99,6 +105,4 @@ pub fn finish_read(edit state: State, spot: Spot) {
     state.reading.serve(place)
     state.reading.join(spot.tape, state.limits.max_passes)
   }
-
-  line_up(edit state, spot.tape)
 }

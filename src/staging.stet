@@ -28,10 +28,11 @@ pub fn record_read(
     state.staging_used += file.size
     recalls.serve_waiters(edit state, key, now)
     schedule.finish_read(edit state, verified.spot)
+    schedule.line_up(edit state, [verified.spot.tape])
     return :staged
   }
 
   schedule.finish_read(edit state, verified.spot)
-  for waiter in recalls.waiters(state, key) { recalls.end_want(edit state, waiter, :unreadable) }
+  recalls.end_wants(edit state, recalls.waiters(state, key), :unreadable)
   :unreadable
 }

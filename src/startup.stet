@@ -44,8 +44,11 @@ pub fn set_limits(edit state: State, limits: Limits) {
   state.limits = limits
 
   // A tape whose drive has been taken away waits for another.
+  var unloaded = List<Int>()
   while state.drives.size > limits.drives and state.drives.pop() is some(drive) {
     state.reading.leave(drive.tape)
-    schedule.line_up(edit state, drive.tape)
+    unloaded.push(drive.tape)
   }
+
+  schedule.line_up(edit state, unloaded)
 }
