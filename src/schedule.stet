@@ -4,17 +4,29 @@
 // from its start toward its end, and is in `state.reading` for that time. Files that are asked for
 // ahead of the head join the sweep. Those behind it wait for the tape's next turn, so a stream of
 // requests for one tape can't keep a drive for ever.
+import ./fairness
+import ./line { Line }
 import ./state { Drive, FileKey, ModelFile, State }
 import ./tapes { Spot }
 
 // Puts each of these tapes in the line where it belongs, or in neither. Call it once in a change,
 // after the last edit to their queued files, so that none can leave and come back with a new count.
 pub fn line_up(edit state: State, tapes: [Int]) {
+  claim identical(state, State { ..old state, waiting: state.waiting, reading: state.reading })
+  claim every entry in state.reading.entries { (old state).reading.has(entry.tape) }
+  claim state.waiting.entries == (old state).waiting.entries
+    or fairness.keeps_places((old state).waiting.entries, state)
+
   if tapes.is_empty() { return }
 
   var waiting = copy state.waiting
   waiting.keep_only(tape => state.queued_on(tape) > 0)
+  spec kept = waiting.entries
   for tape in tapes {
+    invariant identical(state, State { ..old state, reading: state.reading })
+    invariant every entry in state.reading.entries { (old state).reading.has(entry.tape) }
+    invariant fairness.only_adds_to(kept, waiting.entries, state.limits.max_passes)
+
     if state.reading.has(tape) {
       if next_on(state, tape) is not none { continue }
       state.reading.leave(tape)
@@ -46,6 +58,15 @@ pub fn can_mount(state: State) -> Bool {
 
 // Begins a sweep of the best waiting tape, if there is one and a drive is free.
 pub fn mount_next(edit state: State) -> Mount? {
+  // A free drive is never left idle, and its choice never goes past a tape that's at its limit.
+  claim (result is not none) == can_mount(old state)
+  claim before Line.serve(line, at) { line.may_serve(at) }
+  claim if result is none {
+    identical(state, old state)
+  } else {
+    fairness.serves_one(old state, state)
+  }
+
   if not can_mount(state) { return none }
 
   // The best is one that needs no tape change, and then the one with the most files to read.
@@ -65,6 +86,9 @@ pub fn mount_next(edit state: State) -> Mount? {
   if loaded_in is none { state.tape_changes += 1 }
   state.waiting.serve(place)
   state.reading.join(tape, state.limits.max_passes)
+  prove fairness.is_after_serving((old state).waiting.entries, place, state.waiting.entries)
+  prove state.reading.has(tape)
+  prove fairness.begins_no_sweep(old state, state, except: tape)
   Mount { drive, tape, is_change: loaded_in is none }
 }
 
@@ -96,9 +120,13 @@ pub fn next_read(state: State) -> (FileKey, ModelFile)? {
 // Moves the head past a file that has been read, and sends its tape to the back of those that are
 // being read. Call `line_up` afterward.
 pub fn finish_read(edit state: State, spot: Spot) {
+  claim identical(state, State { ..old state, drives: state.drives, reading: state.reading })
+  claim fairness.begins_no_sweep(old state, state)
+
   // The sweep may have ended during the read, if its recalls were canceled.
   if state.reading.find(spot.tape) is some(place) {
     drive = drive_of(state, spot.tape) else panic("a tape that's being read is in a drive")
+    if spot.position < state.drives[drive].head { panic("a sweep only goes forward") }
     state.drives[drive].head = spot.position
 
     // allow(slow-guard): this line has at most one tape for each drive.

@@ -1,6 +1,7 @@
 // Brings the saved state into line with the settings, which may have changed since the last start.
 import settings
 import server/rules
+import ./fairness
 import ./limits { Limits }
 import ./schedule
 import ./state { database, State }
@@ -34,6 +35,8 @@ fn check_files_fit(state: State, limits: Limits) {
 }
 
 pub fn set_limits(edit state: State, limits: Limits) {
+  claim fairness.begins_no_sweep(old state, state)
+
   if state.staging_used > limits.staging_bytes {
     fail settings.invalid(
       "STAGING_BYTES",
@@ -46,6 +49,16 @@ pub fn set_limits(edit state: State, limits: Limits) {
   // A tape whose drive has been taken away waits for another.
   var unloaded = List<Int>()
   while state.drives.size > limits.drives and state.drives.pop() is some(drive) {
+    invariant identical(state, State {
+      ..old state,
+      limits,
+      drives: state.drives,
+      reading: state.reading,
+    })
+
+    invariant state.drives.is_prefix_of((old state).drives)
+    invariant every entry in state.reading.entries { (old state).reading.has(entry.tape) }
+
     state.reading.leave(drive.tape)
     unloaded.push(drive.tape)
   }

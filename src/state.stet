@@ -2,6 +2,7 @@
 import server/attachments
 import server/saved_state { Tx }
 import server/store
+import ./fairness
 import ./limits { Bytes, Limits }
 import ./line { Line }
 import ./tapes { Fingerprint, Spot, VerifiedCopy }
@@ -350,6 +351,12 @@ pub State is saved_state.Stored {
         .all(tape => after.queued_on(tape) == 0)
     tx.guard_rule("a tape with files to read is in line", queued_are_in_line and none_dropped_out)
 
+    passes_are_counted = tx.keeps_rule(
+      "a waiting tape keeps its place, and each pass is counted",
+      fairness.counts_every_pass(before, after),
+    )
+    proved require passes_are_counted
+
     only_own_recalls = recalls.all_old_rows(before.recalls, recall => recall.owner == tx.user_id)
     owner_ends_it = tx.keeps_rule(
       "only its owner or an operator ends a recall",
@@ -377,6 +384,7 @@ pub State is saved_state.Stored {
 
     // A restart may take drives away.
     drives_stand_still = before.drives.starts_with(drives)
+      and fairness.begins_no_sweep(before, after)
       and files.all_changes(before.files, (_, earlier, later) => {
         earlier?.is_ready() != false or later?.is_ready() == false
       })
