@@ -52,3 +52,30 @@ pub fn is_after_serving(was: [Entry], at: Int, now: [Entry]) -> Bool {
         and now[i].passes <= was[i].allowed
     }
 }
+
+// Otherwise a tape could be given its turn, and be sent to the back of the line unread.
+pub fn lets_sweeps_finish(before: State, after: State) -> Bool {
+  if after.reading == before.reading { return true }
+
+  for at, was in before.drives.first_items(after.limits.drives) {
+    if not before.reading.has(was.tape) or after.reading.has(was.tape) { continue }
+    head = if after.drives.get(at) is some(now) and now.tape == was.tape {
+      now.head
+    } else {
+      was.head
+    }
+
+    ahead = after.files.all_by(it => it.queue).under(was.tape).after((was.tape, head))
+    if ahead.count() > 0 { return false }
+  }
+
+  true
+}
+
+// Otherwise a tape could be read without ever taking a turn.
+pub fn reads_only_from_drives(before: State, after: State) -> Bool {
+  after.files.all_changes(before.files, (_, earlier, later) => {
+    some(:tape(verified)) = earlier?.location else return true
+    later?.is_ready() == false or before.drives.any(drive => drive.tape == verified.spot.tape)
+  })
+}

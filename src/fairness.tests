@@ -1,10 +1,12 @@
 // These break the rule on passes in each way that a new route or job might.
 import server/saved_state
-import ./fixtures { archive, ask }
+import ./fixtures { archive, ask, contents_of }
 import ./limits { Limits }
 import ./line { Line }
 import ./recalls
 import ./schedule
+import ./staging
+import ./startup
 import ./state { Drive, operator_role }
 
 // Tapes 1 and 2 have been passed over once, by 4, which is still in the first drive. They wait for
@@ -19,13 +21,18 @@ fn busy_state() -> State {
   state
 }
 
-// Returns the name of the rule that refuses an operator's edit, or "".
-fn refusal_of(make_edit: fn(edit State)) -> Text {
-  before = busy_state()
-  var after = copy before, tx = saved_state.fake_tx("ann", Moment.epoch(), operator_role)
-  make_edit(edit after)
+// Returns the name of the rule that refuses an operator's change, or "".
+fn refusal_between(before: State, after: State) -> Text {
+  var tx = saved_state.fake_tx("ann", Moment.epoch(), operator_role)
   saved_state.run_rules(before, after, edit tx)
   tx.broken_rule.map(broken => "{broken}") else ""
+}
+
+fn refusal_of(make_edit: fn(edit State)) -> Text {
+  before = busy_state()
+  var after = copy before
+  make_edit(edit after)
+  refusal_between(before, after)
 }
 
 fn is_unfair(make_edit: fn(edit State)) -> Bool {
@@ -86,4 +93,28 @@ test "a tape joins with the limit that's in force, and leaves when nobody wants 
   expect refusal_of(state => ask(edit state, "5", 5, [1])) == ""
   expect refusal_of(state => recalls.close(edit state, "1")) == ""
   expect is_unfair(state => state.waiting.join(5, 3))
+}
+
+test "a tape that has a drive keeps it until it's read, or the drive is taken away" {
+  var before = busy_state()
+  before.waiting.serve(0)
+  before.load(1)
+
+  var after = copy before
+  after.reading.leave(1)
+  after.waiting.join(1, 2)
+  expect refusal_between(before, after).contains("keeps its drive")
+
+  after = copy before
+  startup.set_limits(edit after, Limits { ..before.limits, drives: 1 })
+  expect refusal_between(before, after) == "" and after.waiting.has(1)
+}
+
+test "a tape that's in no drive can't be read" {
+  (experiment, is_loaded) = each(("t4", true), ("t3", false))
+  refusal = refusal_of(state => {
+    _ = staging.record_read(edit state, (experiment, "1"), contents_of(1), Moment.epoch())
+  })
+
+  expect if is_loaded { refusal == "" } else { refusal.contains("in a drive") }
 }

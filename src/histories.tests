@@ -22,6 +22,7 @@ data Model {
   claims: List<Claim> = [],
   waiting: List<(Int, Int)> = [],  // Each waiting tape and its passes, oldest first.
   sweeps: Map<Int, Int> = Map(),   // The last position read on each tape that's being read.
+  turns: List<(Int, Int)> = [],    // Those tapes and their passes, the longest since a read first.
 }
 
 fn Model.is_staged(self, tape: Int, position: Int) -> Bool {
@@ -42,6 +43,7 @@ fn Model.settle(edit self) {
   for tape in 1..=layout.size {
     if @sweeps.get(tape) is some(head) and not @is_wanted_after(tape, head) {
       @sweeps.swap_remove(tape)
+      @turns.retain(it => it.0 != tape)
     }
 
     if @sweeps.has(tape) or not @is_wanted_after(tape, 0) {
@@ -52,12 +54,17 @@ fn Model.settle(edit self) {
   }
 }
 
+fn take_turn(edit line: List<(Int, Int)>, tape: Int) {
+  place = line.find_where(it => it.0 == tape) else panic("it was waiting")
+  for ahead in 0..place { line[ahead].1 += 1 }
+  _ = line.remove(place)
+}
+
 // Returns false if the drives can do nothing.
 fn step(edit state: State, edit model: Model, is_readable: Bool) -> Bool {
   if schedule.mount_next(edit state) is some(mount) {
-    place = model.waiting.find_where(it => it.0 == mount.tape) else panic("it was waiting")
-    for ahead in 0..place { model.waiting[ahead].1 += 1 }
-    _ = model.waiting.remove(place)
+    take_turn(edit model.waiting, mount.tape)
+    model.turns.push((mount.tape, 0))
     model.sweeps[mount.tape] = 0
     return true
   }
@@ -71,6 +78,8 @@ fn step(edit state: State, edit model: Model, is_readable: Bool) -> Bool {
   expect wanted.map(it => it.position).min() == spot.position
 
   model.sweeps[spot.tape] = spot.position
+  take_turn(edit model.turns, spot.tape)
+  model.turns.push((spot.tape, 0))
   found = if is_readable { some(contents_of(file.size)) } else { none }
   _ = staging.record_read(edit state, key, found, Moment.epoch())
   for edit it in model.claims {
@@ -125,6 +134,8 @@ fn check_promises(before: State, state: State, edit model: Model) {
     and state.staging_used <= state.limits.staging_bytes
   expect model.waiting.all(it => it.1 <= state.limits.max_passes)
   expect model.waiting == state.waiting.entries.map(entry => (entry.tape, Int(entry.passes)))
+  expect model.turns.all(it => it.1 <= state.limits.max_passes)
+  expect model.turns == state.reading.entries.map(entry => (entry.tape, Int(entry.passes)))
   expect model.sweeps.size <= state.limits.drives
   for it in model.claims {
     progress = state.wants.get((it.recall, "{it.position}"))?.progress

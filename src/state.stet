@@ -395,6 +395,15 @@ pub State is saved_state.Stored {
     )
     proved require operator_drives
 
+    tx.guard_rule(
+      "a tape keeps its drive until its sweep is over",
+      fairness.lets_sweeps_finish(before, after),
+    )
+    tx.guard_rule(
+      "a file is read only from a tape that's in a drive",
+      fairness.reads_only_from_drives(before, after),
+    )
+
     // Each of these is true of a new State, and so of every later one. They never run.
     if not tx.skips_proof {
       proved require if before.copies_are_apart() { after.copies_are_apart() }

@@ -18,6 +18,7 @@ fn refusal_of(
 ) -> Text {
   var before = archive(Limits { staging_bytes: 5 }, [[3, 4]])
   add_file(edit before, disk_file, 2)
+  before.drives = [Drive { tape: 1 }]
   before.loose_copies.insert("spare", :uploading)
   ask(edit before, "r", 1, [1, 2])
   _ = staging.record_read(edit before, staged_file, contents_of(3), Moment.epoch())
