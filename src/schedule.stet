@@ -17,25 +17,30 @@ pub fn line_up(edit state: State, tapes: [Int]) {
   claim state.waiting.entries == (old state).waiting.entries
     or fairness.keeps_places((old state).waiting.entries, state)
 
-  if tapes.is_empty() { return }
+  for tape in tapes {
+    invariant identical(state, State { ..old state, reading: state.reading })
+    invariant every entry in state.reading.entries { (old state).reading.has(entry.tape) }
+
+    if state.reading.has(tape) and next_on(state, tape) is none { state.reading.leave(tape) }
+  }
+
+  // Most reads and releases leave the line as it is, and it may be long.
+  if tapes.all(tape => state.waiting.has(tape) == needs_drive(state, tape)) { return }
 
   var waiting = copy state.waiting
   waiting.keep_only(tape => state.queued_on(tape) > 0)
   spec kept = waiting.entries
   for tape in tapes {
-    invariant identical(state, State { ..old state, reading: state.reading })
-    invariant every entry in state.reading.entries { (old state).reading.has(entry.tape) }
     invariant fairness.only_adds_to(kept, waiting.entries, state.limits.max_passes)
 
-    if state.reading.has(tape) {
-      if next_on(state, tape) is not none { continue }
-      state.reading.leave(tape)
-    }
-
-    if state.queued_on(tape) > 0 { waiting.join(tape, state.limits.max_passes) }
+    if needs_drive(state, tape) { waiting.join(tape, state.limits.max_passes) }
   }
 
   state.waiting = waiting
+}
+
+fn needs_drive(state: State, tape: Int) -> Bool {
+  state.queued_on(tape) > 0 and not state.reading.has(tape)
 }
 
 pub fn drive_of(state: State, tape: Int) -> Int? {
