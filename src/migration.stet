@@ -97,9 +97,14 @@ fn tape_for(state: State, experiment: Str, next_file: Int) -> (Int, Tape) {
   })
 
   rest = state.files.sum_by(it => it.unplaced, experiment)
-  chosen = placement.choose_tape(candidates, next_file, rest)
-    else return (state.tapes.size() + 1, Tape { capacity: state.limits.tape_bytes })
+  chosen = placement.choose_tape(candidates, next_file, rest) else return blank_tape(state)
   (chosen.tape, state.tapes.get(chosen.tape) else panic("a candidate is a tape"))
+}
+
+fn blank_tape(state: State) -> (Int, Tape) {
+  number = state.tapes.size() + 1
+  if state.tapes.has(number) { panic("tapes are numbered from 1, with no gaps") }
+  (number, Tape { capacity: state.limits.tape_bytes })
 }
 
 // A file that was used while it was being written stays on disk, and keeps its spot for next time.

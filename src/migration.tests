@@ -2,6 +2,8 @@ import server/scenarios {
   TestClient, becomes_true, checkpoint, count_files_containing, power_loss, read_file, remove_file,
   set_disk_fault, start, wait, write_file,
 }
+import ./fixtures { add_file }
+import ./limits { Limits }
 import ./scenes {
   disk_paths, file_path, get_file, location_of, put_file, sign_up, tape_path, wait_for_migration,
   with_server,
@@ -58,6 +60,52 @@ test "small experiments share a tape, and one that's larger than a tape fills se
     expect ["f0", "f1"].map(name => tape_of(ann, "c", name)) == [1, 1]
     expect ["f0", "f1", "f2", "f3"].map(name => tape_of(ann, "d", name)) == [3, 3, 3, 4]
   })
+}
+
+type Experiment = calm | storm | thaw
+type FileSize = Int where 0 <= it <= 10
+
+fn place_all(edit state: State, experiment: Str) {
+  while state.files.count_by(it => it.unplaced, experiment) > 0 {
+    reserve_spots(edit state, experiment)
+  }
+}
+
+fn tapes_holding(state: State, experiment: Str) -> Set<Int> {
+  Set.of(state.files.all().under(experiment).values().filter_map(file => file.spot()?.tape))
+}
+
+fn bytes_on(state: State, tape: Int) -> Int {
+  state.files.all().values().filter(file => file.spot()?.tape == tape).sum(file => file.size)
+}
+
+test "whatever is uploaded, an experiment takes no more tapes than it has to" (
+  batches: List<(Experiment, List<FileSize>)>,
+) {
+  var state = State { limits: Limits { tape_bytes: 10 } }
+  for (experiment, sizes) in batches {
+    earlier = tapes_holding(state, experiment.name)
+    fits_with_earlier = earlier.any(tape => bytes_on(state, tape) + sizes.sum() <= 10)
+    for size in sizes {
+      add_file(edit state, (experiment.name, "{state.files.size()}"), size)
+    }
+
+    place_all(edit state, experiment.name)
+
+    now = tapes_holding(state, experiment.name)
+    if fits_with_earlier { expect now == earlier }
+    if sizes.sum() <= 10 { expect now.size <= earlier.size + 1 }
+    expect now.all(tape => bytes_on(state, tape) <= 10)
+  }
+}
+
+test "an experiment stays together when it takes several changes to place" {
+  var state = State { limits: Limits { tape_bytes: 2000 } }
+  add_file(edit state, ("calm", "a"), 900)
+  place_all(edit state, "calm")
+  for i in 0..max_files_per_change + 200 { add_file(edit state, ("storm", "{i}"), 1) }
+  place_all(edit state, "storm")
+  expect tapes_holding(state, "storm").keys() == [2]
 }
 
 test "a file whose tape can't be written stays on disk until it can, and others go on" {

@@ -199,7 +199,7 @@ pub State is saved_state.Stored {
       loose_copies,
       disk_used,
       staging_used,
-      tapes: _,
+      tapes: shelved,
       recalls,
       wants,
       drives,
@@ -356,6 +356,25 @@ pub State is saved_state.Stored {
       fairness.counts_every_pass(before, after),
     )
     proved require passes_are_counted
+
+    spots_are_fixed = files.all_changes(before.files, (_, earlier, later) => {
+      earlier?.spot() is none or later?.spot() == earlier?.spot()
+    })
+
+    keeps_its_spot = tx.keeps_rule("a file keeps its spot on tape", spots_are_fixed)
+    proved require keeps_its_spot
+
+    // A Tape's type keeps this total within its capacity.
+    tape_totals_match = files.totals_match(
+      before.files,
+      key: file => file.spot()?.tape else 0,
+      amount: file => if file.spot() is none { 0 } else { file.size },
+      totals: shelved,
+      totals_before: before.tapes,
+      total: tape => tape.used,
+    )
+    tapes_add_up = tx.keeps_rule("the space in use on each tape adds up", tape_totals_match)
+    proved require tapes_add_up
 
     only_own_recalls = recalls.all_old_rows(before.recalls, recall => recall.owner == tx.user_id)
     owner_ends_it = tx.keeps_rule(

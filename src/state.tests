@@ -47,7 +47,11 @@ fn copy_of(size: Int, position: Int) -> VerifiedCopy {
 }
 
 test "a disk copy goes only for a verified copy of the same file" {
-  expect refusal_of(state => state.move(disk_file, :tape(copy_of(2, 3)))) == ""
+  expect refusal_of(state => {
+    state.tapes.put(1, Tape { capacity: 9, used: 9, files: 3 })
+    state.move(disk_file, :tape(copy_of(2, 3)))
+  }) == ""
+
   expect refusal_of(state => state.move(disk_file, :tape(copy_of(1, 3)))).contains("verified")
   expect refusal_of(state => state.files.remove(disk_file)).contains("never removed")
   expect refusal_of(state => state.move(staged_file, :staged(contents_of(1), copy_of(3, 1))))
@@ -81,6 +85,13 @@ test "space is counted, and never overfilled" {
     _ = file_routes.add_file(edit state, ("new", "2"), "spare", fingerprint, Moment.epoch())
     state.limits.disk_bytes = 3
   }).contains("fits on the fast disk")
+}
+
+test "a file keeps its spot on tape, which counts toward that tape's space" {
+  expect refusal_of(state => state.move(queued_file, :tape(copy_of(4, 3))))
+    .contains("keeps its spot")
+  expect refusal_of(state => state.move(disk_file, :tape(copy_of(2, 3)))).contains("on each tape")
+  expect refusal_of(state => state.tapes.put(1, Tape { capacity: 7 })).contains("on each tape")
 }
 
 test "what people want isn't dropped or forgotten" {
