@@ -1,8 +1,14 @@
 import codec
 import sha256
 import tasks
-import server/scenarios { anonymous, kill, remove_file, set_disk_fault, start, write_file }
-import ./scenes { disk_paths, get_file, put_file, sign_up, with_server }
+import server/scenarios {
+  anonymous, becomes_true, kill, main_host, remove_file, set_disk_fault, start, stored_rows, wait,
+  write_file,
+}
+import ./scenes {
+  advance_drives, disk_paths, get_file, location_of, operator, put_file, recall, sign_up,
+  wait_for_migration, with_server,
+}
 
 with scenarios
 
@@ -69,6 +75,55 @@ test "a damaged disk copy is never served, and is again once it's mended" {
 
     write_file(path, "hello")
     expect get_file(ann, "storm", "a").body == "hello"
+  })
+}
+
+test "a damaged staged copy is never served" {
+  with_server(() => {
+    ann = sign_up("ann")
+    _ = put_file(ann, "storm", "a", "hello")
+    wait_for_migration()
+    _ = recall(ann, "storm")
+    _ = advance_drives(operator())
+
+    stored = main_host().edit_disk(disk => disk.files.entry_list())
+    [staged] = stored.filter(
+      file => file.value.contains("hello") and not file.key.starts_with("tapes/")
+    ) else panic("there's one staged copy")
+    write_file(staged.key, staged.value.replace("hello", each("jello", "he")))
+    expect get_file(ann, "storm", "a").status() == 503
+  })
+}
+
+test "whatever fails during a download, one that's complete is right" {
+  set_time_limit(5m)
+  with_server(["IDLE_AFTER=1000h"], () => {
+    ann = sign_up("ann")
+    _ = put_file(ann, "storm", "a", "hello")
+    reply = simulate(() => get_file(ann, "storm", "a"))
+    if reply.end is :status(200) { expect reply.body == "hello" }
+    expect get_file(ann, "storm", "a").body == "hello"
+  })
+}
+
+test "a download that meets a migration gets the file, or is told that it's on tape" {
+  set_time_limit(5m)
+  with_server(["IDLE_AFTER=1s"], () => {
+    ann = sign_up("ann")
+    _ = put_file(ann, "storm", "a", "hello")
+    set_disk_fault(:slow(20ms))
+    expect becomes_true(1m, () => stored_rows("tapes").size == 1)
+    lag = 30ms * each(0..10)
+    reply = simulate(only: [], () => {
+      wait(lag)
+      get_file(ann, "storm", "a")
+    })
+
+    if reply.status() == 200 {
+      expect reply.body == "hello" and location_of(ann, "storm", "a") == "disk"
+    } else {
+      expect reply.text_at("error") == "on_tape"
+    }
   })
 }
 
