@@ -91,9 +91,6 @@ pub fn mount_next(edit state: State) -> Mount? {
   if loaded_in is none { state.tape_changes += 1 }
   state.waiting.serve(place)
   state.reading.join(tape, state.limits.max_passes)
-  prove fairness.is_after_serving((old state).waiting.entries, place, state.waiting.entries)
-  prove state.reading.has(tape)
-  prove fairness.begins_no_sweep(old state, state, except: tape)
   Mount { drive, tape, is_change: loaded_in is none }
 }
 

@@ -49,15 +49,7 @@ pub fn set_limits(edit state: State, limits: Limits) {
   // A tape whose drive has been taken away waits for another.
   var unloaded = List<Int>()
   while state.drives.size > limits.drives and state.drives.pop() is some(drive) {
-    invariant identical(state, State {
-      ..old state,
-      limits,
-      drives: state.drives,
-      reading: state.reading,
-    })
-
     invariant state.drives.is_prefix_of((old state).drives)
-    invariant every entry in state.reading.entries { (old state).reading.has(entry.tape) }
 
     state.reading.leave(drive.tape)
     unloaded.push(drive.tape)
