@@ -9,6 +9,10 @@
 - **Does migration need the operators?** The spec has the service migrate and the operators advance
   the drives. So migration runs by itself, as if on a drive of its own, and operators advance the
   drives that read.
+- **How private is a recall?** Its owner and its list of files are hidden, but the archive is shared,
+  so every member can see which tapes wait, and which files are staged or still on disk.
+- **Do ranges have to be quick?** A file has one checksum, so a range of a disk copy is checked by
+  reading all of it, at about a second for each GiB. Quick ranges would need one for each block.
 - **May files be deleted?** The spec doesn't ask for it, so they can't be, nor replaced.
 
 ## What must always hold
@@ -26,8 +30,8 @@
   It ignores idempotency keys: a retry of one that was saved gets 409, and the checksum tells why.
 - A recall is for one experiment and at most 5,000 files, and a member has at most 100 recalls. A
   finished recall counts until it's deleted.
-- A download of a damaged or missing disk copy gets 503, or breaks off if it had already begun. The
-  whole copy is checked each time, so a range takes about as long as the file. It isn't migrated.
+- A download of a damaged or missing disk copy gets 503, or breaks off if it had already begun. Such
+  a file stays on disk, unmigrated, until its copy is restored.
 - Downloading doesn't release a file, since only the client knows that it all arrived.
 - A file on the fast disk is ready at once, takes no staging space, and isn't migrated while held.
 - A staged copy is freed when its last hold ends, and a disk copy when it's migrated. Each is deleted

@@ -48,7 +48,7 @@ All but the first row need a bearer token. Lists take `?limit=` and `?from=`, an
 | `POST /logout`, `DELETE /me` | |
 | `PUT /experiments/:experiment/files/:name` | Uploads the body. 409 if the name is taken, 413 if it's too large, 507 if the disk is full |
 | `GET /experiments`, `…/:experiment/files`, `…/files/:name` | Each file's size, checksum and `location`: `disk`, `tape` or `staged` |
-| `GET /experiments/:experiment/files/:name/content` | Downloads it. 409 if it's only on tape |
+| `GET /experiments/:experiment/files/:name/content` | Downloads it. 409 if it's only on tape, 503 if its copy is damaged |
 | `POST /recalls` | `{"experiment": "storm", "files": ["a"]}`. Leave out `files` for all of them |
 | `GET /recalls`, `GET /recalls/:id` | Your recalls. Operators see everyone's |
 | `GET /recalls/:id/files` | Each file's `status`: `waiting`, `ready`, `released`, `expired` or `unreadable` |
@@ -70,27 +70,31 @@ for ahead of the head joins in, and one behind it sends the tape to the back of 
 
 ## What's proved, and what's tested
 
-Proved for every route and background job, taking the store's library on trust, and also checked on
-every change (src/state.stet):
-- A file gives up its disk copy only for a verified tape copy with its size and checksum. That
-  verifying reads the right bytes is only tested. That no other disk copy is marked for deletion is
-  checked on every change, and not proved.
-- The sizes of the staged files never add up to more than the staging space, and no upload is saved
-  that takes the fast disk over its limit. That the freed files are then deleted is only tested.
-- A file that's ready stays ready while any recall wants it, so it needs no second read. That one
-  read serves all who wait, even with several operators at work, is only tested.
-- No file is removed or replaced, and a file is staged only with the upload's checksum. That a
-  download sends those bytes is only tested.
-- Only its owner or an operator deletes a recall. Who may see one, or release a file, is only tested.
+The rules on saved data are in `State.rules` (src/state.stet). They're proved for every route and
+background job, taking the store's library on trust, and most are also checked on every change. The
+proofs start from an empty store, so for older data they hold if it was sound before. Each row says
+where its proof stops.
+
+| Promise | Proved | Not proved |
+|-|-|-|
+| The only copy is kept | A file gives up its disk copy only for a verified tape copy with its size and checksum. No copy that a file has is ever marked for deletion, and only marked ones are deleted | That verifying reads the right bytes is only tested. That an upload's id is new is checked on every upload |
+| A download is what was uploaded | No file is removed or replaced, it keeps the disk copy that was uploaded for it, and it's staged only with the upload's checksum | The bytes are checked on every download, and that check is only tested |
+| A file is read once | A file that's ready stays ready while any recall wants it. Nobody is left waiting for a file that's ready, and the read that stages it makes it ready for them all. A step reads only a file that it has just found waiting on tape, and only while it holds a permit | That there's one permit is only tested, by races of several operators. A read that fails or is cut short is done again |
+| Space isn't overfilled | The sizes of the staged files never add up to more than the staging space, and no upload is saved that takes the fast disk over its limit. A tape's count of used space is the size of its files | That freed files are then deleted is only tested. That a tape's count is within its capacity is checked on every change to it |
+| No tape is passed over too often | A tape gets a drive only from the line, with a pass counted against each one ahead of it, and never past one that's at its limit. A tape with files to read keeps its place and its count, and newcomers go behind it (src/fairness.stet) | Checked on every change: a tape with files to read is in line, keeps its drive to the end of its sweep, and is read only in a drive. Counting a tape's files to read, and the turns of mounted tapes, are only tested |
+| Recalls are private | A recall is made in its caller's name. Only its owner or an operator deletes it or releases its files, and a hold expires only once its time is up. Only an operator mounts a tape or stages a file | Signing in is the library's job |
 
 Proved of single functions:
-- Serving a tape counts a pass against each one ahead of it, and brings every other tape's
-  `max_tapes_before` down by one (src/line.stet). It's checked on every call that no count goes over
-  the limit. That the scheduler keeps each tape in its place in the line is only tested.
+- A member's list of recalls has only their own. Showing, listing, deleting or releasing someone
+  else's gets the very refusal that a missing one does (src/recall_privacy.stet). That the handlers
+  call those functions, and that no other route gives a recall away, is only tested. How long a
+  reply takes is neither.
+- Serving a tape brings every other tape's `max_tapes_before` down by one (src/line.stet), and asking
+  for a mount gets one whenever a tape waits and a drive is free (src/schedule.stet).
 - The tape chosen for a file has room for it, is one of its experiment's if any of those has room,
   and is otherwise blank or has room for the rest of the experiment (src/placement.stet). Finding
-  the tapes and their room is only tested.
+  the tapes and their room is only tested, on generated uploads.
 
 Only tested: the order of mounts and reads, against a model; that everyone who waits is served in
-the end; crashes, power cuts and disk errors during upload, migration and recall; and the largest sizes
-(test/run.stet, and slow/largest.py by hand).
+the end; crashes, power cuts and disk errors during upload, download, migration and recall; and the
+largest sizes (test/run.stet, and slow/largest.py by hand).

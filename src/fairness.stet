@@ -1,5 +1,5 @@
 // The rule that limits how often a tape is passed over, as a comparison of the state before a
-// change with the state after it. It uses none of the scheduler's code, so they can't share a slip.
+// change with the state after it. It calls nothing in schedule.stet, which it's there to check.
 import ./line { Entry }
 import ./state { State }
 
