@@ -87,8 +87,8 @@ where its proof stops.
 Proved of single functions:
 - A member's list of recalls has only their own. Showing, listing, deleting or releasing someone
   else's gets the very refusal that a missing one does (src/recall_privacy.stet). That the handlers
-  call those functions, and that no other route gives a recall away, is only tested. How long a
-  reply takes is neither.
+  call those functions, and that no other route gives a recall away, is only tested. Nothing checks
+  how long a reply takes.
 - Serving a tape brings every other tape's `max_tapes_before` down by one (src/line.stet), and asking
   for a mount gets one whenever a tape waits and a drive is free (src/schedule.stet).
 - The tape chosen for a file has room for it, is one of its experiment's if any of those has room,

@@ -64,6 +64,8 @@ test "small experiments share a tape, and one that's larger than a tape fills se
 
 type Experiment = calm | storm | thaw
 type FileSize = Int where 0 <= it <= 10
+type Sizes = List<FileSize> where it.size <= 8
+type Batches = List<(Experiment, Sizes)> where it.size <= 16
 
 fn place_all(edit state: State, experiment: Str) {
   while state.files.count_by(it => it.unplaced, experiment) > 0 {
@@ -79,9 +81,7 @@ fn bytes_on(state: State, tape: Int) -> Int {
   state.files.all().values().filter(file => file.spot()?.tape == tape).sum(file => file.size)
 }
 
-test "whatever is uploaded, an experiment takes no more tapes than it has to" (
-  batches: List<(Experiment, List<FileSize>)>,
-) {
+test "whatever is uploaded, an experiment takes no more tapes than it has to" (batches: Batches) {
   var state = State { limits: Limits { tape_bytes: 10 } }
   for (experiment, sizes) in batches {
     earlier = tapes_holding(state, experiment.name)
