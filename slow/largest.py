@@ -1,6 +1,7 @@
 #!/usr/bin/env python3
-"""Takes the largest file that the default limits allow, and then a recall from 2,000 tapes,
-through the built server. It needs about 13 GiB of disk. Run it as `slow/largest.py PROGRAM`."""
+"""Takes these through the built server: the largest file that the default limits allow, a file that
+fills a whole tape, and a recall from 2,000 tapes. It needs about 33 GiB of disk. Run it as
+`slow/largest.py PROGRAM`."""
 import contextlib, hashlib, http.client, json, os, subprocess, sys, tempfile, time
 
 PROGRAM = os.path.abspath(sys.argv[1])
@@ -56,13 +57,13 @@ def timed(what):
 path, block = "/experiments/storm/files/huge", os.urandom(1 << 20)
 
 
-def upload(api):
-    with timed("upload 4 GiB"):
-        return json.load(api.send("PUT", path, (block for _ in range(4096))))
+def upload(api, gib):
+    with timed(f"upload {gib} GiB"):
+        return json.load(api.send("PUT", path, (block for _ in range(gib * 1024))))
 
 
 with server(IDLE_AFTER="1h") as api:
-    stored = upload(api)
+    stored = upload(api, 4)
     with timed("download it from the fast disk"):
         reply = api.send("GET", path + "/content")
         assert hashlib.file_digest(reply, "sha256").hexdigest() == stored["sha256"]
@@ -70,16 +71,19 @@ with server(IDLE_AFTER="1h") as api:
         assert api.send("GET", path + "/content", range="bytes=0-9").read() == block[:10]
         assert api.send("GET", path + "/content", range="bytes=-10").read() == block[-10:]
 
-with server() as api:
-    stored = upload(api)
-    with timed("migrate it"):
-        api.wait_for_migration()
-    api.call("POST", "/recalls", {"experiment": "storm"})
-    with timed("stage it"):
-        assert api.call("POST", "/drives/advance", {"steps": 2})["events"][1]["outcome"] == "staged"
-    with timed("download it"):
-        reply = api.send("GET", path + "/content")
-        assert hashlib.file_digest(reply, "sha256").hexdigest() == stored["sha256"]
+# Staging the larger one takes more CPU time than a request is usually allowed.
+for gib in (4, 16):
+    with server(STAGING_BYTES=f"{gib}GiB") as api:
+        stored = upload(api, gib)
+        with timed("migrate it"):
+            api.wait_for_migration()
+        api.call("POST", "/recalls", {"experiment": "storm"})
+        with timed("stage it"):
+            events = api.call("POST", "/drives/advance", {"steps": 2})["events"]
+            assert events[1]["outcome"] == "staged"
+        with timed("download it"):
+            reply = api.send("GET", path + "/content")
+            assert hashlib.file_digest(reply, "sha256").hexdigest() == stored["sha256"]
 
 with server(TAPE_BYTES="2") as api:
     with timed("upload and migrate 4,000 files to 2,000 tapes"):
