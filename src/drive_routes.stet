@@ -21,9 +21,12 @@ const read_tries = 3
 pub locked port Steps = semaphore.Semaphore
 
 pub fn add_routes(edit router: http.Router<Text>) {
-  router.with(
-    http.Options { time_limit: 6h },
-    group => group.write("POST /drives/advance", advance),
+  // Reading a file takes CPU time in proportion to its size, which only the settings limit.
+  router.any_cpu(
+    unlimited => unlimited.with(
+      http.Options { time_limit: 6h },
+      group => group.write("POST /drives/advance", advance),
+    )
   )
 }
 

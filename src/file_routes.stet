@@ -29,11 +29,10 @@ pub fn add_routes(edit router: http.Router<Text>, limits: Limits) {
   router.read("GET /experiments/:experiment/files", list_files)
   router.read("GET /experiments/:experiment/files/:name", show_file)
 
-  // A download saves the time that its file was used. One of a range may spend seconds on the
-  // checksum of bytes that it doesn't send.
-  router.with(
-    http.Options { cpu: 60s },
-    group => group.write_stream("GET /experiments/:experiment/files/:name/content", download),
+  // A download saves the time that its file was used. One of a range takes the checksum of the
+  // whole file, so its CPU time depends on that file's size, and not on what it sends.
+  router.any_cpu(
+    group => group.write_stream("GET /experiments/:experiment/files/:name/content", download)
   )
 }
 
