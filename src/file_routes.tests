@@ -36,6 +36,15 @@ test "an upload needs a member and good names" {
   })
 }
 
+test "an upload that's resumed partway is refused, and leaves its name free" {
+  with_server(() => {
+    ann = sign_up("ann")
+    resumed = ann.with_header("content-range", "bytes 6-9/10")  // as `curl -C 6 -T` sends
+    expect put_file(resumed, "storm", "a", "wind").status() == 400
+    expect put_file(ann, "storm", "a", "north wind").status() == 201
+  })
+}
+
 test "uploads at the same time can't overfill the fast disk" {
   with_server(["DISK_BYTES=10"], () => {
     ann = sign_up("ann")
