@@ -2,8 +2,8 @@ import codec
 import sha256
 import tasks
 import server/scenarios {
-  anonymous, becomes_true, kill, main_host, remove_file, set_disk_fault, start, stored_rows, wait,
-  write_file,
+  anonymous, becomes_true, close, kill, main_host, remove_file, set_disk_fault, start, stored_rows,
+  wait, write, write_file,
 }
 import ./scenes {
   advance_drives, disk_paths, get_file, location_of, operator, put_file, recall, sign_up,
@@ -42,6 +42,42 @@ test "an upload that's resumed partway is refused, and leaves its name free" {
     resumed = ann.with_header("content-range", "bytes 6-9/10")  // as `curl -C 6 -T` sends
     expect put_file(resumed, "storm", "a", "wind").status() == 400
     expect put_file(ann, "storm", "a", "north wind").status() == 201
+  })
+}
+
+// The ways that a request can tell how much of a file it holds.
+type Framing = range | range_of_unknown_size | length | chunks
+
+// The end of the headers and the body, for bytes `first..upto` of `whole`. Without a range, a
+// client that has only part of the file sends that much, and then hangs up.
+fn framed(framing: Framing, whole: Str, first: Int, upto: Int) -> Text {
+  sent = whole[first..upto]
+  range = "content-length: {sent.size}\r\ncontent-range: bytes {first}-{upto - 1}"
+  match framing {
+    :range => "{range}/{whole.size}\r\n\r\n{sent}"
+    :range_of_unknown_size => "{range}/*\r\n\r\n{sent}"
+    :length => "content-length: {whole.size}\r\n\r\n{sent}"
+    :chunks => "transfer-encoding: chunked\r\n\r\n{sent.size}\r\n{sent}\r\n"
+      + if sent == whole { "0\r\n\r\n" } else { "" }
+  }
+}
+
+test "however an upload is sent, it's saved only if it's known to be the whole file" {
+  (framing, first, upto) = (each(Framing.all), each(0, 1), each(2, 4))
+  with_server(() => {
+    ann = sign_up("ann")
+    headers = ann.headers.map(((name, value)) => "{name}: {value}\r\n").join("")
+    head = "PUT /experiments/storm/files/a HTTP/1.1\r\nhost: 127.0.0.1\r\n{headers}"
+    _ = write("upload", head + framed(framing, "wind", first, upto), 1s)
+    close("upload")
+    wait(2s)
+
+    download = get_file(ann, "storm", "a")
+    if (first, upto) == (0, 4) and framing is not :range_of_unknown_size {
+      expect download.body == "wind"
+    } else {
+      expect download.status() == 404 and disk_paths().is_empty()
+    }
   })
 }
 
