@@ -80,6 +80,16 @@ fn upload(
 
   key: FileKey = (experiment, name)
   declared_size = request.header("content-length")?.to_int() else 0
+
+  // A file can't be added to later. `curl -C -` may name the whole of one as a range.
+  if request.header("content-range") is some(range) {
+    error.check(
+      range == "bytes 0-{declared_size - 1}/{declared_size}",
+      "an upload can't be resumed or sent in parts, so send the whole file",
+      code: "partial_upload",
+    )
+  }
+
   id = database.change(caller, (state, tx) => {
     // It's checked before the body is read too, so that a doomed upload needn't be sent in full.
     check_upload(state, key, declared_size)
