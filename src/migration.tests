@@ -5,8 +5,8 @@ import server/scenarios {
 import ./fixtures { add_file }
 import ./limits { Limits }
 import ./scenes {
-  disk_paths, file_path, get_file, location_of, put_file, sign_up, tape_path, wait_for_migration,
-  with_server,
+  disk_paths, file_path, fill_disk, get_file, location_of, put_file, sign_up, tape_path,
+  wait_for_migration, with_server,
 }
 
 with scenarios
@@ -27,6 +27,16 @@ test "an idle file moves to tape, which frees the fast disk" {
     expect count_files_containing("north wind") == 1
     expect get_file(ann, "storm", "a").text_at("error") == "on_tape"
     expect put_file(ann, "storm", "b", "rain").status() == 201
+  })
+}
+
+test "an idle file moves to tape while the disk is full, since that's what makes room" {
+  with_server(["IDLE_AFTER=2m"], () => {
+    ann = sign_up("ann")
+    _ = put_file(ann, "storm", "a", "wind")
+    fill_disk(ann, "storm", "a", spare_bytes: 100)
+    wait(3m)
+    expect location_of(ann, "storm", "a") == "tape" and disk_paths().is_empty()
   })
 }
 

@@ -1,7 +1,8 @@
-import server/scenarios { anonymous, becomes_true, main_host, stored_rows, wait }
+import server/scenarios { anonymous, stored_rows, wait }
 import server/two_worlds
 import ./scenes {
-  location_of, operator, put_file, recall, sign_up, statuses, wait_for_migration, with_server,
+  fill_disk, location_of, operator, put_file, recall, sign_up, statuses, wait_for_migration,
+  with_server,
 }
 
 with scenarios
@@ -97,14 +98,7 @@ test "a hold can be released, or expire, while the disk is full" {
     ann = sign_up("ann")
     for name in ["a", "b"] { _ = put_file(ann, "storm", name, "wind") }
     path = recall(ann, "storm")
-
-    // The journal has some room of its own, which these recalls use up.
-    main_host().edit_disk(disk => { disk.free_bytes = 0 })
-    expect becomes_true(1m, () => {
-      reply = ann.post("/recalls", `{"experiment":"storm","files":["b"]}`)
-      if reply.status() == 201 { _ = ann.delete("/recalls/{reply.text_at("id")}") }
-      reply.status() == 507
-    })
+    fill_disk(ann, "storm", "b")
 
     expect ann.delete("{path}/files/a").status() == 204
     wait(6m)

@@ -1,6 +1,6 @@
 // Helpers for the tests that run the real server on a simulated network, disk and clock.
 import json
-import server/scenarios { Reply, TestClient, anonymous, as_user, main_host, wait }
+import server/scenarios { Reply, TestClient, anonymous, as_user, becomes_true, main_host, wait }
 import ./main
 
 const small_limits: List<Text> = [
@@ -44,6 +44,22 @@ pub fn location_of(client: TestClient, experiment: Str, name: Str) -> Text {
 // Where each copy on the fast disk is.
 pub fn disk_paths() -> List<Text> {
   main_host().edit_disk(disk => disk.files.keys()).filter(path => path.starts_with("disk/"))
+}
+
+// Leaves the catalog with no room to grow, by recalling a file until that's refused. A few spare
+// bytes are enough for tiny tape copies, as if the tapes were on another disk.
+pub fn fill_disk(client: TestClient, experiment: Str, name: Str, spare_bytes: Int = 0) {
+  main_host().edit_disk(disk => { disk.free_bytes = 0 })
+
+  // The journal has some room of its own, which these recalls use up.
+  asked = json.object().put("experiment", experiment).put("files", [name]).finish()
+  expect becomes_true(1m, () => {
+    reply = client.post("/recalls", asked)
+    if reply.status() == 201 { _ = client.delete("/recalls/{reply.text_at("id")}") }
+    reply.status() == 507
+  })
+
+  main_host().edit_disk(disk => { disk.free_bytes = spare_bytes })
 }
 
 // Where the tape copy of a migrated file is.
