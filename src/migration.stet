@@ -62,10 +62,10 @@ fn migrate(key: FileKey) {
     add => fast_disk.read(id, file.fingerprint(), chunk => add(chunk)),
   )
   verified = shelf.verify(spot, file.fingerprint())
-  database.change(
-    rules.no_caller(),
-    (state, tx) => drop_disk_copy(edit state, key, verified, tx.now),
-  )
+  database.change(rules.no_caller(), (state, tx) => {
+    tx.allow_when_full()
+    drop_disk_copy(edit state, key, verified, tx.now)
+  })
 }
 
 // Gives spots on one tape to as many of an experiment's unplaced files as fit, in order of name.
