@@ -1,5 +1,5 @@
-import server/scenarios { count_files_containing, power_loss, start, stored_rows, wait }
-import ./scenes { disk_paths, get_file, put_file, sign_up, with_server }
+import server/scenarios { count_files_containing, main_host, power_loss, start, stored_rows, wait }
+import ./scenes { disk_paths, get_file, location_of, put_file, sign_up, with_server }
 
 with scenarios
 
@@ -34,5 +34,20 @@ test "whatever fails, an acknowledged upload is kept, and no stray copy is" {
     }
 
     expect stored_rows("loose_copies").is_empty()
+  })
+}
+
+test "a copy that can't be deleted doesn't keep the others on the disk" {
+  with_server(() => {
+    ann = sign_up("ann")
+    _ = put_file(ann, "storm", "a", "north wind")
+    stuck = disk_paths()
+    _ = put_file(ann, "storm", "b", "heavy rain")
+
+    // The copy has to be read for its migration, before it's discarded.
+    while location_of(ann, "storm", "a") == "disk" { wait(100ms) }
+    main_host().edit_disk(disk => { disk.denied = stuck })
+    wait(5m)
+    expect disk_paths() == stuck
   })
 }
