@@ -51,3 +51,22 @@ test "a copy that can't be deleted doesn't keep the others on the disk" {
     expect disk_paths() == stuck
   })
 }
+
+test "whichever copies are stuck, the rest are deleted at once, and those as soon as they can be" {
+  is_stuck = [each(false, true), each(false, true), each(false, true)]
+  with_server(() => {
+    ann = sign_up("ann")
+    for name in ["a", "b", "c"] { _ = put_file(ann, "storm", name, "wind") }
+    paths = disk_paths()
+    stuck = paths.filter(path => paths.find(path) is some(at) and is_stuck[at])
+
+    while ann.get("/status").int_at("disk.used") > 0 { wait(100ms) }
+    main_host().edit_disk(disk => { disk.denied = stuck })
+    wait(2s)
+    expect disk_paths() == stuck
+
+    main_host().edit_disk(disk => disk.denied.clear())
+    wait(2s)
+    expect disk_paths().is_empty() and stored_rows("loose_copies").is_empty()
+  })
+}
