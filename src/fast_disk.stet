@@ -5,6 +5,7 @@
 // deleted, so a crash leaves nothing behind, and a lost or old catalog can't cost a file.
 import codec
 import io
+import logging
 import settings
 import sha256 { Sha256 }
 import tasks
@@ -88,18 +89,32 @@ pub fn prepare() {
   })
 }
 
+// One that can't be deleted stays listed, and doesn't hold up the others.
 pub fn delete_discarded_copies() {
   claim before delete(id) { last discarded returned ids and ids.has(id) }
 
+  var reported = Set<Text>()
   while tasks.sleep(cleanup_interval) is :woke {
-    ids = discarded(database.state())
-    if ids.is_empty() { continue }
+    var deleted = List<Text>()
+    for id in discarded(database.state()) {
+      delete(id) catch e {
+        if tasks.is_canceled() { return }
+        if reported.add(id) {
+          logging.warn("couldn't delete a disk copy", [("reason", "{e}")])
+        }
 
-    for id in ids { delete(id) }
+        continue
+      }
+
+      deleted.push(id)
+      if deleted.size == max_copies_per_change { break }
+    }
+
+    if deleted.is_empty() { continue }
     io.sync(settings.Given<FastDisk>.get().folder)
     database.change(
       rules.no_caller(),
-      (state, _) => for id in ids { state.loose_copies.remove(id) },
+      (state, _) => for id in deleted { state.loose_copies.remove(id) },
     )
   }
 }
@@ -110,8 +125,5 @@ fn discarded(state: State) -> List<Text> {
   claim every id in result { state.loose_copies.row(id) == :discarded }
 
   loose = state.loose_copies.all().to_list()
-  loose
-    .filter(((_, kind)) => kind is :discarded)
-    .first_items(max_copies_per_change)
-    .map(((id, _)) => id)
+  loose.filter(((_, kind)) => kind is :discarded).map(((id, _)) => id)
 }
