@@ -13,6 +13,18 @@
   so every member can see which tapes wait, and which files are staged or still on disk.
 - **Do ranges have to be quick?** A file has one checksum, so a range of a disk copy is checked by
   reading all of it, at about a second for each GiB. Quick ranges would need one for each block.
+- **Does a staged file need plain ranges?** It sends a range only with `If-Range` and its own etag,
+  which isn't its checksum, and otherwise the whole file. So `curl -C -` can resume only from disk.
+- **Does a tape wait while it has a drive?** Here it doesn't. So one that's wanted behind its head, or
+  whose drive is taken away at a restart, goes to the back of the line, and any number of later tapes
+  can go first. Putting it further up would break the `max_tapes_before` that the others were shown.
+- **Should the service mend a bad copy from tape?** It doesn't. A damaged staged copy gets 503 until
+  every hold on it ends. A lost disk copy gets 503 until it's restored, even if a good copy is on tape,
+  as it is when the catalog comes from a backup that's older than the migration.
+- **Should members have quotas?** They have none on space. One member can fill the fast disk, overrun
+  it with uploads that never finish, or stop all reading by recalling staged files again and again.
+- **Should a growing experiment be given room?** Its first files go in the smallest gap that holds
+  them, so later ones may land on another tape, though all would have fitted on a blank one.
 - **May files be deleted?** The spec doesn't ask for it, so they can't be, nor replaced.
 
 ## What must always hold
@@ -28,6 +40,8 @@
 - A name is 1 to 255 visible ASCII characters with no slash, and isn't `.` or `..`. Case matters.
 - An upload counts toward the fast disk once it has all arrived, so leave room for unfinished ones.
   It ignores idempotency keys: a retry of one that was saved gets 409, and the checksum tells why.
+- An upload can't be resumed. One with a `Content-Range` gets 400, unless that and its length show
+  that it's the whole file.
 - A recall is for one experiment and at most 5,000 files, and a member has at most 100 recalls. A
   finished recall counts until it's deleted.
 - A download of a damaged or missing disk copy gets 503, or breaks off if it had already begun. Such
@@ -35,7 +49,7 @@
 - Downloading doesn't release a file, since only the client knows that it all arrived.
 - A file on the fast disk is ready at once, takes no staging space, and isn't migrated while held.
 - A staged copy is freed when its last hold ends, and a disk copy when it's migrated. Each is deleted
-  a moment later.
+  a moment later. A disk copy that can't be deleted is logged once, and tried again every second.
 - Each recall's hold runs from when the file became ready for it. New recalls can thus keep a file
   staged for as long as they come, and operators can delete them if that holds up others.
 - Mounted tapes take turns to read. One whose next file doesn't fit in staging is passed over up to
@@ -43,7 +57,9 @@
 - A tape keeps the `MAX_PASSES` that it joined the line with, and its capacity from when it was new.
 - When an experiment's first file goes idle, all its files on disk get their places on tape. Later
   uploads join them if there's still room. Blank tapes never run out.
-- A file that can't be migrated stays on disk, and is tried again after five minutes.
+- A file that can't be migrated stays on disk, and is tried again after five minutes. Files that go
+  idle in the meantime wait for that round too.
+- While the catalog's disk is full, holds can still be ended and idle files are still migrated.
 - A tape copy with the wrong checksum, or that fails three times to read, is `unreadable` for all who
   wait. A new recall tries it again.
 - An advance that fails partway keeps the steps that it took. It ignores idempotency keys.

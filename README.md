@@ -46,7 +46,7 @@ All but the first row need a bearer token. Lists take `?limit=` and `?from=`, an
 |-|-|
 | `POST /join`, `POST /login`, `GET /healthz` | The first two take `name` and `password`, and return `token` |
 | `POST /logout`, `DELETE /me` | |
-| `PUT /experiments/:experiment/files/:name` | Uploads the body. 409 if the name is taken, 413 if it's too large, 507 if the disk is full |
+| `PUT /experiments/:experiment/files/:name` | Uploads the body, which has to be the whole file. 409 if the name is taken, 413 if it's too large, 507 if the disk is full |
 | `GET /experiments`, `…/:experiment/files`, `…/files/:name` | Each file's size, checksum and `location`: `disk`, `tape` or `staged` |
 | `GET /experiments/:experiment/files/:name/content` | Downloads it. 409 if it's only on tape, 503 if its copy is damaged |
 | `POST /recalls` | `{"experiment": "storm", "files": ["a"]}`. Leave out `files` for all of them |
@@ -78,11 +78,11 @@ where its proof stops.
 | Promise | Proved | Not proved |
 |-|-|-|
 | The only copy is kept | A file gives up its disk copy only for a verified tape copy with its size and checksum. No copy that a file has is ever marked for deletion, and only marked ones are deleted | That verifying reads the right bytes is only tested. That an upload's id is new is checked on every upload |
-| A download is what was uploaded | No file is removed or replaced, it keeps the disk copy that was uploaded for it, and it's staged only with the upload's checksum | The bytes are checked on every download, and that check is only tested |
+| A download is what was uploaded | No file is removed or replaced, it keeps the disk copy that was uploaded for it, and it's staged only with the upload's checksum | The bytes are checked on every download. That check is only tested, and so is refusing an upload that's only part of a file |
 | A file is read once | A file that's ready stays ready while any recall wants it. Nobody is left waiting for a file that's ready, and the read that stages it makes it ready for them all. A step reads only a file that it has just found waiting on tape, and only while it holds a permit | That there's one permit is only tested, by races of several operators. A read that fails or is cut short is done again |
-| Space isn't overfilled | The sizes of the staged files never add up to more than the staging space, and no upload is saved that takes the fast disk over its limit. A tape's count of used space is the size of its files | That freed files are then deleted is only tested. That a tape's count is within its capacity is checked on every change to it |
-| No tape is passed over too often | A tape gets a drive only from the line, with a pass counted against each one ahead of it, and never past one that's at its limit. A tape with files to read keeps its place and its count, and newcomers go behind it (src/fairness.stet) | Checked on every change: a tape with files to read is in line, keeps its drive to the end of its sweep, and is read only in a drive. Counting a tape's files to read, and the turns of mounted tapes, are only tested |
-| Recalls are private | A recall is made in its caller's name. Only its owner or an operator deletes it or releases its files, and a hold expires only once its time is up. Only an operator mounts a tape or stages a file | Signing in is the library's job |
+| Space isn't overfilled | The sizes of the staged files never add up to more than the staging space, and no upload is saved that takes the fast disk over its limit. A tape's count of used space is the size of its files | These are the catalog's counts, which leave out unfinished uploads and reads, and freed copies. Deleting those is only tested. That a tape's count is within its capacity is checked on every change to it |
+| No tape is passed over too often | A tape gets a drive only from the line, with a pass counted against each one ahead of it, and never past one that's at its limit. A tape with files to read keeps its place and its count, and newcomers go behind it (src/fairness.stet) | Checked on every change: a tape with files to read is in line, keeps its drive to the end of its sweep unless a restart takes that away, and is read only in a drive. Counting a tape's files to read, and the turns of mounted tapes, are only tested. No passes are counted while a tape is being read, even for a file behind its head |
+| Recalls are private | A recall is made in its caller's name. Only its owner or an operator deletes it, or ends a hold before its time is up. Only an operator mounts a tape or stages a file | Signing in is the library's job |
 
 Proved of single functions:
 - A member's list of recalls has only their own. Showing, listing, deleting or releasing someone
@@ -96,5 +96,5 @@ Proved of single functions:
   the tapes and their room is only tested, on generated uploads.
 
 Only tested: the order of mounts and reads, against a model; that everyone who waits is served in
-the end; crashes, power cuts and disk errors during upload, download, migration and recall; and the
-largest sizes (test/run.stet, and slow/largest.py by hand).
+the end; crashes, power cuts and disk errors during upload, download, migration and recall; making
+room on a full disk; and the largest sizes (test/run.stet, and slow/largest.py by hand).
