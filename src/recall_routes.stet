@@ -14,10 +14,14 @@ import ./recalls
 import ./state { database, Name, operator_role, Progress, Recall, State, Want }
 
 pub fn add_routes(edit router: http.Router<Text>) {
-  router.with(http.Options { max_body: 2 << 20 }, group => group.write("POST /recalls", create))
+  // The largest recall begins or ends in one change, which can take over the usual second.
+  router.with(http.Options { cpu: 10s }, whole => {
+    whole.with(http.Options { max_body: 2 << 20 }, group => group.write("POST /recalls", create))
+    whole.write("DELETE /recalls/:id", delete)
+  })
+
   router.read("GET /recalls", list)
   router.read("GET /recalls/:id", show)
-  router.write("DELETE /recalls/:id", delete)
   router.read("GET /recalls/:id/files", list_files)
   router.write("DELETE /recalls/:id/files/:name", release)
 
