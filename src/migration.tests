@@ -186,3 +186,22 @@ test "a damaged disk copy stays on disk, and never replaces a good tape copy" {
     expect location_of(ann, "storm", "a") == "disk" and read_file(path) == "north wind"
   })
 }
+
+test "a file that can't be migrated doesn't hold up a later one" {
+  with_server(["IDLE_AFTER=1s"], () => {
+    ann = sign_up("ann")
+    since = checkpoint()
+    _ = put_file(ann, "storm", "a", "north wind")
+    [path] = disk_paths() else panic("there's one copy")
+    write_file(path, "south wind")
+    expect becomes_true(5s, () => since.was_logged("couldn't migrate"))
+
+    _ = put_file(ann, "storm", "b", "heavy rain")
+    wait(5s)
+    expect location_of(ann, "storm", "b") == "tape" and location_of(ann, "storm", "a") == "disk"
+
+    write_file(path, "north wind")
+    wait(6m)
+    expect location_of(ann, "storm", "a") == "tape"
+  })
+}
