@@ -205,3 +205,29 @@ test "a file that can't be migrated doesn't hold up a later one" {
     expect location_of(ann, "storm", "a") == "tape"
   })
 }
+
+test "whichever files fail to migrate, each waits its own five minutes, and no other waits" {
+  set_time_limit(5m)
+  files = [("a", each(false, true)), ("b", each(false, true)), ("c", each(false, true))]
+  with_server(["IDLE_AFTER=1s"], () => {
+    ann = sign_up("ann")
+    for (name, fails_at_first) in files {
+      earlier = disk_paths()
+      _ = put_file(ann, "storm", name, "wind")
+      [path] = disk_paths().filter(it => not earlier.has(it)) else panic("there's one new copy")
+      if fails_at_first { remove_file(path) }
+      wait(5s)
+      expect (location_of(ann, "storm", name) == "disk") == fails_at_first
+      if fails_at_first { write_file(path, "wind") }
+      wait(15s)
+    }
+
+    // They were tried 20 s apart. This is just short of five minutes after the first.
+    wait(235s)
+    for (name, fails_at_first) in files {
+      expect (location_of(ann, "storm", name) == "disk") == fails_at_first
+      wait(20s)
+      expect location_of(ann, "storm", name) == "tape"
+    }
+  })
+}
