@@ -57,8 +57,8 @@
 - A tape keeps the `MAX_PASSES` that it joined the line with, and its capacity from when it was new.
 - When an experiment's first file goes idle, all its files on disk get their places on tape. Later
   uploads join them if there's still room. Blank tapes never run out.
-- A file that can't be migrated stays on disk, and is tried again after five minutes. Files that go
-  idle in the meantime wait for that round too.
+- A file that can't be migrated stays on disk, and is tried again after five minutes, or at the next
+  start. No other file waits for it.
 - While the catalog's disk is full, holds can still be ended and idle files are still migrated.
 - A tape copy with the wrong checksum, or that fails three times to read, is `unreadable` for all who
   wait. A new recall tries it again.

@@ -15,24 +15,25 @@ const retry_interval = 5m
 const max_files_per_change = 1000
 
 pub fn run() {
-  var pause = check_interval
-  while tasks.sleep(pause) is :woke {
-    pause = if migrate_idle_files() { check_interval } else { retry_interval }
-  }
+  var retry_at = Map<FileKey, MonotonicTime>()
+  while tasks.sleep(check_interval) is :woke { migrate_idle_files(edit retry_at) }
 }
 
-// Returns false if any couldn't be migrated. Those stay on disk, and don't hold up the others.
-fn migrate_idle_files() -> Bool {
-  var failures = 0
+// One that can't be migrated stays on disk until its time in `retry_at`, and the others go on.
+fn migrate_idle_files(edit retry_at: Map<FileKey, MonotonicTime>) {
+  began = Clock.monotonic()
+  retry_at.retain((_, time) => time > began)
+
+  var has_logged = false
   for key in idle_files(database.state(), Clock.now()) {
+    if retry_at.has(key) { continue }
     migrate(key) catch e {
-      if tasks.is_canceled() { return false }
-      if failures == 0 { logging.warn("couldn't migrate a file", [("reason", "{e}")]) }
-      failures += 1
+      if tasks.is_canceled() { return }
+      if not has_logged { logging.warn("couldn't migrate a file", [("reason", "{e}")]) }
+      has_logged = true
+      retry_at[key] = Clock.monotonic() + retry_interval
     }
   }
-
-  failures == 0
 }
 
 pub fn idle_files(state: State, now: Moment) -> List<FileKey> {
