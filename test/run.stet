@@ -2,14 +2,12 @@
 // the longest names are uploaded, migrated, recalled across a kill, and downloaded.
 import exec
 import json { Json }
-import settings
 import tasks
 import web
+import ./built_server { sign_in, start }
 
 const file_count = 5000
 
-data Login is Json { name: Text, password: Text }
-data Session is Json { token: Text }
 data NewRecall is Json { experiment: Text, files: List<Text> }
 data Recall is Json { id: Text, files: Map<Text, Int> }
 data Event is Json { action: Text }
@@ -17,37 +15,14 @@ data Advanced is Json { events: List<Event>, stopped: Text }
 data Space is Json { used: Int }
 data Status is Json { disk: Space, staging: Space, tapes: Int, tape_changes: Int }
 
-// Starts the server, and waits until it says that it's ready.
-fn start() -> exec.Child {
-  program = settings.program("PROGRAM") else panic("PROGRAM isn't set")
-  options = exec.Start {
-    output: :pipe,
-    overrides: exec.any_environment(),
-    settings: [
-      exec.EnvVar { name: "IDLE_AFTER", value: "1s" },
-      exec.EnvVar { name: "TAPE_BYTES", value: "500KB" },
-      exec.EnvVar { name: "OPERATOR_NAME", value: "olga" },
-      exec.EnvVar { name: "OPERATOR_PASSWORD", value: "a long password" },
-    ],
-  }
-
-  :started(server) = exec.start(program, options) else panic("the server didn't start")
-  if Exec.stream(server, :output)?.next() is none { panic("the server didn't start") }
-  server
-}
-
-fn sign_in(url: Url, route: Url, name: Str) -> web.Client {
-  var api = web.Client { site: web.site(url), timeout: 5m }
-  token =
-    api.post_json<Session>(route, json.encode(Login { name, password: "a long password" })).token
-  api.auth = web.bearer_from_secret(copy token, url)
-  api
-}
-
 fn main() {
-  url = settings.url("URL") else panic("URL isn't set")
-  var server = start()
-  (ann, olga) = (sign_in(url, "/join", "ann"), sign_in(url, "/login", "olga"))
+  limits = [
+    exec.EnvVar { name: "IDLE_AFTER", value: "1s" },
+    exec.EnvVar { name: "TAPE_BYTES", value: "500KB" },
+  ]
+
+  var server = start(limits)
+  (ann, olga) = (sign_in("/join", "ann"), sign_in("/login", "olga"))
 
   // Each file holds its own name, so 1,960 fit on a tape.
   experiment = "e".repeat(255)
@@ -65,7 +40,7 @@ fn main() {
 
   id = ann.post_json<Recall>("/recalls", json.encode(NewRecall { experiment, files: names })).id
   _ = exec.stop(server, :kill, 0s)
-  server = start()
+  server = start(limits)
 
   var reads = 0
   loop {
