@@ -6,8 +6,8 @@ import server/scenarios {
   wait, write, write_file,
 }
 import ./scenes {
-  advance_drives, disk_paths, get_file, location_of, operator, put_file, recall, sign_up,
-  wait_for_migration, with_server,
+  advance_drives, disk_paths, get_file, location_of, migrate_and_stage, operator, put_file, recall,
+  sign_up, wait_for_migration, with_server,
 }
 
 with scenarios
@@ -219,6 +219,25 @@ test "a download can be resumed or made conditional, and can be empty" {
     _ = put_file(ann, "storm", "empty", "")
     empty = get_file(ann, "storm", "empty")
     expect empty.status() == 200 and empty.body == ""
+  })
+}
+
+test "a recalled file's download can be resumed, even if it began on disk" {
+  with_server(() => {
+    ann = sign_up("ann")
+    _ = put_file(ann, "storm", "a", "north wind")
+    tag = get_file(ann, "storm", "a").header("etag")
+    _ = migrate_and_stage(ann, "storm")
+
+    rest = ann.with_header("range", "bytes=6-")
+    for client in [rest, rest.with_header("if-range", tag)] {
+      reply = get_file(client, "storm", "a")
+      expect reply.status() == 206 and reply.body == "wind"
+    }
+
+    whole = get_file(rest.with_header("if-range", `"other"`), "storm", "a")
+    expect whole.status() == 200 and whole.body == "north wind"
+    expect get_file(ann.with_header("range", "bytes=10-"), "storm", "a").status() == 416
   })
 }
 

@@ -87,3 +87,11 @@ pub fn statuses(client: TestClient, recall_path: Str) -> List<Text> {
 pub fn advance_drives(client: TestClient, steps: Int = 100) -> Reply {
   client.post("/drives/advance", json.object().put("steps", steps).finish())
 }
+
+// Lets the experiment go to tape, and brings it back. Returns the recall's path.
+pub fn migrate_and_stage(client: TestClient, experiment: Str) -> Text {
+  wait_for_migration()
+  path = recall(client, experiment)
+  _ = advance_drives(operator())
+  path
+}
