@@ -2,8 +2,8 @@ import codec
 import sha256
 import tasks
 import server/scenarios {
-  anonymous, becomes_true, close, kill, main_host, remove_file, set_disk_fault, start, stored_rows,
-  wait, write, write_file,
+  TestClient, anonymous, becomes_true, close, kill, main_host, remove_file, set_disk_fault, start,
+  stored_rows, wait, write, write_file,
 }
 import ./scenes {
   advance_drives, disk_paths, get_file, location_of, migrate_and_stage, operator, put_file, recall,
@@ -238,6 +238,35 @@ test "a recalled file's download can be resumed, even if it began on disk" {
     whole = get_file(rest.with_header("if-range", `"other"`), "storm", "a")
     expect whole.status() == 200 and whole.body == "north wind"
     expect get_file(ann.with_header("range", "bytes=10-"), "storm", "a").status() == 416
+  })
+}
+
+// All that a client can see of a download, apart from its date.
+fn answer_to(client: TestClient, method: Str) -> (Int, List<Text>, Text) {
+  reply = client.call(method, "/experiments/storm/files/a/content", "")
+  headers = reply.header_text.lines().filter(line => not line.lower_ascii().starts_with("date:"))
+  (reply.status(), headers.map(line => Text(line)), reply.body)
+}
+
+test "whatever a download asks for, a staged copy answers just as the disk copy did" {
+  (method, contents) = (each("GET", "HEAD"), each("north wind", ""))
+  with_server(() => {
+    ann = sign_up("ann")
+    tag = "\"{put_file(ann, "storm", "a", contents).text_at("sha256")}\""
+    var clients = List<TestClient>()
+    for range in ["", "bytes=0-0", "bytes=6-", "bytes=-3", "bytes=10-", "bytes=0-1,4-5", "junk"] {
+      ranged = ann.with_header("range", range)
+      for condition in ["if-range", "if-match", "if-none-match", "if-modified-since"] {
+        for value in ["", tag, "W/{tag}", `"other"`, "*", "Mon, 01 Mar 2027 10:00:00 GMT"] {
+          clients.push(ranged.with_header(condition, value))
+        }
+      }
+    }
+
+    from_disk = clients.map(client => answer_to(client, method))
+    _ = migrate_and_stage(ann, "storm")
+    expect location_of(ann, "storm", "a") == "staged"
+    for at, client in clients { expect answer_to(client, method) == from_disk[at] }
   })
 }
 
