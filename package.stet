@@ -8,5 +8,5 @@ limits src/main.stet
   may edit ($DATA or data) including $MORE_DATA
   may edit ($DISK or disk)
   may edit ($TAPES or tapes)
-  only src/fast_disk may use io.remove
+  only src/copies may use io.remove
   nobody may use saved_state.Tx.skip_proof

@@ -1,6 +1,6 @@
 import server/scenarios {
-  Reply, TestClient, checkpoint, count_files_containing, power_loss, read_file, remove_file,
-  set_disk_fault, start, wait, write_file,
+  Reply, TestClient, checkpoint, count_files_containing, main_host, power_loss, read_file,
+  remove_file, set_disk_fault, start, wait, write_file,
 }
 import ./scenes {
   advance_drives, get_file, location_of, operator, put_file, recall, sign_up, statuses, tape_path,
@@ -48,6 +48,21 @@ test "a recall that's larger than staging space goes on as its files are release
     expect advance_drives(olga, steps: 1).text_at("stopped") == "steps_done"
     expect get_file(ann, "storm", "a").status() == 409
       and get_file(ann, "storm", "b").body == "heavy rain"
+  })
+}
+
+test "a read that would leave the catalog no room is refused, and works once there's some" {
+  with_server(() => {
+    (ann, olga) = (with_archive(), operator())
+    path = recall(ann, "storm", ["a"])
+    main_host().edit_disk(disk => { disk.free_bytes = 1 << 20 })
+    refused = advance_drives(olga)
+    expect refused.status() == 507 and refused.text_at("error") == "full"
+    expect statuses(ann, path) == ["waiting"]
+
+    main_host().edit_disk(disk => { disk.free_bytes = 2 << 20 })
+    _ = advance_drives(olga)
+    expect statuses(ann, path) == ["ready"]
   })
 }
 

@@ -2,12 +2,11 @@
 import error
 import json { Json }
 import logging
-import tasks
 import server/attachments
 import server/http { Created, Reply, Request, SignedIn }
 import server/rules
 import server/verbs { Verbs }
-import ./fast_disk { Damaged }
+import ./copies { Damaged, NewCopy }
 import ./limits { Bytes, Limits }
 import ./paging { Page, Wanted }
 import ./state { database, FileKey, ModelFile, Name, State }
@@ -90,32 +89,17 @@ fn upload(
     )
   }
 
-  id = database.change(caller, (state, tx) => {
+  new = NewCopy()
+  database.change(caller, (state, _) => {
     // It's checked before the body is read too, so that a doomed upload needn't be sent in full.
     check_upload(state, key, declared_size)
-    new_id = tx.new_id()
-    fast_disk.begin_upload(edit state, new_id)
-    new_id
+    copies.begin(edit state, new.id)
   })
 
-  file = {
-    fingerprint = fast_disk.write(id, add => out.each_chunk(request, chunk => add(chunk)))
-    database.change(caller, (state, tx) => add_file(edit state, key, id, fingerprint, tx.now))
-  } catch e {
-    abandon(id)
-    fail e
-  }
-
+  fingerprint = new.write(add => out.each_chunk(request, chunk => add(chunk)))
+  file =
+    database.change(caller, (state, tx) => add_file(edit state, key, new.id, fingerprint, tx.now))
   out.send(Created(view_of(name, file)).respond())
-}
-
-fn abandon(id: Str) {
-  tasks.uncanceled(5s, () => database.change(rules.no_caller(), (state, tx) => {
-    tx.allow_when_full()
-    fast_disk.abandon_upload(edit state, id)
-  })) catch e {
-    logging.warn("a failed upload stays on disk until the next start", [("reason", "{e}")])
-  }
 }
 
 fn check_upload(state: State, key: FileKey, size: Int) {
@@ -139,7 +123,7 @@ pub fn add_file(
   check_upload(state, key, size)
   file = ModelFile { size, sha256: fingerprint.sha256, last_used: now, location: :disk(id) }
   state.files.insert(key, file)
-  fast_disk.finish_upload(edit state, id)
+  copies.finish(edit state, id)
   state.disk_used += size
   file
 }
@@ -234,7 +218,7 @@ fn send_disk_copy(
     if answer is :full { to.set_length(upto) } else { to.set_range(first, upto, expected.size) }
 
     var at = 0
-    fast_disk.read(id, expected, chunk => {
+    copies.read(id, expected, chunk => {
       to.add(chunk[(first - at).clamp(0, chunk.size)..(upto - at).clamp(0, chunk.size)])
       at += chunk.size
     }) catch Damaged(damaged) {

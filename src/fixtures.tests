@@ -1,6 +1,6 @@
 // Helpers for the tests that work on a State directly, with no server.
 import server/attachments { fake_file }
-import ./fast_disk
+import ./copies
 import ./file_routes
 import ./limits { Limits }
 import ./migration
@@ -13,7 +13,7 @@ pub fn contents_of(size: Int) -> attachments.File { fake_file("x".repeat(size)) 
 pub fn add_file(edit state: State, key: FileKey, size: Int) {
   fingerprint = tapes.Fingerprint { size, sha256: contents_of(size).sha256 }
   id = "{key.0} {key.1}"
-  fast_disk.begin_upload(edit state, id)
+  copies.begin(edit state, id)
   _ = file_routes.add_file(edit state, key, id, fingerprint, Moment.epoch())
 }
 

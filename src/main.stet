@@ -14,7 +14,7 @@ import server/members
 import server/saved_state
 import ./accounts
 import ./drive_routes { Steps }
-import ./fast_disk { FastDisk }
+import ./copies { FastDisk }
 import ./file_routes
 import ./limits
 import ./line_views
@@ -25,7 +25,7 @@ import ./state { database, operator_role }
 import ./tapes { Shelf }
 
 // Only the job that deletes discarded copies deletes any.
-claim never uses fast_disk.delete except [fast_disk.delete_discarded_copies]
+claim never uses copies.delete except [copies.delete_discarded_copies]
 
 // A tape is read into staging only by a step, and a step is taken only with the one permit.
 claim never uses drive_routes.read_into_staging except [drive_routes.take_step]
@@ -38,7 +38,7 @@ fn add_routes(edit router: http.Router<Text>) {
   drive_routes.add_routes(edit router)
   line_views.add_routes(edit router)
   router.background(() => migration.run())
-  router.background(() => fast_disk.delete_discarded_copies() catch io.Error(e) { fail e.error() })
+  router.background(() => copies.delete_discarded_copies() catch io.Error(e) { fail e.error() })
   router.health("/healthz", () => true)
 }
 
@@ -70,7 +70,7 @@ fn main() {
       settings.Given<Shelf> = settings.give(shelf),
       Steps = semaphore.Semaphore(1) {
     startup.adopt(chosen_limits)
-    fast_disk.prepare()
+    copies.prepare()
     members.add_admin_from_env("OPERATOR_NAME", "OPERATOR_PASSWORD", database, operator_role)
     cores.each(config.core_count(port), _ => {
       http.serve(

@@ -5,7 +5,7 @@ import logging
 import settings
 import tasks
 import server/rules
-import ./fast_disk
+import ./copies
 import ./placement { Candidate }
 import ./state { database, FileKey, ModelFile, State, Tape }
 import ./tapes { Shelf, Spot, VerifiedCopy, WrongContents }
@@ -60,7 +60,7 @@ fn migrate(key: FileKey) {
   shelf.write(
     spot,
     file.fingerprint(),
-    add => fast_disk.read(id, file.fingerprint(), chunk => add(chunk)),
+    add => copies.read(id, file.fingerprint(), chunk => add(chunk)),
   )
   verified = shelf.verify(spot, file.fingerprint())
   database.change(rules.no_caller(), (state, tx) => {

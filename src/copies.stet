@@ -45,9 +45,16 @@ pub fn read<E>(id: Str, expected: Fingerprint, add: fn([u8]) fails E) {
   if codec.hex(hash.digest()) != expected.sha256 { fail Damaged { id } }
 }
 
+// A copy that's being made. Pass its id to `begin`, write it, and then pass its id to `finish`.
+// Unless that's saved, the copy is discarded when this is dropped, however its request ends.
+pub unique type NewCopy { pub readonly id: Text } cleanup abandon(id)
+
+pub fn NewCopy.new() -> NewCopy { NewCopy { id: codec.hex(Random.bytes(16)) } }
+
 // Durably writes the bytes that `fill` adds.
-pub fn write<E>(id: Str, fill: fn(fn([u8]) fails io.Error) fails E | io.Error) -> Fingerprint {
-  file = io.create_new(path_of(id), replacing: none)
+pub fn NewCopy.write<E>(self, fill: fn(fn([u8]) fails io.Error) fails E | io.Error) -> Fingerprint {
+  path = path_of(@id)
+  file = io.create_new(path, replacing: none)
   var hash = Sha256.new()
   fill(chunk => {
     file.add(chunk)
@@ -55,26 +62,35 @@ pub fn write<E>(id: Str, fill: fn(fn([u8]) fails io.Error) fails E | io.Error) -
   })
 
   file.sync()
-  io.sync_parent(path_of(id))
+  io.sync_parent(path)
   Fingerprint { size: hash.size(), sha256: codec.hex(hash.digest()) }
 }
 
-pub fn begin_upload(edit state: State, id: Str) {
+pub fn begin(edit state: State, id: Str) {
   if state.files_using(id) > 0 { panic("an id is never given out twice") }
   state.loose_copies.insert(id, :uploading)
 }
 
 // Call this in the change that gives the copy to its file.
-pub fn finish_upload(edit state: State, id: Str) {
-  if state.loose_copies.get(id) != :uploading {
-    panic("an upload is abandoned only once it's over")
-  }
+pub fn finish(edit state: State, id: Str) {
+  if state.loose_copies.get(id) != :uploading { panic("a copy is abandoned only once it's over") }
 
   state.loose_copies.remove(id)
 }
 
-// It does nothing if the upload was saved after all.
-pub fn abandon_upload(edit state: State, id: Str) {
+fn abandon(id: Str) {
+  if database.state().files_using(id) > 0 { return }
+
+  tasks.uncanceled(5s, () => database.change(rules.no_caller(), (state, tx) => {
+    tx.allow_when_full()
+    discard_unfinished(edit state, id)
+  })) catch e {
+    logging.warn("an unfinished copy stays until the next start", [("reason", "{e}")])
+  }
+}
+
+// It does nothing if the copy was saved after all.
+fn discard_unfinished(edit state: State, id: Str) {
   if state.loose_copies.has(id) { state.loose_copies.put(id, :discarded) }
 }
 
@@ -85,7 +101,7 @@ pub fn prepare() {
 
   database.change(rules.no_caller(), (state, tx) => {
     tx.allow_when_full()
-    for id in state.loose_copies.all().keys() { abandon_upload(edit state, id) }
+    for id in state.loose_copies.all().keys() { discard_unfinished(edit state, id) }
   })
 }
 
