@@ -13,8 +13,6 @@
   so every member can see which tapes wait, and which files are staged or still on disk.
 - **Do ranges have to be quick?** A file has one checksum, so a range of a disk copy is checked by
   reading all of it, at about a second for each GiB. Quick ranges would need one for each block.
-- **Does a staged file need plain ranges?** It sends a range only with `If-Range` and its own etag,
-  which isn't its checksum, and otherwise the whole file. So `curl -C -` can resume only from disk.
 - **Does a tape wait while it has a drive?** Here it doesn't. So one that's wanted behind its head, or
   whose drive is taken away at a restart, goes to the back of the line, and any number of later tapes
   can go first. Putting it further up would break the `max_tapes_before` that the others were shown.
@@ -46,10 +44,12 @@
   finished recall counts until it's deleted.
 - A download of a damaged or missing disk copy gets 503, or breaks off if it had already begun. Such
   a file stays on disk, unmigrated, until its copy is restored.
+- A download answers ranges and conditions in the same way from disk and from staging. Its etag is the
+  file's checksum.
 - Downloading doesn't release a file, since only the client knows that it all arrived.
 - A file on the fast disk is ready at once, takes no staging space, and isn't migrated while held.
 - A staged copy is freed when its last hold ends, and a disk copy when it's migrated. Each is deleted
-  a moment later. A disk copy that can't be deleted is logged once, and tried again every second.
+  a moment later. One that can't be deleted is logged once, and tried again every second.
 - Each recall's hold runs from when the file became ready for it. New recalls can thus keep a file
   staged for as long as they come, and operators can delete them if that holds up others.
 - Mounted tapes take turns to read. One whose next file doesn't fit in staging is passed over up to
@@ -62,6 +62,8 @@
 - While the catalog's disk is full, holds can still be ended and idle files are still migrated.
 - A tape copy with the wrong checksum, or that fails three times to read, is `unreadable` for all who
   wait. A new recall tries it again.
+- An advance gets 507 `full` if a read would leave the catalog's disk with less free space than the
+  catalog's own files take.
 - An advance that fails partway keeps the steps that it took. It ignores idempotency keys.
 - The server won't start if staging is too small for what's staged or for a stored file, or if a new
   tape is too small for a file that has no place yet.

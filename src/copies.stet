@@ -1,39 +1,49 @@
-// The folder that holds the disk copies, each under a random id.
+// The folders that hold the disk copies and the staged copies, each under a random id.
 //
-// A copy that belongs to no file is listed in `state.loose_copies`: from before its upload begins
-// until that's saved, and again once it's migrated. Only a copy that's listed as discarded is ever
+// A copy that belongs to no file is listed in `state.loose_copies`: from before it's begun until
+// it's saved, and again once its file has given it up. Only a finished one on that list is ever
 // deleted, so a crash leaves nothing behind, and a lost or old catalog can't cost a file.
 import codec
+import error
 import io
 import logging
 import settings
 import sha256 { Sha256 }
 import tasks
+import unix { FileInfo }
 import server/rules
-import ./state { database, State }
+import ./state { Area, database, LooseCopy, State }
 import ./tapes { Fingerprint }
 
 const cleanup_interval = 1s
 const max_copies_per_change = 1000
 
-// The folder is private, so that no other module can name a copy to read or delete it.
-pub type FastDisk { folder: Path }
+// The folders are private, so that no other module can name a copy to read or delete it.
+pub type Folders { disk: Path, data: Path }
 
-pub fn FastDisk.new(folder: Path) -> FastDisk { FastDisk { folder } }
+pub fn Folders.new(disk: Path, data: Path) -> Folders { Folders { disk, data } }
 
-fn path_of(id: Str) -> Path { "{settings.Given<FastDisk>.get().folder}/{id}" }
+fn folder_of(area: Area) -> Path {
+  folders = settings.Given<Folders>.get()
+  match area {
+    :disk => folders.disk
+    :staging => "{folders.data}/staging"
+  }
+}
+
+fn path_of(area: Area, id: Str) -> Path { "{folder_of(area)}/{id}" }
 
 // A copy that's gone, or isn't what was uploaded.
 pub data Damaged { id: Text }
 
 Damaged is Shown {
-  fn text(self) -> LogLine { "the disk copy {@id} is missing or has the wrong contents" }
+  fn text(self) -> LogLine { "the copy {@id} is missing or has the wrong contents" }
 }
 
 // Passes a whole copy to `add`, and fails unless it was what's expected. That's only known at the
 // end, so the caller mustn't save or finish anything with the bytes until this returns.
-pub fn read<E>(id: Str, expected: Fingerprint, add: fn([u8]) fails E) {
-  file = io.open(path_of(id)) catch io.Error { reason: :missing, .. } { fail Damaged { id } }
+pub fn read<E>(area: Area, id: Str, expected: Fingerprint, add: fn([u8]) fails E) {
+  file = io.open(path_of(area, id)) catch io.Error { reason: :missing, .. } { fail Damaged { id } }
   if file.size() != expected.size { fail Damaged { id } }
 
   var hash = Sha256.new()
@@ -45,15 +55,25 @@ pub fn read<E>(id: Str, expected: Fingerprint, add: fn([u8]) fails E) {
   if codec.hex(hash.digest()) != expected.sha256 { fail Damaged { id } }
 }
 
+// Staging shares a disk with the catalog, which needs room to be written out again.
+pub fn leave_room_for_catalog(new_copy: Int) {
+  // If the disk doesn't say how full it is, the write will.
+  :ok(space) = FileInfo.disk_space(folder_of(:staging)) else return
+  catalog = io.list(settings.Given<Folders>.get().data).sum(entry => entry.stat.size)
+  if space.total > 0 and space.available - new_copy < catalog {
+    fail error.new(507, "the disk that holds the staged copies is full", code: "full")
+  }
+}
+
 // A copy that's being made. Pass its id to `begin`, write it, and then pass its id to `finish`.
 // Unless that's saved, the copy is discarded when this is dropped, however its request ends.
-pub unique type NewCopy { pub readonly id: Text } cleanup abandon(id)
+pub unique type NewCopy { area: Area, pub readonly id: Text } cleanup abandon(id)
 
-pub fn NewCopy.new() -> NewCopy { NewCopy { id: codec.hex(Random.bytes(16)) } }
+pub fn NewCopy.new(area: Area) -> NewCopy { NewCopy { area, id: codec.hex(Random.bytes(16)) } }
 
 // Durably writes the bytes that `fill` adds.
 pub fn NewCopy.write<E>(self, fill: fn(fn([u8]) fails io.Error) fails E | io.Error) -> Fingerprint {
-  path = path_of(@id)
+  path = path_of(@area, @id)
   file = io.create_new(path, replacing: none)
   var hash = Sha256.new()
   fill(chunk => {
@@ -66,14 +86,20 @@ pub fn NewCopy.write<E>(self, fill: fn(fn([u8]) fails io.Error) fails E | io.Err
   Fingerprint { size: hash.size(), sha256: codec.hex(hash.digest()) }
 }
 
-pub fn begin(edit state: State, id: Str) {
+pub fn begin(edit state: State, area: Area, id: Str) {
   if state.files_using(id) > 0 { panic("an id is never given out twice") }
-  state.loose_copies.insert(id, :uploading)
+  state.loose_copies.insert(id, unfinished_in(area))
+}
+
+fn unfinished_in(area: Area) -> LooseCopy {
+  if area is :disk { :uploading } else { :reading }
 }
 
 // Call this in the change that gives the copy to its file.
-pub fn finish(edit state: State, id: Str) {
-  if state.loose_copies.get(id) != :uploading { panic("a copy is abandoned only once it's over") }
+pub fn finish(edit state: State, area: Area, id: Str) {
+  if state.loose_copies.get(id) != unfinished_in(area) {
+    panic("a copy is abandoned only once it's over")
+  }
 
   state.loose_copies.remove(id)
 }
@@ -91,12 +117,16 @@ fn abandon(id: Str) {
 
 // It does nothing if the copy was saved after all.
 fn discard_unfinished(edit state: State, id: Str) {
-  if state.loose_copies.has(id) { state.loose_copies.put(id, :discarded) }
+  match state.loose_copies.get(id) {
+    some(:uploading) => state.loose_copies.put(id, :discarded)
+    some(:reading) => state.loose_copies.put(id, :unstaged)
+    else => {}
+  }
 }
 
-// Call this before any upload can begin. Those that a crash cut short are abandoned.
+// Call this before any copy can be begun. Those that a crash cut short are abandoned.
 pub fn prepare() {
-  io.make_folders(settings.Given<FastDisk>.get().folder)
+  for area in Area.all { io.make_folders(folder_of(area)) }
   if database.state().loose_copies.size() == 0 { return }
 
   database.change(rules.no_caller(), (state, tx) => {
@@ -106,18 +136,16 @@ pub fn prepare() {
 }
 
 // One that can't be deleted stays listed, and doesn't hold up the others.
-pub fn delete_discarded_copies() {
-  claim before delete(id) { last discarded returned ids and ids.has(id) }
+pub fn delete_discarded_copies(area: Area) {
+  claim before delete(_, id) { last discarded returned ids and ids.has(id) }
 
   var reported = Set<Text>()
   while tasks.sleep(cleanup_interval) is :woke {
     var deleted = List<Text>()
-    for id in discarded(database.state()) {
-      delete(id) catch e {
+    for id in discarded(database.state(), area) {
+      delete(area, id) catch e {
         if tasks.is_canceled() { return }
-        if reported.add(id) {
-          logging.warn("couldn't delete a disk copy", [("reason", "{e}")])
-        }
+        if reported.add(id) { logging.warn("couldn't delete a copy", [("reason", "{e}")]) }
 
         continue
       }
@@ -127,7 +155,7 @@ pub fn delete_discarded_copies() {
     }
 
     if deleted.is_empty() { continue }
-    io.sync(settings.Given<FastDisk>.get().folder)
+    io.sync(folder_of(area))
     database.change(
       rules.no_caller(),
       (state, _) => for id in deleted { state.loose_copies.remove(id) },
@@ -135,11 +163,11 @@ pub fn delete_discarded_copies() {
   }
 }
 
-fn delete(id: Str) { io.remove(path_of(id), durable: false) }
+fn delete(area: Area, id: Str) { io.remove(path_of(area, id), durable: false) }
 
-fn discarded(state: State) -> List<Text> {
-  claim every id in result { state.loose_copies.row(id) == :discarded }
+fn discarded(state: State, area: Area) -> List<Text> {
+  claim every id in result { state.loose_copies.row(id)?.is_unfinished() == false }
 
   loose = state.loose_copies.all().to_list()
-  loose.filter(((_, kind)) => kind is :discarded).map(((id, _)) => id)
+  loose.filter(((_, kind)) => kind.area() == area and not kind.is_unfinished()).map(((id, _)) => id)
 }

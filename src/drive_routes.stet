@@ -6,12 +6,12 @@ import logging
 import semaphore
 import settings
 import tasks
-import server/attachments
 import server/http { Staff }
 import server/verbs { Verbs }
+import ./copies { NewCopy }
 import ./schedule
 import ./staging { Outcome }
-import ./state { database, FileKey, ModelFile }
+import ./state { database, FileKey, ModelFile, StagedCopy }
 import ./tapes { Shelf, Spot, WrongContents }
 
 const read_tries = 3
@@ -120,21 +120,21 @@ fn read_into_staging(operator: Staff<Text>, key: FileKey, file: ModelFile, spot:
     fail BadCopy { reason: "{e}" }
   }
 
-  // `create` passes on only an `error.Error`, which wouldn't say which side had failed.
-  var at: Size = 0, bad_copy: BadCopy? = none
-  attachments.create(
-    operator,
-    "staging",
-    database.upload_folder(),
-    file.size,
-    () => on_tape.next_at(edit at) catch e {
-      if not is_interruption(e) { bad_copy = BadCopy { reason: "{e}" } }
-      fail e.no_effect_error()
-    },
-    database,
-    (state, tx, contents) => staging.record_read(edit state, key, contents, tx.now),
-  ) catch e {
-    if bad_copy is some(bad) { fail bad }
-    fail e
-  }
+  copies.leave_room_for_catalog(file.size)
+  new = NewCopy(:staging)
+  database.change(operator, (state, _) => copies.begin(edit state, :staging, new.id))
+  written = new.write(add => {
+    var at: Size = 0
+    while at < file.size {
+      chunk = on_tape.next_at(edit at) catch e {
+        if is_interruption(e) { fail e }
+        fail BadCopy { reason: "{e}" }
+      }
+
+      add(chunk else break)
+    }
+  })
+
+  found = StagedCopy { id: new.id, sha256: written.sha256 }
+  database.change(operator, (state, tx) => staging.record_read(edit state, key, found, tx.now))
 }

@@ -3,8 +3,8 @@ import server/scenarios {
   remove_file, set_disk_fault, start, wait, write_file,
 }
 import ./scenes {
-  advance_drives, get_file, location_of, operator, put_file, recall, sign_up, statuses, tape_path,
-  wait_for_migration, with_server,
+  advance_drives, get_file, location_of, operator, put_file, recall, sign_up, staged_paths,
+  statuses, tape_path, wait_for_migration, with_server,
 }
 
 with scenarios
@@ -82,6 +82,8 @@ test "a damaged tape copy is never served, and can be recalled again once it's m
     _ = recall(ann, "storm", ["a"])
     _ = advance_drives(olga)
     expect get_file(ann, "storm", "a").body == "north wind"
+    wait(2s)
+    expect staged_paths().size == 2  // The bad read left nothing behind.
   })
 }
 
@@ -180,5 +182,7 @@ test "whatever fails during a read, the recall finishes, unless the tape fails t
     }
 
     expect get_file(ann, "storm", "a").body == "north wind"
+    wait(2s)
+    expect staged_paths().size == 1
   })
 }

@@ -1,11 +1,10 @@
 // These break the rule on passes in each way that a new route or job might.
 import server/saved_state
-import ./fixtures { archive, ask, contents_of }
+import ./fixtures { archive, ask, save_read }
 import ./limits { Limits }
 import ./line { Line }
 import ./recalls
 import ./schedule
-import ./staging
 import ./startup
 import ./state { Drive, operator_role }
 
@@ -112,9 +111,7 @@ test "a tape that has a drive keeps it until it's read, or the drive is taken aw
 
 test "a tape that's in no drive can't be read" {
   (experiment, is_loaded) = each(("t4", true), ("t3", false))
-  refusal = refusal_of(state => {
-    _ = staging.record_read(edit state, (experiment, "1"), contents_of(1), Moment.epoch())
-  })
+  refusal = refusal_of(state => { _ = save_read(edit state, (experiment, "1"), 1) })
 
   expect if is_loaded { refusal == "" } else { refusal.contains("in a drive") }
 }

@@ -9,7 +9,7 @@ import server/verbs { Verbs }
 import ./copies { Damaged, NewCopy }
 import ./limits { Bytes, Limits }
 import ./paging { Page, Wanted }
-import ./state { database, FileKey, ModelFile, Name, State }
+import ./state { Area, database, FileKey, ModelFile, Name, State }
 import ./tapes { Fingerprint }
 
 pub fn add_routes(edit router: http.Router<Text>, limits: Limits) {
@@ -50,7 +50,7 @@ fn view_of(name: Str, file: ModelFile) -> FileView {
   location: Whereabouts = match file.location {
     :disk(_) | :outbound(_, _) => :disk
     :tape(_) => :tape
-    :staged(_, _) => :staged
+    :in_staging(_, _) | :attached(_, _) => :staged
   }
 
   spot = file.tape_copy()?.spot
@@ -89,11 +89,11 @@ fn upload(
     )
   }
 
-  new = NewCopy()
+  new = NewCopy(:disk)
   database.change(caller, (state, _) => {
     // It's checked before the body is read too, so that a doomed upload needn't be sent in full.
     check_upload(state, key, declared_size)
-    copies.begin(edit state, new.id)
+    copies.begin(edit state, :disk, new.id)
   })
 
   fingerprint = new.write(add => out.each_chunk(request, chunk => add(chunk)))
@@ -123,7 +123,7 @@ pub fn add_file(
   check_upload(state, key, size)
   file = ModelFile { size, sha256: fingerprint.sha256, last_used: now, location: :disk(id) }
   state.files.insert(key, file)
-  copies.finish(edit state, id)
+  copies.finish(edit state, :disk, id)
   state.disk_used += size
   file
 }
@@ -180,8 +180,11 @@ fn download(
 
   file = error.found(database.state().files.get(key))
   match file.location {
-    :disk(id) | :outbound(id, _) => send_disk_copy(edit out, request, name, id, file.fingerprint())
-    :staged(contents, _) => attachments.send(
+    :disk(id) | :outbound(id, _) =>
+      send_copy(edit out, request, name, :disk, id, file.fingerprint())
+    :in_staging(contents, _) =>
+      send_copy(edit out, request, name, :staging, contents.id, file.fingerprint())
+    :attached(contents, _) => attachments.send(
       request,
       database.upload_folder(),
       contents,
@@ -196,10 +199,11 @@ fn download(
 // Only a whole copy has a checksum, so all of it is read even for a range. Once a length is set,
 // the library holds back the last byte until the closure returns, so a damaged copy gets an error
 // or a reply that breaks off, and never a complete one.
-fn send_disk_copy(
+fn send_copy(
   edit out: http.Stream,
   request: Request,
   name: Str,
+  area: Area,
   id: Str,
   expected: Fingerprint,
 ) {
@@ -218,12 +222,12 @@ fn send_disk_copy(
     if answer is :full { to.set_length(upto) } else { to.set_range(first, upto, expected.size) }
 
     var at = 0
-    copies.read(id, expected, chunk => {
+    copies.read(area, id, expected, chunk => {
       to.add(chunk[(first - at).clamp(0, chunk.size)..(upto - at).clamp(0, chunk.size)])
       at += chunk.size
     }) catch Damaged(damaged) {
       logging.warn("refused to send a file", [("reason", "{damaged}")])
-      fail error.unavailable("a disk copy is damaged")
+      fail error.unavailable("the file's copy is damaged")
     }
   })
 }

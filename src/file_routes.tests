@@ -241,10 +241,12 @@ test "a recalled file's download can be resumed, even if it began on disk" {
   })
 }
 
-// All that a client can see of a download, apart from its date.
+// All that a client can see of a download, apart from its date and the library's note that an error
+// came after a save. Only a disk copy's download saves when it was used.
 fn answer_to(client: TestClient, method: Str) -> (Int, List<Text>, Text) {
   reply = client.call(method, "/experiments/storm/files/a/content", "")
-  headers = reply.header_text.lines().filter(line => not line.lower_ascii().starts_with("date:"))
+  headers =
+    reply.header_text.lines().filter(line => line.cut(':').0 is not "date" | "x-partly-done")
   (reply.status(), headers.map(line => Text(line)), reply.body)
 }
 

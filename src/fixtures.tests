@@ -1,19 +1,41 @@
 // Helpers for the tests that work on a State directly, with no server.
-import server/attachments { fake_file }
+import codec
+import sha256
 import ./copies
 import ./file_routes
 import ./limits { Limits }
 import ./migration
 import ./recalls
-import ./state { FileKey, Recall, State }
+import ./staging
+import ./state { FileKey, Recall, StagedCopy, State }
 import ./tapes
 
-pub fn contents_of(size: Int) -> attachments.File { fake_file("x".repeat(size)) }
+pub fn checksum_of(size: Int) -> Text { codec.hex(sha256.sha256("x".repeat(size))) }
+
+// Every archive has a staged copy that's been begun, for its next read.
+fn begin_read(edit state: State) {
+  copies.begin(edit state, :staging, codec.hex(Random.bytes(16)))
+}
+
+// That copy, once this many bytes have been read into it.
+pub fn contents_of(state: State, size: Int) -> StagedCopy {
+  (id, _) = state.loose_copies.all().to_list().first_where(((_, kind)) => kind is :reading)
+    else panic("one has been begun")
+  StagedCopy { id, sha256: checksum_of(size) }
+}
+
+// Saves a read that found this many bytes, or one that failed.
+pub fn save_read(edit state: State, key: FileKey, size: Int?) -> staging.Outcome {
+  found = size.map(it => contents_of(state, it))
+  outcome = staging.record_read(edit state, key, found, Moment.epoch())
+  if outcome is :staged { begin_read(edit state) }
+  outcome
+}
 
 pub fn add_file(edit state: State, key: FileKey, size: Int) {
-  fingerprint = tapes.Fingerprint { size, sha256: contents_of(size).sha256 }
+  fingerprint = tapes.Fingerprint { size, sha256: checksum_of(size) }
   id = "{key.0} {key.1}"
-  copies.begin(edit state, id)
+  copies.begin(edit state, :disk, id)
   _ = file_routes.add_file(edit state, key, id, fingerprint, Moment.epoch())
 }
 
@@ -35,6 +57,7 @@ pub fn archive(limits: Limits, layout: [List<Int>]) -> State {
   }
 
   state.limits = limits
+  begin_read(edit state)
   state
 }
 

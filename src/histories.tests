@@ -1,11 +1,10 @@
 // Runs generated histories of recalls against a plain model of the spec's promises. The model
 // doesn't choose tapes. It watches the scheduler's choices, and keeps its own counts.
 import server/saved_state
-import ./fixtures { archive, ask, contents_of }
+import ./fixtures { archive, ask, save_read }
 import ./limits { Limits }
 import ./recalls
 import ./schedule
-import ./staging
 import ./state { operator_role, State }
 
 const layout: List<List<Int>> = [[1, 4, 2], [3, 1, 1], [1, 1, 1], [2, 0, 4], [4, 4, 1]]
@@ -80,8 +79,8 @@ fn step(edit state: State, edit model: Model, is_readable: Bool) -> Bool {
   model.sweeps[spot.tape] = spot.position
   take_turn(edit model.turns, spot.tape)
   model.turns.push((spot.tape, 0))
-  found = if is_readable { some(contents_of(file.size)) } else { none }
-  _ = staging.record_read(edit state, key, found, Moment.epoch())
+  found = if is_readable { some(file.size) } else { none }
+  _ = save_read(edit state, key, found)
   for edit it in model.claims {
     if it.tape == spot.tape and it.position == spot.position { it.is_ready = true }
   }

@@ -6,7 +6,6 @@ import io
 import semaphore
 import settings
 import system
-import server/attachments
 import server/auth
 import server/config
 import server/http
@@ -14,7 +13,7 @@ import server/members
 import server/saved_state
 import ./accounts
 import ./drive_routes { Steps }
-import ./copies { FastDisk }
+import ./copies { Folders }
 import ./file_routes
 import ./limits
 import ./line_views
@@ -38,7 +37,14 @@ fn add_routes(edit router: http.Router<Text>) {
   drive_routes.add_routes(edit router)
   line_views.add_routes(edit router)
   router.background(() => migration.run())
-  router.background(() => copies.delete_discarded_copies() catch io.Error(e) { fail e.error() })
+  router.background(() => copies.delete_discarded_copies(:disk) catch io.Error(e) {
+    fail e.error()
+  })
+
+  router.background(() => copies.delete_discarded_copies(:staging) catch io.Error(e) {
+    fail e.error()
+  })
+
   router.health("/healthz", () => true)
 }
 
@@ -46,27 +52,19 @@ fn sign_in(request: http.SignInRequest) -> auth.SignIn<Text> {
   members.identify_caller(request, database.members())
 }
 
-// The library stores the staged copies. The state limits their size, so it needn't.
-const store_options = saved_state.Options {
-  files: attachments.Options {
-    max_bytes_per_owner: system.no_limit,
-    max_files_per_owner: 1_000_000,
-  },
-}
-
 fn main() {
   system.private_file_modes()  // so that this machine's other users can't read what it saves
   host = settings.host("HOST") else "127.0.0.1"
   port = settings.port("PORT") else 8080
   chosen_limits = limits.from_settings()
-  disk = FastDisk(settings.path("DISK") else "disk")
+  folders = Folders(settings.path("DISK") else "disk", settings.path("DATA") else "data")
   shelf = Shelf { folder: settings.path("TAPES") else "tapes" }
   http_config = http.Config { max_body: 65_536, staff_role: operator_role }
 
   // Check the settings first, since opening the data may upgrade it, and that can't be undone.
   http_config.validate(host)
-  with saved_state.Store = database.open(store_options),
-      settings.Given<FastDisk> = settings.give(disk),
+  with saved_state.Store = database.open(),
+      settings.Given<Folders> = settings.give(folders),
       settings.Given<Shelf> = settings.give(shelf),
       Steps = semaphore.Semaphore(1) {
     startup.adopt(chosen_limits)

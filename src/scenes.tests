@@ -42,9 +42,10 @@ pub fn location_of(client: TestClient, experiment: Str, name: Str) -> Text {
 }
 
 // Where each copy on the fast disk is.
-pub fn disk_paths() -> List<Text> {
-  main_host().edit_disk(disk => disk.files.keys()).filter(path => path.starts_with("disk/"))
-}
+pub fn disk_paths() -> List<Text> { all_paths().filter(path => path.starts_with("disk/")) }
+
+pub fn staged_paths() -> List<Text> { all_paths().filter(path => path.contains("/staging/")) }
+fn all_paths() -> List<Text> { main_host().edit_disk(disk => disk.files.keys()) }
 
 // Leaves the catalog with no room to grow, by recalling a file until that's refused. A few spare
 // bytes are enough for tiny tape copies, as if the tapes were on another disk.

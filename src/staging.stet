@@ -1,20 +1,15 @@
 // What a read from tape does to the state.
-import server/attachments
+import ./copies
 import ./recalls
 import ./schedule
-import ./state { FileKey, ModelFile, State }
+import ./state { FileKey, ModelFile, StagedCopy, State }
 
 // `not_needed` means that everyone stopped waiting for the file while it was being read.
 pub type Outcome = staged | unreadable | not_needed
 
 // Saves what a drive read, which is none if the tape copy couldn't be read. One read serves
 // everyone who is waiting for the file. If it's bad they're all told, and the drive moves on.
-pub fn record_read(
-  edit state: State,
-  key: FileKey,
-  found: attachments.File?,
-  now: Moment,
-) -> Outcome {
+pub fn record_read(edit state: State, key: FileKey, found: StagedCopy?, now: Moment) -> Outcome {
   file = state.files.get(key) else panic("files are never removed")
   :tape(verified) = file.location else return :not_needed
   if file.wanted_by == 0 { return :not_needed }
@@ -24,7 +19,8 @@ pub fn record_read(
       panic("there was room, and only one read runs at once")
     }
 
-    state.files.put(key, ModelFile { ..file, location: :staged(contents, verified) })
+    state.files.put(key, ModelFile { ..file, location: :in_staging(contents, verified) })
+    copies.finish(edit state, :staging, contents.id)
     state.staging_used += file.size
     recalls.serve_waiters(edit state, key, now)
     schedule.finish_read(edit state, verified.spot)

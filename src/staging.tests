@@ -1,4 +1,4 @@
-import ./fixtures { archive, ask, contents_of }
+import ./fixtures { archive, ask, save_read }
 import ./limits { Limits }
 
 // Mounts what it can, and makes up to `count` reads. Returns them as "tape/position".
@@ -7,7 +7,7 @@ fn read_some(edit state: State, count: Int) -> List<Text> {
   while reads.size < count {
     while schedule.mount_next(edit state) is not none {}
     (key, file) = schedule.next_read(state) else break
-    expect record_read(edit state, key, contents_of(file.size), Moment.epoch()) == :staged
+    expect save_read(edit state, key, file.size) == :staged
     reads.push("{key.0}/{key.1}")
   }
 
@@ -51,8 +51,8 @@ test "a bad read is reported to everyone who waits, and the drive moves on" {
   var state = archive(Limits {}, [[1, 1]])
   for id in ["a", "b"] { ask(edit state, id, 1, [1, 2]) }
   _ = schedule.mount_next(edit state)
-  found = each(none, some(contents_of(2)))
-  expect record_read(edit state, ("t1", "1"), found, Moment.epoch()) == :unreadable
+  found = each(none, some(2))
+  expect save_read(edit state, ("t1", "1"), found) == :unreadable
   expect ["a", "b"].all(id => state.wants.get((id, "1"))?.progress == :unreadable)
   expect read_some(edit state, 9) == ["t1/2"] and state.staging_used == 1
 }
@@ -62,10 +62,10 @@ test "a recall that's canceled during a read takes no space, unless another has 
   ask(edit state, "a", 1, [1])
   _ = schedule.mount_next(edit state)
   recalls.close(edit state, "a")
-  expect record_read(edit state, ("t1", "1"), contents_of(1), Moment.epoch()) == :not_needed
+  expect save_read(edit state, ("t1", "1"), 1) == :not_needed
   expect state.staging_used == 0
 
   ask(edit state, "b", 1, [1])
-  expect record_read(edit state, ("t1", "1"), contents_of(1), Moment.epoch()) == :staged
+  expect save_read(edit state, ("t1", "1"), 1) == :staged
   expect not state.is_in_line(1)
 }

@@ -17,12 +17,19 @@ pub type Name = Text
 // An experiment, and a file's name in it.
 pub type FileKey = (Text, Text)
 
-// A copy on the fast disk is known by its id there.
+// The folders that a file can be downloaded from. A copy in either is known by its id.
+pub type Area = disk | staging
+
+pub data StagedCopy { id: Text, sha256: Text }
+
 pub type Location =
   | disk(Text)
   | outbound(Text, Spot)  // It's still on the fast disk, with a spot reserved on tape.
   | tape(VerifiedCopy)
-  | staged(attachments.File, VerifiedCopy)  // It's on tape, and has been read into staging space.
+  | in_staging(StagedCopy, VerifiedCopy)      // It's on tape, and has been read into staging space.
+  | attached(attachments.File, VerifiedCopy)  // An earlier release staged it, among the uploads.
+
+pub Location is store.Row { attached as "staged" }
 
 pub data ModelFile {
   size: Bytes,
@@ -39,6 +46,12 @@ pub fn ModelFile.disk_copy(self) -> Text? {
   if @location is :disk(id) | :outbound(id, _) { id } else { none }
 }
 
+pub fn ModelFile.staged_copy(self) -> Text? {
+  if @location is :in_staging(contents, _) { contents.id } else { none }
+}
+
+pub fn ModelFile.copy_id(self) -> Text? { @disk_copy() else @staged_copy() }
+pub fn ModelFile.is_staged(self) -> Bool { @location is :in_staging(_, _) | :attached(_, _) }
 pub fn ModelFile.is_queued(self) -> Bool { @location is :tape(_) and @wanted_by > 0 }
 
 pub fn ModelFile.bytes_on_disk(self) -> Bytes {
@@ -46,7 +59,7 @@ pub fn ModelFile.bytes_on_disk(self) -> Bytes {
 }
 
 pub fn ModelFile.bytes_staged(self) -> Bytes {
-  if @location is :staged(_, _) { @size } else { 0 }
+  if @is_staged() { @size } else { 0 }
 }
 
 // Whether it can be downloaded now.
@@ -55,7 +68,7 @@ pub fn ModelFile.is_ready(self) -> Bool { @location is not :tape(_) }
 pub fn ModelFile.tape_copy(self) -> VerifiedCopy? {
   match @location {
     :disk(_) | :outbound(_, _) => none
-    :tape(verified) | :staged(_, verified) => verified
+    :tape(verified) | :in_staging(_, verified) | :attached(_, verified) => verified
   }
 }
 
@@ -68,14 +81,14 @@ pub data FileIndexes {
   unplaced: store.Index<Text>,  // By experiment, the files with no spot yet, and their total size.
   placed: store.Index<(Text, Int)>,  // By experiment and tape.
   spot: store.Index<(Int, Int)>,
-  disk_copy: store.Index<Text>,
+  copy_id: store.Index<Text>,
   queue: store.Index<(Int, Int)>,  // By tape and position, the files that have to be read.
 }
 
 pub FileIndexes is store.Indexes<FileKey, ModelFile> {
   fn add_keys(edit self, key: FileKey, file: ModelFile) {
     if file.is_on_disk() and file.wanted_by == 0 { @last_used.add(file.last_used) }
-    if file.location is :disk(id) | :outbound(id, _) { @disk_copy.add_unique(id) }
+    if file.copy_id() is some(id) { @copy_id.add_unique(id) }
     if file.spot() is some(spot) {
       @placed.add((key.0, spot.tape))
       @spot.add_unique((spot.tape, spot.position))
@@ -86,8 +99,14 @@ pub FileIndexes is store.Indexes<FileKey, ModelFile> {
   }
 }
 
-// A copy on the fast disk that belongs to no file.
-pub type LooseCopy = uploading | discarded
+// A copy that belongs to no file, because it's still being written or is waiting to be deleted.
+pub type LooseCopy = uploading | discarded | reading | unstaged
+
+pub fn LooseCopy.is_unfinished(self) -> Bool { self is :uploading | :reading }
+
+pub fn LooseCopy.area(self) -> Area {
+  if self is :uploading | :discarded { :disk } else { :staging }
+}
 
 // `used` and `files` count the spots that are reserved as well as those that are written.
 pub data Tape { capacity: Bytes, used: Bytes = 0, files: Int = 0 } where used <= capacity
@@ -147,9 +166,7 @@ pub fn State.has_staging_room(self, size: Bytes) -> Bool {
   @staging_used <= @limits.staging_bytes - size
 }
 
-pub fn State.files_using(self, disk_copy: Str) -> Int {
-  @files.count_by(it => it.disk_copy, disk_copy)
-}
+pub fn State.files_using(self, copy_id: Str) -> Int { @files.count_by(it => it.copy_id, copy_id) }
 
 pub fn State.queued_on(self, tape: Int) -> Int { @files.all_by(it => it.queue).under(tape).count() }
 pub fn State.is_in_line(self, tape: Int) -> Bool { @waiting.has(tape) or @reading.has(tape) }
@@ -158,13 +175,13 @@ fn State.tapes_in_line(self) -> Set<Int> {
   Set.of((@waiting.entries + @reading.entries).map(entry => entry.tape))
 }
 
-// A disk copy belongs to at most one file, and to none if it's listed as loose. Only those that are
+// A copy belongs to at most one file, and to none if it's listed as loose. Only those that are
 // listed are ever deleted.
 spec fn State.copies_are_apart(self) -> Bool {
   every key: FileKey {
-    if @files.row(key)?.disk_copy() is some(id) {
+    if @files.row(key)?.copy_id() is some(id) {
       @loose_copies.row(id) is none
-        and every other: FileKey { other == key or @files.row(other)?.disk_copy() != id }
+        and every other: FileKey { other == key or @files.row(other)?.copy_id() != id }
     }
   }
 }
@@ -189,7 +206,7 @@ pub const database = saved_state.Database<State>.new()
 
 pub State is saved_state.Stored {
   keeps_members = true
-  keeps_files = true
+  keeps_files = true  // for the copies that are `attached`
 
   fn rules(before: State, after: State, edit tx: Tx) {
     // A new table won't compile until it's listed here.
@@ -231,7 +248,7 @@ pub State is saved_state.Stored {
       later is none or after.files_using(id) == 0
     })
 
-    tx.guard_rule("a disk copy isn't discarded while its file needs it", only_spare_copies)
+    tx.guard_rule("a copy isn't discarded while its file needs it", only_spare_copies)
 
     // So a file can't be given a copy that's about to be deleted, or that already has been.
     has_own_copy = files.all_changes(before.files, (_, earlier, later) => {
@@ -241,7 +258,7 @@ pub State is saved_state.Stored {
     })
 
     none_revived = loose_copies.all_changes(before.loose_copies, (_, earlier, later) => {
-      earlier != :discarded or later != :uploading
+      earlier?.is_unfinished() != false or later?.is_unfinished() != true
     })
 
     copy_is_its_own = tx.keeps_rule(
@@ -250,12 +267,22 @@ pub State is saved_state.Stored {
     )
     proved require copy_is_its_own
 
+    has_own_staged_copy = files.all_changes(before.files, (_, earlier, later) => {
+      id = later?.staged_copy() else return true
+      earlier?.staged_copy() == id
+        or (before.loose_copies.get(id) == :reading and not loose_copies.has(id))
+    })
+
+    staged_copy_is_its_own =
+      tx.keeps_rule("a file's staged copy is one that was just read", has_own_staged_copy)
+    proved require staged_copy_is_its_own
+
     contents_are_right = tx.keeps_rule(
       "a staged copy has the upload's checksum",
       every_file_keeps(
         before,
         after,
-        file => file.location is not :staged(contents, _) or contents.sha256 == file.sha256,
+        file => file.location is not :in_staging(contents, _) or contents.sha256 == file.sha256,
       ),
     )
     proved require contents_are_right
@@ -300,7 +327,7 @@ pub State is saved_state.Stored {
     // With the rule above, this leaves no way to stage a file again while anyone still wants it.
     staged_once = files.all_changes(before.files, (_, earlier, later) => {
       (some(was), some(now)) = (earlier, later) else return true
-      now.location is not :staged(_, _) or was.is_queued() or now.location == was.location
+      not now.is_staged() or was.is_queued() or now.location == was.location
     })
 
     only_when_needed =

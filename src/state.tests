@@ -1,10 +1,9 @@
 // These tests break each rule in `State.rules` on purpose. The routes never do, so nothing else
 // would notice if a rule were weakened or removed.
 import ./file_routes
-import ./fixtures { add_file, archive, ask, contents_of }
+import ./fixtures { add_file, archive, ask, checksum_of, contents_of, save_read }
 import ./recalls
 import ./schedule
-import ./staging
 
 const staged_file: FileKey = ("t1", "1")
 const queued_file: FileKey = ("t1", "2")
@@ -21,7 +20,7 @@ fn refusal_of(
   before.drives = [Drive { tape: 1 }]
   before.loose_copies.insert("spare", :uploading)
   ask(edit before, "r", 1, [1, 2])
-  _ = staging.record_read(edit before, staged_file, contents_of(3), Moment.epoch())
+  _ = save_read(edit before, staged_file, 3)
 
   role = if member == "olga" { operator_role } else { 0 }
   var after = copy before, tx = saved_state.fake_tx(member, now, role)
@@ -35,15 +34,13 @@ fn State.move(edit self, key: FileKey, location: Location) {
   was = @files.get(key) else panic("it's in the fixture")
   now = ModelFile { ..was, location }
   @files.put(key, now)
+  if now.staged_copy() is some(id) { @loose_copies.remove(id) }
   @disk_used += now.bytes_on_disk() - was.bytes_on_disk()
   @staging_used += now.bytes_staged() - was.bytes_staged()
 }
 
 fn copy_of(size: Int, position: Int) -> VerifiedCopy {
-  tapes.fake_copy(
-    Spot { tape: 1, position },
-    Fingerprint { size, sha256: contents_of(size).sha256 },
-  )
+  tapes.fake_copy(Spot { tape: 1, position }, Fingerprint { size, sha256: checksum_of(size) })
 }
 
 test "a disk copy goes only for a verified copy of the same file" {
@@ -54,8 +51,9 @@ test "a disk copy goes only for a verified copy of the same file" {
 
   expect refusal_of(state => state.move(disk_file, :tape(copy_of(1, 3)))).contains("verified")
   expect refusal_of(state => state.files.remove(disk_file)).contains("never removed")
-  expect refusal_of(state => state.move(staged_file, :staged(contents_of(1), copy_of(3, 1))))
-    .contains("checksum")
+  expect refusal_of(
+    state => state.move(staged_file, :in_staging(contents_of(state, 1), copy_of(3, 1)))
+  ).contains("checksum")
   expect refusal_of(state => state.loose_copies.put("new 1", :discarded)).contains("discarded")
 }
 
@@ -74,9 +72,22 @@ test "a file's disk copy is the one that was uploaded for it" {
   expect if is_fair { refusal == "" } else { refusal.contains("was uploaded") }
 }
 
+test "a staged copy is one that was just read, and isn't discarded while its file has it" {
+  expect refusal_of(state => {
+    id = state.files.get(staged_file)?.staged_copy() else panic("it's staged")
+    state.loose_copies.put(id, :unstaged)
+  }).contains("discarded")
+
+  // "spare" is being uploaded, and "t1 1" has been discarded.
+  found = StagedCopy { id: each("spare", "t1 1", "unknown"), sha256: checksum_of(4) }
+  expect refusal_of(state => state.move(queued_file, :in_staging(found, copy_of(4, 2))))
+    .contains("just read")
+}
+
 test "space is counted, and never overfilled" {
-  expect refusal_of(state => state.move(queued_file, :staged(contents_of(4), copy_of(4, 2))))
-    .contains("overfilled")
+  expect refusal_of(
+    state => state.move(queued_file, :in_staging(contents_of(state, 4), copy_of(4, 2)))
+  ).contains("overfilled")
   expect refusal_of(state => state.limits.staging_bytes = 2).contains("overfilled")
   expect refusal_of(state => state.staging_used = 0).contains("staging space in use")
   expect refusal_of(state => state.disk_used = 0).contains("disk space in use")
@@ -101,12 +112,11 @@ test "what people want isn't dropped or forgotten" {
 }
 
 test "one read serves everyone who waits" {
-  stage = Location.staged(contents_of(4), copy_of(4, 2))
   (progress, refusal) =
     each((Progress.ready, ""), (:waiting, "serves everyone"), (:unreadable, "exactly when"))
   found = refusal_of(state => {
     state.limits.staging_bytes = 7
-    state.move(queued_file, stage)
+    state.move(queued_file, :in_staging(contents_of(state, 4), copy_of(4, 2)))
     state.wants.put(("r", "2"), Want { file: queued_file, progress })
   })
 
@@ -114,8 +124,9 @@ test "one read serves everyone who waits" {
 }
 
 test "a file isn't staged twice, and a recall is told only what's so" {
-  expect refusal_of(state => state.move(staged_file, :staged(contents_of(3), copy_of(3, 9))))
-    .contains("staged only if")
+  expect refusal_of(
+    state => state.move(staged_file, :in_staging(contents_of(state, 3), copy_of(3, 9)))
+  ).contains("staged only if")
   expect refusal_of(state => state.wants.put(("r", "1"), Want {
     file: staged_file,
     progress: :waiting,
@@ -158,6 +169,6 @@ test "only an operator advances the drives" {
     .contains("only an operator")
   expect refusal_of("ann", state => {
     state.limits.staging_bytes = 7
-    _ = staging.record_read(edit state, queued_file, contents_of(4), Moment.epoch())
+    _ = save_read(edit state, queued_file, 4)
   }).contains("only an operator")
 }
