@@ -1,0 +1,53 @@
+// What happens when a download finds that a staged copy has gone bad.
+import server/scenarios { TestClient, remove_file, wait, write_file }
+import ./scenes {
+  advance_drives, get_file, migrate_and_stage, operator, put_file, recall, sign_up, staged_paths,
+  statuses, tape_path, with_server,
+}
+
+with scenarios
+
+fn staging_used(client: TestClient) -> Int { client.get("/status").int_at("staging.used") }
+
+// Returns Ann and her recall, which holds the staged file "a" of the experiment "storm".
+fn with_staged(contents: Str) -> (TestClient, Text) {
+  ann = sign_up("ann")
+  _ = put_file(ann, "storm", "a", contents)
+  (ann, migrate_and_stage(ann, "storm"))
+}
+
+test "a damaged staged copy is read again, once, for everyone who held it" {
+  with_server(() => {
+    ((ann, anns), bo) = (with_staged("north wind"), sign_up("bo"))
+    bos = recall(bo, "storm")
+    write_file(staged_paths()[0], "north wine")
+
+    expect get_file(ann, "storm", "a").status() == 503
+    expect statuses(ann, anns) == ["waiting"] and statuses(bo, bos) == ["waiting"]
+    expect staging_used(ann) == 0
+
+    expect advance_drives(operator(), steps: 10).body
+      == [
+        `{"events":[{"action":"mount","drive":1,"tape":1,"is_tape_change":false},`,
+        `{"action":"read","tape":1,"position":1,"experiment":"storm","name":"a","outcome":"staged"}],`,
+        `"stopped":"nothing_to_do"}`,
+      ].join("")
+    expect statuses(ann, anns) == ["ready"] and statuses(bo, bos) == ["ready"]
+    expect get_file(ann, "storm", "a").body == "north wind"
+  })
+}
+
+test "if the tape copy is bad too, those who still held the file are told" {
+  with_server(() => {
+    ((ann, anns), bo, cy) = (with_staged("north wind"), sign_up("bo"), sign_up("cy"))
+    (bos, cys) = (recall(bo, "storm"), recall(cy, "storm"))
+    _ = cy.delete("{cys}/files/a")
+    remove_file(staged_paths()[0])
+    write_file(tape_path(ann, "storm", "a"), "north wine")
+
+    expect get_file(bo, "storm", "a").status() == 503
+    _ = advance_drives(operator())
+    expect statuses(ann, anns) == ["unreadable"] and statuses(bo, bos) == ["unreadable"]
+    expect statuses(cy, cys) == ["released"] and staging_used(ann) == 0
+  })
+}
