@@ -51,3 +51,48 @@ test "if the tape copy is bad too, those who still held the file are told" {
     expect statuses(cy, cys) == ["released"] and staging_used(ann) == 0
   })
 }
+
+// Long enough that the reply has begun before its end is read.
+const long_size = 320_000
+const roomy: List<Text> = ["DISK_BYTES=1MB", "TAPE_BYTES=1MB", "STAGING_BYTES=1MB"]
+
+type Harm = first_byte | last_byte | shorter | longer | emptied | removed
+
+fn do_harm(harm: Harm, path: Str, contents: Str) {
+  match harm {
+    :first_byte => write_file(path, "?" + contents[1..])
+    :last_byte => write_file(path, contents[..contents.size - 1] + "?")
+    :shorter => write_file(path, contents[1..])
+    :longer => write_file(path, contents + "?")
+    :emptied => write_file(path, "")
+    :removed => remove_file(path)
+  }
+}
+
+test "whatever the damage, and whoever finds it, each hold begins again unless it had ended" {
+  set_time_limit(5m)
+  (harm, size, range) = (each(Harm.all), each(10, long_size), each("", "bytes=0-199999"))
+  contents = "x".repeat(size)
+  with_server(roomy + ["HOLD_FOR=30s"], () => {
+    ((ann, expired), stranger) = (with_staged(contents), sign_up("bo"))
+    wait(20s)
+    (released, held) = (recall(ann, "storm"), recall(ann, "storm"))
+    _ = ann.delete("{released}/files/a")
+    wait(15s)
+    do_harm(harm, staged_paths()[0], contents)
+
+    reply = get_file(stranger.with_header("range", range), "storm", "a")
+    is_found_late = size == long_size and harm is :first_byte | :last_byte
+    expect reply.end == if is_found_late { :truncated } else { :status(503) }
+
+    // The hold would have run out by now.
+    wait(20s)
+    expect statuses(ann, held) == ["waiting"] and staging_used(ann) == 0
+    expect staged_paths().is_empty()
+
+    expect advance_drives(operator()).int_at("events.size") == 2
+    expect ann.get("{held}/files").is_time_near("items.0.held_until", 30s)
+    expect statuses(ann, expired) == ["expired"] and statuses(ann, released) == ["released"]
+    expect get_file(ann, "storm", "a").body == contents
+  })
+}
