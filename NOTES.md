@@ -16,9 +16,6 @@
 - **Does a tape wait while it has a drive?** Here it doesn't. So one that's wanted behind its head, or
   whose drive is taken away at a restart, goes to the back of the line, and any number of later tapes
   can go first. Putting it further up would break the `max_tapes_before` that the others were shown.
-- **Should the service mend a bad copy from tape?** It doesn't. A damaged staged copy gets 503 until
-  every hold on it ends. A lost disk copy gets 503 until it's restored, even if a good copy is on tape,
-  as it is when the catalog comes from a backup that's older than the migration.
 - **Should members have quotas?** They have none on space. One member can fill the fast disk, overrun
   it with uploads that never finish, or stop all reading by recalling staged files again and again.
 - **Should a growing experiment be given room?** Its first files go in the smallest gap that holds
@@ -28,7 +25,8 @@
 ## What must always hold
 1. My file's disk copy is dropped only after its tape copy has been read back and found the same.
 2. What I download is what was uploaded, byte for byte.
-3. A file that several of us want is read from tape once, and stays until all of us are done.
+3. A file that several of us want is read from tape once, and stays until all of us are done. Only a
+   damaged staged copy goes sooner, and that costs none of us our recall.
 4. Staging space is never overfilled.
 5. The tape that I wait for is never passed over more than the allowed number of times.
 6. An experiment stays together on one tape where it fits.
@@ -42,8 +40,12 @@
   that it's the whole file.
 - A recall is for one experiment and at most 5,000 files, and a member has at most 100 recalls. A
   finished recall counts until it's deleted.
-- A download of a damaged or missing disk copy gets 503, or breaks off if it had already begun. Such
-  a file stays on disk, unmigrated, until its copy is restored.
+- A download of a damaged or missing copy gets 503, or breaks off if it had already begun. A disk copy
+  then stays, unmigrated, until it's restored by hand, even if a good copy is on tape.
+- A staged copy that's found like that is dropped. Those who held it wait again, as for any newly
+  wanted file, and their holds start afresh. A hold that had ended or run out stays ended.
+- Only a download finds damage: a wrong size or checksum, or no copy at all. A client that hangs up,
+  a 304 and an error from the disk drop nothing.
 - A download answers ranges and conditions in the same way from disk and from staging. Its etag is the
   file's checksum.
 - Downloading doesn't release a file, since only the client knows that it all arrived.

@@ -12,6 +12,7 @@ import sha256 { Sha256 }
 import tasks
 import unix { FileInfo }
 import server/rules
+import server/store
 import ./state { Area, database, LooseCopy, State }
 import ./tapes { Fingerprint }
 
@@ -33,10 +34,11 @@ fn folder_of(area: Area) -> Path {
 
 fn path_of(area: Area, id: Str) -> Path { "{folder_of(area)}/{id}" }
 
-// A copy that's gone, or isn't what was uploaded.
-pub data Damaged { id: Text }
+// Evidence that a copy is gone, or isn't what was uploaded. Only `read` makes one.
+pub type Damaged { pub readonly id: Text }
+pub Damaged is Equal, store.Row
 
-Damaged is Shown {
+pub Damaged is Shown {
   fn text(self) -> LogLine { "the copy {@id} is missing or has the wrong contents" }
 }
 
@@ -50,7 +52,10 @@ pub fn read<E>(area: Area, id: Str, expected: Fingerprint, add: fn([u8]) fails E
   file.read_with(max_bytes: expected.size, chunk => {
     hash.add(chunk)
     add(chunk)
-  })
+  }) catch e {
+    if file.size() != expected.size { fail Damaged { id } }  // It was cut short meanwhile.
+    fail e
+  }
 
   if codec.hex(hash.digest()) != expected.sha256 { fail Damaged { id } }
 }

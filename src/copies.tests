@@ -3,6 +3,9 @@ import ./scenes { disk_paths, get_file, location_of, put_file, sign_up, with_ser
 
 with scenarios
 
+// For tests of the state, which have no disk.
+pub fn fake_damage(id: Str) -> Damaged { Damaged { id } }
+
 fn copies_on_disk() -> Int { disk_paths().size }
 
 test "an upload that loses a race for its name leaves nothing behind" {

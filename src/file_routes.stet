@@ -2,6 +2,7 @@
 import error
 import json { Json }
 import logging
+import tasks
 import server/attachments
 import server/http { Created, Reply, Request, SignedIn }
 import server/rules
@@ -9,6 +10,7 @@ import server/verbs { Verbs }
 import ./copies { Damaged, NewCopy }
 import ./limits { Bytes, Limits }
 import ./paging { Page, Wanted }
+import ./staging
 import ./state { Area, database, FileKey, ModelFile, Name, State }
 import ./tapes { Fingerprint }
 
@@ -180,10 +182,9 @@ fn download(
 
   file = error.found(database.state().files.get(key))
   match file.location {
-    :disk(id) | :outbound(id, _) =>
-      send_copy(edit out, request, name, :disk, id, file.fingerprint())
+    :disk(id) | :outbound(id, _) => send_copy(edit out, request, key, :disk, id, file.fingerprint())
     :in_staging(contents, _) =>
-      send_copy(edit out, request, name, :staging, contents.id, file.fingerprint())
+      send_copy(edit out, request, key, :staging, contents.id, file.fingerprint())
     :attached(contents, _) => attachments.send(
       request,
       database.upload_folder(),
@@ -202,7 +203,7 @@ fn download(
 fn send_copy(
   edit out: http.Stream,
   request: Request,
-  name: Str,
+  key: FileKey,
   area: Area,
   id: Str,
   expected: Fingerprint,
@@ -217,7 +218,7 @@ fn send_copy(
     :unsatisfiable => fail http.range_error(expected.size)
   }
 
-  head = http.download(name, []).header("etag", version.etag()).header("accept-ranges", "bytes")
+  head = http.download(key.1, []).header("etag", version.etag()).header("accept-ranges", "bytes")
   out.send_with(head, to => {
     if answer is :full { to.set_length(upto) } else { to.set_range(first, upto, expected.size) }
 
@@ -227,9 +228,20 @@ fn send_copy(
       at += chunk.size
     }) catch Damaged(damaged) {
       logging.warn("refused to send a file", [("reason", "{damaged}")])
+      if area is :staging { report_damage(key, damaged) }
       fail error.unavailable("the file's copy is damaged")
     }
   })
+}
+
+// It's saved even if the client has gone. If it can't be, the next download finds the damage again.
+fn report_damage(key: FileKey, damage: Damaged) {
+  tasks.uncanceled(5s, () => database.change(rules.no_caller(), (state, tx) => {
+    tx.allow_when_full()
+    staging.drop_damaged(edit state, key, damage, tx.now)
+  })) catch e {
+    logging.warn("couldn't drop a damaged staged copy", [("reason", "{e}")])
+  }
 }
 
 fn mark_used(edit state: State, key: FileKey, now: Moment) {

@@ -1,10 +1,12 @@
 // Runs generated histories of recalls against a plain model of the spec's promises. The model
 // doesn't choose tapes. It watches the scheduler's choices, and keeps its own counts.
 import server/saved_state
+import ./copies
 import ./fixtures { archive, ask, save_read }
 import ./limits { Limits }
 import ./recalls
 import ./schedule
+import ./staging
 import ./state { operator_role, State }
 
 const layout: List<List<Int>> = [[1, 4, 2], [3, 1, 1], [1, 1, 1], [2, 0, 4], [4, 4, 1]]
@@ -13,7 +15,13 @@ type TapeNumber = Int where 1 <= it <= 5
 type Position = Int where 1 <= it <= 3
 type Few = Int where 0 <= it <= 2
 
-type Action = ask(TapeNumber, List<Position>) | release(u8) | cancel(u8) | advance | bad_read
+type Action =
+  | ask(TapeNumber, List<Position>)
+  | release(u8)
+  | cancel(u8)
+  | advance
+  | bad_read
+  | damage(u8)
 
 data Claim { recall: Text, tape: Int, position: Int, is_ready: Bool }
 
@@ -97,6 +105,16 @@ fn let_go(edit state: State, edit model: Model, at: Int) {
   recalls.end_want(edit state, (gone.recall, "{gone.position}"), :released)
 }
 
+// If the file isn't staged, this is a late report about an old copy.
+fn find_damage(edit state: State, edit model: Model, tape: Int, position: Int) {
+  key = ("t{tape}", "{position}")
+  damage = copies.fake_damage(state.files.get(key)?.staged_copy() else "old")
+  staging.drop_damaged(edit state, key, damage, Moment.epoch())
+  for edit it in model.claims {
+    if it.tape == tape and it.position == position { it.is_ready = false }
+  }
+}
+
 fn act(edit state: State, edit model: Model, id: Str, action: Action) {
   match action {
     :ask(tape, positions) => if state.recalls.size() < 100 {
@@ -120,6 +138,10 @@ fn act(edit state: State, edit model: Model, id: Str, action: Action) {
     }
     :advance => _ = step(edit state, edit model, is_readable: true)
     :bad_read => _ = step(edit state, edit model, is_readable: false)
+    :damage(n) => if not model.claims.is_empty() {
+      chosen = copy model.claims[Int(n) % model.claims.size]
+      find_damage(edit state, edit model, chosen.tape, chosen.position)
+    }
   }
 }
 

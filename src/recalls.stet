@@ -79,6 +79,19 @@ pub fn serve_waiters(edit state: State, file: FileKey, now: Moment) {
   }
 }
 
+// Sends those who held a file back to wait for it, once it has lost its staged copy. A hold whose
+// time is up ends here, in case `expire` hasn't come to it yet. The caller has to line its tape up.
+pub fn wait_again(edit state: State, file: FileKey, now: Moment) {
+  for key in state.wants.all_with_key(it => it.holding, file).keys() {
+    want = state.wants.get(key) else panic("an indexed want is there")
+    if want.held_until is some(end) and end <= now {
+      _ = let_go(edit state, key, :expired)
+    } else {
+      state.wants.put(key, Want { file, progress: :waiting })
+    }
+  }
+}
+
 // Ends one recall's wait for a file, or its hold on it. It does nothing if that has already ended.
 pub fn end_want(edit state: State, key: WantKey, outcome: Progress) {
   if let_go(edit state, key, outcome) is some(tape) { schedule.line_up(edit state, [tape]) }

@@ -1,5 +1,5 @@
-// What a read from tape does to the state.
-import ./copies
+// What happens to the state when a file is read from tape, or its staged copy goes bad.
+import ./copies { Damaged }
 import ./recalls
 import ./schedule
 import ./state { FileKey, ModelFile, StagedCopy, State }
@@ -31,4 +31,18 @@ pub fn record_read(edit state: State, key: FileKey, found: StagedCopy?, now: Mom
   schedule.finish_read(edit state, verified.spot)
   recalls.end_wants(edit state, recalls.waiters(state, key), :unreadable)
   :unreadable
+}
+
+// Drops a staged copy, and queues its file again for those who held it. It does nothing if that
+// copy has already gone, even if the file has a newer one.
+pub fn drop_damaged(edit state: State, key: FileKey, damage: Damaged, now: Moment) {
+  file = state.files.get(key) else panic("files are never removed")
+  :in_staging(contents, verified) = file.location else return
+  if contents.id != damage.id { return }
+
+  state.files.put(key, ModelFile { ..file, location: :tape(verified) })
+  state.loose_copies.insert(damage.id, :damaged(damage))
+  state.staging_used -= file.size
+  recalls.wait_again(edit state, key, now)
+  schedule.line_up(edit state, [verified.spot.tape])
 }

@@ -1,5 +1,6 @@
 import ./fixtures { archive, ask, save_read }
 import ./limits { Limits }
+import ./state { Progress }
 
 // Mounts what it can, and makes up to `count` reads. Returns them as "tape/position".
 fn read_some(edit state: State, count: Int) -> List<Text> {
@@ -68,4 +69,16 @@ test "a recall that's canceled during a read takes no space, unless another has 
   ask(edit state, "b", 1, [1])
   expect save_read(edit state, ("t1", "1"), 1) == :staged
   expect not state.is_in_line(1)
+}
+
+test "a hold whose time is up isn't begun again by damage" {
+  var state = archive(Limits { hold_for: 1h }, [[1]])
+  ask(edit state, "a", 1, [1])
+  expect read_some(edit state, 9) == ["t1/1"]
+
+  id = state.files.get(("t1", "1"))?.staged_copy() else panic("it's staged")
+  (age, progress) = each((1h - 1ms, Progress.waiting), (1h, Progress.expired))
+  drop_damaged(edit state, ("t1", "1"), copies.fake_damage(id), Moment.epoch() + age)
+  expect state.wants.get(("a", "1"))?.progress == progress and state.staging_used == 0
+  expect state.is_in_line(1) == (progress is :waiting)
 }

@@ -2,6 +2,7 @@
 import server/attachments
 import server/saved_state { Tx }
 import server/store
+import ./copies { Damaged }
 import ./fairness
 import ./limits { Bytes, Limits }
 import ./line { Line }
@@ -100,7 +101,12 @@ pub FileIndexes is store.Indexes<FileKey, ModelFile> {
 }
 
 // A copy that belongs to no file, because it's still being written or is waiting to be deleted.
-pub type LooseCopy = uploading | discarded | reading | unstaged
+pub type LooseCopy =
+  | uploading
+  | discarded  // from the fast disk
+  | reading    // from tape into staging
+  | unstaged
+  | damaged(Damaged)  // It was staged, and has been taken from those who held it.
 
 pub fn LooseCopy.is_unfinished(self) -> Bool { self is :uploading | :reading }
 
@@ -129,6 +135,7 @@ pub fn Want.is_active(self) -> Bool { @progress is :waiting | :ready }
 pub data WantIndexes {
   progress: store.Index<(Text, Text)>,
   waiting_for: store.Index<FileKey>,
+  holding: store.Index<FileKey>,
   expires: store.Due,
 }
 
@@ -136,6 +143,7 @@ pub WantIndexes is store.Indexes<WantKey, Want> {
   fn add_keys(edit self, key: WantKey, want: Want) {
     @progress.add((key.0, want.progress.name))
     if want.progress is :waiting { @waiting_for.add(want.file) }
+    if want.progress is :ready { @holding.add(want.file) }
     @expires.add(want.held_until)
   }
 }
@@ -317,14 +325,19 @@ pub State is saved_state.Stored {
 
     still_ready = files.all_changes(before.files, (_, earlier, later) => {
       (some(was), some(now)) = (earlier, later) else return true
-      now.wanted_by == 0 or not was.is_ready() or now.is_ready()
+      is_damaged = was.staged_copy() is some(id)
+        and loose_copies.get(id) is some(:damaged(damage))
+        and damage.id == id
+      now.wanted_by == 0 or not was.is_ready() or now.is_ready() or is_damaged
     })
 
-    wanted_files_stay =
-      tx.keeps_rule("a file that's ready stays ready while anyone wants it", still_ready)
+    wanted_files_stay = tx.keeps_rule(
+      "a file that's ready stays ready while anyone wants it, unless it's found damaged",
+      still_ready,
+    )
     proved require wanted_files_stay
 
-    // With the rule above, this leaves no way to stage a file again while anyone still wants it.
+    // With the rule above, this leaves no way to stage a file again while it has a sound copy.
     staged_once = files.all_changes(before.files, (_, earlier, later) => {
       (some(was), some(now)) = (earlier, later) else return true
       not now.is_staged() or was.is_queued() or now.location == was.location
@@ -355,6 +368,19 @@ pub State is saved_state.Stored {
     })
 
     tx.guard_rule("one read serves everyone who waits", none_left_waiting)
+
+    none_left_holding = files.all_changes(before.files, (key, _, later) => {
+      later?.is_ready() != false or wants.count_by(it => it.holding, key) == 0
+    })
+
+    tx.guard_rule("nobody is left holding a file that isn't ready", none_left_holding)
+
+    none_reopened = wants.all_changes(before.wants, (_, earlier, later) => {
+      earlier?.is_active() != false or later?.is_active() != true
+    })
+
+    ends_are_final = tx.keeps_rule("a hold or a wait that has ended stays ended", none_reopened)
+    proved require ends_are_final
 
     counts_match = wants.totals_match(
       before.wants,
@@ -419,11 +445,16 @@ pub State is saved_state.Stored {
     only_own_wants = wants.all_changes(before.wants, ((id, _), earlier, later) => {
       has_run_out =
         earlier?.held_until is some(end) and end <= tx.now and later?.progress == :expired
-      has_run_out or (before.recalls.get(id) else recalls.get(id))?.owner == tx.user_id
+      waits_again = earlier is some(was)
+        and was.progress is :ready
+        and later == Want { file: was.file, progress: :waiting }
+      has_run_out
+        or waits_again
+        or (before.recalls.get(id) else recalls.get(id))?.owner == tx.user_id
     })
 
     owner_releases_it = tx.keeps_rule(
-      "only its owner or an operator changes a recall's files, until their holds run out",
+      "only its owner or an operator changes a recall's files, until their holds run out or are lost",
       only_own_wants or tx.role >= operator_role,
     )
     proved require owner_releases_it

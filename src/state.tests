@@ -1,5 +1,6 @@
 // These tests break each rule in `State.rules` on purpose. The routes never do, so nothing else
 // would notice if a rule were weakened or removed.
+import ./copies
 import ./file_routes
 import ./fixtures { add_file, archive, ask, checksum_of, contents_of, save_read }
 import ./recalls
@@ -21,6 +22,7 @@ fn refusal_of(
   before.loose_copies.insert("spare", :uploading)
   ask(edit before, "r", 1, [1, 2])
   _ = save_read(edit before, staged_file, 3)
+  before.wants.insert(("r", "ended"), Want { file: queued_file, progress: :released })
 
   role = if member == "olga" { operator_role } else { 0 }
   var after = copy before, tx = saved_state.fake_tx(member, now, role)
@@ -109,6 +111,32 @@ test "what people want isn't dropped or forgotten" {
   expect refusal_of(state => state.move(staged_file, :tape(copy_of(3, 1)))).contains("stays ready")
   expect refusal_of(state => state.wants.remove(("r", "1"))).contains("counts the recalls")
   expect refusal_of(state => state.waiting.leave(1)).contains("is in line")
+}
+
+test "a held file stops being ready only if its own copy is damaged, and then for everyone" {
+  (is_own_copy, progress, refusal) = each(
+    (true, Progress.waiting, ""),
+    (false, Progress.waiting, "stays ready"),
+    (true, Progress.ready, "left holding"),
+  )
+
+  found = refusal_of("bo", state => {
+    id = state.files.get(staged_file)?.staged_copy() else panic("it's staged")
+    state.move(staged_file, :tape(copy_of(3, 1)))
+    state.loose_copies.put(id, :damaged(copies.fake_damage(if is_own_copy { id } else { "older" })))
+    if progress is :waiting {
+      state.wants.put(("r", "1"), Want { file: staged_file, progress })
+    }
+  })
+
+  expect found.contains(refusal) and found.is_empty() == refusal.is_empty()
+}
+
+test "a hold that has ended isn't begun again" {
+  expect refusal_of(state => state.wants.put(("r", "ended"), Want {
+    file: queued_file,
+    progress: :waiting,
+  })).contains("stays ended")
 }
 
 test "one read serves everyone who waits" {
