@@ -1,8 +1,12 @@
 // What happens when a download finds that a staged copy has gone bad.
-import server/scenarios { TestClient, remove_file, wait, write_file }
+import tasks
+import server/scenarios {
+  TestClient, checkpoint, close, power_loss, remove_file, set_disk_fault, start, wait, write,
+  write_bytes_until, write_file,
+}
 import ./scenes {
-  advance_drives, get_file, migrate_and_stage, operator, put_file, recall, sign_up, staged_paths,
-  statuses, tape_path, with_server,
+  advance_drives, fill_disk, request_head, get_file, migrate_and_stage, operator, put_file, recall,
+  sign_up, staged_paths, statuses, tape_path, with_server,
 }
 
 with scenarios
@@ -53,7 +57,7 @@ test "if the tape copy is bad too, those who still held the file are told" {
 }
 
 // Long enough that the reply has begun before its end is read.
-const long_size = 320_000
+const long_size = 1_000_000
 const roomy: List<Text> = ["DISK_BYTES=1MB", "TAPE_BYTES=1MB", "STAGING_BYTES=1MB"]
 
 type Harm = first_byte | last_byte | shorter | longer | emptied | removed
@@ -94,5 +98,106 @@ test "whatever the damage, and whoever finds it, each hold begins again unless i
     expect ann.get("{held}/files").is_time_near("items.0.held_until", 30s)
     expect statuses(ann, expired) == ["expired"] and statuses(ann, released) == ["released"]
     expect get_file(ann, "storm", "a").body == contents
+  })
+}
+
+// Begins Ann's download on a connection that reads nothing, so that the server stops partway. A
+// write reads whatever comes, so the disk is held up until that has returned.
+fn stall_download(ann: TestClient) {
+  set_disk_fault(:stalled(staged_paths()[0]))
+  _ = write(
+    "download",
+    request_head(ann, "GET", "/experiments/storm/files/a/content") + "\r\n",
+    100ms,
+  )
+  set_disk_fault(:ok)
+  wait(1s)
+}
+
+test "a client that hangs up or stops reading drops nothing" {
+  contents = "x".repeat(long_size)
+  with_server(roomy, () => {
+    (ann, path) = with_staged(contents)
+    stall_download(ann)
+    if each(true, false) { close("download") }
+    wait(90s)
+
+    expect statuses(ann, path) == ["ready"]
+    expect advance_drives(operator()).body == `{"events":[],"stopped":"nothing_to_do"}`
+    expect get_file(ann, "storm", "a").body == contents
+  })
+}
+
+test "a late report about an old copy doesn't drop a newer one" {
+  contents = "x".repeat(long_size)
+  with_server(roomy, () => {
+    (ann, path) = with_staged(contents)
+    do_harm(:first_byte, staged_paths()[0], contents)
+    stall_download(ann)
+    expect get_file(ann, "storm", "a").end is :truncated
+    _ = advance_drives(operator())
+
+    since = checkpoint()
+    expect write_bytes_until("download", [], 5s, _ => false).is_closed()
+    expect since.was_logged("refused to send a file")
+    expect statuses(ann, path) == ["ready"] and get_file(ann, "storm", "a").body == contents
+  })
+}
+
+test "a copy that's cut short during a download is dropped" {
+  contents = "x".repeat(long_size)
+  with_server(roomy, () => {
+    (ann, path) = with_staged(contents)
+    stall_download(ann)
+    do_harm(:emptied, staged_paths()[0], contents)
+    expect write_bytes_until("download", [], 5s, _ => false).is_closed()
+    expect statuses(ann, path) == ["waiting"]
+  })
+}
+
+test "a damaged copy is dropped while the disk is full" {
+  with_server(() => {
+    (ann, path) = with_staged("north wind")
+    write_file(staged_paths()[0], "north wine")
+    fill_disk(ann, "storm", "a")
+    expect get_file(ann, "storm", "a").status() == 503 and statuses(ann, path) == ["waiting"]
+  })
+}
+
+test "when several find the damage as an operator advances, the file is read once" {
+  set_time_limit(5m)
+  lag = 3ms * each(0..4)
+  with_server(["IDLE_AFTER=1s"], () => {
+    ((ann, path), olga) = (with_staged("north wind"), operator())
+    write_file(staged_paths()[0], "north wine")
+    set_disk_fault(:slow(2ms))
+    rounds = simulate(only: [], () => tasks.map_index(3, i => {
+      wait(lag * i)
+      (get_file(ann, "storm", "a"), advance_drives(olga))
+    }))
+
+    for (download, _) in rounds {
+      expect download.status() is 409 | 503 or download.body == "north wind"
+    }
+
+    expect rounds.sum(((_, advanced)) => advanced.body.count(`"action":"read"`)) == 1
+    expect statuses(ann, path) == ["ready"] and staging_used(ann) == 10
+  })
+}
+
+test "whatever fails during a download, a sound copy stays and a damaged one costs no recall" {
+  set_time_limit(5m)
+  is_sound = each(true, false)
+  with_server(["IDLE_AFTER=1s", "HOLD_FOR=1000h"], () => {
+    (ann, path) = with_staged("north wind")
+    if not is_sound { write_file(staged_paths()[0], "north wine") }
+    reply = simulate(() => get_file(ann, "storm", "a"))
+    if reply.end is :status(200) { expect reply.body == "north wind" }
+    power_loss()
+    start([])
+
+    expect (get_file(ann, "storm", "a").status() == 200) == is_sound
+    expect advance_drives(operator()).int_at("events.size") == if is_sound { 0 } else { 2 }
+    expect statuses(ann, path) == ["ready"] and get_file(ann, "storm", "a").body == "north wind"
   })
 }

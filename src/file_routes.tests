@@ -7,7 +7,7 @@ import server/scenarios {
 }
 import ./scenes {
   advance_drives, disk_paths, get_file, location_of, migrate_and_stage, operator, put_file, recall,
-  sign_up, wait_for_migration, with_server,
+  request_head, sign_up, wait_for_migration, with_server,
 }
 
 with scenarios
@@ -66,8 +66,7 @@ test "however an upload is sent, it's saved only if it's known to be the whole f
   (framing, first, upto) = (each(Framing.all), each(0, 1), each(2, 4))
   with_server(() => {
     ann = sign_up("ann")
-    headers = ann.headers.map(((name, value)) => "{name}: {value}\r\n").join("")
-    head = "PUT /experiments/storm/files/a HTTP/1.1\r\nhost: 127.0.0.1\r\n{headers}"
+    head = request_head(ann, "PUT", "/experiments/storm/files/a")
     _ = write("upload", head + framed(framing, "wind", first, upto), 1s)
     close("upload")
     wait(2s)

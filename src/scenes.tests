@@ -34,6 +34,12 @@ pub fn get_file(client: TestClient, experiment: Str, name: Str) -> Reply {
   client.get("{file_path(experiment, name)}/content")
 }
 
+// The start of a request for a scene's own connection, which other headers may follow.
+pub fn request_head(client: TestClient, method: Str, path: Str) -> Text {
+  headers = client.headers.map(((name, value)) => "{name}: {value}\r\n").join("")
+  "{method} {path} HTTP/1.1\r\nhost: 127.0.0.1\r\n{headers}"
+}
+
 // Long enough for a file to become idle and be migrated.
 pub fn wait_for_migration() { wait(15s) }
 
