@@ -44,6 +44,7 @@
   then stays, unmigrated, until it's restored by hand, even if a good copy is on tape.
 - A staged copy that's found like that is dropped. Those who held it wait again, as for any newly
   wanted file, and their holds start afresh. A hold that had ended or run out stays ended.
+- Files that were staged in DATA/blobs, by an earlier release, are queued again like that at the start.
 - Only a download finds damage: a wrong size or checksum, or no copy at all. A client that hangs up,
   a 304 and an error from the disk drop nothing.
 - A download answers ranges and conditions in the same way from disk and from staging. Its etag is the

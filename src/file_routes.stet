@@ -3,7 +3,6 @@ import error
 import json { Json }
 import logging
 import tasks
-import server/attachments
 import server/http { Created, Reply, Request, SignedIn }
 import server/rules
 import server/verbs { Verbs }
@@ -185,14 +184,7 @@ fn download(
     :disk(id) | :outbound(id, _) => send_copy(edit out, request, key, :disk, id, file.fingerprint())
     :in_staging(contents, _) =>
       send_copy(edit out, request, key, :staging, contents.id, file.fingerprint())
-    :attached(contents, _) => attachments.send(
-      request,
-      database.upload_folder(),
-      contents,
-      "application/octet-stream",
-      name,
-      edit out,
-    )
+    :attached(_, _) => panic("these are dropped at the start")
     :tape(_) => fail error.conflict("the file is on tape, so recall it first", code: "on_tape")
   }
 }

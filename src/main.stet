@@ -68,6 +68,7 @@ fn main() {
       settings.Given<Shelf> = settings.give(shelf),
       Steps = semaphore.Semaphore(1) {
     startup.adopt(chosen_limits)
+    startup.drop_attached_copies()
     copies.prepare()
     members.add_admin_from_env("OPERATOR_NAME", "OPERATOR_PASSWORD", database, operator_role)
     cores.each(config.core_count(port), _ => {

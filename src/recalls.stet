@@ -117,8 +117,8 @@ fn let_go(edit state: State, key: WantKey, outcome: Progress) -> Int? {
   var file = state.files.get(want.file) else panic("files are never removed")
   queued_on: Int? = if file.location is :tape(verified) { verified.spot.tape } else { none }
   file.wanted_by -= 1
-  if file.wanted_by == 0 and file.is_staged() and file.tape_copy() is some(verified) {
-    if file.staged_copy() is some(id) { state.loose_copies.insert(id, :unstaged) }
+  if file.wanted_by == 0 and file.location is :in_staging(contents, verified) {
+    state.loose_copies.insert(contents.id, :unstaged)
     file.location = :tape(verified)
     state.staging_used -= file.size
   }

@@ -3,7 +3,7 @@ import json
 import server/scenarios { Reply, TestClient, anonymous, as_user, becomes_true, main_host, wait }
 import ./main
 
-const small_limits: List<Text> = [
+pub const small_limits: List<Text> = [
   "DISK_BYTES=1000",
   "TAPE_BYTES=20",
   "STAGING_BYTES=20",

@@ -3,6 +3,7 @@ import ./copies { Damaged }
 import ./recalls
 import ./schedule
 import ./state { FileKey, ModelFile, StagedCopy, State }
+import ./tapes { VerifiedCopy }
 
 // `not_needed` means that everyone stopped waiting for the file while it was being read.
 pub type Outcome = staged | unreadable | not_needed
@@ -40,8 +41,24 @@ pub fn drop_damaged(edit state: State, key: FileKey, damage: Damaged, now: Momen
   :in_staging(contents, verified) = file.location else return
   if contents.id != damage.id { return }
 
-  state.files.put(key, ModelFile { ..file, location: :tape(verified) })
   state.loose_copies.insert(damage.id, :damaged(damage))
+  queue_again(edit state, key, file, verified, now)
+}
+
+// The same for a copy that an earlier release staged. The library then deletes it.
+pub fn drop_attached(edit state: State, key: FileKey, now: Moment) {
+  file = state.files.get(key) else panic("files are never removed")
+  if file.location is :attached(_, verified) { queue_again(edit state, key, file, verified, now) }
+}
+
+fn queue_again(
+  edit state: State,
+  key: FileKey,
+  file: ModelFile,
+  verified: VerifiedCopy,
+  now: Moment,
+) {
+  state.files.put(key, ModelFile { ..file, location: :tape(verified) })
   state.staging_used -= file.size
   recalls.wait_again(edit state, key, now)
   schedule.line_up(edit state, [verified.spot.tape])

@@ -1,10 +1,12 @@
-// Brings the saved state into line with the settings, which may have changed since the last start.
+// Brings the saved state into line with the settings and the release, which may have changed since
+// the last start.
 import settings
 import server/rules
 import ./fairness
 import ./limits { Limits }
 import ./schedule
-import ./state { database, State }
+import ./staging
+import ./state { database, FileKey, State }
 
 // Call this before anything else can change the state.
 pub fn adopt(limits: Limits) {
@@ -56,4 +58,23 @@ pub fn set_limits(edit state: State, limits: Limits) {
   }
 
   schedule.line_up(edit state, unloaded)
+}
+
+// Call this before any download can begin. A range of such a copy couldn't be checked.
+pub fn drop_attached_copies() {
+  for key in attached_files(database.state()) {
+    database.change(rules.no_caller(), (state, tx) => {
+      tx.allow_when_full()
+      staging.drop_attached(edit state, key, tx.now)
+    })
+  }
+}
+
+fn attached_files(state: State) -> List<FileKey> {
+  var keys = List<FileKey>()
+  for row in state.files.all() {
+    if row.value().location is :attached(_, _) { keys.push(row.key()) }
+  }
+
+  keys
 }

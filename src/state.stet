@@ -28,7 +28,7 @@ pub type Location =
   | outbound(Text, Spot)  // It's still on the fast disk, with a spot reserved on tape.
   | tape(VerifiedCopy)
   | in_staging(StagedCopy, VerifiedCopy)      // It's on tape, and has been read into staging space.
-  | attached(attachments.File, VerifiedCopy)  // An earlier release staged it, among the uploads.
+  | attached(attachments.File, VerifiedCopy)  // An earlier release staged it. A start drops it.
 
 pub Location is store.Row { attached as "staged" }
 
@@ -328,7 +328,11 @@ pub State is saved_state.Stored {
       is_damaged = was.staged_copy() is some(id)
         and loose_copies.get(id) is some(:damaged(damage))
         and damage.id == id
-      now.wanted_by == 0 or not was.is_ready() or now.is_ready() or is_damaged
+      now.wanted_by == 0
+        or not was.is_ready()
+        or now.is_ready()
+        or is_damaged
+        or was.location is :attached(_, _)
     })
 
     wanted_files_stay = tx.keeps_rule(
