@@ -63,3 +63,87 @@ test "a chunked upload takes its room as it arrives, and a crash gives all room 
     expect used_and_uploading(ann) == (4_194_304, 0)
   })
 }
+
+const disk_bytes = 10
+
+type Slot = Int where 0 <= it <= 2
+type Amount = Int where 0 <= it <= 7
+
+type Action = begin(Slot, length: Amount?) | send(Slot, Amount) | hang_up(Slot) | time_out | crash
+
+type Actions = List<Action> where it.size <= 30
+
+data Upload { name: Text, length: Int?, sent: Int = 0 }
+data Model { saved: Int = 0, under_way: Map<Int, Upload> = Map() }
+
+fn Model.uploading(self) -> Int {
+  @under_way.values().sum(upload => upload.length else upload.sent)
+}
+
+fn Model.has_room(self, more: Int) -> Bool { @saved + @uploading() + more <= disk_bytes }
+
+// Takes one action on the server, and expects the answer that the model gives.
+fn Model.act(edit self, client: TestClient, name: Str, action: Action) {
+  match action {
+    :begin(slot, length) => if not @under_way.has(slot) {
+      upload = Upload { name, length: length.map(size => Int(size)) }
+      expected: Int? = if not @has_room(length else 0) {
+        507
+      } else if length == 0 {
+        201
+      } else {
+        none
+      }
+
+      expect begin(client, name, upload.length) == expected
+      if expected is none { @under_way[slot] = upload }
+    }
+    :send(slot, amount) => if @under_way.swap_remove(slot) is some(upload) {
+      size = if upload.length is some(length) { min(amount, length - upload.sent) } else { amount }
+      sent = upload.sent + size
+      expected: Int? = match upload.length {
+        some(length) => if sent == length { 201 } else { none }
+        none if size == 0 => 201
+        none if sent > disk_bytes => 413
+        none => if @has_room(sent) { none } else { 507 }
+      }
+
+      expect send(upload.name, if upload.length is none { chunk(size) } else { "x".repeat(size) })
+        == expected
+      if expected == 201 { @saved += sent }
+      if expected is none { @under_way[slot] = Upload { ..upload, sent } }
+    }
+    :hang_up(slot) => if @under_way.swap_remove(slot) is some(upload) { close(upload.name) }
+    :time_out => if not @under_way.is_empty() {
+      wait(61s)
+      @under_way.clear()
+    }
+    :crash => {
+      kill()
+      start([])
+      @under_way.clear()
+    }
+  }
+}
+
+fn bytes_in_folder() -> Int {
+  copies = main_host().edit_disk(disk => disk.files.entry_list())
+  copies.filter(file => file.key.starts_with("disk/")).sum(file => file.value.size)
+}
+
+test "however uploads come and go, the folder holds no more than the room that they've taken" (
+  actions: Actions,
+) {
+  set_time_limit(5m)
+  with_server(["DISK_BYTES={disk_bytes}", "IDLE_AFTER=1000h"], () => {
+    ann = sign_up("ann")
+    var model = Model {}
+    for number, action in actions {
+      model.act(ann, "{number}", action)
+      wait(100ms)
+      expect bytes_in_folder() == model.saved + model.under_way.values().sum(upload => upload.sent)
+      expect bytes_in_folder() <= disk_bytes
+      expect used_and_uploading(ann) == (model.saved, model.uploading())
+    }
+  })
+}
