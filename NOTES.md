@@ -27,15 +27,19 @@
 2. What I download is what was uploaded, byte for byte.
 3. A file that several of us want is read from tape once, and stays until all of us are done. Only a
    damaged staged copy goes sooner, and that costs none of us our recall.
-4. Staging space is never overfilled.
+4. Staging space is never overfilled, and no upload takes saved files and uploads under way,
+   together, past the fast disk's limit.
 5. The tape that I wait for is never passed over more than the allowed number of times.
 6. An experiment stays together on one tape where it fits.
 7. Only I and the operators can see or end my recall, and only operators advance the drives.
 
 ## Other rules
 - A name is 1 to 255 visible ASCII characters with no slash, and isn't `.` or `..`. Case matters.
-- An upload counts toward the fast disk once it has all arrived, so leave room for unfinished ones.
-  It ignores idempotency keys: a retry of one that was saved gets 409, and the checksum tells why.
+- An upload with a length takes all its room as it begins, and one without as its bytes arrive. It gets
+  507 `disk_full` as soon as that room isn't there. A taken name or too large a length is refused first.
+- An upload that fails, hangs up or is silent for a minute is deleted, and then gives its room back,
+  even if it couldn't be deleted. A start does the same for those that a crash cut short.
+- An upload ignores idempotency keys: a retry of one that was saved gets 409, and the checksum tells why.
 - An upload can't be resumed. One with a `Content-Range` gets 400, unless that and its length show
   that it's the whole file.
 - A recall is for one experiment and at most 5,000 files, and a member has at most 100 recalls. A

@@ -72,7 +72,7 @@ pub fn leave_room_for_catalog(new_copy: Int) {
 
 // A copy that's being made. Pass its id to `begin`, write it, and then pass its id to `finish`.
 // Unless that's saved, the copy is discarded when this is dropped, however its request ends.
-pub unique type NewCopy { area: Area, pub readonly id: Text } cleanup abandon(id)
+pub unique type NewCopy { area: Area, pub readonly id: Text } cleanup abandon(area, id)
 
 pub fn NewCopy.new(area: Area) -> NewCopy { NewCopy { area, id: codec.hex(Random.bytes(16)) } }
 
@@ -109,15 +109,42 @@ pub fn finish(edit state: State, area: Area, id: Str) {
   state.loose_copies.remove(id)
 }
 
-fn abandon(id: Str) {
+// The abandoned copies that the store couldn't be told about, which are tried again.
+pub locked port Abandoned = Backlog { add, take_all }
+
+pub type Backlog { copies: List<(Area, Text)> = [] }
+
+pub fn Backlog.new() -> Backlog { Backlog {} }
+fn Backlog.add(edit self, area: Area, id: Str) { @copies.push((area, id)) }
+fn Backlog.take_all(edit self) -> List<(Area, Text)> { replace(edit @copies, []) }
+
+fn abandon(area: Area, id: Str) {
   if database.state().files_using(id) > 0 { return }
 
-  tasks.uncanceled(5s, () => database.change(rules.no_caller(), (state, tx) => {
+  tasks.uncanceled(5s, () => clear_away(area, id)) catch _ { Abandoned.add(area, id) }
+}
+
+pub fn retry_abandoned_copies() {
+  while tasks.sleep(cleanup_interval) is :woke {
+    for (area, id) in Abandoned.take_all() { abandon(area, id) }
+  }
+}
+
+// The copy is deleted before its room is given back, so that failed uploads can't overrun the disk.
+fn clear_away(area: Area, id: Str) {
+  claim before delete(_, doomed) { last discarded returned ids and ids.has(doomed) }
+
+  database.change(rules.no_caller(), (state, tx) => {
     tx.allow_when_full()
     discard_unfinished(edit state, id)
-  })) catch e {
-    logging.warn("an unfinished copy stays until the next start", [("reason", "{e}")])
+  })
+
+  // It stays listed, so `delete_discarded_copies` makes this durable, or reports that it's stuck.
+  if discarded(database.state(), area).has(id) {
+    delete(area, id) catch _ {}
   }
+
+  database.change(rules.no_caller(), (state, _) => state.upload_room.remove(id))
 }
 
 // It does nothing if the copy was saved after all.
@@ -132,12 +159,9 @@ fn discard_unfinished(edit state: State, id: Str) {
 // Call this before any copy can be begun. Those that a crash cut short are abandoned.
 pub fn prepare() {
   for area in Area.all { io.make_folders(folder_of(area)) }
-  if database.state().loose_copies.size() == 0 { return }
-
-  database.change(rules.no_caller(), (state, tx) => {
-    tx.allow_when_full()
-    for id in state.loose_copies.all().keys() { discard_unfinished(edit state, id) }
-  })
+  for (id, kind) in database.state().loose_copies.all().to_list() {
+    if kind.is_unfinished() { abandon(kind.area(), id) }
+  }
 }
 
 // One that can't be deleted stays listed, and doesn't hold up the others.

@@ -92,23 +92,44 @@ fn upload(
 
   new = NewCopy(:disk)
   database.change(caller, (state, _) => {
-    // It's checked before the body is read too, so that a doomed upload needn't be sent in full.
-    check_upload(state, key, declared_size)
+    // It's checked before the body is read too, so that a doomed upload needn't be sent.
+    check_name_is_free(state, key)
+    take_room(edit state, new.id, declared_size)
     copies.begin(edit state, :disk, new.id)
   })
 
-  fingerprint = new.write(add => out.each_chunk(request, chunk => add(chunk)))
+  var arrived = 0
+  fingerprint = new.write(add => out.each_chunk(request, chunk => {
+    arrived += chunk.size
+    if arrived > declared_size {
+      database.change(rules.no_caller(), (state, _) => take_room(edit state, new.id, arrived))
+    }
+
+    add(chunk)
+  }))
+
   file =
     database.change(caller, (state, tx) => add_file(edit state, key, new.id, fingerprint, tx.now))
   out.send(Created(view_of(name, file)).respond())
 }
 
-fn check_upload(state: State, key: FileKey, size: Int) {
+fn check_name_is_free(state: State, key: FileKey) {
   if state.files.has(key) {
     fail error.conflict("the experiment already has a file of that name", code: "exists")
   }
+}
 
-  if size > state.limits.disk_bytes - state.disk_used {
+// Gives an upload this much room in all. Call it in a change, which undoes it if it fails.
+fn take_room(edit state: State, id: Str, size: Int) {
+  state.upload_room.put(
+    id,
+    Bytes.of(size) else panic("an upload is no larger than the largest file"),
+  )
+  check_disk_has_room(state)
+}
+
+fn check_disk_has_room(state: State) {
+  if state.disk_uploading() > state.limits.disk_bytes - state.disk_used {
     fail error.new(507, "the fast disk is full", code: "disk_full")
   }
 }
@@ -121,11 +142,13 @@ pub fn add_file(
   now: Moment,
 ) -> ModelFile {
   size = Bytes.of(fingerprint.size) else panic("an upload is no larger than the largest file")
-  check_upload(state, key, size)
+  check_name_is_free(state, key)
   file = ModelFile { size, sha256: fingerprint.sha256, last_used: now, location: :disk(id) }
   state.files.insert(key, file)
   copies.finish(edit state, :disk, id)
+  state.upload_room.remove(id)
   state.disk_used += size
+  check_disk_has_room(state)
   file
 }
 

@@ -49,11 +49,12 @@ pub fn wait_view(state: State, spot: Spot) -> WaitView {
 }
 
 data Space { used: Int, limit: Int }
+data DiskSpace { used: Int, uploading: Int, limit: Int }
 data DriveView { drive: Int, tape: Int?, head: Int?, is_reading: Bool }
 data WaitingTape { tape: Int, files: Int, line: PlaceView }
 
 data StatusView is Json {
-  disk: Space,
+  disk: DiskSpace,
   staging: Space,
   is_waiting_for_staging: Bool,
   tapes: Int,
@@ -64,7 +65,11 @@ data StatusView is Json {
 
 fn status(_: SignedIn<Text>, request: Request) -> StatusView {
   database.read(request, state => StatusView {
-    disk: Space { used: state.disk_used, limit: state.limits.disk_bytes },
+    disk: DiskSpace {
+      used: state.disk_used,
+      uploading: state.disk_uploading(),
+      limit: state.limits.disk_bytes,
+    },
     staging: Space { used: state.staging_used, limit: state.limits.staging_bytes },
     is_waiting_for_staging: not state.reading.entries.is_empty()
       and schedule.next_read(state) is none,

@@ -13,7 +13,7 @@ import server/members
 import server/saved_state
 import ./accounts
 import ./drive_routes { Steps }
-import ./copies { Folders }
+import ./copies { Abandoned, Folders }
 import ./file_routes
 import ./limits
 import ./line_views
@@ -23,8 +23,8 @@ import ./startup
 import ./state { database, operator_role }
 import ./tapes { Shelf }
 
-// Only the job that deletes discarded copies deletes any.
-claim never uses copies.delete except [copies.delete_discarded_copies]
+// Only these delete a copy, and each claims that it has just found it to be discarded.
+claim never uses copies.delete except [copies.delete_discarded_copies, copies.clear_away]
 
 // A tape is read into staging only by a step, and a step is taken only with the one permit.
 claim never uses drive_routes.read_into_staging except [drive_routes.take_step]
@@ -45,6 +45,7 @@ fn add_routes(edit router: http.Router<Text>) {
     fail e.error()
   })
 
+  router.background(() => copies.retry_abandoned_copies())
   router.health("/healthz", () => true)
 }
 
@@ -66,6 +67,7 @@ fn main() {
   with saved_state.Store = database.open(),
       settings.Given<Folders> = settings.give(folders),
       settings.Given<Shelf> = settings.give(shelf),
+      Abandoned = copies.Backlog(),
       Steps = semaphore.Semaphore(1) {
     startup.adopt(chosen_limits)
     startup.drop_attached_copies()

@@ -159,6 +159,9 @@ pub type State {
   pub files: store.Table<FileKey, ModelFile, store.InMemory, FileIndexes> = store.Table(),
   pub loose_copies: store.Table<Text, LooseCopy> = store.Table(),
   pub disk_used: Int = 0,
+  // The room that each upload under way has taken, by its copy's id. No upload outlasts the
+  // process, so this isn't saved, and taking more room needn't wait for a sync.
+  pub upload_room: store.Table<Text, Bytes, store.Unsaved> = store.Table(),
   pub staging_used: Int = 0,
   pub tapes: store.Table<Int, Tape> = store.Table(),
   pub recalls: store.Table<Text, Recall, store.InMemory, RecallIndexes> = store.Table(),
@@ -169,6 +172,8 @@ pub type State {
   pub reading: Line = Line(),
   pub tape_changes: Int = 0,
 }
+
+pub fn State.disk_uploading(self) -> Int { @upload_room.all().values().sum() }
 
 pub fn State.has_staging_room(self, size: Bytes) -> Bool {
   @staging_used <= @limits.staging_bytes - size
@@ -223,6 +228,7 @@ pub State is saved_state.Stored {
       files,
       loose_copies,
       disk_used,
+      upload_room,
       staging_used,
       tapes: shelved,
       recalls,
@@ -308,6 +314,13 @@ pub State is saved_state.Stored {
       disk_used <= limits.disk_bytes or disk_used <= before.disk_used,
     )
     proved require disk_has_room
+
+    room_change = upload_room.total_change(before.upload_room, room => room)
+    uploads_have_room = tx.keeps_rule(
+      "saved files and uploads under way fit on the fast disk together",
+      disk_change + room_change <= 0 or after.disk_uploading() <= limits.disk_bytes - disk_used,
+    )
+    proved require uploads_have_room
 
     staging_change = files.total_change(before.files, file => file.bytes_staged())
     staging_adds_up = tx.keeps_rule(

@@ -98,6 +98,10 @@ test "space is counted, and never overfilled" {
     _ = file_routes.add_file(edit state, ("new", "2"), "spare", fingerprint, Moment.epoch())
     state.limits.disk_bytes = 3
   }).contains("fits on the fast disk")
+
+  room = Limits {}.disk_bytes - 2
+  expect refusal_of(state => state.upload_room.put("spare", room)) == ""
+  expect refusal_of(state => state.upload_room.put("spare", room + 1)).contains("under way")
 }
 
 test "a file keeps its spot on tape, which counts toward that tape's space" {

@@ -1,5 +1,8 @@
 // How uploads that are under way share the fast disk.
-import server/scenarios { TestClient, close, kill, main_host, start, wait, write }
+import tasks
+import server/scenarios {
+  TestClient, becomes_true, close, kill, main_host, set_disk_fault, start, wait, write,
+}
 import ./scenes { file_path, put_file, request_head, sign_up, with_server }
 
 with scenarios
@@ -145,5 +148,67 @@ test "however uploads come and go, the folder holds no more than the room that t
       expect bytes_in_folder() <= disk_bytes
       expect used_and_uploading(ann) == (model.saved, model.uploading())
     }
+  })
+}
+
+test "the other refusals come first, and an upload that loses its name gives its room back" {
+  with_server(["DISK_BYTES=10"], () => {
+    ann = sign_up("ann")
+    expect begin(ann, "a", 6) is none and put_file(ann, "storm", "a", "wind").status() == 201
+    expect put_file(ann, "storm", "b", "x").text_at("error") == "disk_full"
+    expect put_file(ann, "storm", "a", "x").status() == 409
+    expect put_file(ann, "storm", "b", "x".repeat(11)).status() == 413
+    expect send("a", "north ") == 409 and used_and_uploading(ann) == (4, 0)
+  })
+}
+
+test "of uploads that race for room, as many are saved as fit" {
+  set_time_limit(5m)
+  with_server(["DISK_BYTES=10"], () => {
+    ann = sign_up("ann")
+    set_disk_fault(:slow(2ms))
+    statuses = simulate(only: [], () => tasks.map_index(4, i => {
+      status = put_file(ann.with_slow_body(10ms), "storm", "f{i}", "12345").status()
+      expect bytes_in_folder() <= 10
+      status
+    }))
+
+    expect statuses.sorted() == [201, 201, 507, 507] and used_and_uploading(ann) == (10, 0)
+  })
+}
+
+test "if the catalog's disk fails, one upload keeps its room and one that hangs up is cleared away" {
+  with_server(() => {
+    ann = sign_up("ann")
+    for name in ["a", "b"] {
+      expect begin(ann, name, 6) is none and send(name, "nor") is none
+    }
+
+    set_disk_fault(:error)
+    close("b")
+    wait(10s)
+    set_disk_fault(:ok)
+
+    expect becomes_true(1m, () => used_and_uploading(ann) == (0, 6) and bytes_in_folder() == 3)
+    expect send("a", "th ") == 201
+  })
+}
+
+test "whatever fails, an upload that has ended keeps no room" {
+  set_time_limit(5m)
+  is_chunked = each(false, true)
+  with_server(["IDLE_AFTER=1000h"], () => {
+    ann = sign_up("ann")
+    simulate(() => if is_chunked {
+      head = request_head(ann, "PUT", file_path("storm", "a"))
+      _ = send("a", "{head}transfer-encoding: chunked\r\n\r\n{chunk(4)}")
+      close("a")
+    } else {
+      _ = put_file(ann, "storm", "a", "wind")
+    })
+
+    wait(5s)
+    (used, uploading) = used_and_uploading(ann)
+    expect uploading == 0 and bytes_in_folder() == used
   })
 }
