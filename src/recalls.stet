@@ -82,14 +82,50 @@ pub fn serve_waiters(edit state: State, file: FileKey, now: Moment) {
 // Sends those who held a file back to wait for it, once it has lost its staged copy. A hold whose
 // time is up ends here, in case `expire` hasn't come to it yet. The caller has to line its tape up.
 pub fn wait_again(edit state: State, file: FileKey, now: Moment) {
-  for key in state.wants.all_with_key(it => it.holding, file).keys() {
+  claim if succeeds { stays_valid(old state, state) }
+  claim if succeeds {
+    every key: WantKey {
+      is_after_loss((old state).wants.row(key), state.wants.row(key), file, now)
+    }
+  }
+
+  keys = state.wants.all_with_key(it => it.holding, file).keys()
+  for done, key in keys {
+    invariant stays_valid(old state, state)
+    invariant every other: WantKey {
+      if keys[..done].has(other) {
+        is_after_loss((old state).wants.row(other), state.wants.row(other), file, now)
+      } else {
+        state.wants.row(other) == (old state).wants.row(other)
+      }
+    }
+
     want = state.wants.get(key) else panic("an indexed want is there")
+    if want.progress is not :ready or state.files.get(want.file)?.is_ready() != false {
+      panic("only a hold on a file that's gone back to tape waits again")
+    }
+
     if want.held_until is some(end) and end <= now {
       _ = let_go(edit state, key, :expired)
     } else {
-      state.wants.put(key, Want { file, progress: :waiting })
+      state.wants.put(key, Want { file: want.file, progress: :waiting })
     }
   }
+}
+
+// Losing a file's copy costs nobody a hold that has time left, and touches no other want.
+pub spec fn is_after_loss(earlier: Want?, later: Want?, file: FileKey, now: Moment) -> Bool {
+  if earlier is some(was) and was.file == file and was.progress is :ready {
+    has_run_out = was.held_until is some(end) and end <= now
+    later == Want { file, progress: if has_run_out { :expired } else { :waiting } }
+  } else {
+    later == earlier
+  }
+}
+
+spec fn stays_valid(before: State, after: State) -> Bool {
+  (not before.copies_are_apart() or after.copies_are_apart())
+    and (not before.waits_only_for_tape() or after.waits_only_for_tape())
 }
 
 // Ends one recall's wait for a file, or its hold on it. It does nothing if that has already ended.
@@ -98,17 +134,33 @@ pub fn end_want(edit state: State, key: WantKey, outcome: Progress) {
 }
 
 pub fn end_wants(edit state: State, keys: [WantKey], outcome: Progress) {
+  claim if succeeds {
+    stays_valid(old state, state) and only_ends_wants(old state, state)
+  }
+
   var tapes = List<Int>()
   for key in keys {
+    invariant stays_valid(old state, state) and only_ends_wants(old state, state)
+
     if let_go(edit state, key, outcome) is some(tape) { tapes.push(tape) }
   }
 
   schedule.line_up(edit state, tapes)
 }
 
+// No want begins or is served, and no file becomes ready.
+spec fn only_ends_wants(before: State, after: State) -> Bool {
+  every key: (Text, Text) {
+    (after.wants.row(key) == before.wants.row(key) or after.wants.row(key)?.is_active() == false)
+      and (after.files.row(key)?.is_ready() != true or before.files.row(key)?.is_ready() == true)
+  }
+}
+
 // Returns the tape that the file was queued on, if any, which the caller has to line up.
 fn let_go(edit state: State, key: WantKey, outcome: Progress) -> Int? {
   require outcome is not :waiting and outcome is not :ready
+
+  claim if succeeds { stays_valid(old state, state) }
 
   want = error.found(state.wants.get(key))
   if not want.is_active() { return none }
@@ -138,6 +190,7 @@ pub fn expire(edit state: State, edit tx: Tx, key: WantKey) {
 
 // Lets go of all of a recall's files, and forgets it.
 pub fn close(edit state: State, id: Str) {
+  claim if succeeds { stays_valid(old state, state) }
   claim if succeeds {
     every key: WantKey {
       state.wants.row(key) == if key.0 == id { none } else { (old state).wants.row(key) }
@@ -147,6 +200,7 @@ pub fn close(edit state: State, id: Str) {
   keys = state.wants.all().under(id).keys()
   var tapes = List<Int>()
   for done, key in keys {
+    invariant stays_valid(old state, state)
     invariant every other: WantKey {
       state.wants.row(other)
         == if keys[..done].has(other) { none } else { (old state).wants.row(other) }

@@ -2,7 +2,7 @@
 import ./copies { Damaged }
 import ./recalls
 import ./schedule
-import ./state { FileKey, ModelFile, StagedCopy, State }
+import ./state { FileKey, ModelFile, StagedCopy, State, WantKey }
 import ./tapes { VerifiedCopy }
 
 // `not_needed` means that everyone stopped waiting for the file while it was being read.
@@ -37,6 +37,14 @@ pub fn record_read(edit state: State, key: FileKey, found: StagedCopy?, now: Mom
 // Drops a staged copy, and queues its file again for those who held it. It does nothing if that
 // copy has already gone, even if the file has a newer one.
 pub fn drop_damaged(edit state: State, key: FileKey, damage: Damaged, now: Moment) {
+  claim if (old state).files.row(key)?.staged_copy() != damage.id {
+    identical(state, old state)
+  } else if succeeds {
+    every want: WantKey {
+      recalls.is_after_loss((old state).wants.row(want), state.wants.row(want), key, now)
+    }
+  }
+
   file = state.files.get(key) else panic("files are never removed")
   :in_staging(contents, verified) = file.location else return
   if contents.id != damage.id { return }

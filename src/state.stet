@@ -190,7 +190,7 @@ fn State.tapes_in_line(self) -> Set<Int> {
 
 // A copy belongs to at most one file, and to none if it's listed as loose. Only those that are
 // listed are ever deleted.
-spec fn State.copies_are_apart(self) -> Bool {
+pub spec fn State.copies_are_apart(self) -> Bool {
   every key: FileKey {
     if @files.row(key)?.copy_id() is some(id) {
       @loose_copies.row(id) is none
@@ -200,7 +200,7 @@ spec fn State.copies_are_apart(self) -> Bool {
 }
 
 // Nobody waits for a file that's ready, so the read that makes it ready serves everyone.
-spec fn State.waits_only_for_tape(self) -> Bool {
+pub spec fn State.waits_only_for_tape(self) -> Bool {
   every key: WantKey {
     if @wants.row(key) is some(want) and want.progress is :waiting {
       @files.row(want.file)?.is_ready() == false
@@ -262,13 +262,18 @@ pub State is saved_state.Stored {
       later is none or after.files_using(id) == 0
     })
 
+    none_still_loose = files.all_changes(before.files, (_, _, later) => {
+      not loose_copies.has(later?.copy_id() else return true)
+    })
+
     tx.guard_rule("a copy isn't discarded while its file needs it", only_spare_copies)
+    tx.guard_rule("a file's copy is taken off the loose list", none_still_loose)
 
     // So a file can't be given a copy that's about to be deleted, or that already has been.
     has_own_copy = files.all_changes(before.files, (_, earlier, later) => {
       id = later?.disk_copy() else return true
       if earlier is some(was) { return was.disk_copy() == id }
-      before.loose_copies.get(id) == :uploading and not loose_copies.has(id)
+      before.loose_copies.get(id) == :uploading
     })
 
     none_revived = loose_copies.all_changes(before.loose_copies, (_, earlier, later) => {
@@ -283,8 +288,7 @@ pub State is saved_state.Stored {
 
     has_own_staged_copy = files.all_changes(before.files, (_, earlier, later) => {
       id = later?.staged_copy() else return true
-      earlier?.staged_copy() == id
-        or (before.loose_copies.get(id) == :reading and not loose_copies.has(id))
+      earlier?.staged_copy() == id or before.loose_copies.get(id) == :reading
     })
 
     staged_copy_is_its_own =
