@@ -1,26 +1,8 @@
 # Notes
 
 ## Open questions
-- **What is being "passed over"?** Here it means that a tape which began to wait later gets a drive
-  first. Counting every other tape's mount couldn't work: of ten tapes that wait for one drive, the
-  last has to see nine go first, whatever the limit is.
-- **Who may read what?** The spec has several people wanting one file, so the archive is shared.
-  Anyone who can reach the server may join, add files to any experiment and read every file.
-- **Does migration need the operators?** The spec has the service migrate and the operators advance
-  the drives. So migration runs by itself, as if on a drive of its own, and operators advance the
-  drives that read.
-- **How private is a recall?** Its owner and its list of files are hidden, but the archive is shared,
-  so every member can see which tapes wait, and which files are staged or still on disk.
-- **Do ranges have to be quick?** A file has one checksum, so a range of a disk copy is checked by
-  reading all of it, at about a second for each GiB. Quick ranges would need one for each block.
-- **Does a tape wait while it has a drive?** Here it doesn't. So one that's wanted behind its head, or
-  whose drive is taken away at a restart, goes to the back of the line, and any number of later tapes
-  can go first. Putting it further up would break the `max_tapes_before` that the others were shown.
-- **Should members have quotas?** They have none on space. One member can fill the fast disk, overrun
-  it with uploads that never finish, or stop all reading by recalling staged files again and again.
-- **Should a growing experiment be given room?** Its first files go in the smallest gap that holds
-  them, so later ones may land on another tape, though all would have fitted on a blank one.
-- **May files be deleted?** The spec doesn't ask for it, so they can't be, nor replaced.
+- **Is a staged copy damaged if the disk gives an error for it?** Here it isn't, since the error may
+  pass and a sound copy has to stay. One that keeps giving errors can't be had until its holds end.
 
 ## What must always hold
 1. My file's disk copy is dropped only after its tape copy has been read back and found the same.
@@ -34,11 +16,18 @@
 7. Only I and the operators can see or end my recall, and only operators advance the drives.
 
 ## Other rules
+- The archive is shared. Anyone who can reach the server may join, add files to any experiment and
+  read every file. Files can't be deleted or replaced.
+- A recall's owner and its list of files are hidden, but every member can see which tapes wait, and
+  which files are staged or still on disk.
+- Members have no quotas on space. One can fill the fast disk, keep its room with slow uploads for up
+  to six hours each, or stop all reading by recalling staged files again and again.
 - A name is 1 to 255 visible ASCII characters with no slash, and isn't `.` or `..`. Case matters.
 - An upload with a length takes all its room as it begins, and one without as its bytes arrive. It gets
   507 `disk_full` as soon as that room isn't there. A taken name or too large a length is refused first.
 - An upload that fails, hangs up or is silent for a minute is deleted, and then gives its room back,
-  even if it couldn't be deleted. A start does the same for those that a crash cut short.
+  even if it couldn't be deleted. That waits while the catalog can't be saved. A start does the same
+  for those that a crash cut short.
 - An upload ignores idempotency keys: a retry of one that was saved gets 409, and the checksum tells why.
 - An upload can't be resumed. One with a `Content-Range` gets 400, unless that and its length show
   that it's the whole file.
@@ -50,20 +39,27 @@
   wanted file, and their holds start afresh. A hold that had ended or run out stays ended.
 - Files that were staged in DATA/blobs, by an earlier release, are queued again like that at the start.
 - Only a download finds damage: a wrong size or checksum, or no copy at all. A client that hangs up,
-  a 304 and an error from the disk drop nothing.
+  or one that gets a 304, drops nothing.
 - A download answers ranges and conditions in the same way from disk and from staging. Its etag is the
   file's checksum.
+- A file has one checksum, so a range is checked by reading the whole copy, at about a second a GiB.
 - Downloading doesn't release a file, since only the client knows that it all arrived.
 - A file on the fast disk is ready at once, takes no staging space, and isn't migrated while held.
 - A staged copy is freed when its last hold ends, and a disk copy when it's migrated. Each is deleted
   a moment later. One that can't be deleted is logged once, and tried again every second.
 - Each recall's hold runs from when the file became ready for it. New recalls can thus keep a file
   staged for as long as they come, and operators can delete them if that holds up others.
+- A tape is passed over when one that began to wait later gets a drive first.
+- A tape isn't waiting while it has a drive. So one that's wanted behind its head, or whose drive is
+  taken away at a restart, goes to the back of the line, and any number of later tapes can go first.
 - Mounted tapes take turns to read. One whose next file doesn't fit in staging is passed over up to
   `MAX_PASSES` times for that file, and then all reading waits until it fits.
 - A tape keeps the `MAX_PASSES` that it joined the line with, and its capacity from when it was new.
 - When an experiment's first file goes idle, all its files on disk get their places on tape. Later
   uploads join them if there's still room. Blank tapes never run out.
+- An experiment's first files go in the smallest gap that holds them, so later ones may land on
+  another tape, though all would have fitted on a blank one.
+- Migration runs by itself, as if on a drive of its own. Operators advance only the drives that read.
 - A file that can't be migrated stays on disk, and is tried again after five minutes, or at the next
   start. No other file waits for it.
 - While the catalog's disk is full, holds can still be ended and idle files are still migrated.

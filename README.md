@@ -29,13 +29,16 @@ In another shell:
 | Setting | Default | |
 |-|-|-|
 | `HOST`, `PORT` | 127.0.0.1, 8080 | Where it listens |
-| `DATA`, `DISK`, `TAPES` | data, disk, tapes | The folders for the catalog and staging, the fast disk, and the tapes. Back up all three |
+| `DATA`, `DISK`, `TAPES` | data, disk, tapes | The folders for the catalog and staging, the fast disk, and the tapes |
 | `OPERATOR_NAME`, `OPERATOR_PASSWORD` | | Adds an operator. Restart with another name to add more |
 | `DISK_BYTES`, `TAPE_BYTES`, `STAGING_BYTES` | 64GiB, 16GiB, 4GiB | The fast disk, each new tape, and staging. A file has to fit in all three |
 | `DRIVES` | 2 | How many tapes can be read at once |
 | `MAX_PASSES` | 3 | How often a waiting tape may be passed over |
 | `IDLE_AFTER` | 7d | How long after its last upload, download or recall a file is migrated |
 | `HOLD_FOR` | 6h | How long a ready file is kept for a recall that doesn't release it |
+
+Back up the three folders together, and restore them together. A catalog from another time names
+disk copies that are no longer there, and a lost disk copy gets 503 until it's restored by hand.
 
 ## Routes
 
@@ -46,15 +49,15 @@ All but the first row need a bearer token. Lists take `?limit=` and `?from=`, an
 |-|-|
 | `POST /join`, `POST /login`, `GET /healthz` | The first two take `name` and `password`, and return `token` |
 | `POST /logout`, `DELETE /me` | |
-| `PUT /experiments/:experiment/files/:name` | Uploads the body, which has to be the whole file. 409 if the name is taken, 413 if it's too large, 507 if the disk is full |
+| `PUT /experiments/:experiment/files/:name` | Uploads the body, which has to be the whole file. 409 if the name is taken, 413 if it's too large, 507 if saved files and other uploads leave it no room on the disk |
 | `GET /experiments`, `…/:experiment/files`, `…/files/:name` | Each file's size, checksum and `location`: `disk`, `tape` or `staged` |
-| `GET /experiments/:experiment/files/:name/content` | Downloads it. 409 if it's only on tape, 503 if its copy is damaged |
+| `GET /experiments/:experiment/files/:name/content` | Downloads it, or a range of it. 409 if it's only on tape, 503 if its copy is damaged. A damaged staged copy is dropped, and its recalls wait for another read |
 | `POST /recalls` | `{"experiment": "storm", "files": ["a"]}`. Leave out `files` for all of them |
 | `GET /recalls`, `GET /recalls/:id` | Your recalls. Operators see everyone's |
 | `GET /recalls/:id/files` | Each file's `status`: `waiting`, `ready`, `released`, `expired` or `unreadable` |
 | `DELETE /recalls/:id/files/:name` | Releases one file, once you've downloaded it or no longer want it |
 | `DELETE /recalls/:id` | Releases them all, and forgets the recall |
-| `GET /status` | The drives, the line of tapes, and the space in use |
+| `GET /status` | The drives, the line of tapes, and the space in use. `disk.used` is saved files, and `disk.uploading` is the room that uploads under way have taken |
 | `POST /drives/advance` | For operators. Takes up to `{"steps": 1000}`, each one mount or one read, and says what happened |
 
 A waiting file has a `wait`, with its tape and position and the `files_before` it there. If the tape
@@ -77,12 +80,13 @@ where its proof stops.
 
 | Promise | Proved | Not proved |
 |-|-|-|
-| The only copy is kept | A file gives up its disk copy only for a verified tape copy with its size and checksum. No copy that a file has is ever marked for deletion, and only marked ones are deleted | That verifying reads the right bytes is only tested. That an upload's id is new is checked on every upload |
-| A download is what was uploaded | No file is removed or replaced, it keeps the disk copy that was uploaded for it, and it's staged only with the upload's checksum | The bytes are checked on every download. That check is only tested, and so is refusing an upload that's only part of a file |
-| A file is read once | A file that's ready stays ready while any recall wants it. Nobody is left waiting for a file that's ready, and the read that stages it makes it ready for them all. A step reads only a file that it has just found waiting on tape, and only while it holds a permit | That there's one permit is only tested, by races of several operators. A read that fails or is cut short is done again |
-| Space isn't overfilled | The sizes of the staged files never add up to more than the staging space, and no upload is saved that takes the fast disk over its limit. A tape's count of used space is the size of its files | These are the catalog's counts, which leave out unfinished uploads and reads, and freed copies. Deleting those is only tested. That a tape's count is within its capacity is checked on every change to it |
+| The only copy is kept | A file gives up its disk copy only for a verified tape copy with its size and checksum. No disk copy or staged copy that a file has is ever marked for deletion, and only marked ones are deleted | That verifying reads the right bytes is only tested. That a copy's id is new is checked whenever one is begun |
+| A download is what was uploaded | No file is removed or replaced, it keeps the disk copy that was uploaded for it, and it's staged only in a copy that was begun for a read, and recorded with the upload's checksum | The bytes are checked on every download, even of a range. That check is only tested, and so are cutting out the range and refusing an upload that's only part of a file |
+| A file is read once | A file that's ready stays ready while any recall wants it, unless a read of its own staged copy has reported damage, or an earlier release staged it. Nobody is left waiting for a file that's ready, and the read that stages it makes it ready for them all. A step reads only a file that it has just found waiting on tape, and only while it holds a permit | That there's one permit is only tested, by races of several operators. A read that fails or is cut short is done again |
+| Damage costs nobody their recall | Dropping a damaged copy sends each hold with time left back to wait, expires the others, and changes no other recall. A report about any other copy changes nothing. A hold that has ended never begins again | That damage is reported when there is some, and only then, is only tested. Checked on every change: nobody is left holding the file, and its tape is in line |
+| Space isn't overfilled | The sizes of the staged files never add up to more than the staging space, and no change takes saved files and the room of uploads under way, together, over the fast disk's limit. A tape's count of used space is the size of its files | These are counts, and not the bytes in the folders. That an upload writes only into room that it has taken, and gives it back if it fails, is only tested, against a model. The counts leave out an unfinished read and freed copies, and deleting those is only tested. That a tape's count is within its capacity is checked on every change to it |
 | No tape is passed over too often | A tape gets a drive only from the line, with a pass counted against each one ahead of it, and never past one that's at its limit. A tape with files to read keeps its place and its count, and newcomers go behind it (src/fairness.stet) | Checked on every change: a tape with files to read is in line, keeps its drive to the end of its sweep unless a restart takes that away, and is read only in a drive. Counting a tape's files to read, and the turns of mounted tapes, are only tested. No passes are counted while a tape is being read, even for a file behind its head |
-| Recalls are private | A recall is made in its caller's name. Only its owner or an operator deletes it, or ends a hold before its time is up. Only an operator mounts a tape or stages a file | Signing in is the library's job |
+| Recalls are private | A recall is made in its caller's name. Only its owner or an operator deletes it, or ends a hold before its time is up, though anyone's download of a damaged copy sends it back to wait. Only an operator mounts a tape or stages a file | Signing in is the library's job |
 
 Proved of single functions:
 - A member's list of recalls has only their own. Showing, listing, deleting or releasing someone
@@ -97,4 +101,6 @@ Proved of single functions:
 
 Only tested: the order of mounts and reads, against a model; that everyone who waits is served in
 the end; crashes, power cuts and disk errors during upload, download, migration and recall; making
-room on a full disk; and the largest sizes (test/run.stet, and slow/largest.py by hand).
+room on a full disk; that staged and disk copies answer alike; that a failed migration holds up no
+other; starting on an earlier release's staged copies; and the largest sizes (the scripts in test/,
+and slow/largest.py by hand).

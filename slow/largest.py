@@ -84,6 +84,8 @@ for gib in (4, 16):
         with timed("download it"):
             reply = api.send("GET", path + "/content")
             assert hashlib.file_digest(reply, "sha256").hexdigest() == stored["sha256"]
+        with timed("download its last bytes"):
+            assert api.send("GET", path + "/content", range="bytes=-10").read() == block[-10:]
 
 with server(TAPE_BYTES="2") as api:
     with timed("upload and migrate 4,000 files to 2,000 tapes"):
