@@ -38,8 +38,8 @@
 - A staged copy that's found like that is dropped. Those who held it wait again, as for any newly
   wanted file, and their holds start afresh. A hold that had ended or run out stays ended.
 - Files that were staged in DATA/blobs, by an earlier release, are queued again like that at the start.
-- Only a download finds damage: a wrong size or checksum, or no copy at all. A client that hangs up,
-  or one that gets a 304, drops nothing.
+- Only a download finds that a staged copy is missing, or has the wrong size or checksum. A client that
+  hangs up, or one that gets a 304, drops nothing.
 - A download answers ranges and conditions in the same way from disk and from staging. Its etag is the
   file's checksum.
 - A file has one checksum, so a range is checked by reading the whole copy, at about a second a GiB.

@@ -60,10 +60,14 @@ pub fn read<E>(area: Area, id: Str, expected: Fingerprint, add: fn([u8]) fails E
   if codec.hex(hash.digest()) != expected.sha256 { fail Damaged { id } }
 }
 
-// Staging shares a disk with the catalog, which needs room to be written out again.
-pub fn leave_room_for_catalog(new_copy: Int) {
+// Call this before a staged copy is begun. Their folder may have gone along with the last one. It
+// shares a disk with the catalog, which needs room to be written out again.
+pub fn prepare_staging(new_copy: Int) {
+  folder = folder_of(:staging)
+  if not io.exists(folder) { io.make_folders(folder) }
+
   // If the disk doesn't say how full it is, the write will.
-  :ok(space) = FileInfo.disk_space(folder_of(:staging)) else return
+  :ok(space) = FileInfo.disk_space(folder) else return
   catalog = io.list(settings.Given<Folders>.get().data).sum(entry => entry.stat.size)
   if space.total > 0 and space.available - new_copy < catalog {
     fail error.new(507, "the disk that holds the staged copies is full", code: "full")
@@ -158,7 +162,7 @@ fn discard_unfinished(edit state: State, id: Str) {
 
 // Call this before any copy can be begun. Those that a crash cut short are abandoned.
 pub fn prepare() {
-  for area in Area.all { io.make_folders(folder_of(area)) }
+  io.make_folders(folder_of(:disk))
   for (id, kind) in database.state().loose_copies.all().to_list() {
     if kind.is_unfinished() { abandon(kind.area(), id) }
   }
@@ -175,7 +179,6 @@ pub fn delete_discarded_copies(area: Area) {
       delete(area, id) catch e {
         if tasks.is_canceled() { return }
         if reported.add(id) { logging.warn("couldn't delete a copy", [("reason", "{e}")]) }
-
         continue
       }
 

@@ -1,8 +1,8 @@
 // What happens when a download finds that a staged copy has gone bad.
 import tasks
 import server/scenarios {
-  TestClient, checkpoint, close, power_loss, remove_file, set_disk_fault, start, wait, write,
-  write_bytes_until, write_file,
+  TestClient, checkpoint, close, main_host, power_loss, remove_file, set_disk_fault, start, wait,
+  write, write_bytes_until, write_file,
 }
 import ./scenes {
   advance_drives, fill_disk, request_head, get_file, migrate_and_stage, operator, put_file, recall,
@@ -152,6 +152,19 @@ test "a copy that's cut short during a download is dropped" {
     do_harm(:emptied, staged_paths()[0], contents)
     expect write_bytes_until("download", [], 5s, _ => false).is_closed()
     expect statuses(ann, path) == ["waiting"]
+  })
+}
+
+test "a file is staged again if the whole staging folder has gone" {
+  with_server(() => {
+    (ann, _) = with_staged("north wind")
+    [path] = staged_paths() else panic("there's one copy")
+    remove_file(path)
+    main_host()
+      .edit_disk(disk => disk.folders.retain((folder, _) => not folder.ends_with("/staging")))
+    expect get_file(ann, "storm", "a").status() == 503
+    _ = advance_drives(operator())
+    expect get_file(ann, "storm", "a").body == "north wind"
   })
 }
 

@@ -120,7 +120,7 @@ fn read_into_staging(operator: Staff<Text>, key: FileKey, file: ModelFile, spot:
     fail BadCopy { reason: "{e}" }
   }
 
-  copies.leave_room_for_catalog(file.size)
+  copies.prepare_staging(file.size)
   new = NewCopy(:staging)
   database.change(operator, (state, _) => copies.begin(edit state, :staging, new.id))
   written = new.write(add => {
