@@ -1,8 +1,7 @@
 # Notes
 
 ## Open questions
-- **Is a staged copy damaged if the disk gives an error for it?** Here it isn't, since the error may
-  pass and a sound copy has to stay. One that keeps giving errors can't be had until its holds end.
+None.
 
 ## What must always hold
 1. My file's disk copy is dropped only after its tape copy has been read back and found the same.
@@ -13,15 +12,27 @@
    together, past the fast disk's limit.
 5. The tape that I wait for is never passed over more than the allowed number of times.
 6. An experiment stays together on one tape where it fits.
-7. Only I and the operators can see or end my recall, and only operators advance the drives.
+7. Only I and the operators can see or end my recall, and only operators advance the drives or change
+   a share.
+8. No file is let in that takes me past my share, unless my use was 0, and my next file is never left
+   deferred when it could be let in.
 
 ## Other rules
 - The archive is shared. Anyone who can reach the server may join, add files to any experiment and
   read every file. Files can't be deleted or replaced.
 - A recall's owner and its list of files are hidden, but every member can see which tapes wait, and
   which files are staged or still on disk.
-- Members have no quotas on space. One can fill the fast disk, keep its room with slow uploads for up
-  to six hours each, or stop all reading by recalling staged files again and again.
+- Members have no quotas on the fast disk. One can fill it, or keep its room with slow uploads for up
+  to six hours each.
+- A share limits only what's read for a member. A file that's already staged is ready even past it, so
+  one member can still stop all reading by recalling others' staged files again and again.
+- A member's use is the size of the files that are waiting, or ready in staging, in their recalls, each
+  counted once. Lowering a share takes nothing back.
+- Deferred files are let in strictly in order: oldest recall first, and then by tape and position. One
+  that several of a member's recalls want has its place in the oldest that still does.
+- A deferred file causes no read, keeps no tape in line or in a drive, and never expires. A read for
+  someone else makes it ready or `unreadable`, unless all who waited have gone before that read ends.
+- A tape keeps its place in line, or its drive, if one of its files is let in as its last is let go.
 - A name is 1 to 255 visible ASCII characters with no slash, and isn't `.` or `..`. Case matters.
 - An upload with a length takes all its room as it begins, and one without as its bytes arrive. It gets
   507 `disk_full` as soon as that room isn't there. A taken name or too large a length is refused first.
@@ -36,7 +47,10 @@
 - A download of a damaged or missing copy gets 503, or breaks off if it had already begun. A disk copy
   then stays, unmigrated, until it's restored by hand, even if a good copy is on tape.
 - A staged copy that's found like that is dropped. Those who held it wait again, as for any newly
-  wanted file, and their holds start afresh. A hold that had ended or run out stays ended.
+  wanted file, but are never deferred. Their holds start afresh, and one that had ended or run out
+  stays ended.
+- A read error isn't damage, since it may pass and a sound copy has to stay. A staged copy that keeps
+  giving errors can't be had until its holds end.
 - Files that were staged in DATA/blobs, by an earlier release, are queued again like that at the start.
 - Only a download finds that a staged copy is missing, or has the wrong size or checksum. A client that
   hangs up, or one that gets a 304, drops nothing.
@@ -70,4 +84,4 @@
 - An advance that fails partway keeps the steps that it took. It ignores idempotency keys.
 - The server won't start if staging is too small for what's staged or for a stored file, or if a new
   tape is too small for a file that has no place yet.
-- A member who leaves loses their recalls. Their files stay.
+- A member who leaves loses their recalls and their own share. Their files stay.
