@@ -19,6 +19,7 @@ import ./limits
 import ./line_views
 import ./migration
 import ./recall_routes
+import ./share_routes
 import ./startup
 import ./state { database, operator_role }
 import ./tapes { Shelf }
@@ -34,6 +35,7 @@ fn add_routes(edit router: http.Router<Text>) {
   accounts.add_routes(edit router)
   file_routes.add_routes(edit router, database.state().limits)
   recall_routes.add_routes(edit router)
+  share_routes.add_routes(edit router)
   drive_routes.add_routes(edit router)
   line_views.add_routes(edit router)
   router.background(() => migration.run())

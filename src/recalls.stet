@@ -2,6 +2,7 @@
 import error
 import server/saved_state { Tx }
 import ./schedule
+import ./shares
 import ./state { FileKey, ModelFile, Progress, Recall, State, Want, WantKey }
 
 // A recall begins and ends in one change, which other writers wait for.
@@ -25,32 +26,32 @@ pub fn open(edit state: State, id: Str, recall: Recall, names: [Text]) {
   state.recalls.insert(id, recall)
   var tapes = List<Int>()
   for name in names {
-    if add_want(edit state, (id, name), (recall.experiment, name), recall.created) is some(tape) {
-      tapes.push(tape)
-    }
+    if add_want(edit state, (id, name), recall) is some(tape) { tapes.push(tape) }
   }
 
   schedule.line_up(edit state, tapes)
 }
 
 // Returns the tape that the file has to be read from, if any.
-fn add_want(edit state: State, key: WantKey, file_key: FileKey, now: Moment) -> Int? {
+fn add_want(edit state: State, key: WantKey, recall: Recall) -> Int? {
   if state.wants.has(key) { return none }  // It was named twice.
 
+  file_key: FileKey = (recall.experiment, key.1)
+  now = recall.created
   file = state.files.get(file_key) else panic("the caller has found it")
   state.files.put(file_key, ModelFile { ..file, wanted_by: file.wanted_by + 1, last_used: now })
-  want = if file.is_ready() {
-    ready_want(state, file_key, now)
-  } else {
-    Want { file: file_key, progress: :waiting }
-  }
-
-  state.wants.insert(key, want)
+  member: Text? = if file.is_on_disk() { none } else { recall.owner }
+  want = Want { file: file_key, progress: :waiting, member }
+  shares.put_want(
+    edit state,
+    key,
+    if file.is_ready() { made_ready(state, want, now) } else { want },
+  )
   if file.location is :tape(verified) { verified.spot.tape } else { none }
 }
 
-fn ready_want(state: State, file: FileKey, now: Moment) -> Want {
-  Want { file, progress: :ready, held_until: now + state.limits.hold_for }
+fn made_ready(state: State, want: Want, now: Moment) -> Want {
+  Want { ..want, progress: :ready, held_until: now + state.limits.hold_for }
 }
 
 pub fn waiters(state: State, file: FileKey) -> List<WantKey> {
@@ -75,7 +76,7 @@ pub fn serve_waiters(edit state: State, file: FileKey, now: Moment) {
 
     want = state.wants.get(key) else panic("an indexed want is there")
     if want.progress is not :waiting { panic("only a want that's waiting becomes ready") }
-    state.wants.put(key, ready_want(state, want.file, now))
+    shares.put_want(edit state, key, made_ready(state, want, now))
   }
 }
 
@@ -108,7 +109,7 @@ pub fn wait_again(edit state: State, file: FileKey, now: Moment) {
     if want.held_until is some(end) and end <= now {
       _ = let_go(edit state, key, :expired)
     } else {
-      state.wants.put(key, Want { file: want.file, progress: :waiting })
+      shares.put_want(edit state, key, Want { ..want, progress: :waiting, held_until: none })
     }
   }
 }
@@ -117,7 +118,12 @@ pub fn wait_again(edit state: State, file: FileKey, now: Moment) {
 pub spec fn is_after_loss(earlier: Want?, later: Want?, file: FileKey, now: Moment) -> Bool {
   if earlier is some(was) and was.file == file and was.progress is :ready {
     has_run_out = was.held_until is some(end) and end <= now
-    later == Want { file, progress: if has_run_out { :expired } else { :waiting } }
+    later
+      == if has_run_out {
+        Want { file, progress: :expired }
+      } else {
+        Want { file, progress: :waiting, member: was.member }
+      }
   } else {
     later == earlier
   }
@@ -164,7 +170,7 @@ fn let_go(edit state: State, key: WantKey, outcome: Progress) -> Int? {
 
   want = error.found(state.wants.get(key))
   if not want.is_active() { return none }
-  state.wants.put(key, Want { file: want.file, progress: outcome })
+  shares.put_want(edit state, key, Want { file: want.file, progress: outcome, member: none })
 
   var file = state.files.get(want.file) else panic("files are never removed")
   queued_on: Int? = if file.location is :tape(verified) { verified.spot.tape } else { none }

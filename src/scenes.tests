@@ -102,3 +102,6 @@ pub fn migrate_and_stage(client: TestClient, experiment: Str) -> Text {
   _ = advance_drives(operator())
   path
 }
+
+// The first item in the client's list of shares, which for a member is their own.
+pub fn share_of(client: TestClient) -> Text { client.get("/shares").json_at("items.0") }

@@ -6,6 +6,7 @@ import ./copies { Damaged }
 import ./fairness
 import ./limits { Bytes, Limits }
 import ./line { Line }
+import ./share_rules
 import ./tapes { Fingerprint, Spot, VerifiedCopy }
 
 // The name of an experiment or a file. It's only ever a key, and never part of a path on disk.
@@ -127,15 +128,24 @@ pub RecallIndexes is store.Indexes<Text, Recall> {
 pub type Progress = waiting | ready | released | expired | unreadable
 
 // One file of a recall. Its key is the recall's id and the file's name.
-pub data Want { file: FileKey, progress: Progress, held_until: Moment? = none }
+pub data Want {
+  file: FileKey,
+  progress: Progress,
+  held_until: Moment? = none,
+  member: Text? = none,  // The recall's owner, for as long as this needs staging space.
+}
+
 pub type WantKey = (Text, Text)
 
 pub fn Want.is_active(self) -> Bool { @progress is :waiting | :ready }
+
+pub fn Want.demand(self) -> DemandKey? { (try @member, @file.0, @file.1) }
 
 pub data WantIndexes {
   progress: store.Index<(Text, Text)>,
   waiting_for: store.Index<FileKey>,
   holding: store.Index<FileKey>,
+  demand: store.Index<DemandKey>,
   expires: store.Due,
 }
 
@@ -144,8 +154,20 @@ pub WantIndexes is store.Indexes<WantKey, Want> {
     @progress.add((key.0, want.progress.name))
     if want.progress is :waiting { @waiting_for.add(want.file) }
     if want.progress is :ready { @holding.add(want.file) }
+    if want.demand() is some(demand) { @demand.add(demand) }
     @expires.add(want.held_until)
   }
+}
+
+// A file that a member needs in staging, however many of their recalls want it. Its key is the
+// member, the experiment and the file's name.
+pub data Demand { size: Bytes }
+pub type DemandKey = (Text, Text, Text)
+
+pub data DemandIndexes { used: store.Index<Text> }
+
+pub DemandIndexes is store.Indexes<DemandKey, Demand> {
+  fn add_keys(edit self, key: DemandKey, demand: Demand) { @used.add_amount(key.0, demand.size) }
 }
 
 // A drive that has a tape in it. `head` is the last position that it read, or 0 at the start.
@@ -166,6 +188,7 @@ pub type State {
   pub tapes: store.Table<Int, Tape> = store.Table(),
   pub recalls: store.Table<Text, Recall, store.InMemory, RecallIndexes> = store.Table(),
   pub wants: store.Table<WantKey, Want, store.InMemory, WantIndexes> = store.Table(),
+  pub demands: store.Table<DemandKey, Demand, store.InMemory, DemandIndexes> = store.Table(),
   pub drives: List<Drive> = [],  // The rest of `limits.drives` are empty.
   pub waiting: Line = Line(),    // The tapes that are waiting for a drive.
   // The tapes that are in a drive, with files to read ahead of its head.
@@ -178,6 +201,8 @@ pub fn State.disk_uploading(self) -> Int { @upload_room.all().values().sum() }
 pub fn State.has_staging_room(self, size: Bytes) -> Bool {
   @staging_used <= @limits.staging_bytes - size
 }
+
+pub fn State.used_by(self, member: Str) -> Size { @demands.sum_by(it => it.used, member) }
 
 pub fn State.files_using(self, copy_id: Str) -> Int { @files.count_by(it => it.copy_id, copy_id) }
 
@@ -233,6 +258,7 @@ pub State is saved_state.Stored {
       tapes: shelved,
       recalls,
       wants,
+      demands: _,
       drives,
       waiting,
       reading,
@@ -468,7 +494,7 @@ pub State is saved_state.Stored {
         earlier?.held_until is some(end) and end <= tx.now and later?.progress == :expired
       waits_again = earlier is some(was)
         and was.progress is :ready
-        and later == Want { file: was.file, progress: :waiting }
+        and later == Want { ..was, progress: :waiting, held_until: none }
       has_run_out
         or waits_again
         or (before.recalls.get(id) else recalls.get(id))?.owner == tx.user_id
@@ -500,6 +526,15 @@ pub State is saved_state.Stored {
     tx.guard_rule(
       "a file is read only from a tape that's in a drive",
       fairness.reads_only_from_drives(before, after),
+    )
+
+    tx.guard_rule(
+      "a file that needs staging space counts for its recall's owner",
+      share_rules.names_owners(before, after),
+    )
+    tx.guard_rule(
+      "a member's demands are the files that their recalls need",
+      share_rules.demands_match_wants(before, after),
     )
 
     // Each of these is true of a new State, and so of every later one. They never run.

@@ -129,7 +129,7 @@ test "a held file stops being ready only if its own copy is damaged, and then fo
     state.move(staged_file, :tape(copy_of(3, 1)))
     state.loose_copies.put(id, :damaged(copies.fake_damage(if is_own_copy { id } else { "older" })))
     if progress is :waiting {
-      state.wants.put(("r", "1"), Want { file: staged_file, progress })
+      state.wants.put(("r", "1"), Want { file: staged_file, progress, member: "ann" })
     }
   })
 
@@ -149,7 +149,7 @@ test "one read serves everyone who waits" {
   found = refusal_of(state => {
     state.limits.staging_bytes = 7
     state.move(queued_file, :in_staging(contents_of(state, 4), copy_of(4, 2)))
-    state.wants.put(("r", "2"), Want { file: queued_file, progress })
+    state.wants.put(("r", "2"), Want { file: queued_file, progress, member: "ann" })
   })
 
   expect found.contains(refusal) and found.is_empty() == refusal.is_empty()
@@ -203,4 +203,19 @@ test "only an operator advances the drives" {
     state.limits.staging_bytes = 7
     _ = save_read(edit state, queued_file, 4)
   }).contains("only an operator")
+}
+
+test "a member's use can't be miscounted" {
+  expect refusal_of(state => state.demands.remove(("ann", "t1", "2"))).contains("demands")
+  expect refusal_of(state => state.demands.put(("ann", "t1", "2"), Demand { size: 3 }))
+    .contains("demands")
+  expect refusal_of(state => state.demands.put(("bo", "t1", "2"), Demand { size: 4 }))
+    .contains("demands")
+
+  member: Text? = each(none, "bo")
+  expect refusal_of(state => state.wants.put(("r", "2"), Want {
+    file: queued_file,
+    progress: :waiting,
+    member,
+  })).contains("its recall's owner")
 }
