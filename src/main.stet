@@ -72,6 +72,7 @@ fn main() {
       Abandoned = copies.Backlog(),
       Steps = semaphore.Semaphore(1) {
     startup.adopt(chosen_limits)
+    startup.count_older_wants()
     startup.drop_attached_copies()
     copies.prepare()
     members.add_admin_from_env("OPERATOR_NAME", "OPERATOR_PASSWORD", database, operator_role)

@@ -5,8 +5,11 @@ import server/rules
 import ./fairness
 import ./limits { Limits }
 import ./schedule
+import ./shares
 import ./staging
-import ./state { database, FileKey, State }
+import ./state { database, FileKey, State, Want, WantKey }
+
+const max_wants_per_change = 1000
 
 // Call this before anything else can change the state.
 pub fn adopt(limits: Limits) {
@@ -58,6 +61,33 @@ pub fn set_limits(edit state: State, limits: Limits) {
   }
 
   schedule.line_up(edit state, unloaded)
+}
+
+// A release from before shares counted nobody's use. Call this before any want can be edited.
+pub fn count_older_wants() {
+  for keys in uncounted_wants(database.state()).chunks(max_wants_per_change) {
+    database.change(rules.no_caller(), (state, tx) => {
+      tx.allow_when_full()
+      for key in keys { count_want(edit state, key) }
+    })
+  }
+}
+
+fn uncounted_wants(state: State) -> List<WantKey> {
+  var keys = List<WantKey>()
+  for row in state.wants.all() {
+    want = row.value()
+    if want.member is not none or not want.is_active() { continue }
+    if state.files.get(want.file)?.is_on_disk() == false { keys.push(row.key()) }
+  }
+
+  keys
+}
+
+fn count_want(edit state: State, key: WantKey) {
+  want = state.wants.get(key) else panic("it was just found")
+  recall = state.recalls.get(key.0) else panic("a want goes with its recall")
+  shares.put_want(edit state, key, Want { ..want, member: recall.owner })
 }
 
 // Call this before any download can begin. A range of such a copy couldn't be checked.

@@ -495,8 +495,11 @@ pub State is saved_state.Stored {
       waits_again = earlier is some(was)
         and was.progress is :ready
         and later == Want { ..was, progress: :waiting, held_until: none }
+      is_only_counted = earlier is some(uncounted)
+        and later == Want { ..uncounted, member: before.recalls.get(id)?.owner }
       has_run_out
         or waits_again
+        or is_only_counted
         or (before.recalls.get(id) else recalls.get(id))?.owner == tx.user_id
     })
 

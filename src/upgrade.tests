@@ -1,18 +1,25 @@
-// Starts the server on data that has a copy which was staged among the library's uploads.
+// Starts the server on data like that which earlier releases wrote.
 import server/attachments
 import server/http { Staff }
 import server/members
-import server/saved_state
+import server/rules
+import server/saved_state { Tx }
 import server/scenarios { count_files_containing, start, wait }
+import server/store
 import server/verbs { Verbs }
+import ./fixtures { add_file, archive, ask, save_read }
+import ./limits { Limits }
+import ./line { Line }
 import ./main
 import ./recalls
 import ./scenes {
-  advance_drives, get_file, operator, put_file, recall, sign_up, small_limits, statuses,
+  advance_drives, get_file, operator, put_file, recall, share_of, sign_up, small_limits, statuses,
   wait_for_migration,
 }
 import ./schedule
-import ./state { database, FileKey, ModelFile, operator_role }
+import ./state {
+  database, Drive, FileKey, ModelFile, operator_role, Progress, Recall, State, Want, WantKey,
+}
 
 with scenarios
 
@@ -35,7 +42,66 @@ fn stage_among_uploads(olga: Staff<Text>) {
   )
 }
 
+data UncountedWant { file: FileKey, progress: Progress, held_until: Moment? }
+
+// As much of the State from before there were shares as its recalls need.
+type BeforeShares {
+  files: store.Table<FileKey, ModelFile> = store.Table(),
+  staging_used: Int = 0,
+  recalls: store.Table<Text, Recall> = store.Table(),
+  wants: store.Table<WantKey, UncountedWant> = store.Table(),
+  drives: List<Drive> = [],
+  reading: Line = Line(),
+}
+
+BeforeShares is store.Tables
+
+BeforeShares is saved_state.Stored {
+  keeps_members = true
+
+  fn rules(_before: BeforeShares, _after: BeforeShares, edit _tx: Tx) {}
+}
+
+// A file of 1 byte is staged, one of 2 is waited for twice, one of 4 is released and one is on
+// disk.
+fn some_recalls() -> State {
+  var state = archive(Limits { hold_for: 876_000h }, [[1, 2, 4]])
+  add_file(edit state, ("t1", "4"), 8)
+  ask(edit state, "all", 1, [1, 2, 3, 4])
+  ask(edit state, "one", 1, [2])
+  recalls.end_want(edit state, ("all", "3"), :released)
+  _ = schedule.mount_next(edit state)
+  _ = save_read(edit state, ("t1", "1"), 1)
+  state
+}
+
+// Saves those recalls as Olga's.
+fn save_before_shares() {
+  older = saved_state.Database<BeforeShares>.new()
+  made = some_recalls()
+  with saved_state.Store = older.open() {
+    members.add_admin_from_env("OPERATOR_NAME", "OPERATOR_PASSWORD", older, operator_role)
+    older.change(rules.no_caller(), (state, tx) => {
+      owner = tx.members.by_name("olga")?.id else panic("she was just added")
+      for (key, file) in made.files.all().to_list() { state.files.put(key, file) }
+      for (id, it) in made.recalls.all().to_list() { state.recalls.put(id, Recall { ..it, owner }) }
+      for (key, Want { file, progress, held_until, .. }) in made.wants.all().to_list() {
+        state.wants.put(key, UncountedWant { file, progress, held_until })
+      }
+
+      state.staging_used = made.staging_used
+      state.drives = made.drives
+      state.reading = made.reading
+    })
+  }
+}
+
 fn either_build() -> u8 {
+  if Env.get("BUILD") == "before_shares" {
+    save_before_shares() catch _ { panic("the older data should be saved") }
+    return 0
+  }
+
   if Env.get("BUILD") != "old" { return main.main() }
 
   serve_old_build() catch _ { panic("the old build should start") }
@@ -77,5 +143,17 @@ test "a file that an earlier release staged is read again, unless its holds have
 
     _ = advance_drives(olga)
     expect (get_file(ann, "storm", "a").body == "north wind") == is_in_time
+  })
+}
+
+test "recalls from before there were shares count toward their owner's use" {
+  scenarios.run(either_build, settings: small_limits + ["BUILD=before_shares"], () => {
+    start(["BUILD=new"])
+    olga = operator()
+    expect statuses(olga, "/recalls/all") == ["ready", "waiting", "released", "ready"]
+    expect share_of(olga) == `{"member":"olga","used":3}`
+
+    _ = olga.delete("/recalls/all")
+    expect share_of(olga) == `{"member":"olga","used":2}`
   })
 }
