@@ -5,6 +5,7 @@ import settings
 const max_bytes = 1 << 50
 
 pub type Bytes = Int where 0 <= it <= max_bytes
+pub type Share = Int where 1 <= it <= max_bytes
 type DriveCount = Int where 1 <= it <= 1000
 type PassCount = Int where 0 <= it <= 1_000_000
 
@@ -16,6 +17,7 @@ pub data Limits {
   max_passes: PassCount = 3,
   idle_after: Duration = 168h,
   hold_for: Duration = 6h,
+  share_bytes: Share? = none,  // For each member who has no share of their own.
 }
 
 pub fn from_settings() -> Limits {
@@ -28,6 +30,7 @@ pub fn from_settings() -> Limits {
     max_passes: settings.int("MAX_PASSES", 0, 1_000_000) else usual.max_passes,
     idle_after: time_setting("IDLE_AFTER") else usual.idle_after,
     hold_for: time_setting("HOLD_FOR") else usual.hold_for,
+    share_bytes: size_setting("SHARE_BYTES").map(bytes => Share(bytes)),
   }
 }
 

@@ -4,7 +4,7 @@ import sha256
 import server/access_test { Customer }
 import server/request_search
 import server/scenarios { wait }
-import ./scenes { advance_drives, log_in, operator, put_file, recall, sign_up }
+import ./scenes { advance_drives, log_in, operator, put_file, recall, set_share, sign_up }
 
 with scenarios
 
@@ -28,15 +28,16 @@ fn set_up_member(name: Str) -> Customer {
   path = recall(member, experiment)
   _ = scenes.get_file(member, experiment, "a")
   _ = member.delete("{path}/files/b")
+  _ = set_share(olga, name, 4)
   Customer {
     people: [member],
     staff: [olga],
-    staff_only: ["/drives/*"],
+    staff_only: ["/drives/*", "/shares/:name"],
     leavers: [(spare, spare.new_request("POST", "/logout", ""))],
   }
 }
 
-test "each route keeps members' recalls apart, and the drives for operators" {
+test "each route keeps members' recalls apart, and the drives and shares for operators" {
   set_time_limit(5m)
   access_test.run(with_busy_server, set_up_member, [
     :shared("/experiments/*"),

@@ -31,12 +31,17 @@ pub fn add_routes(edit router: http.Router<Text>) {
 
   // The files that a member uploaded belong to the archive, and stay when they leave.
   database.background(edit router, operator => {
-    members.clean_up_removed(
-      operator,
-      database,
-      (state, tx, _) => recalls.close_one_of(edit state, tx.user_id),
-    )
+    members.clean_up_removed(operator, database, (state, tx, _) => clean_up(edit state, edit tx))
   })
+}
+
+// Removes some of what's kept for a member who has left, and returns false once it has all gone.
+fn clean_up(edit state: State, edit tx: Tx) -> Bool {
+  if tx.members.get(tx.user_id) is not none { panic("only a member who has left is cleaned up") }
+  if recalls.close_one_of(edit state, tx.user_id) { return true }
+
+  state.own_shares.remove(tx.user_id)
+  false
 }
 
 // Someone else's recall gets 404, as if it didn't exist.

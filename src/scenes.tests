@@ -105,3 +105,7 @@ pub fn migrate_and_stage(client: TestClient, experiment: Str) -> Text {
 
 // The first item in the client's list of shares, which for a member is their own.
 pub fn share_of(client: TestClient) -> Text { client.get("/shares").json_at("items.0") }
+
+pub fn set_share(client: TestClient, member: Str, bytes: Int) -> Reply {
+  client.put("/shares/{member}", json.object().put("bytes", bytes).finish())
+}

@@ -1,17 +1,28 @@
 // The routes for members' shares of staging space.
+import error
 import json { Json }
-import server/http { Request, SignedIn }
+import server/http { Request, Response, SignedIn, Staff }
 import server/members { Member, Members }
 import server/verbs { Verbs }
+import ./limits { Share }
 import ./paging { Page, Wanted }
+import ./shares
 import ./state { database, operator_role, State }
 
-pub fn add_routes(edit router: http.Router<Text>) { router.read("GET /shares", list) }
+pub fn add_routes(edit router: http.Router<Text>) {
+  router.read("GET /shares", list)
+  router.write("PUT /shares/:name", set)
+  router.write("DELETE /shares/:name", remove)
+}
 
-data ShareView is Json { member: Text, used: Int }
+data ShareView is Json { member: Text, used: Int, limit: Share? }
 
 fn view_of(state: State, member: Member) -> ShareView {
-  ShareView { member: member.name, used: state.used_by(member.id) }
+  ShareView {
+    member: member.name,
+    used: state.used_by(member.id),
+    limit: state.share_of(member.id),
+  }
 }
 
 fn list(caller: SignedIn<Text>, request: Request, wanted: Wanted) -> Page<ShareView> {
@@ -33,4 +44,23 @@ fn list_reply(
 
   page = people.list(wanted.from, wanted.limit)
   Page { items: page.items.map(member => view_of(state, member)), next: page.next }
+}
+
+data NewShare is Json { bytes: Share }
+
+fn set(operator: Staff<Text>, request: Request, name: Str, new: NewShare) -> Response {
+  change_share(operator, request, name, new.bytes)
+}
+
+fn remove(operator: Staff<Text>, request: Request, name: Str) -> Response {
+  change_share(operator, request, name, none)
+}
+
+fn change_share(operator: Staff<Text>, request: Request, name: Str, share: Share?) -> Response {
+  database.write(request, operator, (state, tx) => {
+    // A name here is only a name, even if it looks like an address that nobody has confirmed.
+    member = tx.members.any_by_name(name) else fail error.not_found("there's no such member")
+    shares.set_own(edit state, member.id, share)
+    http.empty(204)
+  })
 }

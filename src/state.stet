@@ -4,7 +4,7 @@ import server/saved_state { Tx }
 import server/store
 import ./copies { Damaged }
 import ./fairness
-import ./limits { Bytes, Limits }
+import ./limits { Bytes, Limits, Share }
 import ./line { Line }
 import ./share_rules
 import ./tapes { Fingerprint, Spot, VerifiedCopy }
@@ -189,8 +189,9 @@ pub type State {
   pub recalls: store.Table<Text, Recall, store.InMemory, RecallIndexes> = store.Table(),
   pub wants: store.Table<WantKey, Want, store.InMemory, WantIndexes> = store.Table(),
   pub demands: store.Table<DemandKey, Demand, store.InMemory, DemandIndexes> = store.Table(),
+  pub own_shares: store.Table<Text, Share> = store.Table(),  // by member
   pub drives: List<Drive> = [],  // The rest of `limits.drives` are empty.
-  pub waiting: Line = Line(),    // The tapes that are waiting for a drive.
+  pub waiting: Line = Line(),  // The tapes that are waiting for a drive.
   // The tapes that are in a drive, with files to read ahead of its head.
   pub reading: Line = Line(),
   pub tape_changes: Int = 0,
@@ -200,6 +201,11 @@ pub fn State.disk_uploading(self) -> Int { @upload_room.all().values().sum() }
 
 pub fn State.has_staging_room(self, size: Bytes) -> Bool {
   @staging_used <= @limits.staging_bytes - size
+}
+
+// None means that there's no limit.
+pub fn State.share_of(self, member: Str) -> Share? {
+  @own_shares.get(member) else @limits.share_bytes
 }
 
 pub fn State.used_by(self, member: Str) -> Size { @demands.sum_by(it => it.used, member) }
@@ -259,6 +265,7 @@ pub State is saved_state.Stored {
       recalls,
       wants,
       demands: _,
+      own_shares,
       drives,
       waiting,
       reading,
@@ -508,6 +515,16 @@ pub State is saved_state.Stored {
       only_own_wants or tx.role >= operator_role,
     )
     proved require owner_releases_it
+
+    only_on_leaving = own_shares.all_changes(before.own_shares, (member, _, later) => {
+      later is none and tx.members.get(member) is none
+    })
+
+    operator_sets_shares = tx.keeps_rule(
+      "only an operator changes a member's share, until they leave",
+      only_on_leaving or tx.role >= operator_role,
+    )
+    proved require operator_sets_shares
 
     // A restart may take drives away.
     drives_stand_still = before.drives.starts_with(drives)

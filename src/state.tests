@@ -219,3 +219,8 @@ test "a member's use can't be miscounted" {
     member,
   })).contains("its recall's owner")
 }
+
+test "only an operator changes a share" {
+  expect refusal_of("olga", state => state.own_shares.put("ann", 5)) == ""
+  expect refusal_of("ann", state => state.own_shares.put("ann", 5)).contains("member's share")
+}
