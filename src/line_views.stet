@@ -4,7 +4,7 @@ import server/http { Request, SignedIn }
 import server/verbs { Verbs }
 import ./line { Line }
 import ./schedule
-import ./state { database, State }
+import ./state { database, DemandKey, State }
 import ./tapes { Spot }
 
 pub fn add_routes(edit router: http.Router<Text>) { router.read("GET /status", status) }
@@ -21,9 +21,10 @@ fn place_view(line: Line, at: Int) -> PlaceView {
 }
 
 // `next_sweep` means that the tape is being read, but the head is already past this file.
-pub type WaitsFor = drive | read | next_sweep
+pub type WaitsFor = drive | read | next_sweep | share
 
-// `files_before` are on the same tape, in the sweep that will read this one.
+// `files_before` are on the same tape, in the sweep that will read this one. For a deferred file,
+// they're its member's other deferred files.
 pub data WaitView is Json {
   waits_for: WaitsFor,
   tape: Int,
@@ -46,6 +47,18 @@ pub fn wait_view(state: State, spot: Spot) -> WaitView {
 
   before = state.files.all_by(it => it.queue).after((tape, start)).before((tape, position))
   WaitView { waits_for, tape, position, files_before: before.count(), line }
+}
+
+pub fn deferred_view(state: State, key: DemandKey) -> WaitView {
+  turn = state.demands.get(key)?.turn else panic("a deferred file has a turn")
+  before = state.demands.all_by(it => it.turns).under(key.0).before(turn.rank(key.0))
+  WaitView {
+    waits_for: :share,
+    tape: turn.spot.tape,
+    position: turn.spot.position,
+    files_before: before.count(),
+    line: none,
+  }
 }
 
 data Space { used: Int, limit: Int }

@@ -159,6 +159,8 @@ fn want_view(state: State, name: Str, want: Want) -> WantView {
   file = state.files.get(want.file) else panic("files are never removed")
   wait = if want.progress is :waiting {
     some(line_views.wait_view(state, file.spot() else panic("a file that's waited for is on tape")))
+  } else if want.progress is :deferred {
+    some(line_views.deferred_view(state, want.demand() else panic("a deferred want has a member")))
   } else {
     none
   }

@@ -1,7 +1,7 @@
-// What a recall does to the state. Each of its files waits, is ready for a while, and then ends.
+// What a recall does to the state. Each of its files may be deferred, and then waits, is ready for
+// a while, and ends.
 import error
 import server/saved_state { Tx }
-import ./schedule
 import ./shares
 import ./state { FileKey, ModelFile, Progress, Recall, State, Want, WantKey }
 
@@ -29,19 +29,24 @@ pub fn open(edit state: State, id: Str, recall: Recall, names: [Text]) {
     if add_want(edit state, (id, name), recall) is some(tape) { tapes.push(tape) }
   }
 
-  schedule.line_up(edit state, tapes)
+  shares.settle(edit state, [recall.owner], tapes)
 }
 
-// Returns the tape that the file has to be read from, if any.
+// Returns the tape that the file has to be read from, unless it's ready or deferred.
 fn add_want(edit state: State, key: WantKey, recall: Recall) -> Int? {
   if state.wants.has(key) { return none }  // It was named twice.
 
   file_key: FileKey = (recall.experiment, key.1)
-  now = recall.created
   file = state.files.get(file_key) else panic("the caller has found it")
-  state.files.put(file_key, ModelFile { ..file, wanted_by: file.wanted_by + 1, last_used: now })
   member: Text? = if file.is_on_disk() { none } else { recall.owner }
   want = Want { file: file_key, progress: :waiting, member }
+  if not file.is_ready() and shares.defers(state, recall.owner, file_key) {
+    shares.put_want(edit state, key, Want { ..want, progress: :deferred })
+    return none
+  }
+
+  now = recall.created
+  state.files.put(file_key, ModelFile { ..file, wanted_by: file.wanted_by + 1, last_used: now })
   shares.put_want(
     edit state,
     key,
@@ -54,14 +59,20 @@ fn made_ready(state: State, want: Want, now: Moment) -> Want {
   Want { ..want, progress: :ready, held_until: now + state.limits.hold_for }
 }
 
+// Those whose file is deferred are among them.
 pub fn waiters(state: State, file: FileKey) -> List<WantKey> {
-  state.wants.all_with_key(it => it.waiting_for, file).keys()
+  state.wants.all_with_key(it => it.unserved, file).keys()
 }
 
-// Begins the hold of every recall that's waiting for a file that has just been staged.
+pub fn holders(state: State, file: FileKey) -> List<WantKey> {
+  state.wants.all_with_key(it => it.holding, file).keys()
+}
+
+// Begins the hold of every recall that's waiting for a file that has just been staged, or has it
+// deferred. Nobody's use falls, so nothing is let in.
 pub fn serve_waiters(edit state: State, file: FileKey, now: Moment) {
   claim every key: WantKey {
-    if state.wants.row(key) is some(want) and want.progress is :waiting {
+    if state.wants.row(key) is some(want) and want.is_unserved() {
       want.file != file and (old state).wants.row(key) == want
     }
   }
@@ -69,19 +80,23 @@ pub fn serve_waiters(edit state: State, file: FileKey, now: Moment) {
   keys = waiters(state, file)
   for done, key in keys {
     invariant every other: WantKey {
-      if state.wants.row(other) is some(want) and want.progress is :waiting {
+      if state.wants.row(other) is some(want) and want.is_unserved() {
         (old state).wants.row(other) == want and (want.file != file or keys[done..].has(other))
       }
     }
 
     want = state.wants.get(key) else panic("an indexed want is there")
-    if want.progress is not :waiting { panic("only a want that's waiting becomes ready") }
+    if not want.is_unserved() {
+      panic("only a want that's waiting or deferred becomes ready")
+    }
+
+    if want.progress is :deferred { shares.add_wanter(edit state, want.file) }
     shares.put_want(edit state, key, made_ready(state, want, now))
   }
 }
 
 // Sends those who held a file back to wait for it, once it has lost its staged copy. A hold whose
-// time is up ends here, in case `expire` hasn't come to it yet. The caller has to line its tape up.
+// time is up ends here, in case `expire` hasn't come to it yet. The caller has to settle.
 pub fn wait_again(edit state: State, file: FileKey, now: Moment) {
   claim if succeeds { stays_valid(old state, state) }
   claim if succeeds {
@@ -90,7 +105,7 @@ pub fn wait_again(edit state: State, file: FileKey, now: Moment) {
     }
   }
 
-  keys = state.wants.all_with_key(it => it.holding, file).keys()
+  keys = holders(state, file)
   for done, key in keys {
     invariant stays_valid(old state, state)
     invariant every other: WantKey {
@@ -136,7 +151,7 @@ spec fn stays_valid(before: State, after: State) -> Bool {
 
 // Ends one recall's wait for a file, or its hold on it. It does nothing if that has already ended.
 pub fn end_want(edit state: State, key: WantKey, outcome: Progress) {
-  if let_go(edit state, key, outcome) is some(tape) { schedule.line_up(edit state, [tape]) }
+  end_wants(edit state, [key], outcome)
 }
 
 pub fn end_wants(edit state: State, keys: [WantKey], outcome: Progress) {
@@ -144,6 +159,7 @@ pub fn end_wants(edit state: State, keys: [WantKey], outcome: Progress) {
     stays_valid(old state, state) and only_ends_wants(old state, state)
   }
 
+  members = shares.members_of(state, keys)
   var tapes = List<Int>()
   for key in keys {
     invariant stays_valid(old state, state) and only_ends_wants(old state, state)
@@ -151,7 +167,7 @@ pub fn end_wants(edit state: State, keys: [WantKey], outcome: Progress) {
     if let_go(edit state, key, outcome) is some(tape) { tapes.push(tape) }
   }
 
-  schedule.line_up(edit state, tapes)
+  shares.settle(edit state, members, tapes)
 }
 
 // No want begins or is served, and no file becomes ready.
@@ -164,13 +180,14 @@ spec fn only_ends_wants(before: State, after: State) -> Bool {
 
 // Returns the tape that the file was queued on, if any, which the caller has to line up.
 fn let_go(edit state: State, key: WantKey, outcome: Progress) -> Int? {
-  require outcome is not :waiting and outcome is not :ready
+  require outcome is :released | :expired | :unreadable
 
   claim if succeeds { stays_valid(old state, state) }
 
   want = error.found(state.wants.get(key))
   if not want.is_active() { return none }
   shares.put_want(edit state, key, Want { file: want.file, progress: outcome, member: none })
+  if want.progress is :deferred { return none }
 
   var file = state.files.get(want.file) else panic("files are never removed")
   queued_on: Int? = if file.location is :tape(verified) { verified.spot.tape } else { none }
@@ -204,6 +221,7 @@ pub fn close(edit state: State, id: Str) {
   }
 
   keys = state.wants.all().under(id).keys()
+  members = shares.members_of(state, keys)
   var tapes = List<Int>()
   for done, key in keys {
     invariant stays_valid(old state, state)
@@ -217,13 +235,14 @@ pub fn close(edit state: State, id: Str) {
   }
 
   state.recalls.remove(id)
-  schedule.line_up(edit state, tapes)
+  shares.settle(edit state, members, tapes)
 }
 
-// Closes one recall of a member who has left, and returns false if there are none.
+// Closes one recall of a member who has left, and returns false if there are none. It's the newest,
+// since closing an older one would make room for that one's files.
 pub fn close_one_of(edit state: State, member: Str) -> Bool {
-  (id, _) =
-    state.recalls.all_with_key(it => it.owner, member).limit(1).to_list().first() else return false
+  (id, _) = state.recalls.all_with_key(it => it.owner, member).reversed().limit(1).to_list().first()
+    else return false
   close(edit state, id)
   true
 }

@@ -15,13 +15,14 @@ pub fn add_routes(edit router: http.Router<Text>) {
   router.write("DELETE /shares/:name", remove)
 }
 
-data ShareView is Json { member: Text, used: Int, limit: Share? }
+data ShareView is Json { member: Text, used: Int, limit: Share?, deferred: Int }
 
 fn view_of(state: State, member: Member) -> ShareView {
   ShareView {
     member: member.name,
     used: state.used_by(member.id),
     limit: state.share_of(member.id),
+    deferred: state.deferred_files(member.id),
   }
 }
 

@@ -17,18 +17,18 @@ test "a file counts once for each member who wants it, and not at all on the fas
     _ = recall(bo, "storm")
     if each(true, false) { _ = advance_drives(operator()) }
     _ = ann.delete(first)
-    expect share_of(ann) == `{"member":"ann","used":4}`
+    expect share_of(ann) == `{"member":"ann","used":4,"deferred":0}`
 
     _ = ann.delete("{second}/files/old")
-    expect share_of(ann) == `{"member":"ann","used":0}`
-    expect share_of(bo) == `{"member":"bo","used":4}`
+    expect share_of(ann) == `{"member":"ann","used":0,"deferred":0}`
+    expect share_of(bo) == `{"member":"bo","used":4,"deferred":0}`
   })
 }
 
 test "a member sees only their own share, and operators see everyone's, in pages" {
   with_server(() => {
     (_, bo, olga) = (sign_up("ann"), sign_up("bo"), operator())
-    expect bo.get("/shares").body == `{"items":[{"member":"bo","used":0}],"next":null}`
+    expect bo.get("/shares").body == `{"items":[{"member":"bo","used":0,"deferred":0}],"next":null}`
 
     first = olga.get("/shares?limit=2")
     expect first.int_at("items.size") == 2

@@ -21,7 +21,48 @@ pub fn demands_match_wants(before: State, after: State) -> Bool {
 }
 
 fn is_demand_right(state: State, key: DemandKey) -> Bool {
-  is_wanted = state.wants.count_by(it => it.demand, key) > 0
-  demand = state.demands.get(key) else return not is_wanted
-  is_wanted and demand.size == state.files.get((key.1, key.2))?.size
+  oldest = state.wants.all_with_key(it => it.demand, key).limit(1).to_list().first()
+  ((recall, _), want) = oldest else return not state.demands.has(key)
+  demand = state.demands.get(key) else return false
+  file = state.files.get(want.file) else return false
+  demand.size == file.size
+    and if demand.turn is some(turn) {
+      want.progress is :deferred and turn.recall == recall and turn.spot == file.spot()
+    } else {
+      want.is_let_in()
+    }
+}
+
+// A file that a member begins to wait for leaves them within their share, or is all of their use.
+pub fn lets_in_within_shares(before: State, after: State) -> Bool {
+  after.wants.all_changes(before.wants, (_, earlier, later) => {
+    if later?.progress != :waiting or earlier?.is_let_in() == true { return true }
+    key = later?.demand() else return false
+    if before.demands.get(key) is some(was) and was.turn is none { return true }
+
+    share = after.share_of(key.0) else return true
+    (used, size) = (after.used_by(key.0), after.demands.get(key)?.size)
+    used <= share or used == size or size == 0
+  })
+}
+
+pub fn leaves_none_that_fit(before: State, after: State) -> Bool {
+  var members = Set<Text>()
+  _ = after.demands.all_changes(before.demands, ((member, _, _), _, _) => {
+    members.add(member)
+    true
+  })
+
+  _ = after.own_shares.all_changes(before.own_shares, (member, _, _) => {
+    members.add(member)
+    true
+  })
+
+  members.all(member => not has_room_for_next(after, member))
+}
+
+fn has_room_for_next(state: State, member: Str) -> Bool {
+  (_, next) = state.next_deferred(member) else return false
+  share = state.share_of(member) else return true
+  state.used_by(member) == 0 or next.size <= share - state.used_by(member)
 }

@@ -1,16 +1,81 @@
-// Each member's share of staging space.
-import ./limits { Share }
-import ./state { Demand, State, Want, WantKey }
+// Each member's share of staging space, and the files that are deferred until they fit in it.
+//
+// A member's wants for one file are all deferred, all waiting or all ready. `state.demands` has one
+// row for them, so that the file counts once.
+import ./limits { Bytes, Share }
+import ./schedule
+import ./state { Demand, DemandKey, FileKey, ModelFile, State, Turn, Want, WantKey }
 
 // Saves a want, and keeps its member's demands in step. Make every edit of a want through this.
 pub fn put_want(edit state: State, key: WantKey, want: Want) {
   touched = want.demand() else state.wants.get(key)?.demand()
   state.wants.put(key, want)
+  if touched is some(demand) { update_demand(edit state, demand) }
+}
 
-  demand = touched else return
-  if state.wants.count_by(it => it.demand, demand) == 0 { return state.demands.remove(demand) }
+fn update_demand(edit state: State, key: DemandKey) {
+  oldest = state.wants.all_with_key(it => it.demand, key).limit(1).to_list().first()
+  ((recall, _), want) = oldest else return state.demands.remove(key)
   file = state.files.get(want.file) else panic("files are never removed")
-  if not state.demands.has(demand) { state.demands.put(demand, Demand { size: file.size }) }
+  turn: Turn? = if want.progress is :deferred {
+    Turn { recall, spot: file.spot() else panic("a deferred file is on tape") }
+  } else {
+    none
+  }
+
+  demand = Demand { size: file.size, turn }
+  if state.demands.get(key) != demand { state.demands.put(key, demand) }
+}
+
+// Whether a file on tape has to be let in, when this member recalls it.
+pub fn defers(state: State, member: Str, file: FileKey) -> Bool {
+  if state.demands.get((member, file.0, file.1)) is some(demand) { return demand.turn is not none }
+  state.share_of(member) is not none
+}
+
+// Counts one more recall as waiting for a file or holding it.
+pub fn add_wanter(edit state: State, key: FileKey) {
+  file = state.files.get(key) else panic("files are never removed")
+  state.files.put(key, ModelFile { ..file, wanted_by: file.wanted_by + 1 })
+}
+
+// The members whose use may fall if these wants end.
+pub fn members_of(state: State, keys: [WantKey]) -> List<Text> {
+  Set.of(keys.filter_map(key => state.wants.get(key)?.member)).keys()
+}
+
+// Lets in what these members have room for, and then lines up those files' tapes along with these
+// others. Like `schedule.line_up`, call it once in a change, after the last edit of a want.
+pub fn settle(edit state: State, members: [Text], take tapes: List<Int>) {
+  var to_line_up = tapes
+  for member in members {
+    while next_to_let_in(state, member) is some(key) { to_line_up.push(let_in(edit state, key)) }
+  }
+
+  schedule.line_up(edit state, to_line_up)
+}
+
+fn next_to_let_in(state: State, member: Str) -> DemandKey? {
+  (key, next) = try state.next_deferred(member)
+  if has_room(state.used_by(member), next.size, state.share_of(member)) { key } else { none }
+}
+
+// A file that's larger than the share can still be had, by itself.
+fn has_room(used: Size, size: Bytes, share: Share?) -> Bool {
+  share is not some(limit) or used == 0 or used + size <= limit
+}
+
+// Returns the file's tape.
+fn let_in(edit state: State, demand: DemandKey) -> Int {
+  turn = state.demands.get(demand)?.turn else panic("only a deferred file is let in")
+  for key in state.wants.all_with_key(it => it.demand, demand).keys() {
+    want = state.wants.get(key) else panic("an indexed want is there")
+    if want.progress is not :deferred { panic("a file is deferred in all of a member's recalls") }
+    add_wanter(edit state, want.file)
+    put_want(edit state, key, Want { ..want, progress: :waiting })
+  }
+
+  turn.spot.tape
 }
 
 // With none, the member goes back to everyone's share.
@@ -20,4 +85,6 @@ pub fn set_own(edit state: State, member: Str, share: Share?) {
   } else {
     state.own_shares.remove(member)
   }
+
+  settle(edit state, [member], [])
 }

@@ -2,6 +2,7 @@
 import ./copies { Damaged }
 import ./recalls
 import ./schedule
+import ./shares
 import ./state { FileKey, ModelFile, StagedCopy, State, WantKey }
 import ./tapes { VerifiedCopy }
 
@@ -9,7 +10,8 @@ import ./tapes { VerifiedCopy }
 pub type Outcome = staged | unreadable | not_needed
 
 // Saves what a drive read, which is none if the tape copy couldn't be read. One read serves
-// everyone who is waiting for the file. If it's bad they're all told, and the drive moves on.
+// everyone who is waiting for the file or has it deferred. If it's bad they're all told, and the
+// drive moves on.
 pub fn record_read(edit state: State, key: FileKey, found: StagedCopy?, now: Moment) -> Outcome {
   file = state.files.get(key) else panic("files are never removed")
   :tape(verified) = file.location else return :not_needed
@@ -68,6 +70,7 @@ fn queue_again(
 ) {
   state.files.put(key, ModelFile { ..file, location: :tape(verified) })
   state.staging_used -= file.size
+  members = shares.members_of(state, recalls.holders(state, key))
   recalls.wait_again(edit state, key, now)
-  schedule.line_up(edit state, [verified.spot.tape])
+  shares.settle(edit state, members, [verified.spot.tape])
 }

@@ -125,7 +125,7 @@ pub RecallIndexes is store.Indexes<Text, Recall> {
   fn add_keys(edit self, _id: Text, recall: Recall) { @owner.add(recall.owner) }
 }
 
-pub type Progress = waiting | ready | released | expired | unreadable
+pub type Progress = waiting | ready | released | expired | unreadable | deferred
 
 // One file of a recall. Its key is the recall's id and the file's name.
 pub data Want {
@@ -137,13 +137,17 @@ pub data Want {
 
 pub type WantKey = (Text, Text)
 
-pub fn Want.is_active(self) -> Bool { @progress is :waiting | :ready }
+pub fn Want.is_active(self) -> Bool { @progress is :deferred | :waiting | :ready }
+pub fn Want.is_let_in(self) -> Bool { @progress is :waiting | :ready }
+
+// Whether a read of its file would serve it.
+pub fn Want.is_unserved(self) -> Bool { @progress is :deferred | :waiting }
 
 pub fn Want.demand(self) -> DemandKey? { (try @member, @file.0, @file.1) }
 
 pub data WantIndexes {
   progress: store.Index<(Text, Text)>,
-  waiting_for: store.Index<FileKey>,
+  unserved: store.Index<FileKey>,
   holding: store.Index<FileKey>,
   demand: store.Index<DemandKey>,
   expires: store.Due,
@@ -152,22 +156,36 @@ pub data WantIndexes {
 pub WantIndexes is store.Indexes<WantKey, Want> {
   fn add_keys(edit self, key: WantKey, want: Want) {
     @progress.add((key.0, want.progress.name))
-    if want.progress is :waiting { @waiting_for.add(want.file) }
+    if want.is_unserved() { @unserved.add(want.file) }
     if want.progress is :ready { @holding.add(want.file) }
     if want.demand() is some(demand) { @demand.add(demand) }
     @expires.add(want.held_until)
   }
 }
 
+// A deferred file's place in its member's order. `recall` is the oldest that wants it, and recalls'
+// ids sort by age.
+pub data Turn { recall: Text, spot: Spot }
+
+pub fn Turn.rank(self, member: Str) -> (Text, Text, Int, Int) {
+  (member, @recall, @spot.tape, @spot.position)
+}
+
 // A file that a member needs in staging, however many of their recalls want it. Its key is the
-// member, the experiment and the file's name.
-pub data Demand { size: Bytes }
+// member, the experiment and the file's name. It has a turn for as long as it's deferred.
+pub data Demand { size: Bytes, turn: Turn? = none }
 pub type DemandKey = (Text, Text, Text)
 
-pub data DemandIndexes { used: store.Index<Text> }
+pub data DemandIndexes { used: store.Index<Text>, turns: store.Index<(Text, Text, Int, Int)> }
 
 pub DemandIndexes is store.Indexes<DemandKey, Demand> {
-  fn add_keys(edit self, key: DemandKey, demand: Demand) { @used.add_amount(key.0, demand.size) }
+  fn add_keys(edit self, key: DemandKey, demand: Demand) {
+    if demand.turn is some(turn) {
+      @turns.add(turn.rank(key.0))
+    } else {
+      @used.add_amount(key.0, demand.size)
+    }
+  }
 }
 
 // A drive that has a tape in it. `head` is the last position that it read, or 0 at the start.
@@ -210,6 +228,14 @@ pub fn State.share_of(self, member: Str) -> Share? {
 
 pub fn State.used_by(self, member: Str) -> Size { @demands.sum_by(it => it.used, member) }
 
+pub fn State.deferred_files(self, member: Str) -> Int {
+  @demands.all_by(it => it.turns).under(member).count()
+}
+
+pub fn State.next_deferred(self, member: Str) -> (DemandKey, Demand)? {
+  @demands.all_by(it => it.turns).under(member).limit(1).to_list().first()
+}
+
 pub fn State.files_using(self, copy_id: Str) -> Int { @files.count_by(it => it.copy_id, copy_id) }
 
 pub fn State.queued_on(self, tape: Int) -> Int { @files.all_by(it => it.queue).under(tape).count() }
@@ -233,7 +259,7 @@ pub spec fn State.copies_are_apart(self) -> Bool {
 // Nobody waits for a file that's ready, so the read that makes it ready serves everyone.
 pub spec fn State.waits_only_for_tape(self) -> Bool {
   every key: WantKey {
-    if @wants.row(key) is some(want) and want.progress is :waiting {
+    if @wants.row(key) is some(want) and want.is_unserved() {
       @files.row(want.file)?.is_ready() == false
     }
   }
@@ -405,10 +431,10 @@ pub State is saved_state.Stored {
       want = later else return true
       is_ready = files.get(want.file)?.is_ready()
       match want.progress {
-        :waiting => is_ready == false
+        :deferred | :waiting => is_ready == false
         :ready => is_ready == true
         // A read can't end someone's wait in place of serving them.
-        else => earlier?.progress != :waiting
+        else => earlier?.is_unserved() != true
           or is_ready != true
           or before.files.get(want.file)?.is_ready() == true
       }
@@ -418,7 +444,7 @@ pub State is saved_state.Stored {
     proved require told_the_truth
 
     none_left_waiting = files.all_changes(before.files, (key, _, later) => {
-      later?.is_ready() != true or wants.count_by(it => it.waiting_for, key) == 0
+      later?.is_ready() != true or wants.count_by(it => it.unserved, key) == 0
     })
 
     tx.guard_rule("one read serves everyone who waits", none_left_waiting)
@@ -436,10 +462,17 @@ pub State is saved_state.Stored {
     ends_are_final = tx.keeps_rule("a hold or a wait that has ended stays ended", none_reopened)
     proved require ends_are_final
 
+    none_put_back = wants.all_changes(before.wants, (_, earlier, later) => {
+      earlier?.is_let_in() != true or later?.progress != :deferred
+    })
+
+    stays_let_in = tx.keeps_rule("a file that has been let in is never deferred", none_put_back)
+    proved require stays_let_in
+
     counts_match = wants.totals_match(
       before.wants,
       key: want => want.file,
-      amount: want => if want.is_active() { 1 } else { 0 },
+      amount: want => if want.is_let_in() { 1 } else { 0 },
       totals: files,
       totals_before: before.files,
       total: file => file.wanted_by,
@@ -504,8 +537,12 @@ pub State is saved_state.Stored {
         and later == Want { ..was, progress: :waiting, held_until: none }
       is_only_counted = earlier is some(uncounted)
         and later == Want { ..uncounted, member: before.recalls.get(id)?.owner }
+      is_let_in = earlier is some(deferred)
+        and deferred.progress is :deferred
+        and later == Want { ..deferred, progress: :waiting }
       has_run_out
         or waits_again
+        or is_let_in
         or is_only_counted
         or (before.recalls.get(id) else recalls.get(id))?.owner == tx.user_id
     })
@@ -555,6 +592,15 @@ pub State is saved_state.Stored {
     tx.guard_rule(
       "a member's demands are the files that their recalls need",
       share_rules.demands_match_wants(before, after),
+    )
+
+    tx.guard_rule(
+      "no file that's let in takes a member past their share, unless their use was 0",
+      share_rules.lets_in_within_shares(before, after),
+    )
+    tx.guard_rule(
+      "a member's next file is let in as soon as it can be",
+      share_rules.leaves_none_that_fit(before, after),
     )
 
     // Each of these is true of a new State, and so of every later one. They never run.

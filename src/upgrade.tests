@@ -151,9 +151,9 @@ test "recalls from before there were shares count toward their owner's use" {
     start(["BUILD=new"])
     olga = operator()
     expect statuses(olga, "/recalls/all") == ["ready", "waiting", "released", "ready"]
-    expect share_of(olga) == `{"member":"olga","used":3}`
+    expect share_of(olga) == `{"member":"olga","used":3,"deferred":0}`
 
     _ = olga.delete("/recalls/all")
-    expect share_of(olga) == `{"member":"olga","used":2}`
+    expect share_of(olga) == `{"member":"olga","used":2,"deferred":0}`
   })
 }

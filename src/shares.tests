@@ -1,0 +1,166 @@
+// Deferred files, as members see them.
+import server/scenarios { Reply, TestClient, kill, read_file, start, wait, write_file }
+import ./scenes {
+  advance_drives, get_file, operator, put_file, recall, set_share, share_of, sign_up, staged_paths,
+  statuses, tape_path, wait_for_migration, with_server,
+}
+
+with scenarios
+
+// Tape 1 has the experiment "big", whose files "01" to "20" have 10 bytes each. Tape 2 has "small":
+// "x" of 10 bytes, "y" of 50 and "z" of 10. The scene is given Ann and the operator.
+fn with_tapes(settings: [Text] = ["SHARE_BYTES=30"], scene: fn(TestClient, TestClient)) {
+  limits: List<Text> = ["DRIVES=1", "STAGING_BYTES=100", "TAPE_BYTES=200"]
+  with_server(limits + settings, () => {
+    ann = sign_up("ann")
+    for number in 1..=20 {
+      _ = put_file(ann, "big", number.zero_pad(2), number.zero_pad(10))
+    }
+
+    for (name, size) in [("x", 10), ("y", 50), ("z", 10)] {
+      _ = put_file(ann, "small", name, name.repeat(size))
+    }
+
+    wait_for_migration()
+    scene(ann, operator())
+  })
+}
+
+// The statuses of a recall's files in order of name, as in "3 waiting, 17 deferred".
+fn runs(client: TestClient, path: Str) -> Text {
+  all = statuses(client, path)
+  all.chunks_by(status => status).map(run => "{run.size} {run[0]}").join(", ")
+}
+
+// The mounts and reads of an advance, and then why it stopped.
+fn steps_of(advanced: Reply) -> List<Text> {
+  steps = List.filled_by(advanced.int_at("events.size"), i => {
+    if advanced.text_at("events.{i}.action") == "read" {
+      return advanced.text_at("events.{i}.name")
+    }
+
+    "mount {advanced.int_at("events.{i}.tape")}"
+  })
+
+  steps + [advanced.text_at("stopped")]
+}
+
+fn used_by(client: TestClient) -> Int { client.get("/shares").int_at("items.0.used") }
+
+fn release(client: TestClient, path: Str, name: Str) {
+  expect client.delete("{path}/files/{name}").status() == 204
+}
+
+test "a large recall keeps to its share, and doesn't hold up another member" {
+  with_tapes((ann, olga) => {
+    path = recall(ann, "big")
+    expect runs(ann, path) == "3 waiting, 17 deferred"
+    expect ann.get(path).int_at("files.deferred") == 17
+    expect ann.get("{path}/files").json_at("items.4.wait")
+      == `{"waits_for":"share","tape":1,"position":5,"files_before":1}`
+
+    _ = recall(sign_up("bo"), "small", ["x"])
+    expect steps_of(advance_drives(olga))
+      == ["mount 1", "01", "02", "03", "mount 2", "x", "nothing_to_do"]
+    expect ann.get("/status").int_at("staging.used") == 40
+    expect ann.get("/status").json_at("waiting") == "[]"
+    expect ann.get("/shares").json_at("items")
+      == `[{"member":"ann","used":30,"limit":30,"deferred":17}]`
+
+    release(ann, path, "01")
+    expect runs(ann, path) == "1 released, 2 ready, 1 waiting, 16 deferred"
+    status = ann.get("/status")
+    expect status.int_at("waiting.0.tape") == 1 and status.int_at("waiting.0.files") == 1
+  })
+}
+
+test "files are let in strictly in order, and one that's larger than the share goes alone" {
+  with_tapes((ann, olga) => {
+    (small, big) = (recall(ann, "small", ["z", "y", "x"]), recall(ann, "big", ["01"]))
+    expect runs(ann, small) == "1 waiting, 2 deferred"
+    expect ann.get("{big}/files").int_at("items.0.wait.files_before") == 2
+
+    _ = advance_drives(olga)
+    release(ann, small, "x")
+    expect statuses(ann, small) == ["released", "waiting", "deferred"]
+    expect statuses(ann, big) == ["deferred"] and used_by(ann) == 50
+
+    release(ann, small, "y")
+    expect runs(ann, small) == "2 released, 1 waiting"
+    expect statuses(ann, big) == ["waiting"] and used_by(ann) == 20
+  })
+}
+
+test "a read for someone else serves a deferred file, even past the share" {
+  with_tapes((ann, olga) => {
+    bo = sign_up("bo")
+    (anns, bos) = (recall(ann, "big"), recall(bo, "big", ["20"]))
+    expect steps_of(advance_drives(olga)) == ["mount 1", "01", "02", "03", "20", "nothing_to_do"]
+    expect runs(ann, anns) == "3 ready, 16 deferred, 1 ready" and statuses(bo, bos) == ["ready"]
+    expect used_by(ann) == 40 and used_by(bo) == 10
+
+    release(ann, anns, "01")
+    expect statuses(ann, anns)[3] == "deferred"
+    release(ann, anns, "02")
+    expect statuses(ann, anns)[3] == "waiting"
+  })
+}
+
+test "a file in two recalls counts once, and is let in for both" {
+  with_tapes((ann, olga) => {
+    paths = [recall(ann, "big"), recall(ann, "big")]
+    expect paths.all(path => runs(ann, path) == "3 waiting, 17 deferred")
+    expect share_of(ann) == `{"member":"ann","used":30,"limit":30,"deferred":17}`
+
+    _ = advance_drives(olga)
+    release(ann, paths[0], "01")
+    expect paths.all(path => statuses(ann, path)[3] == "deferred")
+    release(ann, paths[1], "01")
+    expect paths.all(path => statuses(ann, path)[3] == "waiting")
+
+    _ = put_file(ann, "new", "a", "x".repeat(40))
+    expect statuses(ann, recall(ann, "new")) == ["ready"] and used_by(ann) == 30
+  })
+}
+
+test "raising a share lets files in at once, and lowering it takes nothing back" {
+  with_tapes((ann, olga) => {
+    path = recall(ann, "big")
+    expect set_share(olga, "ann", 50).status() == 204
+    expect runs(ann, path) == "5 waiting, 15 deferred"
+    expect set_share(olga, "ann", 10).status() == 204
+    expect steps_of(advance_drives(olga))
+      == ["mount 1", "01", "02", "03", "04", "05", "nothing_to_do"]
+
+    kill()
+    start([])
+    expect share_of(ann) == `{"member":"ann","used":50,"limit":10,"deferred":15}`
+    expect olga.delete("/shares/ann").status() == 204
+    expect share_of(ann) == `{"member":"ann","used":50,"limit":30,"deferred":15}`
+  })
+}
+
+test "an unreadable file makes room within its sweep, and a damaged copy makes none" {
+  with_tapes((ann, olga) => {
+    write_file(tape_path(ann, "big", "02"), "bad")
+    path = recall(ann, "big")
+    expect steps_of(advance_drives(olga)) == ["mount 1", "01", "02", "03", "04", "nothing_to_do"]
+    expect runs(ann, path) == "1 ready, 1 unreadable, 2 ready, 16 deferred"
+
+    for staged in staged_paths() {
+      if read_file(staged) == 1.zero_pad(10) { write_file(staged, "bad") }
+    }
+
+    expect get_file(ann, "big", "01").status() == 503
+    expect runs(ann, path) == "1 waiting, 1 unreadable, 2 ready, 16 deferred" and used_by(ann) == 30
+  })
+}
+
+test "holds that expire make room by themselves, and a deferred file never expires" {
+  with_tapes(["SHARE_BYTES=30", "HOLD_FOR=2s"], (ann, olga) => {
+    path = recall(ann, "big")
+    _ = advance_drives(olga)
+    wait(5s)
+    expect runs(ann, path) == "3 expired, 3 waiting, 14 deferred"
+  })
+}
