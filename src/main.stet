@@ -12,6 +12,7 @@ import server/http
 import server/members
 import server/saved_state
 import ./accounts
+import ./catch_up
 import ./drive_routes { Steps }
 import ./copies { Abandoned, Folders }
 import ./file_routes
@@ -74,6 +75,7 @@ fn main() {
     startup.adopt(chosen_limits)
     startup.count_older_wants()
     startup.drop_attached_copies()
+    catch_up.let_in_all()
     copies.prepare()
     members.add_admin_from_env("OPERATOR_NAME", "OPERATOR_PASSWORD", database, operator_role)
     cores.each(config.core_count(port), _ => {

@@ -55,6 +55,19 @@ pub fn settle(edit state: State, members: [Text], take tapes: List<Int>) {
   schedule.line_up(edit state, to_line_up)
 }
 
+// Those whose next deferred file could be let in. This jumps from each member's first to the
+// next's.
+pub fn members_with_room(state: State) -> List<Text> {
+  var members = List<Text>()
+  var found = state.demands.all_by(it => it.turns).limit(1).keys()
+  while found.pop() is some((member, _, _)) {
+    if next_to_let_in(state, member) is not none { members.push(member) }
+    found = state.demands.all_by(it => it.turns).after(member).limit(1).keys()
+  }
+
+  members
+}
+
 fn next_to_let_in(state: State, member: Str) -> DemandKey? {
   (key, next) = try state.next_deferred(member)
   if has_room(state.used_by(member), next.size, state.share_of(member)) { key } else { none }

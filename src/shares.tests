@@ -164,3 +164,32 @@ test "holds that expire make room by themselves, and a deferred file never expir
     expect runs(ann, path) == "3 expired, 3 waiting, 14 deferred"
   })
 }
+
+test "with no share nothing is deferred, and a start that removes the share lets files in" {
+  with_tapes([], (ann, olga) => {
+    big = recall(ann, "big")
+    expect runs(ann, big) == "20 waiting"
+    expect share_of(ann) == `{"member":"ann","used":200,"deferred":0}`
+    expect steps_of(advance_drives(olga)).last_items(2) == ["10", "staging_full"]
+
+    start(["SHARE_BYTES=30"])
+    small = recall(ann, "small", ["x"])
+    expect runs(ann, big) == "10 ready, 10 waiting" and statuses(ann, small) == ["deferred"]
+
+    start(["SHARE_BYTES="])
+    expect statuses(ann, small) == ["waiting"]
+  })
+}
+
+test "a start that raises the share lets in every member's files" {
+  with_tapes((ann, _) => {
+    members = [ann, sign_up("bo"), sign_up("cy")]
+    paths = members.map(member => recall(member, "big"))
+    _ = set_share(operator(), "bo", 30)
+
+    kill()
+    start(["SHARE_BYTES=45"])
+    expect List.filled_by(3, i => runs(members[i], paths[i]))
+      == ["4 waiting, 16 deferred", "3 waiting, 17 deferred", "4 waiting, 16 deferred"]
+  })
+}
