@@ -32,6 +32,8 @@ None.
   that several of a member's recalls want has its place in the oldest that still does.
 - A deferred file causes no read, keeps no tape in line or in a drive, and never expires. A read for
   someone else makes it ready or `unreadable`, unless all who waited have gone before that read ends.
+- One change lets in about 5,000 of the recalls' files. If there's room for more, they follow a second
+  later, in batches. The request that made the room waits for them, for up to 30 seconds.
 - A tape keeps its place in line, or its drive, if one of its files is let in as its last is let go.
 - A name is 1 to 255 visible ASCII characters with no slash, and isn't `.` or `..`. Case matters.
 - An upload with a length takes all its room as it begins, and one without as its bytes arrive. It gets

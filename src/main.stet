@@ -40,6 +40,7 @@ fn add_routes(edit router: http.Router<Text>) {
   drive_routes.add_routes(edit router)
   line_views.add_routes(edit router)
   router.background(() => migration.run())
+  router.background(() => catch_up.run())
   router.background(() => copies.delete_discarded_copies(:disk) catch io.Error(e) {
     fail e.error()
   })
@@ -75,7 +76,7 @@ fn main() {
     startup.adopt(chosen_limits)
     startup.count_older_wants()
     startup.drop_attached_copies()
-    catch_up.let_in_all()
+    catch_up.at_start()
     copies.prepare()
     members.add_admin_from_env("OPERATOR_NAME", "OPERATOR_PASSWORD", database, operator_role)
     cores.each(config.core_count(port), _ => {

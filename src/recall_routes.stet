@@ -8,22 +8,24 @@ import server/jobs
 import server/members { Members }
 import server/saved_state { Tx }
 import server/verbs { Verbs }
+import ./catch_up
 import ./line_views { WaitView }
 import ./paging { Page, Wanted }
 import ./recalls
 import ./state { database, Name, operator_role, Progress, Recall, State, Want }
 
 pub fn add_routes(edit router: http.Router<Text>) {
-  // The largest recall begins or ends in one change, which can take over the usual second.
+  // The largest recall begins or ends in one change, which can take over the usual second. A
+  // release may let in as many files.
   router.with(http.Options { cpu: 10s }, whole => {
     whole.with(http.Options { max_body: 2 << 20 }, group => group.write("POST /recalls", create))
     whole.write("DELETE /recalls/:id", delete)
+    whole.write("DELETE /recalls/:id/files/:name", release)
   })
 
   router.read("GET /recalls", list)
   router.read("GET /recalls/:id", show)
   router.read("GET /recalls/:id/files", list_files)
-  router.write("DELETE /recalls/:id/files/:name", release)
 
   router.background(
     () => jobs.when_due(database, state => state.wants.times(it => it.expires), recalls.expire)
@@ -38,6 +40,8 @@ pub fn add_routes(edit router: http.Router<Text>) {
 // Removes some of what's kept for a member who has left, and returns false once it has all gone.
 fn clean_up(edit state: State, edit tx: Tx) -> Bool {
   if tx.members.get(tx.user_id) is not none { panic("only a member who has left is cleaned up") }
+
+  tx.allow_when_full()
   if recalls.close_one_of(edit state, tx.user_id) { return true }
 
   state.own_shares.remove(tx.user_id)
@@ -137,7 +141,14 @@ fn show_reply(state: State, people: Members, caller: SignedIn<Text>, id: Str) ->
 }
 
 fn delete(caller: SignedIn<Text>, request: Request, id: Name) -> Response {
-  database.write(request, caller, (state, tx) => delete_reply(edit state, tx, id))
+  owner = database.state().recalls.get(id)?.owner
+  reply = database.write(request, caller, (state, tx) => {
+    tx.allow_when_full()  // It may let in more than it removes.
+    delete_reply(edit state, tx, id)
+  })
+
+  if owner is some(member) { catch_up.wait_for(member) }
+  reply
 }
 
 fn delete_reply(edit state: State, tx: Tx, id: Str) -> Response {
@@ -195,10 +206,13 @@ fn files_reply(state: State, caller: SignedIn<Text>, id: Str, wanted: Wanted) ->
 
 // A download doesn't do this by itself, since only the client knows that it has all arrived.
 fn release(caller: SignedIn<Text>, request: Request, id: Name, name: Name) -> Response {
-  database.write(request, caller, (state, tx) => {
+  reply = database.write(request, caller, (state, tx) => {
     tx.allow_when_full()  // Ending a hold is what makes room.
     release_reply(edit state, tx, id, name)
   })
+
+  if database.state().recalls.get(id) is some(recall) { catch_up.wait_for(recall.owner) }
+  reply
 }
 
 fn release_reply(edit state: State, tx: Tx, id: Str, name: Str) -> Response {

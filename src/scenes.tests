@@ -60,11 +60,11 @@ pub fn fill_disk(client: TestClient, experiment: Str, name: Str, spare_bytes: In
 
   // The journal has some room of its own, which these recalls use up.
   asked = json.object().put("experiment", experiment).put("files", [name]).finish()
-  expect becomes_true(1m, () => {
-    reply = client.post("/recalls", asked)
+  expect becomes_true(1m, () => List.filled(20, asked).any(body => {
+    reply = client.post("/recalls", body)
     if reply.status() == 201 { _ = client.delete("/recalls/{reply.text_at("id")}") }
     reply.status() == 507
-  })
+  }))
 
   main_host().edit_disk(disk => { disk.free_bytes = spare_bytes })
 }

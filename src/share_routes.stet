@@ -4,6 +4,7 @@ import json { Json }
 import server/http { Request, Response, SignedIn, Staff }
 import server/members { Member, Members }
 import server/verbs { Verbs }
+import ./catch_up
 import ./limits { Share }
 import ./paging { Page, Wanted }
 import ./shares
@@ -11,8 +12,12 @@ import ./state { database, operator_role, State }
 
 pub fn add_routes(edit router: http.Router<Text>) {
   router.read("GET /shares", list)
-  router.write("PUT /shares/:name", set)
-  router.write("DELETE /shares/:name", remove)
+
+  // A larger share may let in a whole recall, which can take over the usual second.
+  router.with(http.Options { cpu: 10s }, group => {
+    group.write("PUT /shares/:name", set)
+    group.write("DELETE /shares/:name", remove)
+  })
 }
 
 data ShareView is Json { member: Text, used: Int, limit: Share?, deferred: Int }
@@ -58,10 +63,13 @@ fn remove(operator: Staff<Text>, request: Request, name: Str) -> Response {
 }
 
 fn change_share(operator: Staff<Text>, request: Request, name: Str, share: Share?) -> Response {
-  database.write(request, operator, (state, tx) => {
+  reply = database.write(request, operator, (state, tx) => {
     // A name here is only a name, even if it looks like an address that nobody has confirmed.
     member = tx.members.any_by_name(name) else fail error.not_found("there's no such member")
     shares.set_own(edit state, member.id, share)
     http.empty(204)
   })
+
+  if database.members().any_by_name(name) is some(member) { catch_up.wait_for(member.id) }
+  reply
 }

@@ -1,6 +1,6 @@
 // The rules on shares, as comparisons of the state before a change with the state after it. They
 // call nothing in shares.stet, which they're there to check.
-import ./state { DemandKey, State }
+import ./state { DemandKey, let_in_batch, State }
 
 pub fn names_owners(before: State, after: State) -> Bool {
   after.wants.all_changes(before.wants, ((id, _), _, later) => {
@@ -46,6 +46,8 @@ pub fn lets_in_within_shares(before: State, after: State) -> Bool {
   })
 }
 
+// No member is left with room for their next file, unless they had it already or the change has let
+// in all that it may.
 pub fn leaves_none_that_fit(before: State, after: State) -> Bool {
   var members = Set<Text>()
   _ = after.demands.all_changes(before.demands, ((member, _, _), _, _) => {
@@ -58,7 +60,18 @@ pub fn leaves_none_that_fit(before: State, after: State) -> Bool {
     true
   })
 
-  members.all(member => not has_room_for_next(after, member))
+  members.all(member => not has_room_for_next(after, member) or has_room_for_next(before, member))
+    or wants_let_in(before, after) >= let_in_batch
+}
+
+fn wants_let_in(before: State, after: State) -> Int {
+  var count = 0
+  _ = after.wants.all_changes(before.wants, (_, earlier, later) => {
+    if later?.progress == :waiting and earlier?.is_let_in() != true { count += 1 }
+    true
+  })
+
+  count
 }
 
 fn has_room_for_next(state: State, member: Str) -> Bool {

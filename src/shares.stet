@@ -4,7 +4,7 @@
 // row for them, so that the file counts once.
 import ./limits { Bytes, Share }
 import ./schedule
-import ./state { Demand, DemandKey, FileKey, ModelFile, State, Turn, Want, WantKey }
+import ./state { Demand, DemandKey, FileKey, let_in_batch, ModelFile, State, Turn, Want, WantKey }
 
 // Saves a want, and keeps its member's demands in step. Make every edit of a want through this.
 pub fn put_want(edit state: State, key: WantKey, want: Want) {
@@ -30,7 +30,9 @@ fn update_demand(edit state: State, key: DemandKey) {
 // Whether a file on tape has to be let in, when this member recalls it.
 pub fn defers(state: State, member: Str, file: FileKey) -> Bool {
   if state.demands.get((member, file.0, file.1)) is some(demand) { return demand.turn is not none }
-  state.share_of(member) is not none
+
+  // Just after a share is removed, some of the files that go first may still be deferred.
+  state.share_of(member) is not none or state.next_deferred(member) is not none
 }
 
 // Counts one more recall as waiting for a file or holding it.
@@ -47,9 +49,12 @@ pub fn members_of(state: State, keys: [WantKey]) -> List<Text> {
 // Lets in what these members have room for, and then lines up those files' tapes along with these
 // others. Like `schedule.line_up`, call it once in a change, after the last edit of a want.
 pub fn settle(edit state: State, members: [Text], take tapes: List<Int>) {
-  var to_line_up = tapes
+  var to_line_up = tapes, done = 0
   for member in members {
-    while next_to_let_in(state, member) is some(key) { to_line_up.push(let_in(edit state, key)) }
+    while done < let_in_batch and next_to_let_in(state, member) is some(key) {
+      done += state.wants.count_by(it => it.demand, key)
+      to_line_up.push(let_in(edit state, key))
+    }
   }
 
   schedule.line_up(edit state, to_line_up)
@@ -68,7 +73,7 @@ pub fn members_with_room(state: State) -> List<Text> {
   members
 }
 
-fn next_to_let_in(state: State, member: Str) -> DemandKey? {
+pub fn next_to_let_in(state: State, member: Str) -> DemandKey? {
   (key, next) = try state.next_deferred(member)
   if has_room(state.used_by(member), next.size, state.share_of(member)) { key } else { none }
 }

@@ -1,8 +1,8 @@
 // Deferred files, as members see them.
-import server/scenarios { Reply, TestClient, kill, read_file, start, wait, write_file }
+import server/scenarios { Reply, TestClient, kill, read_file, start, stored_rows, wait, write_file }
 import ./scenes {
-  advance_drives, get_file, operator, put_file, recall, set_share, share_of, sign_up, staged_paths,
-  statuses, tape_path, wait_for_migration, with_server,
+  advance_drives, fill_disk, get_file, operator, put_file, recall, set_share, share_of, sign_up,
+  staged_paths, statuses, tape_path, wait_for_migration, with_server,
 }
 
 with scenarios
@@ -191,5 +191,31 @@ test "a start that raises the share lets in every member's files" {
     start(["SHARE_BYTES=45"])
     expect List.filled_by(3, i => runs(members[i], paths[i]))
       == ["4 waiting, 16 deferred", "3 waiting, 17 deferred", "4 waiting, 16 deferred"]
+  })
+}
+
+type Ending = released | deleted | expired | owner_left
+
+test "a hold ends while the disk is full, though that lets files in" {
+  set_time_limit(5m)
+  ending = each(Ending.all)
+  with_tapes(["SHARE_BYTES=50", "HOLD_FOR=2m"], (ann, olga) => {
+    (small, big) = (recall(ann, "small", ["y"]), recall(ann, "big"))
+    _ = advance_drives(olga)
+    fill_disk(olga, "small", "y")
+
+    match ending {
+      :released => release(ann, small, "y")
+      :deleted => expect ann.delete(small).status() == 204
+      :expired => wait(2m)
+      :owner_left => expect ann.delete("/me").status() == 204
+    }
+
+    wait(5s)
+    if ending is :owner_left {
+      expect stored_rows("demands").all(row => not row.key.contains("big"))
+    } else {
+      expect runs(ann, big) == "5 waiting, 15 deferred"
+    }
   })
 }

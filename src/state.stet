@@ -193,6 +193,10 @@ pub data Drive { tape: Int, head: Int = 0 }
 
 pub const operator_role = 1
 
+// A member may have half a million deferred wants, which is more than one change can save. So a
+// change lets in no more files once it has done this many wants, and catch_up.stet does the rest.
+pub const let_in_batch = 5000
+
 pub type State {
   // These are the settings of the latest start. They're saved so that the rules can read them.
   pub limits: Limits = Limits {},
