@@ -61,7 +61,7 @@ pub fn archive(limits: Limits, layout: [List<Int>]) -> State {
   state
 }
 
-pub fn ask(edit state: State, id: Str, tape: Int, positions: [Int]) {
-  recall = Recall { owner: "ann", experiment: "t{tape}", created: Moment.epoch() }
+pub fn ask(edit state: State, id: Str, tape: Int, positions: [Int], owner: Str = "ann") {
+  recall = Recall { owner, experiment: "t{tape}", created: Moment.epoch() }
   recalls.open(edit state, id, recall, positions.map(position => "{position}"))
 }

@@ -3,51 +3,95 @@
 import server/saved_state
 import ./copies
 import ./fixtures { archive, ask, save_read }
-import ./limits { Limits }
+import ./limits { Limits, Share }
+import ./line_views
 import ./recalls
 import ./schedule
+import ./shares
 import ./staging
-import ./state { operator_role, State }
+import ./state { operator_role, Progress, State }
 
 const layout: List<List<Int>> = [[1, 4, 2], [3, 1, 1], [1, 1, 1], [2, 0, 4], [4, 4, 1]]
 
 type TapeNumber = Int where 1 <= it <= 5
 type Position = Int where 1 <= it <= 3
 type Few = Int where 0 <= it <= 2
+type SmallShare = Int where 1 <= it <= 6
+type Who = ann | bo
 
 type Action =
-  | ask(TapeNumber, List<Position>)
+  | ask(Who, TapeNumber, List<Position>)
+  | share(Who, SmallShare?)
   | release(u8)
   | cancel(u8)
   | advance
   | bad_read
   | damage(u8)
 
-data Claim { recall: Text, tape: Int, position: Int, is_ready: Bool }
+data Claim { who: Who, recall: Text, tape: Int, position: Int, stage: Progress }
+
+fn Claim.place(self) -> (Int, Int) { (@tape, @position) }
+fn size_at(place: (Int, Int)) -> Int { layout[place.0 - 1][place.1 - 1] }
 
 data Model {
-  claims: List<Claim> = [],
+  claims: List<Claim> = [],  // Oldest recall first, and then by position.
+  share: Int? = none,
+  own_shares: Map<Who, Int> = Map(),
+  touched: List<Int> = [],  // The tapes whose waiting files have changed in this action, in order.
   waiting: List<(Int, Int)> = [],  // Each waiting tape and its passes, oldest first.
-  sweeps: Map<Int, Int> = Map(),   // The last position read on each tape that's being read.
-  turns: List<(Int, Int)> = [],    // Those tapes and their passes, the longest since a read first.
+  sweeps: Map<Int, Int> = Map(),  // The last position read on each tape that's being read.
+  turns: List<(Int, Int)> = [],  // Those tapes and their passes, the longest since a read first.
 }
 
 fn Model.is_staged(self, tape: Int, position: Int) -> Bool {
-  @claims.any(it => it.tape == tape and it.position == position and it.is_ready)
+  @claims.any(it => it.tape == tape and it.position == position and it.stage is :ready)
 }
 
 fn Model.is_wanted_after(self, tape: Int, head: Int) -> Bool {
-  @claims.any(it => it.tape == tape and it.position > head and not it.is_ready)
+  @claims.any(it => it.tape == tape and it.position > head and it.stage is :waiting)
 }
 
 fn Model.staged_bytes(self) -> Int {
-  places = Set.of(@claims.filter(it => it.is_ready).map(it => (it.tape, it.position)))
-  places.keys().sum(((tape, position)) => layout[tape - 1][position - 1])
+  places_of(@claims.filter(it => it.stage is :ready)).sum(size_at)
 }
 
-// An action touches one tape, so at most one joins the line here.
+// Each once, in order.
+fn places_of(claims: [Claim]) -> List<(Int, Int)> { Set.of(claims.map(it => it.place())).keys() }
+
+fn Model.used(self, who: Who) -> Int {
+  places_of(@claims.filter(it => it.who == who and it.stage is not :deferred)).sum(size_at)
+}
+
+fn Model.deferred(self, who: Who) -> List<(Int, Int)> {
+  places_of(@claims.filter(it => it.who == who and it.stage is :deferred))
+}
+
+fn Model.let_in(edit self, who: Who) {
+  for place in @deferred(who) {
+    if (@own_shares.get(who) else @share) is some(share)
+        and @used(who) > 0
+        and @used(who) + size_at(place) > share {
+      return
+    }
+
+    @touched.push(place.0)
+    for edit it in @claims {
+      if it.who == who and it.place() == place { it.stage = :waiting }
+    }
+  }
+}
+
+fn Model.end(edit self, is_ended: fn(Claim) -> Bool) {
+  ended = @claims.filter(is_ended)
+  @claims.retain(it => not is_ended(it))
+  @touched += ended.filter(it => it.stage is :waiting).map(it => it.tape)
+  for it in ended { @let_in(it.who) }
+}
+
 fn Model.settle(edit self) {
-  for tape in 1..=layout.size {
+  for who in Who.all { @let_in(who) }
+
+  for tape in replace(edit @touched, []) + List.filled_by(layout.size, i => i + 1) {
     if @sweeps.get(tape) is some(head) and not @is_wanted_after(tape, head) {
       @sweeps.swap_remove(tape)
       @turns.retain(it => it.0 != tape)
@@ -81,7 +125,7 @@ fn step(edit state: State, edit model: Model, is_readable: Bool) -> Bool {
   expect not model.is_staged(spot.tape, spot.position)
   head = model.sweeps.get(spot.tape) else panic("its tape was mounted")
   wanted =
-    model.claims.filter(it => it.tape == spot.tape and it.position > head and not it.is_ready)
+    model.claims.filter(it => it.tape == spot.tape and it.position > head and it.stage is :waiting)
   expect wanted.map(it => it.position).min() == spot.position
 
   model.sweeps[spot.tape] = spot.position
@@ -89,19 +133,17 @@ fn step(edit state: State, edit model: Model, is_readable: Bool) -> Bool {
   model.turns.push((spot.tape, 0))
   found = if is_readable { some(file.size) } else { none }
   _ = save_read(edit state, key, found)
+  if not is_readable { model.end(it => it.place() == (spot.tape, spot.position)) }
   for edit it in model.claims {
-    if it.tape == spot.tape and it.position == spot.position { it.is_ready = true }
-  }
-
-  if not is_readable {
-    model.claims.retain(it => it.tape != spot.tape or it.position != spot.position)
+    if it.place() == (spot.tape, spot.position) { it.stage = :ready }
   }
 
   true
 }
 
 fn let_go(edit state: State, edit model: Model, at: Int) {
-  gone = model.claims.remove(at)
+  gone = copy model.claims[at]
+  model.end(it => it == gone)
   recalls.end_want(edit state, (gone.recall, "{gone.position}"), :released)
 }
 
@@ -111,21 +153,32 @@ fn find_damage(edit state: State, edit model: Model, tape: Int, position: Int) {
   damage = copies.fake_damage(state.files.get(key)?.staged_copy() else "old")
   staging.drop_damaged(edit state, key, damage, Moment.epoch())
   for edit it in model.claims {
-    if it.tape == tape and it.position == position { it.is_ready = false }
+    if it.tape == tape and it.position == position and it.stage is :ready { it.stage = :waiting }
   }
+}
+
+fn Model.first_stage(self, who: Who, tape: Int, position: Int) -> Progress {
+  if @is_staged(tape, position) { return :ready }
+  is_waiting =
+    @claims.any(it => it.who == who and it.place() == (tape, position) and it.stage is :waiting)
+  if is_waiting { :waiting } else { :deferred }
 }
 
 fn act(edit state: State, edit model: Model, id: Str, action: Action) {
   match action {
-    :ask(tape, positions) => if state.recalls.size() < 100 {
-      ask(edit state, id, tape, positions.map(it => Int(it)))
-      for position in Set.of(positions) {
-        model.claims.push(Claim {
-          recall: id,
-          tape,
-          position,
-          is_ready: model.is_staged(tape, position),
-        })
+    :ask(who, tape, positions) => if state.recalls.size() < 100 {
+      ask(edit state, id, tape, positions.map(it => Int(it)), who.name)
+      for position in Set.of(positions).keys().sorted() {
+        stage = model.first_stage(who, tape, position)
+        model.claims.push(Claim { who, recall: id, tape, position, stage })
+      }
+    }
+    :share(who, bytes) => {
+      shares.set_own(edit state, who.name, bytes.map(it => Share(it)))
+      if bytes is some(own) {
+        model.own_shares[who] = own
+      } else {
+        model.own_shares.swap_remove(who)
       }
     }
     :release(n) => if not model.claims.is_empty() {
@@ -134,7 +187,7 @@ fn act(edit state: State, edit model: Model, id: Str, action: Action) {
     :cancel(n) => if not model.claims.is_empty() {
       recall = copy model.claims[Int(n) % model.claims.size].recall
       recalls.close(edit state, recall)
-      model.claims.retain(it => it.recall != recall)
+      model.end(it => it.recall == recall)
     }
     :advance => _ = step(edit state, edit model, is_readable: true)
     :bad_read => _ = step(edit state, edit model, is_readable: false)
@@ -145,9 +198,9 @@ fn act(edit state: State, edit model: Model, id: Str, action: Action) {
   }
 }
 
-fn check_promises(before: State, state: State, edit model: Model) {
+fn check_promises(before: State, state: State, edit model: Model, caller: Who = :ann) {
   model.settle()
-  var tx = saved_state.fake_tx("ann", Moment.epoch(), operator_role)
+  var tx = saved_state.fake_tx(caller.name, Moment.epoch(), operator_role)
   saved_state.run_rules(before, state, edit tx)
   expect tx.broken_rule is none
 
@@ -159,8 +212,38 @@ fn check_promises(before: State, state: State, edit model: Model) {
   expect model.turns == state.reading.entries.map(entry => (entry.tape, Int(entry.passes)))
   expect model.sweeps.size <= state.limits.drives
   for it in model.claims {
-    progress = state.wants.get((it.recall, "{it.position}"))?.progress
-    expect progress == if it.is_ready { :ready } else { :waiting }
+    want = state.wants.get((it.recall, "{it.position}")) else panic("its recall is open")
+    expect want.progress == it.stage
+    if it.stage is :deferred {
+      shown = line_views.deferred_view(state, want.demand() else panic("it has a member"))
+      expect shown.files_before == model.deferred(it.who).find(it.place())
+    }
+  }
+
+  for who in Who.all {
+    expect state.used_by(who.name) == model.used(who)
+    expect state.deferred_files(who.name) == model.deferred(who).size
+  }
+}
+
+fn run_history(edit state: State, edit model: Model, actions: [Action]) {
+  for number, action in actions {
+    before = copy state
+    act(edit state, edit model, number.zero_pad(9), action)
+    check_promises(before, state, edit model, if action is :ask(who, _, _) { who } else { :ann })
+  }
+}
+
+fn serve_everyone(edit state: State, edit model: Model) {
+  while not model.claims.is_empty() {
+    before = copy state
+    if not step(edit state, edit model, is_readable: true) {
+      held = model.claims.find_where(it => it.stage is :ready)
+        else panic("only a hold can stop the drives")
+      let_go(edit state, edit model, held)
+    }
+
+    check_promises(before, state, edit model)
   }
 }
 
@@ -172,24 +255,30 @@ test "every history keeps the promises, and then everyone who still waits is ser
 ) {
   limits = Limits { drives: 1 + more_drives, max_passes, staging_bytes: 4 + more_space * 3 }
   var state = archive(limits, layout), model = Model {}
-  for number, action in actions {
-    before = copy state
-    act(edit state, edit model, "{number}", action)
-    check_promises(before, state, edit model)
-  }
+  run_history(edit state, edit model, actions.filter(action => action is not :share(_, _)))
 
   // With no more requests, no tape has to be put in a drive more than once.
   (changes, in_line) = (state.tape_changes, model.waiting.size + model.sweeps.size)
-  while not model.claims.is_empty() {
-    before = copy state
-    if not step(edit state, edit model, is_readable: true) {
-      held =
-        model.claims.find_where(it => it.is_ready) else panic("only a hold can stop the drives")
-      let_go(edit state, edit model, held)
-    }
+  serve_everyone(edit state, edit model)
+  expect state.tape_changes - changes <= in_line and state.staging_used == 0
+}
 
-    check_promises(before, state, edit model)
+test "every history with shares keeps the promises, and then every deferred file is served" (
+  actions: List<Action>,
+  share: SmallShare?,
+  more_drives: Few,
+  max_passes: Few,
+  more_space: Few,
+) {
+  limits = Limits {
+    drives: 1 + more_drives,
+    max_passes,
+    staging_bytes: 4 + more_space * 3,
+    share_bytes: share.map(it => Share(it)),
   }
 
-  expect state.tape_changes - changes <= in_line and state.staging_used == 0
+  var state = archive(limits, layout), model = Model { share: share.map(it => Int(it)) }
+  run_history(edit state, edit model, actions)
+  serve_everyone(edit state, edit model)
+  expect state.staging_used == 0 and state.demands.size() == 0
 }
