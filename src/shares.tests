@@ -1,9 +1,17 @@
 // Deferred files, as members see them.
-import server/scenarios { Reply, TestClient, kill, read_file, start, stored_rows, wait, write_file }
+import tasks
+import server/scenarios {
+  Reply, TestClient, kill, power_loss, read_file, set_disk_fault, start, stored_rows, wait,
+  write_file,
+}
+import ./copies
+import ./fixtures { archive, ask, save_read }
+import ./limits { Limits }
 import ./scenes {
   advance_drives, fill_disk, get_file, operator, put_file, recall, set_share, share_of, sign_up,
   staged_paths, statuses, tape_path, wait_for_migration, with_server,
 }
+import ./staging
 
 with scenarios
 
@@ -217,5 +225,90 @@ test "a hold ends while the disk is full, though that lets files in" {
     } else {
       expect runs(ann, big) == "5 waiting, 15 deferred"
     }
+  })
+}
+
+test "a deferred file can be released, and is unreadable if a read for someone else finds that" {
+  with_tapes((ann, olga) => {
+    _ = recall(ann, "big", ["01"])
+    (first, second) = (recall(ann, "small", ["y"]), recall(ann, "small", ["y", "z"]))
+    release(ann, first, "y")
+    expect statuses(ann, first) == ["released"] and runs(ann, second) == "2 deferred"
+
+    write_file(tape_path(ann, "small", "y"), "bad")
+    _ = recall(sign_up("bo"), "small", ["y"])
+    expect steps_of(advance_drives(olga)) == ["mount 1", "01", "mount 2", "y", "z", "nothing_to_do"]
+    expect statuses(ann, second) == ["unreadable", "ready"]
+  })
+}
+
+test "a recall's files are let in by tape, but with no share its tapes line up as it names them" {
+  (settings, line) = each(("SHARE_BYTES=30", "1 2"), ("SHARE_BYTES=", "3 1 2"))
+  with_server([settings], () => {
+    ann = sign_up("ann")
+    for name in ["a", "b", "c"] { _ = put_file(ann, "storm", name, "fifteen letters") }
+    wait_for_migration()
+
+    _ = recall(ann, "storm", ["c", "a", "b"])
+    status = ann.get("/status")
+    tapes = List.filled_by(status.int_at("waiting.size"), i => status.json_at("waiting.{i}.tape"))
+    expect tapes.join(" ") == line
+  })
+}
+
+test "a hold that had run out when its copy was found damaged makes room" {
+  var state = archive(Limits { hold_for: 1h, share_bytes: 1 }, [[1], [1]])
+  for tape in [1, 2] { ask(edit state, "{tape}", tape, [1]) }
+  _ = schedule.mount_next(edit state)
+  _ = save_read(edit state, ("t1", "1"), 1)
+
+  id = state.files.get(("t1", "1"))?.staged_copy() else panic("it's staged")
+  staging.drop_damaged(edit state, ("t1", "1"), copies.fake_damage(id), Moment.epoch() + 1h)
+  expect state.wants.get(("2", "1"))?.progress == :waiting and state.is_in_line(2)
+}
+
+// The scene is given Ann, the operator, and Ann's recall of four files of 5 bytes, of which her
+// share takes two.
+fn with_four_files(scene: fn(TestClient, TestClient, Text)) {
+  with_server(["SHARE_BYTES=10", "IDLE_AFTER=1s", "HOLD_FOR=1000h"], () => {
+    ann = sign_up("ann")
+    for name in ["a", "b", "c", "d"] { _ = put_file(ann, "storm", name, "sleet") }
+    wait(2500ms)
+    scene(ann, operator(), recall(ann, "storm"))
+  })
+}
+
+test "when releases, recalls, reads and a new share come at once, the share is filled and kept" {
+  set_time_limit(5m)
+  lag = 3ms * each(0..4)
+  with_four_files((ann, olga, path) => {
+    set_disk_fault(:slow(2ms))
+    _ = simulate(only: [], () => tasks.map_index(4, i => {
+      wait(lag * i)
+      match i {
+        0 => expect advance_drives(olga).status() == 200
+        1 => release(ann, path, "a")
+        2 => _ = recall(ann, "storm", ["d"])
+        else => expect set_share(olga, "ann", 14).status() == 204
+      }
+    }))
+
+    _ = advance_drives(olga)
+    expect statuses(ann, path) == ["released", "ready", "ready", "deferred"]
+    expect share_of(ann) == `{"member":"ann","used":10,"limit":14,"deferred":1}`
+  })
+}
+
+test "whatever fails during a release, the next file is let in with it or not at all" {
+  set_time_limit(5m)
+  with_four_files((ann, _, path) => {
+    reply = simulate(() => ann.delete("{path}/files/a"))
+    power_loss()
+    start([])
+
+    is_saved = statuses(ann, path)[0] == "released"
+    expect is_saved or reply.end is not :status(204)
+    expect runs(ann, path)
+      == if is_saved { "1 released, 2 waiting, 1 deferred" } else { "2 waiting, 2 deferred" }
   })
 }

@@ -1,0 +1,56 @@
+// These break the rules on shares in each way that a new route or job might.
+import server/saved_state
+import ./fixtures { archive, ask }
+import ./limits { Limits }
+import ./recalls
+import ./shares
+import ./state { Demand, operator_role, Progress, Want }
+
+// Ann's share is 5. She waits for a file of 3 bytes, and has files of 6 and then 2 deferred.
+fn refusal_of(make_edit: fn(edit State)) -> Text {
+  var before = archive(Limits { share_bytes: 5 }, [[3, 6, 2]])
+  ask(edit before, "r", 1, [1, 2, 3])
+
+  var after = copy before, tx = saved_state.fake_tx("ann", Moment.epoch(), operator_role)
+  make_edit(edit after)
+  saved_state.run_rules(before, after, edit tx)
+  tx.broken_rule.map(broken => "{broken}") else ""
+}
+
+// Keeps the counts right, so that only the rule under test is broken.
+fn State.move(edit self, name: Str, progress: Progress) {
+  was = @wants.get(("r", name)) else panic("it's in the fixture")
+  var now = Want { ..was, progress }
+  if not now.is_active() { now.member = none }
+  shares.put_want(edit self, ("r", name), now)
+  _ = @files.update(was.file, file => {
+    file.wanted_by = if now.is_let_in() { 1 } else { 0 }
+  })
+}
+
+test "a file is let in past the share only if it's all of the member's use" {
+  expect refusal_of(state => state.move("2", :waiting)).contains("past their share")
+  expect refusal_of(state => {
+    state.move("1", :released)
+    state.move("2", :waiting)
+  }) == ""
+
+  expect refusal_of(state => {
+    state.move("1", :released)
+    for name in ["2", "3"] { state.move(name, :waiting) }
+  }).contains("past their share")
+}
+
+test "a file that could be let in isn't left deferred" {
+  name = each("1", "2")
+  expect refusal_of(state => state.move(name, :released)).contains("as soon as")
+  expect refusal_of(state => recalls.end_want(edit state, ("r", name), :released)) == ""
+  expect refusal_of(state => state.own_shares.put("ann", 8)) == ""
+  expect refusal_of(state => state.own_shares.put("ann", 9)).contains("as soon as")
+}
+
+test "a file isn't deferred again, or counted as let in while it's deferred" {
+  expect refusal_of(state => state.move("1", :deferred)).contains("never deferred")
+  expect refusal_of(state => state.demands.put(("ann", "t1", "3"), Demand { size: 2 }))
+    .contains("demands")
+}
