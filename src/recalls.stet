@@ -24,23 +24,26 @@ pub fn open(edit state: State, id: Str, recall: Recall, names: [Text]) {
   }
 
   state.recalls.insert(id, recall)
+  is_limited = shares.is_limited(state, recall.owner)
   var tapes = List<Int>()
   for name in names {
-    if add_want(edit state, (id, name), recall) is some(tape) { tapes.push(tape) }
+    if add_want(edit state, (id, name), recall, is_limited) is some(tape) { tapes.push(tape) }
   }
 
   shares.settle(edit state, [recall.owner], tapes)
 }
 
 // Returns the tape that the file has to be read from, unless it's ready or deferred.
-fn add_want(edit state: State, key: WantKey, recall: Recall) -> Int? {
+fn add_want(edit state: State, key: WantKey, recall: Recall, is_limited: Bool) -> Int? {
   if state.wants.has(key) { return none }  // It was named twice.
 
   file_key: FileKey = (recall.experiment, key.1)
   file = state.files.get(file_key) else panic("the caller has found it")
   member: Text? = if file.is_on_disk() { none } else { recall.owner }
   want = Want { file: file_key, progress: :waiting, member }
-  if not file.is_ready() and shares.defers(state, recall.owner, file_key) {
+  if is_limited
+      and not file.is_ready()
+      and not state.is_in_use((recall.owner, recall.experiment, key.1)) {
     shares.put_want(edit state, key, Want { ..want, progress: :deferred })
     return none
   }
@@ -220,8 +223,8 @@ pub fn close(edit state: State, id: Str) {
     }
   }
 
+  owner = error.found(state.recalls.get(id)).owner
   keys = state.wants.all().under(id).keys()
-  members = shares.members_of(state, keys)
   var tapes = List<Int>()
   for done, key in keys {
     invariant stays_valid(old state, state)
@@ -235,7 +238,7 @@ pub fn close(edit state: State, id: Str) {
   }
 
   state.recalls.remove(id)
-  shares.settle(edit state, members, tapes)
+  shares.settle(edit state, [owner], tapes)
 }
 
 // Closes one recall of a member who has left, and returns false if there are none. It's the newest,

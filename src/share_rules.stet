@@ -1,6 +1,6 @@
 // The rules on shares, as comparisons of the state before a change with the state after it. They
 // call nothing in shares.stet, which they're there to check.
-import ./state { DemandKey, let_in_batch, State }
+import ./state { Demand, DemandKey, let_in_batch, State }
 
 pub fn names_owners(before: State, after: State) -> Bool {
   after.wants.all_changes(before.wants, ((id, _), _, later) => {
@@ -12,25 +12,38 @@ pub fn names_owners(before: State, after: State) -> Bool {
 
 pub fn demands_match_wants(before: State, after: State) -> Bool {
   follow_wants = after.wants.all_changes(before.wants, (_, earlier, later) => {
-    (earlier?.demand() is not some(was) or is_demand_right(after, was))
-      and (later?.demand() is not some(now) or is_demand_right(after, now))
+    if later is some(want) and want.demand() is some(key) {
+      return if want.is_let_in() { after.is_in_use(key) } else { has_its_turn(after, key) }
+    }
+
+    ended = earlier?.demand() else return true
+    is_demand_right(after, ended, after.demands.get(ended))
   })
 
   follow_wants
-    and after.demands.all_changes(before.demands, (key, _, _) => is_demand_right(after, key))
+    and after.demands.all_changes(
+      before.demands,
+      (key, _, later) => is_demand_right(after, key, later),
+    )
 }
 
-fn is_demand_right(state: State, key: DemandKey) -> Bool {
-  oldest = state.wants.all_with_key(it => it.demand, key).limit(1).to_list().first()
-  ((recall, _), want) = oldest else return not state.demands.has(key)
-  demand = state.demands.get(key) else return false
-  file = state.files.get(want.file) else return false
-  demand.size == file.size
+fn is_demand_right(state: State, key: DemandKey, row: Demand?) -> Bool {
+  is_wanted = state.wants.count_by(it => it.demand, key) > 0
+  demand = row else return not is_wanted
+  file = state.files.get((key.1, key.2)) else return false
+  is_wanted
+    and demand.size == file.size
     and if demand.turn is some(turn) {
-      want.progress is :deferred and turn.recall == recall and turn.spot == file.spot()
+      turn.spot == file.spot() and has_its_turn(state, key)
     } else {
-      want.is_let_in()
+      file.wanted_by > 0
     }
+}
+
+fn has_its_turn(state: State, key: DemandKey) -> Bool {
+  oldest = state.wants.all_with_key(it => it.demand, key).limit(1).to_list().first()
+  ((recall, _), want) = oldest else return false
+  want.progress is :deferred and state.demands.get(key)?.turn?.recall == recall
 }
 
 // A file that a member begins to wait for leaves them within their share, or is all of their use.
@@ -38,9 +51,9 @@ pub fn lets_in_within_shares(before: State, after: State) -> Bool {
   after.wants.all_changes(before.wants, (_, earlier, later) => {
     if later?.progress != :waiting or earlier?.is_let_in() == true { return true }
     key = later?.demand() else return false
-    if before.demands.get(key) is some(was) and was.turn is none { return true }
-
     share = after.share_of(key.0) else return true
+    if before.is_in_use(key) { return true }
+
     (used, size) = (after.used_by(key.0), after.demands.get(key)?.size)
     used <= share or used == size or size == 0
   })

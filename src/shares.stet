@@ -10,28 +10,28 @@ import ./state { Demand, DemandKey, FileKey, let_in_batch, ModelFile, State, Tur
 pub fn put_want(edit state: State, key: WantKey, want: Want) {
   touched = want.demand() else state.wants.get(key)?.demand()
   state.wants.put(key, want)
-  if touched is some(demand) { update_demand(edit state, demand) }
-}
 
-fn update_demand(edit state: State, key: DemandKey) {
-  oldest = state.wants.all_with_key(it => it.demand, key).limit(1).to_list().first()
-  ((recall, _), want) = oldest else return state.demands.remove(key)
-  file = state.files.get(want.file) else panic("files are never removed")
-  turn: Turn? = if want.progress is :deferred {
-    Turn { recall, spot: file.spot() else panic("a deferred file is on tape") }
-  } else {
-    none
+  demand = touched else return
+  if not want.is_active() and state.wants.count_by(it => it.demand, demand) == 0 {
+    return state.demands.remove(demand)
   }
 
-  demand = Demand { size: file.size, turn }
-  if state.demands.get(key) != demand { state.demands.put(key, demand) }
+  file = state.files.get(want.file) else panic("files are never removed")
+  turn = if want.is_let_in() { none } else { turn_of(state, demand, file) }
+  now = Demand { size: file.size, turn }
+  if state.demands.get(demand) != now { state.demands.put(demand, now) }
 }
 
-// Whether a file on tape has to be let in, when this member recalls it.
-pub fn defers(state: State, member: Str, file: FileKey) -> Bool {
-  if state.demands.get((member, file.0, file.1)) is some(demand) { return demand.turn is not none }
+fn turn_of(state: State, key: DemandKey, file: ModelFile) -> Turn? {
+  ((recall, _), oldest) = state.wants.all_with_key(it => it.demand, key).limit(1).to_list().first()
+    else panic("the caller has found a want")
+  if oldest.progress is not :deferred { return none }
+  Turn { recall, spot: file.spot() else panic("a deferred file is on tape") }
+}
 
-  // Just after a share is removed, some of the files that go first may still be deferred.
+// Whether a member's new files have to be let in. Just after a share is removed, some that go first
+// may still be deferred.
+pub fn is_limited(state: State, member: Str) -> Bool {
   state.share_of(member) is not none or state.next_deferred(member) is not none
 }
 

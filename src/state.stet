@@ -232,6 +232,10 @@ pub fn State.share_of(self, member: Str) -> Share? {
 
 pub fn State.used_by(self, member: Str) -> Size { @demands.sum_by(it => it.used, member) }
 
+pub fn State.is_in_use(self, key: DemandKey) -> Bool {
+  @demands.get(key) is some(demand) and demand.turn is none
+}
+
 pub fn State.deferred_files(self, member: Str) -> Int {
   @demands.all_by(it => it.turns).under(member).count()
 }
