@@ -2,7 +2,7 @@
 // a while, and ends.
 import error
 import server/saved_state { Tx }
-import ./shares
+import ./shares { is_let_in }
 import ./state { FileKey, ModelFile, Progress, Recall, State, Want, WantKey }
 
 // A recall begins and ends in one change, which other writers wait for.
@@ -11,6 +11,18 @@ const max_recalls_per_member = 100
 
 // Begins a recall of some of an experiment's files.
 pub fn open(edit state: State, id: Str, recall: Recall, names: [Text]) {
+  claim if succeeds {
+    stays_valid(old state, state) and frees_only_unwanted(old state, state)
+  }
+
+  claim if succeeds {
+    every key: WantKey {
+      state.wants.row(key) == (old state).wants.row(key)
+        or is_let_in((old state).wants.row(key), state.wants.row(key))
+        or (key.0 == id and (old state).wants.row(key) is none)
+    }
+  }
+
   if names.size > max_files {
     fail error.bad_request("a recall has at most 5,000 files, so name some", code: "too_many_files")
   }
@@ -27,10 +39,21 @@ pub fn open(edit state: State, id: Str, recall: Recall, names: [Text]) {
   is_limited = shares.is_limited(state, recall.owner)
   var tapes = List<Int>()
   for name in names {
+    invariant stays_valid(old state, state) and only_adds_wants(old state, state, id)
+
     if add_want(edit state, (id, name), recall, is_limited) is some(tape) { tapes.push(tape) }
   }
 
   shares.settle(edit state, [recall.owner], tapes)
+}
+
+// Only this recall gets new wants, and no file becomes ready or stops being so.
+spec fn only_adds_wants(before: State, after: State, id: Str) -> Bool {
+  every key: (Text, Text) {
+    (after.wants.row(key) == before.wants.row(key)
+        or (key.0 == id and before.wants.row(key) is none))
+      and after.files.row(key)?.is_ready() == before.files.row(key)?.is_ready()
+  }
 }
 
 // Returns the tape that the file has to be read from, unless it's ready or deferred.
@@ -74,6 +97,7 @@ pub fn holders(state: State, file: FileKey) -> List<WantKey> {
 // Begins the hold of every recall that's waiting for a file that has just been staged, or has it
 // deferred. Nobody's use falls, so nothing is let in.
 pub fn serve_waiters(edit state: State, file: FileKey, now: Moment) {
+  claim only_serves(old state, state, file)
   claim every key: WantKey {
     if state.wants.row(key) is some(want) and want.is_unserved() {
       want.file != file and (old state).wants.row(key) == want
@@ -82,6 +106,7 @@ pub fn serve_waiters(edit state: State, file: FileKey, now: Moment) {
 
   keys = waiters(state, file)
   for done, key in keys {
+    invariant only_serves(old state, state, file)
     invariant every other: WantKey {
       if state.wants.row(other) is some(want) and want.is_unserved() {
         (old state).wants.row(other) == want and (want.file != file or keys[done..].has(other))
@@ -93,9 +118,26 @@ pub fn serve_waiters(edit state: State, file: FileKey, now: Moment) {
       panic("only a want that's waiting or deferred becomes ready")
     }
 
-    if want.progress is :deferred { shares.add_wanter(edit state, want.file) }
+    if want.progress is :deferred { shares.count_wanters(edit state, want.file, 1) }
     shares.put_want(edit state, key, made_ready(state, want, now))
   }
+}
+
+// Only this file's wants change, and they become ready. A file changes only in its count of them.
+spec fn only_serves(before: State, after: State, file: FileKey) -> Bool {
+  wants_are_kept = every key: WantKey {
+    after.wants.row(key) == before.wants.row(key)
+      or (before.wants.row(key)?.is_unserved() == true
+        and after.wants.row(key) is some(now)
+        and now.file == file
+        and now.progress is :ready)
+  }
+
+  files_are_kept = every key: FileKey {
+    shares.differs_in_count(before.files.row(key), after.files.row(key))
+  }
+
+  wants_are_kept and files_are_kept and identical(after.loose_copies, before.loose_copies)
 }
 
 // Sends those who held a file back to wait for it, once it has lost its staged copy. A hold whose
@@ -125,7 +167,8 @@ pub fn wait_again(edit state: State, file: FileKey, now: Moment) {
     }
 
     if want.held_until is some(end) and end <= now {
-      _ = let_go(edit state, key, :expired)
+      shares.put_want(edit state, key, Want { file: want.file, progress: :expired, member: none })
+      shares.count_wanters(edit state, want.file, -1)
     } else {
       shares.put_want(edit state, key, Want { ..want, progress: :waiting, held_until: none })
     }
@@ -147,7 +190,7 @@ pub spec fn is_after_loss(earlier: Want?, later: Want?, file: FileKey, now: Mome
   }
 }
 
-spec fn stays_valid(before: State, after: State) -> Bool {
+pub spec fn stays_valid(before: State, after: State) -> Bool {
   (not before.copies_are_apart() or after.copies_are_apart())
     and (not before.waits_only_for_tape() or after.waits_only_for_tape())
 }
@@ -159,13 +202,20 @@ pub fn end_want(edit state: State, key: WantKey, outcome: Progress) {
 
 pub fn end_wants(edit state: State, keys: [WantKey], outcome: Progress) {
   claim if succeeds {
-    stays_valid(old state, state) and only_ends_wants(old state, state)
+    stays_valid(old state, state) and only_ends_wants(old state, state, keys, outcome)
   }
+
+  claim if succeeds and (old state).waits_only_for_tape() { frees_only_unwanted(old state, state) }
 
   members = shares.members_of(state, keys)
   var tapes = List<Int>()
   for key in keys {
-    invariant stays_valid(old state, state) and only_ends_wants(old state, state)
+    invariant stays_valid(old state, state) and frees_only_unwanted(old state, state)
+    invariant only_ends_wants(old state, state, keys, outcome)
+    invariant every other: WantKey {
+      state.wants.row(other) == (old state).wants.row(other)
+        or state.wants.row(other)?.is_active() == false
+    }
 
     if let_go(edit state, key, outcome) is some(tape) { tapes.push(tape) }
   }
@@ -173,11 +223,26 @@ pub fn end_wants(edit state: State, keys: [WantKey], outcome: Progress) {
   shares.settle(edit state, members, tapes)
 }
 
-// No want begins or is served, and no file becomes ready.
-spec fn only_ends_wants(before: State, after: State) -> Bool {
+// No want begins or is served, though deferred ones may be let in, and no file becomes ready.
+spec fn only_ends_wants(before: State, after: State, keys: [WantKey], outcome: Progress) -> Bool {
   every key: (Text, Text) {
-    (after.wants.row(key) == before.wants.row(key) or after.wants.row(key)?.is_active() == false)
+    (after.wants.row(key) == before.wants.row(key)
+        or (keys.has(key)
+          and before.wants.row(key) is some(was)
+          and was.is_active()
+          and after.wants.row(key) == Want { file: was.file, progress: outcome })
+        or (is_let_in(before.wants.row(key), after.wants.row(key))
+          and after.wants.row(key) is some(now)
+          and after.files.row(now.file)?.is_ready() == false))
       and (after.files.row(key)?.is_ready() != true or before.files.row(key)?.is_ready() == true)
+  }
+}
+
+pub spec fn frees_only_unwanted(before: State, after: State) -> Bool {
+  every key: FileKey {
+    if before.files.row(key)?.is_ready() == true {
+      after.files.row(key) is some(now) and (now.is_ready() or now.wanted_by == 0)
+    }
   }
 }
 
@@ -185,7 +250,9 @@ spec fn only_ends_wants(before: State, after: State) -> Bool {
 fn let_go(edit state: State, key: WantKey, outcome: Progress) -> Int? {
   require outcome is :released | :expired | :unreadable
 
-  claim if succeeds { stays_valid(old state, state) }
+  claim if succeeds {
+    stays_valid(old state, state) and frees_only_unwanted(old state, state)
+  }
 
   want = error.found(state.wants.get(key))
   if not want.is_active() { return none }
@@ -216,10 +283,16 @@ pub fn expire(edit state: State, edit tx: Tx, key: WantKey) {
 
 // Lets go of all of a recall's files, and forgets it.
 pub fn close(edit state: State, id: Str) {
+  claim if succeeds and (old state).waits_only_for_tape() { frees_only_unwanted(old state, state) }
   claim if succeeds { stays_valid(old state, state) }
   claim if succeeds {
     every key: WantKey {
-      state.wants.row(key) == if key.0 == id { none } else { (old state).wants.row(key) }
+      if key.0 == id {
+        state.wants.row(key) is none
+      } else {
+        state.wants.row(key) == (old state).wants.row(key)
+          or is_let_in((old state).wants.row(key), state.wants.row(key))
+      }
     }
   }
 
@@ -227,7 +300,7 @@ pub fn close(edit state: State, id: Str) {
   keys = state.wants.all().under(id).keys()
   var tapes = List<Int>()
   for done, key in keys {
-    invariant stays_valid(old state, state)
+    invariant stays_valid(old state, state) and frees_only_unwanted(old state, state)
     invariant every other: WantKey {
       state.wants.row(other)
         == if keys[..done].has(other) { none } else { (old state).wants.row(other) }

@@ -42,6 +42,12 @@ fn list_reply(
   caller: SignedIn<Text>,
   wanted: Wanted,
 ) -> Page<ShareView> {
+  claim if caller.role < operator_role {
+    every item in result.items {
+      people.get(caller.id) is some(own) and item == view_of(state, own)
+    }
+  }
+
   if caller.role < operator_role {
     // They may have just left.
     own = people.get(caller.id) else return Page { items: [], next: none }

@@ -10,8 +10,12 @@ import ./state { Demand, DemandKey, FileKey, let_in_batch, ModelFile, State, Tur
 pub fn put_want(edit state: State, key: WantKey, want: Want) {
   touched = want.demand() else state.wants.get(key)?.demand()
   state.wants.put(key, want)
+  if touched is some(demand) { update_demand(edit state, demand, want) }
+}
 
-  demand = touched else return
+fn update_demand(edit state: State, demand: DemandKey, want: Want) {
+  claim identical(state, State { ..old state, demands: state.demands })
+
   if not want.is_active() and state.wants.count_by(it => it.demand, demand) == 0 {
     return state.demands.remove(demand)
   }
@@ -35,10 +39,10 @@ pub fn is_limited(state: State, member: Str) -> Bool {
   state.share_of(member) is not none or state.next_deferred(member) is not none
 }
 
-// Counts one more recall as waiting for a file or holding it.
-pub fn add_wanter(edit state: State, key: FileKey) {
+// Counts more or fewer recalls as waiting for a file or holding it.
+pub fn count_wanters(edit state: State, key: FileKey, change: Int) {
   file = state.files.get(key) else panic("files are never removed")
-  state.files.put(key, ModelFile { ..file, wanted_by: file.wanted_by + 1 })
+  state.files.put(key, ModelFile { ..file, wanted_by: file.wanted_by + change })
 }
 
 // The members whose use may fall if these wants end.
@@ -48,16 +52,71 @@ pub fn members_of(state: State, keys: [WantKey]) -> List<Text> {
 
 // Lets in what these members have room for, and then lines up those files' tapes along with these
 // others. Like `schedule.line_up`, call it once in a change, after the last edit of a want.
-pub fn settle(edit state: State, members: [Text], take tapes: List<Int>) {
-  var to_line_up = tapes, done = 0
+pub fn settle(edit state: State, members: [Text], tapes: [Int]) {
+  claim if succeeds { only_lets_in(old state, state) }
+
+  var to_line_up = copy tapes, done = 0
   for member in members {
-    while done < let_in_batch and next_to_let_in(state, member) is some(key) {
-      done += state.wants.count_by(it => it.demand, key)
-      to_line_up.push(let_in(edit state, key))
-    }
+    invariant only_lets_in(old state, state)
+
+    fill_share(edit state, member, edit done, edit to_line_up)
   }
 
   schedule.line_up(edit state, to_line_up)
+}
+
+// Adds to `done` for each want that it lets in, and to `tapes` for each file.
+fn fill_share(edit state: State, member: Str, edit done: Int, edit tapes: List<Int>) {
+  claim only_lets_in(old state, state)
+
+  // Short of a full batch, the next file is left only if it would go past a share that's in use.
+  claim if done < let_in_batch and state.next_deferred(member) is some((_, next)) {
+    state.share_of(member) is some(share)
+      and state.used_by(member) > 0
+      and state.used_by(member) + next.size > share
+  }
+
+  while done < let_in_batch and next_to_let_in(state, member) is some(key) {
+    invariant only_lets_in(old state, state)
+
+    done += state.wants.count_by(it => it.demand, key)
+    tapes.push(let_in(edit state, member, key))
+  }
+}
+
+pub spec fn is_let_in(earlier: Want?, later: Want?) -> Bool {
+  earlier is some(was) and was.progress is :deferred and later == Want { ..was, progress: :waiting }
+}
+
+pub spec fn differs_in_count(earlier: ModelFile?, later: ModelFile?) -> Bool {
+  (some(was), some(now)) = (earlier, later) else return earlier == later
+  now == ModelFile { ..was, wanted_by: now.wanted_by }
+}
+
+spec fn is_deferred(state: State, file: FileKey) -> Bool {
+  any key: WantKey {
+    state.wants.row(key) is some(want) and want.file == file and want.progress is :deferred
+  }
+}
+
+// Some deferred wants for files on tape begin to wait, and those files count them. No other want or
+// file changes.
+pub spec fn only_lets_in(before: State, after: State) -> Bool {
+  wants_are_kept = every key: WantKey {
+    after.wants.row(key) == before.wants.row(key)
+      or (is_let_in(before.wants.row(key), after.wants.row(key))
+        and before.wants.row(key) is some(was)
+        and before.files.row(was.file)?.is_ready() == false)
+  }
+
+  files_are_kept = every key: FileKey {
+    after.files.row(key) == before.files.row(key)
+      or (differs_in_count(before.files.row(key), after.files.row(key))
+        and before.files.row(key)?.is_ready() == false
+        and is_deferred(before, key))
+  }
+
+  wants_are_kept and files_are_kept and identical(after.loose_copies, before.loose_copies)
 }
 
 // Those whose next deferred file could be let in. This jumps from each member's first to the
@@ -84,12 +143,27 @@ fn has_room(used: Size, size: Bytes, share: Share?) -> Bool {
 }
 
 // Returns the file's tape.
-fn let_in(edit state: State, demand: DemandKey) -> Int {
+fn let_in(edit state: State, member: Str, demand: DemandKey) -> Int {
+  // It's the member's next file, and they're within their share with it, unless they use nothing.
+  proved require state.next_deferred(member) is some((first, next))
+    and first == demand
+    and (state.share_of(member) is not some(share)
+      or state.used_by(member) == 0
+      or state.used_by(member) + next.size <= share)
+
+  claim only_lets_in(old state, state)
+
   turn = state.demands.get(demand)?.turn else panic("only a deferred file is let in")
   for key in state.wants.all_with_key(it => it.demand, demand).keys() {
+    invariant only_lets_in(old state, state)
+
     want = state.wants.get(key) else panic("an indexed want is there")
-    if want.progress is not :deferred { panic("a file is deferred in all of a member's recalls") }
-    add_wanter(edit state, want.file)
+    if want.progress is not :deferred or state.files.get(want.file)?.is_ready() != false {
+      panic("a deferred file is on tape, and deferred in all of its member's recalls")
+    }
+
+    prove (old state).wants.row(key) == want and is_deferred(old state, want.file)
+    count_wanters(edit state, want.file, 1)
     put_want(edit state, key, Want { ..want, progress: :waiting })
   }
 

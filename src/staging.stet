@@ -13,6 +13,11 @@ pub type Outcome = staged | unreadable | not_needed
 // everyone who is waiting for the file or has it deferred. If it's bad they're all told, and the
 // drive moves on.
 pub fn record_read(edit state: State, key: FileKey, found: StagedCopy?, now: Moment) -> Outcome {
+  claim if succeeds { recalls.stays_valid(old state, state) }
+  claim if succeeds and (old state).waits_only_for_tape() {
+    recalls.frees_only_unwanted(old state, state)
+  }
+
   file = state.files.get(key) else panic("files are never removed")
   :tape(verified) = file.location else return :not_needed
   if file.wanted_by == 0 { return :not_needed }
@@ -39,11 +44,13 @@ pub fn record_read(edit state: State, key: FileKey, found: StagedCopy?, now: Mom
 // Drops a staged copy, and queues its file again for those who held it. It does nothing if that
 // copy has already gone, even if the file has a newer one.
 pub fn drop_damaged(edit state: State, key: FileKey, damage: Damaged, now: Moment) {
+  claim if succeeds { recalls.stays_valid(old state, state) }
   claim if (old state).files.row(key)?.staged_copy() != damage.id {
     identical(state, old state)
   } else if succeeds {
     every want: WantKey {
       recalls.is_after_loss((old state).wants.row(want), state.wants.row(want), key, now)
+        or shares.is_let_in((old state).wants.row(want), state.wants.row(want))
     }
   }
 
@@ -57,6 +64,13 @@ pub fn drop_damaged(edit state: State, key: FileKey, damage: Damaged, now: Momen
 
 // The same for a copy that an earlier release staged. The library then deletes it.
 pub fn drop_attached(edit state: State, key: FileKey, now: Moment) {
+  claim if succeeds {
+    every other: FileKey {
+      state.files.row(other)?.is_ready() == (old state).files.row(other)?.is_ready()
+        or (old state).files.row(other)?.location is some(:attached(_, _))
+    }
+  }
+
   file = state.files.get(key) else panic("files are never removed")
   if file.location is :attached(_, verified) { queue_again(edit state, key, file, verified, now) }
 }

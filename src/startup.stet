@@ -68,7 +68,7 @@ pub fn count_older_wants() {
   for keys in uncounted_wants(database.state()).chunks(max_wants_per_change) {
     database.change(rules.no_caller(), (state, tx) => {
       tx.allow_when_full()
-      for key in keys { count_want(edit state, key) }
+      count_wants(edit state, keys)
     })
   }
 }
@@ -84,10 +84,18 @@ fn uncounted_wants(state: State) -> List<WantKey> {
   keys
 }
 
-fn count_want(edit state: State, key: WantKey) {
-  want = state.wants.get(key) else panic("it was just found")
-  recall = state.recalls.get(key.0) else panic("a want goes with its recall")
-  shares.put_want(edit state, key, Want { ..want, member: recall.owner })
+fn count_wants(edit state: State, keys: [WantKey]) {
+  original = copy state.wants
+  for key in keys {
+    want = state.wants.get(key) else panic("it was just found")
+    is_ready = state.files.get(want.file)?.is_ready()
+    if original.get(key) != want or not want.is_let_in() or is_ready != (want.progress is :ready) {
+      panic("each comes once, and is waiting for a file on tape or holding one that's ready")
+    }
+
+    recall = state.recalls.get(key.0) else panic("a want goes with its recall")
+    shares.put_want(edit state, key, Want { ..want, member: recall.owner })
+  }
 }
 
 // Call this before any download can begin. A range of such a copy couldn't be checked.

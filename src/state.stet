@@ -419,11 +419,11 @@ pub State is saved_state.Stored {
         or was.location is :attached(_, _)
     })
 
-    wanted_files_stay = tx.keeps_rule(
+    // This is proved at the end, since it needs a valid state.
+    tx.guard_rule(
       "a file that's ready stays ready while anyone wants it, unless it's found damaged",
       still_ready,
     )
-    proved require wanted_files_stay
 
     // With the rule above, this leaves no way to stage a file again while it has a sound copy.
     staged_once = files.all_changes(before.files, (_, earlier, later) => {
@@ -615,6 +615,7 @@ pub State is saved_state.Stored {
     if not tx.skips_proof {
       proved require if before.copies_are_apart() { after.copies_are_apart() }
       proved require if before.waits_only_for_tape() { after.waits_only_for_tape() }
+      proved require if before.waits_only_for_tape() { still_ready }
     }
   }
 }
