@@ -1,7 +1,10 @@
 # Notes
 
 ## Open questions
-None.
+- **May a very large let-in take a moment?** A member can have 500,000 deferred entries, and no change
+  can save them all. So here one change lets in about 5,000, and the rest begin to follow within a
+  second. The release, delete or new share that made the room waits for them, for up to 30 seconds,
+  but another request may meanwhile see a file deferred that has room. That bends rule 8.
 
 ## What must always hold
 1. My file's disk copy is dropped only after its tape copy has been read back and found the same.
@@ -32,8 +35,12 @@ None.
   that several of a member's recalls want has its place in the oldest that still does.
 - A deferred file causes no read, keeps no tape in line or in a drive, and never expires. A read for
   someone else makes it ready or `unreadable`, unless all who waited have gone before that read ends.
-- One change lets in about 5,000 of the recalls' files. If there's room for more, they follow a second
-  later, in batches. The request that made the room waits for them, for up to 30 seconds.
+- While the catalog's disk has under 64 MiB free, files are let in about 50 at a time, so that holds can
+  still be ended. No reply waits for the rest, which stay deferred for as long as they can't be saved.
+- Tapes join the line in the order that their files are let in. For a member with no limit, that's the
+  order in which the recall names them.
+- An operator's list of shares has every member, in the order that they joined. Removing a share that
+  isn't there gets 204.
 - A tape keeps its place in line, or its drive, if one of its files is let in as its last is let go.
 - A name is 1 to 255 visible ASCII characters with no slash, and isn't `.` or `..`. Case matters.
 - An upload with a length takes all its room as it begins, and one without as its bytes arrive. It gets

@@ -3,11 +3,13 @@
 import logging
 import tasks
 import server/rules
+import ./copies
 import ./shares
 import ./state { database }
 
 const check_interval = 1s
 const poll_interval = 50ms
+const largest_change = 64 << 20  // The store's own limit.
 
 // The server has to start even if this can't be saved, since ending holds is what makes room.
 pub fn at_start() {
@@ -20,17 +22,32 @@ pub fn run() {
   while tasks.sleep(check_interval) is :woke { let_in_all() }
 }
 
+// It leaves the store's reserve to the changes that end holds.
 fn let_in_all() {
+  note_room()
   while not shares.members_with_room(database.state()).is_empty() {
-    database.change(rules.no_caller(), (state, tx) => {
-      tx.allow_when_full()
+    database.change(rules.no_caller(), (state, _) => {
       shares.settle(edit state, shares.members_with_room(state), [])
     })
   }
 }
 
-// Holds a reply back until `run` has finished with this member, or the request's time is up.
+fn note_room() {
+  has_deferred = database.state().demands.all_by(it => it.turns).count() > 0
+  is_short =
+    has_deferred and copies.free_bytes_for_catalog() is some(free) and free < largest_change
+  if is_short == database.state().is_short_of_room { return }
+
+  database.change(rules.no_caller(), (state, tx) => {
+    tx.allow_when_full()
+    state.is_short_of_room = is_short
+  })
+}
+
+// Holds a reply back until `run` has finished with this member, or the request's time is up. If the
+// disk is nearly full, it may not be able to.
 pub fn wait_for(member: Str) {
-  while shares.next_to_let_in(database.state(), member) is not none
+  while not database.state().is_short_of_room
+    and shares.next_to_let_in(database.state(), member) is not none
     and tasks.sleep(poll_interval) is :woke {}
 }

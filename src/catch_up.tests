@@ -1,8 +1,8 @@
-import server/scenarios { TestClient, kill, start, wait }
+import server/scenarios { TestClient, kill, main_host, start, wait }
 import ./fixtures { archive, ask }
 import ./limits { Limits }
 import ./scenes {
-  advance_drives, operator, put_file, recall, set_share, share_of, sign_up, statuses,
+  advance_drives, fill_disk, operator, put_file, recall, set_share, share_of, sign_up, statuses,
   wait_for_migration, with_server,
 }
 
@@ -73,4 +73,26 @@ test "a change lets in one batch, and a new recall doesn't get ahead of the rest
   ask(edit state, "99", 2, [1])
   expect state.deferred_files("ann") == 0
   expect state.waiting.entries.map(entry => entry.tape) == [1, 2]
+}
+
+test "on a full disk a hold still ends, and the files that it made room for follow once they can" {
+  set_time_limit(5m)
+  room = each(Room.released, :deleted, :expired)
+  with_backlog((ann, large) => {
+    olga = operator()
+    _ = advance_drives(olga)
+    fill_disk(olga, "large", "a")
+    wait(2s)
+
+    match room {
+      :released => expect ann.delete("{large}/files/a").status() == 204
+      :deleted => expect ann.delete(large).status() == 204
+      else => wait(5m)
+    }
+
+    expect ann.get("/status").int_at("staging.used") == 0
+    main_host().edit_disk(disk => { disk.free_bytes = 1 << 30 })
+    wait(2m)
+    expect share_of(ann) == `{"member":"ann","used":60,"limit":100,"deferred":0}`
+  })
 }

@@ -74,6 +74,12 @@ pub fn prepare_staging(new_copy: Int) {
   }
 }
 
+// None if the catalog's disk doesn't say.
+pub fn free_bytes_for_catalog() -> Int? {
+  :ok(space) = FileInfo.disk_space(settings.Given<Folders>.get().data) else return none
+  if space.total > 0 { space.available } else { none }
+}
+
 // A copy that's being made. Pass its id to `begin`, write it, and then pass its id to `finish`.
 // Unless that's saved, the copy is discarded when this is dropped, however its request ends.
 pub unique type NewCopy { area: Area, pub readonly id: Text } cleanup abandon(area, id)

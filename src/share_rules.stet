@@ -1,6 +1,6 @@
 // The rules on shares, as comparisons of the state before a change with the state after it. They
 // call nothing in shares.stet, which they're there to check.
-import ./state { Demand, DemandKey, let_in_batch, State }
+import ./state { Demand, DemandKey, State }
 
 pub fn names_owners(before: State, after: State) -> Bool {
   after.wants.all_changes(before.wants, ((id, _), _, later) => {
@@ -74,7 +74,7 @@ pub fn leaves_none_that_fit(before: State, after: State) -> Bool {
   })
 
   members.all(member => not has_room_for_next(after, member) or has_room_for_next(before, member))
-    or wants_let_in(before, after) >= let_in_batch
+    or wants_let_in(before, after) >= after.let_in_batch()
 }
 
 fn wants_let_in(before: State, after: State) -> Int {

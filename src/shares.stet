@@ -4,7 +4,7 @@
 // row for them, so that the file counts once.
 import ./limits { Bytes, Share }
 import ./schedule
-import ./state { Demand, DemandKey, FileKey, let_in_batch, ModelFile, State, Turn, Want, WantKey }
+import ./state { Demand, DemandKey, FileKey, ModelFile, State, Turn, Want, WantKey }
 
 // Saves a want, and keeps its member's demands in step. Make every edit of a want through this.
 pub fn put_want(edit state: State, key: WantKey, want: Want) {
@@ -70,13 +70,13 @@ fn fill_share(edit state: State, member: Str, edit done: Int, edit tapes: List<I
   claim only_lets_in(old state, state)
 
   // Short of a full batch, the next file is left only if it would go past a share that's in use.
-  claim if done < let_in_batch and state.next_deferred(member) is some((_, next)) {
+  claim if done < state.let_in_batch() and state.next_deferred(member) is some((_, next)) {
     state.share_of(member) is some(share)
       and state.used_by(member) > 0
       and state.used_by(member) + next.size > share
   }
 
-  while done < let_in_batch and next_to_let_in(state, member) is some(key) {
+  while done < state.let_in_batch() and next_to_let_in(state, member) is some(key) {
     invariant only_lets_in(old state, state)
 
     done += state.wants.count_by(it => it.demand, key)

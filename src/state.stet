@@ -193,10 +193,6 @@ pub data Drive { tape: Int, head: Int = 0 }
 
 pub const operator_role = 1
 
-// A member may have half a million deferred wants, which is more than one change can save. So a
-// change lets in no more files once it has done this many wants, and catch_up.stet does the rest.
-pub const let_in_batch = 5000
-
 pub type State {
   // These are the settings of the latest start. They're saved so that the rules can read them.
   pub limits: Limits = Limits {},
@@ -217,6 +213,15 @@ pub type State {
   // The tapes that are in a drive, with files to read ahead of its head.
   pub reading: Line = Line(),
   pub tape_changes: Int = 0,
+  // Whether the catalog's disk is nearly full. It's only watched while files are deferred.
+  pub is_short_of_room: Bool = false,
+}
+
+// A member may have half a million deferred wants, which is more than one change can save. So a
+// change lets in no more files once it has done this many wants, and catch_up.stet does the rest.
+// On a full disk a hold still has to end, in a change that fits in the store's small reserve.
+pub fn State.let_in_batch(self) -> Int {
+  if @is_short_of_room { 50 } else { 5000 }
 }
 
 pub fn State.disk_uploading(self) -> Int { @upload_room.all().values().sum() }
@@ -304,6 +309,7 @@ pub State is saved_state.Stored {
       waiting,
       reading,
       tape_changes: _,
+      is_short_of_room: _,
     } = after
 
     // Each rule is checked on every change. Those with a `proved require` are proved as well.
