@@ -32,6 +32,7 @@ In another shell:
 | `DATA`, `DISK`, `TAPES` | data, disk, tapes | The folders for the catalog and staging, the fast disk, and the tapes |
 | `OPERATOR_NAME`, `OPERATOR_PASSWORD` | | Adds an operator. Restart with another name to add more |
 | `DISK_BYTES`, `TAPE_BYTES`, `STAGING_BYTES` | 64GiB, 16GiB, 4GiB | The fast disk, each new tape, and staging. A file has to fit in all three |
+| `SHARE_BYTES` | no limit | Each member's share of staging, unless an operator gives them their own |
 | `DRIVES` | 2 | How many tapes can be read at once |
 | `MAX_PASSES` | 3 | How often a waiting tape may be passed over |
 | `IDLE_AFTER` | 7d | How long after its last upload, download or recall a file is migrated |
@@ -54,15 +55,37 @@ All but the first row need a bearer token. Lists take `?limit=` and `?from=`, an
 | `GET /experiments/:experiment/files/:name/content` | Downloads it, or a range of it. 409 if it's only on tape, 503 if its copy is damaged. A damaged staged copy is dropped, and its recalls wait for another read |
 | `POST /recalls` | `{"experiment": "storm", "files": ["a"]}`. Leave out `files` for all of them |
 | `GET /recalls`, `GET /recalls/:id` | Your recalls. Operators see everyone's |
-| `GET /recalls/:id/files` | Each file's `status`: `waiting`, `ready`, `released`, `expired` or `unreadable` |
+| `GET /recalls/:id/files` | Each file's `status`: `deferred`, `waiting`, `ready`, `released`, `expired` or `unreadable` |
 | `DELETE /recalls/:id/files/:name` | Releases one file, once you've downloaded it or no longer want it |
 | `DELETE /recalls/:id` | Releases them all, and forgets the recall |
+| `GET /shares` | Your `used` bytes, your `limit` if you have one, and how many files you have `deferred`. Operators see everyone's |
+| `PUT /shares/:name`, `DELETE /shares/:name` | For operators. `{"bytes": 50}` gives a member their own share, of 1 to 2^50 bytes, and deleting it goes back to `SHARE_BYTES` |
 | `GET /status` | The drives, the line of tapes, and the space in use. `disk.used` is saved files, and `disk.uploading` is the room that uploads under way have taken |
 | `POST /drives/advance` | For operators. Takes up to `{"steps": 1000}`, each one mount or one read, and says what happened |
 
 A waiting file has a `wait`, with its tape and position and the `files_before` it there. If the tape
 needs a drive, `wait.line` has its `place`, how often it's been `passed_over`, and
 `max_tapes_before`, the most tapes that can still go first.
+
+## Shares
+
+A share keeps one large recall from filling staging. Your *use* is the size of the files that are
+`waiting`, or `ready` in staging, in your recalls. A file counts once for you, however many of your
+recalls want it, and in full for each other member who does. Files on the fast disk count nothing.
+
+A file that has to be read is `deferred` until it's let in, and causes no read until then. Your files
+are let in strictly in order: oldest recall first, and then by tape and position. The next one goes in
+as soon as it fits in your share, or by itself if your use is 0. So release files as you collect them.
+A deferred file's `wait` has `waits_for: "share"`, and its `files_before` are your deferred files that
+go first. A read for someone else makes it ready too, even past your share.
+
+With the server above, this gives Ann 1 GB, and shows her where she stands:
+
+    curl -H "$olga" -X PUT $api/shares/ann --json '{"bytes":1000000000}'
+    curl -H "$ann" $api/shares
+    # {"items":[{"member":"ann","used":0,"limit":1000000000,"deferred":0}],"next":null}
+
+Shares may add up to more than staging, whose limit still holds. Lowering one takes nothing back.
 
 ## How recalls are ordered
 
@@ -82,25 +105,27 @@ where its proof stops.
 |-|-|-|
 | The only copy is kept | A file gives up its disk copy only for a verified tape copy with its size and checksum. No disk copy or staged copy that a file has is ever marked for deletion, and only marked ones are deleted | That verifying reads the right bytes is only tested. That a copy's id is new is checked whenever one is begun |
 | A download is what was uploaded | No file is removed or replaced, it keeps the disk copy that was uploaded for it, and it's staged only in a copy that was begun for a read, and recorded with the upload's checksum | The bytes are checked on every download, even of a range. That check is only tested, and so are cutting out the range and refusing an upload that's only part of a file |
-| A file is read once | A file that's ready stays ready while any recall wants it, unless a read of its own staged copy has reported damage, or an earlier release staged it. Nobody is left waiting for a file that's ready, and the read that stages it makes it ready for them all. A step reads only a file that it has just found waiting on tape, and only while it holds a permit | That there's one permit is only tested, by races of several operators. A read that fails or is cut short is done again |
-| Damage costs nobody their recall | Dropping a damaged copy sends each hold with time left back to wait, expires the others, and changes no other recall. A report about any other copy changes nothing. A hold that has ended never begins again | That damage is reported when there is some, and only then, is only tested. Checked on every change: nobody is left holding the file, and its tape is in line |
+| A file is read once | A file that's ready stays ready while any recall wants it, unless a read of its own staged copy has reported damage, or an earlier release staged it. Nobody is left waiting or deferred for a file that's ready, and the read that stages it makes it ready for them all. A step reads only a file that it has just found waiting on tape, and only while it holds a permit | That there's one permit is only tested, by races of several operators. A read that fails or is cut short is done again |
+| Damage costs nobody their recall | Dropping a damaged copy sends each hold with time left back to wait, expires the others, and changes no other recall, except to let deferred files in. A report about any other copy changes nothing. A hold that has ended never begins again | That damage is reported when there is some, and only then, is only tested. Checked on every change: nobody is left holding the file, and its tape is in line |
 | Space isn't overfilled | The sizes of the staged files never add up to more than the staging space, and no change takes saved files and the room of uploads under way, together, over the fast disk's limit. A tape's count of used space is the size of its files | These are counts, and not the bytes in the folders. That an upload writes only into room that it has taken, and gives it back if it fails, is only tested, against a model. The counts leave out an unfinished read and freed copies, and deleting those is only tested. That a tape's count is within its capacity is checked on every change to it |
 | No tape is passed over too often | A tape gets a drive only from the line, with a pass counted against each one ahead of it, and never past one that's at its limit. A tape with files to read keeps its place and its count, and newcomers go behind it (src/fairness.stet) | Checked on every change: a tape with files to read is in line, keeps its drive to the end of its sweep unless a restart takes that away, and is read only in a drive. Counting a tape's files to read, and the turns of mounted tapes, are only tested. No passes are counted while a tape is being read, even for a file behind its head |
-| Recalls are private | A recall is made in its caller's name. Only its owner or an operator deletes it, or ends a hold before its time is up, though anyone's download of a damaged copy sends it back to wait. Only an operator mounts a tape or stages a file | Signing in is the library's job |
+| Shares are kept | A file that's waiting or ready is never deferred again. Only an operator changes a member's own share, until they leave. The function that lets a file in is called only for the member's next file, and only if their counted use is 0 or stays within their share. The one that fills a share stops only when the next file doesn't fit, or at a full batch (NOTES.md) | Checked on every change: no file begins to wait that takes a member past their share, unless it's all of their use; no change short of a full batch makes room for a next file and leaves it deferred; and the files that are counted are those in the member's recalls. Only tested: the sum of their sizes, the order of deferred files, and letting in at a start or after a full batch |
+| Recalls are private | A recall is made in its caller's name. Only its owner or an operator deletes it, or ends a hold before its time is up, though anyone's download of a damaged copy sends it back to wait, and any change may let a deferred file in. Only an operator mounts a tape or stages a file | Signing in is the library's job |
 
 Proved of single functions:
 - A member's list of recalls has only their own. Showing, listing, deleting or releasing someone
   else's gets the very refusal that a missing one does (src/recall_privacy.stet). That the handlers
   call those functions, and that no other route gives a recall away, is only tested. Nothing checks
   how long a reply takes.
+- A member's list of shares has no item but their own (src/share_routes.stet).
 - Serving a tape brings every other tape's `max_tapes_before` down by one (src/line.stet), and asking
   for a mount gets one whenever a tape waits and a drive is free (src/schedule.stet).
 - The tape chosen for a file has room for it, is one of its experiment's if any of those has room,
   and is otherwise blank or has room for the rest of the experiment (src/placement.stet). Finding
   the tapes and their room is only tested, on generated uploads.
 
-Only tested: the order of mounts and reads, against a model; that everyone who waits is served in
-the end; crashes, power cuts and disk errors during upload, download, migration and recall; making
+Only tested: the order of mounts and reads, against a model; that everyone who waits or is deferred is
+served in the end; crashes, power cuts and disk errors during upload, download, migration and recall; making
 room on a full disk; that staged and disk copies answer alike; that a failed migration holds up no
-other; starting on an earlier release's staged copies; and the largest sizes (the scripts in test/,
-and slow/largest.py by hand).
+other; starting on an earlier release's staged copies and recalls; and the largest sizes (the scripts
+in test/, and slow/largest.py and slow/shares.py by hand).
