@@ -1,10 +1,10 @@
 # Notes
 
 ## Open questions
-- **May a very large let-in take a moment?** A member can have 500,000 deferred entries, and no change
-  can save them all. So here one change lets in about 5,000, and the rest begin to follow within a
-  second. The release, delete or new share that made the room waits for them, for up to 30 seconds,
-  but another request may meanwhile see a file deferred that has room. That bends rule 8.
+- **May an urgent tape go past one that has been passed over `MAX_PASSES` times?** The ticket has a free
+  drive take an urgent tape "before any other", but SPEC.md and rule 5 allow no further pass, and any
+  member could otherwise starve a tape with urgent recalls. So here it may not, and the tape at its
+  limit goes first. With `MAX_PASSES=0`, urgency thus changes no mount.
 
 ## What must always hold
 1. My file's disk copy is dropped only after its tape copy has been read back and found the same.
@@ -18,25 +18,37 @@
 7. Only I and the operators can see or end my recall, and only operators advance the drives or change
    a share.
 8. No file is let in that takes me past my share, unless my use was 0, and my next file is never left
-   deferred when it could be let in.
+   deferred when it could be let in, except that a very large let-in goes in batches: of about 5,000,
+   or about 50 while the catalog's disk is nearly full.
+9. An urgent recall never takes back a file that's already let in or ready, mine or anyone's.
+10. With no urgent recall, urgency plays no part in any mount, read or let-in.
 
 ## Other rules
 - The archive is shared. Anyone who can reach the server may join, add files to any experiment and
   read every file. Files can't be deleted or replaced.
-- A recall's owner and its list of files are hidden, but every member can see which tapes wait, and
-  which files are staged or still on disk.
+- A recall's owner and its list of files are hidden, but every member can see which tapes wait, which
+  of those are urgent, and which files are staged or still on disk.
+- Any member may make any of their recalls urgent, and that never changes. `"urgent": null` gets 400.
+- A tape is urgent while an urgent recall has a file `waiting` on it, so not for one that's deferred.
+- An ordinary tape gets a drive while an urgent one waits only if it can't be passed over again. Going
+  first for urgency counts as a pass, like any other.
+- Urgency cuts no sweep short, and gives no extra share, staging space or turns to read.
 - Members have no quotas on the fast disk. One can fill it, or keep its room with slow uploads for up
   to six hours each.
 - A share limits only what's read for a member. A file that's already staged is ready even past it, so
   one member can still stop all reading by recalling others' staged files again and again.
 - A member's use is the size of the files that are waiting, or ready in staging, in their recalls, each
   counted once. Lowering a share takes nothing back.
-- Deferred files are let in strictly in order: oldest recall first, and then by tape and position. One
-  that several of a member's recalls want has its place in the oldest that still does.
+- Deferred files are let in strictly in order: urgent recalls before the others, then oldest recall
+  first, and then by tape and position. One that several of a member's recalls want has its place in
+  the first of them that still does. So an urgent file that doesn't fit holds up smaller ordinary ones.
 - A deferred file causes no read, keeps no tape in line or in a drive, and never expires. A read for
   someone else makes it ready or `unreadable`, unless all who waited have gone before that read ends.
-- While the catalog's disk has under 64 MiB free, files are let in about 50 at a time, so that holds can
-  still be ended. No reply waits for the rest, which stay deferred for as long as they can't be saved.
+- After a full batch, the rest of a let-in begins to follow within a second. The release, delete or new
+  share that made the room waits for it, for up to 30 seconds, but another request may meanwhile see a
+  file deferred that has room.
+- The catalog's disk is nearly full with under 64 MiB free. Small batches then let holds still be ended.
+  No reply waits for the rest, which stay deferred for as long as they can't be saved.
 - Tapes join the line in the order that their files are let in. For a member with no limit, that's the
   order in which the recall names them.
 - An operator's list of shares has every member, in the order that they joined. Removing a share that
