@@ -64,6 +64,7 @@ data RecallView is Json {
   owner: Text?,  // Their name, unless they've just left.
   experiment: Text,
   created: Moment,
+  urgent: Bool,
   files: Map<Text, Int>,  // How many there are at each stage.
 }
 
@@ -77,6 +78,7 @@ fn view_of(state: State, people: Members, id: Str, recall: Recall) -> RecallView
     owner: people.get(recall.owner)?.name,
     experiment: recall.experiment,
     created: recall.created,
+    urgent: recall.is_urgent,
     files,
   }
 }
@@ -84,7 +86,7 @@ fn view_of(state: State, people: Members, id: Str, recall: Recall) -> RecallView
 type Names = List<Name> where not it.is_empty(), "can't be empty"
 
 // Without `files`, it's for the whole experiment.
-data NewRecall is Json { experiment: Name, files: Names? }
+data NewRecall is Json { experiment: Name, files: Names?, urgent: Bool = false }
 
 fn create(caller: SignedIn<Text>, request: Request, new: NewRecall) -> Response {
   database.write(request, caller, (state, tx) => {
@@ -99,7 +101,13 @@ fn create(caller: SignedIn<Text>, request: Request, new: NewRecall) -> Response 
     }
 
     id = tx.new_id()
-    recall = Recall { owner: tx.user_id, experiment: new.experiment, created: tx.now }
+    recall = Recall {
+      owner: tx.user_id,
+      experiment: new.experiment,
+      created: tx.now,
+      is_urgent: new.urgent,
+    }
+
     recalls.open(edit state, id, recall, names)
     Created(view_of(state, tx.members, id, recall)).respond()
   })

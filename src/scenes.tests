@@ -79,8 +79,14 @@ pub fn tape_path(client: TestClient, experiment: Str, name: Str) -> Text {
 pub fn operator() -> TestClient { log_in("olga") }
 
 // Returns the new recall's path. With no names, it's for the whole experiment.
-pub fn recall(client: TestClient, experiment: Str, names: [Text] = []) -> Text {
-  asked = json.object().put("experiment", experiment)
+pub fn recall(
+  client: TestClient,
+  experiment: Str,
+  names: [Text] = [],
+  urgent: Bool = false,
+) -> Text {
+  var asked = json.object().put("experiment", experiment)
+  if urgent { asked = asked.put("urgent", true) }
   body = if names.is_empty() { asked.finish() } else { asked.put("files", names).finish() }
   "/recalls/{client.post("/recalls", body).text_at("id")}"
 }

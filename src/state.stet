@@ -118,7 +118,7 @@ pub fn LooseCopy.area(self) -> Area {
 // `used` and `files` count the spots that are reserved as well as those that are written.
 pub data Tape { capacity: Bytes, used: Bytes = 0, files: Int = 0 } where used <= capacity
 
-pub data Recall { owner: Text, experiment: Text, created: Moment }
+pub data Recall { owner: Text, experiment: Text, created: Moment, is_urgent: Bool = false }
 pub data RecallIndexes { owner: store.Index<Text> }
 
 pub RecallIndexes is store.Indexes<Text, Recall> {
@@ -542,6 +542,14 @@ pub State is saved_state.Stored {
       recalls.all_new_values(before.recalls, recall => recall.owner, owner => owner == tx.user_id),
     )
     proved require in_own_name
+
+    same_urgency = recalls.all_changes(before.recalls, (_, earlier, later) => {
+      (some(was), some(now)) = (earlier, later) else return true
+      now.is_urgent == was.is_urgent
+    })
+
+    urgency_is_fixed = tx.keeps_rule("a recall's urgency never changes", same_urgency)
+    proved require urgency_is_fixed
 
     only_own_wants = wants.all_changes(before.wants, ((id, _), earlier, later) => {
       has_run_out =

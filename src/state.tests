@@ -224,3 +224,9 @@ test "only an operator changes a share" {
   expect refusal_of("olga", state => state.own_shares.put("ann", 5)) == ""
   expect refusal_of("ann", state => state.own_shares.put("ann", 5)).contains("member's share")
 }
+
+test "a recall's urgency never changes" {
+  expect refusal_of(state => {
+    _ = state.recalls.update("r", recall => { recall.is_urgent = true })
+  }).contains("urgency never changes")
+}
