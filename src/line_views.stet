@@ -64,7 +64,7 @@ pub fn deferred_view(state: State, key: DemandKey) -> WaitView {
 data Space { used: Int, limit: Int }
 data DiskSpace { used: Int, uploading: Int, limit: Int }
 data DriveView { drive: Int, tape: Int?, head: Int?, is_reading: Bool }
-data WaitingTape { tape: Int, files: Int, line: PlaceView }
+data WaitingTape { tape: Int, files: Int, urgent: Bool, line: PlaceView }
 
 data StatusView is Json {
   disk: DiskSpace,
@@ -101,5 +101,10 @@ fn drive_view(state: State, at: Int) -> DriveView {
 
 fn waiting_tape(state: State, at: Int) -> WaitingTape {
   tape = state.waiting.entries[at].tape
-  WaitingTape { tape, files: state.queued_on(tape), line: place_view(state.waiting, at) }
+  WaitingTape {
+    tape,
+    files: state.queued_on(tape),
+    urgent: state.is_urgent(tape),
+    line: place_view(state.waiting, at),
+  }
 }

@@ -63,7 +63,8 @@ fn add_want(edit state: State, key: WantKey, recall: Recall, is_limited: Bool) -
   file_key: FileKey = (recall.experiment, key.1)
   file = state.files.get(file_key) else panic("the caller has found it")
   member: Text? = if file.is_on_disk() { none } else { recall.owner }
-  want = Want { file: file_key, progress: :waiting, member }
+  urgent_tape = if recall.is_urgent { file.tape_copy()?.spot.tape } else { none }
+  want = Want { file: file_key, progress: :waiting, member, urgent_tape }
   if is_limited
       and not file.is_ready()
       and not state.is_in_use((recall.owner, recall.experiment, key.1)) {
@@ -167,7 +168,13 @@ pub fn wait_again(edit state: State, file: FileKey, now: Moment) {
     }
 
     if want.held_until is some(end) and end <= now {
-      shares.put_want(edit state, key, Want { file: want.file, progress: :expired, member: none })
+      shares.put_want(edit state, key, Want {
+        file: want.file,
+        progress: :expired,
+        member: none,
+        urgent_tape: none,
+      })
+
       shares.count_wanters(edit state, want.file, -1)
     } else {
       shares.put_want(edit state, key, Want { ..want, progress: :waiting, held_until: none })
@@ -183,7 +190,7 @@ pub spec fn is_after_loss(earlier: Want?, later: Want?, file: FileKey, now: Mome
       == if has_run_out {
         Want { file, progress: :expired }
       } else {
-        Want { file, progress: :waiting, member: was.member }
+        Want { file, progress: :waiting, member: was.member, urgent_tape: was.urgent_tape }
       }
   } else {
     later == earlier
@@ -256,7 +263,13 @@ fn let_go(edit state: State, key: WantKey, outcome: Progress) -> Int? {
 
   want = error.found(state.wants.get(key))
   if not want.is_active() { return none }
-  shares.put_want(edit state, key, Want { file: want.file, progress: outcome, member: none })
+  shares.put_want(edit state, key, Want {
+    file: want.file,
+    progress: outcome,
+    member: none,
+    urgent_tape: none,
+  })
+
   if want.progress is :deferred { return none }
 
   var file = state.files.get(want.file) else panic("files are never removed")

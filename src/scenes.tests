@@ -97,8 +97,25 @@ pub fn statuses(client: TestClient, recall_path: Str) -> List<Text> {
   List.filled_by(files.int_at("items.size"), i => files.text_at("items.{i}.status"))
 }
 
+pub fn release(client: TestClient, path: Str, name: Str) {
+  expect client.delete("{path}/files/{name}").status() == 204
+}
+
 pub fn advance_drives(client: TestClient, steps: Int = 100) -> Reply {
   client.post("/drives/advance", json.object().put("steps", steps).finish())
+}
+
+// The mounts and reads of an advance, and then why it stopped.
+pub fn steps_of(advanced: Reply) -> List<Text> {
+  steps = List.filled_by(advanced.int_at("events.size"), i => {
+    if advanced.text_at("events.{i}.action") == "read" {
+      return advanced.text_at("events.{i}.name")
+    }
+
+    "mount {advanced.int_at("events.{i}.tape")}"
+  })
+
+  steps + [advanced.text_at("stopped")]
 }
 
 // Lets the experiment go to tape, and brings it back. Returns the recall's path.

@@ -1,15 +1,14 @@
 // Deferred files, as members see them.
 import tasks
 import server/scenarios {
-  Reply, TestClient, kill, power_loss, read_file, set_disk_fault, start, stored_rows, wait,
-  write_file,
+  TestClient, kill, power_loss, read_file, set_disk_fault, start, stored_rows, wait, write_file,
 }
 import ./copies
 import ./fixtures { archive, ask, save_read }
 import ./limits { Limits }
 import ./scenes {
-  advance_drives, fill_disk, get_file, operator, put_file, recall, set_share, share_of, sign_up,
-  staged_paths, statuses, tape_path, wait_for_migration, with_server,
+  advance_drives, fill_disk, get_file, operator, put_file, recall, release, set_share, share_of,
+  sign_up, staged_paths, statuses, steps_of, tape_path, wait_for_migration, with_server,
 }
 import ./staging
 
@@ -40,24 +39,7 @@ fn runs(client: TestClient, path: Str) -> Text {
   all.chunks_by(status => status).map(run => "{run.size} {run[0]}").join(", ")
 }
 
-// The mounts and reads of an advance, and then why it stopped.
-fn steps_of(advanced: Reply) -> List<Text> {
-  steps = List.filled_by(advanced.int_at("events.size"), i => {
-    if advanced.text_at("events.{i}.action") == "read" {
-      return advanced.text_at("events.{i}.name")
-    }
-
-    "mount {advanced.int_at("events.{i}.tape")}"
-  })
-
-  steps + [advanced.text_at("stopped")]
-}
-
 fn used_by(client: TestClient) -> Int { client.get("/shares").int_at("items.0.used") }
-
-fn release(client: TestClient, path: Str, name: Str) {
-  expect client.delete("{path}/files/{name}").status() == 204
-}
 
 test "a large recall keeps to its share, and doesn't hold up another member" {
   with_tapes((ann, olga) => {

@@ -132,7 +132,8 @@ pub data Want {
   file: FileKey,
   progress: Progress,
   held_until: Moment? = none,
-  member: Text? = none,  // The recall's owner, for as long as this needs staging space.
+  member: Text? = none,      // The recall's owner, for as long as this needs staging space.
+  urgent_tape: Int? = none,  // The file's tape, for just as long, if the recall is urgent.
 }
 
 pub type WantKey = (Text, Text)
@@ -150,6 +151,7 @@ pub data WantIndexes {
   unserved: store.Index<FileKey>,
   holding: store.Index<FileKey>,
   demand: store.Index<DemandKey>,
+  urgent_tape: store.Index<Int>,  // Only those that are waiting.
   expires: store.Due,
 }
 
@@ -159,6 +161,7 @@ pub WantIndexes is store.Indexes<WantKey, Want> {
     if want.is_unserved() { @unserved.add(want.file) }
     if want.progress is :ready { @holding.add(want.file) }
     if want.demand() is some(demand) { @demand.add(demand) }
+    if want.progress is :waiting and want.urgent_tape is some(tape) { @urgent_tape.add(tape) }
     @expires.add(want.held_until)
   }
 }
@@ -253,6 +256,9 @@ pub fn State.files_using(self, copy_id: Str) -> Int { @files.count_by(it => it.c
 
 pub fn State.queued_on(self, tape: Int) -> Int { @files.all_by(it => it.queue).under(tape).count() }
 pub fn State.is_in_line(self, tape: Int) -> Bool { @waiting.has(tape) or @reading.has(tape) }
+
+// Whether an urgent recall has a file waiting on it.
+pub fn State.is_urgent(self, tape: Int) -> Bool { @wants.count_by(it => it.urgent_tape, tape) > 0 }
 
 fn State.tapes_in_line(self) -> Set<Int> {
   Set.of((@waiting.entries + @reading.entries).map(entry => entry.tape))
@@ -550,6 +556,14 @@ pub State is saved_state.Stored {
 
     urgency_is_fixed = tx.keeps_rule("a recall's urgency never changes", same_urgency)
     proved require urgency_is_fixed
+
+    urgent_are_marked = wants.all_changes(before.wants, ((id, _), _, later) => {
+      want = later else return true
+      is_urgent = want.member is not none and recalls.get(id)?.is_urgent == true
+      want.urgent_tape == if is_urgent { files.get(want.file)?.spot()?.tape } else { none }
+    })
+
+    tx.guard_rule("only an urgent recall marks its files with their tapes", urgent_are_marked)
 
     only_own_wants = wants.all_changes(before.wants, ((id, _), earlier, later) => {
       has_run_out =

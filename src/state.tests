@@ -230,3 +230,9 @@ test "a recall's urgency never changes" {
     _ = state.recalls.update("r", recall => { recall.is_urgent = true })
   }).contains("urgency never changes")
 }
+
+test "an ordinary recall can't make a tape urgent" {
+  expect refusal_of(state => {
+    _ = state.wants.update(("r", "2"), want => { want.urgent_tape = 1 })
+  }).contains("only an urgent recall")
+}

@@ -1,6 +1,9 @@
 // Urgent recalls, as members see them.
-import server/scenarios { kill, start }
-import ./scenes { put_file, recall, sign_up, statuses, with_server }
+import server/scenarios { TestClient, kill, start, write_file }
+import ./scenes {
+  advance_drives, get_file, operator, put_file, recall, release, sign_up, staged_paths, statuses,
+  steps_of, wait_for_migration, with_server,
+}
 
 with scenarios
 
@@ -37,5 +40,69 @@ test "an urgent recall of a file on disk is ready at once, and no tape waits" {
     _ = put_file(ann, "storm", "a", "wind")
     expect statuses(ann, recall(ann, "storm", urgent: true)) == ["ready"]
     expect ann.get("/status").json_at("waiting") == "[]"
+  })
+}
+
+const ten_files: List<Text> = List.filled_by(10, i => (i + 1).zero_pad(2))
+
+// Tapes 1, 2 and 3 have the experiments "a", "b" and "c", each with the files "01" to "10" of 10
+// bytes. The scene is given Ann, Bo, Cy and the operator.
+fn with_tapes(settings: [Text] = [], scene: fn(TestClient, TestClient, TestClient, TestClient)) {
+  limits: List<Text> = ["DRIVES=1", "TAPE_BYTES=100", "STAGING_BYTES=1000"]
+  with_server(limits + settings, () => {
+    ann = sign_up("ann")
+    for experiment in ["a", "b", "c"] {
+      for name in ten_files { _ = put_file(ann, experiment, name, "ten bytes!") }
+    }
+
+    wait_for_migration()
+    scene(ann, sign_up("bo"), sign_up("cy"), operator())
+  })
+}
+
+// The waiting tapes, as in "1, 3 urgent".
+fn line_of(client: TestClient) -> Text {
+  status = client.get("/status")
+  tapes = List.filled_by(status.int_at("waiting.size"), i => {
+    mark = match status.json_at("waiting.{i}.urgent") {
+      "true" => " urgent"
+      "false" => ""
+      else => panic("it's a Bool")
+    }
+
+    "{status.int_at("waiting.{i}.tape")}{mark}"
+  })
+
+  tapes.join(", ")
+}
+
+test "a tape is urgent again when an urgent recall's staged copy is found damaged" {
+  with_tapes((ann, bo, cy, olga) => {
+    _ = recall(bo, "b", ["01"], urgent: true)
+    expect line_of(ann) == "2 urgent"
+    expect steps_of(advance_drives(olga)) == ["mount 2", "01", "nothing_to_do"]
+    _ = recall(ann, "a")
+    _ = recall(cy, "b", ["02"])
+    expect line_of(ann) == "1, 2"
+
+    write_file(staged_paths()[0], "ten bites!")
+    expect get_file(bo, "b", "01").status() == 503
+    expect line_of(ann) == "1, 2 urgent"
+  })
+}
+
+test "a tape is urgent across a restart, until no urgent recall waits for it" {
+  with_tapes((ann, bo, cy, olga) => {
+    _ = recall(ann, "a")
+    _ = recall(bo, "b", ["01"])
+    cys = recall(cy, "b", ["01"], urgent: true)
+    kill()
+    start([])
+    expect line_of(ann) == "1, 2 urgent"
+
+    release(cy, cys, "01")
+    expect line_of(ann) == "1, 2"
+    expect steps_of(advance_drives(olga)).join(" ")
+      == "mount 1 {ten_files.join(" ")} mount 2 01 nothing_to_do"
   })
 }
