@@ -61,7 +61,14 @@ pub fn archive(limits: Limits, layout: [List<Int>]) -> State {
   state
 }
 
-pub fn ask(edit state: State, id: Str, tape: Int, positions: [Int], owner: Str = "ann") {
-  recall = Recall { owner, experiment: "t{tape}", created: Moment.epoch() }
+pub fn ask(
+  edit state: State,
+  id: Str,
+  tape: Int,
+  positions: [Int],
+  owner: Str = "ann",
+  is_urgent: Bool = false,
+) {
+  recall = Recall { owner, experiment: "t{tape}", created: Moment.epoch(), is_urgent }
   recalls.open(edit state, id, recall, positions.map(position => "{position}"))
 }

@@ -74,10 +74,7 @@ pub fn mount_next(edit state: State) -> Mount? {
 
   if not can_mount(state) { return none }
 
-  // The best is one that needs no tape change, and then the one with the most files to read.
-  place = state.waiting.contenders()
-      .find_min_by(entry => (drive_of(state, entry.tape) is none, -state.queued_on(entry.tape)))
-    else panic("a line that isn't empty has a contender")
+  place = best_place(state)
   tape = state.waiting.entries[place].tape
   loaded_in = drive_of(state, tape)
   drive = loaded_in else free_drive(state)
@@ -92,6 +89,24 @@ pub fn mount_next(edit state: State) -> Mount? {
   state.waiting.serve(place)
   state.reading.join(tape, state.limits.max_passes)
   Mount { drive, tape, is_change: loaded_in is none }
+}
+
+// The place in line of the tape that gets the next drive. The best is an urgent one, then one that
+// needs no tape change, and then the one with the most files to read.
+fn best_place(state: State) -> Int {
+  contenders = state.waiting.contenders()
+  best = contenders.find_min_by(
+    entry => (
+      not state.is_urgent(entry.tape),
+      drive_of(state, entry.tape) is none,
+      -state.queued_on(entry.tape),
+    )
+  ) else panic("a line that isn't empty has a contender")
+
+  // Not even an urgent tape goes past one that's at its limit, so that one is got out of its way.
+  is_held_back = not state.is_urgent(contenders[best].tape)
+    and state.waiting.entries.any(entry => state.is_urgent(entry.tape))
+  if is_held_back { contenders.size - 1 } else { best }
 }
 
 // Prefers an empty drive, and then one whose tape isn't wanted again.

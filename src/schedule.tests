@@ -44,3 +44,39 @@ test "a tape leaves the line only when nobody wants it" {
   recalls.close(edit state, "b")
   expect not state.waiting.has(1)
 }
+
+test "a stream of urgent recalls passes a tape over only as often as is allowed" {
+  max_passes = each(0..=3)
+  var state = four_tapes(Limits { drives: 1, max_passes })
+  ask(edit state, "1", 1, [1])
+  for _ in 0..max_passes {
+    ask(edit state, "2", 2, [1], is_urgent: true)
+    expect visit_next(edit state) == 2
+  }
+
+  ask(edit state, "2", 2, [1], is_urgent: true)
+  expect List.filled_by(2, _ => visit_next(edit state)) == [1, 2]
+}
+
+test "only a tape at its limit goes before an urgent one, even if the limits differ" {
+  var state = four_tapes(Limits { drives: 1, max_passes: 3 })
+  ask(edit state, "1", 1, [1, 2, 3])
+  state.limits.max_passes = 0
+  ask(edit state, "2", 2, [1])
+  ask(edit state, "3", 3, [1], is_urgent: true)
+  expect List.filled_by(3, _ => visit_next(edit state)) == [2, 3, 1]
+}
+
+test "among urgent tapes, one that's still in a drive goes first, and then the busiest" {
+  var state = four_tapes(Limits { drives: 1 })
+  ask(edit state, "3", 3, [1])
+  _ = visit_next(edit state)
+
+  // A tape's files to read count whether they're urgent or not.
+  ask(edit state, "1", 1, [1, 2], is_urgent: true)
+  ask(edit state, "more", 2, [2, 3])
+  for tape in [2, 3] { ask(edit state, "{tape}", tape, [1], is_urgent: true) }
+  expect List.filled_by(2, _ => visit_next(edit state)) == [3, 2]
+  recalls.close(edit state, "more")
+  expect visit_next(edit state) == 1
+}

@@ -43,7 +43,7 @@ test "an urgent recall of a file on disk is ready at once, and no tape waits" {
   })
 }
 
-const ten_files: List<Text> = List.filled_by(10, i => (i + 1).zero_pad(2))
+const all_ten = "01 02 03 04 05 06 07 08 09 10"
 
 // Tapes 1, 2 and 3 have the experiments "a", "b" and "c", each with the files "01" to "10" of 10
 // bytes. The scene is given Ann, Bo, Cy and the operator.
@@ -52,12 +52,16 @@ fn with_tapes(settings: [Text] = [], scene: fn(TestClient, TestClient, TestClien
   with_server(limits + settings, () => {
     ann = sign_up("ann")
     for experiment in ["a", "b", "c"] {
-      for name in ten_files { _ = put_file(ann, experiment, name, "ten bytes!") }
+      for name in all_ten.words() { _ = put_file(ann, experiment, name, "ten bytes!") }
     }
 
     wait_for_migration()
     scene(ann, sign_up("bo"), sign_up("cy"), operator())
   })
+}
+
+fn advance(olga: TestClient, steps: Int = 100) -> Text {
+  steps_of(advance_drives(olga, steps)).join(" ")
 }
 
 // The waiting tapes, as in "1, 3 urgent".
@@ -80,7 +84,7 @@ test "a tape is urgent again when an urgent recall's staged copy is found damage
   with_tapes((ann, bo, cy, olga) => {
     _ = recall(bo, "b", ["01"], urgent: true)
     expect line_of(ann) == "2 urgent"
-    expect steps_of(advance_drives(olga)) == ["mount 2", "01", "nothing_to_do"]
+    expect advance(olga) == "mount 2 01 nothing_to_do"
     _ = recall(ann, "a")
     _ = recall(cy, "b", ["02"])
     expect line_of(ann) == "1, 2"
@@ -102,7 +106,55 @@ test "a tape is urgent across a restart, until no urgent recall waits for it" {
 
     release(cy, cys, "01")
     expect line_of(ann) == "1, 2"
-    expect steps_of(advance_drives(olga)).join(" ")
-      == "mount 1 {ten_files.join(" ")} mount 2 01 nothing_to_do"
+    expect advance(olga) == "mount 1 {all_ten} mount 2 01 nothing_to_do"
+  })
+}
+
+test "an urgent tape goes before one with more files to read" {
+  with_tapes((ann, bo, _, olga) => {
+    (anns, bos) = (recall(ann, "a"), recall(bo, "c", ["01"], urgent: true))
+    expect ann.get(anns).json_at("urgent") == "false" and bo.get(bos).json_at("urgent") == "true"
+    expect line_of(ann) == "1, 3 urgent"
+    expect advance(olga) == "mount 3 01 mount 1 {all_ten} nothing_to_do"
+  })
+}
+
+test "of two urgent tapes, the one with more files to read goes first" {
+  with_tapes((ann, bo, cy, olga) => {
+    _ = recall(ann, "a")
+    _ = recall(bo, "b", ["01"], urgent: true)
+    _ = recall(cy, "c", ["01", "02"], urgent: true)
+    expect advance(olga) == "mount 3 01 02 mount 2 01 mount 1 {all_ten} nothing_to_do"
+  })
+}
+
+test "an urgent tape cuts no sweep short" {
+  with_tapes((ann, bo, cy, olga) => {
+    _ = recall(ann, "a")
+    expect advance(olga, steps: 3) == "mount 1 01 02 steps_done"
+    _ = recall(cy, "c")
+    _ = recall(bo, "b", ["01"], urgent: true)
+    expect advance(olga) == "03 04 05 06 07 08 09 10 mount 2 01 mount 3 {all_ten} nothing_to_do"
+  })
+}
+
+test "an urgent tape goes before one that's still in a drive" {
+  with_tapes((ann, bo, _, olga) => {
+    _ = recall(ann, "a", ["01"])
+    expect advance(olga) == "mount 1 01 nothing_to_do"
+    _ = recall(ann, "a", ["02"])
+    _ = recall(bo, "b", ["01"], urgent: true)
+    expect advance(olga) == "mount 2 01 mount 1 02 nothing_to_do"
+    expect ann.get("/status").int_at("tape_changes") == 3
+  })
+}
+
+test "an urgent tape doesn't go past one that can't be passed over again" {
+  with_tapes(["MAX_PASSES=1"], (ann, bo, cy, olga) => {
+    anns = recall(ann, "a", ["01"])
+    _ = recall(bo, "b", ["01"], urgent: true)
+    _ = recall(cy, "c", ["01"], urgent: true)
+    expect ann.get("{anns}/files").int_at("items.0.wait.line.max_tapes_before") == 1
+    expect advance(olga) == "mount 2 01 mount 1 01 mount 3 01 nothing_to_do"
   })
 }
