@@ -328,7 +328,7 @@ pub fn close(edit state: State, id: Str) {
 }
 
 // Closes one recall of a member who has left, and returns false if there are none. It's the newest,
-// since closing an older one would make room for that one's files.
+// since closing an older one would usually make room for that one's files.
 pub fn close_one_of(edit state: State, member: Str) -> Bool {
   (id, _) = state.recalls.all_with_key(it => it.owner, member).reversed().limit(1).to_list().first()
     else return false

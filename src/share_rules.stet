@@ -41,9 +41,11 @@ fn is_demand_right(state: State, key: DemandKey, row: Demand?) -> Bool {
 }
 
 fn has_its_turn(state: State, key: DemandKey) -> Bool {
-  oldest = state.wants.all_with_key(it => it.demand, key).limit(1).to_list().first()
-  ((recall, _), want) = oldest else return false
-  want.progress is :deferred and state.demands.get(key)?.turn?.recall == recall
+  first = state.wants.all_with_key(it => it.urgent_demand, key).limit(1).to_list().first()
+    else state.wants.all_with_key(it => it.demand, key).limit(1).to_list().first()
+  ((recall, _), want) = first else return false
+  turn = state.demands.get(key)?.turn else return false
+  want.progress is :deferred and turn.recall == recall and turn.is_urgent == want.is_urgent()
 }
 
 // A file that a member begins to wait for leaves them within their share, or is all of their use.

@@ -4,7 +4,7 @@ import ./fixtures { archive, ask }
 import ./limits { Limits }
 import ./recalls
 import ./shares
-import ./state { Demand, operator_role, Progress, Want }
+import ./state { Demand, operator_role, Progress, Turn, Want }
 
 // Ann's share is 5. She waits for a file of 3 bytes, and has files of 6 and then 2 deferred.
 fn refusal_of(make_edit: fn(edit State)) -> Text {
@@ -25,6 +25,13 @@ fn State.move(edit self, name: Str, progress: Progress) {
   shares.put_want(edit self, ("r", name), now)
   _ = @files.update(was.file, file => {
     file.wanted_by = if now.is_let_in() { 1 } else { 0 }
+  })
+}
+
+fn State.set_turn(edit self, name: Str, recall: Str, is_urgent: Bool) {
+  _ = @demands.update(("ann", "t1", name), demand => {
+    was = demand.turn else panic("it's deferred")
+    demand.turn = Turn { recall, spot: was.spot, is_urgent }
   })
 }
 
@@ -53,4 +60,13 @@ test "a file isn't deferred again, or counted as let in while it's deferred" {
   expect refusal_of(state => state.move("1", :deferred)).contains("never deferred")
   expect refusal_of(state => state.demands.put(("ann", "t1", "3"), Demand { size: 2 }))
     .contains("demands")
+}
+
+test "a deferred file doesn't go first unless an urgent recall wants it, and then it does" {
+  expect refusal_of(state => ask(edit state, "s", 1, [3], is_urgent: true)) == ""
+  expect refusal_of(state => state.set_turn("2", "r", is_urgent: true)).contains("demands")
+  expect refusal_of(state => {
+    ask(edit state, "s", 1, [2], is_urgent: true)
+    state.set_turn("2", each("r", "s"), is_urgent: false)
+  }).contains("demands")
 }

@@ -30,7 +30,13 @@ fn turn_of(state: State, key: DemandKey, file: ModelFile) -> Turn? {
   ((recall, _), oldest) = state.wants.all_with_key(it => it.demand, key).limit(1).to_list().first()
     else panic("the caller has found a want")
   if oldest.progress is not :deferred { return none }
-  Turn { recall, spot: file.spot() else panic("a deferred file is on tape") }
+
+  urgent = state.wants.all_with_key(it => it.urgent_demand, key).limit(1).keys().first()
+  Turn {
+    recall: urgent?.0 else recall,
+    spot: file.spot() else panic("a deferred file is on tape"),
+    is_urgent: urgent is not none,
+  }
 }
 
 // Whether a member's new files have to be let in. Just after a share is removed, some that go first

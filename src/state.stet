@@ -140,6 +140,7 @@ pub type WantKey = (Text, Text)
 
 pub fn Want.is_active(self) -> Bool { @progress is :deferred | :waiting | :ready }
 pub fn Want.is_let_in(self) -> Bool { @progress is :waiting | :ready }
+pub fn Want.is_urgent(self) -> Bool { @urgent_tape is not none }
 
 // Whether a read of its file would serve it.
 pub fn Want.is_unserved(self) -> Bool { @progress is :deferred | :waiting }
@@ -151,7 +152,8 @@ pub data WantIndexes {
   unserved: store.Index<FileKey>,
   holding: store.Index<FileKey>,
   demand: store.Index<DemandKey>,
-  urgent_tape: store.Index<Int>,  // Only those that are waiting.
+  urgent_demand: store.Index<DemandKey>,  // Only those that are deferred.
+  urgent_tape: store.Index<Int>,          // Only those that are waiting.
   expires: store.Due,
 }
 
@@ -160,18 +162,23 @@ pub WantIndexes is store.Indexes<WantKey, Want> {
     @progress.add((key.0, want.progress.name))
     if want.is_unserved() { @unserved.add(want.file) }
     if want.progress is :ready { @holding.add(want.file) }
-    if want.demand() is some(demand) { @demand.add(demand) }
+    if want.demand() is some(demand) {
+      @demand.add(demand)
+      if want.progress is :deferred and want.is_urgent() { @urgent_demand.add(demand) }
+    }
+
     if want.progress is :waiting and want.urgent_tape is some(tape) { @urgent_tape.add(tape) }
     @expires.add(want.held_until)
   }
 }
 
-// A deferred file's place in its member's order. `recall` is the oldest that wants it, and recalls'
-// ids sort by age.
-pub data Turn { recall: Text, spot: Spot }
+// A deferred file's place in its member's order. `recall` is the oldest urgent one that wants it,
+// or else the oldest that does, and recalls' ids sort by age.
+pub data Turn { recall: Text, spot: Spot, is_urgent: Bool = false }
+pub type Rank = (Text, Int, Text, Int, Int)
 
-pub fn Turn.rank(self, member: Str) -> (Text, Text, Int, Int) {
-  (member, @recall, @spot.tape, @spot.position)
+pub fn Turn.rank(self, member: Str) -> Rank {
+  (member, if @is_urgent { 0 } else { 1 }, @recall, @spot.tape, @spot.position)
 }
 
 // A file that a member needs in staging, however many of their recalls want it. Its key is the
@@ -179,7 +186,7 @@ pub fn Turn.rank(self, member: Str) -> (Text, Text, Int, Int) {
 pub data Demand { size: Bytes, turn: Turn? = none }
 pub type DemandKey = (Text, Text, Text)
 
-pub data DemandIndexes { used: store.Index<Text>, turns: store.Index<(Text, Text, Int, Int)> }
+pub data DemandIndexes { used: store.Index<Text>, turns: store.Index<Rank> }
 
 pub DemandIndexes is store.Indexes<DemandKey, Demand> {
   fn add_keys(edit self, key: DemandKey, demand: Demand) {

@@ -1,8 +1,8 @@
 // Urgent recalls, as members see them.
-import server/scenarios { TestClient, kill, start, write_file }
+import server/scenarios { TestClient, kill, start, stored_rows, wait, write_file }
 import ./scenes {
-  advance_drives, get_file, operator, put_file, recall, release, sign_up, staged_paths, statuses,
-  steps_of, wait_for_migration, with_server,
+  advance_drives, get_file, operator, put_file, recall, release, share_of, sign_up, staged_paths,
+  statuses, steps_of, wait_for_migration, with_server,
 }
 
 with scenarios
@@ -156,5 +156,89 @@ test "an urgent tape doesn't go past one that can't be passed over again" {
     _ = recall(cy, "c", ["01"], urgent: true)
     expect ann.get("{anns}/files").int_at("items.0.wait.line.max_tapes_before") == 1
     expect advance(olga) == "mount 2 01 mount 1 01 mount 3 01 nothing_to_do"
+  })
+}
+
+// The `files_before` of a deferred file, by its place in its recall's list.
+fn files_before(client: TestClient, path: Str, at: Int = 0) -> Int {
+  files = client.get("{path}/files")
+  expect files.text_at("items.{at}.status") == "deferred"
+  files.int_at("items.{at}.wait.files_before")
+}
+
+test "a member's urgent files are let in before their others, and take nothing back" {
+  is_restarted = each(false, true)
+  with_tapes(["SHARE_BYTES=30"], (ann, _, _, olga) => {
+    bulk = recall(ann, "a")
+    (first, second) =
+      (recall(ann, "b", ["01"], urgent: true), recall(ann, "a", ["09"], urgent: true))
+    if is_restarted {
+      kill()
+      start([])
+    }
+
+    expect statuses(ann, bulk)[..3].all(status => status == "waiting") and line_of(ann) == "1"
+    expect files_before(ann, first) == 0
+    expect files_before(ann, second) == 1 and files_before(ann, bulk, at: 8) == 1
+    expect files_before(ann, bulk, at: 3) == 2
+
+    _ = advance(olga)
+    release(ann, bulk, "01")
+    expect statuses(ann, first) == ["waiting"] and line_of(ann) == "2 urgent"
+    expect statuses(ann, bulk)[3] == "deferred"
+
+    expect ann.delete(second).status() == 204
+    expect files_before(ann, bulk, at: 8) == 5
+  })
+}
+
+test "a file has its place in the oldest urgent recall that still wants it" {
+  with_tapes(["SHARE_BYTES=10"], (ann, bo, _, _) => {
+    bulk = recall(ann, "a")
+    oldest = recall(ann, "a", ["09"], urgent: true)
+    _ = recall(ann, "c", ["01"], urgent: true)
+    _ = recall(ann, "a", ["09"], urgent: true)
+    expect files_before(ann, bulk, at: 8) == 0
+    release(ann, oldest, "09")
+    expect files_before(ann, bulk, at: 8) == 1
+
+    // Someone else's urgency doesn't move Ann's files.
+    _ = recall(bo, "a", ["10"], urgent: true)
+    expect files_before(ann, bulk, at: 9) == 9
+  })
+}
+
+test "an urgent file goes in at once if it fits, and holds up smaller ones if it doesn't" {
+  with_tapes(["SHARE_BYTES=25"], (ann, _, _, _) => {
+    _ = put_file(ann, "d", "small", "sleet")
+    wait_for_migration()
+    bulk = recall(ann, "a", ["01", "02", "03"])
+    small = recall(ann, "d", urgent: true)
+    expect statuses(ann, small) == ["waiting"] and line_of(ann) == "1, 4 urgent"
+    _ = ann.delete(small)
+
+    large = recall(ann, "b", ["01"], urgent: true)
+    behind = recall(ann, "d")
+    release(ann, bulk, "03")
+    expect files_before(ann, behind) == 1
+    expect share_of(ann) == `{"member":"ann","used":20,"limit":25,"deferred":2}`
+    release(ann, large, "01")
+    expect statuses(ann, behind) == ["waiting"]
+  })
+}
+
+test "an urgent recall of a file that's let in already makes its tape urgent" {
+  with_tapes(["SHARE_BYTES=10"], (ann, bo, _, _) => {
+    _ = recall(ann, "a")
+    _ = recall(bo, "b")
+
+    // Bo waits for this file, but Ann has it deferred.
+    _ = recall(ann, "b", ["01"], urgent: true)
+    expect statuses(ann, recall(ann, "a", ["01"], urgent: true)) == ["waiting"]
+    expect line_of(ann) == "1 urgent, 2"
+
+    expect ann.delete("/me").status() == 204
+    wait(5s)
+    expect line_of(bo) == "2" and stored_rows("demands").size == 10
   })
 }
