@@ -44,9 +44,9 @@
   the first of them that still does. So an urgent file that doesn't fit holds up smaller ordinary ones.
 - A deferred file causes no read, keeps no tape in line or in a drive, and never expires. A read for
   someone else makes it ready or `unreadable`, unless all who waited have gone before that read ends.
-- After a full batch, the rest of a let-in begins to follow within a second. The release, delete or new
-  share that made the room waits for it, for up to 30 seconds, but another request may meanwhile see a
-  file deferred that has room.
+- After a full batch, the rest of a let-in begins to follow within a second. The release, delete, new
+  share or urgent recall that began it waits for it, for up to 30 seconds, but another request may
+  meanwhile see a file deferred that has room. A new recall's reply counts only the first batch.
 - The catalog's disk is nearly full with under 64 MiB free. Small batches then let holds still be ended.
   No reply waits for the rest, which stay deferred for as long as they can't be saved.
 - Tapes join the line in the order that their files are let in. For a member with no limit, that's the

@@ -96,3 +96,20 @@ test "on a full disk a hold still ends, and the files that it made room for foll
     expect share_of(ann) == `{"member":"ann","used":60,"limit":100,"deferred":0}`
   })
 }
+
+test "an urgent recall that takes many files past one that doesn't fit waits for them all" {
+  set_time_limit(5m)
+  with_server(["SHARE_BYTES=100", "STAGING_BYTES=100", "TAPE_BYTES=200"], () => {
+    ann = sign_up("ann")
+    _ = put_file(ann, "large", "a", "x")
+    _ = put_file(ann, "large", "b", "x".repeat(100))
+    for number in 0..60 { _ = put_file(ann, "small", "{number}", "x") }
+    wait_for_migration()
+
+    _ = recall(ann, "large")
+    for _ in 0..98 { _ = recall(ann, "small") }
+    expect share_of(ann) == `{"member":"ann","used":1,"limit":100,"deferred":61}`
+    _ = recall(ann, "small", urgent: true)
+    expect share_of(ann) == `{"member":"ann","used":61,"limit":100,"deferred":1}`
+  })
+}

@@ -89,7 +89,7 @@ type Names = List<Name> where not it.is_empty(), "can't be empty"
 data NewRecall is Json { experiment: Name, files: Names?, urgent: Bool = false }
 
 fn create(caller: SignedIn<Text>, request: Request, new: NewRecall) -> Response {
-  database.write(request, caller, (state, tx) => {
+  reply = database.write(request, caller, (state, tx) => {
     if state.files.count_under(new.experiment) == 0 {
       fail error.not_found("there's no such experiment")
     }
@@ -111,6 +111,10 @@ fn create(caller: SignedIn<Text>, request: Request, new: NewRecall) -> Response 
     recalls.open(edit state, id, recall, names)
     Created(view_of(state, tx.members, id, recall)).respond()
   })
+
+  // Its files may go past one that doesn't fit, and are then let in for every recall of them.
+  if new.urgent { catch_up.wait_for(caller.id) }
+  reply
 }
 
 // Operators see everyone's, so that they can find out who is holding staging space.
