@@ -1,5 +1,5 @@
 // Runs generated histories of recalls against a plain model of the spec's promises. The model
-// doesn't choose tapes. It watches the scheduler's choices, and keeps its own counts.
+// doesn't choose drives. It checks the scheduler's mounts and reads, and keeps its own counts.
 import server/saved_state
 import ./copies
 import ./fixtures { archive, ask, save_read }
@@ -21,6 +21,7 @@ type Who = ann | bo
 
 type Action =
   | ask(Who, TapeNumber, List<Position>)
+  | ask_urgently(Who, TapeNumber, List<Position>)
   | share(Who, SmallShare?)
   | release(u8)
   | cancel(u8)
@@ -28,7 +29,7 @@ type Action =
   | bad_read
   | damage(u8)
 
-data Claim { who: Who, recall: Text, tape: Int, position: Int, stage: Progress }
+data Claim { who: Who, recall: Text, tape: Int, position: Int, stage: Progress, is_urgent: Bool }
 
 fn Claim.place(self) -> (Int, Int) { (@tape, @position) }
 fn size_at(place: (Int, Int)) -> Int { layout[place.0 - 1][place.1 - 1] }
@@ -63,7 +64,30 @@ fn Model.used(self, who: Who) -> Int {
 }
 
 fn Model.deferred(self, who: Who) -> List<(Int, Int)> {
-  places_of(@claims.filter(it => it.who == who and it.stage is :deferred))
+  own = @claims.filter(it => it.who == who and it.stage is :deferred)
+  places_of(own.filter(it => it.is_urgent) + own)
+}
+
+fn Model.is_urgent(self, tape: Int) -> Bool {
+  @claims.any(it => it.tape == tape and it.is_urgent and it.stage is :waiting)
+}
+
+// The tape that a free drive takes, given those that are still in drives.
+fn Model.next_tape(self, loaded: [Int], max_passes: Int) -> Int? {
+  var allowed = List<Int>()
+  for (tape, passes) in @waiting {
+    allowed.push(tape)
+    if passes == max_passes { break }
+  }
+
+  if allowed.any(tape => @is_urgent(tape)) { allowed.retain(tape => @is_urgent(tape)) }
+  if allowed.any(tape => loaded.has(tape)) { allowed.retain(tape => loaded.has(tape)) }
+  most = try allowed.map(tape => @files_to_read(tape)).max()
+  allowed.first_where(tape => @files_to_read(tape) == most)
+}
+
+fn Model.files_to_read(self, tape: Int) -> Int {
+  places_of(@claims.filter(it => it.tape == tape and it.stage is :waiting)).size
 }
 
 fn Model.let_in(edit self, who: Who) {
@@ -113,7 +137,9 @@ fn take_turn(edit line: List<(Int, Int)>, tape: Int) {
 
 // Returns false if the drives can do nothing.
 fn step(edit state: State, edit model: Model, is_readable: Bool) -> Bool {
+  best = model.next_tape(state.drives.map(drive => drive.tape), state.limits.max_passes)
   if schedule.mount_next(edit state) is some(mount) {
+    expect mount.tape == best
     take_turn(edit model.waiting, mount.tape)
     model.turns.push((mount.tape, 0))
     model.sweeps[mount.tape] = 0
@@ -166,11 +192,13 @@ fn Model.first_stage(self, who: Who, tape: Int, position: Int) -> Progress {
 
 fn act(edit state: State, edit model: Model, id: Str, action: Action) {
   match action {
-    :ask(who, tape, positions) => if state.recalls.size() < 100 {
-      ask(edit state, id, tape, positions.map(it => Int(it)), who.name)
+    :ask(who, tape, positions) | :ask_urgently(who, tape, positions) => if state.recalls.size()
+        < 100 {
+      is_urgent = action is :ask_urgently(_, _, _)
+      ask(edit state, id, tape, positions.map(it => Int(it)), who.name, is_urgent)
       for position in Set.of(positions).keys().sorted() {
         stage = model.first_stage(who, tape, position)
-        model.claims.push(Claim { who, recall: id, tape, position, stage })
+        model.claims.push(Claim { who, recall: id, tape, position, stage, is_urgent })
       }
     }
     :share(who, bytes) => {
@@ -211,6 +239,7 @@ fn check_promises(before: State, state: State, edit model: Model, caller: Who = 
   expect model.turns.all(it => it.1 <= state.limits.max_passes)
   expect model.turns == state.reading.entries.map(entry => (entry.tape, Int(entry.passes)))
   expect model.sweeps.size <= state.limits.drives
+  for tape in 1..=layout.size { expect state.is_urgent(tape) == model.is_urgent(tape) }
   for it in model.claims {
     want = state.wants.get((it.recall, "{it.position}")) else panic("its recall is open")
     expect want.progress == it.stage
@@ -230,8 +259,13 @@ fn run_history(edit state: State, edit model: Model, actions: [Action]) {
   for number, action in actions {
     before = copy state
     act(edit state, edit model, number.zero_pad(9), action)
-    check_promises(before, state, edit model, if action is :ask(who, _, _) { who } else { :ann })
+    caller: Who = if action is :ask(who, _, _) | :ask_urgently(who, _, _) { who } else { :ann }
+    check_promises(before, state, edit model, caller)
   }
+}
+
+fn without_urgency(actions: [Action]) -> List<Action> {
+  actions.filter(action => action is not :ask_urgently(_, _, _))
 }
 
 fn serve_everyone(edit state: State, edit model: Model) {
@@ -255,7 +289,11 @@ test "every history keeps the promises, and then everyone who still waits is ser
 ) {
   limits = Limits { drives: 1 + more_drives, max_passes, staging_bytes: 4 + more_space * 3 }
   var state = archive(limits, layout), model = Model {}
-  run_history(edit state, edit model, actions.filter(action => action is not :share(_, _)))
+  run_history(
+    edit state,
+    edit model,
+    without_urgency(actions).filter(action => action is not :share(_, _)),
+  )
 
   // With no more requests, no tape has to be put in a drive more than once.
   (changes, in_line) = (state.tape_changes, model.waiting.size + model.sweeps.size)
@@ -263,13 +301,14 @@ test "every history keeps the promises, and then everyone who still waits is ser
   expect state.tape_changes - changes <= in_line and state.staging_used == 0
 }
 
-test "every history with shares keeps the promises, and then every deferred file is served" (
+test "every history with shares and urgency keeps the promises, and then every deferred file is served" (
   actions: List<Action>,
   share: SmallShare?,
   more_drives: Few,
   max_passes: Few,
   more_space: Few,
 ) {
+  has_urgency = each(false, true)
   limits = Limits {
     drives: 1 + more_drives,
     max_passes,
@@ -278,7 +317,7 @@ test "every history with shares keeps the promises, and then every deferred file
   }
 
   var state = archive(limits, layout), model = Model { share: share.map(it => Int(it)) }
-  run_history(edit state, edit model, actions)
+  run_history(edit state, edit model, if has_urgency { actions } else { without_urgency(actions) })
   serve_everyone(edit state, edit model)
   expect state.staging_used == 0 and state.demands.size() == 0
 }

@@ -281,6 +281,44 @@ test "when releases, recalls, reads and a new share come at once, the share is f
   })
 }
 
+test "when urgent recalls, a release and reads come at once, nothing is taken back" {
+  set_time_limit(5m)
+  lag = 3ms * each(0..4)
+  with_four_files((ann, olga, path) => {
+    bo = sign_up("bo")
+    _ = recall(ann, "storm", ["d"], urgent: true)
+    set_disk_fault(:slow(2ms))
+    _ = simulate(only: [], () => tasks.map_index(4, i => {
+      wait(lag * i)
+      match i {
+        0 => expect advance_drives(olga).status() == 200
+        1 => release(ann, path, "a")
+        2 => _ = recall(ann, "storm", ["c"], urgent: true)
+        else => _ = recall(bo, "storm", ["b"], urgent: true)
+      }
+    }))
+
+    _ = advance_drives(olga)
+    expect statuses(ann, path) == ["released", "ready", "deferred", "ready"]
+    expect used_by(ann) == 10 and used_by(bo) == 5
+  })
+}
+
+test "whatever fails as an urgent recall is made, its file moves up with it or not at all" {
+  set_time_limit(5m)
+  with_four_files((ann, _, path) => {
+    asked = `{"experiment":"storm","files":["d"],"urgent":true}`
+    reply = simulate(() => ann.post("/recalls", asked))
+    power_loss()
+    start([])
+
+    is_saved = ann.get("/recalls").int_at("items.size") > 1
+    expect is_saved or reply.end is not :status(201)
+    expect ann.get("{path}/files").int_at("items.3.wait.files_before")
+      == if is_saved { 0 } else { 1 }
+  })
+}
+
 test "whatever fails during a release, the next file is let in with it or not at all" {
   set_time_limit(5m)
   with_four_files((ann, _, path) => {

@@ -18,7 +18,7 @@ import ./scenes {
 }
 import ./schedule
 import ./state {
-  database, Drive, FileKey, ModelFile, operator_role, Progress, Recall, State, Want, WantKey,
+  database, Drive, FileKey, ModelFile, operator_role, Progress, State, Want, WantKey,
 }
 
 with scenarios
@@ -44,11 +44,13 @@ fn stage_among_uploads(olga: Staff<Text>) {
 
 data UncountedWant { file: FileKey, progress: Progress, held_until: Moment? }
 
+data OrdinaryRecall { owner: Text, experiment: Text, created: Moment }
+
 // As much of the State from before there were shares as its recalls need.
 type BeforeShares {
   files: store.Table<FileKey, ModelFile> = store.Table(),
   staging_used: Int = 0,
-  recalls: store.Table<Text, Recall> = store.Table(),
+  recalls: store.Table<Text, OrdinaryRecall> = store.Table(),
   wants: store.Table<WantKey, UncountedWant> = store.Table(),
   drives: List<Drive> = [],
   reading: Line = Line(),
@@ -84,7 +86,14 @@ fn save_before_shares() {
     older.change(rules.no_caller(), (state, tx) => {
       owner = tx.members.by_name("olga")?.id else panic("she was just added")
       for (key, file) in made.files.all().to_list() { state.files.put(key, file) }
-      for (id, it) in made.recalls.all().to_list() { state.recalls.put(id, Recall { ..it, owner }) }
+      for (id, it) in made.recalls.all().to_list() {
+        state.recalls.put(id, OrdinaryRecall {
+          owner,
+          experiment: it.experiment,
+          created: it.created,
+        })
+      }
+
       for (key, Want { file, progress, held_until, .. }) in made.wants.all().to_list() {
         state.wants.put(key, UncountedWant { file, progress, held_until })
       }
@@ -152,6 +161,7 @@ test "recalls from before there were shares count toward their owner's use" {
     olga = operator()
     expect statuses(olga, "/recalls/all") == ["ready", "waiting", "released", "ready"]
     expect share_of(olga) == `{"member":"olga","used":3,"deferred":0}`
+    expect olga.get("/recalls/all").json_at("urgent") == "false"
 
     _ = olga.delete("/recalls/all")
     expect share_of(olga) == `{"member":"olga","used":2,"deferred":0}`
