@@ -49,7 +49,12 @@ with server(TAPE_BYTES="2") as api:
         api.call("GET", f"/recalls/{first['id']}/files?limit=1000")
     with timed("take 1,000 steps"):
         assert len(api.call("POST", "/drives/advance", {"steps": 1000})["events"]) == 1000
-    with timed("cancel both"):
-        for recall in (first, second):
+    with timed("recall them urgently, and list the line"):
+        third = api.call("POST", "/recalls", {"experiment": "storm", "urgent": True})
+        assert all(tape["urgent"] for tape in api.call("GET", "/status")["waiting"])
+    with timed("take 1,000 more steps"):
+        assert len(api.call("POST", "/drives/advance", {"steps": 1000})["events"]) == 1000
+    with timed("cancel all three"):
+        for recall in (first, second, third):
             api.call("DELETE", f"/recalls/{recall['id']}")
     assert api.call("GET", "/status")["waiting"] == []

@@ -8,21 +8,21 @@ import ./built_server { sign_in, start }
 
 const file_count = 5000
 
-data NewRecall is Json { experiment: Text }
+data NewRecall is Json { experiment: Text, urgent: Bool }
 data Recall is Json { id: Text, files: Map<Text, Int> }
 data Advanced is Json { stopped: Text }
 data Space is Json { used: Int }
 data Status is Json { disk: Space }
 
-type Room = released | raised | expired
+type Room = released | raised | expired | released_for_urgent
 
 fn upload(api: web.Client, experiment: Str, name: Str, contents: Str) {
   request = web.Request { method: "PUT", body: :bytes("application/octet-stream", contents) }
   _ = api.request("/experiments/{experiment}/files/{name}", request)
 }
 
-fn recall(api: web.Client, experiment: Str) -> Recall {
-  api.post_json<Recall>("/recalls", json.encode(NewRecall { experiment }))
+fn recall(api: web.Client, experiment: Str, urgent: Bool = false) -> Recall {
+  api.post_json<Recall>("/recalls", json.encode(NewRecall { experiment, urgent }))
 }
 
 fn delete(api: web.Client, path: Url) { _ = api.request(path, web.Request { method: "DELETE" }) }
@@ -54,6 +54,11 @@ fn main() {
 
     match room {
       :released => delete(ann, "/recalls/{large.id}/files/a")
+      :released_for_urgent => {
+        urgent = recall(ann, experiment, urgent: true)
+        delete(ann, "/recalls/{large.id}/files/a")
+        delete(ann, "/recalls/{urgent.id}")
+      }
       :raised => {
         body = web.Request { method: "PUT", body: :bytes("application/json", `{"bytes":10000}`) }
         _ = olga.request("/shares/ann", body)
