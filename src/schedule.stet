@@ -5,7 +5,7 @@
 // ahead of the head join the sweep. Those behind it wait for the tape's next turn, so a stream of
 // requests for one tape can't keep a drive for ever.
 import ./fairness
-import ./line { Line }
+import ./line { Entry, Line }
 import ./state { Drive, FileKey, ModelFile, State }
 import ./tapes { Spot }
 
@@ -66,6 +66,12 @@ pub fn mount_next(edit state: State) -> Mount? {
   // A free drive is never left idle, and its choice never goes past a tape that's at its limit.
   claim (result is not none) == can_mount(old state)
   claim before Line.serve(line, at) { line.may_serve(at) }
+  claim if result is some(mount) {
+    any entry in (old state).waiting.entries {
+      entry.tape == mount.tape and puts_urgent_first(old state, entry)
+    }
+  }
+
   claim if result is none {
     identical(state, old state)
   } else {
@@ -91,20 +97,41 @@ pub fn mount_next(edit state: State) -> Mount? {
   Mount { drive, tape, is_change: loaded_in is none }
 }
 
+// An ordinary tape goes before an urgent one only if it can't be passed over again, and every
+// urgent one would have to pass a tape like that.
+spec fn puts_urgent_first(state: State, chosen: Entry) -> Bool {
+  state.is_urgent(chosen.tape) or every at, entry in state.waiting.entries {
+    if state.is_urgent(entry.tape) {
+      chosen.passes == chosen.allowed and not state.waiting.may_serve(at)
+    }
+  }
+}
+
 // The place in line of the tape that gets the next drive. The best is an urgent one, then one that
 // needs no tape change, and then the one with the most files to read.
 fn best_place(state: State) -> Int {
+  require not state.waiting.entries.is_empty()
+
+  claim state.waiting.may_serve(result)
+  claim puts_urgent_first(state, state.waiting.entries[result])
+  claim if state.waiting.entries.all(entry => not state.is_urgent(entry.tape)) {
+    result == state.waiting.contenders()
+      .find_min_by(entry => (drive_of(state, entry.tape) is none, -state.queued_on(entry.tape)))
+  }
+
   contenders = state.waiting.contenders()
+  has_urgent = state.has_urgent_tape()  // The line may be long.
   best = contenders.find_min_by(
     entry => (
-      not state.is_urgent(entry.tape),
+      not (has_urgent and state.is_urgent(entry.tape)),
       drive_of(state, entry.tape) is none,
       -state.queued_on(entry.tape),
     )
   ) else panic("a line that isn't empty has a contender")
 
   // Not even an urgent tape goes past one that's at its limit, so that one is got out of its way.
-  is_held_back = not state.is_urgent(contenders[best].tape)
+  is_held_back = has_urgent
+    and not state.is_urgent(contenders[best].tape)
     and state.waiting.entries.any(entry => state.is_urgent(entry.tape))
   if is_held_back { contenders.size - 1 } else { best }
 }

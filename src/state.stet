@@ -267,6 +267,16 @@ pub fn State.is_in_line(self, tape: Int) -> Bool { @waiting.has(tape) or @readin
 // Whether an urgent recall has a file waiting on it.
 pub fn State.is_urgent(self, tape: Int) -> Bool { @wants.count_by(it => it.urgent_tape, tape) > 0 }
 
+pub fn State.has_urgent_tape(self) -> Bool {
+  claim result or every tape: Int { not @is_urgent(tape) } by {
+    prove result or every key: WantKey {
+      @wants.row(key) is not some(want) or want.progress is not :waiting or want.urgent_tape is none
+    }
+  }
+
+  not @wants.all_by(it => it.urgent_tape).limit(1).keys().is_empty()
+}
+
 fn State.tapes_in_line(self) -> Set<Int> {
   Set.of((@waiting.entries + @reading.entries).map(entry => entry.tape))
 }
