@@ -53,14 +53,14 @@ All but the first row need a bearer token. Lists take `?limit=` and `?from=`, an
 | `PUT /experiments/:experiment/files/:name` | Uploads the body, which has to be the whole file. 409 if the name is taken, 413 if it's too large, 507 if saved files and other uploads leave it no room on the disk |
 | `GET /experiments`, `…/:experiment/files`, `…/files/:name` | Each file's size, checksum and `location`: `disk`, `tape` or `staged` |
 | `GET /experiments/:experiment/files/:name/content` | Downloads it, or a range of it. 409 if it's only on tape, 503 if its copy is damaged. A damaged staged copy is dropped, and its recalls wait for another read |
-| `POST /recalls` | `{"experiment": "storm", "files": ["a"]}`. Leave out `files` for all of them |
-| `GET /recalls`, `GET /recalls/:id` | Your recalls. Operators see everyone's |
+| `POST /recalls` | `{"experiment": "storm", "files": ["a"]}`. Leave out `files` for all of them, and add `"urgent": true` for one that can't wait |
+| `GET /recalls`, `GET /recalls/:id` | Your recalls, and whether each is `urgent`. Operators see everyone's |
 | `GET /recalls/:id/files` | Each file's `status`: `deferred`, `waiting`, `ready`, `released`, `expired` or `unreadable` |
 | `DELETE /recalls/:id/files/:name` | Releases one file, once you've downloaded it or no longer want it |
 | `DELETE /recalls/:id` | Releases them all, and forgets the recall |
 | `GET /shares` | Your `used` bytes, your `limit` if you have one, and how many files you have `deferred`. Operators see everyone's |
 | `PUT /shares/:name`, `DELETE /shares/:name` | For operators. `{"bytes": 50}` gives a member their own share, of 1 to 2^50 bytes, and deleting it goes back to `SHARE_BYTES` |
-| `GET /status` | The drives, the line of tapes, and the space in use. `disk.used` is saved files, and `disk.uploading` is the room that uploads under way have taken |
+| `GET /status` | The drives, the line of tapes and whether each is `urgent`, and the space in use. `disk.used` is saved files, and `disk.uploading` is the room that uploads under way have taken |
 | `POST /drives/advance` | For operators. Takes up to `{"steps": 1000}`, each one mount or one read, and says what happened |
 
 A waiting file has a `wait`, with its tape and position and the `files_before` it there. If the tape
@@ -74,8 +74,9 @@ A share keeps one large recall from filling staging. Your *use* is the size of t
 recalls want it, and in full for each other member who does. Files on the fast disk count nothing.
 
 A file that has to be read is `deferred` until it's let in, and causes no read until then. Your files
-are let in strictly in order: oldest recall first, and then by tape and position. The next one goes in
-as soon as it fits in your share, or by itself if your use is 0. So release files as you collect them.
+are let in strictly in order: urgent recalls before the others, then oldest recall first, and then by
+tape and position. The next one goes in as soon as it fits in your share, or by itself if your use is
+0, though a very large let-in goes in batches. So release files as you collect them.
 A deferred file's `wait` has `waits_for: "share"`, and its `files_before` are your deferred files that
 go first. A read for someone else makes it ready too, even past your share.
 
@@ -87,12 +88,29 @@ With the server above, this gives Ann 1 GB, and shows her where she stands:
 
 Shares may add up to more than staging, whose limit still holds. Lowering one takes nothing back.
 
+## Urgent recalls
+
+Any member can make a recall urgent as they create it, and it stays so. With the server above:
+
+    curl -H "$ann" $api/recalls --json '{"experiment":"storm","files":["day1.grib"],"urgent":true}'
+    curl -H "$ann" $api/status
+    # … "waiting":[{"tape":1,"files":1,"urgent":true,"line":{"place":1,"passed_over":0,"max_tapes_before":3}}]}
+
+- **Its tapes get drives first.** A tape is urgent while an urgent recall has a file `waiting` on it.
+  It keeps its place in the status's list, but a free drive takes it before any ordinary tape, except
+  one ahead of it that has already been passed over `MAX_PASSES` times. No sweep is cut short.
+- **Its deferred files are let in before your others.** A file that both kinds of recall want has its
+  place in the oldest urgent one that still does, and `files_before` shows that.
+- **It gets no extra share, and takes nothing back.** If your share is full, release a file to make
+  room. The tape isn't urgent until your file is let in.
+
 ## How recalls are ordered
 
-Tapes wait in the order that they were first wanted. A free drive prefers a tape that's still in a
-drive, and then the one with the most files to read, but it never goes past a tape that has been
-passed over `MAX_PASSES` times. A mounted tape is read once from start to end. A file that's asked
-for ahead of the head joins in, and one behind it sends the tape to the back of the line afterward.
+Tapes wait in the order that they were first wanted. A free drive prefers an urgent tape, then one
+that's still in a drive, and then the one with the most files to read, but it never goes past a tape
+that has been passed over `MAX_PASSES` times. A mounted tape is read once from start to end. A file
+that's asked for ahead of the head joins in, and one behind it sends the tape to the back of the line
+afterward.
 
 ## What's proved, and what's tested
 
@@ -110,6 +128,7 @@ where its proof stops.
 | Space isn't overfilled | The sizes of the staged files never add up to more than the staging space, and no change takes saved files and the room of uploads under way, together, over the fast disk's limit. A tape's count of used space is the size of its files | These are counts, and not the bytes in the folders. That an upload writes only into room that it has taken, and gives it back if it fails, is only tested, against a model. The counts leave out an unfinished read and freed copies, and deleting those is only tested. That a tape's count is within its capacity is checked on every change to it |
 | No tape is passed over too often | A tape gets a drive only from the line, with a pass counted against each one ahead of it, and never past one that's at its limit. A tape with files to read keeps its place and its count, and newcomers go behind it (src/fairness.stet) | Checked on every change: a tape with files to read is in line, keeps its drive to the end of its sweep unless a restart takes that away, and is read only in a drive. Counting a tape's files to read, and the turns of mounted tapes, are only tested. No passes are counted while a tape is being read, even for a file behind its head |
 | Shares are kept | A file that's waiting or ready is never deferred again. Only an operator changes a member's own share, until they leave. The function that lets a file in is called only for the member's next file, and only if their counted use is 0 or stays within their share. The one that fills a share stops only when the next file doesn't fit, or at a full batch (NOTES.md) | Checked on every change: no file begins to wait that takes a member past their share, unless it's all of their use; no change short of a full batch makes room for a next file and leaves it deferred; and the files that are counted are those in the member's recalls. Only tested: the sum of their sizes, the order of deferred files, and letting in at a start or after a full batch |
+| Urgency goes first, and takes nothing back | A recall's urgency never changes. A free drive takes an ordinary tape while one that's marked urgent waits only if the ordinary one is at its limit of passes, and no urgent one could go without passing such a tape. With none marked, it chooses by what's in a drive and by files to read alone (src/schedule.stet). Making a recall changes no other recall's files, except to let deferred ones in, and unstages no file that anyone holds (src/recalls.stet) | Checked on every change: the files that are marked urgent are just those that urgent recalls need from tape or staging, each with its own tape, and a deferred file has its place in the right recall. Only tested, against a model: that a tape is marked just while such a file is waiting, the choice among urgent tapes, and that urgent files are let in first |
 | Recalls are private | A recall is made in its caller's name. Only its owner or an operator deletes it, or ends a hold before its time is up, though anyone's download of a damaged copy sends it back to wait, and any change may let a deferred file in. Only an operator mounts a tape or stages a file | Signing in is the library's job |
 
 Proved of single functions:
