@@ -114,37 +114,109 @@ afterward.
 
 ## What's proved, and what's tested
 
-The rules on saved data are in `State.rules` (src/state.stet). They're proved for every route and
-background job, taking the store's library on trust, and most are also checked on every change. The
-proofs start from an empty store, so for older data they hold if it was sound before. Each row says
-where its proof stops.
+Each promise below is split into up to three parts:
+- *Proved:* the compiler has shown that no route or background job can break it.
+- *Checked:* the running server checks it on every change, and saves no change that breaks it.
+- *Only tested:* it holds in the cases that the tests try.
 
-| Promise | Proved | Not proved |
-|-|-|-|
-| The only copy is kept | A file gives up its disk copy only for a verified tape copy with its size and checksum. No disk copy or staged copy that a file has is ever marked for deletion, and only marked ones are deleted | That verifying reads the right bytes is only tested. That a copy's id is new is checked whenever one is begun |
-| A download is what was uploaded | No file is removed or replaced, it keeps the disk copy that was uploaded for it, and it's staged only in a copy that was begun for a read, and recorded with the upload's checksum | The bytes are checked on every download, even of a range. That check is only tested, and so are cutting out the range and refusing an upload that's only part of a file |
-| A file is read once | A file that's ready stays ready while any recall wants it, unless a read of its own staged copy has reported damage, or an earlier release staged it. Nobody is left waiting or deferred for a file that's ready, and the read that stages it makes it ready for them all. A step reads only a file that it has just found waiting on tape, and only while it holds a permit | That there's one permit is only tested, by races of several operators. A read that fails or is cut short is done again |
-| Damage costs nobody their recall | Dropping a damaged copy sends each hold with time left back to wait, expires the others, and changes no other recall, except to let deferred files in. A report about any other copy changes nothing. A hold that has ended never begins again | That damage is reported when there is some, and only then, is only tested. Checked on every change: nobody is left holding the file, and its tape is in line |
-| Space isn't overfilled | The sizes of the staged files never add up to more than the staging space, and no change takes saved files and the room of uploads under way, together, over the fast disk's limit. A tape's count of used space is the size of its files | These are counts, and not the bytes in the folders. That an upload writes only into room that it has taken, and gives it back if it fails, is only tested, against a model. The counts leave out an unfinished read and freed copies, and deleting those is only tested. That a tape's count is within its capacity is checked on every change to it |
-| No tape is passed over too often | A tape gets a drive only from the line, with a pass counted against each one ahead of it, and never past one that's at its limit. A tape with files to read keeps its place and its count, and newcomers go behind it (src/fairness.stet) | Checked on every change: a tape with files to read is in line, keeps its drive to the end of its sweep unless a restart takes that away, and is read only in a drive. Counting a tape's files to read, and the turns of mounted tapes, are only tested. No passes are counted while a tape is being read, even for a file behind its head |
-| Shares are kept | A file that's waiting or ready is never deferred again. Only an operator changes a member's own share, until they leave. The function that lets a file in is called only for the member's next file, and only if their counted use is 0 or stays within their share. The one that fills a share stops only when the next file doesn't fit, or at a full batch (NOTES.md) | Checked on every change: no file begins to wait that takes a member past their share, unless it's all of their use; no change short of a full batch makes room for a next file and leaves it deferred; and the files that are counted are those in the member's recalls. Only tested: the sum of their sizes, the order of deferred files, and letting in at a start or after a full batch |
-| Urgency goes first, and takes nothing back | A recall's urgency never changes. A free drive takes an ordinary tape while one that's marked urgent waits only if the ordinary one is at its limit of passes, and no urgent one could go without passing such a tape. With none marked, it chooses by what's in a drive and by files to read alone (src/schedule.stet). Making a recall changes no other recall's files, except to let deferred ones in, and unstages no file that anyone holds (src/recalls.stet) | Checked on every change: the files that are marked urgent are just those that urgent recalls need from tape or staging, each with its own tape, and a deferred file has its place in the right recall. Only tested, against a model: that a tape is marked just while such a file is waiting, the choice among urgent tapes, and that urgent files are let in first |
-| Recalls are private | A recall is made in its caller's name. Only its owner or an operator deletes it, or ends a hold before its time is up, though anyone's download of a damaged copy sends it back to wait, and any change may let a deferred file in. Only an operator mounts a tape or stages a file | Signing in is the library's job |
+Most of the rules are in `State.rules` (src/state.stet). The proofs share these limits:
+- They take the store's library, and its signing in, on trust.
+- They start from an empty store, so for older data they hold if it was sound before.
+- They limit what a change can save, and don't say that a request succeeds.
+- Where a source file is named, the proof covers only the function there. That the routes call it, and
+  show its answer, is only tested.
 
-Proved of single functions:
-- A member's list of recalls has only their own. Showing, listing, deleting or releasing someone
-  else's gets the very refusal that a missing one does (src/recall_privacy.stet). That the handlers
-  call those functions, and that no other route gives a recall away, is only tested. Nothing checks
-  how long a reply takes.
-- A member's list of shares has no item but their own (src/share_routes.stet).
-- Serving a tape brings every other tape's `max_tapes_before` down by one (src/line.stet), and asking
-  for a mount gets one whenever a tape waits and a drive is free (src/schedule.stet).
-- The tape chosen for a file has room for it, is one of its experiment's if any of those has room,
-  and is otherwise blank or has room for the rest of the experiment (src/placement.stet). Finding
-  the tapes and their room is only tested, on generated uploads.
+**The only copy is kept**
+- Proved: a file gives up its disk copy only for a verified tape copy with its size and checksum. A
+  disk or staged copy is deleted only once it's marked for that, and is never marked while a file has it.
+- Checked: a new copy's id isn't in use.
+- Only tested: that verifying reads the right bytes.
 
-Only tested: the order of mounts and reads, against a model; that everyone who waits or is deferred is
-served in the end; crashes, power cuts and disk errors during upload, download, migration and recall; making
-room on a full disk; that staged and disk copies answer alike; that a failed migration holds up no
-other; starting on an earlier release's staged copies and recalls; and the largest sizes (the scripts
-in test/, and slow/largest.py and slow/shares.py by hand).
+**A download is what was uploaded**
+- Proved: no file is removed or replaced. Its disk copy is the one that was uploaded for it. Its staged
+  copy was made for a read, and recorded with the upload's checksum.
+- Only tested: comparing the bytes with the checksum on every download, cutting out a range, and
+  refusing an upload that's only part of a file.
+- **Not true of a resumed download.** The comparison ends after most bytes have been sent, so a download
+  that breaks off may hold damaged ones (REVIEWS.md). Start it afresh, or compare the finished file
+  with its `sha256`.
+
+**A file is read once**
+- Proved: a ready file stays ready while any recall wants it, unless its staged copy is reported
+  damaged or an earlier release staged it. The read that stages a file makes it ready for everyone who
+  had it waiting or deferred. A step reads only a file that it has just found waiting on tape.
+- Only tested: that steps run one at a time when several operators advance. A read that fails or is cut
+  short is done again.
+
+**Damage costs nobody their recall**
+- Proved: a hold that has ended never begins again.
+- Proved (src/staging.stet): dropping a damaged copy sends each hold with time left back to wait, and
+  expires the rest. It changes no other recall, except to let deferred files in. A report about a copy
+  that the file no longer has changes nothing.
+- Checked: nobody is left holding the file, and its tape is in line if anyone waits.
+- Only tested: that damage is reported when there is some, and only then.
+
+**Space isn't overfilled**
+- Proved: the staged files' sizes never add up to more than the staging space. No upload takes saved
+  files and uploads under way, together, over the fast disk's limit. A tape's used space is the size of
+  its files. These are the catalog's counts, which leave out an unfinished read and freed copies.
+- Checked: a tape's used space is within its capacity.
+- Only tested: that an upload writes only into room that it has taken, and gives it back if it fails,
+  and that unfinished and freed copies are deleted.
+
+**No tape is passed over too often**
+- Proved: a tape gets a drive only from the line, with a pass counted against each one ahead of it, and
+  never past one that's at its limit. A waiting tape keeps its place and its count while it has files to
+  read, and newcomers go behind it. A tape that's being read isn't waiting, so no passes are counted
+  for a file behind its head.
+- Checked: a tape with files to read is in line or being read. It's read only in a drive, and keeps that
+  to the end of its sweep, unless a restart takes the drive away.
+- Only tested: that a free drive isn't left idle while a tape waits, counting a tape's files to read,
+  and the turns of mounted tapes.
+
+**Shares are kept**
+- Proved: a file that's waiting or ready is never deferred again. Only an operator changes a member's
+  own share, until they leave.
+- Proved (src/shares.stet): a deferred file is let in only if it's the member's next, and it fits in
+  their share or their use is 0. Letting in stops only when the next doesn't fit, or at a full batch
+  (NOTES.md).
+- Checked: no file begins to wait that takes a member past their share, unless it's all of their use. No
+  change short of a full batch makes room for their next file and leaves it deferred. The files that
+  count toward their use are those in their recalls.
+- Only tested: which share applies to a member, adding up their use, which file is next, and letting in
+  at a start or after a full batch.
+
+**Urgency goes first, and takes nothing back**
+- Proved: a recall's urgency never changes.
+- Proved (src/schedule.stet): an ordinary tape gets a drive before an urgent one only if it's at its
+  limit of passes, and every urgent tape is behind one that's at its limit.
+- Proved (src/recalls.stet): making a recall changes no other recall's files, except to let deferred
+  ones in, and unstages no file that anyone holds.
+- Checked: the files that count as urgent are just those that urgent recalls need from tape or staging,
+  and a deferred file has its place in the right recall.
+- Only tested: which tapes count as urgent, the choice among them, that urgent files are let in first,
+  and that mounts, reads and let-ins keep their usual order when no recall is urgent.
+
+**Recalls are private**
+- Proved: a recall is made in its caller's name. Only its owner or an operator deletes it, or ends a hold
+  early, though anyone's download of a damaged copy sends a hold back to wait. Only an operator mounts
+  a tape or stages a file.
+- Proved (src/recall_routes.stet, src/recall_privacy.stet and src/share_routes.stet): a member's lists
+  have only their own recalls and share. Showing, listing, deleting or releasing someone else's recall
+  gets the same refusal as a missing one.
+- Only tested: that no other route gives a recall away. Nothing checks how long a reply takes.
+
+**Your place in line gets nearer**
+- Proved (src/line.stet): when a tape gets a drive, every other waiting tape's `max_tapes_before` goes
+  down by one.
+- Only tested: a file's `files_before`, and that everyone who waits or is deferred is served in the end.
+
+**An experiment stays together**
+- Proved (src/placement.stet): a file goes on one of its experiment's tapes if any has room. Otherwise
+  it goes on a blank tape, or one with room for all the experiment's files that have no place yet.
+- Only tested: finding the tapes and their room.
+
+These are only tested too: the order of mounts and reads; crashes, power cuts and disk errors during
+upload, download, migration and recall; making room on a full disk; that staged and disk copies answer
+alike; that a failed migration holds up no other; starting on an earlier release's data; and the largest
+sizes (the scripts in test/, and slow/largest.py and slow/shares.py by hand).
