@@ -65,3 +65,82 @@ README.md or NOTES.md names the first seven. Each was tried, and each could hurt
   while the server was down (cleared in 7 s).
 
 Not tried: a full catalog disk, files of over 60 MiB, and an earlier release's data.
+
+## 2027-01-07, at e5741f1 (a full disk, large files and upgrades)
+
+This looked where the review above didn't, and found two bugs. Both break NOTES.md's "While the
+catalog's disk is full, holds can still be ended and idle files are still migrated." No file was lost or
+changed. The code is as it was above, so that review's bug is still open too.
+
+The built server ran under a wrapper that gave a folder a fixed size, by failing writes past it with
+ENOSPC. Each bug was then seen again in a scene, with the tests' own `fill_disk`. The bugs' files have
+10,000 bytes (1 in the scenes), and names like `gfs.t00z.pgrb2.0p25.f0001.grib`.
+
+### Bug 1: on a full disk, a few dozen idle files are never migrated
+
+**Input.** `DATA` and `DISK` share a disk, and `TAPES` is on one with plenty of room. With
+`IDLE_AFTER=40s`, Ann uploads files to `storm` until the disk is full and she gets 507. Here 36 fitted.
+
+**The right answer.** They go to tape 40 seconds later, which frees the disk for uploads.
+
+**What it did.** None was migrated: not then, not at the retry five minutes later, and not after a
+restart. Uploads still got 507, and the log said `couldn't migrate a file reason=it can't be saved now:
+full`. Files can't be deleted, so the service stays stuck until someone makes room by hand. The same
+happened with 117, 224, 1,033, 2,034, 3,022 and 5,011 files, though a few of those later took another
+upload. It isn't every time: 416 files were migrated at once, and 720 at the retry.
+
+**As a scene.** With `DISK_BYTES=100000`, `TAPE_BYTES=100000` and `IDLE_AFTER=1h`, upload 36 files, call
+`fill_disk` with `spare_bytes: 100`, and wait 90 minutes. `disk.used` is still 36. With 5 files it's 0.
+
+### Bug 2: on a full disk, a large recall can't be deleted, and its holds stop expiring
+
+**Input.** Ann recalls an experiment of 5,000 files, and all are ready. Then the catalog's disk fills.
+
+**The right answer.** However her holds end, they do end, and any staged copies give their room back.
+
+**What it did.**
+- With the files staged, `DELETE /recalls/:id` got 507 `full`, for her and for an operator, and all
+  50 MB stayed. It worked once she had released 600 files one by one. With 3,000 files only the
+  operator's delete worked, and with 2,000 hers did.
+- When she left instead, by `DELETE /me`, her recall still held all 5,000 files 30 seconds later.
+- With the files on the fast disk and `HOLD_FOR=20s`, about 2,000 holds expired, and the rest stayed
+  `ready`, even after a restart, until the disk was given room. Meanwhile Ann's login got 507.
+
+**As a scene.** With `DISK_BYTES=100000`, `IDLE_AFTER=100h` and `HOLD_FOR=1h`, upload 5,000 files, recall
+them and call `fill_disk`. The delete gets 507, and 70 minutes later 2,994 files are still `ready`.
+
+### For the owner to decide
+
+README.md or NOTES.md names the first four. Each was tried, and each could hurt a user.
+
+1. **One file that the disk has no room for stops every read.** With 10 MB free, Ann recalled 20 MB, and
+   Bo then urgently recalled 5 bytes from another tape, which got the second drive. All 20 advances got
+   507, until her recall was deleted. The status had `is_waiting_for_staging` false, and named no file.
+2. **The staging folder can hold many times `STAGING_BYTES`,** since freed copies are deleted only once a
+   second. With a limit of 10 MB, a script that recalled, advanced, downloaded and deleted as fast as it
+   could took the folder to 240 MB. SPEC.md says that staging is never overfilled.
+3. **Every range costs a read of the whole file.** 1,000 bytes of a 4 GiB file took 3 s, and 32 such
+   ranges at once took 34 s. Ranges are the usual way to fetch a few fields of a GRIB file. A request
+   for two ranges gets all 4 GiB.
+4. **A member can shed their own share** by leaving and joining again, even under the same name.
+5. **A restart with a new `OPERATOR_PASSWORD` changes nothing, and gives no warning.** The old password
+   still works. No route changes a password or removes someone else's account.
+6. **An upload's `Content-Digest` is ignored.** One with the wrong digest got 201, and so took the name
+   for good.
+
+### What else was tried, with no fault found
+
+- Data from the releases at 6e63583, 415e953 and a7d911a, upgraded directly and through each in turn,
+  after a stop and after a kill, with files staged, waiting, deferred and half uploaded. Every file that
+  was still wanted came back whole, and use and staging went back to 0.
+- Uploads of 4 GiB with and without a length, of one byte too many, in chunks of 80 bytes, cut short,
+  and by a member who left partway.
+- Files of 2 GiB: kills and stops during migration and reading, a recall deleted and made again during
+  its read, a release during a download, and a tape copy cut short during its read.
+- A full fast disk or tape disk by itself. On a full catalog disk, small releases and expiries,
+  downloads, shares and restarts.
+- An expiry that lets in 5,000 files with the longest names, on one tape and on 5,000.
+- The largest settings, folders that are the same or inside one another, odd members' names, and a
+  member whose name is later given as `OPERATOR_NAME`.
+
+Not tried: a real full file system, a clock that's set back, and running short of memory.
