@@ -6,7 +6,7 @@ import server/scenarios {
 }
 import ./scenes {
   advance_drives, fill_disk, request_head, get_file, migrate_and_stage, operator, put_file, recall,
-  sign_up, staged_paths, statuses, tape_path, with_server,
+  sign_up, staged_paths, stall_download, statuses, tape_path, with_server,
 }
 
 with scenarios
@@ -101,24 +101,16 @@ test "whatever the damage, and whoever finds it, each hold begins again unless i
   })
 }
 
-// Begins Ann's download on a connection that reads nothing, so that the server stops partway. A
-// write reads whatever comes, so the disk is held up until that has returned.
-fn stall_download(ann: TestClient) {
-  set_disk_fault(:stalled(staged_paths()[0]))
-  _ = write(
-    "download",
-    request_head(ann, "GET", "/experiments/storm/files/a/content") + "\r\n",
-    100ms,
-  )
-  set_disk_fault(:ok)
-  wait(1s)
+fn begin_download(ann: TestClient) {
+  request = request_head(ann, "GET", "/experiments/storm/files/a/content") + "\r\n"
+  stall_download(request, staged_paths()[0])
 }
 
 test "a client that hangs up or stops reading drops nothing" {
   contents = "x".repeat(long_size)
   with_server(roomy, () => {
     (ann, path) = with_staged(contents)
-    stall_download(ann)
+    begin_download(ann)
     if each(true, false) { close("download") }
     wait(90s)
 
@@ -133,7 +125,7 @@ test "a late report about an old copy doesn't drop a newer one" {
   with_server(roomy, () => {
     (ann, path) = with_staged(contents)
     do_harm(:first_byte, staged_paths()[0], contents)
-    stall_download(ann)
+    begin_download(ann)
     expect get_file(ann, "storm", "a").end is :truncated
     _ = advance_drives(operator())
 
@@ -148,7 +140,7 @@ test "a copy that's cut short during a download is dropped" {
   contents = "x".repeat(long_size)
   with_server(roomy, () => {
     (ann, path) = with_staged(contents)
-    stall_download(ann)
+    begin_download(ann)
     do_harm(:emptied, staged_paths()[0], contents)
     expect write_bytes_until("download", [], 5s, _ => false).is_closed()
     expect statuses(ann, path) == ["waiting"]

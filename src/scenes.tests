@@ -1,6 +1,8 @@
 // Helpers for the tests that run the real server on a simulated network, disk and clock.
 import json
-import server/scenarios { Reply, TestClient, anonymous, as_user, becomes_true, main_host, wait }
+import server/scenarios {
+  Reply, TestClient, anonymous, as_user, becomes_true, main_host, set_disk_fault, wait, write,
+}
 import ./main
 
 pub const small_limits: List<Text> = [
@@ -38,6 +40,15 @@ pub fn get_file(client: TestClient, experiment: Str, name: Str) -> Reply {
 pub fn request_head(client: TestClient, method: Str, path: Str) -> Text {
   headers = client.headers.map(((name, value)) => "{name}: {value}\r\n").join("")
   "{method} {path} HTTP/1.1\r\nhost: 127.0.0.1\r\n{headers}"
+}
+
+// Sends a request on the connection "download" and reads nothing, so that the server stops partway.
+// A write reads whatever comes, so the file's copy is held up until that has returned.
+pub fn stall_download(request: Str, copy_path: Str) {
+  set_disk_fault(:stalled(copy_path))
+  _ = write("download", request, 100ms)
+  set_disk_fault(:ok)
+  wait(1s)
 }
 
 // Long enough for a file to become idle and be migrated.
