@@ -8,7 +8,7 @@
 
 ## What must always hold
 1. My file's disk copy is dropped only after its tape copy has been read back and found the same.
-2. What I download is what was uploaded, byte for byte.
+2. Every byte of a file that I'm sent is the byte that was uploaded, even in a reply that breaks off.
 3. A file that several of us want is read from tape once, and stays until all of us are done. Only a
    damaged staged copy goes sooner, and that costs none of us our recall.
 4. Staging space is never overfilled, and no upload takes saved files and uploads under way,
@@ -65,8 +65,9 @@
   that it's the whole file.
 - A recall is for one experiment and at most 5,000 files, and a member has at most 100 recalls. A
   finished recall counts until it's deleted.
-- A download of a damaged or missing copy gets 503, or breaks off if it had already begun. A disk copy
-  then stays, unmigrated, until it's restored by hand, even if a good copy is on tape.
+- A download of a damaged or missing copy gets 503. If a part that's still to be sent is damaged later,
+  the reply breaks off before it. A disk copy then stays, unmigrated, until it's restored by hand, even
+  if a good copy is on tape.
 - A staged copy that's found like that is dropped. Those who held it wait again, as for any newly
   wanted file, but are never deferred. Their holds start afresh, and one that had ended or run out
   stays ended.
@@ -77,7 +78,6 @@
   hangs up, or one that gets a 304, drops nothing.
 - A download answers ranges and conditions in the same way from disk and from staging. Its etag is the
   file's checksum.
-- A file has one checksum, so a range is checked by reading the whole copy, at about a second a GiB.
 - Downloading doesn't release a file, since only the client knows that it all arrived.
 - A file on the fast disk is ready at once, takes no staging space, and isn't migrated while held.
 - A staged copy is freed when its last hold ends, and a disk copy when it's migrated. Each is deleted

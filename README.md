@@ -135,11 +135,11 @@ Most of the rules are in `State.rules` (src/state.stet). The proofs share these 
 **A download is what was uploaded**
 - Proved: no file is removed or replaced. Its disk copy is the one that was uploaded for it. Its staged
   copy was made for a read, and recorded with the upload's checksum.
-- Only tested: comparing the bytes with the checksum on every download, cutting out a range, and
-  refusing an upload that's only part of a file.
-- **Not true of a resumed download.** The comparison ends after most bytes have been sent, so a download
-  that breaks off may hold damaged ones (REVIEWS.md). Start it afresh, or compare the finished file
-  with its `sha256`.
+- Only tested: that no reply carries a wrong byte, even if its copy is damaged partway through, cutting
+  out a range, and refusing an upload that's only part of a file.
+- **The cost:** a download reads and checks the whole copy before it sends anything, even for a small
+  range. That takes about a second a GiB, so allow for it in a client's timeout. What it sends is then
+  read and checked a second time, so a whole file takes up to twice as long as it would with one read.
 
 **A file is read once**
 - Proved: a ready file stays ready while any recall wants it, unless its staged copy is reported

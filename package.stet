@@ -9,4 +9,5 @@ limits src/main.stet
   may edit ($DISK or disk)
   may edit ($TAPES or tapes)
   only src/copies may use io.remove
+  only src/copies, src/migration may use src/copies.read_then_check
   nobody may use saved_state.Tx.skip_proof

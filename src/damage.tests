@@ -85,9 +85,7 @@ test "whatever the damage, and whoever finds it, each hold begins again unless i
     wait(15s)
     do_harm(harm, staged_paths()[0], contents)
 
-    reply = get_file(stranger.with_header("range", range), "storm", "a")
-    is_found_late = size == long_size and harm is :first_byte | :last_byte
-    expect reply.end == if is_found_late { :truncated } else { :status(503) }
+    expect get_file(stranger.with_header("range", range), "storm", "a").status() == 503
 
     // The hold would have run out by now.
     wait(20s)
@@ -124,9 +122,9 @@ test "a late report about an old copy doesn't drop a newer one" {
   contents = "x".repeat(long_size)
   with_server(roomy, () => {
     (ann, path) = with_staged(contents)
-    do_harm(:first_byte, staged_paths()[0], contents)
     begin_download(ann)
-    expect get_file(ann, "storm", "a").end is :truncated
+    do_harm(:last_byte, staged_paths()[0], contents)
+    expect get_file(ann, "storm", "a").status() == 503
     _ = advance_drives(operator())
 
     since = checkpoint()
@@ -136,12 +134,12 @@ test "a late report about an old copy doesn't drop a newer one" {
   })
 }
 
-test "a copy that's cut short during a download is dropped" {
+test "a copy that's cut short or changed during a download is dropped" {
   contents = "x".repeat(long_size)
   with_server(roomy, () => {
     (ann, path) = with_staged(contents)
     begin_download(ann)
-    do_harm(:emptied, staged_paths()[0], contents)
+    do_harm(each(Harm.emptied, :last_byte), staged_paths()[0], contents)
     expect write_bytes_until("download", [], 5s, _ => false).is_closed()
     expect statuses(ann, path) == ["waiting"]
   })

@@ -29,8 +29,8 @@ pub fn add_routes(edit router: http.Router<Text>, limits: Limits) {
   router.read("GET /experiments/:experiment/files", list_files)
   router.read("GET /experiments/:experiment/files/:name", show_file)
 
-  // A download saves the time that its file was used. One of a range takes the checksum of the
-  // whole file, so its CPU time depends on that file's size, and not on what it sends.
+  // A download saves the time that its file was used. It takes the checksum of the whole file
+  // before it sends anything, so its CPU time depends on that file's size.
   router.any_cpu(
     group => group.write_stream("GET /experiments/:experiment/files/:name/content", download)
   )
@@ -212,9 +212,7 @@ fn download(
   }
 }
 
-// Only a whole copy has a checksum, so all of it is read even for a range. Once a length is set,
-// the library holds back the last byte until the closure returns, so a damaged copy gets an error
-// or a reply that breaks off, and never a complete one.
+// A damaged copy gets an error. If it's damaged once the reply has begun, that breaks off first.
 fn send_copy(
   edit out: http.Stream,
   request: Request,
@@ -237,11 +235,14 @@ fn send_copy(
   out.send_with(head, to => {
     if answer is :full { to.set_length(upto) } else { to.set_range(first, upto, expected.size) }
 
-    var at = 0
-    copies.read(area, id, expected, chunk => {
-      to.add(chunk[(first - at).clamp(0, chunk.size)..(upto - at).clamp(0, chunk.size)])
-      at += chunk.size
-    }) catch Damaged(damaged) {
+    copies.read_checked(
+      area,
+      id,
+      expected,
+      first,
+      upto,
+      block => to.add(block),
+    ) catch Damaged(damaged) {
       logging.warn("refused to send a file", [("reason", "{damaged}")])
       if area is :staging { report_damage(key, damaged) }
       fail error.unavailable("the file's copy is damaged")

@@ -176,7 +176,7 @@ fn long_contents() -> Text { List.filled_by(40_000, i => i.zero_pad(8)).join("")
 
 const roomy: List<Text> = ["DISK_BYTES=1MB", "TAPE_BYTES=1MB", "STAGING_BYTES=1MB"]
 
-test "a download breaks off if the damage is found after it has begun" {
+test "a long download doesn't begin if its copy is damaged, even outside its range" {
   with_server(roomy, () => {
     (ann, contents) = (sign_up("ann"), long_contents())
     _ = put_file(ann, "storm", "a", contents)
@@ -185,7 +185,7 @@ test "a download breaks off if the damage is found after it has begun" {
     write_file(disk_paths()[0], damaged)
 
     for client in [ann, ann.with_header("range", "bytes=0-199999")] {
-      expect get_file(client, "storm", "a").end is :truncated
+      expect get_file(client, "storm", "a").status() == 503
     }
   })
 }

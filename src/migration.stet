@@ -60,7 +60,7 @@ fn migrate(key: FileKey) {
   shelf.write(
     spot,
     file.fingerprint(),
-    add => copies.read(:disk, id, file.fingerprint(), chunk => add(chunk)),
+    add => copies.read_then_check(:disk, id, file.fingerprint(), chunk => add(chunk)),
   )
   verified = shelf.verify(spot, file.fingerprint())
   database.change(rules.no_caller(), (state, tx) => {
