@@ -1,15 +1,16 @@
 // Migration and the ending of holds are what make room, so they go on when the catalog's disk is
 // full, however much there is to do.
+import json
 import tasks
 import server/rules
 import server/saved_state { Tx }
-import server/scenarios { TestClient, becomes_true, main_host, start, wait }
+import server/scenarios { TestClient, becomes_true, main_host, start, stored_rows, wait }
 import server/store
 import ./fixtures { checksum_of }
 import ./main
 import ./scenes {
-  disk_paths, fill_disk, operator, put_file, recall, sign_up, small_limits, staged_paths,
-  with_server,
+  advance_drives, disk_paths, fill_disk, operator, put_file, recall, release, sign_up, small_limits,
+  staged_paths, with_server,
 }
 import ./state { Area, FileKey, Location, ModelFile, StagedCopy }
 import ./tapes { Fingerprint, Spot }
@@ -20,10 +21,10 @@ const roomy: List<Text> = ["DISK_BYTES=100000", "TAPE_BYTES=100000", "STAGING_BY
 
 fn grib(number: Int) -> Text { "gfs.t00z.pgrb2.0p25.f{number.zero_pad(4)}.grib" }
 
-fn upload_gribs(client: TestClient, count: Int) {
-  _ = tasks.map_index(count, max_tasks: 50, number => {
-    expect put_file(client, "storm", grib(number), "x").status() == 201
-  })
+fn upload_all(client: TestClient, experiment: Str, names: [Text]) {
+  statuses =
+    tasks.map(names, max_tasks: 50, name => put_file(client, experiment, name, "x").status())
+  expect statuses.all(status => status == 201)
 }
 
 test "many idle files go to tape while the catalog's disk is full" {
@@ -31,7 +32,7 @@ test "many idle files go to tape while the catalog's disk is full" {
   count = each(36, 1000)
   with_server(roomy + ["IDLE_AFTER=1h"], () => {
     ann = sign_up("ann")
-    upload_gribs(ann, count)
+    upload_all(ann, "storm", List.filled_by(count, grib))
     fill_disk(ann, "storm", grib(0), spare_bytes: count)
     wait(90m)
 
@@ -108,20 +109,64 @@ test "all the holds of the largest recall expire while the catalog's disk is ful
   })
 }
 
-type Ending = deleted | deleted_by_operator | owner_left
+type Ending = released | deleted | deleted_by_operator | owner_left | expired
+
+// Ends all the holds of Ann's recall, which last for `hold_for`.
+fn end_holds(ending: Ending, ann: TestClient, olga: TestClient, path: Str, hold_for: Duration) {
+  match ending {
+    :released => {
+      listed = json.parse(ann.get("{path}/files?limit=1000").body)
+      for file in listed.at("items").items() { release(ann, path, file.at("name").text()) }
+    }
+    :deleted => expect ann.delete(path).status() == 204
+    :deleted_by_operator => expect olga.delete(path).status() == 204
+    :owner_left => expect ann.delete("/me").status() == 204
+    :expired => wait(hold_for)
+  }
+}
 
 test "the largest recall can be ended while the catalog's disk is full, which empties staging" {
   set_time_limit(10m)
-  ending = each(Ending.all)
+  ending = each(Ending.deleted, :deleted_by_operator, :owner_left)
   with_largest_recall_on_full_disk(:staging, (ann, olga, path) => {
-    match ending {
-      :deleted => expect ann.delete(path).status() == 204
-      :deleted_by_operator => expect olga.delete(path).status() == 204
-      :owner_left => expect ann.delete("/me").status() == 204
-    }
-
+    end_holds(ending, ann, olga, path, hold_for: 1h)
     wait(1m)
     expect olga.get(path).status() == 404
     expect olga.get("/status").int_at("staging.used") == 0 and staged_paths().is_empty()
+  })
+}
+
+type Count = Int where 1 <= it <= 400
+type NameSize = Int where 3 <= it <= 255
+
+test "whatever is held when the disk fills, and however that ends, all of it is left only on tape" (
+  ending: Ending,
+  staged: Count,
+  on_disk: Count,
+  name_size: NameSize,
+  restarts: Bool,
+) {
+  set_time_limit(10m)
+  experiment = "e".repeat(name_size)
+  names = List.filled_by(staged + on_disk, number => number.zero_pad(name_size))
+  with_server(roomy + ["HOLD_FOR=2m"], () => {
+    (ann, olga) = (sign_up("ann"), operator())
+    upload_all(ann, experiment, names[..staged])
+    wait(30s)
+    upload_all(ann, experiment, names[staged..])
+    path = recall(ann, experiment)
+    _ = advance_drives(olga, steps: 1000)
+    fill_disk(ann, experiment, names[0], spare_bytes: on_disk)
+    if restarts { start([]) }
+    expect ann.get(path).int_at("files.ready") == names.size
+
+    end_holds(ending, ann, olga, path, hold_for: 2m)
+    wait(1m)
+    status = olga.get("/status")
+    expect status.int_at("disk.used") == 0 and status.int_at("staging.used") == 0
+    expect disk_paths().is_empty() and staged_paths().is_empty()
+    expect stored_rows("loose_copies").is_empty()
+    expect operator().delete(path).status()
+      == if ending is :released | :expired { 204 } else { 404 }
   })
 }
