@@ -98,6 +98,8 @@
 - A file that can't be migrated stays on disk, and is tried again after five minutes, or at the next
   start. No other file waits for it.
 - While the catalog's disk is full, holds can still be ended and idle files are still migrated.
+- An upload or a new recall gets 507 `full` if the catalog's disk can't also set aside the room to
+  record its migration or its end. Its other refusals come first.
 - A tape copy with the wrong checksum, or that fails three times to read, is `unreadable` for all who
   wait. A new recall tries it again.
 - An advance gets 507 `full` if a read would leave the catalog's disk with less free space than the

@@ -13,6 +13,7 @@ import tasks
 import unix { FileInfo }
 import server/rules
 import server/store
+import ./reserve
 import ./state { Area, database, LooseCopy, State }
 import ./tapes { Fingerprint }
 
@@ -34,6 +35,8 @@ fn folder_of(area: Area) -> Path {
 }
 
 fn path_of(area: Area, id: Str) -> Path { "{folder_of(area)}/{id}" }
+
+pub fn reserve_path() -> Path { "{settings.Given<Folders>.get().data}/reserve" }
 
 // Evidence that a copy is gone, or isn't what was uploaded. Only reading it makes one.
 pub type Damaged { pub readonly id: Text }
@@ -121,7 +124,8 @@ pub fn prepare_staging(new_copy: Int) {
 
   // If the disk doesn't say how full it is, the write will.
   :ok(space) = FileInfo.disk_space(folder) else return
-  catalog = io.list(settings.Given<Folders>.get().data).sum(entry => entry.stat.size)
+  catalog =
+    io.list(settings.Given<Folders>.get().data).sum(entry => entry.stat.size) - reserve.size()
   if space.total > 0 and space.available - new_copy < catalog {
     fail error.new(507, "the disk that holds the staged copies is full", code: "full")
   }

@@ -9,8 +9,9 @@ import server/verbs { Verbs }
 import ./copies { Damaged, NewCopy }
 import ./limits { Bytes, Limits }
 import ./paging { Page, Wanted }
+import ./reserve
 import ./staging
-import ./state { Area, database, FileKey, ModelFile, Name, State }
+import ./state { Area, database, FileKey, ModelFile, Name, room_to_migrate, State }
 import ./tapes { Fingerprint }
 
 pub fn add_routes(edit router: http.Router<Text>, limits: Limits) {
@@ -90,11 +91,13 @@ fn upload(
     )
   }
 
+  pledge = reserve.pledge(room_to_migrate(key))
   new = NewCopy(:disk)
   database.change(caller, (state, _) => {
     // It's checked before the body is read too, so that a doomed upload needn't be sent.
     check_name_is_free(state, key)
     take_room(edit state, new.id, declared_size)
+    pledge.check()
     copies.begin(edit state, :disk, new.id)
   })
 

@@ -20,6 +20,7 @@ import ./limits
 import ./line_views
 import ./migration
 import ./recall_routes
+import ./reserve { Pledged, Resizing }
 import ./share_routes
 import ./startup
 import ./state { database, operator_role }
@@ -39,6 +40,7 @@ fn add_routes(edit router: http.Router<Text>) {
   share_routes.add_routes(edit router)
   drive_routes.add_routes(edit router)
   line_views.add_routes(edit router)
+  router.background(() => reserve.run())
   router.background(() => migration.run())
   router.background(() => catch_up.run())
   router.background(() => copies.delete_discarded_copies(:disk) catch io.Error(e) {
@@ -72,6 +74,8 @@ fn main() {
       settings.Given<Folders> = settings.give(folders),
       settings.Given<Shelf> = settings.give(shelf),
       Abandoned = copies.Backlog(),
+      Pledged = reserve.Pledges(),
+      Resizing = semaphore.Semaphore(1),
       Steps = semaphore.Semaphore(1) {
     startup.adopt(chosen_limits)
     startup.count_older_wants()

@@ -12,7 +12,8 @@ import ./catch_up
 import ./line_views { WaitView }
 import ./paging { Page, Wanted }
 import ./recalls
-import ./state { database, Name, operator_role, Progress, Recall, State, Want }
+import ./reserve
+import ./state { database, Name, operator_role, Progress, Recall, room_to_end, State, Want }
 
 pub fn add_routes(edit router: http.Router<Text>) {
   // The largest recall begins or ends in one change, which can take over the usual second. A
@@ -88,16 +89,19 @@ type Names = List<Name> where not it.is_empty(), "can't be empty"
 // Without `files`, it's for the whole experiment.
 data NewRecall is Json { experiment: Name, files: Names?, urgent: Bool = false }
 
+// It stops at one more than a recall may have.
+fn NewRecall.names(self, state: State) -> List<Text> {
+  most = recalls.max_files + 1
+  if @files is some(named) { return named.first_items(most).map(name => Text(name)) }
+  state.files.all().under(@experiment).limit(most).keys().map(key => key.1)
+}
+
 fn create(caller: SignedIn<Text>, request: Request, new: NewRecall) -> Response {
+  room = new.names(database.state()).sum(name => room_to_end((new.experiment, name), :deferred))
+  pledge = reserve.pledge(room)
   reply = database.write(request, caller, (state, tx) => {
     if state.files.count_under(new.experiment) == 0 {
       fail error.not_found("there's no such experiment")
-    }
-
-    names: List<Text> = if new.files is some(named) {
-      named.map(name => Text(name))
-    } else {
-      state.files.all().under(new.experiment).limit(recalls.max_files + 1).keys().map(key => key.1)
     }
 
     id = tx.new_id()
@@ -108,7 +112,8 @@ fn create(caller: SignedIn<Text>, request: Request, new: NewRecall) -> Response 
       is_urgent: new.urgent,
     }
 
-    recalls.open(edit state, id, recall, names)
+    recalls.open(edit state, id, recall, new.names(state))
+    pledge.check()
     Created(view_of(state, tx.members, id, recall)).respond()
   })
 

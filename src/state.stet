@@ -78,6 +78,25 @@ pub fn ModelFile.spot(self) -> Spot? {
   if @location is :outbound(_, spot) { spot } else { @tape_copy()?.spot }
 }
 
+// No less than the catalog grows by when it saves or removes this many rows about one file.
+// reserve.stet keeps that room for the rows that migration and the end of holds have yet to write.
+fn room_for_rows(count: Size, key: FileKey) -> Size { count * (key.0.size + key.1.size + 256) }
+
+// A file's row is saved with its spot, and again without its disk copy, which is then loose.
+pub fn room_to_migrate(key: FileKey) -> Size { room_for_rows(3, key) }
+
+// Letting a want in saves it, its file and its demand. So does ending it, which may also leave a
+// loose copy. Last, it's removed along with its recall.
+pub fn room_to_end(key: FileKey, progress: Progress) -> Size {
+  match progress {
+    :deferred => room_for_rows(8, key)
+    :waiting | :ready => room_for_rows(5, key)
+    :released | :expired | :unreadable => room_for_rows(1, key)
+  }
+}
+
+const room_to_forget_copy = 128
+
 pub data FileIndexes {
   last_used: store.Index<Moment>,  // Only the files that may be migrated.
   unplaced: store.Index<Text>,  // By experiment, the files with no spot yet, and their total size.
@@ -85,11 +104,13 @@ pub data FileIndexes {
   spot: store.Index<(Int, Int)>,
   copy_id: store.Index<Text>,
   queue: store.Index<(Int, Int)>,  // By tape and position, the files that have to be read.
+  reserve: store.Index<Int>,       // All under 0, the room that's needed to migrate them.
 }
 
 pub FileIndexes is store.Indexes<FileKey, ModelFile> {
   fn add_keys(edit self, key: FileKey, file: ModelFile) {
     if file.is_on_disk() and file.wanted_by == 0 { @last_used.add(file.last_used) }
+    if file.is_on_disk() { @reserve.add_amount(0, room_to_migrate(key)) }
     if file.copy_id() is some(id) { @copy_id.add_unique(id) }
     if file.spot() is some(spot) {
       @placed.add((key.0, spot.tape))
@@ -155,6 +176,7 @@ pub data WantIndexes {
   urgent_demand: store.Index<DemandKey>,  // Only those that are deferred.
   urgent_tape: store.Index<Int>,          // Only those that are waiting.
   expires: store.Due,
+  reserve: store.Index<Int>,  // All under 0, the room that's needed to end them.
 }
 
 pub WantIndexes is store.Indexes<WantKey, Want> {
@@ -169,6 +191,7 @@ pub WantIndexes is store.Indexes<WantKey, Want> {
 
     if want.progress is :waiting and want.urgent_tape is some(tape) { @urgent_tape.add(tape) }
     @expires.add(want.held_until)
+    @reserve.add_amount(0, room_to_end(want.file, want.progress))
   }
 }
 
@@ -232,6 +255,13 @@ pub type State {
 // On a full disk a hold still has to end, in a change that fits in the store's small reserve.
 pub fn State.let_in_batch(self) -> Int {
   if @is_short_of_room { 50 } else { 5000 }
+}
+
+// The room that the catalog needs to migrate every file, end every recall and forget their copies.
+pub fn State.reserve_needed(self) -> Int {
+  @files.sum_by(it => it.reserve, 0)
+    + @wants.sum_by(it => it.reserve, 0)
+    + @loose_copies.size() * room_to_forget_copy
 }
 
 pub fn State.disk_uploading(self) -> Int { @upload_room.all().values().sum() }
