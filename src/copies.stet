@@ -18,7 +18,6 @@ import ./state { Area, database, LooseCopy, State }
 import ./tapes { Fingerprint }
 
 const cleanup_interval = 1s
-const max_copies_per_change = 1000
 const min_block_size = 64 << 10
 
 // The folders are private, so that no other module can name a copy to read or delete it.
@@ -201,10 +200,10 @@ pub fn retry_abandoned_copies() {
 fn clear_away(area: Area, id: Str) {
   claim before delete(_, doomed) { last discarded returned ids and ids.has(doomed) }
 
-  database.change(rules.no_caller(), (state, tx) => {
+  reserve.spend_on(() => database.change(rules.no_caller(), (state, tx) => {
     tx.allow_when_full()
     discard_unfinished(edit state, id)
-  })
+  }))
 
   // It stays listed, so `delete_discarded_copies` makes this durable, or reports that it's stuck.
   if discarded(database.state(), area).has(id) {
@@ -246,16 +245,26 @@ pub fn delete_discarded_copies(area: Area) {
       }
 
       deleted.push(id)
-      if deleted.size == max_copies_per_change { break }
     }
 
     if deleted.is_empty() { continue }
     io.sync(folder_of(area))
-    database.change(
-      rules.no_caller(),
-      (state, _) => for id in deleted { state.loose_copies.remove(id) },
-    )
+    forget(deleted)
   }
+}
+
+fn forget(ids: [Text]) {
+  var done = 0
+  reserve.spend_in_batches(most => {
+    batch = ids[done..].first_items(most)
+    database.change(rules.no_caller(), (state, tx) => {
+      tx.allow_when_full()
+      for id in batch { state.loose_copies.remove(id) }
+    })
+
+    done += batch.size
+    done == ids.size
+  })
 }
 
 fn delete(area: Area, id: Str) { io.remove(path_of(area, id), durable: false) }

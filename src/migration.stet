@@ -1,18 +1,19 @@
 // Moves idle files from the fast disk to tape, in three steps: reserve a spot, write and verify the
 // copy there, and drop the disk copy. A spot is saved before it's written and is never given to
 // another file, so after a crash the second step is just done again.
+import io
 import logging
 import settings
 import tasks
 import server/rules
 import ./copies
 import ./placement { Candidate }
+import ./reserve
 import ./state { database, FileKey, ModelFile, State, Tape }
-import ./tapes { Shelf, Spot, VerifiedCopy, WrongContents }
+import ./tapes { Fingerprint, Shelf, Spot, VerifiedCopy, WrongContents }
 
 const check_interval = 1s
 const retry_interval = 5m
-const max_files_per_change = 1000
 
 pub fn run() {
   var retry_at = Map<FileKey, MonotonicTime>()
@@ -47,32 +48,44 @@ fn is_idle(state: State, file: ModelFile, now: Moment) -> Bool {
 fn migrate(key: FileKey) {
   // The whole experiment gets its spots, even the files that aren't idle yet, so that another
   // experiment can't take their room on the tape in the meantime.
-  while database.state().files.count_by(it => it.unplaced, key.0) > 0 {
+  reserve.spend_in_batches(most => {
+    if database.state().files.count_by(it => it.unplaced, key.0) == 0 { return true }
     database.change(rules.no_caller(), (state, tx) => {
       tx.allow_when_full()  // Migration is what makes room.
-      reserve_spots(edit state, key.0)
+      reserve_spots(edit state, key.0, most)
     })
-  }
+
+    false
+  })
 
   file = database.state().files.get(key) else panic("files are never removed")
   :outbound(id, spot) = file.location else return
+  write_to_tape(id, spot, file.fingerprint()) catch io.Error(failure) {
+    // The tapes may be on the catalog's disk, and the catalog may have taken the last of their
+    // room.
+    if failure.reason is not :full or not reserve.is_disk_full() { fail failure }
+    reserve.lend_piece(() => write_to_tape(id, spot, file.fingerprint()))
+  }
+
+  verified = settings.Given<Shelf>.get().verify(spot, file.fingerprint())
+  reserve.spend_on(() => database.change(rules.no_caller(), (state, tx) => {
+    tx.allow_when_full()
+    drop_disk_copy(edit state, key, verified, tx.now)
+  }))
+}
+
+fn write_to_tape(id: Str, spot: Spot, expected: Fingerprint) {
   shelf = settings.Given<Shelf>.get()
   shelf.write(
     spot,
-    file.fingerprint(),
-    add => copies.read_then_check(:disk, id, file.fingerprint(), chunk => add(chunk)),
+    expected,
+    add => copies.read_then_check(:disk, id, expected, chunk => add(chunk)),
   )
-  verified = shelf.verify(spot, file.fingerprint())
-  database.change(rules.no_caller(), (state, tx) => {
-    tx.allow_when_full()
-    drop_disk_copy(edit state, key, verified, tx.now)
-  })
 }
 
 // Gives spots on one tape to as many of an experiment's unplaced files as fit, in order of name.
-pub fn reserve_spots(edit state: State, experiment: Str) {
-  unplaced =
-    state.files.all_with_key(it => it.unplaced, experiment).limit(max_files_per_change).keys()
+pub fn reserve_spots(edit state: State, experiment: Str, most: Size = reserve.max_rows_per_change) {
+  unplaced = state.files.all_with_key(it => it.unplaced, experiment).limit(most).keys()
   first_key = unplaced.first() else return
   first = state.files.get(first_key) else panic("an indexed file is there")
   (number, chosen) = tape_for(state, experiment, first.size)

@@ -13,6 +13,7 @@ import ./copies
 import ./state { database }
 
 const check_interval = 1s
+pub const max_rows_per_change = 1000
 
 // The file grows and shrinks by this much at a time.
 const piece = 64 << 10
@@ -48,6 +49,67 @@ pub fn Pledge.check(self) {
   if not @is_met {
     fail error.new(507, "the catalog's disk is full", code: "full")
   }
+}
+
+// Does some work that the reserve is kept for. For as long as that finds the disk full, more of the
+// reserve is given up and it's tried again. The turn stops `refit` from taking that room back.
+pub fn spend_on<T: Owned>(work: fn() -> T fails error.Error) -> T {
+  work() catch refusal {
+    if not found_disk_full(refusal) { fail refusal }
+    with_turn(() => {
+      var bytes = piece
+      loop {
+        is_empty = give_up(bytes) catch e { fail e.no_effect_error() }
+        return work() catch e {
+          if is_empty or not found_disk_full(e) { fail e }
+          bytes *= 4
+          continue
+        }
+      }
+    })
+  }
+}
+
+// Calls `save` with the most rows that its change may take, until it returns that none is left. If
+// the reserve has run out, or there was never room for it, small changes can use the store's own.
+pub fn spend_in_batches(save: fn(Size) -> Bool fails error.Error) {
+  var rows: Size = max_rows_per_change
+  loop {
+    is_done = spend_on(() => save(rows)) catch e {
+      if rows == 1 or not found_disk_full(e) { fail e }
+      rows = rows.ceil_div(10)
+      continue
+    }
+
+    if is_done { return }
+  }
+}
+
+fn found_disk_full(failure: error.Error) -> Bool {
+  failure.cause is :full and failure.had_no_effect()
+}
+
+// Whether the catalog's disk says that it's full.
+pub fn is_disk_full() -> Bool {
+  copies.free_bytes_for_catalog() is some(free) and free < piece
+}
+
+// Gives up one piece of the reserve for a write that isn't the catalog's.
+pub fn lend_piece<E>(write: fn() fails E) {
+  with_turn(() => {
+    _ = give_up(piece)
+    write()
+  })
+}
+
+// Returns whether that was all of it.
+fn give_up(bytes: Int) -> Bool {
+  had = size()
+  if had > 0 {
+    io.open_to_write(copies.reserve_path(), create: false).resize(max(had - bytes, 0))
+  }
+
+  had <= bytes
 }
 
 pub fn run() {

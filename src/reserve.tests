@@ -1,5 +1,7 @@
-import server/scenarios { main_host, read_file_bytes, remove_file, wait }
-import ./scenes { put_file, recall, sign_up, wait_for_migration, with_server }
+import server/scenarios { kill, main_host, read_file_bytes, remove_file, start, wait }
+import ./scenes {
+  disk_paths, fill_disk, put_file, recall, sign_up, wait_for_migration, with_server,
+}
 
 with scenarios
 
@@ -65,5 +67,19 @@ test "recalls at the same time can't count on the same room in the reserve" {
     statuses =
       simulate(only: [], () => tasks.map_index(3, _ => ann.post("/recalls", asked).status()))
     expect statuses.sorted() == [201, 507, 507]
+  })
+}
+
+test "idle files go to tape even if the disk was full before there was a reserve" {
+  with_server(["IDLE_AFTER=2m", "TAPE_BYTES=100"], () => {
+    ann = sign_up("ann")
+    for number in 0..60 { _ = put_file(ann, "storm", number.zero_pad(30), "x") }
+    fill_disk(ann, "storm", 0.zero_pad(30))
+    kill()
+    remove_file("data/reserve")
+    set_free_bytes(60)
+    start([])
+    wait(3m)
+    expect ann.get("/status").int_at("disk.used") == 0 and disk_paths().is_empty()
   })
 }
