@@ -22,6 +22,7 @@
    or about 50 while the catalog's disk is nearly full.
 9. An urgent recall never takes back a file that's already let in or ready, mine or anyone's.
 10. With no urgent recall, urgency plays no part in any mount, read or let-in.
+11. A full catalog disk doesn't stop migration or the ending of holds, which are what make room.
 
 ## Other rules
 - The archive is shared. Anyone who can reach the server may join, add files to any experiment and
@@ -97,7 +98,6 @@
 - Migration runs by itself, as if on a drive of its own. Operators advance only the drives that read.
 - A file that can't be migrated stays on disk, and is tried again after five minutes, or at the next
   start. No other file waits for it.
-- While the catalog's disk is full, holds can still be ended and idle files are still migrated.
 - An upload or a new recall gets 507 `full` if the catalog's disk can't also set aside the room to
   record its migration or its end. Its other refusals come first.
 - A tape copy with the wrong checksum, or that fails three times to read, is `unreadable` for all who

@@ -41,6 +41,20 @@ In another shell:
 Back up the three folders together, and restore them together. A catalog from another time names
 disk copies that are no longer there, and a lost disk copy gets 503 until it's restored by hand.
 
+### When the catalog's disk is full
+
+Idle files still go to tape, and holds still end, whether they're released, deleted, left or expire.
+The catalog has to grow to record that, so the file `reserve` in `DATA` keeps room for it: about 1 KB
+for each file on the fast disk, and 1.5 KB for each file in a recall, or up to 6 KB with the longest
+names. Uploads and new recalls get 507 `full` if it can't grow. It needn't be backed up.
+
+These limits remain:
+- The tapes' disk needs room for the files.
+- The reserve is no help if the disk was too full to make it, as it may be at an upgrade, or if another
+  program takes the room as it's given up. Migration, releases and expiry then stop after a thousand or
+  two files, and a recall of over a few hundred files can't be deleted, until someone makes room.
+- It isn't sized for saving a line of thousands of waiting tapes again at each of many releases.
+
 ## Routes
 
 All but the first row need a bearer token. Lists take `?limit=` and `?from=`, and return `items` and

@@ -249,22 +249,11 @@ pub fn delete_discarded_copies(area: Area) {
 
     if deleted.is_empty() { continue }
     io.sync(folder_of(area))
-    forget(deleted)
-  }
-}
-
-fn forget(ids: [Text]) {
-  var done = 0
-  reserve.spend_in_batches(most => {
-    batch = ids[done..].first_items(most)
-    database.change(rules.no_caller(), (state, tx) => {
+    reserve.spend_on_each(deleted, ids => database.change(rules.no_caller(), (state, tx) => {
       tx.allow_when_full()
-      for id in batch { state.loose_copies.remove(id) }
-    })
-
-    done += batch.size
-    done == ids.size
-  })
+      for id in ids { state.loose_copies.remove(id) }
+    }))
+  }
 }
 
 fn delete(area: Area, id: Str) { io.remove(path_of(area, id), durable: false) }

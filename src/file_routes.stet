@@ -255,10 +255,13 @@ fn send_copy(
 
 // It's saved even if the client has gone. If it can't be, the next download finds the damage again.
 fn report_damage(key: FileKey, damage: Damaged) {
-  tasks.uncanceled(5s, () => database.change(rules.no_caller(), (state, tx) => {
-    tx.allow_when_full()
-    staging.drop_damaged(edit state, key, damage, tx.now)
-  })) catch e {
+  tasks.uncanceled(
+    5s,
+    () => reserve.spend_on(() => database.change(rules.no_caller(), (state, tx) => {
+      tx.allow_when_full()
+      staging.drop_damaged(edit state, key, damage, tx.now)
+    })),
+  ) catch e {
     logging.warn("couldn't drop a damaged staged copy", [("reason", "{e}")])
   }
 }

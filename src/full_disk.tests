@@ -136,6 +136,15 @@ test "the largest recall can be ended while the catalog's disk is full, which em
   })
 }
 
+test "a delete that draws on the reserve can be repeated with its idempotency key" {
+  set_time_limit(10m)
+  with_largest_recall_on_full_disk(:disk, (ann, _, path) => {
+    keyed = ann.with_header("idempotency-key", "delete the storm")
+    for _ in 0..2 { expect keyed.delete(path).status() == 204 }
+    expect ann.delete(path).status() == 404
+  })
+}
+
 type Count = Int where 1 <= it <= 400
 type NameSize = Int where 3 <= it <= 255
 
@@ -144,12 +153,14 @@ test "whatever is held when the disk fills, and however that ends, all of it is 
   staged: Count,
   on_disk: Count,
   name_size: NameSize,
+  defers_half: Bool,
   restarts: Bool,
 ) {
   set_time_limit(10m)
   experiment = "e".repeat(name_size)
   names = List.filled_by(staged + on_disk, number => number.zero_pad(name_size))
-  with_server(roomy + ["HOLD_FOR=2m"], () => {
+  share = if defers_half { staged.ceil_div(2) } else { staged }
+  with_server(roomy + ["HOLD_FOR=2m", "SHARE_BYTES={share}"], () => {
     (ann, olga) = (sign_up("ann"), operator())
     upload_all(ann, experiment, names[..staged])
     wait(30s)
@@ -158,7 +169,7 @@ test "whatever is held when the disk fills, and however that ends, all of it is 
     _ = advance_drives(olga, steps: 1000)
     fill_disk(ann, experiment, names[0], spare_bytes: on_disk)
     if restarts { start([]) }
-    expect ann.get(path).int_at("files.ready") == names.size
+    expect ann.get(path).int_at("files.ready") == on_disk + share
 
     end_holds(ending, ann, olga, path, hold_for: 2m)
     wait(1m)

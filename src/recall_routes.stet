@@ -10,9 +10,11 @@ import server/saved_state { Tx }
 import server/verbs { Verbs }
 import ./catch_up
 import ./line_views { WaitView }
+import ./overdue
 import ./paging { Page, Wanted }
 import ./recalls
 import ./reserve
+import ./shares
 import ./state { database, Name, operator_role, Progress, Recall, room_to_end, State, Want }
 
 pub fn add_routes(edit router: http.Router<Text>) {
@@ -36,6 +38,9 @@ pub fn add_routes(edit router: http.Router<Text>) {
   database.background(edit router, operator => {
     members.clean_up_removed(operator, database, (state, tx, _) => clean_up(edit state, edit tx))
   })
+
+  router.background(() => overdue.expire_holds())
+  database.background(edit router, operator => overdue.close_leavers_recalls(operator))
 }
 
 // Removes some of what's kept for a member who has left, and returns false once it has all gone.
@@ -96,9 +101,13 @@ fn NewRecall.names(self, state: State) -> List<Text> {
   state.files.all().under(@experiment).limit(most).keys().map(key => key.1)
 }
 
+fn NewRecall.room_needed(self, state: State, owner: Str) -> Size {
+  progress: Progress = if shares.is_limited(state, owner) { :deferred } else { :waiting }
+  @names(state).sum(name => room_to_end((@experiment, name), progress))
+}
+
 fn create(caller: SignedIn<Text>, request: Request, new: NewRecall) -> Response {
-  room = new.names(database.state()).sum(name => room_to_end((new.experiment, name), :deferred))
-  pledge = reserve.pledge(room)
+  pledge = reserve.pledge(new.room_needed(database.state(), caller.id))
   reply = database.write(request, caller, (state, tx) => {
     if state.files.count_under(new.experiment) == 0 {
       fail error.not_found("there's no such experiment")
@@ -159,10 +168,10 @@ fn show_reply(state: State, people: Members, caller: SignedIn<Text>, id: Str) ->
 
 fn delete(caller: SignedIn<Text>, request: Request, id: Name) -> Response {
   owner = database.state().recalls.get(id)?.owner
-  reply = database.write(request, caller, (state, tx) => {
+  reply = reserve.spend_on(() => database.write(request, caller, (state, tx) => {
     tx.allow_when_full()  // It may let in more than it removes.
     delete_reply(edit state, tx, id)
-  })
+  }))
 
   if owner is some(member) { catch_up.wait_for(member) }
   reply
@@ -223,13 +232,22 @@ fn files_reply(state: State, caller: SignedIn<Text>, id: Str, wanted: Wanted) ->
 
 // A download doesn't do this by itself, since only the client knows that it has all arrived.
 fn release(caller: SignedIn<Text>, request: Request, id: Name, name: Name) -> Response {
-  reply = database.write(request, caller, (state, tx) => {
-    tx.allow_when_full()  // Ending a hold is what makes room.
-    release_reply(edit state, tx, id, name)
-  })
+  // Releasing a file again may save an idempotency key, which mustn't use the reserve up.
+  reply = if database.state().wants.get((id, name))?.is_active() == true {
+    reserve.spend_on(() => save_release(caller, request, id, name))
+  } else {
+    save_release(caller, request, id, name)
+  }
 
   if database.state().recalls.get(id) is some(recall) { catch_up.wait_for(recall.owner) }
   reply
+}
+
+fn save_release(caller: SignedIn<Text>, request: Request, id: Str, name: Str) -> Response {
+  database.write(request, caller, (state, tx) => {
+    tx.allow_when_full()  // Ending a hold is what makes room.
+    release_reply(edit state, tx, id, name)
+  })
 }
 
 fn release_reply(edit state: State, tx: Tx, id: Str, name: Str) -> Response {

@@ -32,7 +32,7 @@ fn Pledges.withdraw(edit self, id: Str) { _ = @bytes.swap_remove(id) }
 fn Pledges.total(self) -> Int { @bytes.values().sum() }
 
 // Keeps room for some new work. Hold it until that's saved, and call `check` in the change.
-pub unique type Pledge { id: Text, is_met: Bool = false } cleanup Pledged.withdraw(id)
+pub unique type Pledge { id: Text, is_met: Bool = false } cleanup withdraw(id)
 
 pub fn pledge(bytes: Size) -> Pledge {
   var made = Pledge { id: codec.hex(Random.bytes(16)) }
@@ -42,6 +42,12 @@ pub fn pledge(bytes: Size) -> Pledge {
   })
 
   made
+}
+
+// The work may have needed less than was pledged. If that can't be given back now, `run` does it.
+fn withdraw(id: Str) {
+  Pledged.withdraw(id)
+  _ = with_turn(() => refit()) catch _ {}
 }
 
 // This is apart from `pledge`, so that a request's other refusals can come first.
@@ -83,6 +89,17 @@ pub fn spend_in_batches(save: fn(Size) -> Bool fails error.Error) {
 
     if is_done { return }
   }
+}
+
+// The same, for rows that are known beforehand.
+pub fn spend_on_each<T: Owned>(rows: [T], save: fn([T]) fails error.Error) {
+  var done = 0
+  spend_in_batches(most => {
+    batch = rows[done..].first_items(most)
+    if not batch.is_empty() { save(batch) }
+    done += batch.size
+    done == rows.size
+  })
 }
 
 fn found_disk_full(failure: error.Error) -> Bool {

@@ -4,12 +4,11 @@ import settings
 import server/rules
 import ./fairness
 import ./limits { Limits }
+import ./reserve
 import ./schedule
 import ./shares
 import ./staging
 import ./state { database, FileKey, State, Want, WantKey }
-
-const max_wants_per_change = 1000
 
 // Call this before anything else can change the state.
 pub fn adopt(limits: Limits) {
@@ -65,12 +64,12 @@ pub fn set_limits(edit state: State, limits: Limits) {
 
 // A release from before shares counted nobody's use. Call this before any want can be edited.
 pub fn count_older_wants() {
-  for keys in uncounted_wants(database.state()).chunks(max_wants_per_change) {
+  reserve.spend_on_each(uncounted_wants(database.state()), keys => {
     database.change(rules.no_caller(), (state, tx) => {
       tx.allow_when_full()
       count_wants(edit state, keys)
     })
-  }
+  })
 }
 
 fn uncounted_wants(state: State) -> List<WantKey> {
