@@ -53,7 +53,9 @@ These limits remain:
 - The reserve is no help if the disk was too full to make it, as it may be at an upgrade, or if another
   program takes the room as it's given up. Migration, releases and expiry then stop after a thousand or
   two files, and a recall of over a few hundred files can't be deleted, until someone makes room.
-- It isn't sized for saving a line of thousands of waiting tapes again at each of many releases.
+- After a crash, nothing is saved until the catalog has been written out again. The reserve is lent for
+  that, but if the catalog is larger, someone has to make room.
+- The reserve isn't sized for saving a line of thousands of waiting tapes again at each of many releases.
 
 ## Routes
 

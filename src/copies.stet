@@ -121,14 +121,20 @@ pub fn prepare_staging(new_copy: Int) {
   folder = folder_of(:staging)
   if not io.exists(folder) { io.make_folders(folder) }
 
-  // If the disk doesn't say how full it is, the write will.
-  :ok(space) = FileInfo.disk_space(folder) else return
-  catalog =
-    io.list(settings.Given<Folders>.get().data).sum(entry => entry.stat.size) - reserve.size()
-  if space.total > 0 and space.available - new_copy < catalog {
+  if is_short_for_catalog(folder, after_adding: new_copy) {
     fail error.new(507, "the disk that holds the staged copies is full", code: "full")
   }
 }
+
+// Whether the catalog would have no room to be written out again. If the disk doesn't say how full
+// it is, a write will.
+fn is_short_for_catalog(folder: Path, after_adding: Int = 0) -> Bool {
+  :ok(space) = FileInfo.disk_space(folder) else return false
+  stored = io.list(settings.Given<Folders>.get().data).sum(entry => entry.stat.size)
+  space.total > 0 and space.available - after_adding < stored - reserve.size()
+}
+
+pub fn catalog_lacks_room() -> Bool { is_short_for_catalog(settings.Given<Folders>.get().data) }
 
 // None if the catalog's disk doesn't say.
 pub fn free_bytes_for_catalog() -> Int? {

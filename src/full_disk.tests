@@ -4,7 +4,9 @@ import json
 import tasks
 import server/rules
 import server/saved_state { Tx }
-import server/scenarios { TestClient, becomes_true, main_host, start, stored_rows, wait }
+import server/scenarios {
+  TestClient, becomes_true, kill, main_host, power_loss, start, stored_rows, wait,
+}
 import server/store
 import ./fixtures { checksum_of }
 import ./main
@@ -147,16 +149,22 @@ test "a delete that draws on the reserve can be repeated with its idempotency ke
 
 type Count = Int where 1 <= it <= 400
 type NameSize = Int where 3 <= it <= 255
+type Stop = cleanly | killed | power_cut
 
-test "whatever is held when the disk fills, and however that ends, all of it is left only on tape" (
-  ending: Ending,
-  staged: Count,
-  on_disk: Count,
-  name_size: NameSize,
-  defers_half: Bool,
-  restarts: Bool,
-) {
-  set_time_limit(10m)
+fn restart(stop: Stop) {
+  match stop {
+    :cleanly => {}
+    :killed => kill()
+    :power_cut => power_loss()
+  }
+
+  start([])
+}
+
+data Holdings { staged: Count, on_disk: Count, name_size: NameSize, defers_half: Bool }
+
+fn expect_room_is_made(holdings: Holdings, stop: Stop?, ending: Ending) {
+  Holdings { staged, on_disk, name_size, defers_half } = holdings
   experiment = "e".repeat(name_size)
   names = List.filled_by(staged + on_disk, number => number.zero_pad(name_size))
   share = if defers_half { staged.ceil_div(2) } else { staged }
@@ -168,7 +176,7 @@ test "whatever is held when the disk fills, and however that ends, all of it is 
     path = recall(ann, experiment)
     _ = advance_drives(olga, steps: 1000)
     fill_disk(ann, experiment, names[0], spare_bytes: on_disk)
-    if restarts { start([]) }
+    if stop is some(how) { restart(how) }
     expect ann.get(path).int_at("files.ready") == on_disk + share
 
     end_holds(ending, ann, olga, path, hold_for: 2m)
@@ -180,4 +188,25 @@ test "whatever is held when the disk fills, and however that ends, all of it is 
     expect operator().delete(path).status()
       == if ending is :released | :expired { 204 } else { 404 }
   })
+}
+
+test "whatever is held when the disk fills, and however that ends, all of it is left only on tape" (
+  holdings: Holdings,
+  stop: Stop?,
+  ending: Ending,
+) {
+  set_time_limit(10m)
+  expect_room_is_made(holdings, stop, ending)
+}
+
+test "room is made on a full disk for many files with the longest names" {
+  set_time_limit(10m)
+  holdings = Holdings { staged: 400, on_disk: 200, name_size: 255, defers_half: true }
+  expect_room_is_made(holdings, none, each(Ending.all))
+}
+
+test "room is made after a restart on a full disk, when the catalog has to be written out again" {
+  set_time_limit(10m)
+  holdings = Holdings { staged: 249, on_disk: 246, name_size: 7, defers_half: true }
+  expect_room_is_made(holdings, each(Stop.all), :owner_left)
 }

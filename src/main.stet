@@ -70,6 +70,7 @@ fn main() {
 
   // Check the settings first, since opening the data may upgrade it, and that can't be undone.
   http_config.validate(host)
+  with settings.Given<Folders> = settings.give(folders) { reserve.lend_for_start() }
   with saved_state.Store = database.open(),
       settings.Given<Folders> = settings.give(folders),
       settings.Given<Shelf> = settings.give(shelf),

@@ -119,6 +119,16 @@ pub fn lend_piece<E>(write: fn() fails E) {
   })
 }
 
+// Call this before the store is opened. After a crash it saves nothing until it has written the
+// catalog out again. That frees the old one, and `run` then takes the room back.
+pub fn lend_for_start() {
+  {
+    if size() > 0 and copies.catalog_lacks_room() { _ = give_up(size()) }
+  } catch e {
+    logging.warn("couldn't lend the reserve for the start", [("reason", "{e}")])
+  }
+}
+
 // Returns whether that was all of it.
 fn give_up(bytes: Int) -> Bool {
   had = size()
