@@ -1,5 +1,7 @@
 // The limit on staging holds for the folder itself, with its unfinished and freed copies.
-import server/scenarios { main_host }
+import json
+import tasks
+import server/scenarios { TestClient, kill, main_host, set_disk_fault, start, wait, write_file }
 import ./scenes {
   advance_drives, get_file, operator, put_file, recall, sign_up, staged_paths, statuses,
   wait_for_migration, with_server,
@@ -7,8 +9,9 @@ import ./scenes {
 
 with scenarios
 
-fn folder_bytes() -> Int {
-  paths = staged_paths()
+fn folder_bytes() -> Int { bytes_at(staged_paths()) }
+
+fn bytes_at(paths: [Text]) -> Int {
   main_host().edit_disk(disk => paths.sum(path => disk.files.get(path)?.size else 0))
 }
 
@@ -41,5 +44,111 @@ test "a file that's recalled over and over never overfills the folder, even if a
     set_stuck([])
     _ = advance_drives(olga)
     expect statuses(ann, next) == ["ready"] and folder_bytes() == 10
+  })
+}
+
+// Each file is named for its size, and staging holds 10 bytes.
+type FileSize = Int where 3 <= it <= 6
+
+type Action =
+  | recall(FileSize)
+  | damage(FileSize)
+  | delete_oldest
+  | expire_all
+  | stick_all
+  | unstick_all
+  | crash
+
+type Actions = List<Action> where it.size <= 24
+
+// Ann's files are on tape.
+fn with_archive(scene: fn(TestClient, TestClient)) {
+  with_server(["STAGING_BYTES=10", "HOLD_FOR=5s", "IDLE_AFTER=1s"], () => {
+    ann = sign_up("ann")
+    for size in 3..=6 { _ = put_file(ann, "storm", "{size}", "x".repeat(size)) }
+    wait(3s)
+    scene(ann, operator())
+  })
+}
+
+// Advances a step at a time. The drives stop only for a file that has no room beside the staged and
+// the stuck copies.
+fn read_all_that_fits(olga: TestClient, stuck: [Text]) {
+  var stopped = "steps_done"
+  while stopped == "steps_done" {
+    stopped = advance_drives(olga, steps: 1).text_at("stopped")
+    expect folder_bytes() <= 10
+  }
+
+  status = olga.get("/status")
+  expect status.json_at("is_waiting_for_staging") == "{stopped == "staging_full"}"
+  if stopped != "staging_full" { return }
+
+  expect folder_bytes() + largest_waiting(olga) > 10
+  expect folder_bytes() <= status.int_at("staging.used") + bytes_at(stuck)
+}
+
+fn largest_waiting(olga: TestClient) -> Int {
+  var largest = 0
+  for listed in json.parse(olga.get("/recalls").body).at("items").items() {
+    files = olga.get("/recalls/{listed.at("id").text()}/files")
+    if files.text_at("items.0.status") == "waiting" {
+      largest = max(largest, files.int_at("items.0.size"))
+    }
+  }
+
+  largest
+}
+
+test "whatever happens to its copies, no read overfills the folder, or waits for room that's free" (
+  actions: Actions,
+) {
+  set_time_limit(5m)
+  with_archive((ann, olga) => {
+    var recalls = Deque<Text>(), stuck = List<Text>()
+    for action in List.filled_by(4, i => Action.recall(3 + i)) + actions {
+      match action {
+        :recall(size) => recalls.push_back(recall(ann, "storm", ["{size}"]))
+        :damage(size) => {
+          for path in staged_paths() {
+            if bytes_at([path]) == size { write_file(path, "?".repeat(size)) }
+          }
+
+          _ = get_file(ann, "storm", "{size}")
+        }
+        :delete_oldest => if recalls.pop_front() is some(path) { _ = ann.delete(path) }
+        :expire_all => wait(6s)
+        :stick_all => stuck = staged_paths()
+        :unstick_all => stuck = []
+        :crash => {
+          kill()
+          start([])
+        }
+      }
+
+      set_stuck(stuck)
+      read_all_that_fits(olga, stuck)
+    }
+  })
+}
+
+test "a release during an advance can't overfill the folder, and its room is read into next" {
+  set_time_limit(5m)
+  lag = 3ms * each(0..6)
+  with_archive((ann, olga) => {
+    held = recall(ann, "storm", ["5"])
+    _ = advance_drives(olga)
+    wanted = recall(ann, "storm", ["3", "6"])
+    set_disk_fault(:slow(2ms))
+    _ = simulate(only: [], () => tasks.map_index(2, i => {
+      if i == 1 {
+        wait(lag)
+        expect ann.delete(held).status() == 204
+      }
+
+      expect advance_drives(olga).status() == 200 and folder_bytes() <= 10
+    }))
+
+    expect statuses(ann, wanted) == ["ready", "ready"]
   })
 }
