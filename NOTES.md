@@ -11,8 +11,8 @@
 2. Every byte of a file that I'm sent is the byte that was uploaded, even in a reply that breaks off.
 3. A file that several of us want is read from tape once, and stays until all of us are done. Only a
    damaged staged copy goes sooner, and that costs none of us our recall.
-4. Staging space is never overfilled, and no upload takes saved files and uploads under way,
-   together, past the fast disk's limit.
+4. No read takes the staging folder past `STAGING_BYTES`, counting unfinished and freed copies. No
+   upload takes saved files and uploads under way, together, past the fast disk's limit.
 5. The tape that I wait for is never passed over more than the allowed number of times.
 6. An experiment stays together on one tape where it fits.
 7. Only I and the operators can see or end my recall, and only operators advance the drives or change
@@ -82,7 +82,10 @@
 - Downloading doesn't release a file, since only the client knows that it all arrived.
 - A file on the fast disk is ready at once, takes no staging space, and isn't migrated while held.
 - A staged copy is freed when its last hold ends, and a disk copy when it's migrated. Each is deleted
-  a moment later. One that can't be deleted is logged once, and tried again every second.
+  a moment later, and a staged one before the next read. One that can't be deleted is logged once, and
+  tried again every second.
+- A freed staged copy that can't be deleted keeps its room, so a read that needs that stops with
+  `staging_full`. `is_waiting_for_staging` shows that, but `staging.used` counts only staged files.
 - Each recall's hold runs from when the file became ready for it. New recalls can thus keep a file
   staged for as long as they come, and operators can delete them if that holds up others.
 - A tape is passed over when one that began to wait later gets a drive first.

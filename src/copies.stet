@@ -13,6 +13,7 @@ import tasks
 import unix { FileInfo }
 import server/rules
 import server/store
+import ./limits { Bytes }
 import ./reserve
 import ./state { Area, database, LooseCopy, State }
 import ./tapes { Fingerprint }
@@ -236,30 +237,61 @@ pub fn prepare() {
   }
 }
 
+pub fn keep_deleting_copies(area: Area) {
+  while tasks.sleep(cleanup_interval) is :woke {
+    delete_discarded_copies(area) catch io.Error(e) { fail e.error() }
+  }
+}
+
 // One that can't be deleted stays listed, and doesn't hold up the others.
 pub fn delete_discarded_copies(area: Area) {
   claim before delete(_, id) { last discarded returned ids and ids.has(id) }
 
-  var reported = Set<Text>()
-  while tasks.sleep(cleanup_interval) is :woke {
-    var deleted = List<Text>()
-    for id in discarded(database.state(), area) {
-      delete(area, id) catch e {
-        if tasks.is_canceled() { return }
-        if reported.add(id) { logging.warn("couldn't delete a copy", [("reason", "{e}")]) }
-        continue
-      }
-
-      deleted.push(id)
+  var deleted = List<Text>()
+  for id in discarded(database.state(), area) {
+    delete(area, id) catch e {
+      if tasks.is_canceled() { return }
+      note_stuck(area, id, e)
+      continue
     }
 
-    if deleted.is_empty() { continue }
-    io.sync(folder_of(area))
-    reserve.spend_on_each(deleted, ids => database.change(rules.no_caller(), (state, tx) => {
-      tx.allow_when_full()
-      for id in ids { state.loose_copies.remove(id) }
-    }))
+    deleted.push(id)
   }
+
+  if deleted.is_empty() { return }
+  io.sync(folder_of(area))
+  reserve.spend_on_each(deleted, ids => database.change(rules.no_caller(), (state, tx) => {
+    tx.allow_when_full()
+    for id in ids { forget(edit state, id) }
+  }))
+}
+
+pub fn forget(edit state: State, id: Str) {
+  state.loose_copies.remove(id)
+  state.loose_room.remove(id)
+  state.stuck_copies.remove(id)
+}
+
+fn note_stuck(area: Area, id: Str, failure: io.Error) {
+  if database.state().stuck_copies.has(id) { return }
+
+  logging.warn("couldn't delete a copy", [("reason", "{failure}")])
+  room: Bytes = if area is :staging { room_in_staging(id) } else { 0 }
+  database.change(rules.no_caller(), (state, tx) => {
+    tx.allow_when_full()
+
+    // A step of the drives and the background task may both be deleting it.
+    if state.loose_copies.has(id) { state.stuck_copies.put(id, room) }
+  })
+}
+
+// An earlier release saved no room for a loose copy. One that can't be measured may be of any size.
+fn room_in_staging(id: Str) -> Bytes {
+  if database.state().loose_room.get(id) is some(room) { return room }
+
+  all = database.state().limits.staging_bytes
+  found = io.stat(path_of(:staging, id)) catch _ { return all }
+  Bytes.of(found?.size else 0) else all
 }
 
 fn delete(area: Area, id: Str) { io.remove(path_of(area, id), durable: false) }

@@ -79,9 +79,10 @@ fn take_step(operator: Staff<Text>) -> Step {
     }))
   }
 
+  copies.delete_discarded_copies(:staging)  // The plan has to know which of them are stuck.
   (key, file) = plan_read() catch stop { return :stopped(stop) }
   spot = file.spot() else panic("a queued file is on tape")
-  outcome = read_with_retries(operator, key, file, spot)
+  outcome = read_with_retries(operator, key, file, spot) catch Stop(stop) { return :stopped(stop) }
   :did(:read(Read {
     tape: spot.tape,
     position: spot.position,
@@ -120,9 +121,14 @@ fn read_into_staging(operator: Staff<Text>, key: FileKey, file: ModelFile, spot:
     fail BadCopy { reason: "{e}" }
   }
 
+  // A failed try, or a release since the plan, may have left a copy in the way.
+  copies.delete_discarded_copies(:staging)
   copies.prepare_staging(file.size)
   new = NewCopy(:staging)
-  database.change(operator, (state, _) => copies.begin(edit state, :staging, new.id))
+  has_room =
+    database.change(operator, (state, _) => staging.begin_read(edit state, new.id, file.size))
+  if not has_room { fail Stop.staging_full }
+
   written = new.write(add => {
     var at: Size = 0
     while at < file.size {
@@ -131,6 +137,7 @@ fn read_into_staging(operator: Staff<Text>, key: FileKey, file: ModelFile, spot:
         fail BadCopy { reason: "{e}" }
       }
 
+      if at > file.size { fail BadCopy { reason: "it grew as it was read" } }
       add(chunk else break)
     }
   })

@@ -24,8 +24,9 @@ pub fn contents_of(state: State, size: Int) -> StagedCopy {
   StagedCopy { id, sha256: checksum_of(size) }
 }
 
-// Saves a read that found this many bytes, or one that failed.
+// Saves a read that found this many bytes, or one that failed. Freed copies go first, as in a step.
 pub fn save_read(edit state: State, key: FileKey, size: Int?) -> staging.Outcome {
+  for id in state.loose_room.all().keys() { copies.forget(edit state, id) }
   found = size.map(it => contents_of(state, it))
   outcome = staging.record_read(edit state, key, found, Moment.epoch())
   if outcome is :staged { begin_read(edit state) }

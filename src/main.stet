@@ -2,7 +2,6 @@
 // state.stet enforces it.
 
 import cores
-import io
 import semaphore
 import settings
 import system
@@ -43,14 +42,8 @@ fn add_routes(edit router: http.Router<Text>) {
   router.background(() => reserve.run())
   router.background(() => migration.run())
   router.background(() => catch_up.run())
-  router.background(() => copies.delete_discarded_copies(:disk) catch io.Error(e) {
-    fail e.error()
-  })
-
-  router.background(() => copies.delete_discarded_copies(:staging) catch io.Error(e) {
-    fail e.error()
-  })
-
+  router.background(() => copies.keep_deleting_copies(:disk))
+  router.background(() => copies.keep_deleting_copies(:staging))
   router.background(() => copies.retry_abandoned_copies())
   router.health("/healthz", () => true)
 }

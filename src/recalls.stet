@@ -277,6 +277,7 @@ fn let_go(edit state: State, key: WantKey, outcome: Progress) -> Int? {
   file.wanted_by -= 1
   if file.wanted_by == 0 and file.location is :in_staging(contents, verified) {
     state.loose_copies.insert(contents.id, :unstaged)
+    state.loose_room.insert(contents.id, file.size)
     file.location = :tape(verified)
     state.staging_used -= file.size
   }

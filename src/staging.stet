@@ -1,5 +1,6 @@
 // What happens to the state when a file is read from tape, or its staged copy goes bad.
 import ./copies { Damaged }
+import ./limits { Bytes }
 import ./recalls
 import ./schedule
 import ./shares
@@ -8,6 +9,15 @@ import ./tapes { VerifiedCopy }
 
 // `not_needed` means that everyone stopped waiting for the file while it was being read.
 pub type Outcome = staged | unreadable | not_needed
+
+// Begins a staged copy, and takes its room. Returns false if the folder doesn't have that much.
+pub fn begin_read(edit state: State, id: Str, size: Bytes) -> Bool {
+  if state.staging_taken() + size > state.limits.staging_bytes { return false }
+
+  copies.begin(edit state, :staging, id)
+  state.loose_room.insert(id, size)
+  true
+}
 
 // Saves what a drive read, which is none if the tape copy couldn't be read. One read serves
 // everyone who is waiting for the file or has it deferred. If it's bad they're all told, and the
@@ -23,13 +33,12 @@ pub fn record_read(edit state: State, key: FileKey, found: StagedCopy?, now: Mom
   if file.wanted_by == 0 { return :not_needed }
 
   if found is some(contents) and contents.sha256 == file.sha256 {
-    if not state.has_staging_room(file.size) {
-      panic("there was room, and only one read runs at once")
-    }
-
     state.files.put(key, ModelFile { ..file, location: :in_staging(contents, verified) })
     copies.finish(edit state, :staging, contents.id)
+    state.loose_room.remove(contents.id)
     state.staging_used += file.size
+    if state.staging_taken() > state.limits.staging_bytes { panic("its read had taken the room") }
+
     recalls.serve_waiters(edit state, key, now)
     schedule.finish_read(edit state, verified.spot)
     schedule.line_up(edit state, [verified.spot.tape])
@@ -59,6 +68,7 @@ pub fn drop_damaged(edit state: State, key: FileKey, damage: Damaged, now: Momen
   if contents.id != damage.id { return }
 
   state.loose_copies.insert(damage.id, :damaged(damage))
+  state.loose_room.insert(damage.id, file.size)
   queue_again(edit state, key, file, verified, now)
 }
 

@@ -152,3 +152,16 @@ test "a release during an advance can't overfill the folder, and its room is rea
     expect statuses(ann, wanted) == ["ready", "ready"]
   })
 }
+
+test "a read goes on beside a stuck copy if it doesn't need that room" {
+  with_archive((ann, olga) => {
+    freed = recall(ann, "storm", ["6"])
+    _ = advance_drives(olga)
+    set_stuck(staged_paths())
+    _ = ann.delete(freed)
+
+    wanted = recall(ann, "storm", ["4", "5"])
+    expect advance_drives(olga).text_at("stopped") == "staging_full"
+    expect statuses(ann, wanted) == ["ready", "waiting"]
+  })
+}

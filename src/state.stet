@@ -236,6 +236,11 @@ pub type State {
   // process, so this isn't saved, and taking more room needn't wait for a sync.
   pub upload_room: store.Table<Text, Bytes, store.Unsaved> = store.Table(),
   pub staging_used: Int = 0,
+  // The room in staging that each loose copy there keeps until it's gone, by its id.
+  pub loose_room: store.Table<Text, Bytes> = store.Table(),
+  // The loose copies that couldn't be deleted since the start, and the room that each has in
+  // staging.
+  pub stuck_copies: store.Table<Text, Bytes, store.Unsaved> = store.Table(),
   pub tapes: store.Table<Int, Tape> = store.Table(),
   pub recalls: store.Table<Text, Recall, store.InMemory, RecallIndexes> = store.Table(),
   pub wants: store.Table<WantKey, Want, store.InMemory, WantIndexes> = store.Table(),
@@ -266,9 +271,13 @@ pub fn State.reserve_needed(self) -> Int {
 
 pub fn State.disk_uploading(self) -> Int { @upload_room.all().values().sum() }
 
+// Whether a file would fit once the freed copies that can be deleted have gone.
 pub fn State.has_staging_room(self, size: Bytes) -> Bool {
-  @staging_used <= @limits.staging_bytes - size
+  @staging_used + @stuck_copies.all().values().sum() <= @limits.staging_bytes - size
 }
+
+// The size of all the copies in the staging folder, with the unfinished and the freed ones.
+pub fn State.staging_taken(self) -> Int { @staging_used + @loose_room.all().values().sum() }
 
 // None means that there's no limit.
 pub fn State.share_of(self, member: Str) -> Share? {
@@ -353,6 +362,8 @@ pub State is saved_state.Stored {
       disk_used,
       upload_room,
       staging_used,
+      loose_room,
+      stuck_copies: _,
       tapes: shelved,
       recalls,
       wants,
@@ -493,6 +504,27 @@ pub State is saved_state.Stored {
     only_when_needed =
       tx.keeps_rule("a file is staged only if it's on tape and wanted", staged_once)
     proved require only_when_needed
+
+    freed_keep_room = files.all_changes(before.files, (_, earlier, later) => {
+      id = earlier?.staged_copy() else return true
+      later?.staged_copy() == id or loose_room.get(id) == earlier?.size
+    })
+
+    kept_while_loose = loose_room.all_changes(before.loose_room, (id, earlier, _) => {
+      earlier is none or not loose_copies.has(id)
+    })
+
+    tx.guard_rule(
+      "a copy keeps its room in staging for as long as it's loose",
+      freed_keep_room and kept_while_loose,
+    )
+
+    loose_change = loose_room.total_change(before.loose_room, room => room)
+    folder_has_room = tx.keeps_rule(
+      "no read takes the staging folder past its limit",
+      staging_change + loose_change <= 0 or after.staging_taken() <= limits.staging_bytes,
+    )
+    proved require folder_has_room
 
     progress_is_true = wants.all_changes(before.wants, (_, earlier, later) => {
       want = later else return true

@@ -36,6 +36,7 @@ fn State.move(edit self, key: FileKey, location: Location) {
   was = @files.get(key) else panic("it's in the fixture")
   now = ModelFile { ..was, location }
   @files.put(key, now)
+  if was.staged_copy() is some(id) { @loose_room.put(id, was.size) }
   if now.staged_copy() is some(id) { @loose_copies.remove(id) }
   @disk_used += now.bytes_on_disk() - was.bytes_on_disk()
   @staging_used += now.bytes_staged() - was.bytes_staged()
@@ -102,6 +103,15 @@ test "space is counted, and never overfilled" {
   room = Limits {}.disk_bytes - 2
   expect refusal_of(state => state.upload_room.put("spare", room)) == ""
   expect refusal_of(state => state.upload_room.put("spare", room + 1)).contains("under way")
+}
+
+test "unfinished and freed copies count toward the staging folder's limit" {
+  expect refusal_of(state => state.loose_room.put("unfinished", 2)) == ""
+  expect refusal_of(state => state.loose_room.put("unfinished", 3)).contains("past its limit")
+  expect refusal_of(state => {
+    recalls.end_want(edit state, ("r", "1"), :released)
+    state.loose_room.clear()
+  }).contains("keeps its room")
 }
 
 test "a file keeps its spot on tape, which counts toward that tape's space" {

@@ -4,7 +4,7 @@ import server/http { Staff }
 import server/members
 import server/rules
 import server/saved_state { Tx }
-import server/scenarios { count_files_containing, start, wait }
+import server/scenarios { count_files_containing, main_host, start, wait, write_file }
 import server/store
 import server/verbs { Verbs }
 import ./fixtures { add_file, archive, ask, save_read }
@@ -40,6 +40,10 @@ fn stage_among_uploads(olga: Staff<Text>) {
       schedule.line_up(edit state, [verified.spot.tape])
     },
   )
+}
+
+fn free_without_room(olga: Staff<Text>) {
+  database.change(olga, (state, _) => state.loose_copies.insert("older", :unstaged))
 }
 
 data UncountedWant { file: FileKey, progress: Progress, held_until: Moment? }
@@ -125,7 +129,10 @@ fn serve_old_build() {
       http.Config { staff_role: operator_role },
       request => members.identify_caller(request, database.members()),
       http.coded_errors,
-      router => router.write("POST /stage", stage_among_uploads),
+      router => {
+        router.write("POST /stage", stage_among_uploads)
+        router.write("POST /free", free_without_room)
+      },
       store: database.upkeep(),
     )
   }
@@ -165,5 +172,25 @@ test "recalls from before there were shares count toward their owner's use" {
 
     _ = olga.delete("/recalls/all")
     expect share_of(olga) == `{"member":"olga","used":2,"deferred":0}`
+  })
+}
+
+test "a stuck copy that an earlier release freed keeps its room until it's gone" {
+  scenarios.run(either_build, settings: small_limits, () => {
+    (ann, olga) = (sign_up("ann"), operator())
+    _ = put_file(ann, "storm", "a", "north wind")
+    wait_for_migration()
+    path = recall(ann, "storm")
+
+    start(["BUILD=old"])
+    expect olga.post("/free", "").status() == 204
+    write_file("data/staging/older", "fifteen letters")
+    main_host().edit_disk(disk => { disk.denied = ["data/staging/older"] })
+
+    start(["BUILD=new"])
+    expect advance_drives(olga).text_at("stopped") == "staging_full"
+    main_host().edit_disk(disk => disk.denied.clear())
+    _ = advance_drives(olga)
+    expect statuses(ann, path) == ["ready"] and count_files_containing("fifteen letters") == 0
   })
 }
