@@ -64,6 +64,9 @@
 - An upload ignores idempotency keys: a retry of one that was saved gets 409, and the checksum tells why.
 - An upload can't be resumed. One with a `Content-Range` gets 400, unless that and its length show
   that it's the whole file.
+- Each `sha-256` in an upload's `Content-Digest` has to match, however many lines that has. Its name's
+  case, its parameters and missing padding don't matter. `bad_digest` comes before `wrong_digest`, and
+  all other refusals before both, so an upload with no length is read to its end first.
 - A recall is for one experiment and at most 5,000 files, and a member has at most 100 recalls. A
   finished recall counts until it's deleted.
 - A download of a damaged or missing copy gets 503. If a part that's still to be sent is damaged later,

@@ -66,7 +66,7 @@ All but the first row need a bearer token. Lists take `?limit=` and `?from=`, an
 |-|-|
 | `POST /join`, `POST /login`, `GET /healthz` | The first two take `name` and `password`, and return `token` |
 | `POST /logout`, `DELETE /me` | |
-| `PUT /experiments/:experiment/files/:name` | Uploads the body, which has to be the whole file. 409 if the name is taken, 413 if it's too large, 507 if saved files and other uploads leave it no room on the disk |
+| `PUT /experiments/:experiment/files/:name` | Uploads the body, which has to be the whole file. 409 if the name is taken, 413 if it's too large, 507 if saved files and other uploads leave it no room on the disk. With `Content-Digest: sha-256=:BASE64:`, it gets 400 `wrong_digest` if the body doesn't match, and 400 `bad_digest` if that isn't 32 bytes in base64. Other algorithms are ignored |
 | `GET /experiments`, `…/:experiment/files`, `…/files/:name` | Each file's size, checksum and `location`: `disk`, `tape` or `staged` |
 | `GET /experiments/:experiment/files/:name/content` | Downloads it, or a range of it. 409 if it's only on tape, 503 if its copy is damaged. A damaged staged copy is dropped, and its recalls wait for another read |
 | `POST /recalls` | `{"experiment": "storm", "files": ["a"]}`. Leave out `files` for all of them, and add `"urgent": true` for one that can't wait |

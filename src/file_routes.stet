@@ -7,6 +7,7 @@ import server/http { Created, Reply, Request, SignedIn }
 import server/rules
 import server/verbs { Verbs }
 import ./copies { Damaged, NewCopy }
+import ./digests
 import ./limits { Bytes, Limits }
 import ./paging { Page, Wanted }
 import ./reserve
@@ -80,7 +81,9 @@ fn upload(
   )
 
   key: FileKey = (experiment, name)
-  declared_size = request.header("content-length")?.to_int() else 0
+  length = request.header("content-length")?.to_int()
+  declared_size = length else 0
+  digest_header = request.header_bytes("content-digest")?.utf8_lossy() else ""
 
   // A file can't be added to later. `curl -C -` may name the whole of one as a range.
   if request.header("content-range") is some(range) {
@@ -98,6 +101,9 @@ fn upload(
     check_name_is_free(state, key)
     take_room(edit state, new.id, declared_size)
     pledge.check()
+
+    // Without a length, it may yet be refused for its size, which comes first.
+    if length is not none { _ = digests.checksums_in(digest_header) }
     copies.begin(edit state, :disk, new.id)
   })
 
@@ -111,8 +117,12 @@ fn upload(
     add(chunk)
   }))
 
-  file =
-    database.change(caller, (state, tx) => add_file(edit state, key, new.id, fingerprint, tx.now))
+  file = database.change(caller, (state, tx) => {
+    added = add_file(edit state, key, new.id, fingerprint, tx.now)
+    digests.check(digest_header, added.sha256)  // This comes after the other refusals.
+    added
+  })
+
   out.send(Created(view_of(name, file)).respond())
 }
 
