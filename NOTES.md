@@ -1,11 +1,5 @@
 # Notes
 
-## Open questions
-- **May an urgent tape go past one that has been passed over `MAX_PASSES` times?** The ticket has a free
-  drive take an urgent tape "before any other", but SPEC.md and rule 5 allow no further pass, and any
-  member could otherwise starve a tape with urgent recalls. So here it may not, and the tape at its
-  limit goes first. With `MAX_PASSES=0`, urgency thus changes no mount.
-
 ## What must always hold
 1. My file's disk copy is dropped only after its tape copy has been read back and found the same.
 2. Every byte of a file that I'm sent is the byte that was uploaded, even in a reply that breaks off.
@@ -13,7 +7,8 @@
    damaged staged copy goes sooner, and that costs none of us our recall.
 4. No read takes the staging folder past `STAGING_BYTES`, counting unfinished and freed copies. No
    upload takes saved files and uploads under way, together, past the fast disk's limit.
-5. The tape that I wait for is never passed over more than the allowed number of times.
+5. The tape that I wait for is never passed over more than the allowed number of times, not even for an
+   urgent tape.
 6. An experiment stays together on one tape where it fits.
 7. Only I and the operators can see or end my recall, and only operators advance the drives or change
    a share.
@@ -32,7 +27,7 @@
 - Any member may make any of their recalls urgent, and that never changes. `"urgent": null` gets 400.
 - A tape is urgent while an urgent recall has a file `waiting` on it, so not for one that's deferred.
 - An ordinary tape gets a drive while an urgent one waits only if it can't be passed over again. Going
-  first for urgency counts as a pass, like any other.
+  first for urgency counts as a pass, like any other. With `MAX_PASSES=0`, urgency thus changes no mount.
 - Urgency cuts no sweep short, and gives no extra share, staging space or turns to read.
 - Members have no quotas on the fast disk. One can fill it, or keep its room with slow uploads for up
   to six hours each.
@@ -55,7 +50,9 @@
 - An operator's list of shares has every member, in the order that they joined. Removing a share that
   isn't there gets 204.
 - A tape keeps its place in line, or its drive, if one of its files is let in as its last is let go.
-- A name is 1 to 255 visible ASCII characters with no slash, and isn't `.` or `..`. Case matters.
+- A name is 1 to 255 visible ASCII characters with no slash. Split at each `\` and `;`, no part of it may
+  be `.` or `..`, so `..`, `.\day1` and `..;x` get 400. Case matters. In a URL, a `\` or a leading `;` has
+  to be percent-encoded.
 - An upload with a length takes all its room as it begins, and one without as its bytes arrive. It gets
   507 `disk_full` as soon as that room isn't there. A taken name or too large a length is refused first.
 - An upload that fails, hangs up or is silent for a minute is deleted, and then gives its room back,

@@ -36,6 +36,19 @@ test "an upload needs a member and good names" {
   })
 }
 
+test "a name may have a backslash or a semicolon, unless that sets off one or two dots" {
+  with_server(() => {
+    ann = sign_up("ann")
+    for name in [`.\day1`, "..;x", "x;.", `x\..`] {
+      expect put_file(ann, "storm", name.percent_encode(), "wind").status() == 400
+    }
+
+    for name in [`a\day1`, "...;x", ";x"] {
+      expect put_file(ann, "storm", name.percent_encode(), "wind").text_at("name") == name
+    }
+  })
+}
+
 test "an upload that's resumed partway is refused, and leaves its name free" {
   with_server(() => {
     ann = sign_up("ann")
