@@ -10,7 +10,7 @@ import server/http { Staff }
 import server/verbs { Verbs }
 import ./copies { NewCopy }
 import ./schedule
-import ./staging { Outcome }
+import ./staging { NoRoom, Outcome }
 import ./state { database, FileKey, ModelFile, StagedCopy }
 import ./tapes { Shelf, Spot, WrongContents }
 
@@ -82,7 +82,10 @@ fn take_step(operator: Staff<Text>) -> Step {
   copies.delete_discarded_copies(:staging)  // The plan has to know which of them are stuck.
   (key, file) = plan_read() catch stop { return :stopped(stop) }
   spot = file.spot() else panic("a queued file is on tape")
-  outcome = read_with_retries(operator, key, file, spot) catch Stop(stop) { return :stopped(stop) }
+  outcome = read_with_retries(operator, key, file, spot) catch NoRoom(_) {
+    return :stopped(:staging_full)
+  }
+
   :did(:read(Read {
     tape: spot.tape,
     position: spot.position,
@@ -125,10 +128,7 @@ fn read_into_staging(operator: Staff<Text>, key: FileKey, file: ModelFile, spot:
   copies.delete_discarded_copies(:staging)
   copies.prepare_staging(file.size)
   new = NewCopy(:staging)
-  has_room =
-    database.change(operator, (state, _) => staging.begin_read(edit state, new.id, file.size))
-  if not has_room { fail Stop.staging_full }
-
+  database.change(operator, (state, _) => staging.begin_read(edit state, new.id, file.size))
   written = new.write(add => {
     var at: Size = 0
     while at < file.size {

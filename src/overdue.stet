@@ -24,7 +24,12 @@ pub fn expire_holds() {
 }
 
 fn overdue_holds(state: State, now: Moment, most: Size) -> List<WantKey> {
-  state.wants.all_by(it => it.expires.index).through(now - check_interval).limit(most).keys()
+  claim every key in result { state.wants.row(key)?.held_until is some(end) and end <= now }
+
+  earliest = state.wants.all_by(it => it.expires.index).limit(most).keys()
+  earliest.filter(
+    key => state.wants.get(key)?.held_until is some(end) and end + check_interval <= now
+  )
 }
 
 pub fn close_leavers_recalls(operator: Operator) {

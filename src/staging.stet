@@ -10,13 +10,13 @@ import ./tapes { VerifiedCopy }
 // `not_needed` means that everyone stopped waiting for the file while it was being read.
 pub type Outcome = staged | unreadable | not_needed
 
-// Begins a staged copy, and takes its room. Returns false if the folder doesn't have that much.
-pub fn begin_read(edit state: State, id: Str, size: Bytes) -> Bool {
-  if state.staging_taken() + size > state.limits.staging_bytes { return false }
+pub data NoRoom {}
 
+// Begins a staged copy, and takes its room. Call it in a change, which undoes it if it fails.
+pub fn begin_read(edit state: State, id: Str, size: Bytes) {
   copies.begin(edit state, :staging, id)
   state.loose_room.insert(id, size)
-  true
+  if state.staging_taken() > state.limits.staging_bytes { fail NoRoom {} }
 }
 
 // Saves what a drive read, which is none if the tape copy couldn't be read. One read serves
