@@ -1,6 +1,7 @@
 // Migration and the ending of holds are what make room, so they go on when the catalog's disk is
 // full, however much there is to do.
 import json
+import sim
 import tasks
 import server/rules
 import server/saved_state { Tx }
@@ -41,6 +42,18 @@ test "many idle files go to tape while the catalog's disk is full" {
     expect ann.get("/status").int_at("disk.used") == 0 and disk_paths().is_empty()
     listed = ann.get("/experiments/storm/files?limit=1000").body
     expect listed.count(`"location":"tape","tape":1,`) == count
+  })
+}
+
+test "5,000 idle files go to tape within a minute on a full disk" {
+  set_time_limit(10m)
+  sim.set_max_delay(0ms)  // At the usual 2 ms a call, their syncs alone take two minutes.
+  with_server(roomy + ["IDLE_AFTER=2m"], () => {
+    ann = sign_up("ann")
+    upload_all(ann, "storm", List.filled_by(5000, grib))
+    fill_disk(ann, "storm", grib(0), spare_bytes: 5000)
+    wait(2m + 1m)
+    expect ann.get("/status").int_at("disk.used") == 0 and disk_paths().is_empty()
   })
 }
 
@@ -209,4 +222,24 @@ test "room is made after a restart on a full disk, when the catalog has to be wr
   set_time_limit(10m)
   holdings = Holdings { staged: 249, on_disk: 246, name_size: 7, defers_half: true }
   expect_room_is_made(holdings, each(Stop.all), :owner_left)
+}
+
+test "recalls that end at the same time, as files migrate, can all draw on the reserve" {
+  set_time_limit(10m)
+  experiment = "e".repeat(255)
+  names = List.filled_by(480, number => number.zero_pad(255))
+  with_server(roomy, () => {
+    (ann, olga) = (sign_up("ann"), operator())
+    upload_all(ann, experiment, names)
+    paths = List.filled_by(8, at => recall(ann, experiment, names[at * 60..]))
+    wait(30s)
+    fill_disk(ann, experiment, names[0], spare_bytes: names.size)
+
+    _ = tasks.map_index(paths.size, at => {
+      end_holds(if at % 2 == 0 { :released } else { :deleted }, ann, olga, paths[at], hold_for: 5m)
+    })
+
+    wait(1m)
+    expect olga.get("/status").int_at("disk.used") == 0 and disk_paths().is_empty()
+  })
 }
