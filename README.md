@@ -51,8 +51,8 @@ names. Uploads and new recalls get 507 `full` if it can't grow. It needn't be ba
 These limits remain:
 - The tapes' disk needs room for the files.
 - The reserve is no help if the disk was too full to make it, as it may be at an upgrade, or if another
-  program takes the room as it's given up. Migration, releases and expiry then stop after a thousand or
-  two files, and a recall of over a few hundred files can't be deleted, until someone makes room.
+  program takes the room as it's given up. Migration, releases and expiry may then stop after a thousand
+  files or so, or fewer with long names, and a recall of hundreds may not be deleted until there's room.
 - After a crash, nothing is saved until the catalog has been written out again. The reserve is lent for
   that, but if the catalog is larger, someone has to make room.
 - The reserve isn't sized for saving a line of thousands of waiting tapes again at each of many releases.
@@ -152,10 +152,11 @@ Most of the rules are in `State.rules` (src/state.stet). The proofs share these 
 - Proved: no file is removed or replaced. Its disk copy is the one that was uploaded for it. Its staged
   copy was made for a read, and recorded with the upload's checksum.
 - Only tested: that no reply carries a wrong byte, even if its copy is damaged partway through, cutting
-  out a range, and refusing an upload that's only part of a file.
+  out a range, and refusing an upload that's only part of a file or doesn't match its digest.
 - **The cost:** a download reads and checks the whole copy before it sends anything, even for a small
   range. That takes about a second a GiB, so allow for it in a client's timeout. What it sends is then
-  read and checked a second time, so a whole file takes up to twice as long as it would with one read.
+  read and checked a second time, which can double a download's time. In a local test, 4 GiB began to
+  arrive after 3 s and took 7 s in all, against 4 s with one read.
 
 **A file is read once**
 - Proved: a ready file stays ready while any recall wants it, unless its staged copy is reported
@@ -173,12 +174,14 @@ Most of the rules are in `State.rules` (src/state.stet). The proofs share these 
 - Only tested: that damage is reported when there is some, and only then.
 
 **Space isn't overfilled**
-- Proved: the staged files' sizes never add up to more than the staging space. No upload takes saved
-  files and uploads under way, together, over the fast disk's limit. A tape's used space is the size of
-  its files. These are the catalog's counts, which leave out an unfinished read and freed copies.
-- Checked: a tape's used space is within its capacity.
-- Only tested: that an upload writes only into room that it has taken, and gives it back if it fails,
-  and that unfinished and freed copies are deleted.
+- Proved: the staged files' sizes never add up to more than the staging space. No read takes room that
+  brings staged, unfinished and freed copies, together, past it. No upload takes saved files and uploads
+  under way, together, over the fast disk's limit. A tape's used space is the size of its files. These
+  are the catalog's counts.
+- Checked: a freed staged copy keeps its room until it's recorded as deleted. A tape's used space is
+  within its capacity.
+- Only tested: that an upload or a read writes only into room that it has taken, and gives it back if it
+  fails, that unfinished and freed copies are deleted, and counting those that an earlier release left.
 
 **No tape is passed over too often**
 - Proved: a tape gets a drive only from the line, with a pass counted against each one ahead of it, and
