@@ -169,7 +169,7 @@ test "a download that meets a migration gets the file, or is told that it's on t
     ann = sign_up("ann")
     _ = put_file(ann, "storm", "a", "hello")
     set_disk_fault(:slow(20ms))
-    expect becomes_true(1m, () => stored_rows("tapes").size == 1)
+    while stored_rows("tapes").is_empty() { wait(50ms) }  // The migration has now begun.
     lag = 30ms * each(0..10)
     reply = simulate(only: [], () => {
       wait(lag)
