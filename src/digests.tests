@@ -33,6 +33,15 @@ test "an upload with the wrong digest is refused, and leaves its name and its ro
   })
 }
 
+test "a digest is checked even if its name has capitals and its padding is missing" {
+  with_server(() => {
+    ann = with_digest(sign_up("ann"), "SHA-256=:iMjmUHJgmI0Z10AH7EX2nRLGgrYQvmHrAZc8aftYL0k:")
+    wrong = put_file(ann, "storm", "a", "south wind")
+    expect wrong.status() == 400 and wrong.text_at("error") == "wrong_digest"
+    expect put_file(ann, "storm", "a", "north wind").status() == 201
+  })
+}
+
 type Member = right | right_with_parameter | of_another_body | malformed(Flaw) | other_algorithm
 type Flaw = no_value | no_colons | one_colon | hex | too_short | too_long | not_base64
 type Members = List<Member> where it.size <= 3

@@ -4,7 +4,7 @@ import server/scenarios {
 }
 import ./scenes {
   advance_drives, get_file, location_of, operator, put_file, recall, sign_up, staged_paths,
-  statuses, tape_path, wait_for_migration, with_server,
+  statuses, steps_of, tape_path, wait_for_migration, with_server,
 }
 
 with scenarios
@@ -34,6 +34,23 @@ test "a recalled file comes back when an operator advances the drives" {
     _ = ann.delete(path)
     wait(5s)
     expect location_of(ann, "storm", "b") == "tape" and count_files_containing("heavy rain") == 1
+  })
+}
+
+test "an empty file goes to tape and is recalled like any other, but takes no staging space" {
+  with_server(() => {
+    ann = sign_up("ann")
+    _ = put_file(ann, "storm", "empty", "")
+    wait_for_migration()
+    refused = get_file(ann, "storm", "empty")
+    expect refused.status() == 409 and refused.text_at("error") == "on_tape"
+
+    path = recall(ann, "storm")
+    expect steps_of(advance_drives(operator())) == ["mount 1", "empty", "nothing_to_do"]
+    expect statuses(ann, path) == ["ready"]
+    download = get_file(ann, "storm", "empty")
+    expect download.status() == 200 and download.body == ""
+    expect ann.get("/status").int_at("staging.used") == 0
   })
 }
 

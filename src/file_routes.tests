@@ -26,6 +26,18 @@ test "an upload is saved with its checksum, and can't be replaced" {
   })
 }
 
+test "an upload that's repeated with its idempotency key is refused, and saved once" {
+  with_server(() => {
+    ann = sign_up("ann")
+    keyed = ann.with_header("idempotency-key", "upload-of-storm-a")
+    expect put_file(keyed, "storm", "a", "north wind").status() == 201
+
+    repeated = put_file(keyed, "storm", "a", "north wind")
+    expect repeated.status() == 409 and repeated.text_at("error") == "exists"
+    expect ann.get("/status").int_at("disk.used") == 10
+  })
+}
+
 test "an upload needs a member and good names" {
   with_server(() => {
     expect put_file(anonymous(), "storm", "a", "wind").status() == 401
