@@ -1,5 +1,5 @@
-// An archive for weather model output. NOTES.md lists what must always hold, and `State.rules` in
-// state.stet enforces it.
+// An archive for weather model output. NOTES.md lists what must always hold, and README.md says
+// which of that is proved, which is checked on every change, and which is only tested.
 
 import cores
 import semaphore

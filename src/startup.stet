@@ -2,7 +2,7 @@
 // the last start.
 import settings
 import server/rules
-import ./fairness
+import ./rules/fairness
 import ./limits { Limits }
 import ./reserve
 import ./schedule

@@ -3,10 +3,15 @@ import server/attachments
 import server/saved_state { Tx }
 import server/store
 import ./copies { Damaged }
-import ./fairness
+import ./rules/copy_rules
+import ./rules/fairness
 import ./limits { Bytes, Limits, Share }
 import ./line { Line }
-import ./share_rules
+import ./rules/permission_rules
+import ./rules/share_rules
+import ./rules/space_rules
+import ./rules/urgency_rules
+import ./rules/want_rules
 import ./tapes { Fingerprint, Spot, VerifiedCopy }
 
 // The name of an experiment or a file. It's only ever a key, and never part of a path on disk.
@@ -316,10 +321,6 @@ pub fn State.has_urgent_tape(self) -> Bool {
   not @wants.all_by(it => it.urgent_tape).limit(1).keys().is_empty()
 }
 
-fn State.tapes_in_line(self) -> Set<Int> {
-  Set.of((@waiting.entries + @reading.entries).map(entry => entry.tape))
-}
-
 // A copy belongs to at most one file, and to none if it's listed as loose. Only those that are
 // listed are ever deleted.
 pub spec fn State.copies_are_apart(self) -> Bool {
@@ -353,385 +354,45 @@ pub State is saved_state.Stored {
   keeps_members = true
   keeps_files = true  // for the copies that are `attached`
 
+  // Each module in rules/ has the rules for one promise. Every rule is checked on every change, and
+  // those with a `proved require` are proved as well.
   fn rules(before: State, after: State, edit tx: Tx) {
-    // A new table won't compile until it's listed here.
+    // A new table won't compile until it's listed here, so that its rules aren't forgotten.
     State {
-      limits,
-      files,
-      loose_copies,
-      disk_used,
-      upload_room,
-      staging_used,
-      loose_room,
+      limits: _,
+      files: _,
+      loose_copies: _,
+      disk_used: _,
+      upload_room: _,
+      staging_used: _,
+      loose_room: _,
       stuck_copies: _,
-      tapes: shelved,
-      recalls,
-      wants,
+      tapes: _,
+      recalls: _,
+      wants: _,
       demands: _,
-      own_shares,
-      drives,
-      waiting,
-      reading,
+      own_shares: _,
+      drives: _,
+      waiting: _,
+      reading: _,
       tape_changes: _,
       is_short_of_room: _,
     } = after
 
-    // Each rule is checked on every change. Those with a `proved require` are proved as well.
-    unchanged = files.all_changes(before.files, (_, earlier, later) => {
-      was = earlier else return true
-      later is some(now) and now.sha256 == was.sha256 and now.size == was.size
-    })
-
-    files_are_kept = tx.keeps_rule("a file is never removed or replaced", unchanged)
-    proved require files_are_kept
-
-    verified_first = tx.keeps_rule(
-      "a file leaves the disk only with a verified tape copy",
-      every_file_keeps(
-        before,
-        after,
-        file => file.is_on_disk() or file.tape_copy()?.fingerprint == file.fingerprint(),
-      ),
-    )
-    proved require verified_first
-
-    only_spare_copies = loose_copies.all_changes(before.loose_copies, (id, _, later) => {
-      later is none or after.files_using(id) == 0
-    })
-
-    none_still_loose = files.all_changes(before.files, (_, _, later) => {
-      not loose_copies.has(later?.copy_id() else return true)
-    })
-
-    tx.guard_rule("a copy isn't discarded while its file needs it", only_spare_copies)
-    tx.guard_rule("a file's copy is taken off the loose list", none_still_loose)
-
-    // So a file can't be given a copy that's about to be deleted, or that already has been.
-    has_own_copy = files.all_changes(before.files, (_, earlier, later) => {
-      id = later?.disk_copy() else return true
-      if earlier is some(was) { return was.disk_copy() == id }
-      before.loose_copies.get(id) == :uploading
-    })
-
-    none_revived = loose_copies.all_changes(before.loose_copies, (_, earlier, later) => {
-      earlier?.is_unfinished() != false or later?.is_unfinished() != true
-    })
-
-    copy_is_its_own = tx.keeps_rule(
-      "a file's disk copy is the one that was uploaded",
-      has_own_copy and none_revived,
-    )
-    proved require copy_is_its_own
-
-    has_own_staged_copy = files.all_changes(before.files, (_, earlier, later) => {
-      id = later?.staged_copy() else return true
-      earlier?.staged_copy() == id or before.loose_copies.get(id) == :reading
-    })
-
-    staged_copy_is_its_own =
-      tx.keeps_rule("a file's staged copy is one that was just read", has_own_staged_copy)
-    proved require staged_copy_is_its_own
-
-    contents_are_right = tx.keeps_rule(
-      "a staged copy has the upload's checksum",
-      every_file_keeps(
-        before,
-        after,
-        file => file.location is not :in_staging(contents, _) or contents.sha256 == file.sha256,
-      ),
-    )
-    proved require contents_are_right
-
-    disk_change = files.total_change(before.files, file => file.bytes_on_disk())
-    disk_adds_up = tx.keeps_rule(
-      "the disk space in use adds up",
-      disk_change == i128(disk_used) - i128(before.disk_used),
-    )
-    proved require disk_adds_up
-
-    // The operator may lower the limit below what's in use, and then nothing can be added.
-    disk_has_room = tx.keeps_rule(
-      "an upload fits on the fast disk",
-      disk_used <= limits.disk_bytes or disk_used <= before.disk_used,
-    )
-    proved require disk_has_room
-
-    room_change = upload_room.total_change(before.upload_room, room => room)
-    uploads_have_room = tx.keeps_rule(
-      "saved files and uploads under way fit on the fast disk together",
-      disk_change + room_change <= 0 or after.disk_uploading() <= limits.disk_bytes - disk_used,
-    )
-    proved require uploads_have_room
-
-    staging_change = files.total_change(before.files, file => file.bytes_staged())
-    staging_adds_up = tx.keeps_rule(
-      "the staging space in use adds up",
-      staging_change == i128(staging_used) - i128(before.staging_used),
-    )
-    proved require staging_adds_up
-
-    // A new State isn't overfilled, so by this rule no later one is.
-    staging_has_room = tx.keeps_rule(
-      "staging space is never overfilled",
-      staging_used <= limits.staging_bytes or before.staging_used > before.limits.staging_bytes,
-    )
-    proved require staging_has_room
-
-    still_ready = files.all_changes(before.files, (_, earlier, later) => {
-      (some(was), some(now)) = (earlier, later) else return true
-      is_damaged = was.staged_copy() is some(id)
-        and loose_copies.get(id) is some(:damaged(damage))
-        and damage.id == id
-      now.wanted_by == 0
-        or not was.is_ready()
-        or now.is_ready()
-        or is_damaged
-        or was.location is :attached(_, _)
-    })
-
-    // This is proved at the end, since it needs a valid state.
-    tx.guard_rule(
-      "a file that's ready stays ready while anyone wants it, unless it's found damaged",
-      still_ready,
-    )
-
-    // With the rule above, this leaves no way to stage a file again while it has a sound copy.
-    staged_once = files.all_changes(before.files, (_, earlier, later) => {
-      (some(was), some(now)) = (earlier, later) else return true
-      not now.is_staged() or was.is_queued() or now.location == was.location
-    })
-
-    only_when_needed =
-      tx.keeps_rule("a file is staged only if it's on tape and wanted", staged_once)
-    proved require only_when_needed
-
-    freed_keep_room = files.all_changes(before.files, (_, earlier, later) => {
-      id = earlier?.staged_copy() else return true
-      later?.staged_copy() == id or loose_room.get(id) == earlier?.size
-    })
-
-    kept_while_loose = loose_room.all_changes(before.loose_room, (id, earlier, _) => {
-      earlier is none or not loose_copies.has(id)
-    })
-
-    tx.guard_rule(
-      "a copy keeps its room in staging for as long as it's loose",
-      freed_keep_room and kept_while_loose,
-    )
-
-    loose_change = loose_room.total_change(before.loose_room, room => room)
-    folder_has_room = tx.keeps_rule(
-      "no read takes the staging folder past its limit",
-      staging_change + loose_change <= 0 or after.staging_taken() <= limits.staging_bytes,
-    )
-    proved require folder_has_room
-
-    progress_is_true = wants.all_changes(before.wants, (_, earlier, later) => {
-      want = later else return true
-      is_ready = files.get(want.file)?.is_ready()
-      match want.progress {
-        :deferred | :waiting => is_ready == false
-        :ready => is_ready == true
-        // A read can't end someone's wait in place of serving them.
-        else => earlier?.is_unserved() != true
-          or is_ready != true
-          or before.files.get(want.file)?.is_ready() == true
-      }
-    })
-
-    told_the_truth = tx.keeps_rule("a recall gets a file exactly when it's ready", progress_is_true)
-    proved require told_the_truth
-
-    none_left_waiting = files.all_changes(before.files, (key, _, later) => {
-      later?.is_ready() != true or wants.count_by(it => it.unserved, key) == 0
-    })
-
-    tx.guard_rule("one read serves everyone who waits", none_left_waiting)
-
-    none_left_holding = files.all_changes(before.files, (key, _, later) => {
-      later?.is_ready() != false or wants.count_by(it => it.holding, key) == 0
-    })
-
-    tx.guard_rule("nobody is left holding a file that isn't ready", none_left_holding)
-
-    none_reopened = wants.all_changes(before.wants, (_, earlier, later) => {
-      earlier?.is_active() != false or later?.is_active() != true
-    })
-
-    ends_are_final = tx.keeps_rule("a hold or a wait that has ended stays ended", none_reopened)
-    proved require ends_are_final
-
-    none_put_back = wants.all_changes(before.wants, (_, earlier, later) => {
-      earlier?.is_let_in() != true or later?.progress != :deferred
-    })
-
-    stays_let_in = tx.keeps_rule("a file that has been let in is never deferred", none_put_back)
-    proved require stays_let_in
-
-    counts_match = wants.totals_match(
-      before.wants,
-      key: want => want.file,
-      amount: want => if want.is_let_in() { 1 } else { 0 },
-      totals: files,
-      totals_before: before.files,
-      total: file => file.wanted_by,
-    )
-    wants_add_up = tx.keeps_rule("each file counts the recalls that want it", counts_match)
-    proved require wants_add_up
-
-    queued_are_in_line = files.all_changes(before.files, (_, _, later) => {
-      verified = later?.tape_copy() else return true
-      later?.is_queued() == false or after.is_in_line(verified.spot.tape)
-    })
-
-    none_dropped_out = (waiting == before.waiting and reading == before.reading)
-      or before.tapes_in_line()
-        .difference(after.tapes_in_line())
-        .all(tape => after.queued_on(tape) == 0)
-    tx.guard_rule("a tape with files to read is in line", queued_are_in_line and none_dropped_out)
-
-    passes_are_counted = tx.keeps_rule(
-      "a waiting tape keeps its place, and each pass is counted",
-      fairness.counts_every_pass(before, after),
-    )
-    proved require passes_are_counted
-
-    spots_are_fixed = files.all_changes(before.files, (_, earlier, later) => {
-      earlier?.spot() is none or later?.spot() == earlier?.spot()
-    })
-
-    keeps_its_spot = tx.keeps_rule("a file keeps its spot on tape", spots_are_fixed)
-    proved require keeps_its_spot
-
-    // A Tape's type keeps this total within its capacity.
-    tape_totals_match = files.totals_match(
-      before.files,
-      key: file => file.spot()?.tape else 0,
-      amount: file => if file.spot() is none { 0 } else { file.size },
-      totals: shelved,
-      totals_before: before.tapes,
-      total: tape => tape.used,
-    )
-    tapes_add_up = tx.keeps_rule("the space in use on each tape adds up", tape_totals_match)
-    proved require tapes_add_up
-
-    only_own_recalls = recalls.all_old_rows(before.recalls, recall => recall.owner == tx.user_id)
-    owner_ends_it = tx.keeps_rule(
-      "only its owner or an operator ends a recall",
-      only_own_recalls or tx.role >= operator_role,
-    )
-    proved require owner_ends_it
-
-    in_own_name = tx.keeps_rule(
-      "a recall is made in its caller's name",
-      recalls.all_new_values(before.recalls, recall => recall.owner, owner => owner == tx.user_id),
-    )
-    proved require in_own_name
-
-    same_urgency = recalls.all_changes(before.recalls, (_, earlier, later) => {
-      (some(was), some(now)) = (earlier, later) else return true
-      now.is_urgent == was.is_urgent
-    })
-
-    urgency_is_fixed = tx.keeps_rule("a recall's urgency never changes", same_urgency)
-    proved require urgency_is_fixed
-
-    urgent_are_marked = wants.all_changes(before.wants, ((id, _), _, later) => {
-      want = later else return true
-      is_urgent = want.member is not none and recalls.get(id)?.is_urgent == true
-      want.urgent_tape == if is_urgent { files.get(want.file)?.spot()?.tape } else { none }
-    })
-
-    tx.guard_rule("only an urgent recall marks its files with their tapes", urgent_are_marked)
-
-    only_own_wants = wants.all_changes(before.wants, ((id, _), earlier, later) => {
-      has_run_out =
-        earlier?.held_until is some(end) and end <= tx.now and later?.progress == :expired
-      waits_again = earlier is some(was)
-        and was.progress is :ready
-        and later == Want { ..was, progress: :waiting, held_until: none }
-      is_only_counted = earlier is some(uncounted)
-        and later == Want { ..uncounted, member: before.recalls.get(id)?.owner }
-      is_let_in = earlier is some(deferred)
-        and deferred.progress is :deferred
-        and later == Want { ..deferred, progress: :waiting }
-      has_run_out
-        or waits_again
-        or is_let_in
-        or is_only_counted
-        or (before.recalls.get(id) else recalls.get(id))?.owner == tx.user_id
-    })
-
-    owner_releases_it = tx.keeps_rule(
-      "only its owner or an operator changes a recall's files, until their holds run out or are lost",
-      only_own_wants or tx.role >= operator_role,
-    )
-    proved require owner_releases_it
-
-    only_on_leaving = own_shares.all_changes(before.own_shares, (member, _, later) => {
-      later is none and tx.members.get(member) is none
-    })
-
-    operator_sets_shares = tx.keeps_rule(
-      "only an operator changes a member's share, until they leave",
-      only_on_leaving or tx.role >= operator_role,
-    )
-    proved require operator_sets_shares
-
-    // A restart may take drives away.
-    drives_stand_still = before.drives.starts_with(drives)
-      and fairness.begins_no_sweep(before, after)
-      and files.all_changes(before.files, (_, earlier, later) => {
-        earlier?.is_ready() != false or later?.is_ready() == false
-      })
-
-    operator_drives = tx.keeps_rule(
-      "only an operator advances the drives",
-      drives_stand_still or tx.role >= operator_role,
-    )
-    proved require operator_drives
-
-    tx.guard_rule(
-      "a tape keeps its drive until its sweep is over",
-      fairness.lets_sweeps_finish(before, after),
-    )
-    tx.guard_rule(
-      "a file is read only from a tape that's in a drive",
-      fairness.reads_only_from_drives(before, after),
-    )
-
-    tx.guard_rule(
-      "a file that needs staging space counts for its recall's owner",
-      share_rules.names_owners(before, after),
-    )
-    tx.guard_rule(
-      "a member's demands are the files that their recalls need",
-      share_rules.demands_match_wants(before, after),
-    )
-
-    tx.guard_rule(
-      "no file that's let in takes a member past their share, unless their use was 0",
-      share_rules.lets_in_within_shares(before, after),
-    )
-    tx.guard_rule(
-      "a member's next file is let in as soon as it can be",
-      share_rules.leaves_none_that_fit(before, after),
-    )
+    copy_rules.check(before, after, edit tx)
+    space_rules.check_fast_disk(before, after, edit tx)
+    space_rules.check_staging(before, after, edit tx)
+    space_rules.check_tapes(before, after, edit tx)
+    want_rules.check(before, after, edit tx)
+    fairness.check(before, after, edit tx)
+    share_rules.check(before, after, edit tx)
+    urgency_rules.check(before, after, edit tx)
+    permission_rules.check(before, after, edit tx)
 
     // Each of these is true of a new State, and so of every later one. They never run.
     if not tx.skips_proof {
       proved require if before.copies_are_apart() { after.copies_are_apart() }
       proved require if before.waits_only_for_tape() { after.waits_only_for_tape() }
-      proved require if before.waits_only_for_tape() { still_ready }
     }
   }
-}
-
-// Whether a change leaves `holds` true of each file that's new, or that it was true of. Since there
-// are no files at first, it's then always true of them all.
-fn every_file_keeps(before: State, after: State, holds: fn(ModelFile) -> Bool) -> Bool {
-  after.files.all_changes(before.files, (_, earlier, later) => {
-    now = later else return true
-    holds(now) or (earlier is some(was) and not holds(was))
-  })
 }

@@ -166,9 +166,11 @@ test "one read serves everyone who waits" {
 }
 
 test "a file isn't staged twice, and a recall is told only what's so" {
-  expect refusal_of(
-    state => state.move(staged_file, :in_staging(contents_of(state, 3), copy_of(3, 9)))
-  ).contains("staged only if")
+  expect refusal_of(state => {
+    state.limits.staging_bytes = 6
+    state.move(staged_file, :in_staging(contents_of(state, 3), copy_of(3, 1)))
+  }).contains("staged only if")
+
   expect refusal_of(state => state.wants.put(("r", "1"), Want {
     file: staged_file,
     progress: :waiting,

@@ -1,16 +1,53 @@
-// The rule that limits how often a tape is passed over, as a comparison of the state before a
-// change with the state after it. It calls nothing in schedule.stet, which it's there to check.
-import ./line { Entry }
-import ./state { State }
+// No waiting tape is passed over more often than is allowed. These rules call nothing in
+// schedule.stet, which they're there to check.
+import server/saved_state { Tx }
+import ../line { Entry }
+import ../state { State }
 
-// Either no tape gets a drive and those that are still wanted keep their places and their counts,
-// or one that was waiting gets a drive, and a pass is counted against each that was ahead of it.
-pub fn counts_every_pass(before: State, after: State) -> Bool {
-  was = before.waiting.entries
-  (begins_no_sweep(before, after) and (after.waiting.entries == was or keeps_places(was, after)))
-    or serves_one(before, after)
+pub fn check(before: State, after: State, edit tx: Tx) {
+  tx.guard_rule(
+    "a tape with files to read is in line",
+    lines_up_queued_files(before, after) and drops_only_unwanted_tapes(before, after),
+  )
+
+  passes_are_counted = tx.keeps_rule(
+    "a waiting tape keeps its place, and each pass is counted",
+    serves_none(before, after) or serves_one(before, after),
+  )
+  proved require passes_are_counted
+
+  tx.guard_rule("a tape keeps its drive until its sweep is over", lets_sweeps_finish(before, after))
+  tx.guard_rule(
+    "a file is read only from a tape that's in a drive",
+    reads_only_from_drives(before, after),
+  )
 }
 
+fn lines_up_queued_files(before: State, after: State) -> Bool {
+  after.files.all_changes(before.files, (_, _, later) => {
+    verified = later?.tape_copy() else return true
+    later?.is_queued() == false or after.is_in_line(verified.spot.tape)
+  })
+}
+
+fn drops_only_unwanted_tapes(before: State, after: State) -> Bool {
+  (after.waiting == before.waiting and after.reading == before.reading)
+    or tapes_in_line(before)
+      .difference(tapes_in_line(after))
+      .all(tape => after.queued_on(tape) == 0)
+}
+
+fn tapes_in_line(state: State) -> Set<Int> {
+  Set.of((state.waiting.entries + state.reading.entries).map(entry => entry.tape))
+}
+
+// No tape gets a drive, and those that are still wanted keep their places and their counts.
+fn serves_none(before: State, after: State) -> Bool {
+  was = before.waiting.entries
+  begins_no_sweep(before, after) and (after.waiting.entries == was or keeps_places(was, after))
+}
+
+// A tape that was waiting gets a drive, and a pass is counted against each that was ahead of it.
 pub fn serves_one(before: State, after: State) -> Bool {
   any at, served in before.waiting.entries {
     is_after_serving(before.waiting.entries, at, after.waiting.entries)

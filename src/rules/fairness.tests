@@ -1,12 +1,12 @@
 // These break the rule on passes in each way that a new route or job might.
 import server/saved_state
-import ./fixtures { archive, ask, save_read }
-import ./limits { Limits }
-import ./line { Line }
-import ./recalls
-import ./schedule
-import ./startup
-import ./state { Drive, operator_role }
+import ../fixtures { archive, ask, save_read }
+import ../limits { Limits }
+import ../line { Line }
+import ../recalls
+import ../schedule
+import ../startup
+import ../state { Drive, operator_role }
 
 // Tapes 1 and 2 have been passed over once, by 4, which is still in the first drive. They wait for
 // a drive with 3 and then 4 behind them, and the second drive is empty. Nobody wants 5.

@@ -1,10 +1,10 @@
 // These break the rules on shares in each way that a new route or job might.
 import server/saved_state
-import ./fixtures { archive, ask }
-import ./limits { Limits }
-import ./recalls
-import ./shares
-import ./state { Demand, operator_role, Progress, Turn, Want }
+import ../fixtures { archive, ask }
+import ../limits { Limits }
+import ../recalls
+import ../shares
+import ../state { Demand, operator_role, Progress, Turn, Want }
 
 // Ann's share is 5. She waits for a file of 3 bytes, and has files of 6 and then 2 deferred.
 fn refusal_of(make_edit: fn(edit State)) -> Text {

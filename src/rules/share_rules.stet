@@ -1,8 +1,36 @@
-// The rules on shares, as comparisons of the state before a change with the state after it. They
-// call nothing in shares.stet, which they're there to check.
-import ./state { Demand, DemandKey, State }
+// A member's files are let in as soon as they fit in their share, and no sooner. These rules call
+// nothing in shares.stet, which they're there to check.
+import server/saved_state { Tx }
+import ../state { Demand, DemandKey, State }
 
-pub fn names_owners(before: State, after: State) -> Bool {
+pub fn check(before: State, after: State, edit tx: Tx) {
+  stays_let_in = tx.keeps_rule(
+    "a file that has been let in is never deferred",
+    after.wants.all_changes(before.wants, (_, earlier, later) => {
+      earlier?.is_let_in() != true or later?.progress != :deferred
+    }),
+  )
+  proved require stays_let_in
+
+  tx.guard_rule(
+    "a file that needs staging space counts for its recall's owner",
+    names_owners(before, after),
+  )
+  tx.guard_rule(
+    "a member's demands are the files that their recalls need",
+    demands_match_wants(before, after),
+  )
+  tx.guard_rule(
+    "no file that's let in takes a member past their share, unless their use was 0",
+    lets_in_within_shares(before, after),
+  )
+  tx.guard_rule(
+    "a member's next file is let in as soon as it can be",
+    leaves_none_that_fit(before, after),
+  )
+}
+
+fn names_owners(before: State, after: State) -> Bool {
   after.wants.all_changes(before.wants, ((id, _), _, later) => {
     want = later else return true
     needs_staging = want.is_active() and after.files.get(want.file)?.is_on_disk() == false
@@ -10,7 +38,7 @@ pub fn names_owners(before: State, after: State) -> Bool {
   })
 }
 
-pub fn demands_match_wants(before: State, after: State) -> Bool {
+fn demands_match_wants(before: State, after: State) -> Bool {
   follow_wants = after.wants.all_changes(before.wants, (_, earlier, later) => {
     if later is some(want) and want.demand() is some(key) {
       return if want.is_let_in() { after.is_in_use(key) } else { has_its_turn(after, key) }
@@ -49,7 +77,7 @@ fn has_its_turn(state: State, key: DemandKey) -> Bool {
 }
 
 // A file that a member begins to wait for leaves them within their share, or is all of their use.
-pub fn lets_in_within_shares(before: State, after: State) -> Bool {
+fn lets_in_within_shares(before: State, after: State) -> Bool {
   after.wants.all_changes(before.wants, (_, earlier, later) => {
     if later?.progress != :waiting or earlier?.is_let_in() == true { return true }
     key = later?.demand() else return false
@@ -63,7 +91,7 @@ pub fn lets_in_within_shares(before: State, after: State) -> Bool {
 
 // No member is left with room for their next file, unless they had it already or the change has let
 // in all that it may.
-pub fn leaves_none_that_fit(before: State, after: State) -> Bool {
+fn leaves_none_that_fit(before: State, after: State) -> Bool {
   var members = Set<Text>()
   _ = after.demands.all_changes(before.demands, ((member, _, _), _, _) => {
     members.add(member)
