@@ -12,8 +12,8 @@ import server/members
 import server/saved_state
 import ./accounts
 import ./catch_up
-import ./drive_routes { Steps }
 import ./copies { Abandoned, Folders }
+import ./drive_routes { Steps }
 import ./file_routes
 import ./limits
 import ./line_views

@@ -4,8 +4,8 @@
 // from its start toward its end, and is in `state.reading` for that time. Files that are asked for
 // ahead of the head join the sweep. Those behind it wait for the tape's next turn, so a stream of
 // requests for one tape can't keep a drive for ever.
-import ./rules/fairness
 import ./line { Entry, Line }
+import ./rules/fairness
 import ./state { Drive, FileKey, ModelFile, State }
 import ./tapes { Spot }
 

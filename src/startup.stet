@@ -2,9 +2,9 @@
 // the last start.
 import settings
 import server/rules
-import ./rules/fairness
 import ./limits { Limits }
 import ./reserve
+import ./rules/fairness
 import ./schedule
 import ./shares
 import ./staging
