@@ -3,7 +3,7 @@
 import logging
 import tasks
 import server/rules
-import ./copies
+import ./catalog_disk
 import ./shares
 import ./state { database }
 
@@ -24,7 +24,7 @@ pub fn run() {
 
 // It leaves the store's reserve to the changes that end holds.
 fn let_in_all() {
-  note_room()
+  choose_batch_size()
   while not shares.members_with_room(database.state()).is_empty() {
     database.change(rules.no_caller(), (state, _) => {
       shares.settle(edit state, shares.members_with_room(state), [])
@@ -32,10 +32,10 @@ fn let_in_all() {
   }
 }
 
-fn note_room() {
+// A change can't measure the disk, so this saves the answer for `State.let_in_batch` to read.
+fn choose_batch_size() {
   has_deferred = database.state().demands.all_by(it => it.turns).count() > 0
-  is_short =
-    has_deferred and copies.free_bytes_for_catalog() is some(free) and free < largest_change
+  is_short = has_deferred and catalog_disk.has_less_free_than(largest_change)
   if is_short == database.state().is_short_of_room { return }
 
   database.change(rules.no_caller(), (state, tx) => {

@@ -10,9 +10,9 @@ import logging
 import settings
 import sha256 { Sha256 }
 import tasks
-import unix { FileInfo }
 import server/rules
 import server/store
+import ./catalog_disk
 import ./limits { Bytes }
 import ./reserve
 import ./state { Area, database, LooseCopy, State }
@@ -35,8 +35,6 @@ fn folder_of(area: Area) -> Path {
 }
 
 fn path_of(area: Area, id: Str) -> Path { "{folder_of(area)}/{id}" }
-
-pub fn reserve_path() -> Path { "{settings.Given<Folders>.get().data}/reserve" }
 
 // Evidence that a copy is gone, or isn't what was uploaded. Only reading it makes one.
 pub type Damaged { pub readonly id: Text }
@@ -122,25 +120,9 @@ pub fn prepare_staging(new_copy: Int) {
   folder = folder_of(:staging)
   if not io.exists(folder) { io.make_folders(folder) }
 
-  if is_short_for_catalog(folder, after_adding: new_copy) {
+  if not catalog_disk.can_rewrite_catalog_after_adding(new_copy, folder) {
     fail error.new(507, "the disk that holds the staged copies is full", code: "full")
   }
-}
-
-// Whether the catalog would have no room to be written out again. If the disk doesn't say how full
-// it is, a write will.
-fn is_short_for_catalog(folder: Path, after_adding: Int = 0) -> Bool {
-  :ok(space) = FileInfo.disk_space(folder) else return false
-  stored = io.list(settings.Given<Folders>.get().data).sum(entry => entry.stat.size)
-  space.total > 0 and space.available - after_adding < stored - reserve.size()
-}
-
-pub fn catalog_lacks_room() -> Bool { is_short_for_catalog(settings.Given<Folders>.get().data) }
-
-// None if the catalog's disk doesn't say.
-pub fn free_bytes_for_catalog() -> Int? {
-  :ok(space) = FileInfo.disk_space(settings.Given<Folders>.get().data) else return none
-  if space.total > 0 { space.available } else { none }
 }
 
 // A copy that's being made. Pass its id to `begin`, write it, and then pass its id to `finish`.

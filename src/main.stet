@@ -11,6 +11,7 @@ import server/http
 import server/members
 import server/saved_state
 import ./accounts
+import ./catalog_disk { DataFolder }
 import ./catch_up
 import ./copies { Abandoned, Folders }
 import ./drive_routes { Steps }
@@ -57,14 +58,17 @@ fn main() {
   host = settings.host("HOST") else "127.0.0.1"
   port = settings.port("PORT") else 8080
   chosen_limits = limits.from_settings()
-  folders = Folders(settings.path("DISK") else "disk", settings.path("DATA") else "data")
+  disk_path: Path = settings.path("DISK") else "disk"
+  data_path: Path = settings.path("DATA") else "data"
+  (folders, data_folder) = (Folders(disk_path, data_path), DataFolder(data_path))
   shelf = Shelf { folder: settings.path("TAPES") else "tapes" }
   http_config = http.Config { max_body: 65_536, staff_role: operator_role }
 
   // Check the settings first, since opening the data may upgrade it, and that can't be undone.
   http_config.validate(host)
-  with settings.Given<Folders> = settings.give(folders) { reserve.lend_for_start() }
+  with settings.Given<DataFolder> = settings.give(data_folder) { reserve.lend_for_start() }
   with saved_state.Store = database.open(),
+      settings.Given<DataFolder> = settings.give(data_folder),
       settings.Given<Folders> = settings.give(folders),
       settings.Given<Shelf> = settings.give(shelf),
       Abandoned = copies.Backlog(),

@@ -6,6 +6,7 @@ import logging
 import settings
 import tasks
 import server/rules
+import ./catalog_disk
 import ./copies
 import ./placement { Candidate }
 import ./reserve
@@ -63,7 +64,10 @@ fn migrate(key: FileKey) {
   write_to_tape(id, spot, file.fingerprint()) catch io.Error(failure) {
     // The tapes may be on the catalog's disk, and the catalog may have taken the last of their
     // room.
-    if failure.reason is not :full or not reserve.is_disk_full() { fail failure }
+    if failure.reason is not :full or not catalog_disk.has_less_free_than(reserve.piece) {
+      fail failure
+    }
+
     reserve.lend_piece(() => write_to_tape(id, spot, file.fingerprint()))
   }
 

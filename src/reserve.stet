@@ -9,14 +9,14 @@ import io
 import logging
 import semaphore
 import tasks
-import ./copies
+import ./catalog_disk { reserve_path, reserve_size }
 import ./state { database }
 
 const check_interval = 1s
 pub const max_rows_per_change = 1000
 
 // The file grows and shrinks by this much at a time.
-const piece = 64 << 10
+pub const piece = 64 << 10
 
 // Has one permit, which is held to change the file's size.
 pub locked port Resizing = semaphore.Semaphore
@@ -106,11 +106,6 @@ fn found_disk_full(failure: error.Error) -> Bool {
   failure.cause is :full and failure.had_no_effect()
 }
 
-// Whether the catalog's disk says that it's full.
-pub fn is_disk_full() -> Bool {
-  copies.free_bytes_for_catalog() is some(free) and free < piece
-}
-
 // Gives up one piece of the reserve for a write that isn't the catalog's.
 pub fn lend_piece<E>(write: fn() fails E) {
   with_turn(() => {
@@ -123,7 +118,7 @@ pub fn lend_piece<E>(write: fn() fails E) {
 // catalog out again. That frees the old one, and `run` then takes the room back.
 pub fn lend_for_start() {
   {
-    if size() > 0 and copies.catalog_lacks_room() { _ = give_up(size()) }
+    if reserve_size() > 0 and not catalog_disk.can_rewrite_catalog() { _ = give_up(reserve_size()) }
   } catch e {
     logging.warn("couldn't lend the reserve for the start", [("reason", "{e}")])
   }
@@ -131,9 +126,9 @@ pub fn lend_for_start() {
 
 // Returns whether that was all of it.
 fn give_up(bytes: Int) -> Bool {
-  had = size()
+  had = reserve_size()
   if had > 0 {
-    io.open_to_write(copies.reserve_path(), create: false).resize(max(had - bytes, 0))
+    io.open_to_write(reserve_path(), create: false).resize(max(had - bytes, 0))
   }
 
   had <= bytes
@@ -168,12 +163,10 @@ fn refit(extra: Size = 0) -> Bool {
 
 // If the disk fills first, the file keeps no more of what it gained than `or_at_most` calls for.
 fn resize(bytes: Int, or_at_most: Int) -> Bool {
-  (had, wanted) = (size(), bytes.round_up(piece))
+  (had, wanted) = (reserve_size(), bytes.round_up(piece))
   if had == wanted { return true }
 
-  file = io.open_to_write(copies.reserve_path()) catch io.Error { reason: :full, .. } {
-    return false
-  }
+  file = io.open_to_write(reserve_path()) catch io.Error { reason: :full, .. } { return false }
 
   if had > wanted {
     file.resize(wanted)
@@ -194,5 +187,3 @@ fn grow(file: io.File, had: Int, wanted: Int) {
   for at in had..wanted by piece { file.write_at_yielding(at, zeros.first_items(wanted - at)) }
   file.sync()
 }
-
-pub fn size() -> Int { io.stat(copies.reserve_path())?.size else 0 }
