@@ -4,6 +4,7 @@ import logging
 import tasks
 import server/rules
 import ./catalog_disk
+import ./full_disk
 import ./shares
 import ./state { database }
 
@@ -22,7 +23,7 @@ pub fn run() {
   while tasks.sleep(check_interval) is :woke { let_in_all() }
 }
 
-// It leaves the store's reserve to the changes that end holds.
+// A full disk may refuse this, which leaves the margin to the changes that end holds.
 fn let_in_all() {
   choose_batch_size()
   while not shares.members_with_room(database.state()).is_empty() {
@@ -38,10 +39,8 @@ fn choose_batch_size() {
   is_short = has_deferred and catalog_disk.has_less_free_than(largest_change)
   if is_short == database.state().is_short_of_room { return }
 
-  database.change(rules.no_caller(), (state, tx) => {
-    tx.allow_when_full()
-    state.is_short_of_room = is_short
-  })
+  // It's one field, and it has to be saved before a hold can end in a small change.
+  full_disk.save_in_margin((state, _) => state.is_short_of_room = is_short)
 }
 
 // Holds a reply back until `run` has finished with this member, or the request's time is up. If the

@@ -13,6 +13,7 @@ import tasks
 import server/rules
 import server/store
 import ./catalog_disk
+import ./full_disk
 import ./limits { Bytes }
 import ./reserve
 import ./state { Area, database, LooseCopy, State }
@@ -189,10 +190,7 @@ pub fn retry_abandoned_copies() {
 fn clear_away(area: Area, id: Str) {
   claim before delete(_, doomed) { last discarded returned ids and ids.has(doomed) }
 
-  reserve.spend_on(() => database.change(rules.no_caller(), (state, tx) => {
-    tx.allow_when_full()
-    discard_unfinished(edit state, id)
-  }))
+  full_disk.save((state, _) => discard_unfinished(edit state, id))
 
   // It stays listed, so `delete_discarded_copies` makes this durable, or reports that it's stuck.
   if discarded(database.state(), area).has(id) {
@@ -242,10 +240,9 @@ pub fn delete_discarded_copies(area: Area) {
 
   if deleted.is_empty() { return }
   io.sync(folder_of(area))
-  reserve.spend_on_each(deleted, ids => database.change(rules.no_caller(), (state, tx) => {
-    tx.allow_when_full()
+  full_disk.save_each(deleted, (state, _, ids) => {
     for id in ids { forget(edit state, id) }
-  }))
+  })
 }
 
 pub fn forget(edit state: State, id: Str) {
@@ -259,9 +256,9 @@ fn note_stuck(area: Area, id: Str, failure: io.Error) {
 
   logging.warn("couldn't delete a copy", [("reason", "{failure}")])
   room: Bytes = if area is :staging { room_in_staging(id) } else { 0 }
-  database.change(rules.no_caller(), (state, tx) => {
-    tx.allow_when_full()
 
+  // This table is only in memory, so it needs none of the reserve.
+  full_disk.save_in_margin((state, _) => {
     // A step of the drives and the background task may both be deleting it.
     if state.loose_copies.has(id) { state.stuck_copies.put(id, room) }
   })

@@ -8,6 +8,7 @@ import server/rules
 import server/verbs { Verbs }
 import ./copies { Damaged, NewCopy }
 import ./digests
+import ./full_disk
 import ./limits { Bytes, Limits }
 import ./paging { Page, Wanted }
 import ./reserve
@@ -267,10 +268,7 @@ fn send_copy(
 fn report_damage(key: FileKey, damage: Damaged) {
   tasks.uncanceled(
     5s,
-    () => reserve.spend_on(() => database.change(rules.no_caller(), (state, tx) => {
-      tx.allow_when_full()
-      staging.drop_damaged(edit state, key, damage, tx.now)
-    })),
+    () => full_disk.save((state, tx) => staging.drop_damaged(edit state, key, damage, tx.now)),
   ) catch e {
     logging.warn("couldn't drop a damaged staged copy", [("reason", "{e}")])
   }

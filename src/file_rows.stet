@@ -18,7 +18,7 @@ pub data StagedCopy { id: Text, sha256: Text }
 
 pub type Location =
   | disk(Text)
-  | outbound(Text, Spot)  // It's still on the fast disk, with a spot reserved on tape.
+  | outbound(Text, Spot)  // It's still on the fast disk, with a spot assigned on tape.
   | tape(VerifiedCopy)
   | in_staging(StagedCopy, VerifiedCopy)      // It's on tape, and has been read into staging space.
   | attached(attachments.File, VerifiedCopy)  // An earlier release staged it. A start drops it.
@@ -109,7 +109,7 @@ pub fn LooseCopy.area(self) -> Area {
   if self is :uploading | :discarded { :disk } else { :staging }
 }
 
-// `used` and `files` count the spots that are reserved as well as those that are written.
+// `used` and `files` count the spots that are assigned as well as those that are written.
 pub data Tape { capacity: Bytes, used: Bytes = 0, files: Int = 0 } where used <= capacity
 
 pub fn State.disk_uploading(self) -> Int { @upload_room.all().values().sum() }

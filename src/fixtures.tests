@@ -49,7 +49,7 @@ pub fn archive(limits: Limits, layout: [List<Int>]) -> State {
     state.limits.tape_bytes = sizes.sum()
     for at, size in sizes { add_file(edit state, (experiment, "{at + 1}"), size) }
 
-    migration.reserve_spots(edit state, experiment)
+    migration.assign_spots(edit state, experiment)
   }
 
   for (key, file) in state.files.all().to_list() {

@@ -1,13 +1,13 @@
-// Moves idle files from the fast disk to tape, in three steps: reserve a spot, write and verify the
+// Moves idle files from the fast disk to tape, in three steps: assign a spot, write and verify the
 // copy there, and drop the disk copy. A spot is saved before it's written and is never given to
 // another file, so after a crash the second step is just done again.
 import io
 import logging
 import settings
 import tasks
-import server/rules
 import ./catalog_disk
 import ./copies
+import ./full_disk
 import ./placement { Candidate }
 import ./reserve
 import ./state { database, FileKey, ModelFile, State, Tape }
@@ -49,15 +49,10 @@ fn is_idle(state: State, file: ModelFile, now: Moment) -> Bool {
 fn migrate(key: FileKey) {
   // The whole experiment gets its spots, even the files that aren't idle yet, so that another
   // experiment can't take their room on the tape in the meantime.
-  reserve.spend_in_batches(most => {
-    if database.state().files.count_by(it => it.unplaced, key.0) == 0 { return true }
-    database.change(rules.no_caller(), (state, tx) => {
-      tx.allow_when_full()  // Migration is what makes room.
-      reserve_spots(edit state, key.0, most)
-    })
-
-    false
-  })
+  full_disk.save_in_batches(
+    () => database.state().files.count_by(it => it.unplaced, key.0) > 0,
+    (state, _, most) => assign_spots(edit state, key.0, most),
+  )
 
   file = database.state().files.get(key) else panic("files are never removed")
   :outbound(id, spot) = file.location else return
@@ -72,10 +67,7 @@ fn migrate(key: FileKey) {
   }
 
   verified = settings.Given<Shelf>.get().verify(spot, file.fingerprint())
-  reserve.spend_on(() => database.change(rules.no_caller(), (state, tx) => {
-    tx.allow_when_full()
-    drop_disk_copy(edit state, key, verified, tx.now)
-  }))
+  full_disk.save((state, tx) => drop_disk_copy(edit state, key, verified, tx.now))
 }
 
 fn write_to_tape(id: Str, spot: Spot, expected: Fingerprint) {
@@ -88,7 +80,11 @@ fn write_to_tape(id: Str, spot: Spot, expected: Fingerprint) {
 }
 
 // Gives spots on one tape to as many of an experiment's unplaced files as fit, in order of name.
-pub fn reserve_spots(edit state: State, experiment: Str, most: Size = reserve.max_rows_per_change) {
+pub fn assign_spots(
+  edit state: State,
+  experiment: Str,
+  most: Size = full_disk.max_rows_per_change,
+) {
   unplaced = state.files.all_with_key(it => it.unplaced, experiment).limit(most).keys()
   first_key = unplaced.first() else return
   first = state.files.get(first_key) else panic("an indexed file is there")

@@ -79,7 +79,7 @@ type Batches = List<(Experiment, Sizes)> where it.size <= 16
 
 fn place_all(edit state: State, experiment: Str) {
   while state.files.count_by(it => it.unplaced, experiment) > 0 {
-    reserve_spots(edit state, experiment)
+    assign_spots(edit state, experiment)
   }
 }
 
@@ -113,7 +113,7 @@ test "an experiment stays together when it takes several changes to place" {
   var state = State { limits: Limits { tape_bytes: 2000 } }
   add_file(edit state, ("calm", "a"), 900)
   place_all(edit state, "calm")
-  for i in 0..reserve.max_rows_per_change + 200 { add_file(edit state, ("storm", "{i}"), 1) }
+  for i in 0..full_disk.max_rows_per_change + 200 { add_file(edit state, ("storm", "{i}"), 1) }
   place_all(edit state, "storm")
   expect tapes_holding(state, "storm").keys() == [2]
 }

@@ -1,8 +1,8 @@
 // The library's jobs expire holds, and end the recalls of members who leave. They can't draw on the
 // reserve, so this does what a full disk has kept them from doing.
 import tasks
-import server/rules
 import server/saved_state { Operator }
+import ./full_disk
 import ./recalls
 import ./reserve
 import ./state { database, State, WantKey }
@@ -11,15 +11,14 @@ const check_interval = 1s
 
 pub fn expire_holds() {
   while tasks.sleep(check_interval) is :woke {
-    reserve.spend_in_batches(most => {
-      if overdue_holds(database.state(), Clock.now(), 1).is_empty() { return true }
-      database.change(rules.no_caller(), (state, tx) => {
-        tx.allow_when_full()
-        recalls.end_wants(edit state, overdue_holds(state, tx.now, most), :expired)
-      })
-
-      false
-    })
+    full_disk.save_in_batches(
+      () => not overdue_holds(database.state(), Clock.now(), 1).is_empty(),
+      (state, tx, most) => recalls.end_wants(
+        edit state,
+        overdue_holds(state, tx.now, most),
+        :expired,
+      ),
+    )
   }
 }
 
@@ -41,11 +40,10 @@ pub fn close_leavers_recalls(operator: Operator) {
 }
 
 fn close_all(operator: Operator, leaver: Str) {
-  while reserve.spend_on(() => database.change(rules.no_caller(), (state, tx) => {
+  while full_disk.save((state, tx) => {
     tx.act_for(operator, leaver)
-    tx.allow_when_full()
     recalls.close_one_of(edit state, tx.user_id)
-  })) {}
+  }) {}
 }
 
 // This jumps from each owner's first recall to the next's.

@@ -9,6 +9,7 @@ import server/members { Members }
 import server/saved_state { Tx }
 import server/verbs { Verbs }
 import ./catch_up
+import ./full_disk
 import ./line_views { WaitView }
 import ./overdue
 import ./paging { Page, Wanted }
@@ -168,11 +169,7 @@ fn show_reply(state: State, people: Members, caller: SignedIn<Text>, id: Str) ->
 
 fn delete(caller: SignedIn<Text>, request: Request, id: Name) -> Response {
   owner = database.state().recalls.get(id)?.owner
-  reply = reserve.spend_on(() => database.write(request, caller, (state, tx) => {
-    tx.allow_when_full()  // It may let in more than it removes.
-    delete_reply(edit state, tx, id)
-  }))
-
+  reply = full_disk.write(request, caller, (state, tx) => delete_reply(edit state, tx, id))
   if owner is some(member) { catch_up.wait_for(member) }
   reply
 }
@@ -234,20 +231,17 @@ fn files_reply(state: State, caller: SignedIn<Text>, id: Str, wanted: Wanted) ->
 fn release(caller: SignedIn<Text>, request: Request, id: Name, name: Name) -> Response {
   // Releasing a file again may save an idempotency key, which mustn't use the reserve up.
   reply = if database.state().wants.get((id, name))?.is_active() == true {
-    reserve.spend_on(() => save_release(caller, request, id, name))
+    full_disk.write(request, caller, (state, tx) => release_reply(edit state, tx, id, name))
   } else {
-    save_release(caller, request, id, name)
+    full_disk.write_in_margin(
+      request,
+      caller,
+      (state, tx) => release_reply(edit state, tx, id, name),
+    )
   }
 
   if database.state().recalls.get(id) is some(recall) { catch_up.wait_for(recall.owner) }
   reply
-}
-
-fn save_release(caller: SignedIn<Text>, request: Request, id: Str, name: Str) -> Response {
-  database.write(request, caller, (state, tx) => {
-    tx.allow_when_full()  // Ending a hold is what makes room.
-    release_reply(edit state, tx, id, name)
-  })
 }
 
 fn release_reply(edit state: State, tx: Tx, id: Str, name: Str) -> Response {

@@ -85,7 +85,7 @@ pub DemandIndexes is store.Indexes<DemandKey, Demand> {
 
 // A member may have half a million deferred wants, which is more than one change can save. So a
 // change lets in no more files once it has done this many wants, and catch_up.stet does the rest.
-// On a full disk a hold still has to end, in a change that fits in the store's small reserve.
+// On a full disk a hold still has to end, in a change that fits in the store's margin.
 pub fn State.let_in_batch(self) -> Int {
   if @is_short_of_room { 50 } else { 5000 }
 }

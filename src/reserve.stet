@@ -1,8 +1,9 @@
 // Room on the catalog's disk that's set aside for migration and the ending of holds.
 //
 // Those are what make room on a full disk, but the catalog has to grow to record them, and the
-// store's own reserve takes only a few small changes. So a file of zeros keeps as much room as they
-// can still need, and new work is refused unless that file can grow to cover it.
+// store's margin takes only a few small changes. So a file of zeros keeps as much room as they
+// can still need, and new work is refused unless that file can grow to cover it. To save a change
+// that draws on it, see full_disk.stet.
 import codec
 import error
 import io
@@ -13,7 +14,6 @@ import ./catalog_disk { reserve_path, reserve_size }
 import ./state { database }
 
 const check_interval = 1s
-pub const max_rows_per_change = 1000
 
 // The file grows and shrinks by this much at a time.
 pub const piece = 64 << 10
@@ -76,33 +76,7 @@ pub fn spend_on<T: Owned>(work: fn() -> T fails error.Error) -> T {
   }
 }
 
-// Calls `save` with the most rows that its change may take, until it returns that none is left. If
-// the reserve has run out, or there was never room for it, small changes can use the store's own.
-pub fn spend_in_batches(save: fn(Size) -> Bool fails error.Error) {
-  var rows: Size = max_rows_per_change
-  loop {
-    is_done = spend_on(() => save(rows)) catch e {
-      if rows == 1 or not found_disk_full(e) { fail e }
-      rows = rows.ceil_div(10)
-      continue
-    }
-
-    if is_done { return }
-  }
-}
-
-// The same, for rows that are known beforehand.
-pub fn spend_on_each<T: Owned>(rows: [T], save: fn([T]) fails error.Error) {
-  var done = 0
-  spend_in_batches(most => {
-    batch = rows[done..].first_items(most)
-    if not batch.is_empty() { save(batch) }
-    done += batch.size
-    done == rows.size
-  })
-}
-
-fn found_disk_full(failure: error.Error) -> Bool {
+pub fn found_disk_full(failure: error.Error) -> Bool {
   failure.cause is :full and failure.had_no_effect()
 }
 

@@ -1,7 +1,7 @@
 // Brings the saved state into line with the settings and the release, which may have changed since
 // the last start.
 import settings
-import server/rules
+import ./full_disk
 import ./limits { Limits }
 import ./reserve
 import ./rules/fairness
@@ -15,10 +15,9 @@ pub fn adopt(limits: Limits) {
   if database.state().limits == limits { return }
 
   check_files_fit(database.state(), limits)
-  database.change(rules.no_caller(), (state, tx) => {
-    tx.allow_when_full()
-    set_limits(edit state, limits)
-  })
+
+  // The server has to start on a full disk, but the reserve keeps no room for new settings.
+  full_disk.save_in_margin((state, _) => set_limits(edit state, limits))
 }
 
 // Refuses limits under which a file could never be migrated or recalled.
@@ -64,12 +63,10 @@ pub fn set_limits(edit state: State, limits: Limits) {
 
 // A release from before shares counted nobody's use. Call this before any want can be edited.
 pub fn count_older_wants() {
-  reserve.spend_on_each(uncounted_wants(database.state()), keys => {
-    database.change(rules.no_caller(), (state, tx) => {
-      tx.allow_when_full()
-      count_wants(edit state, keys)
-    })
-  })
+  full_disk.save_each(
+    uncounted_wants(database.state()),
+    (state, _, keys) => count_wants(edit state, keys),
+  )
 }
 
 fn uncounted_wants(state: State) -> List<WantKey> {
@@ -100,10 +97,8 @@ fn count_wants(edit state: State, keys: [WantKey]) {
 // Call this before any download can begin. A range of such a copy couldn't be checked.
 pub fn drop_attached_copies() {
   for key in attached_files(database.state()) {
-    database.change(rules.no_caller(), (state, tx) => {
-      tx.allow_when_full()
-      staging.drop_attached(edit state, key, tx.now)
-    })
+    // The release that staged these kept no reserve, and this one makes it only once it's serving.
+    full_disk.save_in_margin((state, tx) => staging.drop_attached(edit state, key, tx.now))
   }
 }
 
