@@ -16,6 +16,7 @@ import ./catch_up
 import ./copies { Abandoned, Folders }
 import ./drive_routes { Steps }
 import ./file_routes
+import ./hold_jobs
 import ./limits
 import ./line_views
 import ./migration
@@ -40,13 +41,18 @@ fn add_routes(edit router: http.Router<Text>) {
   share_routes.add_routes(edit router)
   drive_routes.add_routes(edit router)
   line_views.add_routes(edit router)
+  router.health("/healthz", () => true)
+  add_jobs(edit router)
+}
+
+fn add_jobs(edit router: http.Router<Text>) {
+  hold_jobs.add_jobs(edit router)
   router.background(() => reserve.run())
   router.background(() => migration.run())
   router.background(() => catch_up.run())
   router.background(() => copies.keep_deleting_copies(:disk))
   router.background(() => copies.keep_deleting_copies(:staging))
   router.background(() => copies.retry_abandoned_copies())
-  router.health("/healthz", () => true)
 }
 
 fn sign_in(request: http.SignInRequest) -> auth.SignIn<Text> {

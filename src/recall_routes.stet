@@ -4,14 +4,12 @@ part recall_privacy
 import error
 import json { Json }
 import server/http { Created, Reply, Request, Response, SignedIn }
-import server/jobs
 import server/members { Members }
 import server/saved_state { Tx }
 import server/verbs { Verbs }
 import ./catch_up
 import ./full_disk
 import ./line_views { WaitView }
-import ./overdue
 import ./paging { Page, Wanted }
 import ./recalls
 import ./reserve
@@ -30,29 +28,6 @@ pub fn add_routes(edit router: http.Router<Text>) {
   router.read("GET /recalls", list)
   router.read("GET /recalls/:id", show)
   router.read("GET /recalls/:id/files", list_files)
-
-  router.background(
-    () => jobs.when_due(database, state => state.wants.times(it => it.expires), recalls.expire)
-  )
-
-  // The files that a member uploaded belong to the archive, and stay when they leave.
-  database.background(edit router, operator => {
-    members.clean_up_removed(operator, database, (state, tx, _) => clean_up(edit state, edit tx))
-  })
-
-  router.background(() => overdue.expire_holds())
-  database.background(edit router, operator => overdue.close_leavers_recalls(operator))
-}
-
-// Removes some of what's kept for a member who has left, and returns false once it has all gone.
-fn clean_up(edit state: State, edit tx: Tx) -> Bool {
-  if tx.members.get(tx.user_id) is not none { panic("only a member who has left is cleaned up") }
-
-  tx.allow_when_full()
-  if recalls.close_one_of(edit state, tx.user_id) { return true }
-
-  state.own_shares.remove(tx.user_id)
-  false
 }
 
 // Someone else's recall gets 404, as if it didn't exist.

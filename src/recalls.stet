@@ -1,7 +1,6 @@
 // What a recall does to the state. Each of its files may be deferred, and then waits, is ready for
 // a while, and ends.
 import error
-import server/saved_state { Tx }
 import ./shares { is_let_in }
 import ./state { FileKey, ModelFile, Progress, Recall, State, Want, WantKey }
 
@@ -142,7 +141,7 @@ spec fn only_serves(before: State, after: State, file: FileKey) -> Bool {
 }
 
 // Sends those who held a file back to wait for it, once it has lost its staged copy. A hold whose
-// time is up ends here, in case `expire` hasn't come to it yet. The caller has to settle.
+// time is up ends here, in case its job hasn't come to it yet. The caller has to settle.
 pub fn wait_again(edit state: State, file: FileKey, now: Moment) {
   claim if succeeds { stays_valid(old state, state) }
   claim if succeeds {
@@ -284,15 +283,6 @@ fn let_go(edit state: State, key: WantKey, outcome: Progress) -> Int? {
 
   state.files.put(want.file, file)
   queued_on
-}
-
-pub fn expire(edit state: State, edit tx: Tx, key: WantKey) {
-  // The clock may have been set back since the job found it. It's then tried again.
-  end = state.wants.get(key)?.held_until else return
-  if tx.now < end { return }
-
-  tx.allow_when_full()  // Ending a hold is what makes room.
-  end_want(edit state, key, :expired)
 }
 
 // Lets go of all of a recall's files, and forgets it.
