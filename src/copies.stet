@@ -1,8 +1,5 @@
 // The folders that hold the disk copies and the staged copies, each under a random id.
-//
-// A copy that belongs to no file is listed in `state.loose_copies`: from before it's begun until
-// it's saved, and again once its file has given it up. Only a finished one on that list is ever
-// deleted, so a crash leaves nothing behind, and a lost or old catalog can't cost a file.
+// loose_copies.stet tells how the catalog keeps track of those that belong to no file.
 import codec
 import error
 import io
@@ -15,8 +12,9 @@ import server/store
 import ./catalog_disk
 import ./full_disk
 import ./limits { Bytes }
+import ./loose_copies { freed_in }
 import ./reserve
-import ./state { Area, database, LooseCopy, State }
+import ./state { Area, database }
 import ./tapes { Fingerprint }
 
 const cleanup_interval = 1s
@@ -126,8 +124,8 @@ pub fn prepare_staging(new_copy: Int) {
   }
 }
 
-// A copy that's being made. Pass its id to `begin`, write it, and then pass its id to `finish`.
-// Unless that's saved, the copy is discarded when this is dropped, however its request ends.
+// A copy that's being made. List it with `loose_copies.begin`, write it, and then `finish` it.
+// Unless that's saved, the copy is abandoned when this is dropped, however its request ends.
 pub unique type NewCopy { area: Area, pub readonly id: Text } cleanup abandon(area, id)
 
 pub fn NewCopy.new(area: Area) -> NewCopy { NewCopy { area, id: codec.hex(Random.bytes(16)) } }
@@ -145,24 +143,6 @@ pub fn NewCopy.write<E>(self, fill: fn(fn([u8]) fails io.Error) fails E | io.Err
   file.sync()
   io.sync_parent(path)
   Fingerprint { size: hash.size(), sha256: codec.hex(hash.digest()) }
-}
-
-pub fn begin(edit state: State, area: Area, id: Str) {
-  if state.files_using(id) > 0 { panic("an id is never given out twice") }
-  state.loose_copies.insert(id, unfinished_in(area))
-}
-
-fn unfinished_in(area: Area) -> LooseCopy {
-  if area is :disk { :uploading } else { :reading }
-}
-
-// Call this in the change that gives the copy to its file.
-pub fn finish(edit state: State, area: Area, id: Str) {
-  if state.loose_copies.get(id) != unfinished_in(area) {
-    panic("a copy is abandoned only once it's over")
-  }
-
-  state.loose_copies.remove(id)
 }
 
 // The abandoned copies that the store couldn't be told about, which are tried again.
@@ -188,25 +168,19 @@ pub fn retry_abandoned_copies() {
 
 // The copy is deleted before its room is given back, so that failed uploads can't overrun the disk.
 fn clear_away(area: Area, id: Str) {
-  claim before delete(_, doomed) { last discarded returned ids and ids.has(doomed) }
+  claim before delete(_, doomed) { last freed_in returned ids and ids.has(doomed) }
 
-  full_disk.save((state, _) => discard_unfinished(edit state, id))
+  full_disk.save((state, _) => loose_copies.free_unfinished(edit state, id))
 
-  // It stays listed, so `delete_discarded_copies` makes this durable, or reports that it's stuck.
-  if discarded(database.state(), area).has(id) {
+  // It stays listed, so `delete_freed_copies` makes this durable, or reports that it's stuck.
+  if freed_in(database.state(), area).has(id) {
     delete(area, id) catch _ {}
   }
 
-  database.change(rules.no_caller(), (state, _) => state.upload_room.remove(id))
-}
-
-// It does nothing if the copy was saved after all.
-fn discard_unfinished(edit state: State, id: Str) {
-  match state.loose_copies.get(id) {
-    some(:uploading) => state.loose_copies.put(id, :discarded)
-    some(:reading) => state.loose_copies.put(id, :unstaged)
-    else => {}
-  }
+  database.change(
+    rules.no_caller(),
+    (state, _) => loose_copies.give_back_upload_room(edit state, id),
+  )
 }
 
 // Call this before any copy can be begun. Those that a crash cut short are abandoned.
@@ -219,16 +193,16 @@ pub fn prepare() {
 
 pub fn keep_deleting_copies(area: Area) {
   while tasks.sleep(cleanup_interval) is :woke {
-    delete_discarded_copies(area) catch io.Error(e) { fail e.error() }
+    delete_freed_copies(area) catch io.Error(e) { fail e.error() }
   }
 }
 
 // One that can't be deleted stays listed, and doesn't hold up the others.
-pub fn delete_discarded_copies(area: Area) {
-  claim before delete(_, id) { last discarded returned ids and ids.has(id) }
+pub fn delete_freed_copies(area: Area) {
+  claim before delete(_, id) { last freed_in returned ids and ids.has(id) }
 
   var deleted = List<Text>()
-  for id in discarded(database.state(), area) {
+  for id in freed_in(database.state(), area) {
     delete(area, id) catch e {
       if tasks.is_canceled() { return }
       note_stuck(area, id, e)
@@ -241,14 +215,8 @@ pub fn delete_discarded_copies(area: Area) {
   if deleted.is_empty() { return }
   io.sync(folder_of(area))
   full_disk.save_each(deleted, (state, _, ids) => {
-    for id in ids { forget(edit state, id) }
+    for id in ids { loose_copies.forget(edit state, id) }
   })
-}
-
-pub fn forget(edit state: State, id: Str) {
-  state.loose_copies.remove(id)
-  state.loose_room.remove(id)
-  state.stuck_copies.remove(id)
 }
 
 fn note_stuck(area: Area, id: Str, failure: io.Error) {
@@ -258,10 +226,7 @@ fn note_stuck(area: Area, id: Str, failure: io.Error) {
   room: Bytes = if area is :staging { room_in_staging(id) } else { 0 }
 
   // This table is only in memory, so it needs none of the reserve.
-  full_disk.save_in_margin((state, _) => {
-    // A step of the drives and the background task may both be deleting it.
-    if state.loose_copies.has(id) { state.stuck_copies.put(id, room) }
-  })
+  full_disk.save_in_margin((state, _) => loose_copies.mark_stuck(edit state, id, room))
 }
 
 // An earlier release saved no room for a loose copy. One that can't be measured may be of any size.
@@ -274,10 +239,3 @@ fn room_in_staging(id: Str) -> Bytes {
 }
 
 fn delete(area: Area, id: Str) { io.remove(path_of(area, id), durable: false) }
-
-fn discarded(state: State, area: Area) -> List<Text> {
-  claim every id in result { state.loose_copies.row(id)?.is_unfinished() == false }
-
-  loose = state.loose_copies.all().to_list()
-  loose.filter(((_, kind)) => kind.area() == area and not kind.is_unfinished()).map(((id, _)) => id)
-}

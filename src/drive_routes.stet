@@ -9,8 +9,9 @@ import tasks
 import server/http { Staff }
 import server/verbs { Verbs }
 import ./copies { NewCopy }
+import ./loose_copies { NoRoom }
 import ./schedule
-import ./staging { NoRoom, Outcome }
+import ./staging { Outcome }
 import ./state { database, FileKey, ModelFile, StagedCopy }
 import ./tapes { Shelf, Spot, WrongContents }
 
@@ -79,7 +80,7 @@ fn take_step(operator: Staff<Text>) -> Step {
     }))
   }
 
-  copies.delete_discarded_copies(:staging)  // The plan has to know which of them are stuck.
+  copies.delete_freed_copies(:staging)  // The plan has to know which of them are stuck.
   (key, file) = plan_read() catch stop { return :stopped(stop) }
   spot = file.spot() else panic("a queued file is on tape")
   outcome = read_with_retries(operator, key, file, spot) catch NoRoom(_) {
@@ -125,10 +126,10 @@ fn read_into_staging(operator: Staff<Text>, key: FileKey, file: ModelFile, spot:
   }
 
   // A failed try, or a release since the plan, may have left a copy in the way.
-  copies.delete_discarded_copies(:staging)
+  copies.delete_freed_copies(:staging)
   copies.prepare_staging(file.size)
   new = NewCopy(:staging)
-  database.change(operator, (state, _) => staging.begin_read(edit state, new.id, file.size))
+  database.change(operator, (state, _) => loose_copies.begin_read(edit state, new.id, file.size))
   written = new.write(add => {
     var at: Size = 0
     while at < file.size {

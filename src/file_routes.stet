@@ -10,6 +10,7 @@ import ./copies { Damaged, NewCopy }
 import ./digests
 import ./full_disk
 import ./limits { Bytes, Limits }
+import ./loose_copies
 import ./paging { Page, Wanted }
 import ./reserve
 import ./staging
@@ -100,19 +101,22 @@ fn upload(
   database.change(caller, (state, _) => {
     // It's checked before the body is read too, so that a doomed upload needn't be sent.
     check_name_is_free(state, key)
-    take_room(edit state, new.id, declared_size)
+    loose_copies.take_upload_room(edit state, new.id, declared_size)
     pledge.check()
 
     // Without a length, it may yet be refused for its size, which comes first.
     if length is not none { _ = digests.checksums_in(digest_header) }
-    copies.begin(edit state, :disk, new.id)
+    loose_copies.begin(edit state, :disk, new.id)
   })
 
   var arrived = 0
   fingerprint = new.write(add => out.each_chunk(request, chunk => {
     arrived += chunk.size
     if arrived > declared_size {
-      database.change(rules.no_caller(), (state, _) => take_room(edit state, new.id, arrived))
+      database.change(
+        rules.no_caller(),
+        (state, _) => loose_copies.take_upload_room(edit state, new.id, arrived),
+      )
     }
 
     add(chunk)
@@ -133,21 +137,6 @@ fn check_name_is_free(state: State, key: FileKey) {
   }
 }
 
-// Gives an upload this much room in all. Call it in a change, which undoes it if it fails.
-fn take_room(edit state: State, id: Str, size: Int) {
-  state.upload_room.put(
-    id,
-    Bytes.of(size) else panic("an upload is no larger than the largest file"),
-  )
-  check_disk_has_room(state)
-}
-
-fn check_disk_has_room(state: State) {
-  if state.disk_uploading() > state.limits.disk_bytes - state.disk_used {
-    fail error.new(507, "the fast disk is full", code: "disk_full")
-  }
-}
-
 pub fn add_file(
   edit state: State,
   key: FileKey,
@@ -159,10 +148,9 @@ pub fn add_file(
   check_name_is_free(state, key)
   file = ModelFile { size, sha256: fingerprint.sha256, last_used: now, location: :disk(id) }
   state.files.insert(key, file)
-  copies.finish(edit state, :disk, id)
-  state.upload_room.remove(id)
+  loose_copies.finish(edit state, :disk, id)
   state.disk_used += size
-  check_disk_has_room(state)
+  loose_copies.check_disk_has_room(state)
   file
 }
 

@@ -96,12 +96,13 @@ pub FileIndexes is store.Indexes<FileKey, ModelFile> {
 }
 
 // A copy that belongs to no file, because it's still being written or is waiting to be deleted.
+// loose_copies.stet tells its life.
 pub type LooseCopy =
-  | uploading
-  | discarded  // from the fast disk
-  | reading    // from tape into staging
-  | unstaged
-  | damaged(Damaged)  // It was staged, and has been taken from those who held it.
+  | uploading         // unfinished, on the fast disk
+  | discarded         // freed, on the fast disk
+  | reading           // unfinished, in staging
+  | unstaged          // freed, in staging
+  | damaged(Damaged)  // freed, in staging, and taken from those who held it
 
 pub fn LooseCopy.is_unfinished(self) -> Bool { self is :uploading | :reading }
 

@@ -1,9 +1,9 @@
 // Helpers for the tests that work on a State directly, with no server.
 import codec
 import sha256
-import ./copies
 import ./file_routes
 import ./limits { Limits }
+import ./loose_copies
 import ./migration
 import ./recalls
 import ./staging
@@ -14,7 +14,7 @@ pub fn checksum_of(size: Int) -> Text { codec.hex(sha256.sha256("x".repeat(size)
 
 // Every archive has a staged copy that's been begun, for its next read.
 fn begin_read(edit state: State) {
-  copies.begin(edit state, :staging, codec.hex(Random.bytes(16)))
+  loose_copies.begin(edit state, :staging, codec.hex(Random.bytes(16)))
 }
 
 // That copy, once this many bytes have been read into it.
@@ -26,7 +26,7 @@ pub fn contents_of(state: State, size: Int) -> StagedCopy {
 
 // Saves a read that found this many bytes, or one that failed. Freed copies go first, as in a step.
 pub fn save_read(edit state: State, key: FileKey, size: Int?) -> staging.Outcome {
-  for id in state.loose_room.all().keys() { copies.forget(edit state, id) }
+  for id in state.loose_room.all().keys() { loose_copies.forget(edit state, id) }
   found = size.map(it => contents_of(state, it))
   outcome = staging.record_read(edit state, key, found, Moment.epoch())
   if outcome is :staged { begin_read(edit state) }
@@ -36,7 +36,7 @@ pub fn save_read(edit state: State, key: FileKey, size: Int?) -> staging.Outcome
 pub fn add_file(edit state: State, key: FileKey, size: Int) {
   fingerprint = tapes.Fingerprint { size, sha256: checksum_of(size) }
   id = "{key.0} {key.1}"
-  copies.begin(edit state, :disk, id)
+  loose_copies.begin(edit state, :disk, id)
   _ = file_routes.add_file(edit state, key, id, fingerprint, Moment.epoch())
 }
 

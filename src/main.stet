@@ -27,8 +27,8 @@ import ./startup
 import ./state { database, operator_role }
 import ./tapes { Shelf }
 
-// Only these delete a copy, and each claims that it has just found it to be discarded.
-claim never uses copies.delete except [copies.delete_discarded_copies, copies.clear_away]
+// Only these delete a copy, and each claims that it has just found it to be freed.
+claim never uses copies.delete except [copies.delete_freed_copies, copies.clear_away]
 
 // A tape is read into staging only by a step, and a step is taken only with the one permit.
 claim never uses drive_routes.read_into_staging except [drive_routes.take_step]

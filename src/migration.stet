@@ -8,6 +8,7 @@ import tasks
 import ./catalog_disk
 import ./copies
 import ./full_disk
+import ./loose_copies
 import ./placement { Candidate }
 import ./reserve
 import ./state { database, FileKey, ModelFile, State, Tape }
@@ -131,6 +132,6 @@ pub fn drop_disk_copy(edit state: State, key: FileKey, verified: VerifiedCopy, n
   :outbound(id, _) = file.location else return
   if not is_idle(state, file, now) { return }
   state.files.put(key, ModelFile { ..file, location: :tape(verified) })
-  state.loose_copies.insert(id, :discarded)
+  loose_copies.free_migrated(edit state, id)
   state.disk_used -= file.size
 }

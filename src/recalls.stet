@@ -1,6 +1,7 @@
 // What a recall does to the state. Each of its files may be deferred, and then waits, is ready for
 // a while, and ends.
 import error
+import ./loose_copies
 import ./shares { is_let_in }
 import ./state { FileKey, ModelFile, Progress, Recall, State, Want, WantKey }
 
@@ -274,14 +275,12 @@ fn let_go(edit state: State, key: WantKey, outcome: Progress) -> Int? {
   var file = state.files.get(want.file) else panic("files are never removed")
   queued_on: Int? = if file.location is :tape(verified) { verified.spot.tape } else { none }
   file.wanted_by -= 1
-  if file.wanted_by == 0 and file.location is :in_staging(contents, verified) {
-    state.loose_copies.insert(contents.id, :unstaged)
-    state.loose_room.insert(contents.id, file.size)
-    file.location = :tape(verified)
-    state.staging_used -= file.size
+  if file.wanted_by == 0 and file.location is :in_staging(_, _) {
+    loose_copies.unstage(edit state, want.file, file)
+  } else {
+    state.files.put(want.file, file)
   }
 
-  state.files.put(want.file, file)
   queued_on
 }
 

@@ -1,23 +1,14 @@
 // What happens to the state when a file is read from tape, or its staged copy goes bad.
 import ./copies { Damaged }
 import ./limits { Bytes }
+import ./loose_copies
 import ./recalls
 import ./schedule
 import ./shares
-import ./state { FileKey, ModelFile, StagedCopy, State, WantKey }
-import ./tapes { VerifiedCopy }
+import ./state { FileKey, LooseCopy, ModelFile, StagedCopy, State, WantKey }
 
 // `not_needed` means that everyone stopped waiting for the file while it was being read.
 pub type Outcome = staged | unreadable | not_needed
-
-pub data NoRoom {}
-
-// Begins a staged copy, and takes its room. Call it in a change, which undoes it if it fails.
-pub fn begin_read(edit state: State, id: Str, size: Bytes) {
-  copies.begin(edit state, :staging, id)
-  state.loose_room.insert(id, size)
-  if state.staging_taken() > state.limits.staging_bytes { fail NoRoom {} }
-}
 
 // Saves what a drive read, which is none if the tape copy couldn't be read. One read serves
 // everyone who is waiting for the file or has it deferred. If it's bad they're all told, and the
@@ -34,8 +25,7 @@ pub fn record_read(edit state: State, key: FileKey, found: StagedCopy?, now: Mom
 
   if found is some(contents) and contents.sha256 == file.sha256 {
     state.files.put(key, ModelFile { ..file, location: :in_staging(contents, verified) })
-    copies.finish(edit state, :staging, contents.id)
-    state.loose_room.remove(contents.id)
+    loose_copies.finish(edit state, :staging, contents.id)
     state.staging_used += file.size
     if state.staging_taken() > state.limits.staging_bytes { panic("its read had taken the room") }
 
@@ -64,12 +54,9 @@ pub fn drop_damaged(edit state: State, key: FileKey, damage: Damaged, now: Momen
   }
 
   file = state.files.get(key) else panic("files are never removed")
-  :in_staging(contents, verified) = file.location else return
-  if contents.id != damage.id { return }
+  if file.staged_copy() != damage.id { return }
 
-  state.loose_copies.insert(damage.id, :damaged(damage))
-  state.loose_room.insert(damage.id, file.size)
-  queue_again(edit state, key, file, verified, now)
+  queue_again(edit state, key, file, :damaged(damage), now)
 }
 
 // The same for a copy that an earlier release staged. The library then deletes it.
@@ -82,18 +69,18 @@ pub fn drop_attached(edit state: State, key: FileKey, now: Moment) {
   }
 
   file = state.files.get(key) else panic("files are never removed")
-  if file.location is :attached(_, verified) { queue_again(edit state, key, file, verified, now) }
+  if file.location is :attached(_, _) { queue_again(edit state, key, file, :unstaged, now) }
 }
 
 fn queue_again(
   edit state: State,
   key: FileKey,
   file: ModelFile,
-  verified: VerifiedCopy,
+  listed_as: LooseCopy,
   now: Moment,
 ) {
-  state.files.put(key, ModelFile { ..file, location: :tape(verified) })
-  state.staging_used -= file.size
+  verified = file.tape_copy() else panic("a staged file is on tape")
+  loose_copies.unstage(edit state, key, file, listed_as)
   members = shares.members_of(state, recalls.holders(state, key))
   recalls.wait_again(edit state, key, now)
   shares.settle(edit state, members, [verified.spot.tape])
