@@ -20,6 +20,7 @@ import ./loose_copies { freed_in }
 import ./reserve
 import ./state { Area, database }
 import ./tapes { Fingerprint }
+import ./upgrade
 
 // The folders are private, so that no other module can name a copy to read or delete it.
 pub type Folders { disk: Path, data: Path }

@@ -79,13 +79,8 @@ fn note_stuck(area: Area, id: Str, failure: io.Error) {
   full_disk.save_in_margin((state, _) => loose_copies.mark_stuck(edit state, id, room))
 }
 
-// An earlier release saved no room for a loose copy. One that can't be measured may be of any size.
 fn room_in_staging(id: Str) -> Bytes {
-  if database.state().loose_room.get(id) is some(room) { return room }
-
-  all = database.state().limits.staging_bytes
-  found = io.stat(path_of(:staging, id)) catch _ { return all }
-  Bytes.of(found?.size else 0) else all
+  database.state().loose_room.get(id) else upgrade.room_of_older_copy(path_of(:staging, id))
 }
 
 fn delete(area: Area, id: Str) { io.remove(path_of(area, id), durable: false) }

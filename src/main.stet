@@ -26,6 +26,7 @@ import ./share_routes
 import ./startup
 import ./state { database, operator_role }
 import ./tapes { Shelf }
+import ./upgrade
 
 // Only these delete a copy, and each claims that it has just found it to be freed.
 claim never uses copies.delete except [copies.delete_freed_copies, copies.clear_away]
@@ -82,8 +83,8 @@ fn main() {
       Resizing = semaphore.Semaphore(1),
       Steps = semaphore.Semaphore(1) {
     startup.adopt(chosen_limits)
-    startup.count_older_wants()
-    startup.drop_attached_copies()
+    upgrade.count_older_wants()
+    upgrade.drop_attached_copies()
     catch_up.at_start()
     copies.prepare()
     members.add_admin_from_env("OPERATOR_NAME", "OPERATOR_PASSWORD", database, operator_role)

@@ -17,9 +17,7 @@ import ./scenes {
   wait_for_migration,
 }
 import ./schedule
-import ./state {
-  database, Drive, FileKey, ModelFile, operator_role, Progress, State, Want, WantKey,
-}
+import ./state { Drive, ModelFile, operator_role, Progress }
 
 with scenarios
 
