@@ -11,8 +11,11 @@ pub fn check(header: Str, sha256: Str) {
   )
 }
 
+// Fails unless each sha-256 digest in the header could be a checksum.
+pub fn check_form(header: Str) { _ = checksums_in(header) }
+
 // They're in hex, as a file's is. Other algorithms are ignored, and so are a digest's parameters.
-pub fn checksums_in(header: Str) -> List<Text> {
+fn checksums_in(header: Str) -> List<Text> {
   var checksums = List<Text>()
   for member in header.split(',') {
     (algorithm, value) = member.cut(';').0.cut('=')

@@ -1,34 +1,21 @@
-// The routes for uploading, listing and downloading files.
+// The routes for listing and downloading files.
 import error
 import json { Json }
 import logging
 import tasks
-import server/http { Created, Reply, Request, SignedIn }
+import server/http { Request, SignedIn }
 import server/rules
 import server/verbs { Verbs }
-import ./copies { Damaged, NewCopy }
-import ./digests
+import ./copies { Damaged }
 import ./full_disk
-import ./limits { Bytes, Limits }
 import ./loose_copies
 import ./paging { Page, Wanted }
 import ./reserve
 import ./staging
-import ./state { Area, database, FileKey, ModelFile, Name, room_to_migrate, State }
+import ./state { Area, database, FileKey, ModelFile, Name, State }
 import ./tapes { Fingerprint }
 
-pub fn add_routes(edit router: http.Router<Text>, limits: Limits) {
-  uploads = http.Options {
-    max_body: max(limits.largest_file(), 1),
-    stream_body: true,
-    time_limit: 6h,
-  }
-
-  router.with(
-    uploads,
-    group => group.write_stream("PUT /experiments/:experiment/files/:name", upload),
-  )
-
+pub fn add_routes(edit router: http.Router<Text>) {
   router.read("GET /experiments", list_experiments)
   router.read("GET /experiments/:experiment/files", list_files)
   router.read("GET /experiments/:experiment/files/:name", show_file)
@@ -40,9 +27,9 @@ pub fn add_routes(edit router: http.Router<Text>, limits: Limits) {
   )
 }
 
-type Whereabouts = disk | tape | staged
+pub type Whereabouts = disk | tape | staged
 
-data FileView is Json {
+pub data FileView is Json {
   name: Text,
   size: Int,
   sha256: Text,
@@ -51,7 +38,7 @@ data FileView is Json {
   position: Int?,
 }
 
-fn view_of(name: Str, file: ModelFile) -> FileView {
+pub fn view_of(name: Str, file: ModelFile) -> FileView {
   location: Whereabouts = match file.location {
     :disk(_) | :outbound(_, _) => :disk
     :tape(_) => :tape
@@ -67,91 +54,6 @@ fn view_of(name: Str, file: ModelFile) -> FileView {
     tape: spot?.tape,
     position: spot?.position,
   }
-}
-
-fn upload(
-  caller: SignedIn<Text>,
-  edit out: http.Stream,
-  experiment: Str,
-  name: Str,
-  request: Request,
-) {
-  error.check(
-    Name.of(experiment) is not none and Name.of(name) is not none,
-    "a name is 1 to 255 visible ASCII characters, with no slash",
-    code: "bad_name",
-  )
-
-  key: FileKey = (experiment, name)
-  length = request.header("content-length")?.to_int()
-  declared_size = length else 0
-  digest_header = request.header_bytes("content-digest")?.utf8_lossy() else ""
-
-  // A file can't be added to later. `curl -C -` may name the whole of one as a range.
-  if request.header("content-range") is some(range) {
-    error.check(
-      range == "bytes 0-{declared_size - 1}/{declared_size}",
-      "an upload can't be resumed or sent in parts, so send the whole file",
-      code: "partial_upload",
-    )
-  }
-
-  pledge = reserve.pledge(room_to_migrate(key))
-  new = NewCopy(:disk)
-  database.change(caller, (state, _) => {
-    // It's checked before the body is read too, so that a doomed upload needn't be sent.
-    check_name_is_free(state, key)
-    loose_copies.take_upload_room(edit state, new.id, declared_size)
-    pledge.check()
-
-    // Without a length, it may yet be refused for its size, which comes first.
-    if length is not none { _ = digests.checksums_in(digest_header) }
-    loose_copies.begin(edit state, :disk, new.id)
-  })
-
-  var arrived = 0
-  fingerprint = new.write(add => out.each_chunk(request, chunk => {
-    arrived += chunk.size
-    if arrived > declared_size {
-      database.change(
-        rules.no_caller(),
-        (state, _) => loose_copies.take_upload_room(edit state, new.id, arrived),
-      )
-    }
-
-    add(chunk)
-  }))
-
-  file = database.change(caller, (state, tx) => {
-    added = add_file(edit state, key, new.id, fingerprint, tx.now)
-    digests.check(digest_header, added.sha256)  // This comes after the other refusals.
-    added
-  })
-
-  out.send(Created(view_of(name, file)).respond())
-}
-
-fn check_name_is_free(state: State, key: FileKey) {
-  if state.files.has(key) {
-    fail error.conflict("the experiment already has a file of that name", code: "exists")
-  }
-}
-
-pub fn add_file(
-  edit state: State,
-  key: FileKey,
-  id: Str,
-  fingerprint: Fingerprint,
-  now: Moment,
-) -> ModelFile {
-  size = Bytes.of(fingerprint.size) else panic("an upload is no larger than the largest file")
-  check_name_is_free(state, key)
-  file = ModelFile { size, sha256: fingerprint.sha256, last_used: now, location: :disk(id) }
-  state.files.insert(key, file)
-  loose_copies.finish(edit state, :disk, id)
-  state.disk_used += size
-  loose_copies.check_disk_has_room(state)
-  file
 }
 
 data ExperimentView is Json { name: Text, files: Int }

@@ -1,7 +1,6 @@
 // Helpers for the tests that work on a State directly, with no server.
 import codec
 import sha256
-import ./file_routes
 import ./limits { Limits }
 import ./loose_copies
 import ./migration
@@ -9,6 +8,7 @@ import ./recalls
 import ./staging
 import ./state { FileKey, Recall, StagedCopy, State }
 import ./tapes
+import ./uploads
 
 pub fn checksum_of(size: Int) -> Text { codec.hex(sha256.sha256("x".repeat(size))) }
 
@@ -37,7 +37,7 @@ pub fn add_file(edit state: State, key: FileKey, size: Int) {
   fingerprint = tapes.Fingerprint { size, sha256: checksum_of(size) }
   id = "{key.0} {key.1}"
   loose_copies.begin(edit state, :disk, id)
-  _ = file_routes.add_file(edit state, key, id, fingerprint, Moment.epoch())
+  _ = uploads.add_file(edit state, key, id, fingerprint, Moment.epoch())
 }
 
 // Each list is the sizes of the files on one tape. Tape 1 has the experiment "t1", whose files are

@@ -27,6 +27,7 @@ import ./startup
 import ./state { database, operator_role }
 import ./tapes { Shelf }
 import ./upgrade
+import ./uploads
 
 // Only these delete a copy, and each claims that it has just found it to be freed.
 claim never uses copies.delete except [copies.delete_freed_copies, copies.clear_away]
@@ -37,7 +38,8 @@ claim before drive_routes.take_step(_) inside semaphore.with_permit { true }
 
 fn add_routes(edit router: http.Router<Text>) {
   accounts.add_routes(edit router)
-  file_routes.add_routes(edit router, database.state().limits)
+  uploads.add_routes(edit router, database.state().limits)
+  file_routes.add_routes(edit router)
   recall_routes.add_routes(edit router)
   share_routes.add_routes(edit router)
   drive_routes.add_routes(edit router)

@@ -1,10 +1,10 @@
 // These tests break each rule in `State.rules` on purpose. The routes never do, so nothing else
 // would notice if a rule were weakened or removed.
 import ./copies
-import ./file_routes
 import ./fixtures { add_file, archive, ask, checksum_of, contents_of, save_read }
 import ./recalls
 import ./schedule
+import ./uploads
 
 const staged_file: FileKey = ("t1", "1")
 const queued_file: FileKey = ("t1", "2")
@@ -96,7 +96,7 @@ test "space is counted, and never overfilled" {
   expect refusal_of(state => state.disk_used = 0).contains("disk space in use")
   expect refusal_of(state => {
     fingerprint = Fingerprint { size: 2, sha256: "" }
-    _ = file_routes.add_file(edit state, ("new", "2"), "spare", fingerprint, Moment.epoch())
+    _ = uploads.add_file(edit state, ("new", "2"), "spare", fingerprint, Moment.epoch())
     state.limits.disk_bytes = 3
   }).contains("fits on the fast disk")
 
