@@ -2,7 +2,7 @@ import server/scenarios { TestClient, kill, main_host, start, wait }
 import ./fixtures { archive, ask }
 import ./limits { Limits }
 import ./scenes {
-  advance_drives, fill_disk, operator, put_file, recall, set_share, share_of, sign_up, statuses,
+  advance_drives, fill_disk, operator, put_file, recall, set_share, share_of, sign_up,
   wait_for_migration, with_server,
 }
 

@@ -17,7 +17,6 @@ import ./catalog_disk
 import ./full_disk
 import ./limits { Bytes }
 import ./loose_copies { freed_in }
-import ./reserve
 import ./state { Area, database }
 import ./tapes { Fingerprint }
 import ./upgrade

@@ -1,4 +1,4 @@
-import server/scenarios { count_files_containing, main_host, power_loss, start, stored_rows, wait }
+import server/scenarios { main_host, power_loss, start, stored_rows, wait }
 import ./scenes { disk_paths, get_file, location_of, put_file, sign_up, with_server }
 
 with scenarios

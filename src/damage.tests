@@ -2,7 +2,7 @@
 import tasks
 import server/scenarios {
   TestClient, checkpoint, close, main_host, power_loss, remove_file, set_disk_fault, start, wait,
-  write, write_bytes_until, write_file,
+  write_bytes_until, write_file,
 }
 import ./scenes {
   advance_drives, fill_disk, request_head, get_file, migrate_and_stage, operator, put_file, recall,

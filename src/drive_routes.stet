@@ -13,7 +13,7 @@ import ./loose_copies { NoRoom }
 import ./schedule
 import ./staging { Outcome }
 import ./state { database, FileKey, ModelFile, StagedCopy }
-import ./tapes { Shelf, Spot, WrongContents }
+import ./tapes { Shelf, Spot }
 
 const read_tries = 3
 

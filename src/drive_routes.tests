@@ -1,6 +1,6 @@
 import server/scenarios {
-  Reply, TestClient, checkpoint, count_files_containing, main_host, power_loss, read_file,
-  remove_file, set_disk_fault, start, wait, write_file,
+  Reply, TestClient, checkpoint, count_files_containing, main_host, power_loss, remove_file,
+  set_disk_fault, start, wait, write_file,
 }
 import ./scenes {
   advance_drives, get_file, location_of, operator, put_file, recall, sign_up, staged_paths,

@@ -8,9 +8,7 @@ import server/rules
 import server/verbs { Verbs }
 import ./copies { Damaged }
 import ./full_disk
-import ./loose_copies
 import ./paging { Page, Wanted }
-import ./reserve
 import ./staging
 import ./state { Area, database, FileKey, ModelFile, Name, State }
 import ./tapes { Fingerprint }

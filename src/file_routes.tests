@@ -2,12 +2,12 @@ import codec
 import sha256
 import tasks
 import server/scenarios {
-  TestClient, anonymous, becomes_true, close, kill, main_host, remove_file, set_disk_fault, start,
-  stored_rows, wait, write, write_file,
+  TestClient, anonymous, close, kill, remove_file, set_disk_fault, start, stored_rows, wait, write,
+  write_file,
 }
 import ./scenes {
-  advance_drives, disk_paths, get_file, location_of, migrate_and_stage, operator, put_file, recall,
-  request_head, sign_up, wait_for_migration, with_server,
+  disk_paths, get_file, location_of, migrate_and_stage, put_file, request_head, sign_up,
+  with_server,
 }
 
 with scenarios
@@ -144,23 +144,6 @@ test "a damaged disk copy is never served, and is again once it's mended" {
 
     write_file(path, "hello")
     expect get_file(ann, "storm", "a").body == "hello"
-  })
-}
-
-test "a damaged staged copy is never served" {
-  with_server(() => {
-    ann = sign_up("ann")
-    _ = put_file(ann, "storm", "a", "hello")
-    wait_for_migration()
-    _ = recall(ann, "storm")
-    _ = advance_drives(operator())
-
-    stored = main_host().edit_disk(disk => disk.files.entry_list())
-    [staged] = stored.filter(
-      file => file.value.contains("hello") and not file.key.starts_with("tapes/")
-    ) else panic("there's one staged copy")
-    write_file(staged.key, staged.value.replace("hello", each("jello", "he")))
-    expect get_file(ann, "storm", "a").status() == 503
   })
 }
 

@@ -5,9 +5,7 @@ import sim
 import tasks
 import server/rules
 import server/saved_state { Tx }
-import server/scenarios {
-  TestClient, becomes_true, kill, main_host, power_loss, start, stored_rows, wait,
-}
+import server/scenarios { TestClient, kill, main_host, power_loss, start, stored_rows, wait }
 import server/store
 import ./fixtures { checksum_of }
 import ./main

@@ -12,7 +12,7 @@ import ./loose_copies
 import ./placement { Candidate }
 import ./reserve
 import ./state { database, FileKey, ModelFile, State, Tape }
-import ./tapes { Fingerprint, Shelf, Spot, VerifiedCopy, WrongContents }
+import ./tapes { Fingerprint, Shelf, Spot, VerifiedCopy }
 
 const check_interval = 1s
 const retry_interval = 5m

@@ -1,6 +1,5 @@
 // What happens to the state when a file is read from tape, or its staged copy goes bad.
 import ./copies { Damaged }
-import ./limits { Bytes }
 import ./loose_copies
 import ./recalls
 import ./schedule

@@ -2,11 +2,8 @@
 import settings
 import ./full_disk
 import ./limits { Limits }
-import ./reserve
 import ./rules/fairness
 import ./schedule
-import ./shares
-import ./staging
 import ./state { database, State }
 
 // Call this before anything else can change the state.

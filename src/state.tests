@@ -57,7 +57,7 @@ test "a disk copy goes only for a verified copy of the same file" {
   expect refusal_of(
     state => state.move(staged_file, :in_staging(contents_of(state, 1), copy_of(3, 1)))
   ).contains("checksum")
-  expect refusal_of(state => state.loose_copies.put("new 1", :discarded)).contains("discarded")
+  expect refusal_of(state => state.loose_copies.put("new 1", :discarded)).contains("isn't freed")
 }
 
 test "a file's disk copy is the one that was uploaded for it" {
@@ -75,11 +75,11 @@ test "a file's disk copy is the one that was uploaded for it" {
   expect if is_fair { refusal == "" } else { refusal.contains("was uploaded") }
 }
 
-test "a staged copy is one that was just read, and isn't discarded while its file has it" {
+test "a staged copy is one that was just read, and isn't freed while its file has it" {
   expect refusal_of(state => {
     id = state.files.get(staged_file)?.staged_copy() else panic("it's staged")
     state.loose_copies.put(id, :unstaged)
-  }).contains("discarded")
+  }).contains("isn't freed")
 
   // "spare" is being uploaded, and "t1 1" has been discarded.
   found = StagedCopy { id: each("spare", "t1 1", "unknown"), sha256: checksum_of(4) }

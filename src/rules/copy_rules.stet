@@ -23,7 +23,7 @@ pub fn check(before: State, after: State, edit tx: Tx) {
   proved require verified_first
 
   tx.guard_rule(
-    "a copy isn't discarded while its file needs it",
+    "a copy isn't freed while its file needs it",
     after.loose_copies.all_changes(before.loose_copies, (id, _, later) => {
       later is none or after.files_using(id) == 0
     }),

@@ -78,7 +78,7 @@ pub fn only_adds_to(kept: [Entry], now: [Entry], allowed: Int) -> Bool {
     and every at in kept.size..now.size { now[at].passes == 0 and now[at].allowed == allowed }
 }
 
-pub fn is_after_serving(was: [Entry], at: Int, now: [Entry]) -> Bool {
+fn is_after_serving(was: [Entry], at: Int, now: [Entry]) -> Bool {
   0 <= at <= now.size
     and now.size == was.size - 1
     and now[at..] == was[at + 1..]
@@ -91,7 +91,7 @@ pub fn is_after_serving(was: [Entry], at: Int, now: [Entry]) -> Bool {
 }
 
 // Otherwise a tape could be given its turn, and be sent to the back of the line unread.
-pub fn lets_sweeps_finish(before: State, after: State) -> Bool {
+fn lets_sweeps_finish(before: State, after: State) -> Bool {
   if after.reading == before.reading { return true }
 
   for at, was in before.drives.first_items(after.limits.drives) {
@@ -110,7 +110,7 @@ pub fn lets_sweeps_finish(before: State, after: State) -> Bool {
 }
 
 // Otherwise a tape could be read without ever taking a turn.
-pub fn reads_only_from_drives(before: State, after: State) -> Bool {
+fn reads_only_from_drives(before: State, after: State) -> Bool {
   after.files.all_changes(before.files, (_, earlier, later) => {
     some(:tape(verified)) = earlier?.location else return true
     later?.is_ready() == false or before.drives.any(drive => drive.tape == verified.spot.tape)
