@@ -1,9 +1,9 @@
-import server/scenarios { TestClient, kill, main_host, start, wait }
+import server/scenarios { TestClient, kill, start, wait }
 import ./fixtures { archive, ask }
 import ./limits { Limits }
 import ./scenes {
-  advance_drives, fill_disk, operator, put_file, recall, set_share, share_of, sign_up,
-  wait_for_migration, with_server,
+  advance_drives, end_holds, Ending, fill_disk, operator, put_file, recall, set_free_bytes,
+  set_share, share_of, sign_up, wait_for_migration, with_server,
 }
 
 with scenarios
@@ -77,21 +77,16 @@ test "a change lets in one batch, and a new recall doesn't get ahead of the rest
 
 test "on a full disk a hold still ends, and the files that it made room for follow once they can" {
   set_time_limit(5m)
-  room = each(Room.released, :deleted, :expired)
+  ending = each(Ending.released, :deleted, :expired)
   with_backlog((ann, large) => {
     olga = operator()
     _ = advance_drives(olga)
     fill_disk(olga, "large", "a")
     wait(2s)
 
-    match room {
-      :released => expect ann.delete("{large}/files/a").status() == 204
-      :deleted => expect ann.delete(large).status() == 204
-      else => wait(5m)
-    }
-
+    end_holds(ending, ann, olga, large, hold_for: 5m)
     expect ann.get("/status").int_at("staging.used") == 0
-    main_host().edit_disk(disk => { disk.free_bytes = 1 << 30 })
+    set_free_bytes(1 << 30)
     wait(2m)
     expect share_of(ann) == `{"member":"ann","used":60,"limit":100,"deferred":0}`
   })

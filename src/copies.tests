@@ -1,5 +1,5 @@
-import server/scenarios { main_host, power_loss, start, stored_rows, wait }
-import ./scenes { disk_paths, get_file, location_of, put_file, sign_up, with_server }
+import server/scenarios { power_loss, start, stored_rows, wait }
+import ./scenes { disk_paths, get_file, location_of, put_file, set_stuck, sign_up, with_server }
 
 with scenarios
 
@@ -49,7 +49,7 @@ test "a copy that can't be deleted doesn't keep the others on the disk" {
 
     // The copy has to be read for its migration, before it's discarded.
     while location_of(ann, "storm", "a") == "disk" { wait(100ms) }
-    main_host().edit_disk(disk => { disk.denied = stuck })
+    set_stuck(stuck)
     wait(5m)
     expect disk_paths() == stuck
   })
@@ -64,11 +64,11 @@ test "whichever copies are stuck, the rest are deleted at once, and those as soo
     stuck = paths.filter(path => paths.find(path) is some(at) and is_stuck[at])
 
     while ann.get("/status").int_at("disk.used") > 0 { wait(100ms) }
-    main_host().edit_disk(disk => { disk.denied = stuck })
+    set_stuck(stuck)
     wait(2s)
     expect disk_paths() == stuck
 
-    main_host().edit_disk(disk => disk.denied.clear())
+    set_stuck([])
     wait(2s)
     expect disk_paths().is_empty() and stored_rows("loose_copies").is_empty()
   })

@@ -5,8 +5,8 @@ import server/scenarios {
   write_bytes_until, write_file,
 }
 import ./scenes {
-  advance_drives, fill_disk, request_head, get_file, migrate_and_stage, operator, put_file, recall,
-  sign_up, staged_paths, stall_download, statuses, tape_path, with_server,
+  advance_drives, fill_disk, get_file, migrate_and_stage, operator, put_file, recall, request_head,
+  roomy, sign_up, staged_paths, stall_download, statuses, tape_path, with_server,
 }
 
 with scenarios
@@ -58,7 +58,6 @@ test "if the tape copy is bad too, those who still held the file are told" {
 
 // Long enough that the reply has begun before its end is read.
 const long_size = 1_000_000
-const roomy: List<Text> = ["DISK_BYTES=1MB", "TAPE_BYTES=1MB", "STAGING_BYTES=1MB"]
 
 type Harm = first_byte | last_byte | shorter | longer | emptied | removed
 

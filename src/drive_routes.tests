@@ -1,10 +1,10 @@
 import server/scenarios {
-  Reply, TestClient, checkpoint, count_files_containing, main_host, power_loss, remove_file,
-  set_disk_fault, start, wait, write_file,
+  Reply, TestClient, checkpoint, count_files_containing, power_loss, remove_file, set_disk_fault,
+  start, wait, write_file,
 }
 import ./scenes {
-  advance_drives, get_file, location_of, operator, put_file, recall, sign_up, staged_paths,
-  statuses, steps_of, tape_path, wait_for_migration, with_server,
+  advance_drives, get_file, location_of, operator, put_file, recall, set_free_bytes, sign_up,
+  staged_paths, statuses, steps_of, tape_path, wait_for_migration, with_server,
 }
 
 with scenarios
@@ -72,12 +72,12 @@ test "a read that would leave the catalog no room is refused, and works once the
   with_server(() => {
     (ann, olga) = (with_archive(), operator())
     path = recall(ann, "storm", ["a"])
-    main_host().edit_disk(disk => { disk.free_bytes = 1 << 20 })
+    set_free_bytes(1 << 20)
     refused = advance_drives(olga)
     expect refused.status() == 507 and refused.text_at("error") == "full"
     expect statuses(ann, path) == ["waiting"]
 
-    main_host().edit_disk(disk => { disk.free_bytes = 2 << 20 })
+    set_free_bytes(2 << 20)
     _ = advance_drives(olga)
     expect statuses(ann, path) == ["ready"]
   })

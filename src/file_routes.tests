@@ -6,7 +6,7 @@ import server/scenarios {
   write_file,
 }
 import ./scenes {
-  disk_paths, get_file, location_of, migrate_and_stage, put_file, request_head, sign_up,
+  disk_paths, get_file, location_of, migrate_and_stage, put_file, request_head, roomy, sign_up,
   with_server,
 }
 
@@ -181,8 +181,6 @@ test "a download that meets a migration gets the file, or is told that it's on t
 
 // Several chunks long, and no part of it is like another.
 fn long_contents() -> Text { List.filled_by(40_000, i => i.zero_pad(8)).join("") }
-
-const roomy: List<Text> = ["DISK_BYTES=1MB", "TAPE_BYTES=1MB", "STAGING_BYTES=1MB"]
 
 test "a long download doesn't begin if its copy is damaged, even outside its range" {
   with_server(roomy, () => {

@@ -1,6 +1,5 @@
 // Migration and the ending of holds are what make room, so they go on when the catalog's disk is
 // full, however much there is to do.
-import json
 import sim
 import tasks
 import server/rules
@@ -10,15 +9,13 @@ import server/store
 import ./fixtures { checksum_of }
 import ./main
 import ./scenes {
-  advance_drives, disk_paths, fill_disk, operator, put_file, recall, release, sign_up, small_limits,
-  staged_paths, with_server,
+  advance_drives, disk_paths, end_holds, Ending, fill_disk, operator, put_file, recall, roomy,
+  sign_up, small_limits, staged_paths, with_server,
 }
 import ./state { Area, FileKey, Location, ModelFile, StagedCopy }
 import ./tapes { Fingerprint, Spot }
 
 with scenarios
-
-const roomy: List<Text> = ["DISK_BYTES=100000", "TAPE_BYTES=100000", "STAGING_BYTES=100000"]
 
 fn grib(number: Int) -> Text { "gfs.t00z.pgrb2.0p25.f{number.zero_pad(4)}.grib" }
 
@@ -120,22 +117,6 @@ test "all the holds of the largest recall expire while the catalog's disk is ful
     wait(70m)
     expect ann.get(path).int_at("files.expired") == 5000
   })
-}
-
-type Ending = released | deleted | deleted_by_operator | owner_left | expired
-
-// Ends all the holds of Ann's recall, which last for `hold_for`.
-fn end_holds(ending: Ending, ann: TestClient, olga: TestClient, path: Str, hold_for: Duration) {
-  match ending {
-    :released => {
-      listed = json.parse(ann.get("{path}/files?limit=1000").body)
-      for file in listed.at("items").items() { release(ann, path, file.at("name").text()) }
-    }
-    :deleted => expect ann.delete(path).status() == 204
-    :deleted_by_operator => expect olga.delete(path).status() == 204
-    :owner_left => expect ann.delete("/me").status() == 204
-    :expired => wait(hold_for)
-  }
 }
 
 test "the largest recall can be ended while the catalog's disk is full, which empties staging" {

@@ -1,8 +1,8 @@
 import server/scenarios { anonymous, count_files_containing, stored_rows, wait }
 import server/two_worlds
 import ./scenes {
-  advance_drives, fill_disk, location_of, operator, put_file, recall, sign_up, statuses,
-  wait_for_migration, with_server,
+  advance_drives, end_holds, Ending, fill_disk, location_of, operator, put_file, recall, sign_up,
+  statuses, wait_for_migration, with_server,
 }
 
 with scenarios
@@ -106,8 +106,6 @@ test "a hold can be released, or expire, while the disk is full" {
   })
 }
 
-type Ending = released | deleted | deleted_by_operator | owner_left | expired
-
 test "however a file's last hold ends, a full disk gets its space back" {
   set_time_limit(5m)
   (is_staged, ending) = (each(false, true), each(Ending.all))
@@ -119,14 +117,7 @@ test "however a file's last hold ends, a full disk gets its space back" {
     _ = advance_drives(olga)
     fill_disk(ann, "storm", "a", spare_bytes: 100)
 
-    match ending {
-      :released => expect ann.delete("{path}/files/a").status() == 204
-      :deleted => expect ann.delete(path).status() == 204
-      :deleted_by_operator => expect olga.delete(path).status() == 204
-      :owner_left => expect ann.delete("/me").status() == 204
-      :expired => wait(2m)
-    }
-
+    end_holds(ending, ann, olga, path, hold_for: 2m)
     wait_for_migration()
     expect location_of(olga, "storm", "a") == "tape" and count_files_containing("north wind") == 1
   })

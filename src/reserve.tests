@@ -1,16 +1,12 @@
 import server/scenarios { kill, main_host, read_file_bytes, remove_file, start, wait }
 import ./scenes {
-  disk_paths, fill_disk, put_file, recall, sign_up, wait_for_migration, with_server,
+  disk_paths, fill_disk, put_file, recall, set_free_bytes, sign_up, wait_for_migration, with_server,
 }
 
 with scenarios
 
 fn reserved() -> Int { read_file_bytes("data/reserve")?.size else 0 }
 fn free_bytes() -> Int { main_host().edit_disk(disk => disk.free_bytes) }
-
-fn set_free_bytes(bytes: Int) {
-  main_host().edit_disk(disk => { disk.free_bytes = bytes })
-}
 
 const long_name: Text = "e".repeat(255)
 

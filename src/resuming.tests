@@ -1,13 +1,11 @@
 // What a client is left with when it resumes a download of a copy that was damaged.
 import server/scenarios { TestClient, write_bytes_until, write_file }
 import ./scenes {
-  advance_drives, disk_paths, get_file, migrate_and_stage, operator, put_file, request_head,
+  advance_drives, disk_paths, get_file, migrate_and_stage, operator, put_file, request_head, roomy,
   sign_up, staged_paths, stall_download, statuses, with_server,
 }
 
 with scenarios
-
-const roomy: List<Text> = ["DISK_BYTES=1MB", "TAPE_BYTES=1MB", "STAGING_BYTES=1MB"]
 
 fn download_request(client: TestClient, range: Str) -> Text {
   head = request_head(client, "GET", "/experiments/storm/files/day1/content")

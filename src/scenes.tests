@@ -15,6 +15,9 @@ pub const small_limits: List<Text> = [
   "OPERATOR_PASSWORD=olga password",
 ]
 
+// For a test with long files, or thousands of them.
+pub const roomy: List<Text> = ["DISK_BYTES=1MB", "TAPE_BYTES=1MB", "STAGING_BYTES=1MB"]
+
 pub fn with_server(settings: [Text] = [], scene: fn()) {
   scenarios.run(main.main, settings: small_limits + settings, scene)
 }
@@ -64,10 +67,26 @@ pub fn disk_paths() -> List<Text> { all_paths().filter(path => path.starts_with(
 pub fn staged_paths() -> List<Text> { all_paths().filter(path => path.contains("/staging/")) }
 fn all_paths() -> List<Text> { main_host().edit_disk(disk => disk.files.keys()) }
 
+pub fn disk_folder_bytes() -> Int { bytes_at(disk_paths()) }
+pub fn staging_folder_bytes() -> Int { bytes_at(staged_paths()) }
+
+pub fn bytes_at(paths: [Text]) -> Int {
+  main_host().edit_disk(disk => paths.sum(path => disk.files.get(path)?.size else 0))
+}
+
+// These can't be deleted, and all others can.
+pub fn set_stuck(paths: [Text]) {
+  main_host().edit_disk(disk => { disk.denied = paths })
+}
+
+pub fn set_free_bytes(bytes: Int) {
+  main_host().edit_disk(disk => { disk.free_bytes = bytes })
+}
+
 // Leaves the catalog with no room to grow, by recalling a file until that's refused. A few spare
 // bytes are enough for tiny tape copies, as if the tapes were on another disk.
 pub fn fill_disk(client: TestClient, experiment: Str, name: Str, spare_bytes: Int = 0) {
-  main_host().edit_disk(disk => { disk.free_bytes = 0 })
+  set_free_bytes(0)
 
   // The journal has some room of its own, which these recalls use up.
   asked = json.object().put("experiment", experiment).put("files", [name]).finish()
@@ -77,7 +96,7 @@ pub fn fill_disk(client: TestClient, experiment: Str, name: Str, spare_bytes: In
     reply.status() == 507
   }))
 
-  main_host().edit_disk(disk => { disk.free_bytes = spare_bytes })
+  set_free_bytes(spare_bytes)
 }
 
 // Where the tape copy of a migrated file is.
@@ -110,6 +129,22 @@ pub fn statuses(client: TestClient, recall_path: Str) -> List<Text> {
 
 pub fn release(client: TestClient, path: Str, name: Str) {
   expect client.delete("{path}/files/{name}").status() == 204
+}
+
+pub type Ending = released | deleted | deleted_by_operator | owner_left | expired
+
+// Ends all the holds of Ann's recall, which last for `hold_for`.
+pub fn end_holds(ending: Ending, ann: TestClient, olga: TestClient, path: Str, hold_for: Duration) {
+  match ending {
+    :released => {
+      listed = json.parse(ann.get("{path}/files?limit=1000").body)
+      for file in listed.at("items").items() { release(ann, path, file.at("name").text()) }
+    }
+    :deleted => expect ann.delete(path).status() == 204
+    :deleted_by_operator => expect olga.delete(path).status() == 204
+    :owner_left => expect ann.delete("/me").status() == 204
+    :expired => wait(hold_for)
+  }
 }
 
 pub fn advance_drives(client: TestClient, steps: Int = 100) -> Reply {

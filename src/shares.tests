@@ -7,8 +7,9 @@ import ./copies
 import ./fixtures { archive, ask, save_read }
 import ./limits { Limits }
 import ./scenes {
-  advance_drives, fill_disk, get_file, operator, put_file, recall, release, set_share, share_of,
-  sign_up, staged_paths, statuses, steps_of, tape_path, wait_for_migration, with_server,
+  advance_drives, end_holds, Ending, fill_disk, get_file, operator, put_file, recall, release,
+  set_share, share_of, sign_up, staged_paths, statuses, steps_of, tape_path, wait_for_migration,
+  with_server,
 }
 import ./staging
 
@@ -184,8 +185,6 @@ test "a start that raises the share lets in every member's files" {
   })
 }
 
-type Ending = released | deleted | expired | owner_left
-
 test "a hold ends while the disk is full, though that lets files in" {
   set_time_limit(5m)
   ending = each(Ending.all)
@@ -194,13 +193,7 @@ test "a hold ends while the disk is full, though that lets files in" {
     _ = advance_drives(olga)
     fill_disk(olga, "small", "y")
 
-    match ending {
-      :released => release(ann, small, "y")
-      :deleted => expect ann.delete(small).status() == 204
-      :expired => wait(2m)
-      :owner_left => expect ann.delete("/me").status() == 204
-    }
-
+    end_holds(ending, ann, olga, small, hold_for: 2m)
     wait(5s)
     if ending is :owner_left {
       expect stored_rows("demands").all(row => not row.key.contains("big"))

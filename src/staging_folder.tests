@@ -1,24 +1,13 @@
 // The limit on staging holds for the folder itself, with its unfinished and freed copies.
 import json
 import tasks
-import server/scenarios { TestClient, kill, main_host, set_disk_fault, start, wait, write_file }
+import server/scenarios { TestClient, kill, set_disk_fault, start, wait, write_file }
 import ./scenes {
-  advance_drives, get_file, operator, put_file, recall, sign_up, staged_paths, statuses,
-  wait_for_migration, with_server,
+  advance_drives, bytes_at, get_file, operator, put_file, recall, set_stuck, sign_up, staged_paths,
+  staging_folder_bytes, statuses, wait_for_migration, with_server,
 }
 
 with scenarios
-
-fn folder_bytes() -> Int { bytes_at(staged_paths()) }
-
-fn bytes_at(paths: [Text]) -> Int {
-  main_host().edit_disk(disk => paths.sum(path => disk.files.get(path)?.size else 0))
-}
-
-// These can't be deleted, and all others can.
-fn set_stuck(paths: [Text]) {
-  main_host().edit_disk(disk => { disk.denied = paths })
-}
 
 // test/staging_churn.stet has this with a file of 10 MB.
 test "a file that's recalled over and over never overfills the folder, even if a copy is stuck" {
@@ -29,7 +18,7 @@ test "a file that's recalled over and over never overfills the folder, even if a
     for _ in 0..30 {
       path = recall(ann, "storm")
       _ = advance_drives(olga, steps: 5)
-      expect folder_bytes() <= 10 and get_file(ann, "storm", "a").status() == 200
+      expect staging_folder_bytes() <= 10 and get_file(ann, "storm", "a").status() == 200
       expect ann.delete(path).status() == 204
     }
 
@@ -43,7 +32,7 @@ test "a file that's recalled over and over never overfills the folder, even if a
 
     set_stuck([])
     _ = advance_drives(olga)
-    expect statuses(ann, next) == ["ready"] and folder_bytes() == 10
+    expect statuses(ann, next) == ["ready"] and staging_folder_bytes() == 10
   })
 }
 
@@ -77,15 +66,15 @@ fn read_all_that_fits(olga: TestClient, stuck: [Text]) {
   var stopped = "steps_done"
   while stopped == "steps_done" {
     stopped = advance_drives(olga, steps: 1).text_at("stopped")
-    expect folder_bytes() <= 10
+    expect staging_folder_bytes() <= 10
   }
 
   status = olga.get("/status")
   expect status.json_at("is_waiting_for_staging") == "{stopped == "staging_full"}"
   if stopped != "staging_full" { return }
 
-  expect folder_bytes() + largest_waiting(olga) > 10
-  expect folder_bytes() <= status.int_at("staging.used") + bytes_at(stuck)
+  expect staging_folder_bytes() + largest_waiting(olga) > 10
+  expect staging_folder_bytes() <= status.int_at("staging.used") + bytes_at(stuck)
 }
 
 fn largest_waiting(olga: TestClient) -> Int {
@@ -146,7 +135,7 @@ test "a release during an advance can't overfill the folder, and its room is rea
         expect ann.delete(held).status() == 204
       }
 
-      expect advance_drives(olga).status() == 200 and folder_bytes() <= 10
+      expect advance_drives(olga).status() == 200 and staging_folder_bytes() <= 10
     }))
 
     expect statuses(ann, wanted) == ["ready", "ready"]

@@ -4,7 +4,7 @@ import server/http { Staff }
 import server/members
 import server/rules
 import server/saved_state { Tx }
-import server/scenarios { count_files_containing, main_host, start, wait, write_file }
+import server/scenarios { count_files_containing, start, wait, write_file }
 import server/store
 import server/verbs { Verbs }
 import ./fixtures { add_file, archive, ask, save_read }
@@ -13,8 +13,8 @@ import ./line { Line }
 import ./main
 import ./recalls
 import ./scenes {
-  advance_drives, get_file, operator, put_file, recall, share_of, sign_up, small_limits, statuses,
-  wait_for_migration,
+  advance_drives, get_file, operator, put_file, recall, set_stuck, share_of, sign_up, small_limits,
+  statuses, wait_for_migration,
 }
 import ./schedule
 import ./state { Drive, ModelFile, operator_role, Progress }
@@ -183,11 +183,11 @@ test "a stuck copy that an earlier release freed keeps its room until it's gone"
     start(["BUILD=old"])
     expect olga.post("/free", "").status() == 204
     write_file("data/staging/older", "fifteen letters")
-    main_host().edit_disk(disk => { disk.denied = ["data/staging/older"] })
+    set_stuck(["data/staging/older"])
 
     start(["BUILD=new"])
     expect advance_drives(olga).text_at("stopped") == "staging_full"
-    main_host().edit_disk(disk => disk.denied.clear())
+    set_stuck([])
     _ = advance_drives(olga)
     expect statuses(ann, path) == ["ready"] and count_files_containing("fifteen letters") == 0
   })

@@ -1,9 +1,9 @@
 // How uploads that are under way share the fast disk.
 import tasks
 import server/scenarios {
-  TestClient, becomes_true, close, kill, main_host, set_disk_fault, start, wait, write,
+  TestClient, becomes_true, close, kill, set_disk_fault, start, wait, write,
 }
-import ./scenes { file_path, put_file, request_head, sign_up, with_server }
+import ./scenes { disk_folder_bytes, file_path, put_file, request_head, sign_up, with_server }
 
 with scenarios
 
@@ -129,11 +129,6 @@ fn Model.act(edit self, client: TestClient, name: Str, action: Action) {
   }
 }
 
-fn bytes_in_folder() -> Int {
-  copies = main_host().edit_disk(disk => disk.files.entry_list())
-  copies.filter(file => file.key.starts_with("disk/")).sum(file => file.value.size)
-}
-
 test "however uploads come and go, the folder holds no more than the room that they've taken" (
   actions: Actions,
 ) {
@@ -144,8 +139,9 @@ test "however uploads come and go, the folder holds no more than the room that t
     for number, action in actions {
       model.act(ann, "{number}", action)
       wait(100ms)
-      expect bytes_in_folder() == model.saved + model.under_way.values().sum(upload => upload.sent)
-      expect bytes_in_folder() <= disk_bytes
+      expect disk_folder_bytes()
+        == model.saved + model.under_way.values().sum(upload => upload.sent)
+      expect disk_folder_bytes() <= disk_bytes
       expect used_and_uploading(ann) == (model.saved, model.uploading())
     }
   })
@@ -169,7 +165,7 @@ test "of uploads that race for room, as many are saved as fit" {
     set_disk_fault(:slow(2ms))
     statuses = simulate(only: [], () => tasks.map_index(4, i => {
       status = put_file(ann.with_slow_body(10ms), "storm", "f{i}", "12345").status()
-      expect bytes_in_folder() <= 10
+      expect disk_folder_bytes() <= 10
       status
     }))
 
@@ -189,7 +185,7 @@ test "if the catalog's disk fails, one upload keeps its room and one that hangs 
     wait(10s)
     set_disk_fault(:ok)
 
-    expect becomes_true(1m, () => used_and_uploading(ann) == (0, 6) and bytes_in_folder() == 3)
+    expect becomes_true(1m, () => used_and_uploading(ann) == (0, 6) and disk_folder_bytes() == 3)
     expect send("a", "th ") == 201
   })
 }
@@ -209,6 +205,6 @@ test "whatever fails, an upload that has ended keeps no room" {
 
     wait(5s)
     (used, uploading) = used_and_uploading(ann)
-    expect uploading == 0 and bytes_in_folder() == used
+    expect uploading == 0 and disk_folder_bytes() == used
   })
 }
