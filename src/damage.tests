@@ -2,11 +2,12 @@
 import tasks
 import server/scenarios {
   TestClient, checkpoint, close, main_host, power_loss, remove_file, set_disk_fault, start, wait,
-  write_bytes_until, write_file,
+  write_file,
 }
 import ./scenes {
-  advance_drives, fill_disk, get_file, migrate_and_stage, operator, put_file, recall, request_head,
-  roomy, sign_up, staged_paths, stall_download, statuses, tape_path, with_server,
+  advance_drives, download_head, fill_disk, get_file, migrate_and_stage, operator, put_file, recall,
+  reply_until_closed, roomy, sign_up, staged_paths, stall_download, statuses, tape_path,
+  with_server,
 }
 
 with scenarios
@@ -98,10 +99,7 @@ test "whatever the damage, and whoever finds it, each hold begins again unless i
   })
 }
 
-fn begin_download(ann: TestClient) {
-  request = request_head(ann, "GET", "/experiments/storm/files/a/content") + "\r\n"
-  stall_download(request, staged_paths()[0])
-}
+fn begin_download(ann: TestClient) { stall_download(download_head(ann, "a"), staged_paths()[0]) }
 
 test "a client that hangs up or stops reading drops nothing" {
   contents = "x".repeat(long_size)
@@ -127,7 +125,7 @@ test "a late report about an old copy doesn't drop a newer one" {
     _ = advance_drives(operator())
 
     since = checkpoint()
-    expect write_bytes_until("download", [], 5s, _ => false).is_closed()
+    _ = reply_until_closed("download")
     expect since.was_logged("refused to send a file")
     expect statuses(ann, path) == ["ready"] and get_file(ann, "storm", "a").body == contents
   })
@@ -139,7 +137,7 @@ test "a copy that's cut short or changed during a download is dropped" {
     (ann, path) = with_staged(contents)
     begin_download(ann)
     do_harm(each(Harm.emptied, :last_byte), staged_paths()[0], contents)
-    expect write_bytes_until("download", [], 5s, _ => false).is_closed()
+    _ = reply_until_closed("download")
     expect statuses(ann, path) == ["waiting"]
   })
 }

@@ -1,7 +1,9 @@
 import codec
 import sha256
-import server/scenarios { TestClient, wait, write_bytes_until }
-import ./scenes { disk_paths, file_path, get_file, put_file, request_head, sign_up, with_server }
+import server/scenarios { TestClient, wait }
+import ./scenes {
+  disk_paths, file_path, get_file, put_file, reply_until_closed, sign_up, upload_head, with_server,
+}
 
 with scenarios
 
@@ -67,17 +69,15 @@ fn Member.text(self, body: [u8]) -> Text {
 
 // Returns the whole reply. Each of `digests` is a line of the header.
 fn send_upload(client: TestClient, digests: [Text], body: [u8], has_length: Bool) -> Text {
-  head = request_head(client, "PUT", file_path("storm", "a"))
-    + digests.map(line => "content-digest: {line}\r\n").join("")
-    + "connection: close\r\n"
+  more = digests.map(line => "content-digest: {line}") + ["connection: close"]
   request = if has_length {
-    concat([head, "content-length: {body.size}\r\n\r\n", body])
+    concat([upload_head(client, "a", body.size, more), body])
   } else {
     chunks = body.map(byte => concat(["1\r\n", [byte], "\r\n"])).join([])
-    concat([head, "transfer-encoding: chunked\r\n\r\n", chunks, "0\r\n\r\n"])
+    concat([upload_head(client, "a", none, more), chunks, "0\r\n\r\n"])
   }
 
-  write_bytes_until("upload", request, 5s, _ => false).body
+  reply_until_closed("upload", request)
 }
 
 test "whatever its digests, an upload is saved exactly when each sha-256 is its body's" (

@@ -6,7 +6,7 @@ import server/scenarios {
   write_file,
 }
 import ./scenes {
-  disk_paths, get_file, location_of, migrate_and_stage, put_file, request_head, roomy, sign_up,
+  disk_paths, get_file, location_of, migrate_and_stage, put_file, roomy, sign_up, upload_head,
   with_server,
 }
 
@@ -73,16 +73,17 @@ test "an upload that's resumed partway is refused, and leaves its name free" {
 // The ways that a request can tell how much of a file it holds.
 type Framing = range | range_of_unknown_size | length | chunks
 
-// The end of the headers and the body, for bytes `first..upto` of `whole`. Without a range, a
-// client that has only part of the file sends that much, and then hangs up.
-fn framed(framing: Framing, whole: Str, first: Int, upto: Int) -> Text {
+// An upload of bytes `first..upto` of `whole`. Without a range, a client that has only part of the
+// file sends that much, and then hangs up.
+fn framed(client: TestClient, framing: Framing, whole: Str, first: Int, upto: Int) -> Text {
   sent = whole[first..upto]
-  range = "content-length: {sent.size}\r\ncontent-range: bytes {first}-{upto - 1}"
+  range = "content-range: bytes {first}-{upto - 1}"
   match framing {
-    :range => "{range}/{whole.size}\r\n\r\n{sent}"
-    :range_of_unknown_size => "{range}/*\r\n\r\n{sent}"
-    :length => "content-length: {whole.size}\r\n\r\n{sent}"
-    :chunks => "transfer-encoding: chunked\r\n\r\n{sent.size}\r\n{sent}\r\n"
+    :range => upload_head(client, "a", sent.size, ["{range}/{whole.size}"]) + sent
+    :range_of_unknown_size => upload_head(client, "a", sent.size, ["{range}/*"]) + sent
+    :length => upload_head(client, "a", whole.size) + sent
+    :chunks => upload_head(client, "a", none)
+      + "{sent.size}\r\n{sent}\r\n"
       + if sent == whole { "0\r\n\r\n" } else { "" }
   }
 }
@@ -91,8 +92,7 @@ test "however an upload is sent, it's saved only if it's known to be the whole f
   (framing, first, upto) = (each(Framing.all), each(0, 1), each(2, 4))
   with_server(() => {
     ann = sign_up("ann")
-    head = request_head(ann, "PUT", "/experiments/storm/files/a")
-    _ = write("upload", head + framed(framing, "wind", first, upto), 1s)
+    _ = write("upload", framed(ann, framing, "wind", first, upto), 1s)
     close("upload")
     wait(2s)
 

@@ -1,22 +1,14 @@
 // What a client is left with when it resumes a download of a copy that was damaged.
-import server/scenarios { TestClient, write_bytes_until, write_file }
+import server/scenarios { TestClient, write_file }
 import ./scenes {
-  advance_drives, disk_paths, get_file, migrate_and_stage, operator, put_file, request_head, roomy,
-  sign_up, staged_paths, stall_download, statuses, with_server,
+  advance_drives, disk_paths, download_head, get_file, migrate_and_stage, operator, put_file,
+  reply_until_closed, roomy, sign_up, staged_paths, stall_download, statuses, with_server,
 }
 
 with scenarios
 
 fn download_request(client: TestClient, range: Str) -> Text {
-  head = request_head(client, "GET", "/experiments/storm/files/day1/content")
-  "{head}range: {range}\r\nconnection: close\r\n\r\n"
-}
-
-// Sends this, and returns all that arrives until the connection is closed.
-fn receive(request: Str) -> Text {
-  reply = write_bytes_until("download", request, 5s, _ => false)
-  expect reply.is_closed()
-  reply.body
+  download_head(client, "day1", ["range: {range}", "connection: close"])
 }
 
 // As much of the file as a reply carried, even if it broke off.
@@ -42,7 +34,7 @@ test "a download of a damaged staged copy can be resumed once the file is staged
     path = migrate_and_stage(ann, "storm")
     write_file(staged_paths()[0], with_x_at(contents, at))
 
-    got = file_bytes(receive(download_request(ann, range)))
+    got = file_bytes(reply_until_closed("download", download_request(ann, range)))
     expect got.find('X') is none and statuses(ann, path) == ["waiting"]
     _ = advance_drives(operator())
     expect resume(ann, got) == contents
@@ -56,7 +48,7 @@ test "a download of a damaged disk copy can be resumed once that's restored" {
     _ = put_file(ann, "storm", "day1", contents)
     write_file(disk_paths()[0], with_x_at(contents, 0))
 
-    got = file_bytes(receive(download_request(ann, "")))
+    got = file_bytes(reply_until_closed("download", download_request(ann, "")))
     expect got.find('X') is none and got.size < contents.size
     write_file(disk_paths()[0], contents)
     expect resume(ann, got) == contents
@@ -96,7 +88,7 @@ test "whenever and however a copy is harmed, each byte that's sent is the one th
     request = download_request(ann, range)
     if has_begun { stall_download(request, path) }
     write_file(path, harmed(varied, harm, varied.size - 1 - from_end))
-    got = file_bytes(receive(if has_begun { "" } else { request }))
+    got = file_bytes(reply_until_closed("download", if has_begun { "" } else { request }))
     expect varied[first..last + 1].starts_with(got)
     if has_begun { expect not got.is_empty() }
   })

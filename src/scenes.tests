@@ -2,6 +2,7 @@
 import json
 import server/scenarios {
   Reply, TestClient, anonymous, as_user, becomes_true, main_host, set_disk_fault, wait, write,
+  write_bytes_until,
 }
 import ./main
 
@@ -39,10 +40,33 @@ pub fn get_file(client: TestClient, experiment: Str, name: Str) -> Reply {
   client.get("{file_path(experiment, name)}/content")
 }
 
-// The start of a request for a scene's own connection, which other headers may follow.
-pub fn request_head(client: TestClient, method: Str, path: Str) -> Text {
-  headers = client.headers.map(((name, value)) => "{name}: {value}\r\n").join("")
-  "{method} {path} HTTP/1.1\r\nhost: 127.0.0.1\r\n{headers}"
+// A request up to its body, for a scene's own connection. Each of `more` is a line of its head.
+fn request_head(client: TestClient, method: Str, path: Str, more: [Text]) -> Text {
+  lines = client.headers.map(((name, value)) => "{name}: {value}") + more
+  "{method} {path} HTTP/1.1\r\nhost: 127.0.0.1\r\n{lines.map(line => "{line}\r\n").join("")}\r\n"
+}
+
+// These two are for a file of the experiment "storm".
+pub fn download_head(client: TestClient, name: Str, more: [Text] = []) -> Text {
+  request_head(client, "GET", "{file_path("storm", name)}/content", more)
+}
+
+// With no length, the body is chunked.
+pub fn upload_head(client: TestClient, name: Str, length: Int?, more: [Text] = []) -> Text {
+  framing = if length is some(size) {
+    "content-length: {size}"
+  } else {
+    "transfer-encoding: chunked"
+  }
+
+  request_head(client, "PUT", file_path("storm", name), more + [framing])
+}
+
+// Sends this, and returns all that arrives before the server closes the connection, as it has to.
+pub fn reply_until_closed(connection: Str, request: [u8] = []) -> Text {
+  reply = write_bytes_until(connection, request, 5s, _ => false)
+  expect reply.is_closed()
+  reply.body
 }
 
 // Sends a request on the connection "download" and reads nothing, so that the server stops partway.

@@ -3,7 +3,7 @@ import tasks
 import server/scenarios {
   TestClient, becomes_true, close, kill, set_disk_fault, start, wait, write,
 }
-import ./scenes { disk_folder_bytes, file_path, put_file, request_head, sign_up, with_server }
+import ./scenes { disk_folder_bytes, put_file, sign_up, upload_head, with_server }
 
 with scenarios
 
@@ -19,15 +19,9 @@ fn send(name: Str, text: Str) -> Int? {
   if reply.end is :status(status) { Int(status) } else { none }
 }
 
-// Sends only the headers. With no length, the body is chunked.
+// Sends only the headers.
 fn begin(client: TestClient, name: Str, length: Int?) -> Int? {
-  framing = if length is some(size) {
-    "content-length: {size}"
-  } else {
-    "transfer-encoding: chunked"
-  }
-
-  send(name, "{request_head(client, "PUT", file_path("storm", name))}{framing}\r\n\r\n")
+  send(name, upload_head(client, name, length))
 }
 
 // An empty one ends the body.
@@ -196,8 +190,7 @@ test "whatever fails, an upload that has ended keeps no room" {
   with_server(["IDLE_AFTER=1000h"], () => {
     ann = sign_up("ann")
     simulate(() => if is_chunked {
-      head = request_head(ann, "PUT", file_path("storm", "a"))
-      _ = send("a", "{head}transfer-encoding: chunked\r\n\r\n{chunk(4)}")
+      _ = send("a", upload_head(ann, "a", none) + chunk(4))
       close("a")
     } else {
       _ = put_file(ann, "storm", "a", "wind")
