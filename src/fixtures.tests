@@ -1,12 +1,13 @@
 // Helpers for the tests that work on a State directly, with no server.
 import codec
 import sha256
+import server/saved_state
 import ./limits { Limits }
 import ./loose_copies
 import ./migration
 import ./recalls
 import ./staging
-import ./state { FileKey, Recall, StagedCopy, State }
+import ./state { FileKey, operator_role, Recall, StagedCopy, State }
 import ./tapes
 import ./uploads
 
@@ -72,4 +73,23 @@ pub fn ask(
 ) {
   recall = Recall { owner, experiment: "t{tape}", created: Moment.epoch(), is_urgent }
   recalls.open(edit state, id, recall, positions.map(position => "{position}"))
+}
+
+// The rule that refuses a change from one state to the other, or "" if none does.
+pub fn refusal_between(
+  before: State,
+  after: State,
+  member: Str = "ann",
+  role: Int = operator_role,
+  now: Moment = Moment.epoch(),
+) -> Text {
+  var tx = saved_state.fake_tx(member, now, role)
+  saved_state.run_rules(before, after, edit tx)
+  tx.broken_rule.map(broken => "{broken}") else ""
+}
+
+pub fn edited(state: State, make_edit: fn(edit State)) -> State {
+  var after = copy state
+  make_edit(edit after)
+  after
 }

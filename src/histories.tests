@@ -1,15 +1,14 @@
 // Runs generated histories of recalls against a plain model of the spec's promises. The model
 // doesn't choose drives. It checks the scheduler's mounts and reads, and keeps its own counts.
-import server/saved_state
 import ./copies
-import ./fixtures { archive, ask, save_read }
+import ./fixtures { archive, ask, refusal_between, save_read }
 import ./limits { Limits, Share }
 import ./line_views
 import ./recalls
 import ./schedule
 import ./shares
 import ./staging
-import ./state { operator_role, Progress, State }
+import ./state { Progress, State }
 
 const layout: List<List<Int>> = [[1, 4, 2], [3, 1, 1], [1, 1, 1], [2, 0, 4], [4, 4, 1]]
 
@@ -228,9 +227,7 @@ fn act(edit state: State, edit model: Model, id: Str, action: Action) {
 
 fn check_promises(before: State, state: State, edit model: Model, caller: Who = :ann) {
   model.settle()
-  var tx = saved_state.fake_tx(caller.name, Moment.epoch(), operator_role)
-  saved_state.run_rules(before, state, edit tx)
-  expect tx.broken_rule is none
+  expect refusal_between(before, state, caller.name) == ""
 
   expect model.staged_bytes() == state.staging_used
     and state.staging_used <= state.limits.staging_bytes

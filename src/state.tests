@@ -1,7 +1,9 @@
 // These tests break each rule in `State.rules` on purpose. The routes never do, so nothing else
 // would notice if a rule were weakened or removed.
 import ./copies
-import ./fixtures { add_file, archive, ask, checksum_of, contents_of, save_read }
+import ./fixtures {
+  add_file, archive, ask, checksum_of, contents_of, edited, refusal_between, save_read,
+}
 import ./recalls
 import ./schedule
 import ./uploads
@@ -25,10 +27,7 @@ fn refusal_of(
   before.wants.insert(("r", "ended"), Want { file: queued_file, progress: :released })
 
   role = if member == "olga" { operator_role } else { 0 }
-  var after = copy before, tx = saved_state.fake_tx(member, now, role)
-  make_edit(edit after)
-  saved_state.run_rules(before, after, edit tx)
-  tx.broken_rule.map(broken => "{broken}") else ""
+  refusal_between(before, edited(before, make_edit), member, role, now)
 }
 
 // Moves a file, and keeps the totals right, so that only the rule under test is broken.

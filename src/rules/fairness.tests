@@ -1,12 +1,11 @@
 // These break the rule on passes in each way that a new route or job might.
-import server/saved_state
-import ../fixtures { archive, ask, save_read }
+import ../fixtures { archive, ask, edited, refusal_between, save_read }
 import ../limits { Limits }
 import ../line { Line }
 import ../recalls
 import ../schedule
 import ../startup
-import ../state { Drive, operator_role }
+import ../state { Drive }
 
 // Tapes 1 and 2 have been passed over once, by 4, which is still in the first drive. They wait for
 // a drive with 3 and then 4 behind them, and the second drive is empty. Nobody wants 5.
@@ -20,18 +19,9 @@ fn busy_state() -> State {
   state
 }
 
-// Returns the name of the rule that refuses an operator's change, or "".
-fn refusal_between(before: State, after: State) -> Text {
-  var tx = saved_state.fake_tx("ann", Moment.epoch(), operator_role)
-  saved_state.run_rules(before, after, edit tx)
-  tx.broken_rule.map(broken => "{broken}") else ""
-}
-
 fn refusal_of(make_edit: fn(edit State)) -> Text {
   before = busy_state()
-  var after = copy before
-  make_edit(edit after)
-  refusal_between(before, after)
+  refusal_between(before, edited(before, make_edit))
 }
 
 fn is_unfair(make_edit: fn(edit State)) -> Bool {

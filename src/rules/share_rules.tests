@@ -1,20 +1,15 @@
 // These break the rules on shares in each way that a new route or job might.
-import server/saved_state
-import ../fixtures { archive, ask }
+import ../fixtures { archive, ask, edited, refusal_between }
 import ../limits { Limits }
 import ../recalls
 import ../shares
-import ../state { Demand, operator_role, Progress, Turn, Want }
+import ../state { Demand, Progress, Turn, Want }
 
 // Ann's share is 5. She waits for a file of 3 bytes, and has files of 6 and then 2 deferred.
 fn refusal_of(make_edit: fn(edit State)) -> Text {
   var before = archive(Limits { share_bytes: 5 }, [[3, 6, 2]])
   ask(edit before, "r", 1, [1, 2, 3])
-
-  var after = copy before, tx = saved_state.fake_tx("ann", Moment.epoch(), operator_role)
-  make_edit(edit after)
-  saved_state.run_rules(before, after, edit tx)
-  tx.broken_rule.map(broken => "{broken}") else ""
+  refusal_between(before, edited(before, make_edit))
 }
 
 // Keeps the counts right, so that only the rule under test is broken.
