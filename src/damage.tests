@@ -15,7 +15,7 @@ with scenarios
 fn staging_used(client: TestClient) -> Int { client.get("/status").int_at("staging.used") }
 
 // Returns Ann and her recall, which holds the staged file "a" of the experiment "storm".
-fn with_staged(contents: Str) -> (TestClient, Text) {
+fn ann_holding(contents: Str) -> (TestClient, Text) {
   ann = sign_up("ann")
   _ = put_file(ann, "storm", "a", contents)
   (ann, migrate_and_stage(ann, "storm"))
@@ -23,7 +23,7 @@ fn with_staged(contents: Str) -> (TestClient, Text) {
 
 test "a damaged staged copy is read again, once, for everyone who held it" {
   with_server(() => {
-    ((ann, anns), bo) = (with_staged("north wind"), sign_up("bo"))
+    ((ann, anns), bo) = (ann_holding("north wind"), sign_up("bo"))
     bos = recall(bo, "storm")
     write_file(staged_paths()[0], "north wine")
 
@@ -44,7 +44,7 @@ test "a damaged staged copy is read again, once, for everyone who held it" {
 
 test "if the tape copy is bad too, those who still held the file are told" {
   with_server(() => {
-    ((ann, anns), bo, cy) = (with_staged("north wind"), sign_up("bo"), sign_up("cy"))
+    ((ann, anns), bo, cy) = (ann_holding("north wind"), sign_up("bo"), sign_up("cy"))
     (bos, cys) = (recall(bo, "storm"), recall(cy, "storm"))
     _ = cy.delete("{cys}/files/a")
     remove_file(staged_paths()[0])
@@ -78,7 +78,7 @@ test "whatever the damage, and whoever finds it, each hold begins again unless i
   (harm, size, range) = (each(Harm.all), each(10, long_size), each("", "bytes=0-199999"))
   contents = "x".repeat(size)
   with_server(roomy + ["HOLD_FOR=30s"], () => {
-    ((ann, expired), stranger) = (with_staged(contents), sign_up("bo"))
+    ((ann, expired), stranger) = (ann_holding(contents), sign_up("bo"))
     wait(20s)
     (released, held) = (recall(ann, "storm"), recall(ann, "storm"))
     _ = ann.delete("{released}/files/a")
@@ -104,7 +104,7 @@ fn begin_download(ann: TestClient) { stall_download(download_head(ann, "a"), sta
 test "a client that hangs up or stops reading drops nothing" {
   contents = "x".repeat(long_size)
   with_server(roomy, () => {
-    (ann, path) = with_staged(contents)
+    (ann, path) = ann_holding(contents)
     begin_download(ann)
     if each(true, false) { close("download") }
     wait(90s)
@@ -118,7 +118,7 @@ test "a client that hangs up or stops reading drops nothing" {
 test "a late report about an old copy doesn't drop a newer one" {
   contents = "x".repeat(long_size)
   with_server(roomy, () => {
-    (ann, path) = with_staged(contents)
+    (ann, path) = ann_holding(contents)
     begin_download(ann)
     do_harm(:last_byte, staged_paths()[0], contents)
     expect get_file(ann, "storm", "a").status() == 503
@@ -134,7 +134,7 @@ test "a late report about an old copy doesn't drop a newer one" {
 test "a copy that's cut short or changed during a download is dropped" {
   contents = "x".repeat(long_size)
   with_server(roomy, () => {
-    (ann, path) = with_staged(contents)
+    (ann, path) = ann_holding(contents)
     begin_download(ann)
     do_harm(each(Harm.emptied, :last_byte), staged_paths()[0], contents)
     _ = reply_until_closed("download")
@@ -144,7 +144,7 @@ test "a copy that's cut short or changed during a download is dropped" {
 
 test "a file is staged again if the whole staging folder has gone" {
   with_server(() => {
-    (ann, _) = with_staged("north wind")
+    (ann, _) = ann_holding("north wind")
     [path] = staged_paths() else panic("there's one copy")
     remove_file(path)
     main_host()
@@ -157,7 +157,7 @@ test "a file is staged again if the whole staging folder has gone" {
 
 test "a damaged copy is dropped while the disk is full" {
   with_server(() => {
-    (ann, path) = with_staged("north wind")
+    (ann, path) = ann_holding("north wind")
     write_file(staged_paths()[0], "north wine")
     fill_disk(ann, "storm", "a")
     expect get_file(ann, "storm", "a").status() == 503 and statuses(ann, path) == ["waiting"]
@@ -168,7 +168,7 @@ test "when several find the damage as an operator advances, the file is read onc
   set_time_limit(5m)
   lag = 3ms * each(0..4)
   with_server(["IDLE_AFTER=1s"], () => {
-    ((ann, path), olga) = (with_staged("north wind"), operator())
+    ((ann, path), olga) = (ann_holding("north wind"), operator())
     write_file(staged_paths()[0], "north wine")
     set_disk_fault(:slow(2ms))
     rounds = simulate(only: [], () => tasks.map_index(3, i => {
@@ -189,7 +189,7 @@ test "whatever fails during a download, a sound copy stays and a damaged one cos
   set_time_limit(5m)
   is_sound = each(true, false)
   with_server(["IDLE_AFTER=1s", "HOLD_FOR=1000h"], () => {
-    (ann, path) = with_staged("north wind")
+    (ann, path) = ann_holding("north wind")
     if not is_sound { write_file(staged_paths()[0], "north wine") }
     reply = simulate(() => get_file(ann, "storm", "a"))
     if reply.end is :status(200) { expect reply.body == "north wind" }

@@ -10,7 +10,7 @@ import ./scenes {
 with scenarios
 
 // Returns Ann, whose files "a" and "b" of the experiment "storm" are on tape 1.
-fn with_archive() -> TestClient {
+fn ann_with_two_on_tape() -> TestClient {
   ann = sign_up("ann")
   _ = put_file(ann, "storm", "a", "north wind")
   _ = put_file(ann, "storm", "b", "heavy rain")
@@ -20,7 +20,7 @@ fn with_archive() -> TestClient {
 
 test "a recalled file comes back when an operator advances the drives" {
   with_server(() => {
-    ann = with_archive()
+    ann = ann_with_two_on_tape()
     path = recall(ann, "storm", ["b"])
     expect advance_drives(ann).status() == 403
     expect advance_drives(operator()).body
@@ -56,7 +56,7 @@ test "an empty file goes to tape and is recalled like any other, but takes no st
 
 test "a recall that's larger than staging space goes on as its files are released or expire" {
   with_server(["STAGING_BYTES=19"], () => {
-    (ann, olga) = (with_archive(), operator())
+    (ann, olga) = (ann_with_two_on_tape(), operator())
     path = recall(ann, "storm")
     expect advance_drives(olga).text_at("stopped") == "staging_full"
     expect statuses(ann, path) == ["ready", "waiting"]
@@ -70,7 +70,7 @@ test "a recall that's larger than staging space goes on as its files are release
 
 test "a read that would leave the catalog no room is refused, and works once there's some" {
   with_server(() => {
-    (ann, olga) = (with_archive(), operator())
+    (ann, olga) = (ann_with_two_on_tape(), operator())
     path = recall(ann, "storm", ["a"])
     set_free_bytes(1 << 20)
     refused = advance_drives(olga)
@@ -85,7 +85,7 @@ test "a read that would leave the catalog no room is refused, and works once the
 
 test "a damaged tape copy is never served, and can be recalled again once it's mended" {
   with_server(() => {
-    (ann, olga) = (with_archive(), operator())
+    (ann, olga) = (ann_with_two_on_tape(), operator())
     on_tape = tape_path(ann, "storm", "a")
     damage: Text? = each(none, "north", "south wind", "north winds")
     if damage is some(text) { write_file(on_tape, text) } else { remove_file(on_tape) }
@@ -182,7 +182,7 @@ test "a recall that comes as another ends during a read is served" {
 test "whatever fails during a read, the recall finishes, unless the tape fails three times" {
   set_time_limit(5m)
   with_server(["HOLD_FOR=1000h"], () => {
-    (ann, olga) = (with_archive(), operator())
+    (ann, olga) = (ann_with_two_on_tape(), operator())
     path = recall(ann, "storm", ["a"])
     since = checkpoint()
     _ = simulate(() => advance_drives(olga))

@@ -17,7 +17,7 @@ with scenarios
 
 // Tape 1 has the experiment "big", whose files "01" to "20" have 10 bytes each. Tape 2 has "small":
 // "x" of 10 bytes, "y" of 50 and "z" of 10. The scene is given Ann and the operator.
-fn with_tapes(settings: [Text] = ["SHARE_BYTES=30"], scene: fn(TestClient, TestClient)) {
+fn with_big_and_small(settings: [Text] = ["SHARE_BYTES=30"], scene: fn(TestClient, TestClient)) {
   limits: List<Text> = ["DRIVES=1", "STAGING_BYTES=100", "TAPE_BYTES=200"]
   with_server(limits + settings, () => {
     ann = sign_up("ann")
@@ -43,7 +43,7 @@ fn runs(client: TestClient, path: Str) -> Text {
 fn used_by(client: TestClient) -> Int { client.get("/shares").int_at("items.0.used") }
 
 test "a large recall keeps to its share, and doesn't hold up another member" {
-  with_tapes((ann, olga) => {
+  with_big_and_small((ann, olga) => {
     path = recall(ann, "big")
     expect runs(ann, path) == "3 waiting, 17 deferred"
     expect ann.get(path).int_at("files.deferred") == 17
@@ -66,7 +66,7 @@ test "a large recall keeps to its share, and doesn't hold up another member" {
 }
 
 test "files are let in strictly in order, and one that's larger than the share goes alone" {
-  with_tapes((ann, olga) => {
+  with_big_and_small((ann, olga) => {
     (small, big) = (recall(ann, "small", ["z", "y", "x"]), recall(ann, "big", ["01"]))
     expect runs(ann, small) == "1 waiting, 2 deferred"
     expect ann.get("{big}/files").int_at("items.0.wait.files_before") == 2
@@ -83,7 +83,7 @@ test "files are let in strictly in order, and one that's larger than the share g
 }
 
 test "a read for someone else serves a deferred file, even past the share" {
-  with_tapes((ann, olga) => {
+  with_big_and_small((ann, olga) => {
     bo = sign_up("bo")
     (anns, bos) = (recall(ann, "big"), recall(bo, "big", ["20"]))
     expect steps_of(advance_drives(olga)) == ["mount 1", "01", "02", "03", "20", "nothing_to_do"]
@@ -98,7 +98,7 @@ test "a read for someone else serves a deferred file, even past the share" {
 }
 
 test "a file in two recalls counts once, and is let in for both" {
-  with_tapes((ann, olga) => {
+  with_big_and_small((ann, olga) => {
     paths = [recall(ann, "big"), recall(ann, "big")]
     expect paths.all(path => runs(ann, path) == "3 waiting, 17 deferred")
     expect share_of(ann) == `{"member":"ann","used":30,"limit":30,"deferred":17}`
@@ -115,7 +115,7 @@ test "a file in two recalls counts once, and is let in for both" {
 }
 
 test "raising a share lets files in at once, and lowering it takes nothing back" {
-  with_tapes((ann, olga) => {
+  with_big_and_small((ann, olga) => {
     path = recall(ann, "big")
     expect set_share(olga, "ann", 50).status() == 204
     expect runs(ann, path) == "5 waiting, 15 deferred"
@@ -132,7 +132,7 @@ test "raising a share lets files in at once, and lowering it takes nothing back"
 }
 
 test "an unreadable file makes room within its sweep, and a damaged copy makes none" {
-  with_tapes((ann, olga) => {
+  with_big_and_small((ann, olga) => {
     write_file(tape_path(ann, "big", "02"), "bad")
     path = recall(ann, "big")
     expect steps_of(advance_drives(olga)) == ["mount 1", "01", "02", "03", "04", "nothing_to_do"]
@@ -148,7 +148,7 @@ test "an unreadable file makes room within its sweep, and a damaged copy makes n
 }
 
 test "holds that expire make room by themselves, and a deferred file never expires" {
-  with_tapes(["SHARE_BYTES=30", "HOLD_FOR=2s"], (ann, olga) => {
+  with_big_and_small(["SHARE_BYTES=30", "HOLD_FOR=2s"], (ann, olga) => {
     path = recall(ann, "big")
     _ = advance_drives(olga)
     wait(5s)
@@ -157,7 +157,7 @@ test "holds that expire make room by themselves, and a deferred file never expir
 }
 
 test "with no share nothing is deferred, and a start that removes the share lets files in" {
-  with_tapes([], (ann, olga) => {
+  with_big_and_small([], (ann, olga) => {
     big = recall(ann, "big")
     expect runs(ann, big) == "20 waiting"
     expect share_of(ann) == `{"member":"ann","used":200,"deferred":0}`
@@ -173,7 +173,7 @@ test "with no share nothing is deferred, and a start that removes the share lets
 }
 
 test "a start that raises the share lets in every member's files" {
-  with_tapes((ann, _) => {
+  with_big_and_small((ann, _) => {
     members = [ann, sign_up("bo"), sign_up("cy")]
     paths = members.map(member => recall(member, "big"))
     _ = set_share(operator(), "bo", 30)
@@ -188,7 +188,7 @@ test "a start that raises the share lets in every member's files" {
 test "a hold ends while the disk is full, though that lets files in" {
   set_time_limit(5m)
   ending = each(Ending.all)
-  with_tapes(["SHARE_BYTES=50", "HOLD_FOR=2m"], (ann, olga) => {
+  with_big_and_small(["SHARE_BYTES=50", "HOLD_FOR=2m"], (ann, olga) => {
     (small, big) = (recall(ann, "small", ["y"]), recall(ann, "big"))
     _ = advance_drives(olga)
     fill_disk(olga, "small", "y")
@@ -204,7 +204,7 @@ test "a hold ends while the disk is full, though that lets files in" {
 }
 
 test "a deferred file can be released, and is unreadable if a read for someone else finds that" {
-  with_tapes((ann, olga) => {
+  with_big_and_small((ann, olga) => {
     _ = recall(ann, "big", ["01"])
     (first, second) = (recall(ann, "small", ["y"]), recall(ann, "small", ["y", "z"]))
     release(ann, first, "y")

@@ -51,7 +51,7 @@ type Action =
 type Actions = List<Action> where it.size <= 24
 
 // Ann's files are on tape.
-fn with_archive(scene: fn(TestClient, TestClient)) {
+fn with_four_sizes(scene: fn(TestClient, TestClient)) {
   with_server(["STAGING_BYTES=10", "HOLD_FOR=5s", "IDLE_AFTER=1s"], () => {
     ann = sign_up("ann")
     for size in 3..=6 { _ = put_file(ann, "storm", "{size}", "x".repeat(size)) }
@@ -93,7 +93,7 @@ test "whatever happens to its copies, no read overfills the folder, or waits for
   actions: Actions,
 ) {
   set_time_limit(5m)
-  with_archive((ann, olga) => {
+  with_four_sizes((ann, olga) => {
     var recalls = Deque<Text>(), stuck = List<Text>()
     for action in List.filled_by(4, i => Action.recall(3 + i)) + actions {
       match action {
@@ -124,7 +124,7 @@ test "whatever happens to its copies, no read overfills the folder, or waits for
 test "a release during an advance can't overfill the folder, and its room is read into next" {
   set_time_limit(5m)
   lag = 3ms * each(0..6)
-  with_archive((ann, olga) => {
+  with_four_sizes((ann, olga) => {
     held = recall(ann, "storm", ["5"])
     _ = advance_drives(olga)
     wanted = recall(ann, "storm", ["3", "6"])
@@ -143,7 +143,7 @@ test "a release during an advance can't overfill the folder, and its room is rea
 }
 
 test "a read goes on beside a stuck copy if it doesn't need that room" {
-  with_archive((ann, olga) => {
+  with_four_sizes((ann, olga) => {
     freed = recall(ann, "storm", ["6"])
     _ = advance_drives(olga)
     set_stuck(staged_paths())

@@ -47,7 +47,10 @@ const all_ten = "01 02 03 04 05 06 07 08 09 10"
 
 // Tapes 1, 2 and 3 have the experiments "a", "b" and "c", each with the files "01" to "10" of 10
 // bytes. The scene is given Ann, Bo, Cy and the operator.
-fn with_tapes(settings: [Text] = [], scene: fn(TestClient, TestClient, TestClient, TestClient)) {
+fn with_three_tapes(
+  settings: [Text] = [],
+  scene: fn(TestClient, TestClient, TestClient, TestClient),
+) {
   limits: List<Text> = ["DRIVES=1", "TAPE_BYTES=100", "STAGING_BYTES=1000"]
   with_server(limits + settings, () => {
     ann = sign_up("ann")
@@ -81,7 +84,7 @@ fn line_of(client: TestClient) -> Text {
 }
 
 test "a tape is urgent again when an urgent recall's staged copy is found damaged" {
-  with_tapes((ann, bo, cy, olga) => {
+  with_three_tapes((ann, bo, cy, olga) => {
     _ = recall(bo, "b", ["01"], urgent: true)
     expect line_of(ann) == "2 urgent"
     expect advance(olga) == "mount 2 01 nothing_to_do"
@@ -96,7 +99,7 @@ test "a tape is urgent again when an urgent recall's staged copy is found damage
 }
 
 test "a tape is urgent across a restart, until no urgent recall waits for it" {
-  with_tapes((ann, bo, cy, olga) => {
+  with_three_tapes((ann, bo, cy, olga) => {
     _ = recall(ann, "a")
     _ = recall(bo, "b", ["01"])
     cys = recall(cy, "b", ["01"], urgent: true)
@@ -111,7 +114,7 @@ test "a tape is urgent across a restart, until no urgent recall waits for it" {
 }
 
 test "an urgent tape goes before one with more files to read" {
-  with_tapes((ann, bo, _, olga) => {
+  with_three_tapes((ann, bo, _, olga) => {
     (anns, bos) = (recall(ann, "a"), recall(bo, "c", ["01"], urgent: true))
     expect ann.get(anns).json_at("urgent") == "false" and bo.get(bos).json_at("urgent") == "true"
     expect line_of(ann) == "1, 3 urgent"
@@ -120,7 +123,7 @@ test "an urgent tape goes before one with more files to read" {
 }
 
 test "of two urgent tapes, the one with more files to read goes first" {
-  with_tapes((ann, bo, cy, olga) => {
+  with_three_tapes((ann, bo, cy, olga) => {
     _ = recall(ann, "a")
     _ = recall(bo, "b", ["01"], urgent: true)
     _ = recall(cy, "c", ["01", "02"], urgent: true)
@@ -129,7 +132,7 @@ test "of two urgent tapes, the one with more files to read goes first" {
 }
 
 test "an urgent tape cuts no sweep short" {
-  with_tapes((ann, bo, cy, olga) => {
+  with_three_tapes((ann, bo, cy, olga) => {
     _ = recall(ann, "a")
     expect advance(olga, steps: 3) == "mount 1 01 02 steps_done"
     _ = recall(cy, "c")
@@ -139,7 +142,7 @@ test "an urgent tape cuts no sweep short" {
 }
 
 test "an urgent tape goes before one that's still in a drive" {
-  with_tapes((ann, bo, _, olga) => {
+  with_three_tapes((ann, bo, _, olga) => {
     _ = recall(ann, "a", ["01"])
     expect advance(olga) == "mount 1 01 nothing_to_do"
     _ = recall(ann, "a", ["02"])
@@ -150,7 +153,7 @@ test "an urgent tape goes before one that's still in a drive" {
 }
 
 test "an urgent tape doesn't go past one that can't be passed over again" {
-  with_tapes(["MAX_PASSES=1"], (ann, bo, cy, olga) => {
+  with_three_tapes(["MAX_PASSES=1"], (ann, bo, cy, olga) => {
     anns = recall(ann, "a", ["01"])
     _ = recall(bo, "b", ["01"], urgent: true)
     _ = recall(cy, "c", ["01"], urgent: true)
@@ -168,7 +171,7 @@ fn files_before(client: TestClient, path: Str, at: Int = 0) -> Int {
 
 test "a member's urgent files are let in before their others, and take nothing back" {
   is_restarted = each(false, true)
-  with_tapes(["SHARE_BYTES=30"], (ann, _, _, olga) => {
+  with_three_tapes(["SHARE_BYTES=30"], (ann, _, _, olga) => {
     bulk = recall(ann, "a")
     (first, second) =
       (recall(ann, "b", ["01"], urgent: true), recall(ann, "a", ["09"], urgent: true))
@@ -193,7 +196,7 @@ test "a member's urgent files are let in before their others, and take nothing b
 }
 
 test "a file has its place in the oldest urgent recall that still wants it" {
-  with_tapes(["SHARE_BYTES=10"], (ann, bo, _, _) => {
+  with_three_tapes(["SHARE_BYTES=10"], (ann, bo, _, _) => {
     bulk = recall(ann, "a")
     oldest = recall(ann, "a", ["09"], urgent: true)
     _ = recall(ann, "c", ["01"], urgent: true)
@@ -209,7 +212,7 @@ test "a file has its place in the oldest urgent recall that still wants it" {
 }
 
 test "an urgent file goes in at once if it fits, and holds up smaller ones if it doesn't" {
-  with_tapes(["SHARE_BYTES=25"], (ann, _, _, _) => {
+  with_three_tapes(["SHARE_BYTES=25"], (ann, _, _, _) => {
     _ = put_file(ann, "d", "small", "sleet")
     wait_for_migration()
     bulk = recall(ann, "a", ["01", "02", "03"])
@@ -228,7 +231,7 @@ test "an urgent file goes in at once if it fits, and holds up smaller ones if it
 }
 
 test "an urgent recall of a file that's let in already makes its tape urgent" {
-  with_tapes(["SHARE_BYTES=10"], (ann, bo, _, _) => {
+  with_three_tapes(["SHARE_BYTES=10"], (ann, bo, _, _) => {
     _ = recall(ann, "a")
     _ = recall(bo, "b")
 
