@@ -1,8 +1,7 @@
 // Downloads the end of a disk copy of 1 GiB from the built server. All of it is read for that,
 // which takes more CPU time than a request is usually allowed. A scene can't show that.
-import exec
 import web
-import ./built_server { sign_in, start }
+import ./built_server { sign_in, start, stop }
 
 const file_size = 1 << 30
 const block_size = 1 << 20
@@ -24,5 +23,5 @@ fn main() {
 
   end = ann.request("{path}/content", web.Request { headers: [("range", "bytes=-10")] })
   if end.status != 206 or end.body != "1073741824".bytes { panic("the range came back wrong") }
-  if exec.stop(server, :term, 10s) is not :exited(0) { panic("the server didn't stop cleanly") }
+  stop(server)
 }

@@ -1,9 +1,8 @@
 // Damages a copy of 100 MB while its download is paused, on a real socket and a real file.
-import exec
 import io
 import tasks
 import web
-import ./built_server { sign_in, start }
+import ./built_server { sign_in, start, stop, upload }
 
 const file_size = 100_000_000
 const path: Url = "/experiments/storm/files/day1"
@@ -11,8 +10,7 @@ const path: Url = "/experiments/storm/files/day1"
 fn main() {
   server = start()
   ann = sign_in("/join", "ann")
-  upload = web.Request { method: "PUT", body: :bytes("text/plain", "a".repeat(file_size)) }
-  _ = ann.request(path, upload)
+  upload(ann, path, "a".repeat(file_size))
 
   var download = ann.open("{path}/content", web.Request { max_body: file_size })
   var piece = List<u8>(), got = 0
@@ -29,5 +27,5 @@ fn main() {
   }
 
   if got < 1000 { panic("the download didn't begin") }
-  if exec.stop(server, :term, 10s) is not :exited(0) { panic("the server didn't stop cleanly") }
+  stop(server)
 }
