@@ -41,7 +41,8 @@ These are the ones that neither SPEC.md nor README.md gives.
 - Each `sha-256` in a `Content-Digest` has to match, however many lines that has. Its name's case, its
   parameters and missing padding don't matter.
 - A bad or taken name, a range or too large a length is refused first. Then come `disk_full`, `full`,
-  `bad_digest` and `wrong_digest`. An upload with no length is read to its end before the last two.
+  `bad_digest` and `wrong_digest`. An upload with no length can still be refused for its size as it
+  arrives, so it's read to its end before the last two.
 
 ### Migration
 - Migration runs by itself, as if on a drive of its own. Operators advance only the drives that read.
@@ -51,7 +52,8 @@ These are the ones that neither SPEC.md nor README.md gives.
 - A file that can't be migrated stays on disk, and is tried again after five minutes, or at the next
   start. No other file waits for it.
 
-### Holds and freed copies
+### Recalls, holds and freed copies
+- A new recall's other refusals come before 507 `full`.
 - A recalled file that's on the fast disk is ready at once, takes no staging space, and isn't migrated
   while it's held.
 - Each recall's hold runs from when the file became ready for it. New recalls can thus keep a file
@@ -104,7 +106,8 @@ These are the ones that neither SPEC.md nor README.md gives.
 - A read error isn't damage, since it may pass and a sound copy has to stay. A staged copy that keeps
   giving errors can't be had until its holds end.
 
-### Restarts with new settings
+### Restarts and upgrades
 - A tape keeps the `MAX_PASSES` that it joined the line with, and its capacity from when it was new.
 - The server won't start if staging is too small for what's staged or for a stored file, or if a new
   tape is too small for a file that has no place yet.
+- Copies that an earlier release staged in DATA/blobs are dropped at the start, as damaged ones are.

@@ -59,7 +59,7 @@ Every route needs a bearer token, apart from those in the first two rows. A list
 | `GET /experiments/:experiment/files`, `…/files/:name` | Gives each file's size, checksum and `location`, which is `disk`, `tape` or `staged`. |
 | `GET /experiments/:experiment/files/:name/content` | Downloads a file, or a range of it. |
 | `POST /recalls` | Recalls `{"experiment": "storm", "files": ["a"]}`, or without `files` the whole experiment. |
-| `GET /recalls`, `GET /recalls/:id` | Shows your recalls. Operators see everyone's. |
+| `GET /recalls`, `GET /recalls/:id` | Shows your recalls, and whether each is `urgent`. Operators see everyone's. |
 | `GET /recalls/:id/files` | Gives each file's `status` and its place in line. |
 | `DELETE /recalls/:id/files/:name` | Releases one file that you've downloaded or no longer want. |
 | `DELETE /recalls/:id` | Releases all of a recall's files, and forgets it. |
@@ -208,9 +208,10 @@ while a file has it. It's only tested that verifying reads the right bytes.
 is the one that was uploaded, and that its staged copy was recorded with the upload's checksum. It's only
 tested that no reply carries a wrong byte, and that a partial upload or a wrong digest is refused.
 
-**A file is read once.** It's proved that a step reads only a file that's waited for, and that staging it
-serves everyone who wants it. It then stays ready for them, unless it's reported damaged or an earlier
-release staged it. It's only tested that steps run one at a time. A read that fails is done again.
+**A file is read once.** It's proved that a step reads only a file that it has just found waiting, and
+that staging it serves everyone who wants it. It then stays ready for them, unless it's reported damaged
+or an earlier release staged it. It's only tested that steps run one at a time, and that a read that
+fails is tried again.
 
 **Damage costs nobody their recall.** It's proved that a hold that has ended stays ended, and in
 src/staging.stet that dropping a damaged copy sends each hold with time left back to wait. It's checked
